@@ -1,0 +1,20 @@
+# Notes
+
+## Open questions
+- **What does the report count as wasted recalculation?** The exact number that a collection saves
+  can only be found by doing the work that it saved, since a formula whose value stays the same
+  doesn't pass an update on. So the report gives two numbers that can be known: how many removed
+  formulas were still being fed by a source, and a lower bound on the recalculations avoided since.
+- **Has a source ended if the program lets go of it?** Taken as yes, since nothing can set it again.
+- **What is a value?** Taken as one 64-bit integer, so that it fits in the simulated heap.
+
+## Rules that must always hold
+1. Every display shows the same sequence of values, whether or not there's a collection, and
+   whenever it happens.
+2. A signal that I still hold keeps its state, even when nothing displays it.
+3. A formula is frozen only when all its inputs have ended or been frozen.
+4. A display never shows a value that was worked out from a mix of old and new inputs.
+5. After a collection, nothing is left that can't change a display or a signal that I hold, and every
+   formula whose inputs have all finished is a constant.
+6. A handle that I've given up never reads or changes anything again.
+7. The report never claims more savings than there were.
