@@ -5,6 +5,8 @@
 // No two handles from one table have the same serial number, even if they share a slot.
 pub type Handle { pub readonly slot: u32, serial: Int }
 
+Handle is Equal
+
 data Entry { serial: Int, address: u32 }
 
 pub type Handles { slots: List<Entry?> = [], vacant: List<u32> = [], next_serial: Int = 0 }

@@ -1,0 +1,9 @@
+// Formulas that the tests share.
+
+pub fn sum(inputs: [Int]) -> Int { inputs.sum() }
+
+pub fn difference(inputs: [Int]) -> Int { inputs[0] - inputs[1] }
+
+pub fn divided(inputs: [Int], divisor: Int) -> Int { inputs[0] / divisor }
+
+pub fn count_steps(count: Int, _inputs: [Int]) -> Int { count + 1 }

@@ -1,0 +1,55 @@
+import livesignals { Graph }
+import ./formulas { count_steps, difference, divided, sum }
+
+test "a formula follows its inputs" {
+  var graph = Graph()
+  clock = graph.source(600)
+  minutes_left = graph.formula([graph.constant(615), clock.signal], difference)
+  expect graph.value(minutes_left) == 15
+  graph.set(clock, 610)
+  expect graph.value(minutes_left) == 5
+}
+
+test "a fold steps once in an update, however many paths lead to it" {
+  var graph = Graph()
+  clock = graph.source(0)
+  near = graph.formula([clock.signal], sum)
+  far = graph.formula([near, near], sum)
+  steps = graph.fold([clock.signal, far, near], 0, count_steps)
+  expect graph.value(steps) == 0
+  graph.set(clock, 1)
+  expect graph.value(steps) == 1 and graph.value(far) == 2
+}
+
+test "an update stops at a value that stays the same" {
+  var graph = Graph()
+  clock = graph.source(0)
+  hour = graph.formula([clock.signal], divided(_, 60))
+  ticks = graph.fold([clock.signal], 0, count_steps)
+  hours = graph.fold([hour], 0, count_steps)
+  for minute in [0, 30, 30, 59, 60] { graph.set(clock, minute) }
+  expect graph.value(ticks) == 3 and graph.value(hours) == 1
+}
+
+test "an ended source keeps its value, and can't be set" {
+  var graph = Graph()
+  delay = graph.source(4)
+  graph.end(delay)
+  graph.end(delay)
+  expect graph.set(delay, 5) fails :ended
+  expect graph.value(delay.signal) == 4
+}
+
+test "a released signal is refused, even after another has taken its place" {
+  var graph = Graph()
+  gone = graph.source(1)
+  graph.release(gone.signal)
+  other = graph.source(2)
+  expect graph.value(gone.signal) fails :released
+  expect graph.set(gone, 3) fails :released
+  expect graph.end(gone) fails :released
+  expect graph.release(gone.signal) fails :released
+  expect graph.formula([other.signal, gone.signal], sum) fails :released
+  expect graph.fold([gone.signal], 0, count_steps) fails :released
+  expect graph.value(other.signal) == 2
+}
