@@ -13,26 +13,39 @@ pub type Signal { handle: Handle }
 // A signal that the program sets.
 pub type Source { pub readonly signal: Signal }
 
+// A visible output. It keeps its signal alive until it's closed.
+pub type Display { handle: Handle }
+
 Signal is Equal
 Source is Equal
+Display is Equal
+
+// A new value for a display to show.
+pub data Frame { display: Display, value: Int }
 
 // A call that fails with one of these has changed nothing.
-pub type Problem = released | ended
+pub type Problem = released | ended | closed
 
 Problem is Shown {
   fn text(self) -> Text {
     match self {
       :released => "the signal has been released"
       :ended => "the source has ended"
+      :closed => "the display has been closed"
     }
   }
 }
 
-pub type Graph { heap: SignalHeap, rules: List<Rule>, signals: Handles, updater: Updater }
-
-pub fn Graph.new() -> Graph {
-  Graph { heap: SignalHeap(), rules: [], signals: Handles(), updater: Updater() }
+pub type Graph {
+  heap: SignalHeap = SignalHeap(),
+  rules: List<Rule> = [],
+  signals: Handles = Handles(),
+  // A display's link in the heap is its slot in this table.
+  displays: Handles = Handles(),
+  updater: Updater = Updater(),
 }
+
+pub fn Graph.new() -> Graph { Graph {} }
 
 pub fn Graph.source(edit self, initial: Int) -> Source {
   Source { signal: @hold(@heap.add_source(initial)) }
@@ -62,11 +75,12 @@ pub fn Graph.fold(
 
 pub fn Graph.value(self, signal: Signal) -> Int fails Problem { @heap.value(@address_of(signal)) }
 
-// Changes a source, and brings everything that depends on it up to date.
-pub fn Graph.set(edit self, source: Source, value: Int) fails Problem {
+// Changes a source, and brings everything that depends on it up to date. Returns a frame for each
+// display whose value changed, in the order that they were opened.
+pub fn Graph.set(edit self, source: Source, value: Int) -> List<Frame> fails Problem {
   at = @settable_address_of(source)
   @updater.change(edit @heap, at, value)
-  @updater.settle(edit @heap, @rules)
+  @settle()
 }
 
 // Promises that a source will never be set again. It keeps its last value. Ending it twice is
@@ -80,6 +94,35 @@ pub fn Graph.end(edit self, source: Source) fails Problem {
 pub fn Graph.release(edit self, signal: Signal) fails Problem {
   at = @signals.remove(signal.handle) else fail :released
   @heap.end_source(at)
+}
+
+// Opens a display of a signal. `shown` gives its first value, and later ones come as frames.
+pub fn Graph.show(edit self, signal: Signal) -> Display fails Problem {
+  input = @address_of(signal)
+  at = @heap.add_dependent(:display, @heap.value(input), 0, [input])
+  handle = @displays.add(at)
+  @heap.set_link(at, handle.slot)
+  Display { handle }
+}
+
+pub fn Graph.shown(self, display: Display) -> Int fails Problem {
+  at = @displays.get(display.handle) else fail :closed
+  @heap.value(at)
+}
+
+pub fn Graph.close(edit self, display: Display) fails Problem {
+  at = @displays.remove(display.handle) else fail :closed
+  @heap.close_display(at)
+}
+
+fn Graph.settle(edit self) -> List<Frame> {
+  var frames = List<Frame>()
+  @updater.settle(edit @heap, @rules, (slot, value) => {
+    handle = @displays.in_slot(slot) else panic("an open display has a handle")
+    frames.push(Frame { display: Display { handle }, value })
+  })
+
+  frames
 }
 
 fn Graph.add_formula(edit self, inputs: [Address], initial: Int, take rule: Rule) -> Signal {

@@ -32,6 +32,14 @@ pub fn Handles.get(self, handle: Handle) -> u32? {
   if entry.serial == handle.serial { entry.address } else { none }
 }
 
+// Returns the handle that's using a slot.
+pub fn Handles.in_slot(self, slot: u32) -> Handle? {
+  claim if result is some(handle) { handle.slot == slot and @get(handle) is not none }
+
+  entry = try (try @slots.get(slot))
+  Handle { slot, serial: entry.serial }
+}
+
 pub fn Handles.add(edit self, address: u32) -> Handle {
   claim @get(result) == address
   claim (old self).get(result) is none and not (old self).has_expired(result)

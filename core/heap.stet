@@ -6,12 +6,20 @@
 //   constant          tag, value (2 words)
 //   source            tag, value (2 words), subscriber list
 //   formula           tag, value (2 words), subscriber list, link, input count, inputs...
+//   display           the same as a formula, with one input and no subscribers
 //   subscriber list   tag, capacity, count, subscribers...
 
 // The position of an object's first word.
 pub type Address = u32
 
-pub type Kind = constant | source | ended_source | formula | subscriber_list
+pub type Kind =
+  | constant
+  | source
+  | ended_source
+  | formula
+  | display
+  | closed_display
+  | subscriber_list
 
 // The first word of the heap is unused, so that no object has this address.
 const null: Address = 0
@@ -76,6 +84,10 @@ pub fn SignalHeap.end_source(edit self, at: Address) {
   if @kind(at) is :source { @set_kind(at, :ended_source) }
 }
 
+pub fn SignalHeap.close_display(edit self, at: Address) {
+  if @kind(at) is :display { @set_kind(at, :closed_display) }
+}
+
 pub fn SignalHeap.kind(self, at: Address) -> Kind { Kind.all[@words[at]] }
 
 pub fn SignalHeap.value(self, at: Address) -> Int {
@@ -90,6 +102,8 @@ pub fn SignalHeap.set_value(edit self, at: Address, value: Int) {
 }
 
 pub fn SignalHeap.link(self, at: Address) -> u32 { @load(at, link_field) }
+
+pub fn SignalHeap.set_link(edit self, at: Address, link: u32) { @store(at, link_field, link) }
 
 // The inputs of an object that add_dependent made.
 pub fn SignalHeap.inputs(self, at: Address) -> [Address] {

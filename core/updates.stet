@@ -16,18 +16,32 @@ pub fn Updater.change(edit self, edit heap: SignalHeap, source: Address, value: 
   @assign(edit heap, source, value)
 }
 
-// Recalculates each formula that has a changed input. A formula's link is its index in the rules.
-pub fn Updater.settle(edit self, edit heap: SignalHeap, rules: [Rule]) {
+// Recalculates each formula that has a changed input, and calls `show` with the link and the new
+// value of each open display that has one. A formula's link is its index in the rules.
+pub fn Updater.settle(edit self, edit heap: SignalHeap, rules: [Rule], show: fn(u32, Int)) {
   while @queue.pop_lowest() is some(at) {
-    @values.clear()
-    for input in heap.inputs(at) { @values.push(heap.value(input)) }
-    value = match rules[heap.link(at)] {
-      :stateless(calculate) => calculate(@values)
-      :fold(step) => step(heap.value(at), @values)
+    match heap.kind(at) {
+      :formula => @recalculate(edit heap, at, rules[heap.link(at)])
+      :display => {
+        value = heap.value(heap.inputs(at)[0])
+        heap.set_value(at, value)
+        show(heap.link(at), value)
+      }
+      :closed_display => {}
+      :constant | :source | :ended_source | :subscriber_list => panic("a subscriber has inputs")
     }
-
-    @assign(edit heap, at, value)
   }
+}
+
+fn Updater.recalculate(edit self, edit heap: SignalHeap, at: Address, rule: Rule) {
+  @values.clear()
+  for input in heap.inputs(at) { @values.push(heap.value(input)) }
+  value = match rule {
+    :stateless(calculate) => calculate(@values)
+    :fold(step) => step(heap.value(at), @values)
+  }
+
+  @assign(edit heap, at, value)
 }
 
 // An update goes no further than a signal whose value stays the same.

@@ -6,7 +6,7 @@ test "a formula follows its inputs" {
   clock = graph.source(600)
   minutes_left = graph.formula([graph.constant(615), clock.signal], difference)
   expect graph.value(minutes_left) == 15
-  graph.set(clock, 610)
+  _ = graph.set(clock, 610)
   expect graph.value(minutes_left) == 5
 }
 
@@ -17,7 +17,7 @@ test "a fold steps once in an update, however many paths lead to it" {
   far = graph.formula([near, near], sum)
   steps = graph.fold([clock.signal, far, near], 0, count_steps)
   expect graph.value(steps) == 0
-  graph.set(clock, 1)
+  _ = graph.set(clock, 1)
   expect graph.value(steps) == 1 and graph.value(far) == 2
 }
 
@@ -27,7 +27,7 @@ test "an update stops at a value that stays the same" {
   hour = graph.formula([clock.signal], divided(_, 60))
   ticks = graph.fold([clock.signal], 0, count_steps)
   hours = graph.fold([hour], 0, count_steps)
-  for minute in [0, 30, 30, 59, 60] { graph.set(clock, minute) }
+  for minute in [0, 30, 30, 59, 60] { _ = graph.set(clock, minute) }
   expect graph.value(ticks) == 3 and graph.value(hours) == 1
 }
 
