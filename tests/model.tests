@@ -1,0 +1,69 @@
+// A plain version of the graph, which shares no code with the package. It never removes anything,
+// and each update looks at every node. A node or a screen is known by its position.
+
+// `mix` and `history` depend on every input and on their order. The others often stay the same.
+pub type Recipe = mix | largest | parity | history | count
+
+pub fn Recipe.has_state(self) -> Bool { self is :history | :count }
+
+pub fn calculate(recipe: Recipe, previous: Int, inputs: [Int]) -> Int {
+  match recipe {
+    :mix => digest(1, inputs)
+    :largest => inputs.max() else 0
+    :parity => inputs.count(input => input % 2 != 0) % 2
+    :history => digest(previous, inputs)
+    :count => previous + 1
+  }
+}
+
+fn digest(start: Int, inputs: [Int]) -> Int {
+  var total = start
+  for input in inputs { total = total *% 1_000_003 +% input }
+  total
+}
+
+pub data Node {
+  value: Int,
+  recipe: Recipe? = none,
+  inputs: List<Int> = [],
+  can_be_set: Bool = false,
+  is_held: Bool = true,
+}
+
+pub data Screen { node: Int, is_open: Bool = true }
+
+pub data Model { nodes: List<Node> = [], screens: List<Screen> = [] }
+
+// A formula with state starts at zero.
+pub fn Model.add_formula(edit self, recipe: Recipe, inputs: [Int]) {
+  value = if recipe.has_state() { 0 } else { calculate(recipe, 0, @values_of(inputs)) }
+  @nodes.push(Node { value, recipe, inputs })
+}
+
+pub fn Model.release(edit self, node: Int) {
+  @nodes[node].is_held = false
+  @nodes[node].can_be_set = false
+}
+
+// Sets some sources, and returns each open screen that changed, with its new value.
+pub fn Model.update(edit self, changes: [(Int, Int)]) -> List<(Int, Int)> {
+  before = @nodes.map(node => node.value)
+  for (source, value) in changes { @nodes[source].value = value }
+  for id in 0..@nodes.size {
+    recipe = @nodes[id].recipe else continue
+    inputs = @nodes[id].inputs
+    if inputs.any(input => @nodes[input].value != before[input]) {
+      @nodes[id].value = calculate(recipe, before[id], @values_of(inputs))
+    }
+  }
+
+  var frames = List<(Int, Int)>()
+  for id, screen in @screens {
+    value = @nodes[screen.node].value
+    if screen.is_open and value != before[screen.node] { frames.push((id, value)) }
+  }
+
+  frames
+}
+
+fn Model.values_of(self, ids: [Int]) -> List<Int> { ids.map(id => @nodes[id].value) }
