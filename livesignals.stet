@@ -2,8 +2,10 @@
 
 pub module
 
+import ./core/collector
 import ./core/handles { Handle, Handles }
 import ./core/heap { Address, SignalHeap }
+import ./core/report as reports
 import ./core/updates { Rule, Updater }
 
 // Refers to a signal, and keeps it alive until it's released. Copies of it are all the same hold.
@@ -22,6 +24,8 @@ Display is Equal
 
 // A new value for a display to show.
 pub data Frame { display: Display, value: Int }
+
+pub type Report = reports.Report
 
 // A call that fails with one of these has changed nothing.
 pub type Problem = released | ended | closed
@@ -43,6 +47,7 @@ pub type Graph {
   // A display's link in the heap is its slot in this table.
   displays: Handles = Handles(),
   updater: Updater = Updater(),
+  pub readonly report: Report = Report {},
 }
 
 pub fn Graph.new() -> Graph { Graph {} }
@@ -114,6 +119,14 @@ pub fn Graph.close(edit self, display: Display) fails Problem {
   at = @displays.remove(display.handle) else fail :closed
   @heap.close_display(at)
 }
+
+// Removes whatever no display or held signal depends on. No value changes, and no handle does.
+pub fn Graph.collect(edit self) {
+  collector.collect(edit @heap, edit @rules, edit @signals, edit @displays, edit @report)
+}
+
+// The size of the simulated heap in 32-bit words, including what hasn't been collected yet.
+pub fn Graph.heap_words(self) -> Int { @heap.size() }
 
 fn Graph.settle(edit self) -> List<Frame> {
   var frames = List<Frame>()

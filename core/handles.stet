@@ -71,6 +71,16 @@ pub fn Handles.remove(edit self, handle: Handle) -> u32? {
   address
 }
 
+// The address of every handle that's in use.
+pub fn Handles.addresses(self) -> List<u32> { @slots.filter_map(slot => slot?.address) }
+
+// Points each handle at the place that its object has moved to.
+pub fn Handles.relocate(edit self, new_address: fn(u32) -> u32) {
+  for edit slot in @slots {
+    if edit slot is some(entry) { entry.address = new_address(entry.address) }
+  }
+}
+
 // Whether a handle finds nothing, and is too old to be given out again.
 pub spec fn Handles.has_expired(self, handle: Handle) -> Bool {
   @get(handle) is none and handle.serial < @next_serial

@@ -21,6 +21,13 @@ pub type Kind =
   | closed_display
   | subscriber_list
 
+// A tag has the kind in its low byte, and above that the marks that a collection has left.
+const kind_mask: u32 = 0xff
+
+pub table Mark | bit: u32 {
+  needed       | 0x100
+}
+
 // The first word of the heap is unused, so that no object has this address.
 const null: Address = 0
 
@@ -88,7 +95,7 @@ pub fn SignalHeap.close_display(edit self, at: Address) {
   if @kind(at) is :display { @set_kind(at, :closed_display) }
 }
 
-pub fn SignalHeap.kind(self, at: Address) -> Kind { Kind.all[@words[at]] }
+pub fn SignalHeap.kind(self, at: Address) -> Kind { Kind.all[@words[at] & kind_mask] }
 
 pub fn SignalHeap.value(self, at: Address) -> Int {
   low = @load(at, value_field)
@@ -119,9 +126,38 @@ pub fn SignalHeap.subscribers(self, at: Address) -> [Address] {
   @words[first..first + @load(list, count_field)]
 }
 
+pub fn SignalHeap.first_object(self) -> Address? {
+  if @words.size > 1 { 1 } else { none }
+}
+
+pub fn SignalHeap.object_after(self, at: Address) -> Address? {
+  size = match @kind(at) {
+    :constant => constant_size
+    :source | :ended_source => source_size
+    :formula | :display | :closed_display => formula_header_size + @inputs(at).size
+    :subscriber_list => list_header_size + Int(@load(at, capacity_field))
+  }
+
+  next = Int(at) + size
+  if next < @words.size { u32(next) } else { none }
+}
+
+// Marks are never cleared, since a collection drops the heap that it has marked.
+pub fn SignalHeap.mark(edit self, at: Address, mark: Mark) { @words[at] |= mark.bit }
+
+pub fn SignalHeap.has_mark(self, at: Address, mark: Mark) -> Bool { (@words[at] & mark.bit) != 0 }
+
+// Records where an object has been copied to. This overwrites its value.
+pub fn SignalHeap.set_new_address(edit self, at: Address, moved: Address) {
+  @store(at, value_field, moved)
+}
+
+pub fn SignalHeap.new_address(self, at: Address) -> Address { @load(at, value_field) }
+
 fn SignalHeap.subscribe(edit self, input: Address, subscriber: Address) {
   count = @subscribers(input).size
-  if count == 0 or count == @load(@load(input, subscribers_field), capacity_field) {
+  current = @load(input, subscribers_field)
+  if current == null or count == @load(current, capacity_field) {
     @reserve_subscribers(input, max(2 * count, first_capacity))
   }
 
@@ -131,7 +167,9 @@ fn SignalHeap.subscribe(edit self, input: Address, subscriber: Address) {
 }
 
 // Moves an object's subscribers to a new list, and leaves the old one as garbage.
-fn SignalHeap.reserve_subscribers(edit self, at: Address, capacity: Int) {
+pub fn SignalHeap.reserve_subscribers(edit self, at: Address, capacity: Int) {
+  require capacity >= @subscribers(at).size
+
   count = @subscribers(at).size
   old_list = @load(at, subscribers_field)
   list = @allocate(:subscriber_list, list_header_size + capacity)

@@ -10,3 +10,17 @@ test "a graph agrees with the model over a long run" (seed: u32) {
   var trial = Trial { graph: Graph() }
   trial.run(long_run(seed))
 }
+
+test "collecting after every step changes no value" (seed: u32) {
+  var trial = Trial { graph: Graph() }
+  for step in long_run(seed) { trial.run([step, :collect]) }
+}
+
+test "nothing is left once everything has been given up" (seed: u32) {
+  var trial = Trial { graph: Graph() }
+  trial.run(long_run(seed))
+  while trial.model.nodes.any(node => node.is_held) { trial.run([:release(0)]) }
+  while trial.model.screens.any(screen => screen.is_open) { trial.run([:close(0)]) }
+  trial.run([:collect])
+  expect trial.graph.heap_words() == Graph().heap_words()
+}

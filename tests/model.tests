@@ -1,5 +1,6 @@
-// A plain version of the graph, which shares no code with the package. It never removes anything,
-// and each update looks at every node. A node or a screen is known by its position.
+// A plain version of the graph, which shares no code with the package. Each update looks at every
+// node, and a collection only notes what should have happened, so it can't affect a value. A node
+// or a screen is known by its position.
 
 // `mix` and `history` depend on every input and on their order. The others often stay the same.
 pub type Recipe = mix | largest | parity | history | count
@@ -28,6 +29,7 @@ pub data Node {
   inputs: List<Int> = [],
   can_be_set: Bool = false,
   is_held: Bool = true,
+  is_removed: Bool = false,
 }
 
 pub data Screen { node: Int, is_open: Bool = true }
@@ -64,6 +66,21 @@ pub fn Model.update(edit self, changes: [(Int, Int)]) -> List<(Int, Int)> {
   }
 
   frames
+}
+
+pub fn Model.collect(edit self) {
+  var is_needed = @nodes.map(node => node.is_held)
+  for screen in @screens {
+    if screen.is_open { is_needed[screen.node] = true }
+  }
+
+  for id, node in reverse @nodes {
+    if is_needed[id] {
+      for input in node.inputs { is_needed[input] = true }
+    }
+  }
+
+  for id in 0..@nodes.size { @nodes[id].is_removed = not is_needed[id] }
 }
 
 fn Model.values_of(self, ids: [Int]) -> List<Int> { ids.map(id => @nodes[id].value) }

@@ -16,6 +16,7 @@ pub type Step =
   | end(Pick)
   | release(Pick)
   | close(Pick)
+  | collect
 
 // The handles have the same positions as the model's nodes and screens.
 pub data Trial {
@@ -30,6 +31,7 @@ pub fn Trial.run(edit self, steps: [Step]) {
   for step in steps {
     @apply(step)
     @expect_same_values()
+    @expect_same_report()
   }
 }
 
@@ -65,6 +67,10 @@ fn Trial.apply(edit self, step: Step) {
     :close(pick) => if choose(@model.screens, pick, screen => screen.is_open) is some(screen) {
       @graph.close(@displays[screen])
       @model.screens[screen].is_open = false
+    }
+    :collect => {
+      @graph.collect()
+      @model.collect()
     }
   }
 }
@@ -103,6 +109,10 @@ fn Trial.expect_same_values(self) {
   }
 }
 
+fn Trial.expect_same_report(self) {
+  expect @graph.report.signals_removed == @model.nodes.count(node => node.is_removed)
+}
+
 fn Trial.source(self, node: Int) -> Source { @sources.get(node) else panic("not a source") }
 
 fn Trial.held(self, pick: Pick) -> Int? { choose(@model.nodes, pick, node => node.is_held) }
@@ -125,7 +135,7 @@ pub fn long_run(seed: u32) -> List<Step> {
     pick = u8(rng.below(256))
     value = rng.below(7) - 3
     picks = List.filled_by(1 + rng.below(3), _ => u8(rng.below(256)))
-    steps.push(match rng.below(30) {
+    steps.push(match rng.below(32) {
       0..=2 => :source(value)
       3 => :constant(value)
       4..=9 => :formula(Recipe.all[rng.below(Recipe.all.size)], picks)
@@ -133,6 +143,7 @@ pub fn long_run(seed: u32) -> List<Step> {
       13 => :end(pick)
       14..=20 => :release(pick)
       21..=22 => :close(pick)
+      23..=24 => :collect
       else => :set(pick, value)
     })
   }

@@ -1,0 +1,83 @@
+// A collection traces from the displays and the held signals back toward the sources, and copies
+// what it reached to a new heap, in the same order.
+import ./handles { Handles }
+import ./heap { Address, SignalHeap }
+import ./report { Report }
+import ./updates { Rule }
+
+pub fn collect(
+  edit heap: SignalHeap,
+  edit rules: List<Rule>,
+  edit signals: Handles,
+  edit displays: Handles,
+  edit report: Report,
+) {
+  trace_backward(edit heap, signals.addresses() + displays.addresses())
+  survivors = copy_needed(edit heap, edit rules, edit report)
+  signals.relocate(at => heap.new_address(at))
+  displays.relocate(at => heap.new_address(at))
+  report.collections += 1
+  report.words_freed += heap.size() - survivors.size()
+  heap = survivors
+}
+
+// Marks the roots as needed, along with everything that they're calculated from.
+fn trace_backward(edit heap: SignalHeap, take roots: List<Address>) {
+  var stack = roots
+  while stack.pop() is some(at) {
+    if heap.has_mark(at, :needed) { continue }
+    heap.mark(at, :needed)
+    if heap.kind(at) is :formula | :display { stack.extend(heap.inputs(at)) }
+  }
+}
+
+// Returns a heap of the needed objects, and leaves each one's new address in the old heap.
+fn copy_needed(edit heap: SignalHeap, edit rules: List<Rule>, edit report: Report) -> SignalHeap {
+  var copier = Copier {}, next = heap.first_object()
+  while next is some(at) {
+    next = heap.object_after(at)
+    if heap.has_mark(at, :needed) {
+      moved = copier.copy_object(heap, at, edit rules)
+      heap.set_new_address(at, moved)
+    } else if heap.kind(at) is :constant | :source | :ended_source | :formula {
+      report.signals_removed += 1
+    }
+  }
+
+  rules.truncate(copier.rules_kept)
+  take copier.to
+}
+
+type Copier { to: SignalHeap = SignalHeap(), rules_kept: u32 = 0, inputs: List<Address> = [] }
+
+fn Copier.copy_object(edit self, heap: SignalHeap, at: Address, edit rules: List<Rule>) -> Address {
+  moved = match heap.kind(at) {
+    :constant => return @to.add_constant(heap.value(at))
+    :source | :ended_source => @to.add_source(heap.value(at))
+    :formula => @copy_dependent(heap, at, @keep_rule(edit rules, heap.link(at)))
+    :display => return @copy_dependent(heap, at, heap.link(at))
+    :closed_display | :subscriber_list => panic("nothing needs a closed display or a list")
+  }
+
+  if heap.kind(at) is :ended_source { @to.end_source(moved) }
+
+  // Subscribers join the list as they're copied. This puts it beside its owner, with no spare room.
+  count = heap.subscribers(at).count(subscriber => heap.has_mark(subscriber, :needed))
+  if count > 0 { @to.reserve_subscribers(moved, count) }
+  moved
+}
+
+// The inputs have lower addresses, so they've already been copied.
+fn Copier.copy_dependent(edit self, heap: SignalHeap, at: Address, link: u32) -> Address {
+  @inputs.clear()
+  for input in heap.inputs(at) { @inputs.push(heap.new_address(input)) }
+  @to.add_dependent(heap.kind(at), heap.value(at), link, @inputs)
+}
+
+// Moves a rule down beside the others that were kept, and returns its new index. Rules are in the
+// same order as their formulas, so the one that it swaps with is no longer needed.
+fn Copier.keep_rule(edit self, edit rules: List<Rule>, index: u32) -> u32 {
+  rules.swap(@rules_kept, index)
+  @rules_kept += 1
+  @rules_kept - 1
+}
