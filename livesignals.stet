@@ -80,6 +80,11 @@ pub fn Graph.fold(
 
 pub fn Graph.value(self, signal: Signal) -> Int fails Problem { @heap.value(@address_of(signal)) }
 
+// Whether a signal was made as a constant, or a collection has since replaced it with one.
+pub fn Graph.is_constant(self, signal: Signal) -> Bool fails Problem {
+  @heap.kind(@address_of(signal)) is :constant
+}
+
 // Changes a source, and brings everything that depends on it up to date. Returns a frame for each
 // display whose value changed, in the order that they were opened.
 pub fn Graph.set(edit self, source: Source, value: Int) -> List<Frame> fails Problem {
@@ -120,7 +125,8 @@ pub fn Graph.close(edit self, display: Display) fails Problem {
   @heap.close_display(at)
 }
 
-// Removes whatever no display or held signal depends on. No value changes, and no handle does.
+// Removes whatever can't change a display or a held signal, and replaces whatever can't change at
+// all with a constant. Every value stays the same, and every handle stays valid.
 pub fn Graph.collect(edit self) {
   collector.collect(edit @heap, edit @rules, edit @signals, edit @displays, edit @report)
 }

@@ -1,5 +1,9 @@
-// A collection traces from the displays and the held signals back toward the sources, and copies
-// what it reached to a new heap, in the same order.
+// A collection traces the graph in both directions, and then copies what's needed to a new heap, in
+// the same order.
+//
+// The forward trace starts at the sources that can still fire, and finds what's changeable. The
+// backward trace starts at the displays and the held signals, and finds what's needed. The forward
+// one has to come first, because an object that can't change no longer needs its inputs.
 import ./handles { Handles }
 import ./heap { Address, SignalHeap }
 import ./report { Report }
@@ -12,7 +16,11 @@ pub fn collect(
   edit displays: Handles,
   edit report: Report,
 ) {
-  trace_backward(edit heap, signals.addresses() + displays.addresses())
+  held = signals.addresses()
+
+  // Releasing a source ends it, so the ones that can fire are all held.
+  trace_forward(edit heap, held.filter(at => heap.kind(at) is :source))
+  trace_backward(edit heap, held + displays.addresses())
   survivors = copy_needed(edit heap, edit rules, edit report)
   signals.relocate(at => heap.new_address(at))
   displays.relocate(at => heap.new_address(at))
@@ -21,13 +29,25 @@ pub fn collect(
   heap = survivors
 }
 
-// Marks the roots as needed, along with everything that they're calculated from.
+// Marks the sources as changeable, along with everything that depends on them.
+fn trace_forward(edit heap: SignalHeap, take sources: List<Address>) {
+  var stack = sources
+  while stack.pop() is some(at) {
+    if heap.has_mark(at, :changeable) { continue }
+    heap.mark(at, :changeable)
+    stack.extend(heap.subscribers(at))
+  }
+}
+
+// Marks the roots as needed, along with the inputs of whatever is both needed and changeable.
 fn trace_backward(edit heap: SignalHeap, take roots: List<Address>) {
   var stack = roots
   while stack.pop() is some(at) {
     if heap.has_mark(at, :needed) { continue }
     heap.mark(at, :needed)
-    if heap.kind(at) is :formula | :display { stack.extend(heap.inputs(at)) }
+    if heap.has_mark(at, :changeable) and heap.kind(at) is :formula | :display {
+      stack.extend(heap.inputs(at))
+    }
   }
 }
 
@@ -37,7 +57,12 @@ fn copy_needed(edit heap: SignalHeap, edit rules: List<Rule>, edit report: Repor
   while next is some(at) {
     next = heap.object_after(at)
     if heap.has_mark(at, :needed) {
-      moved = copier.copy_object(heap, at, edit rules)
+      moved = if heap.has_mark(at, :changeable) {
+        copier.copy_changeable(heap, at, edit rules)
+      } else {
+        copier.freeze(heap, at, edit report)
+      }
+
       heap.set_new_address(at, moved)
     } else if heap.kind(at) is :constant | :source | :ended_source | :formula {
       report.signals_removed += 1
@@ -50,16 +75,31 @@ fn copy_needed(edit heap: SignalHeap, edit rules: List<Rule>, edit report: Repor
 
 type Copier { to: SignalHeap = SignalHeap(), rules_kept: u32 = 0, inputs: List<Address> = [] }
 
-fn Copier.copy_object(edit self, heap: SignalHeap, at: Address, edit rules: List<Rule>) -> Address {
-  moved = match heap.kind(at) {
-    :constant => return @to.add_constant(heap.value(at))
-    :source | :ended_source => @to.add_source(heap.value(at))
-    :formula => @copy_dependent(heap, at, @keep_rule(edit rules, heap.link(at)))
-    :display => return @copy_dependent(heap, at, heap.link(at))
-    :closed_display | :subscriber_list => panic("nothing needs a closed display or a list")
+// Copies just the value of an object that can't change, and cuts it off from its inputs.
+fn Copier.freeze(edit self, heap: SignalHeap, at: Address, edit report: Report) -> Address {
+  kind = heap.kind(at)
+  if kind is :display {
+    return @to.add_dependent(:display, heap.value(at), heap.link(at), [])
   }
 
-  if heap.kind(at) is :ended_source { @to.end_source(moved) }
+  if kind is :formula { report.formulas_frozen += 1 }
+  @to.add_constant(heap.value(at))
+}
+
+fn Copier.copy_changeable(
+  edit self,
+  heap: SignalHeap,
+  at: Address,
+  edit rules: List<Rule>,
+) -> Address {
+  moved = match heap.kind(at) {
+    :source => @to.add_source(heap.value(at))
+    :formula => @copy_dependent(heap, at, @keep_rule(edit rules, heap.link(at)))
+    :display => @copy_dependent(heap, at, heap.link(at))
+    :constant | :ended_source | :closed_display | :subscriber_list => {
+      panic("only a source, a formula or a display is both needed and changeable")
+    }
+  }
 
   // Subscribers join the list as they're copied. This puts it beside its owner, with no spare room.
   count = heap.subscribers(at).count(subscriber => heap.has_mark(subscriber, :needed))

@@ -6,7 +6,7 @@
 //   constant          tag, value (2 words)
 //   source            tag, value (2 words), subscriber list
 //   formula           tag, value (2 words), subscriber list, link, input count, inputs...
-//   display           the same as a formula, with one input and no subscribers
+//   display           the same as a formula, with no subscribers, and one input until it's frozen
 //   subscriber list   tag, capacity, count, subscribers...
 
 // The position of an object's first word.
@@ -25,7 +25,8 @@ pub type Kind =
 const kind_mask: u32 = 0xff
 
 pub table Mark | bit: u32 {
-  needed       | 0x100
+  changeable   | 0x100
+  needed       | 0x200
 }
 
 // The first word of the heap is unused, so that no object has this address.

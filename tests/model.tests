@@ -30,6 +30,7 @@ pub data Node {
   can_be_set: Bool = false,
   is_held: Bool = true,
   is_removed: Bool = false,
+  is_constant: Bool = false,
 }
 
 pub data Screen { node: Int, is_open: Bool = true }
@@ -69,18 +70,31 @@ pub fn Model.update(edit self, changes: [(Int, Int)]) -> List<(Int, Int)> {
 }
 
 pub fn Model.collect(edit self) {
+  can_change = @changeable_nodes()
   var is_needed = @nodes.map(node => node.is_held)
   for screen in @screens {
-    if screen.is_open { is_needed[screen.node] = true }
+    if screen.is_open and can_change[screen.node] { is_needed[screen.node] = true }
   }
 
   for id, node in reverse @nodes {
-    if is_needed[id] {
+    if is_needed[id] and can_change[id] {
       for input in node.inputs { is_needed[input] = true }
     }
   }
 
-  for id in 0..@nodes.size { @nodes[id].is_removed = not is_needed[id] }
+  for id in 0..@nodes.size {
+    @nodes[id].is_removed = not is_needed[id]
+    if is_needed[id] and not can_change[id] { @nodes[id].is_constant = true }
+  }
+}
+
+fn Model.changeable_nodes(self) -> List<Bool> {
+  var can_change = List<Bool>()
+  for node in @nodes {
+    can_change.push(node.can_be_set or node.inputs.any(input => can_change[input]))
+  }
+
+  can_change
 }
 
 fn Model.values_of(self, ids: [Int]) -> List<Int> { ids.map(id => @nodes[id].value) }

@@ -45,7 +45,7 @@ fn Trial.apply(edit self, step: Step) {
     }
     :constant(value) => {
       @signals.push(@graph.constant(value))
-      @model.nodes.push(Node { value })
+      @model.nodes.push(Node { value, is_constant: true })
     }
     :formula(recipe, picks) => @add_formula(recipe, picks.filter_map(pick => @held(pick)))
     :show(pick) => if @held(pick) is some(node) {
@@ -95,6 +95,7 @@ fn Trial.expect_same_values(self) {
   for id, node in @model.nodes {
     if node.is_held {
       expect @graph.value(@signals[id]) == node.value
+      expect @graph.is_constant(@signals[id]) == node.is_constant
     } else {
       expect @graph.value(@signals[id]) fails :released
     }
@@ -111,6 +112,8 @@ fn Trial.expect_same_values(self) {
 
 fn Trial.expect_same_report(self) {
   expect @graph.report.signals_removed == @model.nodes.count(node => node.is_removed)
+  expect @graph.report.formulas_frozen
+    == @model.nodes.count(node => node.is_constant and node.recipe is not none)
 }
 
 fn Trial.source(self, node: Int) -> Source { @sources.get(node) else panic("not a source") }
