@@ -89,7 +89,7 @@ pub fn Graph.is_constant(self, signal: Signal) -> Bool fails Problem {
 // display whose value changed, in the order that they were opened.
 pub fn Graph.set(edit self, source: Source, value: Int) -> List<Frame> fails Problem {
   at = @settable_address_of(source)
-  @updater.change(edit @heap, at, value)
+  @updater.assign(edit @heap, at, value, edit @report)
   @settle()
 }
 
@@ -136,7 +136,7 @@ pub fn Graph.heap_words(self) -> Int { @heap.size() }
 
 fn Graph.settle(edit self) -> List<Frame> {
   var frames = List<Frame>()
-  @updater.settle(edit @heap, @rules, (slot, value) => {
+  @updater.settle(edit @heap, @rules, edit @report, (slot, value) => {
     handle = @displays.in_slot(slot) else panic("an open display has a handle")
     frames.push(Frame { display: Display { handle }, value })
   })

@@ -10,3 +10,16 @@ test "a removed formula's function is dropped with it" {
   graph.collect()
   expect graph.rules == [:stateless(plus(_, 2)), :stateless(plus(_, 4))]
 }
+
+test "the savings stop growing instead of overflowing" {
+  var graph = Graph()
+  clock = graph.source(0)
+  graph.heap.add_savings(graph.address_of(clock.signal), u32.max_value())
+  graph.release(graph.formula([clock.signal], plus(_, 1)))
+  graph.collect()
+  _ = graph.set(clock, 1)
+  expect graph.report.recalculations_avoided == u32.max_value()
+  graph.report.recalculations_avoided = Int.max_value() - 1
+  _ = graph.set(clock, 2)
+  expect graph.report.recalculations_avoided == Int.max_value()
+}

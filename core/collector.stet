@@ -64,8 +64,8 @@ fn copy_needed(edit heap: SignalHeap, edit rules: List<Rule>, edit report: Repor
       }
 
       heap.set_new_address(at, moved)
-    } else if heap.kind(at) is :constant | :source | :ended_source | :formula {
-      report.signals_removed += 1
+    } else {
+      copier.count_removal(heap, at, edit report)
     }
   }
 
@@ -101,6 +101,8 @@ fn Copier.copy_changeable(
     }
   }
 
+  @to.add_savings(moved, heap.savings(at))
+
   // Subscribers join the list as they're copied. This puts it beside its owner, with no spare room.
   count = heap.subscribers(at).count(subscriber => heap.has_mark(subscriber, :needed))
   if count > 0 { @to.reserve_subscribers(moved, count) }
@@ -120,4 +122,28 @@ fn Copier.keep_rule(edit self, edit rules: List<Rule>, index: u32) -> u32 {
   rules.swap(@rules_kept, index)
   @rules_kept += 1
   @rules_kept - 1
+}
+
+fn Copier.count_removal(edit self, heap: SignalHeap, at: Address, edit report: Report) {
+  kind = heap.kind(at)
+  if kind is :constant | :source | :ended_source | :formula { report.signals_removed += 1 }
+  if kind is :formula and heap.has_mark(at, :changeable) {
+    report.wasteful_formulas_removed += 1
+    if oldest_surviving_input(heap, at) is some(input) {
+      @to.add_savings(heap.new_address(input), 1)
+    }
+  }
+}
+
+// Only one input gets the credit for a removed formula, or an update that changed two of them would
+// count it twice. The oldest is the likeliest to be something that lasts, such as a clock.
+fn oldest_surviving_input(heap: SignalHeap, at: Address) -> Address? {
+  var oldest = at
+  for input in heap.inputs(at) {
+    if heap.has_mark(input, :needed) and heap.has_mark(input, :changeable) {
+      oldest = min(oldest, input)
+    }
+  }
+
+  if oldest < at { oldest } else { none }
 }

@@ -4,8 +4,8 @@
 // that order, and so anything that moves objects has to keep it.
 //
 //   constant          tag, value (2 words)
-//   source            tag, value (2 words), subscriber list
-//   formula           tag, value (2 words), subscriber list, link, input count, inputs...
+//   source            tag, value (2 words), subscriber list, savings
+//   formula           tag, value (2 words), subscriber list, savings, link, input count, inputs...
 //   display           the same as a formula, with no subscribers, and one input until it's frozen
 //   subscriber list   tag, capacity, count, subscribers...
 
@@ -34,12 +34,13 @@ const null: Address = 0
 
 const value_field = 1
 const subscribers_field = 3
-const link_field = 4
-const input_count_field = 5
+const savings_field = 4
+const link_field = 5
+const input_count_field = 6
 
 const constant_size = 3
-const source_size = 4
-const formula_header_size = 6
+const source_size = 5
+const formula_header_size = 7
 
 const capacity_field = 1
 const count_field = 2
@@ -107,6 +108,14 @@ pub fn SignalHeap.value(self, at: Address) -> Int {
 pub fn SignalHeap.set_value(edit self, at: Address, value: Int) {
   @store(at, value_field, u32.wrap(value))
   @store(at, value_field + 1, u32.wrap(value >> 32))
+}
+
+// How many removed formulas would be recalculated each time that this source or formula changes.
+pub fn SignalHeap.savings(self, at: Address) -> u32 { @load(at, savings_field) }
+
+// The count is only used as a lower bound, so it can stop at the most that a word holds.
+pub fn SignalHeap.add_savings(edit self, at: Address, count: u32) {
+  @store(at, savings_field, @savings(at).saturating_add(count))
 }
 
 pub fn SignalHeap.link(self, at: Address) -> u32 { @load(at, link_field) }

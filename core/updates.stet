@@ -1,6 +1,7 @@
 // Carries a change from the sources to everything that depends on them.
 import ./heap { Address, SignalHeap }
 import ./queue { AddressQueue }
+import ./report { Report }
 
 // How a formula works out its value. A fold is also given the value that it had before.
 pub type Rule = stateless(fn([Int]) -> Int) | fold(fn(Int, [Int]) -> Int)
@@ -10,18 +11,40 @@ pub type Updater { queue: AddressQueue, values: List<Int> }
 
 pub fn Updater.new() -> Updater { Updater { queue: AddressQueue(), values: [] } }
 
-// Gives a source a new value. What depends on it is out of date until `settle` is called.
-pub fn Updater.change(edit self, edit heap: SignalHeap, source: Address, value: Int) {
+// Gives a source or a formula a value. What depends on it is out of date until `settle` is done.
+pub fn Updater.assign(
+  edit self,
+  edit heap: SignalHeap,
+  at: Address,
+  value: Int,
+  edit report: Report,
+) {
+  // An update goes no further than a signal whose value stays the same.
+  if value == heap.value(at) { return }
+  heap.set_value(at, value)
   @queue.cover(heap.size())
-  @assign(edit heap, source, value)
+  for subscriber in heap.subscribers(at) { @queue.add(subscriber) }
+
+  // This can grow with the square of the running time. It's a lower bound, so it may stop growing.
+  report.recalculations_avoided = report.recalculations_avoided.saturating_add(heap.savings(at))
 }
 
 // Recalculates each formula that has a changed input, and calls `show` with the link and the new
 // value of each open display that has one. A formula's link is its index in the rules.
-pub fn Updater.settle(edit self, edit heap: SignalHeap, rules: [Rule], show: fn(u32, Int)) {
+pub fn Updater.settle(
+  edit self,
+  edit heap: SignalHeap,
+  rules: [Rule],
+  edit report: Report,
+  show: fn(u32, Int),
+) {
   while @queue.pop_lowest() is some(at) {
     match heap.kind(at) {
-      :formula => @recalculate(edit heap, at, rules[heap.link(at)])
+      :formula => {
+        value = @recalculate(heap, at, rules[heap.link(at)])
+        report.recalculations += 1
+        @assign(edit heap, at, value, edit report)
+      }
       :display => {
         value = heap.value(heap.inputs(at)[0])
         heap.set_value(at, value)
@@ -33,20 +56,11 @@ pub fn Updater.settle(edit self, edit heap: SignalHeap, rules: [Rule], show: fn(
   }
 }
 
-fn Updater.recalculate(edit self, edit heap: SignalHeap, at: Address, rule: Rule) {
+fn Updater.recalculate(edit self, heap: SignalHeap, at: Address, rule: Rule) -> Int {
   @values.clear()
   for input in heap.inputs(at) { @values.push(heap.value(input)) }
-  value = match rule {
+  match rule {
     :stateless(calculate) => calculate(@values)
     :fold(step) => step(heap.value(at), @values)
   }
-
-  @assign(edit heap, at, value)
-}
-
-// An update goes no further than a signal whose value stays the same.
-fn Updater.assign(edit self, edit heap: SignalHeap, at: Address, value: Int) {
-  if value == heap.value(at) { return }
-  heap.set_value(at, value)
-  for subscriber in heap.subscribers(at) { @queue.add(subscriber) }
 }

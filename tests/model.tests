@@ -35,7 +35,13 @@ pub data Node {
 
 pub data Screen { node: Int, is_open: Bool = true }
 
-pub data Model { nodes: List<Node> = [], screens: List<Screen> = [] }
+pub data Model {
+  nodes: List<Node> = [],
+  screens: List<Screen> = [],
+  wasteful_formulas_removed: Int = 0,
+  recalculations_of_kept: Int = 0,
+  recalculations_of_removed: Int = 0,
+}
 
 // A formula with state starts at zero.
 pub fn Model.add_formula(edit self, recipe: Recipe, inputs: [Int]) {
@@ -57,6 +63,11 @@ pub fn Model.update(edit self, changes: [(Int, Int)]) -> List<(Int, Int)> {
     inputs = @nodes[id].inputs
     if inputs.any(input => @nodes[input].value != before[input]) {
       @nodes[id].value = calculate(recipe, before[id], @values_of(inputs))
+      if @nodes[id].is_removed {
+        @recalculations_of_removed += 1
+      } else {
+        @recalculations_of_kept += 1
+      }
     }
   }
 
@@ -83,7 +94,9 @@ pub fn Model.collect(edit self) {
   }
 
   for id in 0..@nodes.size {
-    @nodes[id].is_removed = not is_needed[id]
+    is_newly_removed = not is_needed[id] and not @nodes[id].is_removed
+    if is_newly_removed and can_change[id] { @wasteful_formulas_removed += 1 }
+    if is_newly_removed { @nodes[id].is_removed = true }
     if is_needed[id] and not can_change[id] { @nodes[id].is_constant = true }
   }
 }

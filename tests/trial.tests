@@ -111,9 +111,13 @@ fn Trial.expect_same_values(self) {
 }
 
 fn Trial.expect_same_report(self) {
-  expect @graph.report.signals_removed == @model.nodes.count(node => node.is_removed)
-  expect @graph.report.formulas_frozen
-    == @model.nodes.count(node => node.is_constant and node.recipe is not none)
+  report = @graph.report
+  frozen = @model.nodes.count(node => node.is_constant and node.recipe is not none)
+  expect report.signals_removed == @model.nodes.count(node => node.is_removed)
+  expect report.formulas_frozen == frozen
+  expect report.wasteful_formulas_removed == @model.wasteful_formulas_removed
+  expect report.recalculations == @model.recalculations_of_kept
+  expect report.recalculations_avoided <= @model.recalculations_of_removed
 }
 
 fn Trial.source(self, node: Int) -> Source { @sources.get(node) else panic("not a source") }

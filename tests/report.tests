@@ -1,0 +1,56 @@
+import livesignals { Graph }
+import ./formulas { difference, sum }
+
+// A boat leaves each minute, and its countdown is left subscribed to the clock.
+fn run_boats(edit graph: Graph, is_collecting: Bool) {
+  clock = graph.source(0)
+  for minute in 1..=20 {
+    departure = graph.source(minute)
+    countdown = graph.formula([departure.signal, clock.signal], difference)
+    _ = graph.set(clock, minute)
+    graph.release(countdown)
+    graph.release(departure.signal)
+    if is_collecting { graph.collect() }
+  }
+}
+
+test "the savings are exact when each removed formula hung on one live signal" {
+  var collected = Graph(), leaky = Graph()
+  run_boats(edit collected, true)
+  run_boats(edit leaky, false)
+  expect leaky.report.recalculations == 210 and leaky.report.recalculations_avoided == 0
+  expect collected.report.recalculations == 20 and collected.report.recalculations_avoided == 190
+  expect collected.report.wasteful_formulas_removed == 20
+}
+
+test "a removed formula counts once, when its oldest surviving input changes" {
+  var graph = Graph()
+  clock = graph.source(0)
+  later = graph.formula([clock.signal], sum)
+  wind = graph.source(0)
+  graph.release(graph.formula([wind.signal, later, clock.signal, clock.signal], sum))
+  graph.collect()
+  _ = graph.set(wind, 1)
+  expect graph.report.recalculations_avoided == 0
+  _ = graph.set(clock, 1)
+  expect graph.report.recalculations_avoided == 1
+}
+
+test "a removed formula counts when the formula that fed it changes" {
+  var graph = Graph()
+  clock = graph.source(0)
+  later = graph.formula([clock.signal], sum)
+  graph.release(graph.formula([later], sum))
+  graph.collect()
+  for minute in [1, 1, 2] { _ = graph.set(clock, minute) }
+  expect graph.report.recalculations_avoided == 2
+}
+
+test "a removed formula that nothing could reach wasn't wasting anything" {
+  var graph = Graph()
+  delay = graph.source(0)
+  graph.release(graph.formula([delay.signal], sum))
+  graph.end(delay)
+  graph.collect()
+  expect graph.report.signals_removed == 1 and graph.report.wasteful_formulas_removed == 0
+}
