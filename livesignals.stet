@@ -93,6 +93,15 @@ pub fn Graph.set(edit self, source: Source, value: Int) -> List<Frame> fails Pro
   @settle()
 }
 
+// Changes several sources in one update, so that no display shows some of the changes without the
+// others. If a source is listed twice, its last value is used.
+pub fn Graph.set_together(edit self, changes: [(Source, Int)]) -> List<Frame> fails Problem {
+  var values = Map<Address, Int>()
+  for (source, value) in changes { values[@settable_address_of(source)] = value }
+  for at, value in values { @updater.assign(edit @heap, at, value, edit @report) }
+  @settle()
+}
+
 // Promises that a source will never be set again. It keeps its last value. Ending it twice is
 // harmless.
 pub fn Graph.end(edit self, source: Source) fails Problem {

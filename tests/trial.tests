@@ -13,6 +13,7 @@ pub type Step =
   | formula(Recipe, Picks)
   | show(Pick)
   | set(Pick, Int)
+  | set_together(List<(Pick, Int)>)
   | end(Pick)
   | release(Pick)
   | close(Pick)
@@ -55,6 +56,11 @@ fn Trial.apply(edit self, step: Step) {
     :set(pick, value) => if @settable(pick) is some(node) {
       frames = @graph.set(@source(node), value)
       expect frames == @update_model([(node, value)])
+    }
+    :set_together(picks) => {
+      changes = picks.filter_map(((pick, value)) => (try @settable(pick), value))
+      frames = @graph.set_together(changes.map(((node, value)) => (@source(node), value)))
+      expect frames == @update_model(changes)
     }
     :end(pick) => if @settable(pick) is some(node) {
       @graph.end(@source(node))
@@ -151,6 +157,7 @@ pub fn long_run(seed: u32) -> List<Step> {
       14..=20 => :release(pick)
       21..=22 => :close(pick)
       23..=24 => :collect
+      25..=26 => :set_together(picks.map(each => (each, rng.below(7) - 3)))
       else => :set(pick, value)
     })
   }

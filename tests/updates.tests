@@ -53,3 +53,26 @@ test "a released signal is refused, even after another has taken its place" {
   expect graph.fold([gone.signal], 0, count_steps) fails :released
   expect graph.value(other.signal) == 2
 }
+
+test "sources that are set together make one update" {
+  var graph = Graph()
+  departure = graph.source(615)
+  clock = graph.source(600)
+  countdown = graph.show(graph.formula([departure.signal, clock.signal], difference))
+  steps = graph.fold([departure.signal, clock.signal], 0, count_steps)
+  expect graph.set_together([(clock, 601), (departure, 616)]).is_empty()
+  expect graph.shown(countdown) == 15 and graph.value(steps) == 1
+
+  // The clock ends up where it was, so nothing has changed.
+  expect graph.set_together([(clock, 700), (clock, 601)]).is_empty()
+  expect graph.value(steps) == 1
+}
+
+test "if one of the sources can't be set, none of them is" {
+  var graph = Graph()
+  clock = graph.source(600)
+  ended = graph.source(0)
+  graph.end(ended)
+  expect graph.set_together([(clock, 601), (ended, 1)]) fails :ended
+  expect graph.value(clock.signal) == 600
+}
