@@ -5,6 +5,7 @@ pub module
 import ./core/collector
 import ./core/handles { Handle, Handles }
 import ./core/heap { Address, SignalHeap }
+import ./core/pacer { Pacer }
 import ./core/report as reports
 import ./core/updates { Rule, Updater }
 
@@ -40,7 +41,13 @@ Problem is Shown {
   }
 }
 
+// An automatic graph collects at the end of a call that adds to it or updates it, when enough work
+// has been done to pay for that. A manual one collects only when it's told to.
+pub type Collection = automatic | manual
+
 pub type Graph {
+  collection: Collection,
+  pacer: Pacer = Pacer(),
   heap: SignalHeap = SignalHeap(),
   rules: List<Rule> = [],
   signals: Handles = Handles(),
@@ -50,7 +57,7 @@ pub type Graph {
   pub readonly report: Report = Report {},
 }
 
-pub fn Graph.new() -> Graph { Graph {} }
+pub fn Graph.new(collection: Collection = :automatic) -> Graph { Graph { collection } }
 
 pub fn Graph.source(edit self, initial: Int) -> Source {
   Source { signal: @hold(@heap.add_source(initial)) }
@@ -106,6 +113,7 @@ pub fn Graph.set_together(edit self, changes: [(Source, Int)]) -> List<Frame> fa
 // harmless.
 pub fn Graph.end(edit self, source: Source) fails Problem {
   @heap.end_source(@address_of(source.signal))
+  @pacer.note_garbage()
 }
 
 // Gives up the program's hold on a signal. Whatever depends on it carries on. Releasing a source
@@ -113,6 +121,7 @@ pub fn Graph.end(edit self, source: Source) fails Problem {
 pub fn Graph.release(edit self, signal: Signal) fails Problem {
   at = @signals.remove(signal.handle) else fail :released
   @heap.end_source(at)
+  @pacer.note_garbage()
 }
 
 // Opens a display of a signal. `shown` gives its first value, and later ones come as frames.
@@ -121,6 +130,7 @@ pub fn Graph.show(edit self, signal: Signal) -> Display fails Problem {
   at = @heap.add_dependent(:display, @heap.value(input), 0, [input])
   handle = @displays.add(at)
   @heap.set_link(at, handle.slot)
+  @collect_if_due()
   Display { handle }
 }
 
@@ -132,24 +142,33 @@ pub fn Graph.shown(self, display: Display) -> Int fails Problem {
 pub fn Graph.close(edit self, display: Display) fails Problem {
   at = @displays.remove(display.handle) else fail :closed
   @heap.close_display(at)
+  @pacer.note_garbage()
 }
 
 // Removes whatever can't change a display or a held signal, and replaces whatever can't change at
 // all with a constant. Every value stays the same, and every handle stays valid.
 pub fn Graph.collect(edit self) {
   collector.collect(edit @heap, edit @rules, edit @signals, edit @displays, edit @report)
+  @pacer = Pacer.after_collection(@heap.size(), @signals.slot_count() + @displays.slot_count())
 }
 
 // The size of the simulated heap in 32-bit words, including what hasn't been collected yet.
 pub fn Graph.heap_words(self) -> Int { @heap.size() }
 
+// This moves objects, so an address from before the call is no use after it.
+fn Graph.collect_if_due(edit self) {
+  if @collection is :automatic and @pacer.is_due(@heap.size()) { @collect() }
+}
+
 fn Graph.settle(edit self) -> List<Frame> {
   var frames = List<Frame>()
-  @updater.settle(edit @heap, @rules, edit @report, (slot, value) => {
+  visits = @updater.settle(edit @heap, @rules, edit @report, (slot, value) => {
     handle = @displays.in_slot(slot) else panic("an open display has a handle")
     frames.push(Frame { display: Display { handle }, value })
   })
 
+  @pacer.note_visits(visits)
+  @collect_if_due()
   frames
 }
 
@@ -159,7 +178,11 @@ fn Graph.add_formula(edit self, inputs: [Address], initial: Int, take rule: Rule
   @hold(at)
 }
 
-fn Graph.hold(edit self, at: Address) -> Signal { Signal { handle: @signals.add(at) } }
+fn Graph.hold(edit self, at: Address) -> Signal {
+  handle = @signals.add(at)
+  @collect_if_due()
+  Signal { handle }
+}
 
 fn Graph.address_of(self, signal: Signal) -> Address fails Problem {
   @signals.get(signal.handle) else fail :released

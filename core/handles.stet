@@ -71,6 +71,9 @@ pub fn Handles.remove(edit self, handle: Handle) -> u32? {
   address
 }
 
+// The most handles that have been in use at once.
+pub fn Handles.slot_count(self) -> Size { @slots.size }
+
 // The address of every handle that's in use.
 pub fn Handles.addresses(self) -> List<u32> { @slots.filter_map(slot => slot?.address) }
 

@@ -31,14 +31,17 @@ pub fn Updater.assign(
 
 // Recalculates each formula that has a changed input, and calls `show` with the link and the new
 // value of each open display that has one. A formula's link is its index in the rules.
+// Returns the number of objects that it visited.
 pub fn Updater.settle(
   edit self,
   edit heap: SignalHeap,
   rules: [Rule],
   edit report: Report,
   show: fn(u32, Int),
-) {
+) -> Int {
+  var visits = 0
   while @queue.pop_lowest() is some(at) {
+    visits += 1
     match heap.kind(at) {
       :formula => {
         value = @recalculate(heap, at, rules[heap.link(at)])
@@ -54,6 +57,8 @@ pub fn Updater.settle(
       :constant | :source | :ended_source | :subscriber_list => panic("a subscriber has inputs")
     }
   }
+
+  visits
 }
 
 fn Updater.recalculate(edit self, heap: SignalHeap, at: Address, rule: Rule) -> Int {

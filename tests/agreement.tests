@@ -24,3 +24,15 @@ test "nothing is left once everything has been given up" (seed: u32) {
   trial.run([:collect])
   expect trial.graph.heap_words() == Graph().heap_words()
 }
+
+test "displays show the same values with no collection as with automatic ones" (seed: u32) {
+  steps = long_run(seed).filter(step => step is not :collect)
+  var leaky = Trial { graph: Graph(:manual) }, collected = Trial { graph: Graph(:automatic) }
+  leaky.run(steps)
+  collected.run(steps)
+  expect collected.frames == leaky.frames
+  expect leaky.graph.report.collections == 0 and collected.graph.report.collections > 0
+
+  saved = leaky.graph.report.recalculations - collected.graph.report.recalculations
+  expect collected.graph.report.recalculations_avoided <= saved
+}

@@ -15,7 +15,7 @@ fn run_boats(edit graph: Graph, is_collecting: Bool) {
 }
 
 test "the savings are exact when each removed formula hung on one live signal" {
-  var collected = Graph(), leaky = Graph()
+  var collected = Graph(:manual), leaky = Graph(:manual)
   run_boats(edit collected, true)
   run_boats(edit leaky, false)
   expect leaky.report.recalculations == 210 and leaky.report.recalculations_avoided == 0

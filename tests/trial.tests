@@ -26,11 +26,16 @@ pub data Trial {
   signals: List<Signal> = [],
   sources: Map<Int, Source> = Map(),
   displays: List<Display> = [],
+  frames: List<Frame> = [],
 }
 
 pub fn Trial.run(edit self, steps: [Step]) {
   for step in steps {
+    collections = @graph.report.collections
     @apply(step)
+
+    // A graph that collects by itself does so at the end of a call.
+    if step is not :collect and @graph.report.collections > collections { @model.collect() }
     @expect_same_values()
     @expect_same_report()
   }
@@ -56,11 +61,13 @@ fn Trial.apply(edit self, step: Step) {
     :set(pick, value) => if @settable(pick) is some(node) {
       frames = @graph.set(@source(node), value)
       expect frames == @update_model([(node, value)])
+      @frames.append(frames)
     }
     :set_together(picks) => {
       changes = picks.filter_map(((pick, value)) => (try @settable(pick), value))
       frames = @graph.set_together(changes.map(((node, value)) => (@source(node), value)))
       expect frames == @update_model(changes)
+      @frames.append(frames)
     }
     :end(pick) => if @settable(pick) is some(node) {
       @graph.end(@source(node))

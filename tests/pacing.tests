@@ -1,0 +1,48 @@
+import livesignals { Graph }
+import ./formulas { difference, sum }
+
+test "a steady turnover of boats needs bounded memory and bounded work" {
+  var graph = Graph()
+  clock = graph.source(0)
+  for minute in 1..=5000 {
+    departure = graph.constant(minute)
+    countdown = graph.formula([departure, clock.signal], difference)
+    display = graph.show(countdown)
+    before = graph.report.recalculations
+    _ = graph.set(clock, minute)
+    expect graph.report.recalculations - before < 50 and graph.heap_words() < 1200
+    graph.close(display)
+    graph.release(countdown)
+    graph.release(departure)
+  }
+}
+
+type Loss = release | end | close
+
+test "updates alone bring on a collection, but only once something has been given up" {
+  var graph = Graph()
+  clock = graph.source(0)
+  delay = graph.source(0)
+  total = graph.formula([clock.signal, delay.signal], sum)
+  display = graph.show(total)
+  for minute in 1..=2000 { _ = graph.set(clock, minute) }
+  expect graph.report.collections == 0
+
+  match each(Loss.all) {
+    :release => graph.release(total)
+    :end => graph.end(delay)
+    :close => graph.close(display)
+  }
+
+  for minute in 1..=2000 { _ = graph.set(clock, minute) }
+  expect graph.report.collections == 1
+}
+
+test "a large graph isn't traced again for each small change" {
+  var graph = Graph()
+  clock = graph.source(0)
+  for _ in 0..10_000 { _ = graph.formula([clock.signal], sum) }
+  graph.collect()
+  for value in 0..10_000 { graph.release(graph.constant(value)) }
+  expect graph.report.collections == 1
+}
