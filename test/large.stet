@@ -1,0 +1,52 @@
+// Runs graphs of a million formulas, which would overflow the stack if any trace were recursive,
+// and would hardly finish if an update or a collection took quadratic time.
+import livesignals { Frame, Graph }
+
+const size = 1_000_000
+
+fn plus_one(inputs: [Int]) -> Int { inputs.sum() + 1 }
+
+fn verify(holds: Bool, what: Str) {
+  if not holds { panic("it isn't true that {what}") }
+}
+
+fn deep() {
+  var graph = Graph()
+  clock = graph.source(0)
+  var last = graph.formula([clock.signal], plus_one)
+  for _ in 1..size {
+    next = graph.formula([last], plus_one)
+    graph.release(last)
+    last = next
+  }
+
+  display = graph.show(last)
+  graph.collect()
+  verify(graph.set(clock, 5) == [Frame { display, value: size + 5 }], "a change reaches the end")
+  graph.release(clock.signal)
+  graph.collect()
+  verify(graph.is_constant(last) and graph.value(last) == size + 5, "the end is frozen")
+  verify(graph.report.signals_removed == size and graph.heap_words() < 20, "the rest is removed")
+}
+
+fn wide() {
+  var graph = Graph()
+  clock = graph.source(0)
+  formulas = List.filled_by(size, _ => graph.formula([clock.signal], plus_one))
+  total = graph.formula(formulas, plus_one)
+  for formula in formulas { graph.release(formula) }
+  graph.collect()
+  _ = graph.set(clock, 1)
+  verify(graph.value(total) == 2 * size + 1, "a formula sees all of its inputs")
+  verify(graph.report.recalculations == size + 1, "each formula is recalculated once")
+  graph.release(total)
+  graph.collect()
+  _ = graph.set(clock, 2)
+  verify(graph.report.recalculations == size + 1, "nothing is recalculated once it's removed")
+  verify(graph.report.recalculations_avoided == size, "the savings are counted")
+}
+
+fn main() {
+  deep()
+  wide()
+}
