@@ -96,7 +96,7 @@ pub fn Graph.is_constant(self, signal: Signal) -> Bool fails Problem {
 // display whose value changed, in the order that they were opened.
 pub fn Graph.set(edit self, source: Source, value: Int) -> List<Frame> fails Problem {
   at = @settable_address_of(source)
-  @updater.assign(edit @heap, at, value, edit @report)
+  @updater.change(edit @heap, at, value, edit @report)
   @settle()
 }
 
@@ -105,7 +105,7 @@ pub fn Graph.set(edit self, source: Source, value: Int) -> List<Frame> fails Pro
 pub fn Graph.set_together(edit self, changes: [(Source, Int)]) -> List<Frame> fails Problem {
   var values = Map<Address, Int>()
   for (source, value) in changes { values[@settable_address_of(source)] = value }
-  for at, value in values { @updater.assign(edit @heap, at, value, edit @report) }
+  for at, value in values { @updater.change(edit @heap, at, value, edit @report) }
   @settle()
 }
 

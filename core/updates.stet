@@ -11,22 +11,16 @@ pub type Updater { queue: AddressQueue, values: List<Int> }
 
 pub fn Updater.new() -> Updater { Updater { queue: AddressQueue(), values: [] } }
 
-// Gives a source or a formula a value. What depends on it is out of date until `settle` is done.
-pub fn Updater.assign(
+// Gives a source a value. What depends on it is out of date until `settle` is called.
+pub fn Updater.change(
   edit self,
   edit heap: SignalHeap,
-  at: Address,
+  source: Address,
   value: Int,
   edit report: Report,
 ) {
-  // An update goes no further than a signal whose value stays the same.
-  if value == heap.value(at) { return }
-  heap.set_value(at, value)
   @queue.cover(heap.size())
-  for subscriber in heap.subscribers(at) { @queue.add(subscriber) }
-
-  // This can grow with the square of the running time. It's a lower bound, so it may stop growing.
-  report.recalculations_avoided = report.recalculations_avoided.saturating_add(heap.savings(at))
+  @assign(edit heap, source, value, edit report)
 }
 
 // Recalculates each formula that has a changed input, and calls `show` with the link and the new
@@ -68,4 +62,20 @@ fn Updater.recalculate(edit self, heap: SignalHeap, at: Address, rule: Rule) -> 
     :stateless(calculate) => calculate(@values)
     :fold(step) => step(heap.value(at), @values)
   }
+}
+
+inline fn Updater.assign(
+  edit self,
+  edit heap: SignalHeap,
+  at: Address,
+  value: Int,
+  edit report: Report,
+) {
+  // An update goes no further than a signal whose value stays the same.
+  if value == heap.value(at) { return }
+  heap.set_value(at, value)
+  for subscriber in heap.subscribers(at) { @queue.add(subscriber) }
+
+  // This can grow with the square of the running time. It's a lower bound, so it may stop growing.
+  report.recalculations_avoided = report.recalculations_avoided.saturating_add(heap.savings(at))
 }
