@@ -79,6 +79,11 @@ pub fn Handles.addresses(self) -> List<u32> { @slots.filter_map(slot => slot?.ad
 
 // Points each handle at the place that its object has moved to.
 pub fn Handles.relocate(edit self, new_address: fn(u32) -> u32) {
+  claim every handle: Handle { (@get(handle) is none) == ((old self).get(handle) is none) }
+  claim every handle: Handle {
+    if (old self).has_expired(handle) { @has_expired(handle) }
+  }
+
   for edit slot in @slots {
     if edit slot is some(entry) { entry.address = new_address(entry.address) }
   }
