@@ -18,3 +18,14 @@
    formula whose inputs have all finished is a constant.
 6. A handle that I've given up never reads or changes anything again.
 7. The report never claims more savings than there were.
+
+## Other rules
+- An update's frames come in the order that their displays were opened, at most one for each.
+- A display's first value isn't a frame. It's read with `shown`.
+- If `set_together` lists a source twice, the last value is used.
+- A fold doesn't step when it's made, but only on later changes.
+- Ending a source twice is harmless. Releasing a signal or closing a display twice fails.
+- A formula with no inputs is frozen at the next collection.
+- A formula that nothing needs is still recalculated until it's collected, so its function has to
+  cope with its inputs' later values.
+- The savings in the report stop growing at their largest value, instead of overflowing.

@@ -2,3 +2,123 @@
 
 A collector for reactive values. It keeps whatever can still change something visible, and freezes
 formulas whose inputs can never change again.
+
+A *signal* is a 64-bit integer that updates whenever its sources do. You build a graph of them, show
+some on displays, and let go of what you've finished with. You never unsubscribe anything.
+
+```stet
+import livesignals { Graph }
+
+fn difference(inputs: [Int]) -> Int { inputs[0] - inputs[1] }
+
+fn main() {
+  var graph = Graph()
+  clock = graph.source(600)
+  departure = graph.source(615)
+  countdown = graph.formula([departure.signal, clock.signal], difference)
+  display = graph.show(countdown)
+  graph.release(countdown)  // The display keeps it alive.
+
+  for frame in graph.set(clock, 610) { Console.print("{frame.value} min") }  // 5 min
+
+  // The boat leaves.
+  graph.close(display)
+  graph.release(departure.signal)
+  graph.collect()  // This would also happen by itself, in time.
+  _ = graph.set(clock, 620)
+  Console.print("{graph.report.recalculations_avoided} avoided")  // 1 avoided
+}
+```
+
+To use the package, run `stet add PATH/TO/THIS/FOLDER piers/livesignals` in your project, and write
+the import as `piers/livesignals`. demo/main.stet runs a day at Eminönü pier, with collection and
+without. Build and run it with `stet build demo/main.stet -o tmp/demo && tmp/demo`.
+
+## Calls
+
+| Call | What it does |
+|-|-|
+| `Graph()` | Makes a graph that collects by itself. `Graph(:manual)` waits to be told. |
+| `source(initial)` | Adds a signal that you set. Its `.signal` goes wherever a signal is wanted. |
+| `constant(value)` | Adds a signal that never changes. |
+| `formula(inputs, calculate)` | Adds a signal that's a function of others. |
+| `fold(inputs, initial, step)` | Adds a formula with state. It steps once in each update that changes an input. |
+| `set(source, value)` | Updates the graph, and returns a frame for each display that changed. |
+| `set_together(changes)` | The same, for several `(source, value)` pairs in one update. |
+| `end(source)` | Promises that the source won't be set again. |
+| `value(signal)` | Reads a signal. |
+| `is_constant(signal)` | Says whether it's a constant, or has been replaced with one. |
+| `release(signal)` | Gives up your hold on a signal. Releasing a source also ends it. |
+| `show(signal)`, `shown(display)`, `close(display)` | Open, read and close a display. |
+| `collect()` | Collects now. |
+| `report`, `heap_words()` | Give the totals so far, and the heap's size. |
+
+- You hold each signal that you make until you `release` it. Dropping the handle isn't enough.
+- A formula takes a named function. To store arguments with it, write `delayed(_, due)`.
+- Setting a source to the value that it has does nothing. To count events, set it to a number that
+  changes each time.
+- A call on a released signal, an ended source or a closed display fails with `:released`, `:ended`
+  or `:closed`, and changes nothing. An ended source can still be read, used as an input or released.
+- Use a handle only with the graph that made it. That isn't checked.
+
+## The report
+
+`graph.report` counts collections, signals removed, formulas frozen, words freed and recalculations
+done. Two more numbers measure the waste:
+
+- `wasteful_formulas_removed` is how many removed formulas a source could still reach, and so would
+  have gone on being recalculated for nobody.
+- `recalculations_avoided` is a lower bound on the recalculations that this has saved. A removed
+  formula counts each time that its oldest surviving input changes. That's exact for one that hung
+  on a single live signal, such as a countdown on a clock. It leaves out those further down a
+  removed branch.
+
+## How it works
+
+The graph lives in a simulated heap of 32-bit words (core/heap.stet), where inputs always come before
+what depends on them. An update takes addresses lowest first from a bitmap, so it recalculates only
+formulas with a changed input, once each.
+
+A collection (core/collector.stet) traces forward from the sources that can still fire, and then
+backward from the displays and the held signals. It copies what's needed to a new heap:
+
+| | A live source reaches it | None does |
+|-|-|-|
+| **A display or a held signal needs it** | kept | frozen, and cut off from its inputs |
+| **Nothing needs it** | removed, as waste | removed |
+
+The call that collects waits for the whole collection. If a pause matters, use `Graph(:manual)` and
+collect between frames. The heap can hold 2^32 words (16 GiB), and the program panics beyond that.
+
+bench/main.stet gave these times, for graphs of a million formulas on one core:
+
+| | Time |
+|-|-:|
+| Adding a formula | 60 ns |
+| Recalculating a formula | 20 to 30 ns |
+| Updating one display, the same one each time | 50 ns |
+| Updating one display, a random one each time | 1.3 µs |
+| Collecting, for each formula kept or removed | 110 or 25 ns |
+| A boat's whole life, with a million coming and going | 0.5 µs |
+| The same with no collection, over just 10,000 boats | 120 µs |
+
+## What's proved and what's tested
+
+**Proved,** of the handle table (core/handles.stet): a removed handle never finds anything again,
+adding or removing one handle leaves the others as they were, and moving objects neither loses a
+handle nor revives one. That the graph uses the table correctly is only tested.
+
+**Tested,** by examples and by generated runs against a plain model that never removes anything:
+
+- Every display shows the same sequence of values with no collection, with automatic ones, and with
+  one after every step.
+- A held signal keeps its state, even when nothing displays it.
+- A formula is frozen only when all its inputs have ended or been frozen.
+- No display shows a mix of old and new inputs.
+- A collection removes and freezes all that it can.
+- The report's counts of signals and recalculations match the model's, and it never overstates the
+  savings.
+
+test/large.stet runs graphs that are a million formulas deep and a million wide.
+
+**Checked at run time:** every read and write stays inside the heap, and addresses fit in 32 bits.
