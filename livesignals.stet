@@ -162,12 +162,12 @@ fn Graph.collect_if_due(edit self) {
 
 fn Graph.settle(edit self) -> List<Frame> {
   var frames = List<Frame>()
-  visits = @updater.settle(edit @heap, @rules, edit @report, (slot, value) => {
+  reads = @updater.settle(edit @heap, @rules, edit @report, (slot, value) => {
     handle = @displays.in_slot(slot) else panic("an open display has a handle")
     frames.push(Frame { display: Display { handle }, value })
   })
 
-  @pacer.note_visits(visits)
+  @pacer.note_reads(reads)
   @collect_if_due()
   frames
 }

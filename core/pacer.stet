@@ -1,14 +1,14 @@
 // Decides when a graph collects by itself. A collection takes time in proportion to the heap, so
 // waiting until the graph has done as much other work keeps the cost of each call constant on
-// average. Work is counted in words allocated and in objects that updates have visited.
+// average. Work is counted in words allocated and in inputs that updates have read.
 
 // Below this, a collection's fixed costs would outweigh what it could save.
 const min_work = 1024
 
 pub type Pacer {
-  // A collection is due when the heap's size plus the visits since the last one reaches this.
+  // A collection is due when the heap's size plus the reads since the last one reaches this.
   threshold: Int = min_work,
-  visits: Int = 0,
+  reads: Int = 0,
   may_have_garbage: Bool = false,
 }
 
@@ -19,11 +19,11 @@ pub fn Pacer.after_collection(heap_words: Size, slots: Int) -> Pacer {
   Pacer { threshold: heap_words + max(heap_words + slots, min_work) }
 }
 
-pub fn Pacer.note_visits(edit self, count: Int) { @visits += count }
+pub fn Pacer.note_reads(edit self, count: Int) { @reads += count }
 
 // Until something is released, ended or closed, the graph isn't worth tracing again.
 pub fn Pacer.note_garbage(edit self) { @may_have_garbage = true }
 
 pub fn Pacer.is_due(self, heap_words: Size) -> Bool {
-  @may_have_garbage and heap_words + @visits >= @threshold
+  @may_have_garbage and heap_words + @reads >= @threshold
 }

@@ -25,7 +25,7 @@ pub fn Updater.change(
 
 // Recalculates each formula that has a changed input, and calls `show` with the link and the new
 // value of each open display that has one. A formula's link is its index in the rules.
-// Returns the number of objects that it visited.
+// Returns the number of inputs that the objects it visited have, as a measure of its work.
 pub fn Updater.settle(
   edit self,
   edit heap: SignalHeap,
@@ -33,9 +33,9 @@ pub fn Updater.settle(
   edit report: Report,
   show: fn(u32, Int),
 ) -> Int {
-  var visits = 0
+  var reads = 0
   while @queue.pop_lowest() is some(at) {
-    visits += 1
+    reads += heap.inputs(at).size
     match heap.kind(at) {
       :formula => {
         value = @recalculate(heap, at, rules[heap.link(at)])
@@ -52,7 +52,7 @@ pub fn Updater.settle(
     }
   }
 
-  visits
+  reads
 }
 
 fn Updater.recalculate(edit self, heap: SignalHeap, at: Address, rule: Rule) -> Int {

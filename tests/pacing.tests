@@ -46,3 +46,13 @@ test "a large graph isn't traced again for each small change" {
   for value in 0..10_000 { graph.release(graph.constant(value)) }
   expect graph.report.collections == 1
 }
+
+test "an abandoned formula with many inputs is collected after a few updates" {
+  var graph = Graph()
+  gates = List.filled_by(2000, _ => graph.source(0))
+  total = graph.formula(gates.map(gate => gate.signal), sum)
+  graph.collect()
+  graph.release(total)
+  for passengers in 1..=100 { _ = graph.set(gates[0], passengers) }
+  expect graph.report.signals_removed == 1 and graph.report.recalculations < 20
+}
