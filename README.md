@@ -94,13 +94,13 @@ bench/main.stet gave these times, for graphs of a million formulas on one core:
 
 | | Time |
 |-|-:|
-| Adding a formula | 60 ns |
+| Adding a formula | 40 to 130 ns |
 | Recalculating a formula | 20 to 30 ns |
 | Updating one display, the same one each time | 50 ns |
-| Updating one display, a random one each time | 1.3 µs |
+| Updating one display, a random one each time | 1.4 µs |
 | Collecting, for each formula kept or removed | 110 or 25 ns |
-| A boat's whole life, with a million coming and going | 0.5 µs |
-| The same with no collection, over just 10,000 boats | 120 µs |
+| A boat's whole life, with a million coming and going | 0.4 µs |
+| The same with no collection, over just 10,000 boats | 100 µs |
 
 ## What's proved and what's tested
 
