@@ -1,5 +1,5 @@
 // Times the package on large graphs. The argument is the number of formulas, or else a million.
-import livesignals { Collection, Graph, Source }
+import livesignals { Collection, Graph, Signal, Source }
 import random
 
 fn sum(inputs: [Int]) -> Int { inputs.sum() }
@@ -77,6 +77,62 @@ fn turnover(collection: Collection, boats: Int) {
   })
 }
 
+fn tiny_graphs(count: Int) {
+  time("make, update and drop a graph of two formulas", count, () => {
+    for value in 1..=count {
+      var graph = Graph()
+      clock = graph.source(0)
+      _ = graph.show(graph.formula([clock.signal, graph.formula([clock.signal], sum)], sum))
+      _ = graph.set(clock, value)
+    }
+  })
+}
+
+// No two formulas are wired alike. Each has up to five inputs, drawn from all that came before it.
+fn tangle(size: Int) {
+  var graph = Graph(:manual), rng = random.new(1)
+  sources = List.filled_by(size.ceil_div(10), _ => graph.source(0))
+  var signals = sources.map(source => source.signal), inputs = List<Signal>()
+  time("add a formula, to a tangle", size, () => {
+    for _ in 0..size {
+      inputs.clear()
+      for _ in 0..=rng.below(5) { inputs.push(signals[rng.below(signals.size)]) }
+      signals.push(graph.formula(inputs, checksum))
+      if rng.below(4) == 0 { _ = graph.show(signals[signals.size - 1]) }
+    }
+  })
+
+  // The first run counts the recalculations, and the second repeats them.
+  for source in sources.first_items(1000) { _ = graph.set(source, 1) }
+  time("recalculate a formula, in a tangle", max(graph.report.recalculations, 1), () => {
+    for source in sources.first_items(1000) { _ = graph.set(source, 2) }
+  })
+
+  time("collect, for each formula kept in a tangle", size, () => graph.collect())
+}
+
+fn checksum(inputs: [Int]) -> Int { inputs.sum() % 1_000_003 }
+
+// Boats leave in a random order, so each stays among others that are long gone.
+fn random_turnover(boats: Int) {
+  var graph = Graph(), rng = random.new(1), listed = List<(Source, livesignals.Display)>()
+  clock = graph.source(0)
+  time("one of {boats.with_commas()} boats that leave at random", boats, () => {
+    for minute in 1..=boats {
+      delay = graph.source(0)
+      expected = graph.formula([clock.signal, delay.signal], sum)
+      listed.push((delay, graph.show(expected)))
+      graph.release(expected)
+      if minute % 1000 == 0 { _ = graph.set(clock, minute) }
+      if listed.size > 10_000 {
+        (source, display) = listed.swap_remove(rng.below(listed.size))
+        graph.close(display)
+        graph.release(source.signal)
+      }
+    }
+  })
+}
+
 fn main() -> u8 {
   size = match Env.args() {
     [] => 1_000_000
@@ -90,6 +146,9 @@ fn main() -> u8 {
   one_clock(size)
   long_chain(size)
   small_updates(size)
+  tiny_graphs(size)
+  tangle(size)
+  random_turnover(size)
   turnover(:automatic, size)
 
   // A manual graph that's never collected takes quadratic time, so it gets fewer boats.
