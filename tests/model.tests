@@ -31,6 +31,8 @@ pub data Node {
   is_held: Bool = true,
   is_removed: Bool = false,
   is_constant: Bool = false,
+  // The removed formulas whose oldest surviving input this was.
+  savings: Int = 0,
 }
 
 pub data Screen { node: Int, is_open: Bool = true }
@@ -41,6 +43,7 @@ pub data Model {
   wasteful_formulas_removed: Int = 0,
   recalculations_of_kept: Int = 0,
   recalculations_of_removed: Int = 0,
+  recalculations_avoided: Int = 0,
 }
 
 // A formula with state starts at zero.
@@ -71,6 +74,10 @@ pub fn Model.update(edit self, changes: [(Int, Int)]) -> List<(Int, Int)> {
     }
   }
 
+  for id, node in @nodes {
+    if node.value != before[id] and not node.is_removed { @recalculations_avoided += node.savings }
+  }
+
   var frames = List<(Int, Int)>()
   for id, screen in @screens {
     value = @nodes[screen.node].value
@@ -95,7 +102,12 @@ pub fn Model.collect(edit self) {
 
   for id in 0..@nodes.size {
     is_newly_removed = not is_needed[id] and not @nodes[id].is_removed
-    if is_newly_removed and can_change[id] { @wasteful_formulas_removed += 1 }
+    if is_newly_removed and can_change[id] {
+      @wasteful_formulas_removed += 1
+      survivors = @nodes[id].inputs.filter(input => is_needed[input] and can_change[input])
+      if survivors.min() is some(oldest) { @nodes[oldest].savings += 1 }
+    }
+
     if is_newly_removed { @nodes[id].is_removed = true }
     if is_needed[id] and not can_change[id] { @nodes[id].is_constant = true }
   }

@@ -7,10 +7,13 @@ import ./model { Model, Node, Recipe, Screen, calculate }
 pub type Pick = u8
 pub type Picks = List<Pick> where it.size <= 4
 
+// Whether a formula's function is stored with arguments.
+pub type Form = bare | with_arguments
+
 pub type Step =
   | source(Int)
   | constant(Int)
-  | formula(Recipe, Picks)
+  | formula(Recipe, Form, Picks)
   | show(Pick)
   | set(Pick, Int)
   | set_together(List<(Pick, Int)>)
@@ -27,81 +30,131 @@ pub data Trial {
   sources: Map<Int, Source> = Map(),
   displays: List<Display> = [],
   frames: List<Frame> = [],
+  collections: Int = 0,
 }
 
 pub fn Trial.run(edit self, steps: [Step]) {
   for step in steps {
-    collections = @graph.report.collections
     @apply(step)
-
-    // A graph that collects by itself does so at the end of a call.
-    if step is not :collect and @graph.report.collections > collections { @model.collect() }
-    @expect_same_values()
-    @expect_same_report()
+    @expect_agreement()
   }
 }
 
 fn Trial.apply(edit self, step: Step) {
   match step {
-    :source(value) => {
-      source = @graph.source(value)
-      @sources[@signals.size] = source
-      @signals.push(source.signal)
-      @model.nodes.push(Node { value, can_be_set: true })
+    :source(value) => _ = @add_source(value)
+    :constant(value) => _ = @add_constant(value)
+    :formula(recipe, form, picks) => {
+      _ = @add_formula(recipe, form, picks.filter_map(pick => @held(pick)))
     }
-    :constant(value) => {
-      @signals.push(@graph.constant(value))
-      @model.nodes.push(Node { value, is_constant: true })
-    }
-    :formula(recipe, picks) => @add_formula(recipe, picks.filter_map(pick => @held(pick)))
-    :show(pick) => if @held(pick) is some(node) {
-      @displays.push(@graph.show(@signals[node]))
-      @model.screens.push(Screen { node })
-    }
-    :set(pick, value) => if @settable(pick) is some(node) {
-      frames = @graph.set(@source(node), value)
-      expect frames == @update_model([(node, value)])
-      @frames.append(frames)
-    }
+    :show(pick) => if @held(pick) is some(node) { _ = @show(node) }
+    :set(pick, value) => if @settable(pick) is some(node) { @set(node, value) }
     :set_together(picks) => {
-      changes = picks.filter_map(((pick, value)) => (try @settable(pick), value))
-      frames = @graph.set_together(changes.map(((node, value)) => (@source(node), value)))
-      expect frames == @update_model(changes)
-      @frames.append(frames)
+      @set_together(picks.filter_map(((pick, value)) => (try @settable(pick), value)))
     }
-    :end(pick) => if @settable(pick) is some(node) {
-      @graph.end(@source(node))
-      @model.nodes[node].can_be_set = false
-    }
-    :release(pick) => if @held(pick) is some(node) {
-      @graph.release(@signals[node])
-      @model.release(node)
-    }
+    :end(pick) => if @settable(pick) is some(node) { @end(node) }
+    :release(pick) => if @held(pick) is some(node) { @release(node) }
     :close(pick) => if choose(@model.screens, pick, screen => screen.is_open) is some(screen) {
-      @graph.close(@displays[screen])
-      @model.screens[screen].is_open = false
+      @close(screen)
     }
-    :collect => {
-      @graph.collect()
-      @model.collect()
-    }
+    :collect => @collect()
   }
 }
 
-fn Trial.add_formula(edit self, recipe: Recipe, nodes: [Int]) {
+pub fn Trial.add_source(edit self, value: Int) -> Int {
+  source = @graph.source(value)
+  @sources[@signals.size] = source
+  @model.nodes.push(Node { value, can_be_set: true })
+  @keep(source.signal)
+}
+
+pub fn Trial.add_constant(edit self, value: Int) -> Int {
+  @model.nodes.push(Node { value, is_constant: true })
+  @keep(@graph.constant(value))
+}
+
+pub fn Trial.add_formula(edit self, recipe: Recipe, form: Form, nodes: [Int]) -> Int {
   inputs = nodes.map(node => @signals[node])
-  signal = if recipe.has_state() {
-    @graph.fold(inputs, 0, calculate(recipe, _, _))
-  } else {
-    @graph.formula(inputs, calculate(recipe, 0, _))
-  }
-
-  @signals.push(signal)
   @model.add_formula(recipe, nodes)
+  @keep(match (form, recipe) {
+    (:bare, :mix) => @graph.formula(inputs, mix)
+    (:bare, :largest) => @graph.formula(inputs, largest)
+    (:bare, :parity) => @graph.formula(inputs, parity)
+    (:bare, :history) => @graph.fold(inputs, 0, history)
+    (:bare, :count) => @graph.fold(inputs, 0, count)
+    (:with_arguments, :history | :count) => @graph.fold(inputs, 0, calculate(recipe, _, _))
+    (:with_arguments, :mix | :largest | :parity) => @graph.formula(inputs, calculate(recipe, 0, _))
+  })
 }
 
-fn Trial.update_model(edit self, changes: [(Int, Int)]) -> List<Frame> {
-  @model.update(changes).map(((screen, value)) => Frame { display: @displays[screen], value })
+fn mix(inputs: [Int]) -> Int { calculate(:mix, 0, inputs) }
+
+fn largest(inputs: [Int]) -> Int { calculate(:largest, 0, inputs) }
+
+fn parity(inputs: [Int]) -> Int { calculate(:parity, 0, inputs) }
+
+fn history(previous: Int, inputs: [Int]) -> Int { calculate(:history, previous, inputs) }
+
+fn count(previous: Int, inputs: [Int]) -> Int { calculate(:count, previous, inputs) }
+
+pub fn Trial.show(edit self, node: Int) -> Int {
+  @displays.push(@graph.show(@signals[node]))
+  @model.screens.push(Screen { node })
+  @follow_collection()
+  @displays.size - 1
+}
+
+pub fn Trial.set(edit self, node: Int, value: Int) {
+  @expect_update([(node, value)], @graph.set(@source(node), value))
+}
+
+pub fn Trial.set_together(edit self, changes: [(Int, Int)]) {
+  frames = @graph.set_together(changes.map(((node, value)) => (@source(node), value)))
+  @expect_update(changes, frames)
+}
+
+pub fn Trial.end(edit self, node: Int) {
+  @graph.end(@source(node))
+  @model.nodes[node].can_be_set = false
+}
+
+pub fn Trial.release(edit self, node: Int) {
+  @graph.release(@signals[node])
+  @model.release(node)
+}
+
+pub fn Trial.close(edit self, screen: Int) {
+  @graph.close(@displays[screen])
+  @model.screens[screen].is_open = false
+}
+
+pub fn Trial.collect(edit self) {
+  @graph.collect()
+  @follow_collection()
+}
+
+fn Trial.keep(edit self, signal: Signal) -> Int {
+  @signals.push(signal)
+  @follow_collection()
+  @signals.size - 1
+}
+
+// A graph that collects by itself does so at the end of a call.
+fn Trial.follow_collection(edit self) {
+  if @graph.report.collections > @collections { @model.collect() }
+  @collections = @graph.report.collections
+}
+
+fn Trial.expect_update(edit self, changes: [(Int, Int)], frames: [Frame]) {
+  changed = @model.update(changes)
+  expect frames == changed.map(((screen, value)) => Frame { display: @displays[screen], value })
+  @frames.extend(frames)
+  @follow_collection()
+}
+
+pub fn Trial.expect_agreement(self) {
+  @expect_same_values()
+  @expect_same_report()
 }
 
 fn Trial.expect_same_values(self) {
@@ -130,6 +183,7 @@ fn Trial.expect_same_report(self) {
   expect report.formulas_frozen == frozen
   expect report.wasteful_formulas_removed == @model.wasteful_formulas_removed
   expect report.recalculations == @model.recalculations_of_kept
+  expect report.recalculations_avoided == @model.recalculations_avoided
   expect report.recalculations_avoided <= @model.recalculations_of_removed
 }
 
@@ -158,7 +212,7 @@ pub fn long_run(seed: u32) -> List<Step> {
     steps.push(match rng.below(32) {
       0..=2 => :source(value)
       3 => :constant(value)
-      4..=9 => :formula(Recipe.all[rng.below(Recipe.all.size)], picks)
+      4..=9 => :formula(Recipe.all[rng.below(Recipe.all.size)], Form.all[rng.below(2)], picks)
       10..=12 => :show(pick)
       13 => :end(pick)
       14..=20 => :release(pick)

@@ -76,3 +76,15 @@ test "if one of the sources can't be set, none of them is" {
   expect graph.set_together([(clock, 601), (ended, 1)]) fails :ended
   expect graph.value(clock.signal) == 600
 }
+
+fn signed_like(inputs: [Int], sign: F64) -> Int {
+  if 1.0 / sign < 0.0 { -inputs[0] } else { inputs[0] }
+}
+
+test "each formula keeps its own arguments, even if they're equal to another's" {
+  var graph = Graph()
+  clock = graph.source(0)
+  formulas = [0.0, -0.0].map(sign => graph.formula([clock.signal], signed_like(_, sign)))
+  _ = graph.set(clock, 5)
+  expect formulas.map(formula => graph.value(formula)) == [5, -5]
+}
