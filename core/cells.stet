@@ -1,0 +1,39 @@
+// The heap is divided into pages of 64 cells, so that one word can stand for any set of a page's
+// cells. A cell's position in its page is its lane.
+
+pub const lanes_per_page = 64
+
+// A cell's address in the heap.
+pub type Cell = u32
+pub type PageNumber = u32
+pub type Lane = Int where 0 <= it < lanes_per_page
+
+// A set of lanes, with a bit for each.
+pub type Lanes = u64
+
+pub const all_lanes: Lanes = u64.max_value()
+
+pub fn cell_at(page: PageNumber, lane: Lane) -> Cell { u32(Int(page) * lanes_per_page + lane) }
+
+pub fn page_of(cell: Cell) -> PageNumber { cell / lanes_per_page }
+
+pub fn lane_of(cell: Cell) -> Lane { Int(cell % lanes_per_page) }
+
+pub fn only(lane: Lane) -> Lanes { u64(1) << lane }
+
+pub fn has_lane(lanes: Lanes, lane: Lane) -> Bool { (lanes >> lane) & 1 != 0 }
+
+pub fn lowest_lane(lanes: Lanes) -> Lane {
+  require lanes != 0
+
+  lanes.trailing_zeros()
+}
+
+// Visits the lanes from the lowest to the highest.
+pub inline fn each_lane(lanes: Lanes, visit: fn(Lane)) {
+  var rest = lanes
+  while rest != 0 {
+    visit(lowest_lane(rest))
+    rest &= rest - 1
+  }
+}

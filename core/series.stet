@@ -1,0 +1,56 @@
+// A number for each lane of a page. Signals that a loop makes tend to have evenly spaced inputs and
+// ages, so the numbers are only listed once one of them breaks the pattern.
+import ./cells { Lane, Lanes, each_lane, lanes_per_page, lowest_lane }
+
+// The pattern is `origin + step * lane` modulo 2^32, so that a step can go down as well as up.
+pub type Series { origin: u32 = 0, step: u32 = 0, listed: Box<[u32; lanes_per_page]>? = none }
+
+pub fn Series.new() -> Series { Series {} }
+
+pub inline fn Series.get(self, lane: Lane) -> u32 {
+  if @listed is some(numbers) { numbers.value[lane] } else { @in_pattern(lane) }
+}
+
+// Gives a lane its number. The other lanes in `kept` keep theirs, and the rest may lose them.
+pub inline fn Series.set(edit self, lane: Lane, number: u32, kept: Lanes) {
+  if kept == 0 {
+    self = Series { origin: number }
+  } else if edit @listed is some(numbers) {
+    numbers.value[lane] = number
+  } else if @in_pattern(lane) != number {
+    @change_pattern(lane, number, kept)
+  }
+}
+
+fn Series.in_pattern(self, lane: Lane) -> u32 { @origin +% @step *% u32(lane) }
+
+fn Series.change_pattern(edit self, lane: Lane, number: u32, kept: Lanes) {
+  other = lowest_lane(kept)
+  if kept.is_power_of_two() and other != lane {
+    rise = Int(number) - Int(@in_pattern(other))
+    if rise % (lane - other) == 0 {
+      @step = u32.wrap(rise / (lane - other))
+      @origin = number -% @step *% u32(lane)
+      return
+    }
+  }
+
+  var numbers = [number; lanes_per_page]
+  each_lane(kept, each => { numbers[each] = @in_pattern(each) })
+  numbers[lane] = number
+  @listed = Box.of(numbers)
+}
+
+// A series of 64-bit numbers. Their upper halves are nearly always the same, and so take no room.
+pub type WideSeries { low: Series = Series(), high: Series = Series() }
+
+pub fn WideSeries.new() -> WideSeries { WideSeries {} }
+
+pub inline fn WideSeries.get(self, lane: Lane) -> u64 {
+  (u64(@high.get(lane)) << 32) | u64(@low.get(lane))
+}
+
+pub inline fn WideSeries.set(edit self, lane: Lane, number: u64, kept: Lanes) {
+  @low.set(lane, u32.wrap(number), kept)
+  @high.set(lane, u32(number >> 32), kept)
+}
