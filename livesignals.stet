@@ -2,12 +2,15 @@
 
 pub module
 
+import ./core/cells { Cell, cell_at, each_lane }
 import ./core/collector
-import ./core/handles { Handle, Handles }
-import ./core/heap { Address, SignalHeap }
+import ./core/display_table { DisplayNumber }
+import ./core/heap { SignalHeap }
 import ./core/pacer { Pacer }
+import ./core/page_handles { Handle }
 import ./core/report as reports
-import ./core/updates { Rule, Updater }
+import ./core/runs { Runs }
+import ./core/updates { Updater }
 
 // Refers to a signal, and keeps it alive until it's released. Copies of it are all the same hold.
 // Nothing ties it to one graph, so use it only with the graph that it came from.
@@ -17,7 +20,7 @@ pub type Signal { handle: Handle }
 pub type Source { pub readonly signal: Signal }
 
 // A visible output. It keeps its signal alive until it's closed.
-pub type Display { handle: Handle }
+pub type Display { number: DisplayNumber }
 
 Signal is Equal
 Source is Equal
@@ -49,11 +52,11 @@ pub type Graph {
   collection: Collection,
   pacer: Pacer = Pacer(),
   heap: SignalHeap = SignalHeap(),
-  rules: List<Rule> = [],
-  signals: Handles = Handles(),
-  // A display's link in the heap is its slot in this table.
-  displays: Handles = Handles(),
   updater: Updater = Updater(),
+  // Scratch space, which is kept so that calls needn't allocate.
+  cells: List<Cell> = [],
+  values: List<Int> = [],
+  runs: Runs<Frame> = Runs(),
   pub readonly report: Report = Report {},
 }
 
@@ -68,9 +71,9 @@ pub fn Graph.constant(edit self, value: Int) -> Signal { @hold(@heap.add_constan
 // Adds a signal whose value is always `calculate` of its inputs' values, in the order given.
 pub fn Graph.formula(edit self, inputs: [Signal], take calculate: fn([Int]) -> Int) -> Signal
     fails Problem {
-  addresses = inputs.map(input => @address_of(input))
-  initial = calculate(addresses.map(at => @heap.value(at)))
-  @add_formula(addresses, initial, :stateless(calculate))
+  @look_up(inputs)
+  initial = calculate(@values)
+  @hold(@heap.add_formula(:stateless(calculate), @cells, initial))
 }
 
 // Adds a formula that has state, such as a count or a maximum. It starts at `initial`. In each
@@ -81,115 +84,145 @@ pub fn Graph.fold(
   initial: Int,
   take step: fn(Int, [Int]) -> Int,
 ) -> Signal fails Problem {
-  addresses = inputs.map(input => @address_of(input))
-  @add_formula(addresses, initial, :fold(step))
+  @look_up(inputs)
+  @hold(@heap.add_formula(:fold(step), @cells, initial))
 }
 
-pub fn Graph.value(self, signal: Signal) -> Int fails Problem { @heap.value(@address_of(signal)) }
+pub fn Graph.value(self, signal: Signal) -> Int fails Problem { @heap.values[@cell_of(signal)] }
 
 // Whether a signal was made as a constant, or a collection has since replaced it with one.
 pub fn Graph.is_constant(self, signal: Signal) -> Bool fails Problem {
-  @heap.kind(@address_of(signal)) is :constant
+  @heap.is_constant(@cell_of(signal))
 }
 
 // Changes a source, and brings everything that depends on it up to date. Returns a frame for each
 // display whose value changed, in the order that they were opened.
 pub fn Graph.set(edit self, source: Source, value: Int) -> List<Frame> fails Problem {
-  at = @settable_address_of(source)
-  @updater.change(edit @heap, at, value, edit @report)
+  cell = @settable_cell_of(source)
+  if @heap.values[cell] != value {
+    @heap.values[cell] = value
+    @updater.note_change(@heap, cell)
+  }
+
   @settle()
 }
 
 // Changes several sources in one update, so that no display shows some of the changes without the
 // others. If a source is listed twice, its last value is used.
 pub fn Graph.set_together(edit self, changes: [(Source, Int)]) -> List<Frame> fails Problem {
-  var values = Map<Address, Int>()
-  for (source, value) in changes { values[@settable_address_of(source)] = value }
-  for at, value in values { @updater.change(edit @heap, at, value, edit @report) }
+  @cells.clear()
+  for (source, _) in changes { @cells.push(@settable_cell_of(source)) }
+
+  // A source that's listed twice may end up as it was, so the values are compared afterward.
+  @values.clear()
+  for cell in @cells { @values.push(@heap.values[cell]) }
+  for position, cell in @cells { @heap.values[cell] = changes[position].1 }
+  for position, cell in @cells {
+    if @heap.values[cell] != @values[position] { @updater.note_change(@heap, cell) }
+  }
+
   @settle()
 }
 
 // Promises that a source will never be set again. It keeps its last value. Ending it twice is
 // harmless.
 pub fn Graph.end(edit self, source: Source) fails Problem {
-  @heap.end_source(@address_of(source.signal))
+  @heap.end_source(@cell_of(source.signal))
   @pacer.note_garbage()
 }
 
 // Gives up the program's hold on a signal. Whatever depends on it carries on. Releasing a source
 // also ends it, since nothing can set it any more.
 pub fn Graph.release(edit self, signal: Signal) fails Problem {
-  at = @signals.remove(signal.handle) else fail :released
-  @heap.end_source(at)
+  if not @heap.release(signal.handle) { fail :released }
+  @heap.end_source(signal.handle.cell)
   @pacer.note_garbage()
 }
 
 // Opens a display of a signal. `shown` gives its first value, and later ones come as frames.
 pub fn Graph.show(edit self, signal: Signal) -> Display fails Problem {
-  input = @address_of(signal)
-  at = @heap.add_dependent(:display, @heap.value(input), 0, [input])
-  handle = @displays.add(at)
-  @heap.set_link(at, handle.slot)
+  number = @heap.add_display(@cell_of(signal))
   @collect_if_due()
-  Display { handle }
+  Display { number }
 }
 
 pub fn Graph.shown(self, display: Display) -> Int fails Problem {
-  at = @displays.get(display.handle) else fail :closed
-  @heap.value(at)
+  @heap.shown(display.number) else fail :closed
 }
 
 pub fn Graph.close(edit self, display: Display) fails Problem {
-  at = @displays.remove(display.handle) else fail :closed
-  @heap.close_display(at)
+  if not @heap.close(display.number) { fail :closed }
   @pacer.note_garbage()
 }
 
 // Removes whatever can't change a display or a held signal, and replaces whatever can't change at
 // all with a constant. Every value stays the same, and every handle stays valid.
 pub fn Graph.collect(edit self) {
-  collector.collect(edit @heap, edit @rules, edit @signals, edit @displays, edit @report)
-  @pacer = Pacer.after_collection(@heap.size(), @signals.slot_count() + @displays.slot_count())
+  collector.collect(edit @heap, edit @report)
+  @pacer = Pacer.after_collection(@heap.words, @heap.pages.size)
 }
 
-// The size of the simulated heap in 32-bit words, including what hasn't been collected yet.
-pub fn Graph.heap_words(self) -> Int { @heap.size() }
+// The 32-bit words that signals and displays take up in the simulated heap, including those that
+// haven't been collected yet.
+pub fn Graph.heap_words(self) -> Int { @heap.words }
 
-// This moves objects, so an address from before the call is no use after it.
 fn Graph.collect_if_due(edit self) {
-  if @collection is :automatic and @pacer.is_due(@heap.size()) { @collect() }
+  if @collection is :automatic and @pacer.is_due(@heap.words) { @collect() }
 }
 
 fn Graph.settle(edit self) -> List<Frame> {
-  var frames = List<Frame>()
-  reads = @updater.settle(edit @heap, @rules, edit @report, (slot, value) => {
-    handle = @displays.in_slot(slot) else panic("an open display has a handle")
-    frames.push(Frame { display: Display { handle }, value })
-  })
-
-  @pacer.note_reads(reads)
+  @pacer.note_reads(@updater.settle(edit @heap, edit @report))
+  frames = @take_frames()
   @collect_if_due()
   frames
 }
 
-fn Graph.add_formula(edit self, inputs: [Address], initial: Int, take rule: Rule) -> Signal {
-  at = @heap.add_dependent(:formula, initial, u32(@rules.size), inputs)
-  @rules.push(rule)
-  @hold(at)
+// Returns a frame for each display that the update changed, in the order that they were opened.
+fn Graph.take_frames(edit self) -> List<Frame> {
+  var frames = List<Frame>(), latest: u64 = 0
+  frames.reserve_exact(@updater.changed_displays.sum(group => group.lanes.count_ones()))
+  for group in @updater.changed_displays {
+    page = @heap.pages[group.page]
+    each_lane(group.lanes, lane => {
+      number = page.display_numbers.get(lane)
+      if number < latest {
+        @runs.start_another(edit frames, frame => frame.display.number)
+      }
+
+      latest = number
+      value = @heap.values[cell_at(group.page, lane)]
+      frames.push(Frame { display: Display { number }, value })
+    })
+  }
+
+  @updater.changed_displays.clear()
+  @runs.finish(edit frames, frame => frame.display.number)
+  frames
 }
 
-fn Graph.hold(edit self, at: Address) -> Signal {
-  handle = @signals.add(at)
+// Puts the signals' cells and values in the scratch space.
+fn Graph.look_up(edit self, signals: [Signal]) fails Problem {
+  @cells.clear()
+  @values.clear()
+  for signal in signals {
+    cell = @cell_of(signal)
+    @cells.push(cell)
+    @values.push(@heap.values[cell])
+  }
+}
+
+fn Graph.hold(edit self, handle: Handle) -> Signal {
   @collect_if_due()
   Signal { handle }
 }
 
-fn Graph.address_of(self, signal: Signal) -> Address fails Problem {
-  @signals.get(signal.handle) else fail :released
+fn Graph.cell_of(self, signal: Signal) -> Cell fails Problem {
+  if not @heap.is_held(signal.handle) { fail :released }
+  signal.handle.cell
 }
 
-fn Graph.settable_address_of(self, source: Source) -> Address fails Problem {
-  at = @address_of(source.signal)
-  if @heap.kind(at) is not :source { fail :ended }
-  at
+fn Graph.settable_cell_of(self, source: Source) -> Cell fails Problem {
+  cell = @cell_of(source.signal)
+  if not @heap.can_be_set(cell) { fail :ended }
+  cell
 }

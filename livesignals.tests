@@ -8,13 +8,14 @@ test "a removed formula's function is dropped with it" {
   formulas = List.filled_by(5, amount => graph.formula([clock.signal], plus(_, amount)))
   for index in [0, 1, 3] { graph.release(formulas[index]) }
   graph.collect()
-  expect graph.rules == [:stateless(plus(_, 2)), :stateless(plus(_, 4))]
+  expect graph.heap.pages.flat_map(page => page.formulas.rules())
+    == [:stateless(plus(_, 2)), :stateless(plus(_, 4))]
 }
 
 test "the savings stop growing instead of overflowing" {
   var graph = Graph()
   clock = graph.source(0)
-  graph.heap.add_savings(graph.address_of(clock.signal), u32.max_value())
+  graph.heap.pages[0].subscribers.add_savings(0, u32.max_value())
   graph.release(graph.formula([clock.signal], plus(_, 1)))
   graph.collect()
   _ = graph.set(clock, 1)

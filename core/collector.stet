@@ -1,149 +1,95 @@
-// A collection traces the graph in both directions, and then copies what's needed to a new heap, in
-// the same order.
+// A collection traces the graph in both directions, and then sweeps each page.
 //
 // The forward trace starts at the sources that can still fire, and finds what's changeable. The
 // backward trace starts at the displays and the held signals, and finds what's needed. The forward
-// one has to come first, because an object that can't change no longer needs its inputs.
-import ./handles { Handles }
-import ./heap { Address, SignalHeap }
+// one has to come first, because a formula that can't change no longer needs its inputs.
+//
+// A trace's marks are a set of lanes for each page.
+import ./cells { Cell, Lanes, PageNumber, each_lane, has_lane, lane_of, only, page_of }
+import ./heap { Page, SignalHeap }
 import ./report { Report }
-import ./updates { Rule }
 
-pub fn collect(
-  edit heap: SignalHeap,
-  edit rules: List<Rule>,
-  edit signals: Handles,
-  edit displays: Handles,
-  edit report: Report,
-) {
-  held = signals.addresses()
+pub fn collect(edit heap: SignalHeap, edit report: Report) {
+  order = heap.pages_in_order()
+  changeable = trace_forward(heap.pages, order)
+  needed = trace_backward(heap.pages, order, changeable)
+  live = List.filled_by(needed.size, number => needed[number] & changeable[number])
+  for number in order {
+    wasteful = heap.pages[number].signals & changeable[number] & ~needed[number]
+    report.wasteful_formulas_removed += wasteful.count_ones()
+    each_lane(wasteful, lane => credit_savings(edit heap, number, only(lane), live))
+    sweep(edit heap.pages[number], needed[number], live[number], edit report)
+    heap.pages[number].subscribers.retain(live[number], live)
+  }
 
-  // Releasing a source ends it, so the ones that can fire are all held.
-  trace_forward(edit heap, held.filter(at => heap.kind(at) is :source))
-  trace_backward(edit heap, held + displays.addresses())
-  survivors = copy_needed(edit heap, edit rules, edit report)
-  signals.relocate(at => heap.new_address(at))
-  displays.relocate(at => heap.new_address(at))
+  words_before = heap.words
+  heap.reclaim(order)
   report.collections += 1
-  report.words_freed += heap.size() - survivors.size()
-  heap = survivors
+  report.words_freed += words_before - heap.words
 }
 
-// Marks the sources as changeable, along with everything that depends on them.
-fn trace_forward(edit heap: SignalHeap, take sources: List<Address>) {
-  var stack = sources
-  while stack.pop() is some(at) {
-    if heap.has_mark(at, :changeable) { continue }
-    heap.mark(at, :changeable)
-    stack.extend(heap.subscribers(at))
-  }
-}
+// Marks the sources that can fire, along with everything that depends on them.
+fn trace_forward(pages: [Page], order: [PageNumber]) -> List<Lanes> {
+  var changeable = List.filled(pages.size, u64(0))
+  for number in order {
+    page = pages[number]
+    if page.formulas is :absent { changeable[number] = page.active }
 
-// Marks the roots as needed, along with the inputs of whatever is both needed and changeable.
-fn trace_backward(edit heap: SignalHeap, take roots: List<Address>) {
-  var stack = roots
-  while stack.pop() is some(at) {
-    if heap.has_mark(at, :needed) { continue }
-    heap.mark(at, :needed)
-    if heap.has_mark(at, :changeable) and heap.kind(at) is :formula | :display {
-      stack.extend(heap.inputs(at))
-    }
-  }
-}
-
-// Returns a heap of the needed objects, and leaves each one's new address in the old heap.
-fn copy_needed(edit heap: SignalHeap, edit rules: List<Rule>, edit report: Report) -> SignalHeap {
-  var copier = Copier {}, next = heap.first_object()
-  while next is some(at) {
-    next = heap.object_after(at)
-    if heap.has_mark(at, :needed) {
-      moved = if heap.has_mark(at, :changeable) {
-        copier.copy_changeable(heap, at, edit rules)
-      } else {
-        copier.freeze(heap, at, edit report)
-      }
-
-      heap.set_new_address(at, moved)
-    } else {
-      copier.count_removal(heap, at, edit report)
+    // This repeats if a formula has a subscriber in its own page.
+    var followed: Lanes = 0
+    while followed != changeable[number] {
+      lanes = changeable[number] & ~followed
+      followed |= lanes
+      _ = page.subscribers.each_group(lanes, group => { changeable[group.page] |= group.lanes })
     }
   }
 
-  rules.truncate(copier.rules_kept)
-  take copier.to
+  changeable
 }
 
-type Copier { to: SignalHeap = SignalHeap(), rules_kept: u32 = 0, inputs: List<Address> = [] }
+// Marks the roots, along with the inputs of whatever is both needed and changeable. A display that
+// can't change keeps its value, but doesn't need its signal.
+fn trace_backward(pages: [Page], order: [PageNumber], changeable: [Lanes]) -> List<Lanes> {
+  var needed = List.filled(pages.size, u64(0))
+  for number in reverse order {
+    page = pages[number]
+    needed[number] |= page.holds.in_use | (page.shown & changeable[number])
 
-// Copies just the value of an object that can't change, and cuts it off from its inputs.
-fn Copier.freeze(edit self, heap: SignalHeap, at: Address, edit report: Report) -> Address {
-  kind = heap.kind(at)
-  if kind is :display {
-    return @to.add_dependent(:display, heap.value(at), heap.link(at), [])
-  }
-
-  if kind is :formula { report.formulas_frozen += 1 }
-  @to.add_constant(heap.value(at))
-}
-
-fn Copier.copy_changeable(
-  edit self,
-  heap: SignalHeap,
-  at: Address,
-  edit rules: List<Rule>,
-) -> Address {
-  moved = match heap.kind(at) {
-    :source => @to.add_source(heap.value(at))
-    :formula => @copy_dependent(heap, at, @keep_rule(edit rules, heap.link(at)))
-    :display => @copy_dependent(heap, at, heap.link(at))
-    :constant | :ended_source | :closed_display | :subscriber_list => {
-      panic("only a source, a formula or a display is both needed and changeable")
+    // This repeats if a formula has an input in its own page.
+    var followed: Lanes = 0
+    while followed != needed[number] & changeable[number] {
+      lanes = needed[number] & changeable[number] & ~followed
+      followed |= lanes
+      page.formulas.each_input(lanes, input => { needed[page_of(input)] |= only(lane_of(input)) })
     }
   }
 
-  @to.add_savings(moved, heap.savings(at))
-
-  // Subscribers join the list as they're copied. This puts it beside its owner, with no spare room.
-  count = heap.subscribers(at).count(subscriber => heap.has_mark(subscriber, :needed))
-  if count > 0 { @to.reserve_subscribers(moved, count) }
-  moved
+  needed
 }
 
-// The inputs have lower addresses, so they've already been copied.
-fn Copier.copy_dependent(edit self, heap: SignalHeap, at: Address, link: u32) -> Address {
-  @inputs.clear()
-  for input in heap.inputs(at) { @inputs.push(heap.new_address(input)) }
-  @to.add_dependent(heap.kind(at), heap.value(at), link, @inputs)
-}
-
-// Moves a rule down beside the others that were kept, and returns its new index. Rules are in the
-// same order as their formulas, so the one that it swaps with is no longer needed.
-fn Copier.keep_rule(edit self, edit rules: List<Rule>, index: u32) -> u32 {
-  rules.swap(@rules_kept, index)
-  @rules_kept += 1
-  @rules_kept - 1
-}
-
-fn Copier.count_removal(edit self, heap: SignalHeap, at: Address, edit report: Report) {
-  kind = heap.kind(at)
-  if kind is :constant | :source | :ended_source | :formula { report.signals_removed += 1 }
-  if kind is :formula and heap.has_mark(at, :changeable) {
-    report.wasteful_formulas_removed += 1
-    if oldest_surviving_input(heap, at) is some(input) {
-      @to.add_savings(heap.new_address(input), 1)
-    }
-  }
+// Removes what isn't needed, and cuts what's needed but can't change off from its inputs.
+fn sweep(edit page: Page, needed: Lanes, live: Lanes, edit report: Report) {
+  finished = page.active & ~live
+  report.signals_removed += (page.signals & ~needed).count_ones()
+  report.formulas_frozen += (page.signals & finished & needed).count_ones()
+  page.formulas.remove(finished)
+  page.signals &= needed
+  page.active = live
+  page.constants = needed & ~live
+  page.in_use = needed | page.shown
 }
 
 // Only one input gets the credit for a removed formula, or an update that changed two of them would
 // count it twice. The oldest is the likeliest to be something that lasts, such as a clock.
-fn oldest_surviving_input(heap: SignalHeap, at: Address) -> Address? {
-  var oldest = at
-  for input in heap.inputs(at) {
-    if heap.has_mark(input, :needed) and heap.has_mark(input, :changeable) {
-      oldest = min(oldest, input)
-    }
-  }
+fn credit_savings(edit heap: SignalHeap, page: PageNumber, formula: Lanes, live: [Lanes]) {
+  var oldest: Cell? = none
+  heap.pages[page].formulas.each_input(formula, input => {
+    if not has_lane(live[page_of(input)], lane_of(input)) { return }
+    if oldest is some(rival) and heap.birth(rival) <= heap.birth(input) { return }
+    oldest = input
+  })
 
-  if oldest < at { oldest } else { none }
+  if oldest is some(input) {
+    heap.pages[page_of(input)].subscribers.add_savings(lane_of(input), 1)
+  }
 }

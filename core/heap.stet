@@ -1,210 +1,232 @@
-// The simulated heap: one list of 32-bit words, with objects allocated at its end.
+// The simulated heap: pages of 64 cells, each of which holds one signal's value. Cells never move.
 //
-// An object's inputs exist before it does, so they always have lower addresses. Updates rely on
-// that order, and so anything that moves objects has to keep it.
-//
-//   constant          tag, value (2 words)
-//   source            tag, value (2 words), subscriber list, savings
-//   formula           tag, value (2 words), subscriber list, savings, link, input count, inputs...
-//   display           the same as a formula, with no subscribers, and one input until it's frozen
-//   subscriber list   tag, capacity, count, subscribers...
+// Every page has a rank. A formula's inputs are in pages of a lower rank, or in earlier lanes of
+// its own page, and both updates and traces rely on that order.
+import ./cells { Cell, Lane, Lanes, PageNumber, all_lanes, lanes_per_page }
+import ./cells { cell_at, has_lane, lane_of, lowest_lane, only, page_of }
+import ./display_table { DisplayNumber, DisplayTable }
+import ./formulas { Formulas, Rule }
+import ./page_handles { Handle, PageHandles }
+import ./series { WideSeries }
+import ./subscribers { Subscribers }
 
-// The position of an object's first word.
-pub type Address = u32
+// What the heap's size counts, in 32-bit words, besides a word for each input of a formula.
+const words_per_cell = 3
+const words_per_display = 1
 
-pub type Kind =
-  | constant
-  | source
-  | ended_source
-  | formula
-  | display
-  | closed_display
-  | subscriber_list
+pub type Rank = u32
 
-// A tag has the kind in its low byte, and above that the marks that a collection has left.
-const kind_mask: u32 = 0xff
-
-pub table Mark | bit: u32 {
-  changeable   | 0x100
-  needed       | 0x200
+pub data Page {
+  rank: Rank = 0,
+  formulas: Formulas = :absent,
+  subscribers: Subscribers = Subscribers(),
+  in_use: Lanes = 0,
+  // The other cells in use only have a value for a display to show.
+  signals: Lanes = 0,
+  // The sources that haven't ended, or the formulas that haven't been frozen.
+  active: Lanes = 0,
+  constants: Lanes = 0,
+  holds: PageHandles = PageHandles(),
+  // The cells that have an open display.
+  shown: Lanes = 0,
+  // The order in which the signals were made.
+  births: WideSeries = WideSeries(),
+  display_numbers: WideSeries = WideSeries(),
 }
 
-// The first word of the heap is unused, so that no object has this address.
-const null: Address = 0
+pub fn Page.words(self) -> Int {
+  words_per_cell * @in_use.count_ones()
+    + @formulas.input_count(@active)
+    + words_per_display * @shown.count_ones()
+}
 
-const value_field = 1
-const subscribers_field = 3
-const savings_field = 4
-const link_field = 5
-const input_count_field = 6
+// The page that cells of one kind are being taken from, and the lanes that are left in it.
+data Pool { page: PageNumber = 0, vacant: Lanes = 0 }
 
-const constant_size = 3
-const source_size = 5
-const formula_header_size = 7
-
-const capacity_field = 1
-const count_field = 2
-const list_header_size = 3
-
-// A list has room for this many subscribers at first, and then doubles.
-const first_capacity = 2
-
-pub type SignalHeap { words: List<u32> = [0] }
+pub type SignalHeap {
+  pub values: List<Int> = [],
+  pub pages: List<Page> = [],
+  // The size in 32-bit words, including any garbage.
+  pub readonly words: Int = 0,
+  used_pages: List<PageNumber> = [],
+  free_pages: List<PageNumber> = [],
+  sources: Pool = Pool {},
+  constants: Pool = Pool {},
+  formulas: Pool = Pool {},
+  next_rank: Rank = 1,
+  next_birth: u64 = 0,
+  displays: DisplayTable = DisplayTable(),
+}
 
 pub fn SignalHeap.new() -> SignalHeap { SignalHeap {} }
 
-// The number of words in use, including any garbage.
-pub fn SignalHeap.size(self) -> Size { @words.size }
-
-pub fn SignalHeap.add_constant(edit self, value: Int) -> Address {
-  at = @allocate(:constant, constant_size)
-  @set_value(at, value)
-  at
+pub fn SignalHeap.add_source(edit self, value: Int) -> Handle {
+  if @sources.vacant == 0 { @sources = @open_page(0, :absent) }
+  cell = @sources.next_cell()
+  @pages[page_of(cell)].active |= only(lane_of(cell))
+  @hold(cell, value)
 }
 
-pub fn SignalHeap.add_source(edit self, value: Int) -> Address {
-  at = @allocate(:source, source_size)
-  @set_value(at, value)
-  at
+pub fn SignalHeap.add_constant(edit self, value: Int) -> Handle {
+  if @constants.vacant == 0 { @constants = @open_page(0, :absent) }
+  cell = @constants.next_cell()
+  @pages[page_of(cell)].constants |= only(lane_of(cell))
+  @hold(cell, value)
 }
 
-// Adds an object that has inputs, and subscribes it to those that can change. The link is a number
-// that the heap only stores, such as which function a formula calls.
-pub fn SignalHeap.add_dependent(
-  edit self,
-  kind: Kind,
-  value: Int,
-  link: u32,
-  inputs: [Address],
-) -> Address {
-  at = @allocate(kind, formula_header_size + inputs.size)
-  @set_value(at, value)
-  @store(at, link_field, link)
-  @store(at, input_count_field, u32(inputs.size))
-  for index, input in inputs {
-    @store(at, formula_header_size + index, input)
-    if @kind(input) is :source | :formula { @subscribe(input, at) }
+pub fn SignalHeap.add_formula(edit self, take rule: Rule, inputs: [Cell], value: Int) -> Handle {
+  @hold(@place_formula(rule, inputs), value)
+}
+
+// A cell can have one display. Any other gets a cell of its own, which repeats the signal's value.
+pub fn SignalHeap.add_display(edit self, signal: Cell) -> DisplayNumber {
+  var cell = signal
+  if has_lane(@pages[page_of(signal)].shown, lane_of(signal)) {
+    cell = @place_formula(:stateless(repeat), [signal])
+    @occupy(cell, @values[signal])
   }
 
-  at
+  display = @displays.add(cell)
+  edit page = @pages[page_of(cell)]
+  page.display_numbers.set(lane_of(cell), display, page.shown)
+  page.shown |= only(lane_of(cell))
+  @words += words_per_display
+  display
 }
 
-pub fn SignalHeap.end_source(edit self, at: Address) {
-  if @kind(at) is :source { @set_kind(at, :ended_source) }
+fn repeat(inputs: [Int]) -> Int { inputs[0] }
+
+pub fn SignalHeap.is_held(self, signal: Handle) -> Bool {
+  page = @pages.get(page_of(signal.cell)) else return false
+  page.holds.has(lane_of(signal.cell), signal.generation)
 }
 
-pub fn SignalHeap.close_display(edit self, at: Address) {
-  if @kind(at) is :display { @set_kind(at, :closed_display) }
+// Returns none if the display has been closed.
+pub fn SignalHeap.shown(self, display: DisplayNumber) -> Int? {
+  @values[try @displays.get(display)]
 }
 
-pub fn SignalHeap.kind(self, at: Address) -> Kind { Kind.all[@words[at] & kind_mask] }
-
-pub fn SignalHeap.value(self, at: Address) -> Int {
-  low = @load(at, value_field)
-  high = i32.wrap(@load(at, value_field + 1))
-  (Int(high) << 32) | Int(low)
+pub fn SignalHeap.can_be_set(self, cell: Cell) -> Bool {
+  page = @pages[page_of(cell)]
+  page.formulas is :absent and has_lane(page.active, lane_of(cell))
 }
 
-pub fn SignalHeap.set_value(edit self, at: Address, value: Int) {
-  @store(at, value_field, u32.wrap(value))
-  @store(at, value_field + 1, u32.wrap(value >> 32))
+pub fn SignalHeap.is_constant(self, cell: Cell) -> Bool {
+  has_lane(@pages[page_of(cell)].constants, lane_of(cell))
 }
 
-// How many removed formulas would be recalculated each time that this source or formula changes.
-pub fn SignalHeap.savings(self, at: Address) -> u32 { @load(at, savings_field) }
-
-// The count is only used as a lower bound, so it can stop at the most that a word holds.
-pub fn SignalHeap.add_savings(edit self, at: Address, count: u32) {
-  @store(at, savings_field, @savings(at).saturating_add(count))
+pub fn SignalHeap.birth(self, signal: Cell) -> u64 {
+  @pages[page_of(signal)].births.get(lane_of(signal))
 }
 
-pub fn SignalHeap.link(self, at: Address) -> u32 { @load(at, link_field) }
-
-pub fn SignalHeap.set_link(edit self, at: Address, link: u32) { @store(at, link_field, link) }
-
-// The inputs of an object that add_dependent made.
-pub fn SignalHeap.inputs(self, at: Address) -> [Address] {
-  first = Int(at) + formula_header_size
-  @words[first..first + @load(at, input_count_field)]
+// This does nothing to a formula.
+pub fn SignalHeap.end_source(edit self, cell: Cell) {
+  edit page = @pages[page_of(cell)]
+  if page.formulas is :absent { page.active &= ~only(lane_of(cell)) }
 }
 
-// The objects that have this one as an input, oldest first. A constant has no such list.
-pub fn SignalHeap.subscribers(self, at: Address) -> [Address] {
-  list = @load(at, subscribers_field)
-  if list == null { return @words[..0] }
-  first = Int(list) + list_header_size
-  @words[first..first + @load(list, count_field)]
+// Returns false if the signal had already been released.
+pub fn SignalHeap.release(edit self, signal: Handle) -> Bool {
+  edit page = @pages.get(page_of(signal.cell)) else return false
+  page.holds.remove(lane_of(signal.cell), signal.generation)
 }
 
-pub fn SignalHeap.first_object(self) -> Address? {
-  if @words.size > 1 { 1 } else { none }
+// Returns false if the display had already been closed.
+pub fn SignalHeap.close(edit self, display: DisplayNumber) -> Bool {
+  cell = @displays.remove(display) else return false
+  @pages[page_of(cell)].shown &= ~only(lane_of(cell))
+  true
 }
 
-pub fn SignalHeap.object_after(self, at: Address) -> Address? {
-  size = match @kind(at) {
-    :constant => constant_size
-    :source | :ended_source => source_size
-    :formula | :display | :closed_display => formula_header_size + @inputs(at).size
-    :subscriber_list => list_header_size + Int(@load(at, capacity_field))
+// The pages that are in use, with inputs before the formulas that depend on them.
+pub fn SignalHeap.pages_in_order(self) -> List<PageNumber> {
+  @used_pages.sorted_by(number => @pages[number].rank)
+}
+
+// Takes stock after a collection has swept the pages, which are given in order.
+pub fn SignalHeap.reclaim(edit self, order: [PageNumber]) {
+  @used_pages.clear()
+  @words = 0
+  @next_rank = 1
+  for number in order {
+    edit page = @pages[number]
+    if page.in_use == 0 {
+      page = Page { holds: page.holds }
+      if not page.holds.is_worn_out() { @free_pages.push(number) }
+      continue
+    }
+
+    @used_pages.push(number)
+    @words += page.words()
+
+    // Ranks are numbered again, so that they never run out.
+    if page.rank > 0 {
+      page.rank = @next_rank
+      @next_rank += 1
+    }
   }
 
-  next = Int(at) + size
-  if next < @words.size { u32(next) } else { none }
+  @sources.leave_if_free(@pages)
+  @constants.leave_if_free(@pages)
+  @formulas.leave_if_free(@pages)
 }
 
-// Marks are never cleared, since a collection drops the heap that it has marked.
-pub fn SignalHeap.mark(edit self, at: Address, mark: Mark) { @words[at] |= mark.bit }
-
-pub fn SignalHeap.has_mark(self, at: Address, mark: Mark) -> Bool { (@words[at] & mark.bit) != 0 }
-
-// Records where an object has been copied to. This overwrites its value.
-pub fn SignalHeap.set_new_address(edit self, at: Address, moved: Address) {
-  @store(at, value_field, moved)
+fn Pool.leave_if_free(edit self, pages: [Page]) {
+  if @vacant != 0 and pages[@page].in_use == 0 { @vacant = 0 }
 }
 
-pub fn SignalHeap.new_address(self, at: Address) -> Address { @load(at, value_field) }
+fn Pool.next_cell(edit self) -> Cell {
+  lane = lowest_lane(@vacant)
+  @vacant &= ~only(lane)
+  cell_at(@page, lane)
+}
 
-fn SignalHeap.subscribe(edit self, input: Address, subscriber: Address) {
-  count = @subscribers(input).size
-  current = @load(input, subscribers_field)
-  if current == null or count == @load(current, capacity_field) {
-    @reserve_subscribers(input, max(2 * count, first_capacity))
+// Finds a cell for a formula, and subscribes it to those of its inputs that can change.
+fn SignalHeap.place_formula(edit self, take rule: Rule, inputs: [Cell]) -> Cell {
+  if @formulas.vacant == 0 {
+    @formulas = @open_page(@next_rank, :assorted([]))
+    @next_rank += 1
   }
 
-  list = @load(input, subscribers_field)
-  @store(list, list_header_size + count, subscriber)
-  @store(list, count_field, u32(count + 1))
-}
-
-// Moves an object's subscribers to a new list, and leaves the old one as garbage.
-pub fn SignalHeap.reserve_subscribers(edit self, at: Address, capacity: Int) {
-  require capacity >= @subscribers(at).size
-
-  count = @subscribers(at).size
-  old_list = @load(at, subscribers_field)
-  list = @allocate(:subscriber_list, list_header_size + capacity)
-  @store(list, capacity_field, u32(capacity))
-  @store(list, count_field, u32(count))
-  for field in list_header_size..list_header_size + count {
-    @store(list, field, @load(old_list, field))
+  cell = @formulas.next_cell()
+  (number, lane) = (page_of(cell), lane_of(cell))
+  @pages[number].formulas.add(lane, rule, inputs)
+  @pages[number].active |= only(lane)
+  for input in inputs {
+    edit page = @pages[page_of(input)]
+    if has_lane(page.active, lane_of(input)) { page.subscribers.add(lane_of(input), number, lane) }
   }
 
-  @store(at, subscribers_field, list)
+  @words += inputs.size
+  cell
 }
 
-// Returns the address of a new object, whose fields are all zero.
-fn SignalHeap.allocate(edit self, kind: Kind, size: Int) -> Address {
-  if u32.of(@words.size + size) is none { panic("the signal heap has run out of 32-bit addresses") }
-  at = u32(@words.size)
-  @words.grow_by(size, 0)
-  @set_kind(at, kind)
-  at
+fn SignalHeap.occupy(edit self, cell: Cell, value: Int) {
+  @values[cell] = value
+  @pages[page_of(cell)].in_use |= only(lane_of(cell))
+  @words += words_per_cell
 }
 
-fn SignalHeap.set_kind(edit self, at: Address, kind: Kind) { @words[at] = u32(Int(kind)) }
+fn SignalHeap.hold(edit self, cell: Cell, value: Int) -> Handle {
+  @occupy(cell, value)
+  edit page = @pages[page_of(cell)]
+  page.births.set(lane_of(cell), @next_birth, page.signals)
+  page.signals |= only(lane_of(cell))
+  @next_birth += 1
+  Handle { cell, generation: page.holds.add(lane_of(cell)) }
+}
 
-fn SignalHeap.load(self, at: Address, field: Int) -> u32 { @words[Int(at) + field] }
+fn SignalHeap.open_page(edit self, rank: Rank, take formulas: Formulas) -> Pool {
+  number = @free_pages.pop() else @add_page()
+  @pages[number].rank = rank
+  @pages[number].formulas = formulas
+  @used_pages.push(number)
+  Pool { page: number, vacant: all_lanes }
+}
 
-fn SignalHeap.store(edit self, at: Address, field: Int, word: u32) {
-  @words[Int(at) + field] = word
+fn SignalHeap.add_page(edit self) -> PageNumber {
+  if Cell.of(@values.size) is none { panic("the signal heap has run out of 32-bit addresses") }
+  @values.grow_by(lanes_per_page, 0)
+  @pages.push(Page {})
+  u32(@pages.size - 1)
 }

@@ -3,7 +3,7 @@
 // average. Work is counted in words allocated and in inputs that updates have read.
 
 // Below this, a collection's fixed costs would outweigh what it could save.
-const min_work = 1024
+const min_work = 256
 
 pub type Pacer {
   // A collection is due when the heap's size plus the reads since the last one reaches this.
@@ -14,9 +14,9 @@ pub type Pacer {
 
 pub fn Pacer.new() -> Pacer { Pacer {} }
 
-// A collection looks through every handle's slot as well as the heap, even one that's vacant.
-pub fn Pacer.after_collection(heap_words: Size, slots: Int) -> Pacer {
-  Pacer { threshold: heap_words + max(heap_words + slots, min_work) }
+// A collection looks at every page, even one that's free.
+pub fn Pacer.after_collection(heap_words: Size, pages: Int) -> Pacer {
+  Pacer { threshold: heap_words + max(heap_words + pages, min_work) }
 }
 
 pub fn Pacer.note_reads(edit self, count: Int) { @reads += count }

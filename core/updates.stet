@@ -1,81 +1,57 @@
 // Carries a change from the sources to everything that depends on them.
-import ./heap { Address, SignalHeap }
-import ./queue { AddressQueue }
+import ./cells { Cell, Lanes, PageNumber, lane_of, only, page_of }
+import ./heap { Page, SignalHeap }
+import ./queue { Queue }
 import ./report { Report }
-
-// How a formula works out its value. A fold is also given the value that it had before.
-pub type Rule = stateless(fn([Int]) -> Int) | fold(fn(Int, [Int]) -> Int)
+import ./subscribers { Group }
 
 // The space that updates work in, which is kept so that they needn't allocate.
-pub type Updater { queue: AddressQueue, values: List<Int> }
-
-pub fn Updater.new() -> Updater { Updater { queue: AddressQueue(), values: [] } }
-
-// Gives a source a value. What depends on it is out of date until `settle` is called.
-pub fn Updater.change(
-  edit self,
-  edit heap: SignalHeap,
-  source: Address,
-  value: Int,
-  edit report: Report,
-) {
-  @queue.cover(heap.size())
-  @assign(edit heap, source, value, edit report)
+pub type Updater {
+  queue: Queue = Queue(),
+  arguments: List<Int> = [],
+  // The cells with a display that the update has changed. The caller clears this.
+  pub changed_displays: List<Group> = [],
 }
 
-// Recalculates each formula that has a changed input, and calls `show` with the link and the new
-// value of each open display that has one. A formula's link is its index in the rules.
-// Returns the number of inputs that the objects it visited have, as a measure of its work.
-pub fn Updater.settle(
-  edit self,
-  edit heap: SignalHeap,
-  rules: [Rule],
-  edit report: Report,
-  show: fn(u32, Int),
-) -> Int {
+pub fn Updater.new() -> Updater { Updater {} }
+
+// Notes that a source has a new value. What depends on it is out of date until `settle` is called.
+pub fn Updater.note_change(edit self, heap: SignalHeap, source: Cell) {
+  @queue.cover(heap.pages.size)
+  @queue.add(Group { page: page_of(source), lanes: only(lane_of(source)) }, heap.pages)
+}
+
+// Recalculates each formula that has a changed input. Returns the number of inputs that it read, as
+// a measure of its work.
+pub fn Updater.settle(edit self, edit heap: SignalHeap, edit report: Report) -> Int {
   var reads = 0
-  while @queue.pop_lowest() is some(at) {
-    reads += heap.inputs(at).size
-    match heap.kind(at) {
-      :formula => {
-        value = @recalculate(heap, at, rules[heap.link(at)])
-        report.recalculations += 1
-        @assign(edit heap, at, value, edit report)
-      }
-      :display => {
-        value = heap.value(heap.inputs(at)[0])
-        heap.set_value(at, value)
-        show(heap.link(at), value)
-      }
-      :closed_display => {}
-      :constant | :source | :ended_source | :subscriber_list => panic("a subscriber has inputs")
+  while @queue.pop() is some(group) {
+    page = heap.pages[group.page]
+    changed = page.formulas.recalculate(edit heap.values, group.page, group.lanes, edit @arguments)
+    reads += page.formulas.input_count(group.lanes)
+    if page.formulas is not :absent {
+      report.recalculations += (group.lanes & page.signals).count_ones()
     }
+
+    // An update goes no further than a signal whose value stays the same.
+    if changed != 0 { @pass_on(heap.pages, group.page, changed, edit report) }
   }
 
   reads
 }
 
-fn Updater.recalculate(edit self, heap: SignalHeap, at: Address, rule: Rule) -> Int {
-  @values.clear()
-  for input in heap.inputs(at) { @values.push(heap.value(input)) }
-  match rule {
-    :stateless(calculate) => calculate(@values)
-    :fold(step) => step(heap.value(at), @values)
-  }
-}
-
-inline fn Updater.assign(
+inline fn Updater.pass_on(
   edit self,
-  edit heap: SignalHeap,
-  at: Address,
-  value: Int,
+  pages: [Page],
+  number: PageNumber,
+  changed: Lanes,
   edit report: Report,
 ) {
-  // An update goes no further than a signal whose value stays the same.
-  if value == heap.value(at) { return }
-  heap.set_value(at, value)
-  for subscriber in heap.subscribers(at) { @queue.add(subscriber) }
+  page = pages[number]
+  savings = page.subscribers.each_group(changed, group => @queue.add(group, pages))
+  shown = changed & page.shown
+  if shown != 0 { @changed_displays.push(Group { page: number, lanes: shown }) }
 
   // This can grow with the square of the running time. It's a lower bound, so it may stop growing.
-  report.recalculations_avoided = report.recalculations_avoided.saturating_add(heap.savings(at))
+  report.recalculations_avoided = report.recalculations_avoided.saturating_add(savings)
 }
