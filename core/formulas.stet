@@ -1,87 +1,166 @@
 // The formulas in a page, and the loops that recalculate them.
-import ./cells { Cell, Lane, Lanes, PageNumber, cell_at, each_lane }
+import ./cells { Cell, Lane, Lanes, PageNumber, cell_at, each_lane, lanes_per_page }
+import ./series { Series }
 
 // How a formula works out its value. A fold is also given the value that it had before.
 pub type Rule = stateless(fn([Int]) -> Int) | fold(fn(Int, [Int]) -> Int)
 
+// Each arity has loops of its own, and more of them would only make the program larger.
+const max_batch_arity = 3
+
+pub type BatchArity = Int where 1 <= it <= max_batch_arity
+
+// Only a function with no stored arguments can be shared. Two that are equal might otherwise give
+// different answers, as with 0.0 and -0.0.
+type Rules = shared(Rule) | separate(List<Rule?>)
+
+// Formulas with one function and one number of inputs. `inputs[k]` has each one's input k.
+data Batch { arity: BatchArity, rules: Rules, inputs: [Series; max_batch_arity] }
+
 data Formula { rule: Rule, inputs: List<Cell> }
 
-// A page of sources and constants has no formulas.
-pub type Formulas = absent | assorted(List<Formula?>)
+// A page of sources or constants has no formulas.
+pub type Formulas = absent | batch(Batch) | assorted(List<Formula?>)
 
-pub fn Formulas.add(edit self, lane: Lane, take rule: Rule, inputs: [Cell]) {
+pub fn Formulas.empty_batch(arity: BatchArity, take common_rule: Rule?) -> Formulas {
+  rules: Rules = if take common_rule is some(rule) { :shared(rule) } else { :separate([]) }
+  :batch(Batch { arity, rules, inputs: [Series(), Series(), Series()] })
+}
+
+// `others` are the lanes that already have formulas.
+pub fn Formulas.add(edit self, lane: Lane, take rule: Rule, inputs: [Cell], others: Lanes) {
   match edit self {
     :absent => panic("a formula goes in a page of formulas")
-    :assorted(formulas) => {
-      formulas.grow_to(lane + 1, none)
-      formulas[lane] = Formula { rule, inputs }
+    :batch(batch) => {
+      for position, input in inputs { batch.inputs[position].set(lane, input, others) }
+      if edit batch.rules is :separate(rules) { put_in_lane(edit rules, lane, rule) }
     }
+    :assorted(formulas) => put_in_lane(edit formulas, lane, Formula { rule, inputs })
   }
+}
+
+fn put_in_lane<T>(edit items: List<T?>, lane: Lane, take item: T) {
+  while items.size <= lane { items.push(none) }
+  items[lane] = item
 }
 
 // Drops the lanes' functions, with their stored arguments.
 pub fn Formulas.remove(edit self, lanes: Lanes) {
-  if edit self is :assorted(formulas) {
-    each_lane(lanes, lane => { formulas[lane] = none })
+  match edit self {
+    :absent => {}
+    :batch(batch) => if edit batch.rules is :separate(rules) {
+      each_lane(lanes, lane => { rules[lane] = none })
+    }
+    :assorted(formulas) => each_lane(lanes, lane => { formulas[lane] = none })
   }
 }
 
 pub inline fn Formulas.each_input(self, lanes: Lanes, visit: fn(Cell)) {
-  if self is :assorted(formulas) {
-    each_lane(lanes, lane => {
-      for input in formula_in(formulas, lane).inputs { visit(input) }
+  match self {
+    :absent => {}
+    :batch(batch) => for inputs in batch.inputs[..batch.arity] {
+      each_lane(lanes, lane => visit(inputs.get(lane)))
+    }
+    :assorted(formulas) => each_lane(lanes, lane => {
+      for input in in_lane(formulas, lane).inputs { visit(input) }
     })
   }
 }
 
-pub fn Formulas.input_count(self, lanes: Lanes) -> Int {
-  var count = 0
-  if self is :assorted(formulas) {
-    each_lane(lanes, lane => { count += formula_in(formulas, lane).inputs.size })
+pub inline fn Formulas.input_count(self, lanes: Lanes) -> Int {
+  match self {
+    :absent => 0
+    :batch(batch) => batch.arity * lanes.count_ones()
+    :assorted(formulas) => {
+      var count = 0
+      each_lane(lanes, lane => { count += in_lane(formulas, lane).inputs.size })
+      count
+    }
   }
-
-  count
 }
 
 // Recalculates some of a page's formulas, none of which depends on another, and returns those whose
 // values changed. Sources have changed already. `arguments` is scratch space.
-pub fn Formulas.recalculate(
+pub inline fn Formulas.recalculate(
   self,
   edit values: [Int],
   page: PageNumber,
   lanes: Lanes,
   edit arguments: List<Int>,
 ) -> Lanes {
-  :assorted(formulas) = self else return lanes
+  match self {
+    :absent => lanes
+    :batch(batch) => match batch.arity {
+      1 => batch.recalculate<1>(edit values, page, lanes)
+      2 => batch.recalculate<2>(edit values, page, lanes)
+      else => batch.recalculate<3>(edit values, page, lanes)
+    }
+    :assorted(formulas) => recalculate_assorted(formulas, edit values, page, lanes, edit arguments)
+  }
+}
+
+inline fn Batch.recalculate<arity>(
+  self,
+  edit values: [Int],
+  page: PageNumber,
+  lanes: Lanes,
+) -> Lanes {
   var changed: Lanes = 0
   each_lane(lanes, lane => {
-    formula = formula_in(formulas, lane)
-    arguments.clear()
-    for input in formula.inputs { arguments.push(values[input]) }
-    cell = cell_at(page, lane)
-    value = formula.rule.apply(values[cell], arguments)
-    changed |= u64(value != values[cell]) << lane
-    values[cell] = value
+    var arguments = [0; arity]
+    for position in 0..arity { arguments[position] = values[@inputs[position].get(lane)] }
+    changed |= u64(@rule(lane).update(edit values[cell_at(page, lane)], arguments)) << lane
   })
 
   changed
 }
 
-inline fn Rule.apply(self, before: Int, arguments: [Int]) -> Int {
-  match self {
-    :stateless(calculate) => calculate(arguments)
-    :fold(step) => step(before, arguments)
+inline fn Batch.rule(self, lane: Lane) -> read Rule {
+  match @rules {
+    :shared(rule) => rule
+    :separate(rules) => in_lane(rules, lane)
   }
 }
 
-fn formula_in(formulas: [Formula?], lane: Lane) -> read Formula {
-  formulas[lane] else panic("an active lane has a formula")
+fn recalculate_assorted(
+  formulas: [Formula?],
+  edit values: [Int],
+  page: PageNumber,
+  lanes: Lanes,
+  edit arguments: List<Int>,
+) -> Lanes {
+  var changed: Lanes = 0
+  each_lane(lanes, lane => {
+    formula = in_lane(formulas, lane)
+    arguments.clear()
+    for input in formula.inputs { arguments.push(values[input]) }
+    changed |= u64(formula.rule.update(edit values[cell_at(page, lane)], arguments)) << lane
+  })
+
+  changed
+}
+
+// Returns whether the value changed.
+inline fn Rule.update(self, edit value: Int, arguments: [Int]) -> Bool {
+  before = value
+  value = match self {
+    :stateless(calculate) => calculate(arguments)
+    :fold(step) => step(before, arguments)
+  }
+
+  value != before
+}
+
+inline fn in_lane<T>(items: [T?], lane: Lane) -> read T {
+  items[lane] else panic("an active lane has a formula")
 }
 
 // Every function that the page is keeping.
 pub fn Formulas.rules(self) -> List<Rule> {
   match self {
     :absent => []
+    :batch(Batch { rules: :shared(rule), .. }) => [rule]
+    :batch(Batch { rules: :separate(rules), .. }) => rules.filter_map(rule => rule)
     :assorted(formulas) => formulas.filter_map(formula => formula?.rule)
   }
 }

@@ -1,12 +1,14 @@
 // The simulated heap: pages of 64 cells, each of which holds one signal's value. Cells never move.
 //
-// Every page has a rank. A formula's inputs are in pages of a lower rank, or in earlier lanes of
-// its own page, and both updates and traces rely on that order.
-import ./cells { Cell, Lane, Lanes, PageNumber, all_lanes, lanes_per_page }
-import ./cells { cell_at, has_lane, lane_of, lowest_lane, only, page_of }
+// Every page has a rank, which is its pool's level, or higher if that's the deep one. A formula's
+// inputs are in pages of a lower rank, or in earlier lanes of its own deep page, and both updates
+// and traces rely on that order.
+import ./cells { Cell, Lanes, PageNumber, all_lanes, lanes_per_page }
+import ./cells { has_lane, lane_of, only, page_of }
 import ./display_table { DisplayNumber, DisplayTable }
 import ./formulas { Formulas, Rule }
 import ./page_handles { Handle, PageHandles }
+import ./pools { Level, PoolNumber, Pools, deep_level }
 import ./series { WideSeries }
 import ./subscribers { Subscribers }
 
@@ -40,9 +42,6 @@ pub fn Page.words(self) -> Int {
     + words_per_display * @shown.count_ones()
 }
 
-// The page that cells of one kind are being taken from, and the lanes that are left in it.
-data Pool { page: PageNumber = 0, vacant: Lanes = 0 }
-
 pub type SignalHeap {
   pub values: List<Int> = [],
   pub pages: List<Page> = [],
@@ -50,10 +49,8 @@ pub type SignalHeap {
   pub readonly words: Int = 0,
   used_pages: List<PageNumber> = [],
   free_pages: List<PageNumber> = [],
-  sources: Pool = Pool {},
-  constants: Pool = Pool {},
-  formulas: Pool = Pool {},
-  next_rank: Rank = 1,
+  pools: Pools = Pools(),
+  next_deep_rank: Rank = deep_level,
   next_birth: u64 = 0,
   displays: DisplayTable = DisplayTable(),
 }
@@ -61,15 +58,13 @@ pub type SignalHeap {
 pub fn SignalHeap.new() -> SignalHeap { SignalHeap {} }
 
 pub fn SignalHeap.add_source(edit self, value: Int) -> Handle {
-  if @sources.vacant == 0 { @sources = @open_page(0, :absent) }
-  cell = @sources.next_cell()
+  cell = @allocate(pools.sources)
   @pages[page_of(cell)].active |= only(lane_of(cell))
   @hold(cell, value)
 }
 
 pub fn SignalHeap.add_constant(edit self, value: Int) -> Handle {
-  if @constants.vacant == 0 { @constants = @open_page(0, :absent) }
-  cell = @constants.next_cell()
+  cell = @allocate(pools.constants)
   @pages[page_of(cell)].constants |= only(lane_of(cell))
   @hold(cell, value)
 }
@@ -147,7 +142,7 @@ pub fn SignalHeap.pages_in_order(self) -> List<PageNumber> {
 pub fn SignalHeap.reclaim(edit self, order: [PageNumber]) {
   @used_pages.clear()
   @words = 0
-  @next_rank = 1
+  @next_deep_rank = deep_level
   for number in order {
     edit page = @pages[number]
     if page.in_use == 0 {
@@ -160,37 +155,27 @@ pub fn SignalHeap.reclaim(edit self, order: [PageNumber]) {
     @words += page.words()
 
     // Ranks are numbered again, so that they never run out.
-    if page.rank > 0 {
-      page.rank = @next_rank
-      @next_rank += 1
+    if page.rank >= deep_level {
+      page.rank = @next_deep_rank
+      @next_deep_rank += 1
     }
   }
 
-  @sources.leave_if_free(@pages)
-  @constants.leave_if_free(@pages)
-  @formulas.leave_if_free(@pages)
-}
-
-fn Pool.leave_if_free(edit self, pages: [Page]) {
-  if @vacant != 0 and pages[@page].in_use == 0 { @vacant = 0 }
-}
-
-fn Pool.next_cell(edit self) -> Cell {
-  lane = lowest_lane(@vacant)
-  @vacant &= ~only(lane)
-  cell_at(@page, lane)
+  for edit pool in @pools.all {
+    if pool.vacant != 0 and @pages[pool.page].in_use == 0 { pool.vacant = 0 }
+  }
 }
 
 // Finds a cell for a formula, and subscribes it to those of its inputs that can change.
 fn SignalHeap.place_formula(edit self, take rule: Rule, inputs: [Cell]) -> Cell {
-  if @formulas.vacant == 0 {
-    @formulas = @open_page(@next_rank, :assorted([]))
-    @next_rank += 1
+  var level: Level = 1
+  for input in inputs {
+    level = max(level, min(Int(@pages[page_of(input)].rank) + 1, deep_level))
   }
 
-  cell = @formulas.next_cell()
+  cell = @allocate(@pools.for_formula(level, rule, inputs.size))
   (number, lane) = (page_of(cell), lane_of(cell))
-  @pages[number].formulas.add(lane, rule, inputs)
+  @pages[number].formulas.add(lane, rule, inputs, @pages[number].active)
   @pages[number].active |= only(lane)
   for input in inputs {
     edit page = @pages[page_of(input)]
@@ -216,12 +201,20 @@ fn SignalHeap.hold(edit self, cell: Cell, value: Int) -> Handle {
   Handle { cell, generation: page.holds.add(lane_of(cell)) }
 }
 
-fn SignalHeap.open_page(edit self, rank: Rank, take formulas: Formulas) -> Pool {
+inline fn SignalHeap.allocate(edit self, pool: PoolNumber) -> Cell {
+  if @pools.all[pool].vacant == 0 { @open_page(pool) }
+  @pools.all[pool].next_cell()
+}
+
+fn SignalHeap.open_page(edit self, pool_number: PoolNumber) {
   number = @free_pages.pop() else @add_page()
-  @pages[number].rank = rank
-  @pages[number].formulas = formulas
+  edit pool = @pools.all[pool_number]
+  @pages[number].formulas = pool.no_formulas_yet()
+  @pages[number].rank = if pool.level == deep_level { @next_deep_rank } else { u32(pool.level) }
+  if pool.level == deep_level { @next_deep_rank += 1 }
   @used_pages.push(number)
-  Pool { page: number, vacant: all_lanes }
+  pool.page = number
+  pool.vacant = all_lanes
 }
 
 fn SignalHeap.add_page(edit self) -> PageNumber {

@@ -23,7 +23,7 @@ pub fn Updater.note_change(edit self, heap: SignalHeap, source: Cell) {
 
 // Recalculates each formula that has a changed input. Returns the number of inputs that it read, as
 // a measure of its work.
-pub fn Updater.settle(edit self, edit heap: SignalHeap, edit report: Report) -> Int {
+pub simd fn Updater.settle(edit self, edit heap: SignalHeap, edit report: Report) -> Int {
   var reads = 0
   while @queue.pop() is some(group) {
     page = heap.pages[group.page]

@@ -1,0 +1,94 @@
+// Sorts cells into pools, each of which fills pages of its own. Formulas share a pool if they have
+// the same function, arity and level, so that an update can recalculate a page of them in one loop.
+//
+// A source's level is 0, and a formula's is one more than its highest input's. A pool for each
+// level of a long chain would waste a page on each formula, so all the deep ones share a single
+// pool.
+import ./cells { Cell, Lanes, PageNumber, cell_at, lowest_lane, only }
+import ./formulas { BatchArity, Formulas, Rule }
+
+pub const deep_level = 32
+
+pub type Level = Int where 0 <= it <= deep_level
+pub type PoolNumber = u32
+
+pub const sources: PoolNumber = 0
+pub const constants: PoolNumber = 1
+
+type Kind =
+  | without_formulas
+  | assorted
+  | one_rule(BatchArity, Rule)
+  // The function has stored arguments, and is known by how it prints.
+  | one_function(BatchArity, Text)
+
+// `vacant` has the lanes that are left in the page that's being filled.
+pub type Pool {
+  pub readonly level: Level,
+  kind: Kind,
+  pub page: PageNumber = 0,
+  pub vacant: Lanes = 0,
+}
+
+pub fn Pool.next_cell(edit self) -> Cell {
+  lane = lowest_lane(@vacant)
+  @vacant &= ~only(lane)
+  cell_at(@page, lane)
+}
+
+// What a new page starts with.
+pub fn Pool.no_formulas_yet(self) -> Formulas {
+  match @kind {
+    :without_formulas => :absent
+    :assorted => :assorted([])
+    :one_rule(arity, rule) => Formulas.empty_batch(arity, rule)
+    :one_function(arity, _) => Formulas.empty_batch(arity, none)
+  }
+}
+
+// A program has only so many functions, so pools are never removed.
+pub type Pools { pub all: List<Pool>, by_level: List<List<PoolNumber>> = [], name: Text = "" }
+
+pub fn Pools.new() -> Pools {
+  Pools { all: List.filled(2, Pool { level: 0, kind: :without_formulas }) }
+}
+
+pub fn Pools.for_formula(edit self, level: Level, rule: Rule, input_count: Size) -> PoolNumber {
+  if @by_level.size <= level { @by_level.grow_to(level + 1, []) }
+  arity = BatchArity.of(input_count) else return @assorted(level)
+  if level == deep_level { return @assorted(level) }
+  if @find(level, kind => kind is :one_rule(count, other) and count == arity and other == rule)
+      is some(pool) {
+    return pool
+  }
+
+  @name.clear()
+  match rule {
+    :stateless(calculate) => @name.add("{calculate}")
+    :fold(step) => @name.add("{step}")
+  }
+
+  // A function prints as a call, with `…` for each argument that's stored with it.
+  if not @name.contains("…") { return @add(level, :one_rule(arity, rule)) }
+  @find(level, kind => kind is :one_function(count, name) and count == arity and name == @name)
+    else @add(level, :one_function(arity, @name))
+}
+
+fn Pools.assorted(edit self, level: Level) -> PoolNumber {
+  @find(level, kind => kind is :assorted) else @add(level, :assorted)
+}
+
+inline fn Pools.find(self, level: Level, fits: fn(Kind) -> Bool) -> PoolNumber? {
+  for pool in @by_level[level] {
+    if fits(@all[pool].kind) { return pool }
+  }
+
+  none
+}
+
+fn Pools.add(edit self, level: Level, take kind: Kind) -> PoolNumber {
+  pool = u32(@all.size)
+  @all.push(Pool { level, kind })
+  @by_level[level].push(pool)
+  pool
+}
