@@ -3,7 +3,7 @@
 // Every page has a rank, which is its pool's level, or higher if that's the deep one. A formula's
 // inputs are in pages of a lower rank, or in earlier lanes of its own deep page, and both updates
 // and traces rely on that order.
-import ./cells { Cell, Lanes, PageNumber, all_lanes, lanes_per_page }
+import ./cells { Cell, Lanes, PageNumber, lanes_per_page }
 import ./cells { has_lane, lane_of, only, page_of }
 import ./display_table { DisplayNumber, DisplayTable }
 import ./formulas { Formulas, Rule }
@@ -162,7 +162,7 @@ pub fn SignalHeap.reclaim(edit self, order: [PageNumber]) {
   }
 
   for edit pool in @pools.all {
-    if pool.vacant != 0 and @pages[pool.page].in_use == 0 { pool.vacant = 0 }
+    if pool.vacant != 0 and @pages[pool.page].in_use == 0 { pool.leave_page() }
   }
 }
 
@@ -173,7 +173,12 @@ fn SignalHeap.place_formula(edit self, take rule: Rule, inputs: [Cell]) -> Cell 
     level = max(level, min(Int(@pages[page_of(input)].rank) + 1, deep_level))
   }
 
-  cell = @allocate(@pools.for_formula(level, rule, inputs.size))
+  pool = @pools.for_formula(level, rule, inputs.size)
+  if level < deep_level and inputs.max_by(input => @birth(input)) is some(newest) {
+    @pools.all[pool].line_up_with(newest)
+  }
+
+  cell = @allocate(pool)
   (number, lane) = (page_of(cell), lane_of(cell))
   @pages[number].formulas.add(lane, rule, inputs, @pages[number].active)
   @pages[number].active |= only(lane)
@@ -213,8 +218,7 @@ fn SignalHeap.open_page(edit self, pool_number: PoolNumber) {
   @pages[number].rank = if pool.level == deep_level { @next_deep_rank } else { u32(pool.level) }
   if pool.level == deep_level { @next_deep_rank += 1 }
   @used_pages.push(number)
-  pool.page = number
-  pool.vacant = all_lanes
+  pool.start_page(number)
 }
 
 fn SignalHeap.add_page(edit self) -> PageNumber {

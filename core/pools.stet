@@ -4,7 +4,7 @@
 // A source's level is 0, and a formula's is one more than its highest input's. A pool for each
 // level of a long chain would waste a page on each formula, so all the deep ones share a single
 // pool.
-import ./cells { Cell, Lanes, PageNumber, cell_at, lowest_lane, only }
+import ./cells { Cell, Lanes, PageNumber, all_lanes, cell_at, lane_of, lowest_lane, only }
 import ./formulas { BatchArity, Formulas, Rule }
 
 pub const deep_level = 32
@@ -26,8 +26,33 @@ type Kind =
 pub type Pool {
   pub readonly level: Level,
   kind: Kind,
-  pub page: PageNumber = 0,
-  pub vacant: Lanes = 0,
+  pub readonly page: PageNumber = 0,
+  pub readonly vacant: Lanes = 0,
+  // The newest input of the last formula, and whether this page's have all been consecutive.
+  last_lead: Cell = 0,
+  is_in_step: Bool = false,
+  was_cut_short: Bool = false,
+}
+
+pub fn Pool.start_page(edit self, page: PageNumber) {
+  @page = page
+  @vacant = all_lanes
+}
+
+pub fn Pool.leave_page(edit self) { @vacant = 0 }
+
+// Keeps formulas in the same lanes as their newest inputs, by starting a page when those inputs do.
+// Two pages in a row are never cut short, so this can't waste more than half of the pool.
+pub fn Pool.line_up_with(edit self, lead: Cell) {
+  last = replace(edit @last_lead, lead)
+  if @vacant == 0 {
+    (@is_in_step, @was_cut_short) = (true, false)
+  } else if @is_in_step and lane_of(lead) == 0 and lead != last and not @was_cut_short {
+    @was_cut_short = true
+    @leave_page()
+  } else if Int(lead) != Int(last) + 1 {
+    @is_in_step = false
+  }
 }
 
 pub fn Pool.next_cell(edit self) -> Cell {

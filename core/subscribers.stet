@@ -1,5 +1,11 @@
 // The formulas that depend on each cell of a page.
-import ./cells { Lane, Lanes, PageNumber, each_lane, lanes_per_page, only }
+//
+// A loop that builds signals tends to put each formula in the same lane as its input. Up to 64 such
+// subscriptions make one link between two pages. Any other is listed in its input's audience.
+import ./cells { Lane, Lanes, PageNumber, each_lane, has_lane, lanes_per_page, only }
+
+// Every update of a page looks at all of its links.
+const max_links = 4
 
 // Some of the cells in one page.
 pub data Group { page: PageNumber, lanes: Lanes }
@@ -8,6 +14,8 @@ pub data Group { page: PageNumber, lanes: Lanes }
 data Audience { groups: List<Group> = [], savings: u32 = 0 }
 
 pub type Subscribers {
+  // The links that are in use come first, and the rest have no lanes.
+  links: [Group; max_links] = [Group { page: 0, lanes: 0 }; max_links],
   // The lanes whose audiences aren't empty. The list has an entry for every lane, or else none.
   with_audience: Lanes = 0,
   audiences: List<Audience> = [],
@@ -16,6 +24,16 @@ pub type Subscribers {
 pub fn Subscribers.new() -> Subscribers { Subscribers {} }
 
 pub fn Subscribers.add(edit self, input: Lane, page: PageNumber, lane: Lane) {
+  // A signal such as a clock shares a lane with some of its subscribers only by chance.
+  if input == lane and not has_lane(@with_audience, input) {
+    for edit link in @links {
+      if link.page == page or link.lanes == 0 {
+        link = Group { page, lanes: link.lanes | only(lane) }
+        return
+      }
+    }
+  }
+
   edit audience = @audience(input)
   if edit audience.groups.last() is some(last) and last.page == page {
     last.lanes |= only(lane)
@@ -35,6 +53,11 @@ pub fn Subscribers.add_savings(edit self, lane: Lane, count: u32) {
 // Visits every formula that depends on the given lanes, perhaps more than once, and returns the
 // lanes' total savings.
 pub inline fn Subscribers.each_group(self, lanes: Lanes, visit: fn(Group)) -> Int {
+  for link in @links {
+    if link.lanes == 0 { break }
+    if link.lanes & lanes != 0 { visit(Group { page: link.page, lanes: link.lanes & lanes }) }
+  }
+
   var savings = 0
   each_lane(lanes & @with_audience, lane => {
     for group in @audiences[lane].groups { visit(group) }
@@ -46,18 +69,21 @@ pub inline fn Subscribers.each_group(self, lanes: Lanes, visit: fn(Group)) -> In
 
 // Forgets the inputs and the subscribers that aren't live. `live` has the lanes of every page.
 pub fn Subscribers.retain(edit self, inputs: Lanes, live: [Lanes]) {
+  for edit link in @links { link.lanes &= inputs }
+  for edit link in @links[keep_live(edit @links, live)..] { link.lanes = 0 }
   each_lane(@with_audience & ~inputs, lane => { @audiences[lane] = Audience {} })
   @with_audience &= inputs
   each_lane(@with_audience, lane => {
     edit audience = @audiences[lane]
-    retain_live(edit audience.groups, live)
+    audience.groups.truncate(keep_live(edit audience.groups, live))
     if audience.groups.is_empty() and audience.savings == 0 { @with_audience &= ~only(lane) }
   })
 
   if @with_audience == 0 { @audiences = [] }
 }
 
-fn retain_live(edit groups: List<Group>, live: [Lanes]) {
+// Moves the groups that have any live lanes to the front, and returns how many there are.
+fn keep_live(edit groups: [Group], live: [Lanes]) -> Int {
   var kept = 0
   for position in 0..groups.size {
     page = groups[position].page
@@ -66,7 +92,7 @@ fn retain_live(edit groups: List<Group>, live: [Lanes]) {
     kept += Int(lanes != 0)
   }
 
-  groups.truncate(kept)
+  kept
 }
 
 // The caller has to leave something in the audience.

@@ -1,0 +1,31 @@
+fn first(inputs: [Int]) -> Int { inputs[0] }
+
+fn SignalHeap.follower(edit self, input: Cell) -> Cell {
+  @add_formula(:stateless(first), [input], 0).cell
+}
+
+test "formulas fall into the same lanes as their inputs, wherever those start" {
+  var heap = SignalHeap()
+  for _ in 0..each(0, 1, 9, 63) { _ = heap.add_source(0) }
+  for count in 0..300 {
+    source = heap.add_source(0).cell
+    formula = heap.follower(heap.follower(source))
+    if count >= lanes_per_page { expect lane_of(formula) == lane_of(source) }
+  }
+}
+
+test "lining formulas up never leaves most of their pages empty" {
+  var heap = SignalHeap()
+  sources = List.filled_by(lanes_per_page, _ => heap.add_source(0).cell)
+  for _ in 0..320 {
+    for lane in [1, 0] { _ = heap.follower(sources[lane]) }
+  }
+
+  expect heap.pages.size <= 1 + 2 * 10
+}
+
+test "a long chain doesn't take a page for each formula" {
+  var heap = SignalHeap(), last = heap.add_source(0).cell
+  for _ in 0..640 { last = heap.follower(last) }
+  expect heap.pages.size == deep_level + 10
+}
