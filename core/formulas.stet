@@ -1,9 +1,15 @@
 // The formulas in a page, and the loops that recalculate them.
-import ./cells { Cell, Lane, Lanes, PageNumber, cell_at, each_lane, lanes_per_page }
+import hint
+import masks
+import cpu/simd512
+import ./cells {
+  Cell, Lane, Lanes, PageNumber, all_lanes, cell_at, each_lane, lanes_per_page, only,
+}
 import ./series { Series }
 
-// How a formula works out its value. A fold is also given the value that it had before.
-pub type Rule = stateless(fn([Int]) -> Int) | fold(fn(Int, [Int]) -> Int)
+// How a formula works out its value. A fold is also given the value that it had before, and
+// `repeat` has the value of its one input.
+pub type Rule = stateless(fn([Int]) -> Int) | fold(fn(Int, [Int]) -> Int) | repeat
 
 // Each arity has loops of its own, and more of them would only make the program larger.
 const max_batch_arity = 3
@@ -16,6 +22,17 @@ type Rules = shared(Rule) | separate(List<Rule?>)
 
 // Formulas with one function and one number of inputs. `inputs[k]` has each one's input k.
 data Batch { arity: BatchArity, rules: Rules, inputs: [Series; max_batch_arity] }
+
+type Row = [Int; lanes_per_page]
+
+// Scratch space for recalculation.
+pub type Workspace {
+  arguments: List<Int> = [],
+  rows: [Row; max_batch_arity] = [[0; lanes_per_page]; max_batch_arity],
+  results: Row = [0; lanes_per_page],
+}
+
+pub fn Workspace.new() -> Workspace { Workspace {} }
 
 data Formula { rule: Rule, inputs: List<Cell> }
 
@@ -80,22 +97,96 @@ pub inline fn Formulas.input_count(self, lanes: Lanes) -> Int {
 }
 
 // Recalculates some of a page's formulas, none of which depends on another, and returns those whose
-// values changed. Sources have changed already. `arguments` is scratch space.
+// values changed. Sources have changed already.
 pub inline fn Formulas.recalculate(
   self,
   edit values: [Int],
   page: PageNumber,
   lanes: Lanes,
-  edit arguments: List<Int>,
+  edit workspace: Workspace,
 ) -> Lanes {
   match self {
     :absent => lanes
-    :batch(batch) => match batch.arity {
-      1 => batch.recalculate<1>(edit values, page, lanes)
-      2 => batch.recalculate<2>(edit values, page, lanes)
-      else => batch.recalculate<3>(edit values, page, lanes)
+    :batch(batch) if lanes == all_lanes => batch.recalculate_page(edit values, page, edit workspace)
+    :batch(batch) => batch.recalculate_lanes(edit values, page, lanes)
+    :assorted(formulas) => {
+      recalculate_assorted(formulas, edit values, page, lanes, edit workspace.arguments)
     }
-    :assorted(formulas) => recalculate_assorted(formulas, edit values, page, lanes, edit arguments)
+  }
+}
+
+// Reading, calculating and comparing are separate loops, so that two of them can use vectors.
+simd fn Batch.recalculate_page(
+  self,
+  edit values: [Int],
+  page: PageNumber,
+  edit workspace: Workspace,
+) -> Lanes {
+  hint.no_inline()
+  simd512.enable()
+  for position, inputs in @inputs[..@arity] {
+    if inputs.start_of_run() is none { inputs.gather(values, edit workspace.rows[position]) }
+  }
+
+  first = Int(page) * lanes_per_page
+  @calculate_page(values, first, workspace.rows, edit workspace.results)
+  edit cells = values[first..first + lanes_per_page]
+  changed = masks.bitmask_x64(lane => workspace.results[lane] != cells[lane])
+  for lane in 0..lanes_per_page { cells[lane] = workspace.results[lane] }
+  changed
+}
+
+fn Batch.calculate_page(
+  self,
+  values: [Int],
+  first: Size,
+  rows: [Row; max_batch_arity],
+  edit results: [Int],
+) {
+  hint.no_inline()
+  match @arity {
+    1 => @calculate_rows<1>(values, first, rows, edit results)
+    2 => @calculate_rows<2>(values, first, rows, edit results)
+    else => @calculate_rows<3>(values, first, rows, edit results)
+  }
+}
+
+// With the match outside the loop, the compiler can give each shared function a loop of its own.
+inline fn Batch.calculate_rows<arity>(
+  self,
+  values: [Int],
+  first: Size,
+  rows: [Row; max_batch_arity],
+  edit results: [Int],
+) {
+  before = values[first..first + results.size]
+  a = row_of(@inputs[0], values, rows[0])[..results.size]
+  b = if arity >= 2 { row_of(@inputs[1], values, rows[1])[..results.size] } else { a }
+  c = if arity >= 3 { row_of(@inputs[2], values, rows[2])[..results.size] } else { a }
+  match @rules {
+    :shared(:stateless(calculate)) => for lane, edit result in results {
+      result = calculate([a[lane], b[lane], c[lane]][..arity])
+    }
+    :shared(:fold(step)) => for lane, edit result in results {
+      result = step(before[lane], [a[lane], b[lane], c[lane]][..arity])
+    }
+    else => for lane, edit result in results {
+      result = @rule(lane).apply(before[lane], [a[lane], b[lane], c[lane]][..arity])
+    }
+  }
+}
+
+// Consecutive inputs are read where they are. Any others have been gathered.
+inline fn row_of(inputs: Series, values: [Int], gathered: [Int]) -> [Int] {
+  if inputs.start_of_run() is some(start) { values[start..] } else { gathered }
+}
+
+fn Batch.recalculate_lanes(self, edit values: [Int], page: PageNumber, lanes: Lanes) -> Lanes {
+  hint.no_inline()
+  match @arity {
+    1 => @recalculate<1>(edit values, page, lanes)
+    2 => @recalculate<2>(edit values, page, lanes)
+    else => @recalculate<3>(edit values, page, lanes)
   }
 }
 
@@ -105,11 +196,33 @@ inline fn Batch.recalculate<arity>(
   page: PageNumber,
   lanes: Lanes,
 ) -> Lanes {
+  match @rules {
+    :shared(:stateless(calculate)) =>
+      @update_each<arity>(edit values, page, lanes, (_, _, inputs) => calculate(inputs))
+    else => @update_each<arity>(
+      edit values,
+      page,
+      lanes,
+      (lane, before, inputs) => @rule(lane).apply(before, inputs),
+    )
+  }
+}
+
+inline fn Batch.update_each<arity>(
+  self,
+  edit values: [Int],
+  page: PageNumber,
+  lanes: Lanes,
+  calculate: fn(Lane, Int, [Int]) -> Int,
+) -> Lanes {
   var changed: Lanes = 0
   each_lane(lanes, lane => {
     var arguments = [0; arity]
     for position in 0..arity { arguments[position] = values[@inputs[position].get(lane)] }
-    changed |= u64(@rule(lane).update(edit values[cell_at(page, lane)], arguments)) << lane
+    edit value = values[Int(page) * lanes_per_page + lane]
+    before = value
+    value = calculate(lane, before, arguments)
+    changed |= u64(value != before) << lane
   })
 
   changed
@@ -143,12 +256,16 @@ fn recalculate_assorted(
 // Returns whether the value changed.
 inline fn Rule.update(self, edit value: Int, arguments: [Int]) -> Bool {
   before = value
-  value = match self {
+  value = @apply(before, arguments)
+  value != before
+}
+
+inline fn Rule.apply(self, before: Int, arguments: [Int]) -> Int {
+  match self {
     :stateless(calculate) => calculate(arguments)
     :fold(step) => step(before, arguments)
+    :repeat => arguments[0]
   }
-
-  value != before
 }
 
 inline fn in_lane<T>(items: [T?], lane: Lane) -> read T {

@@ -77,7 +77,7 @@ pub fn SignalHeap.add_formula(edit self, take rule: Rule, inputs: [Cell], value:
 pub fn SignalHeap.add_display(edit self, signal: Cell) -> DisplayNumber {
   var cell = signal
   if has_lane(@pages[page_of(signal)].shown, lane_of(signal)) {
-    cell = @place_formula(:stateless(repeat), [signal])
+    cell = @place_formula(:repeat, [signal])
     @occupy(cell, @values[signal])
   }
 
@@ -88,8 +88,6 @@ pub fn SignalHeap.add_display(edit self, signal: Cell) -> DisplayNumber {
   @words += words_per_display
   display
 }
-
-fn repeat(inputs: [Int]) -> Int { inputs[0] }
 
 pub fn SignalHeap.is_held(self, signal: Handle) -> Bool {
   page = @pages.get(page_of(signal.cell)) else return false

@@ -91,6 +91,7 @@ pub fn Pools.for_formula(edit self, level: Level, rule: Rule, input_count: Size)
   match rule {
     :stateless(calculate) => @name.add("{calculate}")
     :fold(step) => @name.add("{step}")
+    :repeat => {}
   }
 
   // A function prints as a call, with `…` for each argument that's stored with it.

@@ -22,6 +22,20 @@ pub inline fn Series.set(edit self, lane: Lane, number: u32, kept: Lanes) {
   }
 }
 
+// The first number, if the numbers count up by one.
+pub inline fn Series.start_of_run(self) -> u32? {
+  if @listed is none and @step == 1 { @origin } else { none }
+}
+
+// Uses every lane's number as an index into the items.
+pub inline fn Series.gather(self, items: [Int], edit row: [Int]) {
+  if @listed is none and @step == 0 {
+    row.fill(items[@origin])
+  } else {
+    for lane, edit item in row { item = items[@get(lane)] }
+  }
+}
+
 fn Series.in_pattern(self, lane: Lane) -> u32 { @origin +% @step *% u32(lane) }
 
 fn Series.change_pattern(edit self, lane: Lane, number: u32, kept: Lanes) {

@@ -1,5 +1,6 @@
 // Carries a change from the sources to everything that depends on them.
 import ./cells { Cell, Lanes, PageNumber, lane_of, only, page_of }
+import ./formulas { Workspace }
 import ./heap { Page, SignalHeap }
 import ./queue { Queue }
 import ./report { Report }
@@ -8,7 +9,7 @@ import ./subscribers { Group }
 // The space that updates work in, which is kept so that they needn't allocate.
 pub type Updater {
   queue: Queue = Queue(),
-  arguments: List<Int> = [],
+  workspace: Workspace = Workspace(),
   // The cells with a display that the update has changed. The caller clears this.
   pub changed_displays: List<Group> = [],
 }
@@ -27,7 +28,7 @@ pub simd fn Updater.settle(edit self, edit heap: SignalHeap, edit report: Report
   var reads = 0
   while @queue.pop() is some(group) {
     page = heap.pages[group.page]
-    changed = page.formulas.recalculate(edit heap.values, group.page, group.lanes, edit @arguments)
+    changed = page.formulas.recalculate(edit heap.values, group.page, group.lanes, edit @workspace)
     reads += page.formulas.input_count(group.lanes)
     if page.formulas is not :absent {
       report.recalculations += (group.lanes & page.signals).count_ones()
