@@ -11,6 +11,9 @@ pub type Lane = Int where 0 <= it < lanes_per_page
 // A set of lanes, with a bit for each.
 pub type Lanes = u64
 
+// Some of the cells in one page.
+pub data Group { page: PageNumber, lanes: Lanes }
+
 pub const all_lanes: Lanes = u64.max_value()
 
 pub fn cell_at(page: PageNumber, lane: Lane) -> Cell { u32(Int(page) * lanes_per_page + lane) }
@@ -20,6 +23,8 @@ pub fn page_of(cell: Cell) -> PageNumber { cell / lanes_per_page }
 pub fn lane_of(cell: Cell) -> Lane { Int(cell % lanes_per_page) }
 
 pub fn only(lane: Lane) -> Lanes { u64(1) << lane }
+
+pub fn group_of(cell: Cell) -> Group { Group { page: page_of(cell), lanes: only(lane_of(cell)) } }
 
 pub fn has_lane(lanes: Lanes, lane: Lane) -> Bool { (lanes >> lane) & 1 != 0 }
 

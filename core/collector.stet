@@ -60,7 +60,7 @@ fn trace_backward(pages: [Page], order: [PageNumber], changeable: [Lanes]) -> Li
     while followed != needed[number] & changeable[number] {
       lanes = needed[number] & changeable[number] & ~followed
       followed |= lanes
-      page.formulas.each_input(lanes, input => { needed[page_of(input)] |= only(lane_of(input)) })
+      page.formulas.each_input_group(lanes, group => { needed[group.page] |= group.lanes })
     }
   }
 

@@ -2,9 +2,8 @@
 import hint
 import masks
 import cpu/simd512
-import ./cells {
-  Cell, Lane, Lanes, PageNumber, all_lanes, cell_at, each_lane, lanes_per_page, only,
-}
+import ./cells { Cell, Group, Lane, Lanes, PageNumber, all_lanes, lanes_per_page }
+import ./cells { cell_at, each_lane, group_of, lane_of, page_of }
 import ./series { Series }
 
 // How a formula works out its value. A fold is also given the value that it had before, and
@@ -81,6 +80,22 @@ pub inline fn Formulas.each_input(self, lanes: Lanes, visit: fn(Cell)) {
     :assorted(formulas) => each_lane(lanes, lane => {
       for input in in_lane(formulas, lane).inputs { visit(input) }
     })
+  }
+}
+
+// Visits the same cells as `each_input`, but a page at a time where it can.
+pub inline fn Formulas.each_input_group(self, lanes: Lanes, visit: fn(Group)) {
+  require lanes != 0
+
+  :batch(batch) = self else return @each_input(lanes, input => visit(group_of(input)))
+  for inputs in batch.inputs[..batch.arity] {
+    if inputs.only_number() is some(input) {
+      visit(group_of(input))
+    } else if inputs.start_of_run() is some(start) and lane_of(start) == 0 {
+      visit(Group { page: page_of(start), lanes })
+    } else {
+      each_lane(lanes, lane => visit(group_of(inputs.get(lane))))
+    }
   }
 }
 

@@ -5,8 +5,12 @@
 // Below this, a collection's fixed costs would outweigh what it could save.
 const min_work = 256
 
+// Reading an input costs less than a word of garbage does.
+const reads_per_word = 2
+
 pub type Pacer {
-  // A collection is due when the heap's size plus the reads since the last one reaches this.
+  // A collection is due when the heap's size plus the work of the reads since the last one reaches
+  // this.
   threshold: Int = min_work,
   reads: Int = 0,
   may_have_garbage: Bool = false,
@@ -25,5 +29,5 @@ pub fn Pacer.note_reads(edit self, count: Int) { @reads += count }
 pub fn Pacer.note_garbage(edit self) { @may_have_garbage = true }
 
 pub fn Pacer.is_due(self, heap_words: Size) -> Bool {
-  @may_have_garbage and heap_words + @reads >= @threshold
+  @may_have_garbage and heap_words + @reads / reads_per_word >= @threshold
 }

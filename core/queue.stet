@@ -1,9 +1,8 @@
 // The cells that an update has yet to visit. It gives them back in the heap's order, so that each
 // formula is recalculated once, and only after all of its inputs.
-import ./cells { Lanes, PageNumber, lowest_lane, only }
+import ./cells { Group, Lanes, PageNumber, lowest_lane, only }
 import ./heap { Page, Rank }
 import ./pools { deep_level }
-import ./subscribers { Group }
 
 // A page is queued if it has lanes here. `next` is the page behind it, unless it's the last.
 data Entry { lanes: Lanes = 0, next: PageNumber = 0 }

@@ -27,10 +27,15 @@ pub inline fn Series.start_of_run(self) -> u32? {
   if @listed is none and @step == 1 { @origin } else { none }
 }
 
+// The number that every lane has, if they're all the same.
+pub inline fn Series.only_number(self) -> u32? {
+  if @listed is none and @step == 0 { @origin } else { none }
+}
+
 // Uses every lane's number as an index into the items.
 pub inline fn Series.gather(self, items: [Int], edit row: [Int]) {
-  if @listed is none and @step == 0 {
-    row.fill(items[@origin])
+  if @only_number() is some(index) {
+    row.fill(items[index])
   } else {
     for lane, edit item in row { item = items[@get(lane)] }
   }

@@ -2,13 +2,10 @@
 //
 // A loop that builds signals tends to put each formula in the same lane as its input. Up to 64 such
 // subscriptions make one link between two pages. Any other is listed in its input's audience.
-import ./cells { Lane, Lanes, PageNumber, each_lane, has_lane, lanes_per_page, only }
+import ./cells { Group, Lane, Lanes, PageNumber, each_lane, has_lane, lanes_per_page, only }
 
 // Every update of a page looks at all of its links.
 const max_links = 4
-
-// Some of the cells in one page.
-pub data Group { page: PageNumber, lanes: Lanes }
 
 // `savings` is how many removed formulas would be recalculated each time that the cell changes.
 data Audience { groups: List<Group> = [], savings: u32 = 0 }
@@ -86,8 +83,8 @@ pub fn Subscribers.retain(edit self, inputs: Lanes, live: [Lanes]) {
 fn keep_live(edit groups: [Group], live: [Lanes]) -> Int {
   var kept = 0
   for position in 0..groups.size {
-    page = groups[position].page
-    lanes = groups[position].lanes & live[page]
+    Group { page, lanes: before } = groups[position]
+    lanes = before & live[page]
     groups[kept] = Group { page, lanes }
     kept += Int(lanes != 0)
   }

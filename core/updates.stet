@@ -1,10 +1,9 @@
 // Carries a change from the sources to everything that depends on them.
-import ./cells { Cell, Lanes, PageNumber, lane_of, only, page_of }
+import ./cells { Cell, Group, Lanes, PageNumber, group_of }
 import ./formulas { Workspace }
 import ./heap { Page, SignalHeap }
 import ./queue { Queue }
 import ./report { Report }
-import ./subscribers { Group }
 
 // The space that updates work in, which is kept so that they needn't allocate.
 pub type Updater {
@@ -19,7 +18,7 @@ pub fn Updater.new() -> Updater { Updater {} }
 // Notes that a source has a new value. What depends on it is out of date until `settle` is called.
 pub fn Updater.note_change(edit self, heap: SignalHeap, source: Cell) {
   @queue.cover(heap.pages.size)
-  @queue.add(Group { page: page_of(source), lanes: only(lane_of(source)) }, heap.pages)
+  @queue.add(group_of(source), heap.pages)
 }
 
 // Recalculates each formula that has a changed input. Returns the number of inputs that it read, as

@@ -9,7 +9,7 @@ test "the pier's day prints its boards and its savings" {
   expect printed.contains("the same 4,584 frames") and printed.contains("wind was 30 knots")
 
   // Each abandoned countdown hung on the clock alone, so the report accounts for the whole saving.
-  expect printed.contains("recalculations avoided:    at least 47,211\n")
+  expect printed.contains("recalculations avoided:    at least 46,424\n")
   expect printed.contains("Without collection: 53,723 recalculations")
-  expect printed.contains("With collection: 6,512 recalculations")
+  expect printed.contains("With collection: 7,299 recalculations")
 }
