@@ -24,3 +24,14 @@ test "the savings stop growing instead of overflowing" {
   _ = graph.set(clock, 2)
   expect graph.report.recalculations_avoided == Int.max_value()
 }
+
+test "a few signals that outlast their neighbors don't each keep a page" {
+  var graph = Graph()
+  clock = graph.source(0)
+  for count in 0..20_000 {
+    formula = graph.formula([clock.signal], plus(_, count))
+    if count % 64 != 0 { graph.release(formula) }
+  }
+
+  expect graph.heap.pages.size < 60
+}

@@ -3,8 +3,8 @@
 // Every page has a rank, which is its pool's level, or higher if that's the deep one. A formula's
 // inputs are in pages of a lower rank, or in earlier lanes of its own deep page, and both updates
 // and traces rely on that order.
-import ./cells { Cell, Lanes, PageNumber, lanes_per_page }
-import ./cells { has_lane, lane_of, only, page_of }
+import ./cells { Cell, Lanes, PageNumber, all_lanes, lanes_per_page }
+import ./cells { has_lane, lane_of, lowest_lane, only, page_of }
 import ./display_table { DisplayNumber, DisplayTable }
 import ./formulas { Formulas, Rule }
 import ./page_handles { Handle, PageHandles }
@@ -20,6 +20,7 @@ pub type Rank = u32
 
 pub data Page {
   rank: Rank = 0,
+  pool: PoolNumber = 0,
   formulas: Formulas = :absent,
   subscribers: Subscribers = Subscribers(),
   in_use: Lanes = 0,
@@ -141,6 +142,7 @@ pub fn SignalHeap.reclaim(edit self, order: [PageNumber]) {
   @used_pages.clear()
   @words = 0
   @next_deep_rank = deep_level
+  for edit pool in @pools.all { pool.start_census() }
   for number in order {
     edit page = @pages[number]
     if page.in_use == 0 {
@@ -151,6 +153,7 @@ pub fn SignalHeap.reclaim(edit self, order: [PageNumber]) {
 
     @used_pages.push(number)
     @words += page.words()
+    @pools.all[page.pool].count_page(number, page.in_use.count_ones(), not page.holds.is_worn_out())
 
     // Ranks are numbered again, so that they never run out.
     if page.rank >= deep_level {
@@ -160,6 +163,7 @@ pub fn SignalHeap.reclaim(edit self, order: [PageNumber]) {
   }
 
   for edit pool in @pools.all {
+    pool.finish_census()
     if pool.vacant != 0 and @pages[pool.page].in_use == 0 { pool.leave_page() }
   }
 }
@@ -172,7 +176,9 @@ fn SignalHeap.place_formula(edit self, take rule: Rule, inputs: [Cell]) -> Cell 
   }
 
   pool = @pools.for_formula(level, rule, inputs.size)
-  if level < deep_level and inputs.max_by(input => @birth(input)) is some(newest) {
+  if level == deep_level {
+    @move_past(pool, inputs)
+  } else if inputs.max_by(input => @birth(input)) is some(newest) {
     @pools.all[pool].line_up_with(newest)
   }
 
@@ -187,6 +193,16 @@ fn SignalHeap.place_formula(edit self, take rule: Rule, inputs: [Cell]) -> Cell 
 
   @words += inputs.size
   cell
+}
+
+// Skips any gaps that would put a deep formula before its inputs. A new page is after all of them.
+fn SignalHeap.move_past(edit self, pool: PoolNumber, inputs: [Cell]) {
+  loop {
+    if @pools.all[pool].vacant == 0 { @open_page(pool) }
+    place = (@pages[@pools.all[pool].page].rank, lowest_lane(@pools.all[pool].vacant))
+    if inputs.all(input => (@pages[page_of(input)].rank, lane_of(input)) < place) { return }
+    @pools.all[pool].leave_page()
+  }
 }
 
 fn SignalHeap.occupy(edit self, cell: Cell, value: Int) {
@@ -210,13 +226,18 @@ inline fn SignalHeap.allocate(edit self, pool: PoolNumber) -> Cell {
 }
 
 fn SignalHeap.open_page(edit self, pool_number: PoolNumber) {
+  if @pools.all[pool_number].take_sparse_page() is some(sparse) {
+    return @pools.all[pool_number].start_page(sparse, ~@pages[sparse].in_use)
+  }
+
   number = @free_pages.pop() else @add_page()
   edit pool = @pools.all[pool_number]
+  @pages[number].pool = pool_number
   @pages[number].formulas = pool.no_formulas_yet()
   @pages[number].rank = if pool.level == deep_level { @next_deep_rank } else { u32(pool.level) }
   if pool.level == deep_level { @next_deep_rank += 1 }
   @used_pages.push(number)
-  pool.start_page(number)
+  pool.start_page(number, all_lanes)
 }
 
 fn SignalHeap.add_page(edit self) -> PageNumber {

@@ -4,10 +4,15 @@
 // A source's level is 0, and a formula's is one more than its highest input's. A pool for each
 // level of a long chain would waste a page on each formula, so all the deep ones share a single
 // pool.
-import ./cells { Cell, Lanes, PageNumber, all_lanes, cell_at, lane_of, lowest_lane, only }
+import ./cells { Cell, Lanes, PageNumber, lanes_per_page, cell_at, lane_of, lowest_lane, only }
 import ./formulas { BatchArity, Formulas, Rule }
 
 pub const deep_level = 32
+
+// Filling the gaps in a page breaks its patterns, which makes it several times larger and slower.
+// So a pool only does that when it has more pages than these allow.
+const min_cells_per_page = 8
+const spare_pages = 4
 
 pub type Level = Int where 0 <= it <= deep_level
 pub type PoolNumber = u32
@@ -32,11 +37,37 @@ pub type Pool {
   last_lead: Cell = 0,
   is_in_step: Bool = false,
   was_cut_short: Bool = false,
+  // What the last collection found. The pages are those with gaps to fill, the lowest rank last.
+  page_count: Int = 0,
+  cell_count: Int = 0,
+  sparse_pages: List<PageNumber> = [],
 }
 
-pub fn Pool.start_page(edit self, page: PageNumber) {
+pub fn Pool.start_census(edit self) {
+  (@page_count, @cell_count) = (0, 0)
+  @sparse_pages.clear()
+}
+
+// Pages are counted in order of rank.
+pub fn Pool.count_page(edit self, page: PageNumber, cells: Int, can_be_refilled: Bool) {
+  @page_count += 1
+  @cell_count += cells
+  is_being_filled = @vacant != 0 and page == @page
+  if can_be_refilled and not is_being_filled and cells <= lanes_per_page / 2 {
+    @sparse_pages.push(page)
+  }
+}
+
+pub fn Pool.finish_census(edit self) {
+  if @page_count <= spare_pages + @cell_count / min_cells_per_page { @sparse_pages.clear() }
+  @sparse_pages.reverse()
+}
+
+pub fn Pool.take_sparse_page(edit self) -> PageNumber? { @sparse_pages.pop() }
+
+pub fn Pool.start_page(edit self, page: PageNumber, vacant: Lanes) {
   @page = page
-  @vacant = all_lanes
+  @vacant = vacant
 }
 
 pub fn Pool.leave_page(edit self) { @vacant = 0 }

@@ -125,3 +125,35 @@ test "a fleet agrees with the model" (seed: u32, collection: Collection, leaving
     fleet.trial.expect_agreement()
   }
 }
+
+test "a fleet agrees with the model when new boats fill the gaps among old ones" (seed: u32) {
+  set_time_limit(120s)
+  var fleet = Fleet(seed, :manual)
+  for round in 1..=3 {
+    for _ in 0..300 { fleet.list_boat(copy fleet.plan) }
+    fleet.update()
+    while fleet.boats.size > 8 * round { fleet.unlist_boat(fleet.rng.below(fleet.boats.size)) }
+    fleet.trial.collect()
+    fleet.trial.expect_agreement()
+  }
+}
+
+test "deep formulas that fill gaps still come after their inputs" (seed: u32) {
+  set_time_limit(120s)
+  var trial = Trial { graph: Graph(:manual) }, rng = random.new(seed)
+  clock = trial.add_source(0)
+  var kept: List<Int> = [clock]
+  for _ in 0..40 { kept[0] = trial.add_formula(:mix, :bare, kept) }
+  for round in 1..=4 {
+    for _ in 0..400 {
+      // Inputs are mostly the first that's kept, so that the gaps aren't all skipped at once.
+      input = if rng.below(20) == 0 { kept[rng.below(kept.size)] } else { kept[0] }
+      node = trial.add_formula(:history, :bare, [clock, input])
+      if rng.below(25) == 0 { kept.push(node) } else { trial.release(node) }
+    }
+
+    trial.set(clock, round)
+    trial.collect()
+    trial.expect_agreement()
+  }
+}
