@@ -99,12 +99,9 @@ pub fn Graph.is_constant(self, signal: Signal) -> Bool fails Problem {
 // display whose value changed, in the order that they were opened.
 pub fn Graph.set(edit self, source: Source, value: Int) -> List<Frame> fails Problem {
   cell = @settable_cell_of(source)
-  if @heap.values[cell] != value {
-    @heap.values[cell] = value
-    @updater.note_change(@heap, cell)
-  }
-
-  @settle()
+  if @heap.values[cell] == value { return @update([]) }
+  @heap.values[cell] = value
+  @update([cell])
 }
 
 // Changes several sources in one update, so that no display shows some of the changes without the
@@ -117,11 +114,14 @@ pub fn Graph.set_together(edit self, changes: [(Source, Int)]) -> List<Frame> fa
   @values.clear()
   for cell in @cells { @values.push(@heap.values[cell]) }
   for position, cell in @cells { @heap.values[cell] = changes[position].1 }
+  var changed = List<Cell>()
   for position, cell in @cells {
-    if @heap.values[cell] != @values[position] { @updater.note_change(@heap, cell) }
+    if @heap.values[cell] != @values[position] { changed.push(cell) }
   }
 
-  @settle()
+  changed.sort()
+  changed.dedup()
+  @update(changed)
 }
 
 // Promises that a source will never be set again. It keeps its last value. Ending it twice is
@@ -170,8 +170,9 @@ fn Graph.collect_if_due(edit self) {
   if @collection is :automatic and @pacer.is_due(@heap.words) { @collect() }
 }
 
-fn Graph.settle(edit self) -> List<Frame> {
-  @pacer.note_reads(@updater.settle(edit @heap, edit @report))
+// Takes the sources that have new values, with no repeats.
+fn Graph.update(edit self, sources: [Cell]) -> List<Frame> {
+  @pacer.note_reads(@updater.update(@heap.pages, edit @heap.values, sources, edit @report))
   frames = @take_frames()
   @collect_if_due()
   frames

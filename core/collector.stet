@@ -40,7 +40,7 @@ fn trace_forward(pages: [Page], order: [PageNumber]) -> List<Lanes> {
     while followed != changeable[number] {
       lanes = changeable[number] & ~followed
       followed |= lanes
-      _ = page.subscribers.each_group(lanes, group => { changeable[group.page] |= group.lanes })
+      page.subscribers.each_group(lanes, group => { changeable[group.page] |= group.lanes })
     }
   }
 

@@ -1,9 +1,8 @@
 // The formulas in a page, and the loops that recalculate them.
 import hint
 import masks
-import cpu/simd512
 import ./cells { Cell, Group, Lane, Lanes, PageNumber, all_lanes, lanes_per_page }
-import ./cells { cell_at, each_lane, group_of, lane_of, page_of }
+import ./cells { cell_at, each_lane, group_of, lane_of, lowest_lane, page_of }
 import ./series { Series }
 
 // How a formula works out its value. A fold is also given the value that it had before, and
@@ -111,23 +110,51 @@ pub inline fn Formulas.input_count(self, lanes: Lanes) -> Int {
   }
 }
 
-// Recalculates some of a page's formulas, none of which depends on another, and returns those whose
-// values changed. Sources have changed already.
+pub data Outcome { changed: Lanes, reads: Int }
+
+// Recalculates some of a page's formulas, none of which depends on another.
 pub inline fn Formulas.recalculate(
   self,
   edit values: [Int],
-  page: PageNumber,
-  lanes: Lanes,
+  group: Group,
   edit workspace: Workspace,
-) -> Lanes {
+) -> Outcome {
+  Group { page, lanes } = group
   match self {
-    :absent => lanes
-    :batch(batch) if lanes == all_lanes => batch.recalculate_page(edit values, page, edit workspace)
-    :batch(batch) => batch.recalculate_lanes(edit values, page, lanes)
-    :assorted(formulas) => {
+    :absent => panic("only a formula subscribes")
+    :assorted(formulas) =>
       recalculate_assorted(formulas, edit values, page, lanes, edit workspace.arguments)
+    :batch(batch) if lanes.is_power_of_two() => {
+      Outcome {
+        changed: batch.recalculate_one(edit values, page, lowest_lane(lanes)),
+        reads: batch.arity,
+      }
+    }
+    :batch(batch) => Outcome {
+      changed: if lanes == all_lanes {
+        batch.recalculate_page(edit values, page, edit workspace)
+      } else {
+        batch.recalculate_lanes(edit values, page, lanes)
+      },
+      reads: batch.arity * lanes.count_ones(),
     }
   }
+}
+
+// A small update has just one formula in most pages, which isn't worth setting up a loop for.
+inline fn Batch.recalculate_one(self, edit values: [Int], page: PageNumber, lane: Lane) -> Lanes {
+  cell = Int(page) * lanes_per_page + lane
+  before = values[cell]
+  a = values[@inputs[0].get(lane)]
+  value = match @arity {
+    1 => @rule(lane).apply(before, [a])
+    2 => @rule(lane).apply(before, [a, values[@inputs[1].get(lane)]])
+    else =>
+      @rule(lane).apply(before, [a, values[@inputs[1].get(lane)], values[@inputs[2].get(lane)]])
+  }
+
+  values[cell] = value
+  u64(value != before) << lane
 }
 
 // Reading, calculating and comparing are separate loops, so that two of them can use vectors.
@@ -138,7 +165,6 @@ simd fn Batch.recalculate_page(
   edit workspace: Workspace,
 ) -> Lanes {
   hint.no_inline()
-  simd512.enable()
   for position, inputs in @inputs[..@arity] {
     if inputs.start_of_run() is none { inputs.gather(values, edit workspace.rows[position]) }
   }
@@ -256,23 +282,22 @@ fn recalculate_assorted(
   page: PageNumber,
   lanes: Lanes,
   edit arguments: List<Int>,
-) -> Lanes {
-  var changed: Lanes = 0
+) -> Outcome {
+  hint.no_inline()
+  var changed: Lanes = 0, reads = 0
   each_lane(lanes, lane => {
     formula = in_lane(formulas, lane)
-    arguments.clear()
-    for input in formula.inputs { arguments.push(values[input]) }
-    changed |= u64(formula.rule.update(edit values[cell_at(page, lane)], arguments)) << lane
+    arguments.grow_to(formula.inputs.size, 0)
+    edit used = arguments[..formula.inputs.size]
+    for position, input in formula.inputs { used[position] = values[input] }
+    edit value = values[cell_at(page, lane)]
+    before = value
+    value = formula.rule.apply(before, used)
+    changed |= u64(value != before) << lane
+    reads += used.size
   })
 
-  changed
-}
-
-// Returns whether the value changed.
-inline fn Rule.update(self, edit value: Int, arguments: [Int]) -> Bool {
-  before = value
-  value = @apply(before, arguments)
-  value != before
+  Outcome { changed, reads }
 }
 
 inline fn Rule.apply(self, before: Int, arguments: [Int]) -> Int {

@@ -1,5 +1,6 @@
 // The cells that an update has yet to visit. It gives them back in the heap's order, so that each
 // formula is recalculated once, and only after all of its inputs.
+import hint
 import ./cells { Group, Lanes, PageNumber, lowest_lane, only }
 import ./heap { Page, Rank }
 import ./pools { deep_level }
@@ -21,6 +22,8 @@ pub type Queue {
   // This has a bit for each line that isn't empty.
   busy_levels: u32 = 0,
   deep_pages: Heap<DeepPage> = Heap(),
+  // The deep page that's being worked through, which has left that heap.
+  current: PageNumber? = none,
 }
 
 pub fn Queue.new() -> Queue { Queue {} }
@@ -46,7 +49,10 @@ pub inline fn Queue.add(edit self, group: Group, pages: [Page]) {
   @busy_levels |= u32(1) << rank
 }
 
-fn Queue.add_deep(edit self, page: DeepPage) { @deep_pages.push(page, is_lower) }
+fn Queue.add_deep(edit self, page: DeepPage) {
+  hint.no_inline()
+  if page.page != @current { @deep_pages.push(page, is_lower) }
+}
 
 // Removes some cells that can be visited now.
 pub inline fn Queue.pop(edit self) -> Group? {
@@ -60,9 +66,12 @@ pub inline fn Queue.pop(edit self) -> Group? {
 
 // A deep page's formulas may depend on each other, so they come one at a time.
 inline fn Queue.pop_deep(edit self) -> Group? {
-  page = (try @deep_pages.peek()).page
+  if @current is none or (@current is some(finished) and @entries[finished].lanes == 0) {
+    @current = @deep_pages.pop(is_lower)?.page
+  }
+
+  page = try @current
   lanes = only(lowest_lane(@entries[page].lanes))
   @entries[page].lanes &= ~lanes
-  if @entries[page].lanes == 0 { @deep_pages.pop(is_lower) }
   Group { page, lanes }
 }

@@ -47,21 +47,20 @@ pub fn Subscribers.add_savings(edit self, lane: Lane, count: u32) {
   audience.savings = audience.savings.saturating_add(count)
 }
 
-// Visits every formula that depends on the given lanes, perhaps more than once, and returns the
-// lanes' total savings.
-pub inline fn Subscribers.each_group(self, lanes: Lanes, visit: fn(Group)) -> Int {
+// Visits every formula that depends on the given lanes, perhaps more than once.
+pub inline fn Subscribers.each_group(self, lanes: Lanes, visit: fn(Group)) {
   for link in @links {
     if link.lanes == 0 { break }
     if link.lanes & lanes != 0 { visit(Group { page: link.page, lanes: link.lanes & lanes }) }
   }
 
-  var savings = 0
   each_lane(lanes & @with_audience, lane => {
     for group in @audiences[lane].groups { visit(group) }
-    savings += @audiences[lane].savings
   })
+}
 
-  savings
+pub inline fn Subscribers.each_saving(self, lanes: Lanes, visit: fn(u32)) {
+  each_lane(lanes & @with_audience, lane => visit(@audiences[lane].savings))
 }
 
 // Forgets the inputs and the subscribers that aren't live. `live` has the lanes of every page.

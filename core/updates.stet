@@ -1,5 +1,5 @@
 // Carries a change from the sources to everything that depends on them.
-import ./cells { Cell, Group, Lanes, PageNumber, group_of }
+import ./cells { Cell, Group, group_of }
 import ./formulas { Workspace }
 import ./heap { Page, SignalHeap }
 import ./queue { Queue }
@@ -15,43 +15,45 @@ pub type Updater {
 
 pub fn Updater.new() -> Updater { Updater {} }
 
-// Notes that a source has a new value. What depends on it is out of date until `settle` is called.
-pub fn Updater.note_change(edit self, heap: SignalHeap, source: Cell) {
-  @queue.cover(heap.pages.size)
-  @queue.add(group_of(source), heap.pages)
-}
+// Takes the sources that have new values, with no repeats, and recalculates each formula that has a
+// changed input. Returns the number of inputs that it read, as a measure of its work.
+pub fn Updater.update(
+  edit self,
+  pages: [Page],
+  edit values: [Int],
+  sources: [Cell],
+  edit report: Report,
+) -> Int {
+  @queue.cover(pages.size)
+  for source in sources { @pass_on(pages, group_of(source), edit report) }
 
-// Recalculates each formula that has a changed input. Returns the number of inputs that it read, as
-// a measure of its work.
-pub simd fn Updater.settle(edit self, edit heap: SignalHeap, edit report: Report) -> Int {
-  var reads = 0
+  var reads = 0, recalculations = 0
   while @queue.pop() is some(group) {
-    page = heap.pages[group.page]
-    changed = page.formulas.recalculate(edit heap.values, group.page, group.lanes, edit @workspace)
-    reads += page.formulas.input_count(group.lanes)
-    if page.formulas is not :absent {
-      report.recalculations += (group.lanes & page.signals).count_ones()
-    }
+    page = pages[group.page]
+    outcome = page.formulas.recalculate(edit values, group, edit @workspace)
+    reads += outcome.reads
+    recalculations += (group.lanes & page.signals).count_ones()
 
     // An update goes no further than a signal whose value stays the same.
-    if changed != 0 { @pass_on(heap.pages, group.page, changed, edit report) }
+    if outcome.changed != 0 {
+      @pass_on(pages, Group { page: group.page, lanes: outcome.changed }, edit report)
+    }
   }
 
+  report.recalculations += recalculations
   reads
 }
 
-inline fn Updater.pass_on(
-  edit self,
-  pages: [Page],
-  number: PageNumber,
-  changed: Lanes,
-  edit report: Report,
-) {
-  page = pages[number]
-  savings = page.subscribers.each_group(changed, group => @queue.add(group, pages))
-  shown = changed & page.shown
-  if shown != 0 { @changed_displays.push(Group { page: number, lanes: shown }) }
+inline fn Updater.pass_on(edit self, pages: [Page], changed: Group, edit report: Report) {
+  page = pages[changed.page]
+  page.subscribers.each_group(changed.lanes, group => @queue.add(group, pages))
+  shown = changed.lanes & page.shown
+  if shown != 0 {
+    @changed_displays.push(Group { page: changed.page, lanes: shown })
+  }
 
   // This can grow with the square of the running time. It's a lower bound, so it may stop growing.
-  report.recalculations_avoided = report.recalculations_avoided.saturating_add(savings)
+  page.subscribers.each_saving(changed.lanes, count => {
+    report.recalculations_avoided = report.recalculations_avoided.saturating_add(count)
+  })
 }
