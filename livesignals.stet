@@ -2,7 +2,8 @@
 
 pub module
 
-import ./core/cells { Cell, cell_at, each_lane }
+import hint
+import ./core/cells { Cell, lanes_per_page }
 import ./core/collector
 import ./core/display_table { DisplayNumber }
 import ./core/heap { SignalHeap }
@@ -179,20 +180,21 @@ fn Graph.update(edit self, sources: [Cell]) -> List<Frame> {
 }
 
 // Returns a frame for each display that the update changed, in the order that they were opened.
-fn Graph.take_frames(edit self) -> List<Frame> {
-  var frames = List<Frame>(), latest: u64 = 0
-  frames.reserve_exact(@updater.changed_displays.sum(group => group.lanes.count_ones()))
+simd fn Graph.take_frames(edit self) -> List<Frame> {
+  hint.no_inline()
+  count = @updater.changed_displays.sum(group => group.lanes.count_ones())
+  var frames = List.filled(count, Frame { display: Display { number: 0 }, value: 0 })
+  var filled = 0, latest: DisplayNumber = 0
   for group in @updater.changed_displays {
-    page = @heap.pages[group.page]
-    each_lane(group.lanes, lane => {
-      number = page.display_numbers.get(lane)
+    values = @heap.values[Int(group.page) * lanes_per_page..][..lanes_per_page]
+    @heap.pages[group.page].display_numbers.each(group.lanes, (lane, number) => {
       if number < latest {
-        @runs.start_another(edit frames, frame => frame.display.number)
+        @runs.start_another(edit frames[..filled], frame => frame.display.number)
       }
 
+      frames[filled] = Frame { display: Display { number }, value: values[lane] }
+      filled += 1
       latest = number
-      value = @heap.values[cell_at(group.page, lane)]
-      frames.push(Frame { display: Display { number }, value })
     })
   }
 

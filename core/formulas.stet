@@ -165,11 +165,14 @@ simd fn Batch.recalculate_page(
   edit workspace: Workspace,
 ) -> Lanes {
   hint.no_inline()
+
+  // The old values aren't needed until the comparison, so they can load during the calculation.
+  first = Int(page) * lanes_per_page
+  for offset in 0..lanes_per_page by 8 { values.prefetch(first + offset) }
   for position, inputs in @inputs[..@arity] {
     if inputs.start_of_run() is none { inputs.gather(values, edit workspace.rows[position]) }
   }
 
-  first = Int(page) * lanes_per_page
   @calculate_page(values, first, workspace.rows, edit workspace.results)
   edit cells = values[first..first + lanes_per_page]
   changed = masks.bitmask_x64(lane => workspace.results[lane] != cells[lane])

@@ -73,3 +73,13 @@ pub inline fn WideSeries.set(edit self, lane: Lane, number: u64, kept: Lanes) {
   @low.set(lane, u32.wrap(number), kept)
   @high.set(lane, u32(number >> 32), kept)
 }
+
+// Visits the lanes in order, with their numbers.
+pub inline fn WideSeries.each(self, lanes: Lanes, visit: fn(Lane, u64)) {
+  if @low.listed is none and @high.only_number() is some(high) {
+    (origin, step) = (@low.origin, @low.step)
+    each_lane(lanes, lane => visit(lane, (u64(high) << 32) | u64(origin +% step *% u32(lane))))
+  } else {
+    each_lane(lanes, lane => visit(lane, @get(lane)))
+  }
+}

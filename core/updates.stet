@@ -17,7 +17,7 @@ pub fn Updater.new() -> Updater { Updater {} }
 
 // Takes the sources that have new values, with no repeats, and recalculates each formula that has a
 // changed input. Returns the number of inputs that it read, as a measure of its work.
-pub fn Updater.update(
+pub simd fn Updater.update(
   edit self,
   pages: [Page],
   edit values: [Int],
