@@ -204,7 +204,7 @@ simd fn Graph.take_frames(edit self) -> List<Frame> {
 }
 
 // Puts the signals' cells and values in the scratch space.
-fn Graph.look_up(edit self, signals: [Signal]) fails Problem {
+inline fn Graph.look_up(edit self, signals: [Signal]) fails Problem {
   @cells.clear()
   @values.clear()
   for signal in signals {

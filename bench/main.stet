@@ -1,5 +1,5 @@
 // Times the package on large graphs. The argument is the number of formulas, or else a million.
-import livesignals { Collection, Graph, Signal, Source }
+import livesignals { Collection, Display, Graph, Signal, Source }
 import random
 
 fn sum(inputs: [Int]) -> Int { inputs.sum() }
@@ -77,6 +77,21 @@ fn turnover(collection: Collection, boats: Int) {
   })
 }
 
+fn one_signal_on_many_displays(size: Int) {
+  var graph = Graph(:manual), total = 0
+  clock = graph.source(0)
+  displays = List.filled_by(size, _ => graph.show(clock.signal))
+  time("update a display, all on one signal", 10 * size, () => {
+    for minute in 1..=10 { _ = graph.set(clock, minute) }
+  })
+
+  time("read a display", size, () => {
+    for display in displays { total += graph.shown(display) }
+  })
+
+  if total != 10 * size { panic("a display is out of date") }
+}
+
 fn tiny_graphs(count: Int) {
   time("make, update and drop a graph of two formulas", count, () => {
     for value in 1..=count {
@@ -115,7 +130,7 @@ fn checksum(inputs: [Int]) -> Int { inputs.sum() % 1_000_003 }
 
 // Boats leave in a random order, so each stays among others that are long gone.
 fn random_turnover(boats: Int) {
-  var graph = Graph(), rng = random.new(1), listed = List<(Source, livesignals.Display)>()
+  var graph = Graph(), rng = random.new(1), listed = List<(Source, Display)>()
   clock = graph.source(0)
   time("one of {boats.with_commas()} boats that leave at random", boats, () => {
     for minute in 1..=boats {
@@ -146,6 +161,7 @@ fn main() -> u8 {
   one_clock(size)
   long_chain(size)
   small_updates(size)
+  one_signal_on_many_displays(size)
   tiny_graphs(size)
   tangle(size)
   random_turnover(size)

@@ -72,7 +72,7 @@ fn sweep(edit page: Page, needed: Lanes, live: Lanes, edit report: Report) {
   finished = page.active & ~live
   report.signals_removed += (page.signals & ~needed).count_ones()
   report.formulas_frozen += (page.signals & finished & needed).count_ones()
-  page.formulas.remove(finished)
+  page.formulas.remove(finished, live)
   page.signals &= needed
   page.active = live
   page.constants = needed & ~live

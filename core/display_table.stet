@@ -5,22 +5,24 @@ import ./series { Series }
 
 pub type DisplayNumber = u64
 
-// Sixty-four consecutive numbers. A block is dropped when none of them is open.
-data Block { open: Lanes = 0, cells: Series = Series() }
+// Sixty-four consecutive numbers, the first of which is 64 times the index.
+data Block { index: u64, open: Lanes = 0, cells: Series = Series() }
 
-pub type DisplayTable { blocks: Map<u64, Block> = Map(), next: DisplayNumber = 0 }
+// The blocks are in order of their indexes.
+pub type DisplayTable { blocks: List<Block> = [], next: DisplayNumber = 0 }
 
 pub fn DisplayTable.new() -> DisplayTable { DisplayTable {} }
 
-pub fn DisplayTable.get(self, number: DisplayNumber) -> Cell? {
-  block = try @blocks.get(block_of(number))
+pub inline fn DisplayTable.get(self, number: DisplayNumber) -> Cell? {
+  block = @blocks[try @find_block(block_of(number))]
   if has_lane(block.open, place_of(number)) { block.cells.get(place_of(number)) } else { none }
 }
 
 pub fn DisplayTable.add(edit self, cell: Cell) -> DisplayNumber {
   number = @next
   @next += 1
-  edit block = @blocks.get_or_insert(block_of(number), Block {})
+  if @blocks.last()?.index != block_of(number) { @blocks.push(Block { index: block_of(number) }) }
+  edit block = @blocks[@blocks.size - 1]
   block.cells.set(place_of(number), cell, block.open)
   block.open |= only(place_of(number))
   number
@@ -28,12 +30,23 @@ pub fn DisplayTable.add(edit self, cell: Cell) -> DisplayNumber {
 
 // Returns the display's cell, or none if it had already been removed.
 pub fn DisplayTable.remove(edit self, number: DisplayNumber) -> Cell? {
-  edit block = try @blocks.get(block_of(number))
+  edit block = @blocks[try @find_block(block_of(number))]
   if not has_lane(block.open, place_of(number)) { return none }
-  cell = block.cells.get(place_of(number))
   block.open &= ~only(place_of(number))
-  if block.open == 0 { _ = @blocks.swap_remove(block_of(number)) }
-  cell
+  block.cells.get(place_of(number))
+}
+
+pub fn DisplayTable.drop_empty_blocks(edit self) { @blocks.retain(block => block.open != 0) }
+
+// There's no need to search unless a later block has been dropped.
+inline fn DisplayTable.find_block(self, index: u64) -> Int? {
+  guess = @blocks.size - 1 - (Int((try @blocks.last()).index) - Int(index))
+  if @blocks.get(guess)?.index == index { guess } else { @search(index) }
+}
+
+fn DisplayTable.search(self, index: u64) -> Int? {
+  position = @blocks.partition_point(block => block.index < index)
+  if @blocks.get(position)?.index == index { position } else { none }
 }
 
 fn block_of(number: DisplayNumber) -> u64 { number / lanes_per_page }

@@ -59,14 +59,22 @@ fn put_in_lane<T>(edit items: List<T?>, lane: Lane, take item: T) {
   items[lane] = item
 }
 
-// Drops the lanes' functions, with their stored arguments.
-pub fn Formulas.remove(edit self, lanes: Lanes) {
+// Drops the lanes' functions, with their stored arguments. `others` are the lanes that keep theirs.
+pub fn Formulas.remove(edit self, lanes: Lanes, others: Lanes) {
   match edit self {
     :absent => {}
     :batch(batch) => if edit batch.rules is :separate(rules) {
-      each_lane(lanes, lane => { rules[lane] = none })
+      clear_lanes(edit rules, lanes, others)
     }
-    :assorted(formulas) => each_lane(lanes, lane => { formulas[lane] = none })
+    :assorted(formulas) => clear_lanes(edit formulas, lanes, others)
+  }
+}
+
+fn clear_lanes<T>(edit items: List<T?>, lanes: Lanes, others: Lanes) {
+  if others == 0 {
+    items = []
+  } else {
+    each_lane(lanes, lane => { items[lane] = none })
   }
 }
 

@@ -139,6 +139,7 @@ pub fn SignalHeap.pages_in_order(self) -> List<PageNumber> {
 
 // Takes stock after a collection has swept the pages, which are given in order.
 pub fn SignalHeap.reclaim(edit self, order: [PageNumber]) {
+  @displays.drop_empty_blocks()
   @used_pages.clear()
   @words = 0
   @next_deep_rank = deep_level
@@ -211,7 +212,7 @@ fn SignalHeap.occupy(edit self, cell: Cell, value: Int) {
   @words += words_per_cell
 }
 
-fn SignalHeap.hold(edit self, cell: Cell, value: Int) -> Handle {
+inline fn SignalHeap.hold(edit self, cell: Cell, value: Int) -> Handle {
   @occupy(cell, value)
   edit page = @pages[page_of(cell)]
   page.births.set(lane_of(cell), @next_birth, page.signals)

@@ -86,7 +86,7 @@ pub fn Pool.line_up_with(edit self, lead: Cell) {
   }
 }
 
-pub fn Pool.next_cell(edit self) -> Cell {
+pub inline fn Pool.next_cell(edit self) -> Cell {
   lane = lowest_lane(@vacant)
   @vacant &= ~only(lane)
   cell_at(@page, lane)
@@ -125,10 +125,15 @@ pub fn Pools.for_formula(edit self, level: Level, rule: Rule, input_count: Size)
     :repeat => {}
   }
 
+  known =
+    @find(level, kind => kind is :one_function(count, name) and count == arity and name == @name)
+  if known is some(pool) { return pool }
+
   // A function prints as a call, with `…` for each argument that's stored with it.
-  if not @name.contains("…") { return @add(level, :one_rule(arity, rule)) }
-  @find(level, kind => kind is :one_function(count, name) and count == arity and name == @name)
-    else @add(level, :one_function(arity, @name))
+  @add(
+    level,
+    if @name.contains("…") { :one_function(arity, @name) } else { :one_rule(arity, rule) },
+  )
 }
 
 fn Pools.assorted(edit self, level: Level) -> PoolNumber {
