@@ -118,6 +118,14 @@ pub inline fn Formulas.input_count(self, lanes: Lanes) -> Int {
   }
 }
 
+pub inline fn Formulas.prefetch(self, lane: Lane) {
+  match self {
+    :absent => {}
+    :batch(batch) => for inputs in batch.inputs[..batch.arity] { inputs.prefetch(lane) }
+    :assorted(formulas) => formulas.prefetch(lane)
+  }
+}
+
 pub data Outcome { changed: Lanes, reads: Int }
 
 // Recalculates some of a page's formulas, none of which depends on another.

@@ -22,6 +22,10 @@ pub inline fn Series.set(edit self, lane: Lane, number: u32, kept: Lanes) {
   }
 }
 
+pub inline fn Series.prefetch(self, lane: Lane) {
+  if @listed is some(numbers) { numbers.value.prefetch(lane) }
+}
+
 // The first number, if the numbers count up by one.
 pub inline fn Series.start_of_run(self) -> u32? {
   if @listed is none and @step == 1 { @origin } else { none }

@@ -49,18 +49,34 @@ pub fn Subscribers.add_savings(edit self, lane: Lane, count: u32) {
 
 // Visits every formula that depends on the given lanes, perhaps more than once.
 pub inline fn Subscribers.each_group(self, lanes: Lanes, visit: fn(Group)) {
+  @each_linked(lanes, visit)
+  _ = @each_listed(lanes, visit)
+}
+
+pub inline fn Subscribers.each_linked(self, lanes: Lanes, visit: fn(Group)) {
   for link in @links {
     if link.lanes == 0 { break }
     if link.lanes & lanes != 0 { visit(Group { page: link.page, lanes: link.lanes & lanes }) }
   }
-
-  each_lane(lanes & @with_audience, lane => {
-    for group in @audiences[lane].groups { visit(group) }
-  })
 }
 
-pub inline fn Subscribers.each_saving(self, lanes: Lanes, visit: fn(u32)) {
-  each_lane(lanes & @with_audience, lane => visit(@audiences[lane].savings))
+pub fn Subscribers.has_listed(self, lanes: Lanes) -> Bool { lanes & @with_audience != 0 }
+
+// Returns the lanes' total savings.
+pub inline fn Subscribers.each_listed(self, lanes: Lanes, visit: fn(Group)) -> Int {
+  var savings = 0
+  each_lane(lanes & @with_audience, lane => {
+    for group in @audiences[lane].groups { visit(group) }
+    savings += @audiences[lane].savings
+  })
+
+  savings
+}
+
+pub inline fn Subscribers.prefetch_audience(self, lane: Lane) { @audiences.prefetch(lane) }
+
+pub inline fn Subscribers.prefetch_groups(self, lanes: Lanes) {
+  each_lane(lanes & @with_audience, lane => @audiences[lane].groups.prefetch(0))
 }
 
 // Forgets the inputs and the subscribers that aren't live. `live` has the lanes of every page.

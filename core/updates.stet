@@ -1,5 +1,6 @@
 // Carries a change from the sources to everything that depends on them.
-import ./cells { Cell, Group, group_of }
+import hint
+import ./cells { Cell, Group, group_of, lowest_lane }
 import ./formulas { Workspace }
 import ./heap { Page, SignalHeap }
 import ./queue { Queue }
@@ -30,6 +31,7 @@ pub simd fn Updater.update(
   var reads = 0, recalculations = 0
   while @queue.pop() is some(group) {
     page = pages[group.page]
+    page.subscribers.prefetch_groups(group.lanes)
     outcome = page.formulas.recalculate(edit values, group, edit @workspace)
     reads += outcome.reads
     recalculations += (group.lanes & page.signals).count_ones()
@@ -46,14 +48,24 @@ pub simd fn Updater.update(
 
 inline fn Updater.pass_on(edit self, pages: [Page], changed: Group, edit report: Report) {
   page = pages[changed.page]
-  page.subscribers.each_group(changed.lanes, group => @queue.add(group, pages))
+  page.subscribers.each_linked(changed.lanes, group => @queue.add(group, pages))
+  if page.subscribers.has_listed(changed.lanes) { @pass_to_listed(pages, changed, edit report) }
   shown = changed.lanes & page.shown
   if shown != 0 {
     @changed_displays.push(Group { page: changed.page, lanes: shown })
   }
+}
+
+fn Updater.pass_to_listed(edit self, pages: [Page], changed: Group, edit report: Report) {
+  hint.no_inline()
+  savings = pages[changed.page].subscribers.each_listed(changed.lanes, group => {
+    @queue.add(group, pages)
+
+    // These formulas are scattered, so their memory is fetched while they wait.
+    pages[group.page].formulas.prefetch(lowest_lane(group.lanes))
+    pages[group.page].subscribers.prefetch_audience(lowest_lane(group.lanes))
+  })
 
   // This can grow with the square of the running time. It's a lower bound, so it may stop growing.
-  page.subscribers.each_saving(changed.lanes, count => {
-    report.recalculations_avoided = report.recalculations_avoided.saturating_add(count)
-  })
+  report.recalculations_avoided = report.recalculations_avoided.saturating_add(savings)
 }
