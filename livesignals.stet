@@ -2,7 +2,6 @@
 
 pub module
 
-import hint
 import ./core/cells { Cell, lanes_per_page }
 import ./core/collector
 import ./core/display_table { DisplayNumber }
@@ -181,7 +180,6 @@ fn Graph.update(edit self, sources: [Cell]) -> List<Frame> {
 
 // Returns a frame for each display that the update changed, in the order that they were opened.
 simd fn Graph.take_frames(edit self) -> List<Frame> {
-  hint.no_inline()
   count = @updater.changed_displays.sum(group => group.lanes.count_ones())
   var frames = List.filled(count, Frame { display: Display { number: 0 }, value: 0 })
   var filled = 0, latest: DisplayNumber = 0

@@ -8,8 +8,9 @@ test "a removed formula's function is dropped with it" {
   formulas = List.filled_by(5, amount => graph.formula([clock.signal], plus(_, amount)))
   for index in [0, 1, 3] { graph.release(formulas[index]) }
   graph.collect()
-  expect graph.heap.pages.flat_map(page => page.formulas.rules())
-    == [:stateless(plus(_, 2)), :stateless(plus(_, 4))]
+  :batch(batch) = graph.heap.pages[1].formulas else panic("the formulas are in the second page")
+  expect batch.rules
+    == :separate([none, none, :stateless(plus(_, 2)), none, :stateless(plus(_, 4))])
 }
 
 test "the savings stop growing instead of overflowing" {

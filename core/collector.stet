@@ -5,7 +5,7 @@
 // one has to come first, because a formula that can't change no longer needs its inputs.
 //
 // A trace's marks are a set of lanes for each page.
-import ./cells { Cell, Lanes, PageNumber, each_lane, has_lane, lane_of, only, page_of }
+import ./cells { Cell, Lanes, PageNumber, cell_at, each_lane, lane_of, only, page_of }
 import ./heap { Page, SignalHeap }
 import ./report { Report }
 
@@ -60,7 +60,7 @@ fn trace_backward(pages: [Page], order: [PageNumber], changeable: [Lanes]) -> Li
     while followed != needed[number] & changeable[number] {
       lanes = needed[number] & changeable[number] & ~followed
       followed |= lanes
-      page.formulas.each_input_group(lanes, group => { needed[group.page] |= group.lanes })
+      page.formulas.each_input(lanes, group => { needed[group.page] |= group.lanes })
     }
   }
 
@@ -83,10 +83,12 @@ fn sweep(edit page: Page, needed: Lanes, live: Lanes, edit report: Report) {
 // count it twice. The oldest is the likeliest to be something that lasts, such as a clock.
 fn credit_savings(edit heap: SignalHeap, page: PageNumber, formula: Lanes, live: [Lanes]) {
   var oldest: Cell? = none
-  heap.pages[page].formulas.each_input(formula, input => {
-    if not has_lane(live[page_of(input)], lane_of(input)) { return }
-    if oldest is some(rival) and heap.birth(rival) <= heap.birth(input) { return }
-    oldest = input
+  heap.pages[page].formulas.each_input(formula, group => {
+    each_lane(group.lanes & live[group.page], lane => {
+      input = cell_at(group.page, lane)
+      if oldest is some(rival) and heap.birth(rival) <= heap.birth(input) { return }
+      oldest = input
+    })
   })
 
   if oldest is some(input) {

@@ -6,9 +6,10 @@
 import ./cells { Cell, Lanes, PageNumber, all_lanes, lanes_per_page }
 import ./cells { has_lane, lane_of, lowest_lane, only, page_of }
 import ./display_table { DisplayNumber, DisplayTable }
-import ./formulas { Formulas, Rule }
+import ./formulas { Formulas }
 import ./page_handles { Handle, PageHandles }
 import ./pools { Level, PoolNumber, Pools, deep_level }
+import ./rules { Rule }
 import ./series { WideSeries }
 import ./subscribers { Subscribers }
 

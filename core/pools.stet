@@ -1,11 +1,12 @@
 // Sorts cells into pools, each of which fills pages of its own. Formulas share a pool if they have
 // the same function, arity and level, so that an update can recalculate a page of them in one loop.
 //
-// A source's level is 0, and a formula's is one more than its highest input's. A pool for each
-// level of a long chain would waste a page on each formula, so all the deep ones share a single
-// pool.
-import ./cells { Cell, Lanes, PageNumber, lanes_per_page, cell_at, lane_of, lowest_lane, only }
-import ./formulas { BatchArity, Formulas, Rule }
+// A source's level is 0, and a formula's is one more than its highest input's. Pools for every
+// level of a long chain would waste a page on each formula, so the deep ones all share a pool.
+import ./batch { Batch, BatchArity }
+import ./cells { Cell, Lanes, PageNumber, cell_at, lane_of, lanes_per_page, lowest_lane, only }
+import ./formulas { Formulas }
+import ./rules { Rule }
 
 pub const deep_level = 32
 
@@ -97,12 +98,12 @@ pub fn Pool.no_formulas_yet(self) -> Formulas {
   match @kind {
     :without_formulas => :absent
     :assorted => :assorted([])
-    :one_rule(arity, rule) => Formulas.empty_batch(arity, rule)
-    :one_function(arity, _) => Formulas.empty_batch(arity, none)
+    :one_rule(arity, rule) => :batch(Batch(arity, :shared(rule)))
+    :one_function(arity, _) => :batch(Batch(arity, :separate([])))
   }
 }
 
-// A program has only so many functions, so pools are never removed.
+// A program has only so many functions, so pools are never removed. `name` is scratch space.
 pub type Pools { pub all: List<Pool>, by_level: List<List<PoolNumber>> = [], name: Text = "" }
 
 pub fn Pools.new() -> Pools {
@@ -113,11 +114,20 @@ pub fn Pools.for_formula(edit self, level: Level, rule: Rule, input_count: Size)
   if @by_level.size <= level { @by_level.grow_to(level + 1, []) }
   arity = BatchArity.of(input_count) else return @assorted(level)
   if level == deep_level { return @assorted(level) }
-  if @find(level, kind => kind is :one_rule(count, other) and count == arity and other == rule)
-      is some(pool) {
-    return pool
-  }
+  @find(level, kind => kind.shares(arity, rule)) else @by_name(level, arity, rule)
+}
 
+fn Kind.shares(self, arity: BatchArity, rule: Rule) -> Bool {
+  self is :one_rule(own_arity, own_rule) and own_arity == arity and own_rule == rule
+}
+
+fn Kind.is_named(self, arity: BatchArity, name: Str) -> Bool {
+  self is :one_function(own_arity, own_name) and own_arity == arity and own_name == name
+}
+
+// The language says that a function prints with `…` in place of each argument that's stored with
+// it.
+fn Pools.by_name(edit self, level: Level, arity: BatchArity, rule: Rule) -> PoolNumber {
   @name.clear()
   match rule {
     :stateless(calculate) => @name.add("{calculate}")
@@ -125,15 +135,9 @@ pub fn Pools.for_formula(edit self, level: Level, rule: Rule, input_count: Size)
     :repeat => {}
   }
 
-  known =
-    @find(level, kind => kind is :one_function(count, name) and count == arity and name == @name)
-  if known is some(pool) { return pool }
-
-  // A function prints as a call, with `…` for each argument that's stored with it.
-  @add(
-    level,
-    if @name.contains("…") { :one_function(arity, @name) } else { :one_rule(arity, rule) },
-  )
+  if @find(level, kind => kind.is_named(arity, @name)) is some(pool) { return pool }
+  has_arguments = @name.contains("…")
+  @add(level, if has_arguments { :one_function(arity, @name) } else { :one_rule(arity, rule) })
 }
 
 fn Pools.assorted(edit self, level: Level) -> PoolNumber {

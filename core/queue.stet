@@ -1,6 +1,5 @@
 // The cells that an update has yet to visit. It gives them back in the heap's order, so that each
 // formula is recalculated once, and only after all of its inputs.
-import hint
 import ./cells { Group, Lanes, PageNumber, lowest_lane, only }
 import ./heap { Page, Rank }
 import ./pools { deep_level }
@@ -50,7 +49,6 @@ pub inline fn Queue.add(edit self, group: Group, pages: [Page]) {
 }
 
 fn Queue.add_deep(edit self, page: DeepPage) {
-  hint.no_inline()
   if page.page != @current { @deep_pages.push(page, is_lower) }
 }
 

@@ -1,6 +1,5 @@
 // Puts a list in order while it's being built from runs that are each in order already. An update's
 // frames come as a few long runs and some strays, which cost far less to merge than to sort.
-import hint
 
 // `starts` has the position of every run but the first.
 pub type Runs<T: Copy + Owned> { starts: List<Size> = [], spare: List<T> = [] }
@@ -9,8 +8,6 @@ pub fn Runs.new() -> Runs<T> { Runs {} }
 
 // Notes that the next item to be pushed belongs before the last one.
 pub fn Runs.start_another(edit self, edit items: [T], key: fn(T) -> u64) {
-  hint.no_inline()
-
   // Only runs of a similar size are merged, so that a long one isn't moved for each stray.
   while @starts.last() is some(start) and start - @previous_start() <= 2 * (items.size - start) {
     @merge_last_two(edit items, key)

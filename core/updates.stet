@@ -1,5 +1,4 @@
 // Carries a change from the sources to everything that depends on them.
-import hint
 import ./cells { Cell, Group, group_of, lowest_lane }
 import ./formulas { Workspace }
 import ./heap { Page, SignalHeap }
@@ -18,7 +17,7 @@ pub fn Updater.new() -> Updater { Updater {} }
 
 // Takes the sources that have new values, with no repeats, and recalculates each formula that has a
 // changed input. Returns the number of inputs that it read, as a measure of its work.
-pub simd fn Updater.update(
+pub fn Updater.update(
   edit self,
   pages: [Page],
   edit values: [Int],
@@ -57,7 +56,6 @@ inline fn Updater.pass_on(edit self, pages: [Page], changed: Group, edit report:
 }
 
 fn Updater.pass_to_listed(edit self, pages: [Page], changed: Group, edit report: Report) {
-  hint.no_inline()
   savings = pages[changed.page].subscribers.each_listed(changed.lanes, group => {
     @queue.add(group, pages)
 

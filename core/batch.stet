@@ -1,0 +1,215 @@
+// A page of formulas that have one function and one number of inputs, and don't depend on each
+// other. There are three ways to recalculate them, for one lane, for some and for all.
+import masks
+import ./cells { Cell, Group, Lane, Lanes, PageNumber, all_lanes, lanes_per_page }
+import ./cells { each_lane, group_of, lane_of, lowest_lane, page_of }
+import ./rules { Rule, clear_lanes, in_lane, put_in_lane }
+import ./series { Series }
+
+// Each arity has loops of its own, and more of them would only make the program larger.
+const max_batch_arity = 3
+
+pub type BatchArity = Int where 1 <= it <= max_batch_arity
+
+// Only a function with no stored arguments can be shared. Two that are equal might otherwise give
+// different answers, as with 0.0 and -0.0.
+pub type Rules = shared(Rule) | separate(List<Rule?>)
+
+// `inputs[k]` has each formula's input k.
+pub type Batch {
+  pub readonly arity: BatchArity,
+  pub readonly rules: Rules,
+  inputs: [Series; max_batch_arity] = [Series(), Series(), Series()],
+}
+
+type Row = [Int; lanes_per_page]
+
+// The space in which a whole page is recalculated.
+pub type Scratch {
+  rows: [Row; max_batch_arity] = [[0; lanes_per_page]; max_batch_arity],
+  results: Row = [0; lanes_per_page],
+}
+
+pub fn Batch.new(arity: BatchArity, take rules: Rules) -> Batch { Batch { arity, rules } }
+
+// `others` are the lanes that already have formulas.
+pub inline fn Batch.add(edit self, lane: Lane, take rule: Rule, inputs: [Cell], others: Lanes) {
+  for position, input in inputs { @inputs[position].set(lane, input, others) }
+  if edit @rules is :separate(rules) { put_in_lane(edit rules, lane, rule) }
+}
+
+pub fn Batch.remove(edit self, lanes: Lanes, others: Lanes) {
+  if edit @rules is :separate(rules) { clear_lanes(edit rules, lanes, others) }
+}
+
+// Visits the inputs of some lanes, a page at a time where it can.
+pub inline fn Batch.each_input(self, lanes: Lanes, visit: fn(Group)) {
+  require lanes != 0
+
+  for inputs in @inputs[..@arity] {
+    if inputs.only_number() is some(input) {
+      visit(group_of(input))
+    } else if inputs.start_of_run() is some(start) and lane_of(start) == 0 {
+      visit(Group { page: page_of(start), lanes })
+    } else {
+      each_lane(lanes, lane => visit(group_of(inputs.get(lane))))
+    }
+  }
+}
+
+pub inline fn Batch.prefetch(self, lane: Lane) {
+  for inputs in @inputs[..@arity] { inputs.prefetch(lane) }
+}
+
+// Returns the lanes whose values changed. A small graph never needs the scratch space.
+pub inline fn Batch.recalculate(
+  self,
+  edit values: [Int],
+  group: Group,
+  edit scratch: Box<Scratch>?,
+) -> Lanes {
+  Group { page, lanes } = group
+  if lanes.is_power_of_two() {
+    return @recalculate_one(edit values, page, lowest_lane(lanes))
+  }
+
+  if lanes != all_lanes { return @recalculate_lanes(edit values, page, lanes) }
+  @recalculate_page(edit values, page, edit scratch)
+}
+
+// A small update has just one formula in most pages, which isn't worth setting up a loop for.
+inline fn Batch.recalculate_one(self, edit values: [Int], page: PageNumber, lane: Lane) -> Lanes {
+  cell = Int(page) * lanes_per_page + lane
+  before = values[cell]
+  a = values[@inputs[0].get(lane)]
+  value = match @arity {
+    1 => @rule(lane).apply(before, [a])
+    2 => @rule(lane).apply(before, [a, values[@inputs[1].get(lane)]])
+    else =>
+      @rule(lane).apply(before, [a, values[@inputs[1].get(lane)], values[@inputs[2].get(lane)]])
+  }
+
+  values[cell] = value
+  u64(value != before) << lane
+}
+
+// Reading, calculating and comparing are separate loops, so that two of them can use vectors.
+simd fn Batch.recalculate_page(
+  self,
+  edit values: [Int],
+  page: PageNumber,
+  edit space: Box<Scratch>?,
+) -> Lanes {
+  if space is none { space = Box.of(Scratch {}) }
+  edit scratch = space else panic("it was just made")
+
+  // The old values aren't needed until the comparison, so they can load during the calculation.
+  first = Int(page) * lanes_per_page
+  for offset in 0..lanes_per_page by 8 { values.prefetch(first + offset) }
+  for position, inputs in @inputs[..@arity] {
+    if inputs.start_of_run() is none { inputs.gather(values, edit scratch.rows[position]) }
+  }
+
+  @calculate_page(values, first, scratch.rows, edit scratch.results)
+  edit cells = values[first..first + lanes_per_page]
+  changed = masks.bitmask_x64(lane => scratch.results[lane] != cells[lane])
+  for lane in 0..lanes_per_page { cells[lane] = scratch.results[lane] }
+  changed
+}
+
+fn Batch.calculate_page(
+  self,
+  values: [Int],
+  first: Size,
+  rows: [Row; max_batch_arity],
+  edit results: [Int],
+) {
+  match @arity {
+    1 => @calculate_rows<1>(values, first, rows, edit results)
+    2 => @calculate_rows<2>(values, first, rows, edit results)
+    else => @calculate_rows<3>(values, first, rows, edit results)
+  }
+}
+
+// With the match outside the loop, the compiler can give each shared function a loop of its own.
+inline fn Batch.calculate_rows<arity>(
+  self,
+  values: [Int],
+  first: Size,
+  rows: [Row; max_batch_arity],
+  edit results: [Int],
+) {
+  before = values[first..first + results.size]
+  a = row_of(@inputs[0], values, rows[0])[..results.size]
+  b = if arity >= 2 { row_of(@inputs[1], values, rows[1])[..results.size] } else { a }
+  c = if arity >= 3 { row_of(@inputs[2], values, rows[2])[..results.size] } else { a }
+  match @rules {
+    :shared(:stateless(calculate)) => for lane, edit result in results {
+      result = calculate([a[lane], b[lane], c[lane]][..arity])
+    }
+    :shared(:fold(step)) => for lane, edit result in results {
+      result = step(before[lane], [a[lane], b[lane], c[lane]][..arity])
+    }
+    else => for lane, edit result in results {
+      result = @rule(lane).apply(before[lane], [a[lane], b[lane], c[lane]][..arity])
+    }
+  }
+}
+
+// Consecutive inputs are read where they are. Any others have been gathered.
+inline fn row_of(inputs: Series, values: [Int], gathered: [Int]) -> [Int] {
+  if inputs.start_of_run() is some(start) { values[start..] } else { gathered }
+}
+
+simd fn Batch.recalculate_lanes(self, edit values: [Int], page: PageNumber, lanes: Lanes) -> Lanes {
+  match @arity {
+    1 => @recalculate_lanes_of<1>(edit values, page, lanes)
+    2 => @recalculate_lanes_of<2>(edit values, page, lanes)
+    else => @recalculate_lanes_of<3>(edit values, page, lanes)
+  }
+}
+
+inline fn Batch.recalculate_lanes_of<arity>(
+  self,
+  edit values: [Int],
+  page: PageNumber,
+  lanes: Lanes,
+) -> Lanes {
+  match @rules {
+    :shared(:stateless(calculate)) =>
+      @update_each<arity>(edit values, page, lanes, (_, _, inputs) => calculate(inputs))
+    else => @update_each<arity>(
+      edit values,
+      page,
+      lanes,
+      (lane, before, inputs) => @rule(lane).apply(before, inputs),
+    )
+  }
+}
+
+inline fn Batch.update_each<arity>(
+  self,
+  edit values: [Int],
+  page: PageNumber,
+  lanes: Lanes,
+  calculate: fn(Lane, Int, [Int]) -> Int,
+) -> Lanes {
+  var changed: Lanes = 0
+  each_lane(lanes, lane => {
+    var arguments = [0; arity]
+    for position in 0..arity { arguments[position] = values[@inputs[position].get(lane)] }
+    edit value = values[Int(page) * lanes_per_page + lane]
+    before = value
+    value = calculate(lane, before, arguments)
+    changed |= u64(value != before) << lane
+  })
+
+  changed
+}
+
+inline fn Batch.rule(self, lane: Lane) -> read Rule {
+  match @rules {
+    :shared(rule) => rule
+    :separate(rules) => in_lane(rules, lane)
+  }
+}

@@ -1,0 +1,32 @@
+// A formula's function, and lists that have something for each of a page's formulas.
+import ./cells { Lane, Lanes, each_lane }
+
+// How a formula works out its value. A fold is also given the value that it had before, and
+// `repeat` has the value of its one input.
+pub type Rule = stateless(fn([Int]) -> Int) | fold(fn(Int, [Int]) -> Int) | repeat
+
+pub inline fn Rule.apply(self, before: Int, inputs: [Int]) -> Int {
+  match self {
+    :stateless(calculate) => calculate(inputs)
+    :fold(step) => step(before, inputs)
+    :repeat => inputs[0]
+  }
+}
+
+pub inline fn in_lane<T>(items: [T?], lane: Lane) -> read T {
+  items[lane] else panic("an active lane has a formula")
+}
+
+pub fn put_in_lane<T>(edit items: List<T?>, lane: Lane, take item: T) {
+  while items.size <= lane { items.push(none) }
+  items[lane] = item
+}
+
+// `others` are the lanes that keep their items.
+pub fn clear_lanes<T>(edit items: List<T?>, lanes: Lanes, others: Lanes) {
+  if others == 0 {
+    items = []
+  } else {
+    each_lane(lanes, lane => { items[lane] = none })
+  }
+}
