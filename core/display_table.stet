@@ -10,8 +10,17 @@ data Block { index: u64, open: Lanes = 0, cells: Series = Series() }
 
 // The blocks are in order of their indexes.
 pub type DisplayTable { blocks: List<Block> = [], next: DisplayNumber = 0 }
+  claim every i in 0..@blocks.size {
+    every j in 0..i { @blocks[j].index < @blocks[i].index }
+  }
 
-pub fn DisplayTable.new() -> DisplayTable { DisplayTable {} }
+  claim every block in @blocks { block.index * lanes_per_page < @next }
+
+pub fn DisplayTable.new() -> DisplayTable {
+  claim every number: DisplayNumber { result.get(number) is none }
+
+  DisplayTable {}
+}
 
 pub inline fn DisplayTable.get(self, number: DisplayNumber) -> Cell? {
   block = @blocks[try @find_block(block_of(number))]
@@ -19,6 +28,10 @@ pub inline fn DisplayTable.get(self, number: DisplayNumber) -> Cell? {
 }
 
 pub fn DisplayTable.add(edit self, cell: Cell) -> DisplayNumber {
+  claim result == old @next and @next == result + 1
+  claim @get(result) == cell
+  claim every other: DisplayNumber { other == result or @get(other) == (old self).get(other) }
+
   number = @next
   @next += 1
   if @blocks.last()?.index != block_of(number) { @blocks.push(Block { index: block_of(number) }) }
@@ -30,16 +43,30 @@ pub fn DisplayTable.add(edit self, cell: Cell) -> DisplayNumber {
 
 // Returns the display's cell, or none if it had already been removed.
 pub fn DisplayTable.remove(edit self, number: DisplayNumber) -> Cell? {
+  claim result == (old self).get(number)
+  claim @get(number) is none and @next == old @next
+  claim every other: DisplayNumber { other == number or @get(other) == (old self).get(other) }
+
   edit block = @blocks[try @find_block(block_of(number))]
   if not has_lane(block.open, place_of(number)) { return none }
   block.open &= ~only(place_of(number))
   block.cells.get(place_of(number))
 }
 
-pub fn DisplayTable.drop_empty_blocks(edit self) { @blocks.retain(block => block.open != 0) }
+pub fn DisplayTable.drop_empty_blocks(edit self) {
+  claim @next == old @next
+  claim every number: DisplayNumber { @get(number) == (old self).get(number) }
+
+  @blocks.retain(block => block.open != 0)
+}
 
 // There's no need to search unless a later block has been dropped.
 inline fn DisplayTable.find_block(self, index: u64) -> Int? {
+  claim if result is some(at) { 0 <= at < @blocks.size and @blocks[at].index == index }
+  claim every at in 0..@blocks.size {
+    if @blocks[at].index == index { result == at }
+  }
+
   guess = @blocks.size - 1 - (Int((try @blocks.last()).index) - Int(index))
   if @blocks.get(guess)?.index == index { guess } else { @search(index) }
 }

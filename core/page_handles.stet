@@ -14,8 +14,17 @@ pub type PageHandles {
   // Each lane's generation, if some have outlived theirs. Otherwise they all have the current one.
   mixed: Box<[Generation; lanes_per_page]>? = none,
 }
+  claim every lane in 0..lanes_per_page {
+    if has_lane(@in_use, lane) { @is_too_old(lane, @generation(lane)) }
+  }
 
-pub fn PageHandles.new() -> PageHandles { PageHandles {} }
+pub fn PageHandles.new() -> PageHandles {
+  claim every lane: Lane {
+    every generation: Generation { not result.has(lane, generation) }
+  }
+
+  PageHandles {}
+}
 
 // The generation of a lane that's in use.
 pub inline fn PageHandles.generation(self, lane: Lane) -> Generation {
@@ -32,6 +41,20 @@ pub fn PageHandles.is_worn_out(self) -> Bool { @current == Generation.max_value(
 
 pub inline fn PageHandles.add(edit self, lane: Lane) -> Generation {
   require not has_lane(@in_use, lane)
+
+  claim @has(lane, result) and not (old self).has_expired(lane, result)
+  claim every other: Lane {
+    every generation: Generation {
+      (other == lane and generation == result)
+        or @has(other, generation) == (old self).has(other, generation)
+    }
+  }
+
+  claim every other: Lane {
+    every generation: Generation {
+      if (old self).has_expired(other, generation) { @has_expired(other, generation) }
+    }
+  }
 
   if has_lane(@spent, lane) { @start_generation() }
   if edit @mixed is some(generations) { generations.value[lane] = @current }
@@ -53,7 +76,30 @@ fn PageHandles.start_generation(edit self) {
 
 // Returns false if the handle had already been removed.
 pub inline fn PageHandles.remove(edit self, lane: Lane, generation: Generation) -> Bool {
+  claim result == (old self).has(lane, generation)
+  claim if result { @has_expired(lane, generation) }
+  claim every other: Lane {
+    every its: Generation {
+      (other == lane and its == generation) or @has(other, its) == (old self).has(other, its)
+    }
+  }
+
+  claim every other: Lane {
+    every its: Generation {
+      if (old self).has_expired(other, its) { @has_expired(other, its) }
+    }
+  }
+
   if not @has(lane, generation) { return false }
   @in_use &= ~only(lane)
   true
+}
+
+// Whether a handle finds nothing, and can never be given out again.
+pub spec fn PageHandles.has_expired(self, lane: Lane, generation: Generation) -> Bool {
+  not @has(lane, generation) and @is_too_old(lane, generation)
+}
+
+spec fn PageHandles.is_too_old(self, lane: Lane, generation: Generation) -> Bool {
+  generation < @current or (generation == @current and has_lane(@spent, lane))
 }

@@ -1,6 +1,6 @@
 // A number for each lane of a page. Signals that a loop makes tend to have evenly spaced inputs and
 // ages, so the numbers are only listed once one of them breaks the pattern.
-import ./cells { Lane, Lanes, each_lane, lanes_per_page, lowest_lane }
+import ./cells { Lane, Lanes, each_lane, has_lane, lanes_per_page, lowest_lane, only }
 
 // The pattern is `origin + step * lane` modulo 2^32, so that a step can go down as well as up.
 pub type Series { origin: u32 = 0, step: u32 = 0, listed: Box<[u32; lanes_per_page]>? = none }
@@ -13,6 +13,11 @@ pub inline fn Series.get(self, lane: Lane) -> u32 {
 
 // Gives a lane its number. The other lanes in `kept` keep theirs, and the rest may lose them.
 pub inline fn Series.set(edit self, lane: Lane, number: u32, kept: Lanes) {
+  claim @get(lane) == number
+  claim every other: Lane {
+    if other != lane and has_lane(kept, other) { @get(other) == (old self).get(other) }
+  }
+
   if kept == 0 {
     self = Series { origin: number }
   } else if edit @listed is some(numbers) {
@@ -48,18 +53,31 @@ pub inline fn Series.gather(self, items: [Int], edit row: [Int]) {
 fn Series.in_pattern(self, lane: Lane) -> u32 { @origin +% @step *% u32(lane) }
 
 fn Series.change_pattern(edit self, lane: Lane, number: u32, kept: Lanes) {
-  other = lowest_lane(kept)
-  if kept.is_power_of_two() and other != lane {
-    rise = Int(number) - Int(@in_pattern(other))
-    if rise % (lane - other) == 0 {
-      @step = u32.wrap(rise / (lane - other))
-      @origin = number -% @step *% u32(lane)
+  require kept != 0, @listed is none
+
+  claim @get(lane) == number
+  claim every other: Lane {
+    if other != lane and has_lane(kept, other) { @get(other) == (old self).get(other) }
+  }
+
+  // With only one other number to keep, there may be a pattern that fits both.
+  first = lowest_lane(kept)
+  if kept == only(first) and first != lane {
+    step = u32.wrap((Int(number) - Int(@in_pattern(first))) / (lane - first))
+    line = Series { origin: number -% step *% u32(lane), step }
+    if line.get(first) == @get(first) and line.get(lane) == number {
+      self = line
       return
     }
   }
 
   var numbers = [number; lanes_per_page]
-  each_lane(kept, each => { numbers[each] = @in_pattern(each) })
+  for each in 0..lanes_per_page {
+    invariant every done in 0..each { numbers[done] == @in_pattern(done) }
+
+    numbers[each] = @in_pattern(each)
+  }
+
   numbers[lane] = number
   @listed = Box.of(numbers)
 }
