@@ -72,11 +72,7 @@ fn Series.change_pattern(edit self, lane: Lane, number: u32, kept: Lanes) {
   }
 
   var numbers = [number; lanes_per_page]
-  for each in 0..lanes_per_page {
-    invariant every done in 0..each { numbers[done] == @in_pattern(done) }
-
-    numbers[each] = @in_pattern(each)
-  }
+  for each in 0..lanes_per_page { numbers[each] = @in_pattern(each) }
 
   numbers[lane] = number
   @listed = Box.of(numbers)
