@@ -1,5 +1,7 @@
 // These tests look at what a caller can't see. The rest are in tests/.
 
+import ./core/page_handles { nearly_worn_out }
+
 fn plus(inputs: [Int], amount: Int) -> Int { inputs[0] + amount }
 
 test "a removed formula's function is dropped with it" {
@@ -35,4 +37,16 @@ test "a few signals that outlast their neighbors don't each keep a page" {
   }
 
   expect graph.heap.pages.size < 60
+}
+
+test "a page that has run out of generations isn't used again" {
+  var graph = Graph(:manual)
+  graph.release(graph.constant(1))
+  graph.collect()
+  graph.heap.pages[0].holds = nearly_worn_out()
+  last = graph.constant(2)
+  graph.release(last)
+  graph.collect()
+  expect last.handle.cell == 0 and graph.constant(3).handle.cell == lanes_per_page
+  expect graph.value(last) fails :released
 }

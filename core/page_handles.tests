@@ -28,7 +28,7 @@ test "just the handles that haven't been removed are found" (picks: List<Pick>) 
 }
 
 test "a page that isn't worn out has a generation left for every lane" {
-  var handles = PageHandles { current: Generation.max_value() - 1, spent: u64.max_value() }
+  var handles = nearly_worn_out()
   expect not handles.is_worn_out()
   for lane in 0..lanes_per_page { _ = handles.add(lane) }
   expect handles.is_worn_out()

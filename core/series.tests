@@ -33,3 +33,11 @@ test "evenly spaced numbers aren't listed" {
   series.set(0, 1, all_lanes - 31)
   expect series.get(0) == 1 and series.get(5) == 1000 + step * 5
 }
+
+test "wide numbers carry on past 32 bits" {
+  var series = WideSeries(), visited = List<u64>()
+  first = each(u64(5), (u64(1) << 32) - 30, u64(1) << 40)
+  for lane in 0..lanes_per_page { series.set(lane, first + u64(lane), only(lane) - 1) }
+  series.each(all_lanes, (_, number) => visited.push(number))
+  expect visited == List.filled_by(lanes_per_page, lane => first + u64(lane))
+}
