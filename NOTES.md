@@ -7,6 +7,9 @@
   formulas were still being fed by a source, and a lower bound on the recalculations avoided since.
 - **Has a source ended if the program lets go of it?** Taken as yes, since nothing can set it again.
 - **What is a value?** Taken as one 64-bit integer, so that it fits in the simulated heap.
+- **Do the moments of automatic collections count as answers?** Taken as no. They follow the heap's
+  size, so a change of layout moves them, along with `heap_words` and the report's totals. Values
+  and frames never depend on them.
 
 ## Rules that must always hold
 1. Every display shows the same sequence of values, whether or not there's a collection, and
@@ -14,13 +17,15 @@
 2. A signal that I still hold keeps its state, even when nothing displays it.
 3. A formula is frozen only when all its inputs have ended or been frozen.
 4. A display never shows a value that was worked out from a mix of old and new inputs.
-5. After a collection, nothing is left that can't change a display or a signal that I hold, and every
-   formula whose inputs have all finished is a constant.
+5. After a collection, nothing is left that can't change a display or a signal that I hold, and
+   every formula whose inputs have all finished is a constant.
 6. A handle that I've given up never reads or changes anything again.
 7. The report never claims more savings than there were.
 
 ## Other rules
 - An update's frames come in the order that their displays were opened, at most one for each.
+- Two graphs that are given the same calls give equal frames, however each is collected. Their
+  signals' handles may differ.
 - A display's first value isn't a frame. It's read with `shown`.
 - If `set_together` lists a source twice, the last value is used.
 - A fold doesn't step when it's made, but only on later changes.
@@ -29,3 +34,6 @@
 - A formula that nothing needs is still recalculated until it's collected, so its function has to
   cope with its inputs' later values.
 - The savings in the report stop growing at their largest value, instead of overflowing.
+- `heap_words` counts 3 words for a signal, 1 for each input of a formula that isn't frozen, and 1
+  for a display. A second display of a signal takes 4 more, and one that outlives its signal takes
+  3. It leaves out vacant cells and subscriptions, so it isn't the memory that the graph takes.

@@ -51,14 +51,15 @@ without. Build and run it with `stet build demo/main.stet -o tmp/demo && tmp/dem
 | `release(signal)` | Gives up your hold on a signal. Releasing a source also ends it. |
 | `show(signal)`, `shown(display)`, `close(display)` | Open, read and close a display. |
 | `collect()` | Collects now. |
-| `report`, `heap_words()` | Give the totals so far, and the heap's size. |
+| `report`, `heap_words()` | Give the totals so far, and the size of what's in the heap. |
 
 - You hold each signal that you make until you `release` it. Dropping the handle isn't enough.
 - A formula takes a named function. To store arguments with it, write `delayed(_, due)`.
 - Setting a source to the value that it has does nothing. To count events, set it to a number that
   changes each time.
 - A call on a released signal, an ended source or a closed display fails with `:released`, `:ended`
-  or `:closed`, and changes nothing. An ended source can still be read, used as an input or released.
+  or `:closed`, and changes nothing. An ended source can still be read, used as an input or
+  released.
 - Use a handle only with the graph that made it. That isn't checked.
 
 ## The report
@@ -75,12 +76,15 @@ done. Two more numbers measure the waste:
 
 ## How it works
 
-The graph lives in a simulated heap of 32-bit words (core/heap.stet), where inputs always come before
-what depends on them. An update takes addresses lowest first from a bitmap, so it recalculates only
-formulas with a changed input, once each.
+The graph lives in a simulated heap (core/heap.stet) of pages, each with 64 cells. Formulas that
+have the same function, number of inputs and depth share pages (core/pools.stet), and a loop that
+builds signals leaves each one in the same position as its input. So one 64-bit word can pass a
+change on to a page of formulas, and one loop can recalculate them (core/batch.stet). Formulas that
+fit no pattern are listed one by one. An update visits the shallowest pages first, and recalculates
+only formulas with a changed input, once each.
 
 A collection (core/collector.stet) traces forward from the sources that can still fire, and then
-backward from the displays and the held signals. It copies what's needed to a new heap:
+backward from the displays and the held signals. It sweeps each page in place:
 
 | | A live source reaches it | None does |
 |-|-|-|
@@ -88,25 +92,40 @@ backward from the displays and the held signals. It copies what's needed to a ne
 | **Nothing needs it** | removed, as waste | removed |
 
 The call that collects waits for the whole collection. If a pause matters, use `Graph(:manual)` and
-collect between frames. The heap can hold 2^32 words (16 GiB), and the program panics beyond that.
+collect between frames. The heap can hold 2^32 cells, and the program panics beyond that. A page
+that has emptied is used again, but its memory isn't given back until the graph is dropped.
 
-bench/main.stet gave these times, for graphs of a million formulas on one core:
+## Speed
+
+bench/ferries.stet runs 5,000 ticks of a network with 20,000 boats listed at once. That's 240
+million recalculations, 22 million frames and 367 collections, which take 1.0 s and 5 MB on one
+core.
+
+bench/main.stet gave these times, for graphs of a million formulas. Each is the best of several runs
+on a shared machine, where others took up to twice as long.
 
 | | Time |
 |-|-:|
-| Adding a formula | 40 to 130 ns |
-| Recalculating a formula | 20 to 30 ns |
-| Updating one display, the same one each time | 50 ns |
-| Updating one display, a random one each time | 1.4 µs |
-| Collecting, for each formula kept or removed | 110 or 25 ns |
-| A boat's whole life, with a million coming and going | 0.4 µs |
-| The same with no collection, over just 10,000 boats | 100 µs |
+| Adding a formula | 35 ns |
+| Recalculating a formula, all on one clock | 1 ns |
+| Recalculating a formula, in one long chain | 25 ns |
+| Updating one display, the same one each time | 25 ns |
+| Updating one display, a random one each time | 0.35 µs |
+| Collecting, for each formula kept on one clock, or removed from a chain | 1 or 20 ns |
+| Adding, recalculating or keeping a formula, in a graph that's wired at random | 800, 270 or 110 ns |
+| A boat's whole life, with a million coming and going | 0.12 µs |
+| The same with no collection, over just 10,000 boats | 3 µs |
+| Making, updating and dropping a graph of two formulas | 0.4 µs |
+
+The fast cases are formulas with one to three inputs that are fewer than 32 formulas from their
+sources. A function with no stored arguments is fastest, since a page then shares one copy of it.
 
 ## What's proved and what's tested
 
-**Proved,** of the handle table (core/handles.stet): a removed handle never finds anything again,
-adding or removing one handle leaves the others as they were, and moving objects neither loses a
-handle nor revives one. That the graph uses the table correctly is only tested.
+**Proved,** of a page's handles to signals (core/page_handles.stet) and of the table of displays
+(core/display_table.stet): a removed handle never finds anything again, a new one finds what it was
+made for, and adding or removing one leaves the others as they were. That the graph uses these
+tables correctly is only tested, and so are updates and collections.
 
 **Tested,** by examples and by generated runs against a plain model that never removes anything:
 
@@ -116,9 +135,11 @@ handle nor revives one. That the graph uses the table correctly is only tested.
 - A formula is frozen only when all its inputs have ended or been frozen.
 - No display shows a mix of old and new inputs.
 - A collection removes and freezes all that it can.
-- The report's counts of signals and recalculations match the model's, and it never overstates the
-  savings.
+- The report's counts of signals, recalculations and savings match the model's, and it never
+  overstates the savings.
 
-test/large.stet runs graphs that are a million formulas deep and a million wide.
+Some of those runs have hundreds of boats, so that pages fill, empty and are used again.
+test/large.stet runs graphs that are a million formulas deep and a million wide, and test/ferries.sh
+checks the values in the benchmark's frames against a known checksum.
 
 **Checked at run time:** every read and write stays inside the heap, and addresses fit in 32 bits.
