@@ -1,6 +1,7 @@
 // These tests look at what a caller can't see. The rest are in tests/.
 
-import ./core/page_handles { nearly_worn_out }
+import ./core/heap { overhead_of }
+import ./core/page_handles { nearly_worn_out, wear_out }
 
 fn plus(inputs: [Int], amount: Int) -> Int { inputs[0] + amount }
 
@@ -49,4 +50,48 @@ test "a page that has run out of generations isn't used again" {
   graph.collect()
   expect last.handle.cell == 0 and graph.constant(3).handle.cell == lanes_per_page
   expect graph.value(last) fails :released
+}
+
+test "a worn-out page that's partly in use isn't filled again" {
+  var graph = Graph(:manual)
+  signals = List.filled_by(8 * lanes_per_page, value => graph.constant(value))
+  for position, signal in signals {
+    if position % lanes_per_page != 0 { graph.release(signal) }
+  }
+
+  // All eight pages are now sparse enough to be filled, and the first would be chosen first.
+  wear_out(edit graph.heap.pages[0].holds)
+  graph.collect()
+  pages = List.filled_by(8 * lanes_per_page, _ => graph.constant(0).handle.cell / lanes_per_page)
+  expect not pages.has(0) and pages.has(1)
+  expect graph.value(signals[0]) == 0
+  expect graph.value(signals[1]) fails :released
+}
+
+test "a page that wears out while it's being filled isn't returned to" {
+  var graph = Graph(:manual)
+  graph.release(graph.constant(1))
+  graph.collect()
+  graph.heap.pages[0].holds = nearly_worn_out()
+  for count in 0..40 * lanes_per_page {
+    signal = graph.constant(count)
+    expect (signal.handle.cell < lanes_per_page) == (count < lanes_per_page)
+    if count % 32 != 0 { graph.release(signal) }
+    if count % 20 == 0 { graph.collect() }
+  }
+}
+
+test "what heap_words leaves out doesn't grow as boats come and go" {
+  var graph = Graph()
+  clock = graph.source(0)
+  _ = graph.show(clock.signal)
+  for minute in 1..=5000 {
+    countdown = graph.formula([clock.signal], plus(_, minute))
+    displays = [graph.show(countdown), graph.show(countdown)]
+    _ = graph.set(clock, minute)
+    for display in displays { graph.close(display) }
+    graph.release(countdown)
+    overhead = overhead_of(graph.heap)
+    expect overhead.display_blocks <= 3 and overhead.pages <= 5 and overhead.pools <= 4
+  }
 }

@@ -1,0 +1,1 @@
+pub fn block_count(displays: DisplayTable) -> Int { displays.blocks.size }
