@@ -1,6 +1,10 @@
 # Notes
 
 ## Open questions
+- **Should two graphs refuse each other's handles even if I give them no ids?** Taken as no. `Graph()`
+  could only get an id of its own from `Random`. Every program that imports the package would then
+  have to grant that port, and two graphs that are given the same calls would no longer give equal
+  frames. So the caller chooses the id, and graphs that share one still accept each other's handles.
 - **What does the report count as wasted recalculation?** The exact number that a collection saves
   can only be found by doing the work that it saved, since a formula whose value stays the same
   doesn't pass an update on. So the report gives two numbers that can be known: how many removed
@@ -21,11 +25,12 @@
    every formula whose inputs have all finished is a constant.
 6. A handle that I've given up never reads or changes anything again.
 7. The report never claims more savings than there were.
+8. A handle from a graph with another id never reads or changes anything.
 
 ## Other rules
 - An update's frames come in the order that their displays were opened, at most one for each.
-- Two graphs that are given the same calls give equal frames, however each is collected. Their
-  signals' handles may differ.
+- Two graphs that have the same id and are given the same calls give equal frames, however each is
+  collected. Their signals' handles may differ.
 - A display's first value isn't a frame. It's read with `shown`.
 - If `set_together` lists a source twice, the last value is used.
 - A fold doesn't step when it's made, but only on later changes.

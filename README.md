@@ -39,6 +39,7 @@ without. Build and run it with `stet build demo/main.stet -o tmp/demo && tmp/dem
 | Call | What it does |
 |-|-|
 | `Graph()` | Makes a graph that collects by itself. `Graph(:manual)` waits to be told. |
+| `Graph(id: 2)` | Makes a graph that refuses other graphs' handles. Ids go from 0, the default, to 65,535. |
 | `source(initial)` | Adds a signal that you set. Its `.signal` goes wherever a signal is wanted. |
 | `constant(value)` | Adds a signal that never changes. |
 | `formula(inputs, calculate)` | Adds a signal that's a function of others. |
@@ -60,7 +61,9 @@ without. Build and run it with `stet build demo/main.stet -o tmp/demo && tmp/dem
 - A call on a released signal, an ended source or a closed display fails with `:released`, `:ended`
   or `:closed`, and changes nothing. An ended source can still be read, used as an input or
   released.
-- Use a handle only with the graph that made it. That isn't checked.
+- **If you have several graphs, give each its own id.** A call with another graph's handle then
+  fails with `:foreign`, and changes nothing. Graphs with the same id can't tell their handles
+  apart, and a copy of a graph has the same id.
 
 ## The report
 
@@ -92,8 +95,9 @@ backward from the displays and the held signals. It sweeps each page in place:
 | **Nothing needs it** | removed, as waste | removed |
 
 The call that collects waits for the whole collection. If a pause matters, use `Graph(:manual)` and
-collect between frames. The heap can hold 2^32 cells, and the program panics beyond that. A page
-that has emptied is used again, but its memory isn't given back until the graph is dropped.
+collect between frames. The heap can hold 2^32 cells, and a graph can open 2^48 displays in its life
+(a million a second for nearly nine years). The program panics beyond either. A page that has
+emptied is used again, but its memory isn't given back until the graph is dropped.
 
 ## Speed
 

@@ -4,7 +4,7 @@ pub module
 
 import ./core/cells { Cell, lanes_per_page }
 import ./core/collector
-import ./core/display_table { DisplayNumber }
+import ./core/display_table { DisplayNumber, display_number_bits }
 import ./core/heap { SignalHeap }
 import ./core/pacer { Pacer }
 import ./core/page_handles { Handle }
@@ -12,15 +12,17 @@ import ./core/report as reports
 import ./core/runs { Runs }
 import ./core/updates { Updater }
 
+// Each handle has its graph's id, and a graph refuses a handle that has another.
+pub type GraphId = u16
+
 // Refers to a signal, and keeps it alive until it's released. Copies of it are all the same hold.
-// Nothing ties it to one graph, so use it only with the graph that it came from.
-pub type Signal { handle: Handle }
+pub type Signal { graph: GraphId, handle: Handle }
 
 // A signal that the program sets.
 pub type Source { pub readonly signal: Signal }
 
 // A visible output. It keeps its signal alive until it's closed.
-pub type Display { number: DisplayNumber }
+pub type Display { bits: u64 }
 
 Signal is Equal
 Source is Equal
@@ -32,7 +34,7 @@ pub data Frame { display: Display, value: Int }
 pub type Report = reports.Report
 
 // A call that fails with one of these has changed nothing.
-pub type Problem = released | ended | closed
+pub type Problem = released | ended | closed | foreign
 
 Problem is Shown {
   fn text(self) -> Text {
@@ -40,6 +42,7 @@ Problem is Shown {
       :released => "the signal has been released"
       :ended => "the source has ended"
       :closed => "the display has been closed"
+      :foreign => "the handle is from another graph"
     }
   }
 }
@@ -49,6 +52,7 @@ Problem is Shown {
 pub type Collection = automatic | manual
 
 pub type Graph {
+  id: GraphId,
   collection: Collection,
   pacer: Pacer = Pacer(),
   heap: SignalHeap = SignalHeap(),
@@ -60,7 +64,10 @@ pub type Graph {
   pub readonly report: Report = Report {},
 }
 
-pub fn Graph.new(collection: Collection = :automatic) -> Graph { Graph { collection } }
+// If a program has several graphs, give each its own id, so that they refuse each other's handles.
+pub fn Graph.new(collection: Collection = :automatic, id: GraphId = 0) -> Graph {
+  Graph { id, collection }
+}
 
 pub fn Graph.source(edit self, initial: Int) -> Source {
   Source { signal: @hold(@heap.add_source(initial)) }
@@ -134,6 +141,7 @@ pub fn Graph.end(edit self, source: Source) fails Problem {
 // Gives up the program's hold on a signal. Whatever depends on it carries on. Releasing a source
 // also ends it, since nothing can set it any more.
 pub fn Graph.release(edit self, signal: Signal) fails Problem {
+  @refuse_foreign(signal.graph)
   if not @heap.release(signal.handle) { fail :released }
   @heap.end_source(signal.handle.cell)
   @pacer.note_garbage()
@@ -143,15 +151,17 @@ pub fn Graph.release(edit self, signal: Signal) fails Problem {
 pub fn Graph.show(edit self, signal: Signal) -> Display fails Problem {
   number = @heap.add_display(@cell_of(signal))
   @collect_if_due()
-  Display { number }
+  Display.of(@id, number)
 }
 
 pub fn Graph.shown(self, display: Display) -> Int fails Problem {
-  @heap.shown(display.number) else fail :closed
+  @refuse_foreign(display.graph())
+  @heap.shown(display.number()) else fail :closed
 }
 
 pub fn Graph.close(edit self, display: Display) fails Problem {
-  if not @heap.close(display.number) { fail :closed }
+  @refuse_foreign(display.graph())
+  if not @heap.close(display.number()) { fail :closed }
   @pacer.note_garbage()
 }
 
@@ -181,23 +191,23 @@ fn Graph.update(edit self, sources: [Cell]) -> List<Frame> {
 // Returns a frame for each display that the update changed, in the order that they were opened.
 simd fn Graph.take_frames(edit self) -> List<Frame> {
   count = @updater.changed_displays.sum(group => group.lanes.count_ones())
-  var frames = List.filled(count, Frame { display: Display { number: 0 }, value: 0 })
+  var frames = List.filled(count, Frame { display: Display { bits: 0 }, value: 0 })
   var filled = 0, latest: DisplayNumber = 0
   for group in @updater.changed_displays {
     values = @heap.values[Int(group.page) * lanes_per_page..][..lanes_per_page]
     @heap.pages[group.page].display_numbers.each(group.lanes, (lane, number) => {
       if number < latest {
-        @runs.start_another(edit frames[..filled], frame => frame.display.number)
+        @runs.start_another(edit frames[..filled], frame => frame.display.bits)
       }
 
-      frames[filled] = Frame { display: Display { number }, value: values[lane] }
+      frames[filled] = Frame { display: Display.of(@id, number), value: values[lane] }
       filled += 1
       latest = number
     })
   }
 
   @updater.changed_displays.clear()
-  @runs.finish(edit frames, frame => frame.display.number)
+  @runs.finish(edit frames, frame => frame.display.bits)
   frames
 }
 
@@ -214,10 +224,15 @@ inline fn Graph.look_up(edit self, signals: [Signal]) fails Problem {
 
 fn Graph.hold(edit self, handle: Handle) -> Signal {
   @collect_if_due()
-  Signal { handle }
+  Signal { graph: @id, handle }
+}
+
+fn Graph.refuse_foreign(self, owner: GraphId) fails Problem {
+  if owner != @id { fail :foreign }
 }
 
 fn Graph.cell_of(self, signal: Signal) -> Cell fails Problem {
+  @refuse_foreign(signal.graph)
   if not @heap.is_held(signal.handle) { fail :released }
   signal.handle.cell
 }
@@ -227,3 +242,12 @@ fn Graph.settable_cell_of(self, source: Source) -> Cell fails Problem {
   if not @heap.can_be_set(cell) { fail :ended }
   cell
 }
+
+// The id and the number share a word, since larger frames made updates up to a tenth slower.
+fn Display.of(graph: GraphId, number: DisplayNumber) -> Display {
+  Display { bits: (u64(graph) << display_number_bits) | number }
+}
+
+fn Display.graph(self) -> GraphId { u16(@bits >> display_number_bits) }
+
+fn Display.number(self) -> DisplayNumber { @bits % (u64(1) << display_number_bits) }

@@ -5,6 +5,9 @@ import ./series { Series }
 
 pub type DisplayNumber = u64
 
+// A display's handle needs the rest of the word for its graph's id.
+pub const display_number_bits = 48
+
 // Sixty-four consecutive numbers, the first of which is 64 times the index.
 data Block { index: u64, open: Lanes = 0, cells: Series = Series() }
 
@@ -33,6 +36,7 @@ pub fn DisplayTable.add(edit self, cell: Cell) -> DisplayNumber {
   claim every other: DisplayNumber { other == result or @get(other) == (old self).get(other) }
 
   number = @next
+  if number >> display_number_bits != 0 { panic("the graph has run out of display numbers") }
   @next += 1
   if @blocks.last()?.index != block_of(number) { @blocks.push(Block { index: block_of(number) }) }
   edit block = @blocks[@blocks.size - 1]

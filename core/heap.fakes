@@ -4,5 +4,9 @@ import ./display_table { block_count }
 pub data Overhead { pages: Int, display_blocks: Int, pools: Int }
 
 pub fn overhead_of(heap: SignalHeap) -> Overhead {
-  Overhead { pages: heap.pages.size, display_blocks: block_count(heap.displays), pools: heap.pools.all.size }
+  Overhead {
+    pages: heap.pages.size,
+    display_blocks: block_count(heap.displays),
+    pools: heap.pools.all.size,
+  }
 }
