@@ -2,7 +2,7 @@
 // other. There are three ways to recalculate them, for one lane, for some and for all.
 import masks
 import ./cells { Cell, Group, Lane, Lanes, PageNumber, all_lanes, lanes_per_page }
-import ./cells { each_lane, group_of, lane_of, lowest_lane, page_of }
+import ./cells { lanes_in, group_of, lane_of, lowest_lane, page_of }
 import ./rules { Rule, clear_lanes, in_lane, put_in_lane }
 import ./series { Series }
 
@@ -52,7 +52,7 @@ pub inline fn Batch.each_input(self, lanes: Lanes, visit: fn(Group)) {
     } else if inputs.start_of_run() is some(start) and lane_of(start) == 0 {
       visit(Group { page: page_of(start), lanes })
     } else {
-      each_lane(lanes, lane => visit(group_of(inputs.get(lane))))
+      for lane in lanes_in(lanes) { visit(group_of(inputs.get(lane))) }
     }
   }
 }
@@ -195,14 +195,14 @@ inline fn Batch.update_each<arity>(
   calculate: fn(Lane, Int, [Int]) -> Int,
 ) -> Lanes {
   var changed: Lanes = 0
-  each_lane(lanes, lane => {
+  for lane in lanes_in(lanes) {
     var arguments = [0; arity]
     for position in 0..arity { arguments[position] = values[@inputs[position].get(lane)] }
     edit value = values[Int(page) * lanes_per_page + lane]
     before = value
     value = calculate(lane, before, arguments)
     changed |= u64(value != before) << lane
-  })
+  }
 
   changed
 }

@@ -34,11 +34,23 @@ pub fn lowest_lane(lanes: Lanes) -> Lane {
   lanes.trailing_zeros()
 }
 
-// Visits the lanes from the lowest to the highest.
-pub inline fn each_lane(lanes: Lanes, visit: fn(Lane)) {
-  var rest = lanes
-  while rest != 0 {
-    visit(lowest_lane(rest))
-    rest &= rest - 1
+// A loop's invariant can say which lanes are still to come, with `_rest.has(lane)`.
+pub type LaneIterator { pub readonly lanes: Lanes }
+
+// Gives the lanes from the lowest to the highest.
+pub inline fn lanes_in(lanes: Lanes) -> LaneIterator { LaneIterator { lanes } }
+
+pub spec fn LaneIterator.has(self, lane: Lane) -> Bool { has_lane(@lanes, lane) }
+
+pub LaneIterator is Iterator {
+  inline fn next(edit self) -> Lane? {
+    claim (result is none) == (old @lanes == 0)
+    claim if result is some(lane) { (old self).has(lane) }
+    claim every lane: Lane { @has(lane) == ((old self).has(lane) and result != lane) }
+
+    if @lanes == 0 { return none }
+    lane = lowest_lane(@lanes)
+    @lanes &= @lanes - 1
+    lane
   }
 }

@@ -5,7 +5,7 @@
 // one has to come first, because a formula that can't change no longer needs its inputs.
 //
 // A trace's marks are a set of lanes for each page.
-import ./cells { Cell, Lanes, PageNumber, cell_at, each_lane, lane_of, only, page_of }
+import ./cells { Cell, Lanes, PageNumber, cell_at, lanes_in, lane_of, only, page_of }
 import ./heap { Page, SignalHeap }
 import ./report { Report }
 
@@ -17,7 +17,7 @@ pub fn collect(edit heap: SignalHeap, edit report: Report) {
   for number in order {
     wasteful = heap.pages[number].signals & changeable[number] & ~needed[number]
     report.wasteful_formulas_removed += wasteful.count_ones()
-    each_lane(wasteful, lane => credit_savings(edit heap, number, only(lane), live))
+    for lane in lanes_in(wasteful) { credit_savings(edit heap, number, only(lane), live) }
     sweep(edit heap.pages[number], needed[number], live[number], edit report)
     heap.pages[number].subscribers.retain(live[number], live)
   }
@@ -84,11 +84,11 @@ fn sweep(edit page: Page, needed: Lanes, live: Lanes, edit report: Report) {
 fn credit_savings(edit heap: SignalHeap, page: PageNumber, formula: Lanes, live: [Lanes]) {
   var oldest: Cell? = none
   heap.pages[page].formulas.each_input(formula, group => {
-    each_lane(group.lanes & live[group.page], lane => {
+    for lane in lanes_in(group.lanes & live[group.page]) {
       input = cell_at(group.page, lane)
-      if oldest is some(rival) and heap.birth(rival) <= heap.birth(input) { return }
+      if oldest is some(rival) and heap.birth(rival) <= heap.birth(input) { continue }
       oldest = input
-    })
+    }
   })
 
   if oldest is some(input) {

@@ -1,6 +1,6 @@
 // The formulas in a page. Most pages are batches, but one of assorted formulas can hold any.
 import ./batch { Batch, Scratch }
-import ./cells { Cell, Group, Lane, Lanes, cell_at, each_lane, group_of }
+import ./cells { Cell, Group, Lane, Lanes, cell_at, lanes_in, group_of }
 import ./rules { Rule, clear_lanes, in_lane, put_in_lane }
 
 pub data Formula { rule: Rule, inputs: List<Cell> }
@@ -32,9 +32,9 @@ pub inline fn Formulas.each_input(self, lanes: Lanes, visit: fn(Group)) {
   match self {
     :absent => {}
     :batch(batch) => batch.each_input(lanes, visit)
-    :assorted(formulas) => each_lane(lanes, lane => {
+    :assorted(formulas) => for lane in lanes_in(lanes) {
       for input in in_lane(formulas, lane).inputs { visit(group_of(input)) }
-    })
+    }
   }
 }
 
@@ -44,7 +44,7 @@ pub inline fn Formulas.input_count(self, lanes: Lanes) -> Int {
     :batch(batch) => batch.arity * lanes.count_ones()
     :assorted(formulas) => {
       var count = 0
-      each_lane(lanes, lane => { count += in_lane(formulas, lane).inputs.size })
+      for lane in lanes_in(lanes) { count += in_lane(formulas, lane).inputs.size }
       count
     }
   }
@@ -90,7 +90,7 @@ fn recalculate_each(
   edit arguments: List<Int>,
 ) -> Outcome {
   var changed: Lanes = 0, reads = 0
-  each_lane(group.lanes, lane => {
+  for lane in lanes_in(group.lanes) {
     formula = in_lane(formulas, lane)
     arguments.grow_to(formula.inputs.size, 0)
     edit used = arguments[..formula.inputs.size]
@@ -100,7 +100,7 @@ fn recalculate_each(
     value = formula.rule.apply(before, used)
     changed |= u64(value != before) << lane
     reads += used.size
-  })
+  }
 
   Outcome { changed, reads }
 }

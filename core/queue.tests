@@ -1,4 +1,4 @@
-import ./cells { Lane, each_lane }
+import ./cells { Lane, lanes_in }
 
 // Pages aren't numbered in order of rank. Shallow ones may share a rank, and deep ones never do.
 const ranks: List<Rank> = [34, 1, 31, 1, 32, 2, 1000, 1, 33]
@@ -64,10 +64,10 @@ test "each cell comes out once, when none is waiting before it" (updates: List<L
         :pop => if queue.pop() is some(group) {
           expect group.lanes != 0
           now = turn(group.page, lowest_lane(group.lanes))
-          each_lane(group.lanes, lane => {
+          for lane in lanes_in(group.lanes) {
             expect waiting.has((group.page, lane)) and turn(group.page, lane) == now
             _ = waiting.swap_remove((group.page, lane))
-          })
+          }
 
           expect waiting.all(((page, lane)) => turn(page, lane) >= now)
         } else {

@@ -1,5 +1,5 @@
 // A formula's function, and lists that have something for each of a page's formulas.
-import ./cells { Lane, Lanes, each_lane }
+import ./cells { Lane, Lanes, lanes_in }
 
 // How a formula works out its value. A fold is also given the value that it had before, and
 // `repeat` has the value of its one input.
@@ -27,6 +27,6 @@ pub fn clear_lanes<T>(edit items: List<T?>, lanes: Lanes, others: Lanes) {
   if others == 0 {
     items = []
   } else {
-    each_lane(lanes, lane => { items[lane] = none })
+    for lane in lanes_in(lanes) { items[lane] = none }
   }
 }

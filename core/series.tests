@@ -18,7 +18,7 @@ test "a lane that's kept has the number that it was given" (steps: List<Step>) {
     series.set(lane, number, kept)
     model[lane] = number
     kept |= only(lane)
-    each_lane(kept, each => { expect series.get(each) == model[each] })
+    for each in lanes_in(kept) { expect series.get(each) == model[each] }
   }
 }
 

@@ -2,7 +2,7 @@
 //
 // A loop that builds signals tends to put each formula in the same lane as its input. Up to 64 such
 // subscriptions make one link between two pages. Any other is listed in its input's audience.
-import ./cells { Group, Lane, Lanes, PageNumber, each_lane, has_lane, lanes_per_page, only }
+import ./cells { Group, Lane, Lanes, PageNumber, lanes_in, has_lane, lanes_per_page, only }
 
 // Every update of a page looks at all of its links.
 const max_links = 4
@@ -65,10 +65,10 @@ pub fn Subscribers.has_listed(self, lanes: Lanes) -> Bool { lanes & @with_audien
 // Returns the lanes' total savings.
 pub inline fn Subscribers.each_listed(self, lanes: Lanes, visit: fn(Group)) -> Int {
   var savings = 0
-  each_lane(lanes & @with_audience, lane => {
+  for lane in lanes_in(lanes & @with_audience) {
     for group in @audiences[lane].groups { visit(group) }
     savings += @audiences[lane].savings
-  })
+  }
 
   savings
 }
@@ -76,20 +76,20 @@ pub inline fn Subscribers.each_listed(self, lanes: Lanes, visit: fn(Group)) -> I
 pub inline fn Subscribers.prefetch_audience(self, lane: Lane) { @audiences.prefetch(lane) }
 
 pub inline fn Subscribers.prefetch_groups(self, lanes: Lanes) {
-  each_lane(lanes & @with_audience, lane => @audiences[lane].groups.prefetch(0))
+  for lane in lanes_in(lanes & @with_audience) { @audiences[lane].groups.prefetch(0) }
 }
 
 // Forgets the inputs and the subscribers that aren't live. `live` has the lanes of every page.
 pub fn Subscribers.retain(edit self, inputs: Lanes, live: [Lanes]) {
   for edit link in @links { link.lanes &= inputs }
   for edit link in @links[keep_live(edit @links, live)..] { link.lanes = 0 }
-  each_lane(@with_audience & ~inputs, lane => { @audiences[lane] = Audience {} })
+  for lane in lanes_in(@with_audience & ~inputs) { @audiences[lane] = Audience {} }
   @with_audience &= inputs
-  each_lane(@with_audience, lane => {
+  for lane in lanes_in(@with_audience) {
     edit audience = @audiences[lane]
     audience.groups.truncate(keep_live(edit audience.groups, live))
     if audience.groups.is_empty() and audience.savings == 0 { @with_audience &= ~only(lane) }
-  })
+  }
 
   if @with_audience == 0 { @audiences = [] }
 }
