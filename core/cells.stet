@@ -54,3 +54,16 @@ pub LaneIterator is Iterator {
     lane
   }
 }
+
+pub spec fn Group.has(self, cell: Cell) -> Bool {
+  @page == page_of(cell) and has_lane(@lanes, lane_of(cell))
+}
+
+pub spec fn covers(groups: [Group], cell: Cell) -> Bool {
+  any group in groups { group.has(cell) }
+}
+
+// `marks` has a set of lanes for each page.
+pub spec fn is_marked(marks: [Lanes], cell: Cell) -> Bool {
+  page_of(cell) < marks.size and has_lane(marks[page_of(cell)], lane_of(cell))
+}

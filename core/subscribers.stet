@@ -2,7 +2,8 @@
 //
 // A loop that builds signals tends to put each formula in the same lane as its input. Up to 64 such
 // subscriptions make one link between two pages. Any other is listed in its input's audience.
-import ./cells { Group, Lane, Lanes, PageNumber, lanes_in, has_lane, lanes_per_page, only }
+import ./cells { Cell, Group, Lane, Lanes, PageNumber, lanes_per_page }
+import ./cells { covers, lanes_in, has_lane, is_marked, lane_of, only, page_of }
 
 // Every update of a page looks at all of its links.
 const max_links = 4
@@ -11,16 +12,50 @@ const max_links = 4
 data Audience { groups: List<Group> = [], savings: u32 = 0 }
 
 pub type Subscribers {
-  // The links that are in use come first, and the rest have no lanes.
   links: [Group; max_links] = [Group { page: 0, lanes: 0 }; max_links],
-  // The lanes whose audiences aren't empty. The list has an entry for every lane, or else none.
+  // The lanes whose audiences aren't empty.
   with_audience: Lanes = 0,
   audiences: List<Audience> = [],
 }
+  // The links that are in use come first, and the rest have no lanes.
+  claim every j in 0..max_links {
+    every i in 0..j {
+      if @links[i].lanes == 0 { @links[j].lanes == 0 }
+    }
+  }
+  claim @audiences.size == lanes_per_page or (@audiences.size == 0 and @with_audience == 0)
+  claim every lane: Lane {
+    if lane < @audiences.size and not has_lane(@with_audience, lane) {
+      @audiences[lane].groups.size == 0
+    }
+  }
 
-pub fn Subscribers.new() -> Subscribers { Subscribers {} }
+// Whether a formula subscribes to the cell that's in the lane `input`.
+pub spec fn Subscribers.feeds(self, input: Lane, formula: Cell) -> Bool {
+  (input == lane_of(formula) and covers(@links, formula)) or @lists(input, formula)
+}
+
+spec fn Subscribers.lists(self, input: Lane, formula: Cell) -> Bool {
+  input < @audiences.size and covers(@audiences[input].groups, formula)
+}
+
+pub fn Subscribers.new() -> Subscribers {
+  claim every input: Lane {
+    every formula: Cell { not result.feeds(input, formula) }
+  }
+
+  Subscribers {}
+}
 
 pub fn Subscribers.add(edit self, input: Lane, page: PageNumber, lane: Lane) {
+  claim every from: Lane {
+    every formula: Cell {
+      @feeds(from, formula)
+        == ((old self).feeds(from, formula)
+          or (from == input and page_of(formula) == page and lane_of(formula) == lane))
+    }
+  }
+
   // A signal such as a clock shares a lane with some of its subscribers only by chance.
   if input == lane and not has_lane(@with_audience, input) {
     for edit link in @links {
@@ -43,6 +78,10 @@ pub fn Subscribers.add(edit self, input: Lane, page: PageNumber, lane: Lane) {
 
 // The count is only used as a lower bound, so it can stop at the most that a word holds.
 pub fn Subscribers.add_savings(edit self, lane: Lane, count: u32) {
+  claim every input: Lane {
+    every formula: Cell { @feeds(input, formula) == (old self).feeds(input, formula) }
+  }
+
   edit audience = @audience(lane)
   audience.savings = audience.savings.saturating_add(count)
 }
@@ -81,23 +120,118 @@ pub inline fn Subscribers.prefetch_groups(self, lanes: Lanes) {
 
 // Forgets the inputs and the subscribers that aren't live. `live` has the lanes of every page.
 pub fn Subscribers.retain(edit self, inputs: Lanes, live: [Lanes]) {
-  for edit link in @links { link.lanes &= inputs }
-  for edit link in @links[keep_live(edit @links, live)..] { link.lanes = 0 }
-  for lane in lanes_in(@with_audience & ~inputs) { @audiences[lane] = Audience {} }
-  @with_audience &= inputs
+  claim every input: Lane {
+    every formula: Cell {
+      @feeds(input, formula)
+        == ((old self).feeds(input, formula)
+          and has_lane(inputs, input)
+          and is_marked(live, formula))
+    }
+  }
+
+  retain_links(edit @links, inputs, live)
   for lane in lanes_in(@with_audience) {
+    invariant @audiences.size == old @audiences.size
+    invariant every input: Lane {
+      if _rest.has(input) { has_lane(old @with_audience, input) }
+    }
+
+    invariant every input: Lane {
+      if input < @audiences.size {
+        if has_lane(old @with_audience, input) and not _rest.has(input) {
+          is_retained(
+            (old @audiences)[input].groups,
+            @audiences[input].groups,
+            has_lane(inputs, input),
+            live,
+          ) and (has_lane(@with_audience, input) or @audiences[input].groups.size == 0)
+        } else {
+          identical(@audiences[input], (old @audiences)[input])
+            and has_lane(@with_audience, input) == has_lane(old @with_audience, input)
+        }
+      }
+    }
+
     edit audience = @audiences[lane]
-    audience.groups.truncate(keep_live(edit audience.groups, live))
+    if has_lane(inputs, lane) {
+      audience.groups.truncate(keep_live(edit audience.groups, live))
+    } else {
+      audience = Audience {}
+    }
+
     if audience.groups.is_empty() and audience.savings == 0 { @with_audience &= ~only(lane) }
   }
 
+  prove every input: Lane {
+    if input < @audiences.size {
+      is_retained(
+        (old @audiences)[input].groups,
+        @audiences[input].groups,
+        has_lane(inputs, input),
+        live,
+      )
+    }
+  }
+
   if @with_audience == 0 { @audiences = [] }
+  prove every input: Lane {
+    every formula: Cell {
+      @lists(input, formula)
+        == ((old self).lists(input, formula)
+          and has_lane(inputs, input)
+          and is_marked(live, formula))
+    }
+  }
+}
+
+spec fn is_retained(before: [Group], after: [Group], is_input_live: Bool, live: [Lanes]) -> Bool {
+  every cell: Cell {
+    covers(after, cell) == (is_input_live and covers(before, cell) and is_marked(live, cell))
+  }
+}
+
+inline fn retain_links(edit links: [Group; max_links], inputs: Lanes, live: [Lanes]) {
+  claim every j in 0..max_links {
+    every i in 0..j {
+      if links[i].lanes == 0 { links[j].lanes == 0 }
+    }
+  }
+
+  claim every cell: Cell {
+    covers(links, cell)
+      == (covers(old links, cell) and has_lane(inputs, lane_of(cell)) and is_marked(live, cell))
+  }
+
+  for edit link in links { link.lanes &= inputs }
+  prove every cell: Cell {
+    covers(links, cell) == (covers(old links, cell) and has_lane(inputs, lane_of(cell)))
+  }
+
+  kept = keep_live(edit links, live)
+  spec front = links[..kept]
+  for edit link in links[kept..] { link.lanes = 0 }
+  prove links[..kept] == front
+  prove every cell: Cell { covers(links, cell) == covers(front, cell) }
 }
 
 // Moves the groups that have any live lanes to the front, and returns how many there are.
 fn keep_live(edit groups: [Group], live: [Lanes]) -> Int {
+  claim 0 <= result <= groups.size
+  claim every i in 0..result { groups[i].lanes != 0 }
+  claim every cell: Cell {
+    covers(groups[..result], cell) == (covers(old groups, cell) and is_marked(live, cell))
+  }
+
   var kept = 0
   for position in 0..groups.size {
+    invariant 0 <= kept <= position
+    invariant every i in position..groups.size { groups[i] == (old groups)[i] }
+    invariant every i in 0..kept { groups[i].lanes != 0 }
+    invariant every cell: Cell {
+      covers(groups[..kept], cell)
+        == (covers((old groups)[..position], cell) and is_marked(live, cell))
+    }
+
     Group { page, lanes: before } = groups[position]
     lanes = before & live[page]
     groups[kept] = Group { page, lanes }
