@@ -2,8 +2,8 @@
 // other. There are three ways to recalculate them, for one lane, for some and for all.
 import masks
 import ./cells { Cell, Group, Lane, Lanes, PageNumber, all_lanes, lanes_per_page }
-import ./cells { lanes_in, group_of, lane_of, lowest_lane, page_of }
-import ./rules { Rule, clear_lanes, in_lane, put_in_lane }
+import ./cells { group_of, has_lane, is_marked, lane_of, lanes_in, lowest_lane, mark, page_of }
+import ./rules { Rule, clear_lanes, in_lane, item_in, put_in_lane }
 import ./series { Series }
 
 // Each arity has loops of its own, and more of them would only make the program larger.
@@ -32,9 +32,45 @@ pub type Scratch {
 
 pub fn Batch.new(arity: BatchArity, take rules: Rules) -> Batch { Batch { arity, rules } }
 
+pub spec fn Batch.inputs_in(self, lane: Lane) -> [Cell] {
+  claim result.size == @arity
+  claim every k in 0..@arity { result[k] == @inputs[k].get(lane) }
+
+  @inputs[..@arity].map(inputs => inputs.get(lane))
+}
+
+pub spec fn Batch.rule_in(self, lane: Lane) -> Rule? {
+  match @rules {
+    :shared(rule) => rule
+    :separate(rules) => item_in(rules, lane)
+  }
+}
+
 // `others` are the lanes that already have formulas.
 pub inline fn Batch.add(edit self, lane: Lane, take rule: Rule, inputs: [Cell], others: Lanes) {
-  for position, input in inputs { @inputs[position].set(lane, input, others) }
+  claim @arity == old @arity
+  claim if inputs.size == @arity { @inputs_in(lane) == inputs }
+  claim every other: Lane {
+    if other != lane and has_lane(others, other) {
+      @inputs_in(other) == (old self).inputs_in(other)
+        and identical(@rule_in(other), (old self).rule_in(other))
+    }
+  }
+
+  for position, input in inputs {
+    invariant position <= max_batch_arity
+    invariant every k in 0..position { @inputs[k].get(lane) == inputs[k] }
+    invariant every k in 0..max_batch_arity {
+      every other: Lane {
+        if other != lane and has_lane(others, other) {
+          @inputs[k].get(other) == (old @inputs)[k].get(other)
+        }
+      }
+    }
+
+    @inputs[position].set(lane, input, others)
+  }
+
   if edit @rules is :separate(rules) { put_in_lane(edit rules, lane, rule) }
 }
 
@@ -42,17 +78,65 @@ pub fn Batch.remove(edit self, lanes: Lanes, others: Lanes) {
   if edit @rules is :separate(rules) { clear_lanes(edit rules, lanes, others) }
 }
 
-// Visits the inputs of some lanes, a page at a time where it can.
-pub inline fn Batch.each_input(self, lanes: Lanes, visit: fn(Group)) {
+pub inline fn Batch.each_input(self, lane: Lane, visit: fn(Cell)) {
+  for inputs in @inputs[..@arity] { visit(inputs.get(lane)) }
+}
+
+pub inline fn Batch.mark_inputs(self, lanes: Lanes, edit marks: [Lanes]) {
   require lanes != 0
 
-  for inputs in @inputs[..@arity] {
-    if inputs.only_number() is some(input) {
-      visit(group_of(input))
-    } else if inputs.start_of_run() is some(start) and lane_of(start) == 0 {
-      visit(Group { page: page_of(start), lanes })
-    } else {
-      for lane in lanes_in(lanes) { visit(group_of(inputs.get(lane))) }
+  claim every cell: Cell {
+    is_marked(marks, cell)
+      == (is_marked(old marks, cell)
+        or any lane: Lane { has_lane(lanes, lane) and @inputs_in(lane).has(cell) })
+  }
+
+  for position in 0..@arity {
+    invariant every cell: Cell {
+      is_marked(marks, cell)
+        == (is_marked(old marks, cell) or any k in 0..position { names(@inputs[k], lanes, cell) })
+    }
+
+    mark_series(@inputs[position], lanes, edit marks)
+  }
+}
+
+spec fn names(inputs: Series, lanes: Lanes, cell: Cell) -> Bool {
+  any lane: Lane { has_lane(lanes, lane) and inputs.get(lane) == cell }
+}
+
+// Marks a page at a time where it can.
+inline fn mark_series(inputs: Series, lanes: Lanes, edit marks: [Lanes]) {
+  require lanes != 0
+
+  claim every cell: Cell {
+    is_marked(marks, cell) == (is_marked(old marks, cell) or names(inputs, lanes, cell))
+  }
+
+  if inputs.only_number() is some(input) {
+    prove has_lane(lanes, lowest_lane(lanes)) and inputs.get(lowest_lane(lanes)) == input
+    mark(edit marks, group_of(input))
+  } else if inputs.start_of_run() is some(start) and lane_of(start) == 0 {
+    prove every lane: Lane { inputs.get(lane) == start + lane }
+    prove every cell: Cell {
+      if page_of(cell) == page_of(start) { inputs.get(lane_of(cell)) == cell }
+    }
+
+    mark(edit marks, Group { page: page_of(start), lanes })
+  } else {
+    for lane in lanes_in(lanes) {
+      invariant every each: Lane {
+        if _rest.has(each) { has_lane(lanes, each) }
+      }
+
+      invariant every cell: Cell {
+        is_marked(marks, cell)
+          == (is_marked(old marks, cell) or any done: Lane {
+            has_lane(lanes, done) and not _rest.has(done) and inputs.get(done) == cell
+          })
+      }
+
+      mark(edit marks, group_of(inputs.get(lane)))
     }
   }
 }

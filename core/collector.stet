@@ -5,7 +5,7 @@
 // one has to come first, because a formula that can't change no longer needs its inputs.
 //
 // A trace's marks are a set of lanes for each page.
-import ./cells { Cell, Lanes, PageNumber, cell_at, lanes_in, lane_of, only, page_of }
+import ./cells { Cell, Lane, Lanes, PageNumber, has_lane, lanes_in, lane_of, page_of }
 import ./heap { Page, SignalHeap }
 import ./report { Report }
 
@@ -17,7 +17,7 @@ pub fn collect(edit heap: SignalHeap, edit report: Report) {
   for number in order {
     wasteful = heap.pages[number].signals & changeable[number] & ~needed[number]
     report.wasteful_formulas_removed += wasteful.count_ones()
-    for lane in lanes_in(wasteful) { credit_savings(edit heap, number, only(lane), live) }
+    for lane in lanes_in(wasteful) { credit_savings(edit heap, number, lane, live) }
     sweep(edit heap.pages[number], needed[number], live[number], edit report)
     heap.pages[number].subscribers.retain(live[number], live)
   }
@@ -40,7 +40,7 @@ fn trace_forward(pages: [Page], order: [PageNumber]) -> List<Lanes> {
     while followed != changeable[number] {
       lanes = changeable[number] & ~followed
       followed |= lanes
-      page.subscribers.each_group(lanes, group => { changeable[group.page] |= group.lanes })
+      page.subscribers.mark_fed(lanes, edit changeable)
     }
   }
 
@@ -60,7 +60,7 @@ fn trace_backward(pages: [Page], order: [PageNumber], changeable: [Lanes]) -> Li
     while followed != needed[number] & changeable[number] {
       lanes = needed[number] & changeable[number] & ~followed
       followed |= lanes
-      page.formulas.each_input(lanes, group => { needed[group.page] |= group.lanes })
+      page.formulas.mark_inputs(lanes, edit needed)
     }
   }
 
@@ -81,14 +81,12 @@ fn sweep(edit page: Page, needed: Lanes, live: Lanes, edit report: Report) {
 
 // Only one input gets the credit for a removed formula, or an update that changed two of them would
 // count it twice. The oldest is the likeliest to be something that lasts, such as a clock.
-fn credit_savings(edit heap: SignalHeap, page: PageNumber, formula: Lanes, live: [Lanes]) {
+fn credit_savings(edit heap: SignalHeap, page: PageNumber, lane: Lane, live: [Lanes]) {
   var oldest: Cell? = none
-  heap.pages[page].formulas.each_input(formula, group => {
-    for lane in lanes_in(group.lanes & live[group.page]) {
-      input = cell_at(group.page, lane)
-      if oldest is some(rival) and heap.birth(rival) <= heap.birth(input) { continue }
-      oldest = input
-    }
+  heap.pages[page].formulas.each_input(lane, input => {
+    if not has_lane(live[page_of(input)], lane_of(input)) { return }
+    if oldest is some(rival) and heap.birth(rival) <= heap.birth(input) { return }
+    oldest = input
   })
 
   if oldest is some(input) {

@@ -1,15 +1,64 @@
 // The formulas in a page. Most pages are batches, but one of assorted formulas can hold any.
 import ./batch { Batch, Scratch }
-import ./cells { Cell, Group, Lane, Lanes, cell_at, lanes_in, group_of }
-import ./rules { Rule, clear_lanes, in_lane, put_in_lane }
+import ./cells { Cell, Group, Lane, Lanes, cell_at, group_of, has_lane, is_marked, lanes_in, mark }
+import ./rules { Rule, clear_lanes, in_lane, item_in, put_in_lane }
 
 pub data Formula { rule: Rule, inputs: List<Cell> }
 
 // A page of sources or constants has no formulas.
 pub type Formulas = absent | batch(Batch) | assorted(List<Formula?>)
 
+pub spec fn Formulas.inputs_in(self, lane: Lane) -> [Cell] {
+  opaque
+
+  match self {
+    :absent => []
+    :batch(batch) => batch.inputs_in(lane)
+    :assorted(formulas) => if item_in(formulas, lane) is some(formula) {
+      formula.inputs
+    } else {
+      []
+    }
+  }
+}
+
+pub spec fn Formulas.rule_in(self, lane: Lane) -> Rule? {
+  opaque
+
+  match self {
+    :absent => none
+    :batch(batch) => batch.rule_in(lane)
+    :assorted(formulas) => item_in(formulas, lane)?.rule
+  }
+}
+
+// Which formulas a page has room for.
+pub spec type Shape = no_formulas | arity(Int) | any_arity
+
+pub spec fn Formulas.shape(self) -> Shape {
+  match self {
+    :absent => :no_formulas
+    :batch(batch) => :arity(batch.arity)
+    :assorted(_) => :any_arity
+  }
+}
+
+pub spec fn Shape.fits(self, input_count: Int) -> Bool {
+  self is :any_arity or (self is :arity(arity) and arity == input_count)
+}
+
+pub spec fn Formulas.keeps(self, before: Formulas, lane: Lane) -> Bool {
+  @inputs_in(lane) == before.inputs_in(lane) and identical(@rule_in(lane), before.rule_in(lane))
+}
+
 // `others` are the lanes that already have formulas.
 pub fn Formulas.add(edit self, lane: Lane, take rule: Rule, inputs: [Cell], others: Lanes) {
+  claim @shape() == (old self).shape()
+  claim if @shape().fits(inputs.size) { @inputs_in(lane) == inputs }
+  claim every other: Lane {
+    if other != lane and has_lane(others, other) { @keeps(old self, other) }
+  }
+
   match edit self {
     :absent => panic("a formula goes in a page of formulas")
     :batch(batch) => batch.add(lane, rule, inputs, others)
@@ -19,6 +68,11 @@ pub fn Formulas.add(edit self, lane: Lane, take rule: Rule, inputs: [Cell], othe
 
 // Drops the lanes' functions, with their stored arguments. `others` are the lanes that keep theirs.
 pub fn Formulas.remove(edit self, lanes: Lanes, others: Lanes) {
+  claim @shape() == (old self).shape()
+  claim every other: Lane {
+    if has_lane(others, other) and not has_lane(lanes, other) { @keeps(old self, other) }
+  }
+
   match edit self {
     :absent => {}
     :batch(batch) => batch.remove(lanes, others)
@@ -26,15 +80,54 @@ pub fn Formulas.remove(edit self, lanes: Lanes, others: Lanes) {
   }
 }
 
-pub inline fn Formulas.each_input(self, lanes: Lanes, visit: fn(Group)) {
+pub inline fn Formulas.each_input(self, lane: Lane, visit: fn(Cell)) {
+  match self {
+    :absent => {}
+    :batch(batch) => batch.each_input(lane, visit)
+    :assorted(formulas) => for input in in_lane(formulas, lane).inputs { visit(input) }
+  }
+}
+
+pub inline fn Formulas.mark_inputs(self, lanes: Lanes, edit marks: [Lanes]) {
   require lanes != 0
+
+  claim every cell: Cell {
+    is_marked(marks, cell)
+      == (is_marked(old marks, cell)
+        or any lane: Lane { has_lane(lanes, lane) and @inputs_in(lane).has(cell) })
+  }
 
   match self {
     :absent => {}
-    :batch(batch) => batch.each_input(lanes, visit)
+    :batch(batch) => batch.mark_inputs(lanes, edit marks)
     :assorted(formulas) => for lane in lanes_in(lanes) {
-      for input in in_lane(formulas, lane).inputs { visit(group_of(input)) }
+      invariant every each: Lane {
+        if _rest.has(each) { has_lane(lanes, each) }
+      }
+
+      invariant every cell: Cell {
+        is_marked(marks, cell)
+          == (is_marked(old marks, cell) or any done: Lane {
+            has_lane(lanes, done) and not _rest.has(done) and @inputs_in(done).has(cell)
+          })
+      }
+
+      mark_each(in_lane(formulas, lane).inputs, edit marks)
     }
+  }
+}
+
+inline fn mark_each(cells: [Cell], edit marks: [Lanes]) {
+  claim every cell: Cell {
+    is_marked(marks, cell) == (is_marked(old marks, cell) or cells.has(cell))
+  }
+
+  for position, input in cells {
+    invariant every cell: Cell {
+      is_marked(marks, cell) == (is_marked(old marks, cell) or cells[..position].has(cell))
+    }
+
+    mark(edit marks, group_of(input))
   }
 }
 

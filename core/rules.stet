@@ -1,5 +1,5 @@
 // A formula's function, and lists that have something for each of a page's formulas.
-import ./cells { Lane, Lanes, lanes_in }
+import ./cells { Lane, Lanes, has_lane, lanes_in }
 
 // How a formula works out its value. A fold is also given the value that it had before, and
 // `repeat` has the value of its one input.
@@ -13,20 +13,43 @@ pub inline fn Rule.apply(self, before: Int, inputs: [Int]) -> Int {
   }
 }
 
+pub spec fn item_in<T: Exact>(items: [T?], lane: Lane) -> T? {
+  if lane < items.size { items[lane] } else { none }
+}
+
 pub inline fn in_lane<T>(items: [T?], lane: Lane) -> read T {
   items[lane] else panic("an active lane has a formula")
 }
 
 pub fn put_in_lane<T>(edit items: List<T?>, lane: Lane, take item: T) {
+  claim item_in(items, lane) is some(stored) and identical(stored, item)
+  claim every other: Lane {
+    other == lane or identical(item_in(items, other), item_in(old items, other))
+  }
+
   while items.size <= lane { items.push(none) }
   items[lane] = item
 }
 
 // `others` are the lanes that keep their items.
 pub fn clear_lanes<T>(edit items: List<T?>, lanes: Lanes, others: Lanes) {
+  claim every other: Lane {
+    if has_lane(others, other) and not has_lane(lanes, other) {
+      identical(item_in(items, other), item_in(old items, other))
+    }
+  }
+
   if others == 0 {
     items = []
   } else {
-    for lane in lanes_in(lanes) { items[lane] = none }
+    for lane in lanes_in(lanes) {
+      invariant every other: Lane {
+        if not has_lane(lanes, other) {
+          not _rest.has(other) and identical(item_in(items, other), item_in(old items, other))
+        }
+      }
+
+      items[lane] = none
+    }
   }
 }

@@ -3,7 +3,7 @@
 // A loop that builds signals tends to put each formula in the same lane as its input. Up to 64 such
 // subscriptions make one link between two pages. Any other is listed in its input's audience.
 import ./cells { Cell, Group, Lane, Lanes, PageNumber, lanes_per_page }
-import ./cells { covers, lanes_in, has_lane, is_marked, lane_of, only, page_of }
+import ./cells { covers, lanes_in, has_lane, is_marked, lane_of, mark, only, page_of }
 
 // Every update of a page looks at all of its links.
 const max_links = 4
@@ -86,10 +86,55 @@ pub fn Subscribers.add_savings(edit self, lane: Lane, count: u32) {
   audience.savings = audience.savings.saturating_add(count)
 }
 
-// Visits every formula that depends on the given lanes, perhaps more than once.
-pub inline fn Subscribers.each_group(self, lanes: Lanes, visit: fn(Group)) {
-  @each_linked(lanes, visit)
-  _ = @each_listed(lanes, visit)
+// Marks every formula that depends on the given lanes.
+pub inline fn Subscribers.mark_fed(self, lanes: Lanes, edit marks: [Lanes]) {
+  claim every cell: Cell {
+    is_marked(marks, cell)
+      == (is_marked(old marks, cell)
+        or any lane: Lane { has_lane(lanes, lane) and @feeds(lane, cell) })
+  }
+
+  for position, link in @links {
+    invariant every cell: Cell {
+      is_marked(marks, cell)
+        == (is_marked(old marks, cell)
+          or (has_lane(lanes, lane_of(cell)) and covers(@links[..position], cell)))
+    }
+
+    if link.lanes & lanes != 0 {
+      mark(edit marks, Group { page: link.page, lanes: link.lanes & lanes })
+    }
+  }
+
+  spec linked = marks
+  for lane in lanes_in(lanes & @with_audience) {
+    invariant every each: Lane {
+      if _rest.has(each) { has_lane(lanes, each) }
+    }
+
+    invariant every cell: Cell {
+      is_marked(marks, cell)
+        == (is_marked(linked, cell) or any done: Lane {
+          has_lane(lanes, done) and not _rest.has(done) and @lists(done, cell)
+        })
+    }
+
+    mark_groups(@audiences[lane].groups, edit marks)
+  }
+}
+
+inline fn mark_groups(groups: [Group], edit marks: [Lanes]) {
+  claim every cell: Cell {
+    is_marked(marks, cell) == (is_marked(old marks, cell) or covers(groups, cell))
+  }
+
+  for position, group in groups {
+    invariant every cell: Cell {
+      is_marked(marks, cell) == (is_marked(old marks, cell) or covers(groups[..position], cell))
+    }
+
+    mark(edit marks, group)
+  }
 }
 
 pub inline fn Subscribers.each_linked(self, lanes: Lanes, visit: fn(Group)) {
