@@ -2,6 +2,7 @@
 // cells. A cell's position in its page is its lane.
 
 pub const lanes_per_page = 64
+pub const max_pages = (1 << 32) / lanes_per_page
 
 // A cell's address in the heap.
 pub type Cell = u32

@@ -12,12 +12,17 @@ pub const display_number_bits = 48
 data Block { index: u64, open: Lanes = 0, cells: Series = Series() }
 
 // The blocks are in order of their indexes.
-pub type DisplayTable { blocks: List<Block> = [], next: DisplayNumber = 0 }
+pub type DisplayTable { blocks: List<Block> = [], pub readonly next: DisplayNumber = 0 }
   claim every i in 0..@blocks.size {
     every j in 0..i { @blocks[j].index < @blocks[i].index }
   }
 
   claim every block in @blocks { block.index * lanes_per_page < @next }
+  claim every block in @blocks {
+    every place: Lane {
+      if has_lane(block.open, place) { block.index * lanes_per_page + u64(place) < @next }
+    }
+  }
 
 pub fn DisplayTable.new() -> DisplayTable {
   claim every number: DisplayNumber { result.get(number) is none }
@@ -32,7 +37,7 @@ pub inline fn DisplayTable.get(self, number: DisplayNumber) -> Cell? {
 
 pub fn DisplayTable.add(edit self, cell: Cell) -> DisplayNumber {
   claim result == old @next and @next == result + 1
-  claim @get(result) == cell
+  claim @get(result) == cell and (old self).get(result) is none
   claim every other: DisplayNumber { other == result or @get(other) == (old self).get(other) }
 
   number = @next
@@ -49,6 +54,7 @@ pub fn DisplayTable.add(edit self, cell: Cell) -> DisplayNumber {
 pub fn DisplayTable.remove(edit self, number: DisplayNumber) -> Cell? {
   claim result == (old self).get(number)
   claim @get(number) is none and @next == old @next
+  claim result is none or number < @next
   claim every other: DisplayNumber { other == number or @get(other) == (old self).get(other) }
 
   edit block = @blocks[try @find_block(block_of(number))]

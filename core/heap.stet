@@ -2,16 +2,20 @@
 //
 // Every page has a rank, which is its pool's level, or higher if that's the deep one. A formula's
 // inputs are in pages of a lower rank, or in earlier lanes of its own deep page, and both updates
-// and traces rely on that order.
-import ./cells { Cell, Lanes, PageNumber, all_lanes, lanes_per_page }
+// and traces rely on that order. It's part of `is_sound`, which every call is proved to keep.
+part soundness
+
+import ./cells { Cell, Lanes, PageNumber, all_lanes, lanes_per_page, max_pages }
 import ./cells { has_lane, lane_of, lowest_lane, only, page_of }
 import ./display_table { DisplayNumber, DisplayTable }
 import ./formulas { Formulas }
 import ./page_handles { Handle, PageHandles }
-import ./pools { Level, PoolNumber, Pools, deep_level }
+import ./pools { Level, Pool, PoolNumber, Pools, deep_level }
 import ./rules { Rule }
 import ./series { WideSeries }
 import ./subscribers { Subscribers }
+import ./wiring { behaves_alike, can_fire, comes_before, inputs_of, is_wired, rank_of }
+import ./wiring { feeds, is_active, is_constant, is_in_use, is_shown, reads }
 
 // What the heap's size counts, in 32-bit words, besides a word for each input of a formula.
 const words_per_cell = 3
@@ -57,31 +61,55 @@ pub type SignalHeap {
   displays: DisplayTable = DisplayTable(),
 }
 
-pub fn SignalHeap.new() -> SignalHeap { SignalHeap {} }
+pub fn SignalHeap.new() -> SignalHeap {
+  claim result.is_sound()
+
+  SignalHeap {}
+}
 
 pub fn SignalHeap.add_source(edit self, value: Int) -> Handle {
-  cell = @allocate(pools.sources)
+  proved require @is_sound()
+  claim @has_added(old self, result, value) and can_fire(@pages, result.cell)
+
+  cell = @allocate(pools.sources, value)
   @pages[page_of(cell)].active |= only(lane_of(cell))
-  @hold(cell, value)
+  prove @extends(old self) and can_fire(@pages, cell)
+  @hold(cell)
 }
 
 pub fn SignalHeap.add_constant(edit self, value: Int) -> Handle {
-  cell = @allocate(pools.constants)
+  proved require @is_sound()
+  claim @has_added(old self, result, value) and is_constant(@pages, result.cell)
+
+  cell = @allocate(pools.constants, value)
   @pages[page_of(cell)].constants |= only(lane_of(cell))
-  @hold(cell, value)
+  prove @extends(old self) and is_constant(@pages, cell)
+  @hold(cell)
 }
 
 pub fn SignalHeap.add_formula(edit self, take rule: Rule, inputs: [Cell], value: Int) -> Handle {
-  @hold(@place_formula(rule, inputs), value)
+  proved require @is_sound(), every input in inputs { is_in_use(@pages, input) }
+  claim @has_added(old self, result, value)
+  claim is_active(@pages, result.cell) and inputs_of(@pages, result.cell) == inputs
+
+  @hold(@place_formula(rule, inputs, value))
 }
 
 // A cell can have one display. Any other gets a cell of its own, which repeats the signal's value.
 pub fn SignalHeap.add_display(edit self, signal: Cell) -> DisplayNumber {
-  var cell = signal
-  if has_lane(@pages[page_of(signal)].shown, lane_of(signal)) {
-    cell = @place_formula(:repeat, [signal])
-    @occupy(cell, @values[signal])
-  }
+  proved require @is_sound(), is_in_use(@pages, signal)
+  claim @has_opened(old self, result)
+  claim @cell_shown_by(result) is some(cell)
+    and @value_in(cell) == (old self).value_in(signal)
+    and (cell == signal or inputs_of(@pages, cell) == [signal])
+
+  if not has_lane(@pages[page_of(signal)].shown, lane_of(signal)) { return @show(signal) }
+  @show(@place_formula(:repeat, [signal], @values[signal]))
+}
+
+inline fn SignalHeap.show(edit self, cell: Cell) -> DisplayNumber {
+  proved require @is_sound(), is_in_use(@pages, cell), not is_shown(@pages, cell)
+  claim @has_opened(old self, result) and @cell_shown_by(result) == cell
 
   display = @displays.add(cell)
   edit page = @pages[page_of(cell)]
@@ -116,18 +144,33 @@ pub fn SignalHeap.birth(self, signal: Cell) -> u64 {
 
 // This does nothing to a formula.
 pub fn SignalHeap.end_source(edit self, cell: Cell) {
+  proved require @is_sound()
+  claim @has_ended(old self, cell) and @keeps_handles(old self)
+
   edit page = @pages[page_of(cell)]
   if page.formulas is :absent { page.active &= ~only(lane_of(cell)) }
 }
 
 // Returns false if the signal had already been released.
 pub fn SignalHeap.release(edit self, signal: Handle) -> Bool {
+  proved require @is_sound()
+  claim result == (old self).is_held(signal)
+  claim if result { @has_expired(signal) } else { identical(self, old self) }
+  claim @is_sound() and @keeps_cells(old self) and @keeps_displays(old self)
+  claim every other: Handle { other == signal or @keeps_handle(old self, other) }
+
   edit page = @pages.get(page_of(signal.cell)) else return false
   page.holds.remove(lane_of(signal.cell), signal.generation)
 }
 
 // Returns false if the display had already been closed.
 pub fn SignalHeap.close(edit self, display: DisplayNumber) -> Bool {
+  proved require @is_sound()
+  claim result == ((old self).cell_shown_by(display) is not none)
+  claim if result { @has_closed(display) } else { identical(self, old self) }
+  claim @is_sound() and @keeps_cells(old self) and @keeps_handles(old self)
+  claim every other: DisplayNumber { other == display or @keeps_display(old self, other) }
+
   cell = @displays.remove(display) else return false
   @pages[page_of(cell)].shown &= ~only(lane_of(cell))
   true
@@ -170,36 +213,96 @@ pub fn SignalHeap.reclaim(edit self, order: [PageNumber]) {
   }
 }
 
-// Finds a cell for a formula, and subscribes it to those of its inputs that can change.
-fn SignalHeap.place_formula(edit self, take rule: Rule, inputs: [Cell]) -> Cell {
-  var level: Level = 1
-  for input in inputs {
-    level = max(level, min(Int(@pages[page_of(input)].rank) + 1, deep_level))
-  }
+fn SignalHeap.place_formula(edit self, take rule: Rule, inputs: [Cell], value: Int) -> Cell {
+  proved require @is_sound(), every input in inputs { is_in_use(@pages, input) }
+  claim @extends(old self) and @value_in(result) == value and not is_shown(@pages, result)
+  claim is_active(@pages, result) and inputs_of(@pages, result) == inputs
 
+  cell = @allocate(@prepare_pool(rule, inputs), value)
+  @connect(cell, rule, inputs)
+  cell
+}
+
+// Chooses a pool for a formula, and sees that its next cell comes after the inputs.
+inline fn SignalHeap.prepare_pool(edit self, rule: Rule, inputs: [Cell]) -> PoolNumber {
+  proved require @is_sound(), every input in inputs { is_in_use(@pages, input) }
+  claim @extends(old self)
+  claim result < @pools.all.size and @pools.all[result].shape().fits(inputs.size)
+  claim every input in inputs { is_past(@pages, @pools.all[result], input) }
+
+  level = level_above(@pages, inputs)
   pool = @pools.for_formula(level, rule, inputs.size)
+  prove @extends(old self)
   if level == deep_level {
     @move_past(pool, inputs)
   } else if inputs.max_by(input => @birth(input)) is some(newest) {
     @pools.all[pool].line_up_with(newest)
   }
 
-  cell = @allocate(pool)
+  pool
+}
+
+inline fn level_above(pages: [Page], inputs: [Cell]) -> Level {
+  claim result == deep_level or every input in inputs { rank_of(pages, input) < result }
+
+  var level: Level = 1
+  for position, input in inputs {
+    invariant level == deep_level or every i in 0..position { rank_of(pages, inputs[i]) < level }
+
+    level = max(level, min(Int(pages[page_of(input)].rank) + 1, deep_level))
+  }
+
+  level
+}
+
+// Makes a cell a formula, and subscribes it to those of its inputs that can change.
+inline fn SignalHeap.connect(edit self, cell: Cell, take rule: Rule, inputs: [Cell]) {
+  proved require @is_sound(), is_blank(@pages, cell)
+  proved require @pages[page_of(cell)].formulas.shape().fits(inputs.size)
+  proved require every input in inputs {
+    is_in_use(@pages, input) and comes_before(@pages, input, cell)
+  }
+
+  claim @is_sound() and @keeps_handles(old self) and @keeps_displays(old self)
+  claim @keeps_cells_but(old self, cell) and @values == old @values
+  claim is_active(@pages, cell) and inputs_of(@pages, cell) == inputs and not is_shown(@pages, cell)
+
   (number, lane) = (page_of(cell), lane_of(cell))
   @pages[number].formulas.add(lane, rule, inputs, @pages[number].active)
   @pages[number].active |= only(lane)
-  for input in inputs {
-    edit page = @pages[page_of(input)]
-    if has_lane(page.active, lane_of(input)) { page.subscribers.add(lane_of(input), number, lane) }
-  }
-
+  subscribe(edit @pages, cell, inputs)
   @words += inputs.size
-  cell
+  prove every other: Cell { other == cell or behaves_alike(@pages, old @pages, other) }
+  prove every formula: Cell {
+    every input: Cell {
+      reads(@pages, formula, input)
+        == (reads(old @pages, formula, input) or (formula == cell and inputs.has(input)))
+    }
+  }
+}
+
+inline fn subscribe(edit pages: [Page], cell: Cell, inputs: [Cell]) {
+  claim has_subscribed(pages, old pages, cell, inputs)
+
+  for position, input in inputs {
+    invariant has_subscribed(pages, old pages, cell, inputs[..position])
+
+    edit page = pages[page_of(input)]
+    if has_lane(page.active, lane_of(input)) {
+      page.subscribers.add(lane_of(input), page_of(cell), lane_of(cell))
+    }
+  }
 }
 
 // Skips any gaps that would put a deep formula before its inputs. A new page is after all of them.
 fn SignalHeap.move_past(edit self, pool: PoolNumber, inputs: [Cell]) {
+  proved require @is_sound(), @pools.is_for(pool, deep_level, inputs.size)
+  claim @extends(old self) and @pools.is_for(pool, deep_level, inputs.size)
+  claim every input in inputs { is_past(@pages, @pools.all[pool], input) }
+
   loop {
+    invariant @extends(old self) and @pools.is_for(pool, deep_level, inputs.size)
+
     if @pools.all[pool].vacant == 0 { @open_page(pool) }
     place = (@pages[@pools.all[pool].page].rank, lowest_lane(@pools.all[pool].vacant))
     if inputs.all(input => (@pages[page_of(input)].rank, lane_of(input)) < place) { return }
@@ -207,14 +310,10 @@ fn SignalHeap.move_past(edit self, pool: PoolNumber, inputs: [Cell]) {
   }
 }
 
-fn SignalHeap.occupy(edit self, cell: Cell, value: Int) {
-  @values[cell] = value
-  @pages[page_of(cell)].in_use |= only(lane_of(cell))
-  @words += words_per_cell
-}
+inline fn SignalHeap.hold(edit self, cell: Cell) -> Handle {
+  proved require @is_sound(), is_in_use(@pages, cell)
+  claim result.cell == cell and @has_added(old self, result, (old self).value_in(cell))
 
-inline fn SignalHeap.hold(edit self, cell: Cell, value: Int) -> Handle {
-  @occupy(cell, value)
   edit page = @pages[page_of(cell)]
   page.births.set(lane_of(cell), @next_birth, page.signals)
   page.signals |= only(lane_of(cell))
@@ -222,17 +321,60 @@ inline fn SignalHeap.hold(edit self, cell: Cell, value: Int) -> Handle {
   Handle { cell, generation: page.holds.add(lane_of(cell)) }
 }
 
-inline fn SignalHeap.allocate(edit self, pool: PoolNumber) -> Cell {
-  if @pools.all[pool].vacant == 0 { @open_page(pool) }
-  @pools.all[pool].next_cell()
-}
-
-fn SignalHeap.open_page(edit self, pool_number: PoolNumber) {
-  if @pools.all[pool_number].take_sparse_page() is some(sparse) {
-    return @pools.all[pool_number].start_page(sparse, ~@pages[sparse].in_use)
+inline fn SignalHeap.allocate(edit self, pool: PoolNumber, value: Int) -> Cell {
+  proved require @is_sound(), pool < @pools.all.size
+  claim @extends(old self) and not is_in_use(old @pages, result)
+  claim is_blank(@pages, result) and @value_in(result) == value
+  claim @pages[page_of(result)].formulas.shape() == (old @pools).all[pool].shape()
+  claim every input: Cell {
+    if is_in_use(old @pages, input) and is_past(old @pages, (old @pools).all[pool], input) {
+      comes_before(@pages, input, result)
+    }
   }
 
-  number = @free_pages.pop() else @add_page()
+  if @pools.all[pool].vacant == 0 { @open_page(pool) }
+  @occupy(pool, value)
+}
+
+inline fn SignalHeap.occupy(edit self, pool: PoolNumber, value: Int) -> Cell {
+  proved require @is_sound(), pool < @pools.all.size
+  claim (old @pools).all[pool].vacant != 0
+  claim @extends(old self) and not is_in_use(old @pages, result)
+  claim is_blank(@pages, result) and @value_in(result) == value
+  claim page_of(result) == (old @pools).all[pool].page
+    and lane_of(result) == lowest_lane((old @pools).all[pool].vacant)
+  claim @pages[page_of(result)].suits((old @pools).all[pool])
+  claim rank_of(@pages, result) == rank_of(old @pages, result)
+
+  cell = @pools.all[pool].next_cell()
+  prove not is_in_use(@pages, cell)
+  @values[cell] = value
+  @pages[page_of(cell)].in_use |= only(lane_of(cell))
+  @words += words_per_cell
+  cell
+}
+
+fn SignalHeap.open_page(edit self, pool: PoolNumber) {
+  proved require @is_sound(), pool < @pools.all.size
+  claim @extends(old self) and has_same_kinds(@pools.all, old @pools.all)
+
+  if @pools.all[pool].take_sparse_page() is some(sparse) {
+    return @pools.all[pool].start_page(sparse, ~@pages[sparse].in_use)
+  }
+
+  number = @take_empty_page()
+  @give_page(number, pool)
+}
+
+fn SignalHeap.give_page(edit self, number: PageNumber, pool_number: PoolNumber) {
+  proved require @is_sound(), @is_spare(number), pool_number < @pools.all.size
+  claim @extends(old self) and has_same_kinds(@pools.all, old @pools.all)
+
+  prove not @used_pages.has(number) and @pages[number].in_use == 0
+  prove every cell: Cell {
+    if page_of(cell) == number { not is_in_use(@pages, cell) and not is_active(@pages, cell) }
+  }
+
   edit pool = @pools.all[pool_number]
   @pages[number].pool = pool_number
   @pages[number].formulas = pool.no_formulas_yet()
@@ -242,8 +384,12 @@ fn SignalHeap.open_page(edit self, pool_number: PoolNumber) {
   pool.start_page(number, all_lanes)
 }
 
-fn SignalHeap.add_page(edit self) -> PageNumber {
-  if Cell.of(@values.size) is none { panic("the signal heap has run out of 32-bit addresses") }
+fn SignalHeap.take_empty_page(edit self) -> PageNumber {
+  proved require @is_sound()
+  claim @extends(old self) and @is_spare(result) and identical(@pools, old @pools)
+
+  if @free_pages.pop() is some(number) { return number }
+  if @pages.size == max_pages { panic("the signal heap has run out of 32-bit addresses") }
   @values.grow_by(lanes_per_page, 0)
   @pages.push(Page {})
   u32(@pages.size - 1)

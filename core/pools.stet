@@ -5,7 +5,7 @@
 // level of a long chain would waste a page on each formula, so the deep ones all share a pool.
 import ./batch { Batch, BatchArity }
 import ./cells { Cell, Lanes, PageNumber, cell_at, lane_of, lanes_per_page, lowest_lane, only }
-import ./formulas { Formulas }
+import ./formulas { Formulas, Shape }
 import ./rules { Rule }
 
 pub const deep_level = 32
@@ -41,7 +41,17 @@ pub type Pool {
   // What the last collection found. The pages are those with gaps to fill, the lowest rank last.
   page_count: Int = 0,
   cell_count: Int = 0,
-  sparse_pages: List<PageNumber> = [],
+  pub readonly sparse_pages: List<PageNumber> = [],
+}
+
+pub spec fn Pool.shape(self) -> Shape { @kind.shape() }
+
+spec fn Kind.shape(self) -> Shape {
+  match self {
+    :without_formulas => :no_formulas
+    :assorted => :any_arity
+    :one_rule(arity, _) | :one_function(arity, _) => :arity(arity)
+  }
 }
 
 pub fn Pool.start_census(edit self) {
@@ -95,6 +105,8 @@ pub inline fn Pool.next_cell(edit self) -> Cell {
 
 // What a new page starts with.
 pub fn Pool.no_formulas_yet(self) -> Formulas {
+  claim result.shape() == @shape()
+
   match @kind {
     :without_formulas => :absent
     :assorted => :assorted([])
@@ -106,11 +118,37 @@ pub fn Pool.no_formulas_yet(self) -> Formulas {
 // A program has only so many functions, so pools are never removed. `name` is scratch space.
 pub type Pools { pub all: List<Pool>, by_level: List<List<PoolNumber>> = [], name: Text = "" }
 
+pub spec fn Pools.is_indexed(self) -> Bool {
+  @all.size > constants
+    and @all[sources].shape() is :no_formulas
+    and every level in 0..@by_level.size {
+      every pool in @by_level[level] { pool < @all.size and @all[pool].level == level }
+    }
+}
+
+// Whether the pools are as they were, apart from any new ones, which have no pages yet.
+pub spec fn Pools.extends(self, before: Pools) -> Bool {
+  @is_indexed() and @all.size >= before.all.size and every pool in 0..@all.size {
+    if pool < before.all.size {
+      identical(@all[pool], before.all[pool])
+    } else {
+      @all[pool].vacant == 0 and @all[pool].sparse_pages.size == 0
+    }
+  }
+}
+
+pub spec fn Pools.is_for(self, pool: PoolNumber, level: Level, input_count: Int) -> Bool {
+  pool < @all.size and @all[pool].level == level and @all[pool].shape().fits(input_count)
+}
+
 pub fn Pools.new() -> Pools {
   Pools { all: List.filled(2, Pool { level: 0, kind: :without_formulas }) }
 }
 
 pub fn Pools.for_formula(edit self, level: Level, rule: Rule, input_count: Size) -> PoolNumber {
+  proved require @is_indexed()
+  claim @extends(old self) and @is_for(result, level, input_count)
+
   if @by_level.size <= level { @by_level.grow_to(level + 1, []) }
   arity = BatchArity.of(input_count) else return @assorted(level)
   if level == deep_level { return @assorted(level) }
@@ -128,6 +166,9 @@ fn Kind.is_named(self, arity: BatchArity, name: Str) -> Bool {
 // The language says that a function prints with `…` in place of each argument that's stored with
 // it.
 fn Pools.by_name(edit self, level: Level, arity: BatchArity, rule: Rule) -> PoolNumber {
+  proved require @is_indexed()
+  claim @extends(old self) and @is_for(result, level, arity)
+
   @name.clear()
   match rule {
     :stateless(calculate) => @name.add("{calculate}")
@@ -141,6 +182,10 @@ fn Pools.by_name(edit self, level: Level, arity: BatchArity, rule: Rule) -> Pool
 }
 
 fn Pools.assorted(edit self, level: Level) -> PoolNumber {
+  proved require @is_indexed()
+  claim @extends(old self) and result < @all.size
+  claim @all[result].level == level and @all[result].shape() is :any_arity
+
   @find(level, kind => kind is :assorted) else @add(level, :assorted)
 }
 
@@ -153,6 +198,10 @@ inline fn Pools.find(self, level: Level, fits: fn(Kind) -> Bool) -> PoolNumber? 
 }
 
 fn Pools.add(edit self, level: Level, take kind: Kind) -> PoolNumber {
+  proved require @is_indexed()
+  claim @extends(old self) and result < @all.size
+  claim @all[result].level == level and @all[result].shape() == kind.shape()
+
   pool = u32(@all.size)
   @all.push(Pool { level, kind })
   @by_level[level].push(pool)

@@ -88,6 +88,11 @@ pub inline fn WideSeries.get(self, lane: Lane) -> u64 {
 }
 
 pub inline fn WideSeries.set(edit self, lane: Lane, number: u64, kept: Lanes) {
+  claim @get(lane) == number
+  claim every other: Lane {
+    if other != lane and has_lane(kept, other) { @get(other) == (old self).get(other) }
+  }
+
   @low.set(lane, u32.wrap(number), kept)
   @high.set(lane, u32(number >> 32), kept)
 }

@@ -32,6 +32,8 @@ pub type Subscribers {
 
 // Whether a formula subscribes to the cell that's in the lane `input`.
 pub spec fn Subscribers.feeds(self, input: Lane, formula: Cell) -> Bool {
+  opaque
+
   (input == lane_of(formula) and covers(@links, formula)) or @lists(input, formula)
 }
 

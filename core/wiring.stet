@@ -1,0 +1,109 @@
+// The words that claims use for the graph that the heap's pages hold. None of this is ever run.
+import ./cells { Cell, has_lane, lane_of, max_pages, page_of }
+import ./heap { Page }
+import ./pools { deep_level }
+import ./rules { Rule }
+
+pub spec fn is_in_use(pages: [Page], cell: Cell) -> Bool {
+  page_of(cell) < pages.size and has_lane(pages[page_of(cell)].in_use, lane_of(cell))
+}
+
+pub spec fn is_active(pages: [Page], cell: Cell) -> Bool {
+  page_of(cell) < pages.size and has_lane(pages[page_of(cell)].active, lane_of(cell))
+}
+
+pub spec fn is_constant(pages: [Page], cell: Cell) -> Bool {
+  page_of(cell) < pages.size and has_lane(pages[page_of(cell)].constants, lane_of(cell))
+}
+
+pub spec fn is_held(pages: [Page], cell: Cell) -> Bool {
+  page_of(cell) < pages.size and has_lane(pages[page_of(cell)].holds.in_use, lane_of(cell))
+}
+
+pub spec fn is_shown(pages: [Page], cell: Cell) -> Bool {
+  page_of(cell) < pages.size and has_lane(pages[page_of(cell)].shown, lane_of(cell))
+}
+
+// A source that hasn't ended.
+pub spec fn can_fire(pages: [Page], cell: Cell) -> Bool {
+  is_active(pages, cell) and pages[page_of(cell)].formulas is :absent
+}
+
+// A frozen formula has no inputs and no rule.
+pub spec fn inputs_of(pages: [Page], cell: Cell) -> [Cell] {
+  if is_active(pages, cell) { pages[page_of(cell)].formulas.inputs_in(lane_of(cell)) } else { [] }
+}
+
+pub spec fn rule_of(pages: [Page], cell: Cell) -> Rule? {
+  if is_active(pages, cell) { pages[page_of(cell)].formulas.rule_in(lane_of(cell)) } else { none }
+}
+
+pub spec fn reads(pages: [Page], formula: Cell, input: Cell) -> Bool {
+  is_active(pages, formula)
+    and pages[page_of(formula)].formulas.inputs_in(lane_of(formula)).has(input)
+}
+
+// Whether the formula is among the input's subscribers.
+pub spec fn feeds(pages: [Page], input: Cell, formula: Cell) -> Bool {
+  page_of(input) < pages.size and pages[page_of(input)].subscribers.feeds(lane_of(input), formula)
+}
+
+pub spec fn rank_of(pages: [Page], cell: Cell) -> Int {
+  if page_of(cell) < pages.size { pages[page_of(cell)].rank } else { 0 }
+}
+
+// The heap's order, which is by rank, and then by lane within a deep page.
+pub spec fn comes_before(pages: [Page], a: Cell, b: Cell) -> Bool {
+  rank_of(pages, a) < rank_of(pages, b)
+    or (page_of(a) == page_of(b) and rank_of(pages, a) >= deep_level and lane_of(a) < lane_of(b))
+}
+
+// What updates and traces rely on.
+pub spec fn is_wired(pages: [Page]) -> Bool {
+  pages.size <= max_pages
+    and flags_agree(pages)
+    and inputs_come_first(pages)
+    and subscriptions_match_inputs(pages)
+}
+
+pub spec fn flags_agree(pages: [Page]) -> Bool {
+  every cell: Cell {
+    if is_active(pages, cell)
+        or is_held(pages, cell)
+        or is_shown(pages, cell)
+        or is_constant(pages, cell) {
+      is_in_use(pages, cell) and not (is_active(pages, cell) and is_constant(pages, cell))
+    }
+  }
+}
+
+pub spec fn inputs_come_first(pages: [Page]) -> Bool {
+  every formula: Cell {
+    every input: Cell {
+      if reads(pages, formula, input) {
+        is_in_use(pages, input) and comes_before(pages, input, formula)
+      }
+    }
+  }
+}
+
+// A formula needn't subscribe to an input that can't change.
+pub spec fn subscriptions_match_inputs(pages: [Page]) -> Bool {
+  every formula: Cell {
+    every input: Cell {
+      if feeds(pages, input, formula) {
+        reads(pages, formula, input)
+      } else {
+        not (reads(pages, formula, input) and is_active(pages, input))
+      }
+    }
+  }
+}
+
+// Whether a cell would respond to an update in the same way in both heaps.
+pub spec fn behaves_alike(a: [Page], b: [Page], cell: Cell) -> Bool {
+  is_active(a, cell) == is_active(b, cell)
+    and can_fire(a, cell) == can_fire(b, cell)
+    and inputs_of(a, cell) == inputs_of(b, cell)
+    and identical(rule_of(a, cell), rule_of(b, cell))
+}
