@@ -3,13 +3,14 @@
 // The forward trace starts at the sources that can still fire, and finds what's changeable. The
 // backward trace starts at the displays and the held signals, and finds what's needed. The forward
 // one has to come first, because a formula that can't change no longer needs its inputs.
-//
-// A trace's marks are a set of lanes for each page.
 import ./cells { Cell, Lane, Lanes, PageNumber, has_lane, lanes_in, lane_of, page_of }
 import ./heap { Page, SignalHeap }
 import ./report { Report }
+import ./traces { trace_backward, trace_forward }
 
 pub fn collect(edit heap: SignalHeap, edit report: Report) {
+  proved require heap.is_sound()
+
   order = heap.pages_in_order()
   changeable = trace_forward(heap.pages, order)
   needed = trace_backward(heap.pages, order, changeable)
@@ -26,45 +27,6 @@ pub fn collect(edit heap: SignalHeap, edit report: Report) {
   heap.reclaim(order)
   report.collections += 1
   report.words_freed += words_before - heap.words
-}
-
-// Marks the sources that can fire, along with everything that depends on them.
-fn trace_forward(pages: [Page], order: [PageNumber]) -> List<Lanes> {
-  var changeable = List.filled(pages.size, u64(0))
-  for number in order {
-    page = pages[number]
-    if page.formulas is :absent { changeable[number] = page.active }
-
-    // This repeats if a formula has a subscriber in its own page.
-    var followed: Lanes = 0
-    while followed != changeable[number] {
-      lanes = changeable[number] & ~followed
-      followed |= lanes
-      page.subscribers.mark_fed(lanes, edit changeable)
-    }
-  }
-
-  changeable
-}
-
-// Marks the roots, along with the inputs of whatever is both needed and changeable. A display that
-// can't change keeps its value, but doesn't need its signal.
-fn trace_backward(pages: [Page], order: [PageNumber], changeable: [Lanes]) -> List<Lanes> {
-  var needed = List.filled(pages.size, u64(0))
-  for number in reverse order {
-    page = pages[number]
-    needed[number] |= page.holds.in_use | (page.shown & changeable[number])
-
-    // This repeats if a formula has an input in its own page.
-    var followed: Lanes = 0
-    while followed != needed[number] & changeable[number] {
-      lanes = needed[number] & changeable[number] & ~followed
-      followed |= lanes
-      page.formulas.mark_inputs(lanes, edit needed)
-    }
-  }
-
-  needed
 }
 
 // Removes what isn't needed, and cuts what's needed but can't change off from its inputs.

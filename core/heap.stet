@@ -16,6 +16,7 @@ import ./series { WideSeries }
 import ./subscribers { Subscribers }
 import ./wiring { behaves_alike, can_fire, comes_before, inputs_of, is_wired, rank_of }
 import ./wiring { feeds, is_active, is_constant, is_in_use, is_shown, reads }
+import ./wiring { has_no_repeats, is_in_order }
 
 // What the heap's size counts, in 32-bit words, besides a word for each input of a formula.
 const words_per_cell = 3
@@ -178,6 +179,9 @@ pub fn SignalHeap.close(edit self, display: DisplayNumber) -> Bool {
 
 // The pages that are in use, with inputs before the formulas that depend on them.
 pub fn SignalHeap.pages_in_order(self) -> List<PageNumber> {
+  proved require @is_sound()
+  claim is_in_order(@pages, result) and @has_used_pages(result)
+
   @used_pages.sorted_by(number => @pages[number].rank)
 }
 

@@ -12,12 +12,6 @@ pub spec fn SignalHeap.is_sound(self) -> Bool {
     and displays_agree(@pages, @displays)
 }
 
-pub spec fn has_no_repeats(numbers: [PageNumber]) -> Bool {
-  every j in 0..numbers.size {
-    every i in 0..j { numbers[i] != numbers[j] }
-  }
-}
-
 // A page that's in neither list has worn out.
 spec fn accounts_for(pages: [Page], used: [PageNumber], free: [PageNumber]) -> Bool {
   has_no_repeats(used)
@@ -229,4 +223,8 @@ spec fn has_subscribed(pages: [Page], before: [Page], cell: Cell, inputs: [Cell]
 // A page that has left the free list, and has yet to join a pool.
 spec fn SignalHeap.is_spare(self, number: PageNumber) -> Bool {
   number < @pages.size and not @used_pages.has(number) and not @free_pages.has(number)
+}
+
+pub spec fn SignalHeap.has_used_pages(self, numbers: [PageNumber]) -> Bool {
+  every number: PageNumber { numbers.has(number) == @used_pages.has(number) }
 }

@@ -1,5 +1,5 @@
 // The words that claims use for the graph that the heap's pages hold. None of this is ever run.
-import ./cells { Cell, has_lane, lane_of, max_pages, page_of }
+import ./cells { Cell, PageNumber, has_lane, lane_of, max_pages, page_of }
 import ./heap { Page }
 import ./pools { deep_level }
 import ./rules { Rule }
@@ -56,6 +56,35 @@ pub spec fn rank_of(pages: [Page], cell: Cell) -> Int {
 pub spec fn comes_before(pages: [Page], a: Cell, b: Cell) -> Bool {
   rank_of(pages, a) < rank_of(pages, b)
     or (page_of(a) == page_of(b) and rank_of(pages, a) >= deep_level and lane_of(a) < lane_of(b))
+}
+
+// Whether a source that hasn't ended can reach a cell. Inputs always do come first, so testing
+// that only shows that the recursion ends.
+pub spec fn can_change(pages: [Page], cell: Cell) -> Bool {
+  decreases (rank_of(pages, cell), lane_of(cell))
+  claim if result { is_active(pages, cell) }
+
+  can_fire(pages, cell) or any input: Cell {
+    reads(pages, cell, input) and comes_before(pages, input, cell) and can_change(pages, input)
+  }
+}
+
+// Whether a list has each page that's in use, in order of rank.
+pub spec fn is_in_order(pages: [Page], order: [PageNumber]) -> Bool {
+  has_no_repeats(order)
+    and (every number in order { number < pages.size })
+    and (every cell: Cell {
+      if is_in_use(pages, cell) { order.has(page_of(cell)) }
+    })
+    and every j in 0..order.size {
+      every i in 0..j { pages[order[i]].rank <= pages[order[j]].rank }
+    }
+}
+
+pub spec fn has_no_repeats(numbers: [PageNumber]) -> Bool {
+  every j in 0..numbers.size {
+    every i in 0..j { numbers[i] != numbers[j] }
+  }
 }
 
 // What updates and traces rely on.

@@ -1,0 +1,253 @@
+// The two traces of a collection. A trace's marks are a set of lanes for each page.
+import ./cells { Cell, Lane, Lanes, PageNumber, cell_at, has_lane, is_marked, lane_of, page_of }
+import ./heap { Page }
+import ./wiring {
+  can_change, can_fire, is_active, is_held, is_in_order, is_in_use, is_shown, is_wired,
+}
+import ./wiring { comes_before, inputs_of, rank_of, reads }
+
+pub spec fn marks_changeable(pages: [Page], marks: [Lanes]) -> Bool {
+  marks.size == pages.size
+    and every cell: Cell { is_marked(marks, cell) == can_change(pages, cell) }
+}
+
+// Marks the sources that can fire, along with everything that depends on them.
+pub fn trace_forward(pages: [Page], order: [PageNumber]) -> List<Lanes> {
+  proved require is_wired(pages), is_in_order(pages, order)
+  claim marks_changeable(pages, result)
+
+  var changeable = List.filled(pages.size, u64(0))
+  for position, number in order {
+    invariant changeable.size == pages.size and marks_only_changeable(pages, changeable)
+    invariant every cell: Cell {
+      if order[..position].has(page_of(cell)) { is_traced_forward(pages, changeable, cell) }
+    }
+
+    prove every done in order[..position] {
+      done != number and pages[done].rank <= pages[number].rank
+    }
+
+    trace_page_forward(pages, number, edit changeable)
+  }
+
+  prove every cell: Cell { is_traced_forward(pages, changeable, cell) }
+  prove every cell: Cell {
+    if can_change(pages, cell) { is_marked(changeable, cell) }
+  } by {
+    full_trace_misses_nothing(pages, changeable, cell)
+  }
+
+  changeable
+}
+
+inline fn trace_page_forward(pages: [Page], number: PageNumber, edit changeable: [Lanes]) {
+  proved require is_wired(pages), number < pages.size, marks_only_changeable(pages, changeable)
+  claim marks_only_changeable(pages, changeable)
+  claim has_grown_forward(pages, number, changeable, old changeable)
+  claim every cell: Cell {
+    if page_of(cell) == number { is_traced_forward(pages, changeable, cell) }
+  }
+
+  page = pages[number]
+  if page.formulas is :absent { changeable[number] |= page.active }
+
+  // This repeats if a formula has a subscriber in its own page.
+  var followed: Lanes = 0
+  while followed != changeable[number] {
+    invariant marks_only_changeable(pages, changeable)
+    invariant has_grown_forward(pages, number, changeable, old changeable)
+    invariant every cell: Cell {
+      if page_of(cell) == number and can_fire(pages, cell) { is_marked(changeable, cell) }
+    }
+
+    invariant every cell: Cell {
+      if page_of(cell) == number and has_lane(followed, lane_of(cell)) {
+        marks_readers(pages, changeable, cell)
+      }
+    }
+
+    lanes = changeable[number] & ~followed
+    followed |= lanes
+    spec before = changeable
+    page.subscribers.mark_fed(lanes, edit changeable)
+    prove every lane: Lane {
+      if has_lane(lanes, lane) {
+        is_marked(before, cell_at(number, lane)) and can_change(pages, cell_at(number, lane))
+      }
+    }
+
+    prove every lane: Lane {
+      every formula: Cell {
+        if has_lane(lanes, lane) and page.subscribers.feeds(lane, formula) {
+          reads(pages, formula, cell_at(number, lane)) and can_change(pages, formula)
+        }
+      }
+    }
+  }
+}
+
+spec fn marks_only_changeable(pages: [Page], marks: [Lanes]) -> Bool {
+  every cell: Cell {
+    if is_marked(marks, cell) { can_change(pages, cell) }
+  }
+}
+
+spec fn marks_readers(pages: [Page], marks: [Lanes], input: Cell) -> Bool {
+  every formula: Cell {
+    if reads(pages, formula, input) { is_marked(marks, formula) }
+  }
+}
+
+spec fn is_traced_forward(pages: [Page], marks: [Lanes], cell: Cell) -> Bool {
+  if is_marked(marks, cell) { marks_readers(pages, marks, cell) } else { not can_fire(pages, cell) }
+}
+
+// No mark is lost, and the new ones are in this page or in those of a higher rank.
+spec fn has_grown_forward(
+  pages: [Page],
+  number: PageNumber,
+  marks: [Lanes],
+  before: [Lanes],
+) -> Bool {
+  number < pages.size and every cell: Cell {
+    is_marked(marks, cell) == is_marked(before, cell)
+      or (is_marked(marks, cell)
+        and (page_of(cell) == number or rank_of(pages, cell) > pages[number].rank))
+  }
+}
+
+proof fn full_trace_misses_nothing(pages: [Page], marks: [Lanes], cell: Cell) {
+  require every each: Cell { is_traced_forward(pages, marks, each) }
+  decreases (rank_of(pages, cell), lane_of(cell))
+  claim if can_change(pages, cell) { is_marked(marks, cell) }
+
+  prove every input: Cell {
+    if comes_before(pages, input, cell) and can_change(pages, input) { is_marked(marks, input) }
+  } by {
+    full_trace_misses_nothing(pages, marks, input)
+  }
+}
+
+// A display that can't change keeps its value, but doesn't need its signal.
+pub spec fn is_root(pages: [Page], cell: Cell) -> Bool {
+  is_held(pages, cell) or (is_shown(pages, cell) and can_change(pages, cell))
+}
+
+pub spec fn has_reason(pages: [Page], marks: [Lanes], cell: Cell) -> Bool {
+  is_root(pages, cell) or any formula: Cell {
+    reads(pages, formula, cell) and is_marked(marks, formula) and can_change(pages, formula)
+  }
+}
+
+pub spec fn marks_needed(pages: [Page], marks: [Lanes]) -> Bool {
+  marks.size == pages.size
+    and marks_only_needed(pages, marks)
+    and every cell: Cell { is_traced_backward(pages, marks, cell) }
+}
+
+// Marks the roots, along with the inputs of whatever is both needed and changeable.
+pub fn trace_backward(pages: [Page], order: [PageNumber], changeable: [Lanes]) -> List<Lanes> {
+  proved require is_wired(pages), is_in_order(pages, order), marks_changeable(pages, changeable)
+  claim marks_needed(pages, result)
+
+  var needed = List.filled(pages.size, u64(0))
+  for position, number in reverse order {
+    invariant needed.size == pages.size and marks_only_needed(pages, needed)
+    invariant every cell: Cell {
+      if order[position..].has(page_of(cell)) { is_traced_backward(pages, needed, cell) }
+    }
+
+    prove every done in order[position + 1..] {
+      done != number and pages[done].rank >= pages[number].rank
+    }
+
+    trace_page_backward(pages, number, changeable, edit needed)
+  }
+
+  needed
+}
+
+inline fn trace_page_backward(
+  pages: [Page],
+  number: PageNumber,
+  changeable: [Lanes],
+  edit needed: [Lanes],
+) {
+  proved require is_wired(pages), number < pages.size
+  proved require marks_changeable(pages, changeable), marks_only_needed(pages, needed)
+  claim marks_only_needed(pages, needed) and has_grown_backward(pages, number, needed, old needed)
+  claim every cell: Cell {
+    if page_of(cell) == number { is_traced_backward(pages, needed, cell) }
+  }
+
+  page = pages[number]
+  needed[number] |= page.holds.in_use | (page.shown & changeable[number])
+
+  // This repeats if a formula has an input in its own page.
+  var followed: Lanes = 0
+  while followed != needed[number] & changeable[number] {
+    invariant marks_only_needed(pages, needed)
+    invariant has_grown_backward(pages, number, needed, old needed)
+    invariant every cell: Cell {
+      if page_of(cell) == number and is_root(pages, cell) { is_marked(needed, cell) }
+    }
+
+    invariant every cell: Cell {
+      if page_of(cell) == number and has_lane(followed, lane_of(cell)) {
+        marks_inputs(pages, needed, cell)
+      }
+    }
+
+    lanes = needed[number] & changeable[number] & ~followed
+    followed |= lanes
+    prove every lane: Lane {
+      if has_lane(lanes, lane) {
+        is_marked(needed, cell_at(number, lane)) and can_change(pages, cell_at(number, lane))
+      }
+    }
+
+    prove every lane: Lane {
+      every input: Cell {
+        if has_lane(lanes, lane) and page.formulas.inputs_in(lane).has(input) {
+          reads(pages, cell_at(number, lane), input)
+        }
+      }
+    }
+
+    page.formulas.mark_inputs(lanes, edit needed)
+  }
+}
+
+spec fn marks_only_needed(pages: [Page], marks: [Lanes]) -> Bool {
+  every cell: Cell {
+    if is_marked(marks, cell) { has_reason(pages, marks, cell) }
+  }
+}
+
+spec fn marks_inputs(pages: [Page], marks: [Lanes], formula: Cell) -> Bool {
+  every input: Cell {
+    if reads(pages, formula, input) { is_marked(marks, input) }
+  }
+}
+
+spec fn is_traced_backward(pages: [Page], marks: [Lanes], cell: Cell) -> Bool {
+  if is_marked(marks, cell) {
+    not can_change(pages, cell) or marks_inputs(pages, marks, cell)
+  } else {
+    not is_root(pages, cell)
+  }
+}
+
+// No mark is lost, and the new ones are in this page or in those of a lower rank.
+spec fn has_grown_backward(
+  pages: [Page],
+  number: PageNumber,
+  marks: [Lanes],
+  before: [Lanes],
+) -> Bool {
+  number < pages.size and every cell: Cell {
+    is_marked(marks, cell) == is_marked(before, cell)
+      or (is_marked(marks, cell)
+        and (page_of(cell) == number or rank_of(pages, cell) < pages[number].rank))
+  }
+}
