@@ -3,7 +3,7 @@
 // Every page has a rank, which is its pool's level, or higher if that's the deep one. A formula's
 // inputs are in pages of a lower rank, or in earlier lanes of its own deep page, and both updates
 // and traces rely on that order. It's part of `is_sound`, which every call is proved to keep.
-part soundness
+part soundness, reclaiming
 
 import ./cells { Cell, Lanes, PageNumber, all_lanes, lanes_per_page, max_pages }
 import ./cells { has_lane, lane_of, lowest_lane, only, page_of }
@@ -16,7 +16,7 @@ import ./series { WideSeries }
 import ./subscribers { Subscribers }
 import ./wiring { behaves_alike, can_fire, comes_before, inputs_of, is_wired, rank_of }
 import ./wiring { feeds, is_active, is_constant, is_in_use, is_shown, reads }
-import ./wiring { has_no_repeats, is_in_order }
+import ./wiring { has_no_repeats, has_same_graph, is_in_order }
 
 // What the heap's size counts, in 32-bit words, besides a word for each input of a formula.
 const words_per_cell = 3
@@ -187,12 +187,27 @@ pub fn SignalHeap.pages_in_order(self) -> List<PageNumber> {
 
 // Takes stock after a collection has swept the pages, which are given in order.
 pub fn SignalHeap.reclaim(edit self, order: [PageNumber]) {
+  proved require @is_sound(), is_in_order(@pages, order), @has_used_pages(order)
+  claim @is_sound() and @keeps_handles(old self) and @keeps_displays(old self)
+  claim @values == old @values and has_same_graph(@pages, old @pages)
+
   @displays.drop_empty_blocks()
   @used_pages.clear()
   @words = 0
   @next_deep_rank = deep_level
   for edit pool in @pools.all { pool.start_census() }
-  for number in order {
+  for position, number in order {
+    invariant @has_reclaimed(old self, order[..position])
+    invariant @has_relisted(old self, order[..position])
+    invariant @has_renumbered(old self)
+    invariant @is_counting_pools(old self)
+
+    prove every done in order[..position] {
+      done != number and (old @pages)[done].rank <= (old @pages)[number].rank
+    }
+
+    prove identical(@pages[number], (old @pages)[number]) and not @used_pages.has(number)
+    prove (old @used_pages).has(number) and not @free_pages.has(number)
     edit page = @pages[number]
     if page.in_use == 0 {
       page = Page { holds: page.holds }
@@ -211,9 +226,22 @@ pub fn SignalHeap.reclaim(edit self, order: [PageNumber]) {
     }
   }
 
-  for edit pool in @pools.all {
+  proof reclaiming_keeps_the_graph(self, old self, order)
+  prove accounts_for(@pages, @used_pages, @free_pages)
+  prove has_unique_deep_ranks(@pages, @next_deep_rank)
+  prove pages_suit_pools(@pages, @used_pages, @pools.all)
+  finish_census(edit @pools.all, @pages)
+}
+
+fn finish_census(edit all: [Pool], pages: [Page]) {
+  claim every pool in 0..all.size { has_finished_census(all[pool], (old all)[pool], pages) }
+
+  for position, edit pool in all {
+    invariant every done in 0..position { has_finished_census(all[done], (old all)[done], pages) }
+    invariant every rest in position..all.size { identical(all[rest], (old all)[rest]) }
+
     pool.finish_census()
-    if pool.vacant != 0 and @pages[pool.page].in_use == 0 { pool.leave_page() }
+    if pool.vacant != 0 and pages[pool.page].in_use == 0 { pool.leave_page() }
   }
 }
 

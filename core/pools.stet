@@ -116,7 +116,11 @@ pub fn Pool.no_formulas_yet(self) -> Formulas {
 }
 
 // A program has only so many functions, so pools are never removed. `name` is scratch space.
-pub type Pools { pub all: List<Pool>, by_level: List<List<PoolNumber>> = [], name: Text = "" }
+pub type Pools {
+  pub all: List<Pool>,
+  pub readonly by_level: List<List<PoolNumber>> = [],
+  name: Text = "",
+}
 
 pub spec fn Pools.is_indexed(self) -> Bool {
   @all.size > constants

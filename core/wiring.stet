@@ -136,3 +136,13 @@ pub spec fn behaves_alike(a: [Page], b: [Page], cell: Cell) -> Bool {
     and inputs_of(a, cell) == inputs_of(b, cell)
     and identical(rule_of(a, cell), rule_of(b, cell))
 }
+
+pub spec fn has_same_graph(a: [Page], b: [Page]) -> Bool {
+  every cell: Cell {
+    behaves_alike(a, b, cell)
+      and is_in_use(a, cell) == is_in_use(b, cell)
+      and is_constant(a, cell) == is_constant(b, cell)
+      and is_held(a, cell) == is_held(b, cell)
+      and is_shown(a, cell) == is_shown(b, cell)
+  }
+}
