@@ -63,6 +63,12 @@ pub type Graph {
   runs: Runs<Frame> = Runs(),
   pub readonly report: Report = Report {},
 }
+  // Among other things, a formula's inputs are still in the heap, and come before it.
+  claim @heap.is_sound()
+
+pub spec fn Graph.holds(self, signal: Signal) -> Bool {
+  signal.graph == @id and @heap.is_held(signal.handle)
+}
 
 // If a program has several graphs, give each its own id, so that they refuse each other's handles.
 pub fn Graph.new(collection: Collection = :automatic, id: GraphId = 0) -> Graph {
@@ -213,9 +219,16 @@ simd fn Graph.take_frames(edit self) -> List<Frame> {
 
 // Puts the signals' cells and values in the scratch space.
 inline fn Graph.look_up(edit self, signals: [Signal]) fails Problem {
+  claim identical(self, Graph { ..old self, cells: @cells, values: @values })
+  claim fails == any signal in signals { not @holds(signal) }
+  claim if succeeds { @cells == signals.map(signal => signal.handle.cell) }
+
   @cells.clear()
   @values.clear()
-  for signal in signals {
+  for position, signal in signals {
+    invariant @cells.size == position
+      and every i in 0..position { @holds(signals[i]) and @cells[i] == signals[i].handle.cell }
+
     cell = @cell_of(signal)
     @cells.push(cell)
     @values.push(@heap.values[cell])

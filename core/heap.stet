@@ -139,8 +139,8 @@ pub fn SignalHeap.is_constant(self, cell: Cell) -> Bool {
   has_lane(@pages[page_of(cell)].constants, lane_of(cell))
 }
 
-pub fn SignalHeap.birth(self, signal: Cell) -> u64 {
-  @pages[page_of(signal)].births.get(lane_of(signal))
+pub fn birth(pages: [Page], signal: Cell) -> u64 {
+  pages[page_of(signal)].births.get(lane_of(signal))
 }
 
 // This does nothing to a formula.
@@ -267,7 +267,7 @@ inline fn SignalHeap.prepare_pool(edit self, rule: Rule, inputs: [Cell]) -> Pool
   prove @extends(old self)
   if level == deep_level {
     @move_past(pool, inputs)
-  } else if inputs.max_by(input => @birth(input)) is some(newest) {
+  } else if inputs.max_by(input => birth(@pages, input)) is some(newest) {
     @pools.all[pool].line_up_with(newest)
   }
 

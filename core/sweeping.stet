@@ -1,0 +1,90 @@
+// What a sweep does with the traces' marks, and why that's safe.
+part of collector
+
+spec fn keeps_place_and_handles(page: Page, before: Page) -> Bool {
+  page.rank == before.rank
+    and page.pool == before.pool
+    and page.formulas.shape() == before.formulas.shape()
+    and identical(page.holds, before.holds)
+    and page.shown == before.shown
+    and identical(page.display_numbers, before.display_numbers)
+}
+
+spec fn differs_only_in_savings(page: Page, before: Page) -> Bool {
+  identical(page, Page { ..before, subscribers: page.subscribers }) and every input: Lane {
+    every formula: Cell {
+      page.subscribers.feeds(input, formula) == before.subscribers.feeds(input, formula)
+    }
+  }
+}
+
+spec fn is_page_swept(
+  page: Page,
+  before: Page,
+  needed: Lanes,
+  live: Lanes,
+  all_live: [Lanes],
+) -> Bool {
+  keeps_place_and_handles(page, before)
+    and page.active == live
+    and page.constants == needed & ~live
+    and page.in_use == needed | page.shown
+    and (every lane: Lane {
+      if has_lane(live, lane) { page.formulas.keeps(before.formulas, lane) }
+    })
+    and every input: Lane {
+      every formula: Cell {
+        page.subscribers.feeds(input, formula)
+          == (before.subscribers.feeds(input, formula)
+            and has_lane(live, input)
+            and is_marked(all_live, formula))
+      }
+    }
+}
+
+spec fn is_swept(pages: [Page], before: [Page], changeable: [Lanes], needed: [Lanes]) -> Bool {
+  pages.size == before.size
+    and (every number in 0..pages.size { keeps_place_and_handles(pages[number], before[number]) })
+    and (every cell: Cell {
+      is_active(pages, cell) == (is_marked(needed, cell) and is_marked(changeable, cell))
+        and is_constant(pages, cell)
+          == (is_marked(needed, cell) and not is_marked(changeable, cell))
+        and is_in_use(pages, cell) == (is_marked(needed, cell) or is_shown(before, cell))
+    })
+    and (every cell: Cell {
+      if is_active(pages, cell) { behaves_alike(pages, before, cell) }
+    })
+    and every input: Cell {
+      every formula: Cell {
+        feeds(pages, input, formula)
+          == (feeds(before, input, formula)
+            and is_active(pages, input)
+            and is_active(pages, formula))
+      }
+    }
+}
+
+proof fn sweeping_is_safe(pages: [Page], before: [Page], changeable: [Lanes], needed: [Lanes]) {
+  require is_wired(before), marks_changeable(before, changeable), marks_needed(before, needed)
+  require is_swept(pages, before, changeable, needed)
+  claim is_wired(pages)
+  claim is_safely_collected(pages, before) and is_fully_collected(pages, before)
+  claim every number in 0..pages.size { pages[number].in_use & ~before[number].in_use == 0 }
+
+  prove every formula: Cell {
+    every input: Cell {
+      reads(pages, formula, input) == (is_active(pages, formula) and reads(before, formula, input))
+    }
+  }
+
+  prove every cell: Cell {
+    if is_in_use(pages, cell) { is_in_use(before, cell) }
+  }
+
+  prove every number in 0..pages.size { pages[number].in_use & ~before[number].in_use == 0 } by {
+    gained = pages[number].in_use & ~before[number].in_use
+    if gained != 0 {
+      prove is_in_use(pages, cells.cell_at(u32(number), cells.lowest_lane(gained)))
+    }
+  }
+}
