@@ -2,6 +2,8 @@
 
 pub module
 
+part promises
+
 import ./core/cells { Cell, lanes_per_page }
 import ./core/collector
 import ./core/display_table { DisplayNumber, display_number_bits }
@@ -11,6 +13,7 @@ import ./core/page_handles { Handle }
 import ./core/report as reports
 import ./core/runs { Runs }
 import ./core/updates { Updater }
+import ./core/wiring { behaves_alike, can_change, can_fire, is_constant, is_in_use, reads }
 
 // Each handle has its graph's id, and a graph refuses a handle that has another.
 pub type GraphId = u16
@@ -66,9 +69,31 @@ pub type Graph {
   // Among other things, a formula's inputs are still in the heap, and come before it.
   claim @heap.is_sound()
 
-pub spec fn Graph.holds(self, signal: Signal) -> Bool {
-  signal.graph == @id and @heap.is_held(signal.handle)
-}
+  // A call that fails has changed nothing.
+  claim every pub method {
+    if fails { @is_unchanged(old self) }
+  }
+
+  // A handle that has been given up stays that way.
+  claim every pub method { @revives_nothing(old self) }
+
+  // A held signal keeps its value until an update, and so does an open display.
+  claim every pub method except [set, set_together, release] {
+    every signal: Signal { @keeps_signal(old self, signal) }
+  }
+  claim every pub method except [set, set_together, close] {
+    every display: Display { @keeps_display(old self, display) }
+  }
+
+  // A source can be set until the program ends it.
+  claim every pub method except [end, release] {
+    every each: Source {
+      if (old self).holds(each.signal) { @can_set(each) == (old self).can_set(each) }
+    }
+  }
+
+  // A formula is frozen only when all its inputs have ended or been frozen.
+  claim every pub method { @freezes_only_finished(old self) }
 
 // If a program has several graphs, give each its own id, so that they refuse each other's handles.
 pub fn Graph.new(collection: Collection = :automatic, id: GraphId = 0) -> Graph {
@@ -76,17 +101,33 @@ pub fn Graph.new(collection: Collection = :automatic, id: GraphId = 0) -> Graph 
 }
 
 pub fn Graph.source(edit self, initial: Int) -> Source {
-  Source { signal: @hold(@heap.add_source(initial)) }
+  claim @can_set(result) and @value_of(result.signal) == initial
+  claim not (old self).holds(result.signal)
+
+  handle = @heap.add_source(initial)
+  proof wiring.additions_cut_nothing_off(@heap.pages, old @heap.pages)
+  Source { signal: @hold(handle) }
 }
 
-pub fn Graph.constant(edit self, value: Int) -> Signal { @hold(@heap.add_constant(value)) }
+pub fn Graph.constant(edit self, value: Int) -> Signal {
+  claim @holds(result) and @value_of(result) == value and not (old self).holds(result)
+
+  handle = @heap.add_constant(value)
+  proof wiring.additions_cut_nothing_off(@heap.pages, old @heap.pages)
+  @hold(handle)
+}
 
 // Adds a signal whose value is always `calculate` of its inputs' values, in the order given.
 pub fn Graph.formula(edit self, inputs: [Signal], take calculate: fn([Int]) -> Int) -> Signal
     fails Problem {
+  claim succeeds == every input in inputs { (old self).holds(input) }
+  claim if succeeds { @holds(result) and not (old self).holds(result) }
+
   @look_up(inputs)
   initial = calculate(@values)
-  @hold(@heap.add_formula(:stateless(calculate), @cells, initial))
+  handle = @heap.add_formula(:stateless(calculate), @cells, initial)
+  proof wiring.additions_cut_nothing_off(@heap.pages, old @heap.pages)
+  @hold(handle)
 }
 
 // Adds a formula that has state, such as a count or a maximum. It starts at `initial`. In each
@@ -97,20 +138,38 @@ pub fn Graph.fold(
   initial: Int,
   take step: fn(Int, [Int]) -> Int,
 ) -> Signal fails Problem {
+  claim succeeds == every input in inputs { (old self).holds(input) }
+  claim if succeeds {
+    @holds(result) and @value_of(result) == initial and not (old self).holds(result)
+  }
+
   @look_up(inputs)
-  @hold(@heap.add_formula(:fold(step), @cells, initial))
+  handle = @heap.add_formula(:fold(step), @cells, initial)
+  proof wiring.additions_cut_nothing_off(@heap.pages, old @heap.pages)
+  @hold(handle)
 }
 
-pub fn Graph.value(self, signal: Signal) -> Int fails Problem { @heap.values[@cell_of(signal)] }
+pub fn Graph.value(self, signal: Signal) -> Int fails Problem {
+  claim succeeds == @holds(signal)
+  claim if succeeds { result == @value_of(signal) }
+
+  @heap.values[@cell_of(signal)]
+}
 
 // Whether a signal was made as a constant, or a collection has since replaced it with one.
 pub fn Graph.is_constant(self, signal: Signal) -> Bool fails Problem {
+  claim succeeds == @holds(signal)
+  claim if succeeds { result == is_constant(@heap.pages, signal.handle.cell) }
+
   @heap.is_constant(@cell_of(signal))
 }
 
 // Changes a source, and brings everything that depends on it up to date. Returns a frame for each
 // display whose value changed, in the order that they were opened.
 pub fn Graph.set(edit self, source: Source, value: Int) -> List<Frame> fails Problem {
+  claim succeeds == (old self).can_set(source)
+  claim @has_same_handles(old self)
+
   cell = @settable_cell_of(source)
   if @heap.values[cell] == value { return @update([]) }
   @heap.values[cell] = value
@@ -120,8 +179,18 @@ pub fn Graph.set(edit self, source: Source, value: Int) -> List<Frame> fails Pro
 // Changes several sources in one update, so that no display shows some of the changes without the
 // others. If a source is listed twice, its last value is used.
 pub fn Graph.set_together(edit self, changes: [(Source, Int)]) -> List<Frame> fails Problem {
+  claim succeeds == every change in changes { (old self).can_set(change.0) }
+  claim @has_same_handles(old self)
+
   @cells.clear()
-  for (source, _) in changes { @cells.push(@settable_cell_of(source)) }
+  for position, (source, _) in changes {
+    invariant @cells.size == position
+    invariant every i in 0..position {
+      @can_set(changes[i].0) and @cells[i] == changes[i].0.signal.handle.cell
+    }
+
+    @cells.push(@settable_cell_of(source))
+  }
 
   // A source that's listed twice may end up as it was, so the values are compared afterward.
   @values.clear()
@@ -140,6 +209,11 @@ pub fn Graph.set_together(edit self, changes: [(Source, Int)]) -> List<Frame> fa
 // Promises that a source will never be set again. It keeps its last value. Ending it twice is
 // harmless.
 pub fn Graph.end(edit self, source: Source) fails Problem {
+  claim succeeds == (old self).holds(source.signal)
+  claim every each: Source {
+    @can_set(each) == ((old self).can_set(each) and each != source)
+  }
+
   @heap.end_source(@cell_of(source.signal))
   @pacer.note_garbage()
 }
@@ -147,6 +221,13 @@ pub fn Graph.end(edit self, source: Source) fails Problem {
 // Gives up the program's hold on a signal. Whatever depends on it carries on. Releasing a source
 // also ends it, since nothing can set it any more.
 pub fn Graph.release(edit self, signal: Signal) fails Problem {
+  claim succeeds == (old self).holds(signal)
+  claim if succeeds { @has_released(signal) }
+  claim every other: Signal { other == signal or @keeps_signal(old self, other) }
+  claim every each: Source {
+    @can_set(each) == ((old self).can_set(each) and each.signal != signal)
+  }
+
   @refuse_foreign(signal.graph)
   if not @heap.release(signal.handle) { fail :released }
   @heap.end_source(signal.handle.cell)
@@ -155,17 +236,30 @@ pub fn Graph.release(edit self, signal: Signal) fails Problem {
 
 // Opens a display of a signal. `shown` gives its first value, and later ones come as frames.
 pub fn Graph.show(edit self, signal: Signal) -> Display fails Problem {
+  claim succeeds == (old self).holds(signal)
+  claim if succeeds {
+    @is_open(result) and @value_on(result) == @value_of(signal) and not (old self).is_open(result)
+  }
+
   number = @heap.add_display(@cell_of(signal))
+  proof wiring.additions_cut_nothing_off(@heap.pages, old @heap.pages)
   @collect_if_due()
   Display.of(@id, number)
 }
 
 pub fn Graph.shown(self, display: Display) -> Int fails Problem {
+  claim succeeds == @is_open(display)
+  claim if succeeds { result == @value_on(display) }
+
   @refuse_foreign(display.graph())
   @heap.shown(display.number()) else fail :closed
 }
 
 pub fn Graph.close(edit self, display: Display) fails Problem {
+  claim succeeds == (old self).is_open(display)
+  claim if succeeds { @has_closed(display) }
+  claim every other: Display { other == display or @keeps_display(old self, other) }
+
   @refuse_foreign(display.graph())
   if not @heap.close(display.number()) { fail :closed }
   @pacer.note_garbage()
@@ -174,6 +268,9 @@ pub fn Graph.close(edit self, display: Display) fails Problem {
 // Removes whatever can't change a display or a held signal, and replaces whatever can't change at
 // all with a constant. Every value stays the same, and every handle stays valid.
 pub fn Graph.collect(edit self) {
+  claim @may_have_collected(old self)
+  claim collector.is_fully_collected(@heap.pages, old @heap.pages)
+
   collector.collect(edit @heap, edit @report)
   @pacer = Pacer.after_collection(@heap.words, @heap.pages.size)
 }
@@ -183,6 +280,8 @@ pub fn Graph.collect(edit self) {
 pub fn Graph.heap_words(self) -> Int { @heap.words }
 
 fn Graph.collect_if_due(edit self) {
+  claim @may_have_collected(old self)
+
   if @collection is :automatic and @pacer.is_due(@heap.words) { @collect() }
 }
 
@@ -196,6 +295,8 @@ fn Graph.update(edit self, sources: [Cell]) -> List<Frame> {
 
 // Returns a frame for each display that the update changed, in the order that they were opened.
 simd fn Graph.take_frames(edit self) -> List<Frame> {
+  claim identical(@heap, old @heap) and @id == old @id
+
   count = @updater.changed_displays.sum(group => group.lanes.count_ones())
   var frames = List.filled(count, Frame { display: Display { bits: 0 }, value: 0 })
   var filled = 0, latest: DisplayNumber = 0
@@ -258,6 +359,10 @@ fn Graph.settable_cell_of(self, source: Source) -> Cell fails Problem {
 
 // The id and the number share a word, since larger frames made updates up to a tenth slower.
 fn Display.of(graph: GraphId, number: DisplayNumber) -> Display {
+  claim if number < 1 << display_number_bits {
+    result.graph() == graph and result.number() == number
+  }
+
   Display { bits: (u64(graph) << display_number_bits) | number }
 }
 

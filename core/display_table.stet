@@ -36,7 +36,7 @@ pub inline fn DisplayTable.get(self, number: DisplayNumber) -> Cell? {
 }
 
 pub fn DisplayTable.add(edit self, cell: Cell) -> DisplayNumber {
-  claim result == old @next and @next == result + 1
+  claim result == old @next and @next == result + 1 and result < 1 << display_number_bits
   claim @get(result) == cell and (old self).get(result) is none
   claim every other: DisplayNumber { other == result or @get(other) == (old self).get(other) }
 

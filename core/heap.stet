@@ -7,7 +7,7 @@ part soundness, reclaiming
 
 import ./cells { Cell, Lanes, PageNumber, all_lanes, lanes_per_page, max_pages }
 import ./cells { has_lane, lane_of, lowest_lane, only, page_of }
-import ./display_table { DisplayNumber, DisplayTable }
+import ./display_table { DisplayNumber, DisplayTable, display_number_bits }
 import ./formulas { Formulas }
 import ./page_handles { Handle, PageHandles }
 import ./pools { Level, Pool, PoolNumber, Pools, deep_level }

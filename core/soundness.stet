@@ -161,6 +161,7 @@ pub spec fn SignalHeap.has_opened(self, before: SignalHeap, display: DisplayNumb
   @is_sound()
     and @keeps_cells(before)
     and @keeps_handles(before)
+    and display < 1 << display_number_bits
     and before.cell_shown_by(display) is none
     and not before.has_closed(display)
     and every other: DisplayNumber { other == display or @keeps_display(before, other) }

@@ -146,3 +146,36 @@ pub spec fn has_same_graph(a: [Page], b: [Page]) -> Bool {
       and is_shown(a, cell) == is_shown(b, cell)
   }
 }
+
+pub proof fn additions_cut_nothing_off(pages: [Page], before: [Page]) {
+  require is_wired(pages), is_wired(before)
+  require every cell: Cell {
+    if is_in_use(before, cell) { behaves_alike(pages, before, cell) }
+  }
+
+  claim every cell: Cell {
+    if can_change(before, cell) { can_change(pages, cell) }
+  }
+
+  prove every cell: Cell {
+    if can_change(before, cell) { can_change(pages, cell) }
+  } by {
+    can_still_change(pages, before, cell)
+  }
+}
+
+proof fn can_still_change(pages: [Page], before: [Page], cell: Cell) {
+  require is_wired(pages), is_wired(before)
+  require every each: Cell {
+    if is_in_use(before, each) { behaves_alike(pages, before, each) }
+  }
+
+  decreases (rank_of(before, cell), lane_of(cell))
+  claim if can_change(before, cell) { can_change(pages, cell) }
+
+  prove every input: Cell {
+    if comes_before(before, input, cell) and can_change(before, input) { can_change(pages, input) }
+  } by {
+    can_still_change(pages, before, input)
+  }
+}

@@ -1,0 +1,87 @@
+// The words that a graph's claims use. None of this is ever run.
+part of livesignals
+
+// Whether the signal is this graph's, and hasn't been released.
+pub spec fn Graph.holds(self, signal: Signal) -> Bool {
+  signal.graph == @id and @heap.is_held(signal.handle)
+}
+
+pub spec fn Graph.is_open(self, display: Display) -> Bool {
+  display.graph() == @id and @heap.cell_shown_by(display.number()) is not none
+}
+
+pub spec fn Graph.can_set(self, source: Source) -> Bool {
+  @holds(source.signal) and can_fire(@heap.pages, source.signal.handle.cell)
+}
+
+pub spec fn Graph.has_released(self, signal: Signal) -> Bool {
+  claim if result { not @holds(signal) }
+
+  signal.graph == @id and @heap.has_expired(signal.handle)
+}
+
+pub spec fn Graph.has_closed(self, display: Display) -> Bool {
+  claim if result { not @is_open(display) }
+
+  display.graph() == @id and @heap.has_closed(display.number())
+}
+
+// These mean nothing unless the signal is held, or the display is open.
+pub spec fn Graph.value_of(self, signal: Signal) -> Int { @heap.value_in(signal.handle.cell) }
+
+pub spec fn Graph.value_on(self, display: Display) -> Int {
+  if @heap.cell_shown_by(display.number()) is some(cell) { @heap.value_in(cell) } else { 0 }
+}
+
+// Only the scratch space differs.
+pub spec fn Graph.is_unchanged(self, before: Graph) -> Bool {
+  identical(self, Graph { ..before, cells: @cells, values: @values })
+}
+
+pub spec fn Graph.revives_nothing(self, before: Graph) -> Bool {
+  @id == before.id
+    and (every signal: Signal {
+      if before.has_released(signal) { @has_released(signal) }
+    })
+    and every display: Display {
+      if before.has_closed(display) { @has_closed(display) }
+    }
+}
+
+pub spec fn Graph.keeps_signal(self, before: Graph, signal: Signal) -> Bool {
+  not before.holds(signal) or (@holds(signal) and @value_of(signal) == before.value_of(signal))
+}
+
+pub spec fn Graph.keeps_display(self, before: Graph, display: Display) -> Bool {
+  not before.is_open(display)
+    or (@is_open(display) and @value_on(display) == before.value_on(display))
+}
+
+pub spec fn Graph.has_same_handles(self, before: Graph) -> Bool {
+  (every signal: Signal { @holds(signal) == before.holds(signal) })
+    and every display: Display { @is_open(display) == before.is_open(display) }
+}
+
+// A formula with an input that could still change has kept its function and all of its inputs,
+// unless it has been removed.
+pub spec fn Graph.freezes_only_finished(self, before: Graph) -> Bool {
+  every formula: Cell {
+    every input: Cell {
+      if reads(before.heap.pages, formula, input)
+          and can_change(before.heap.pages, input)
+          and is_in_use(@heap.pages, formula) {
+        behaves_alike(@heap.pages, before.heap.pages, formula)
+          and not is_constant(@heap.pages, formula)
+      }
+    }
+  }
+}
+
+// What's true after a collection, and also if there wasn't one.
+spec fn Graph.may_have_collected(self, before: Graph) -> Bool {
+  @id == before.id
+    and @heap.keeps_handles(before.heap)
+    and @heap.keeps_displays(before.heap)
+    and @heap.values == before.heap.values
+    and collector.is_safely_collected(@heap.pages, before.heap.pages)
+}
