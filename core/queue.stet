@@ -1,8 +1,9 @@
 // The cells that an update has yet to visit. It gives them back in the heap's order, so that each
 // formula is recalculated once, and only after all of its inputs.
-import ./cells { Group, Lanes, PageNumber, lowest_lane, only }
+import ./cells { Cell, Group, Lanes, PageNumber, has_lane, lane_of, lowest_lane, only, page_of }
 import ./heap { Page, Rank }
 import ./pools { deep_level }
+import ./wiring { comes_before, has_no_repeats }
 
 // A page is queued if it has lanes here. `next` is the page behind it, unless it's the last.
 data Entry { lanes: Lanes = 0, next: PageNumber = 0 }
@@ -23,16 +24,127 @@ pub type Queue {
   deep_pages: Heap<DeepPage> = Heap(),
   // The deep page that's being worked through, which has left that heap.
   current: PageNumber? = none,
+  // The pages in each line, from first to last.
+  members: ProofOnly<List<List<PageNumber>>> =
+    proof_only(range_list(0, deep_level).map(_ => no_pages())),
 }
 
-pub fn Queue.new() -> Queue { Queue {} }
+spec fn no_pages() -> [PageNumber] { [] }
+
+pub spec fn Queue.has(self, cell: Cell) -> Bool {
+  page_of(cell) < @entries.size and has_lane(@entries[page_of(cell)].lanes, lane_of(cell))
+}
+
+// How a queue is between updates, when the pages may change.
+pub spec fn Queue.is_idle(self) -> Bool {
+  @busy_levels == 0
+    and @deep_pages.items().size == 0
+    and @current is none
+    and (every page: PageNumber { page >= @entries.size or @entries[page].lanes == 0 })
+    and @members.size == deep_level
+    and every level in 0..deep_level { @members[level].size == 0 }
+}
+
+// Whether each page that's waiting is in the right place for its rank.
+pub spec fn Queue.is_sorted(self, pages: [Page]) -> Bool {
+  opaque
+
+  @members.size == deep_level
+    and (every level in 0..deep_level { @is_linked(level) and @is_line_for(level, pages) })
+    and @has_deep_pages_in_order(pages)
+    and every page: PageNumber {
+      if page < @entries.size and @entries[page].lanes != 0 { @has_place_for(page, pages) }
+    }
+}
+
+spec fn Queue.is_linked(self, level: Int) -> Bool {
+  require 0 <= level < deep_level, @members.size == deep_level
+
+  line = @members[level]
+  ((@busy_levels >> level) & 1 == 0) == (line.size == 0)
+    and (line.size == 0
+      or (@lines[level].first == line[0] and @lines[level].last == line[line.size - 1]))
+    and has_no_repeats(line)
+    and every i in 1..line.size {
+      line[i - 1] < @entries.size and @entries[line[i - 1]].next == line[i]
+    }
+}
+
+spec fn Queue.is_line_for(self, level: Int, pages: [Page]) -> Bool {
+  require 0 <= level < @members.size
+
+  every page in @members[level] {
+    page < @entries.size
+      and @entries[page].lanes != 0
+      and page < pages.size
+      and pages[page].rank == level
+  }
+}
+
+spec fn Queue.has_deep_pages_in_order(self, pages: [Page]) -> Bool {
+  is_heap(@deep_pages.items(), is_lower)
+    and (@current is none or (@busy_levels == 0 and @rank_reached(pages) >= deep_level))
+    and every deep in @deep_pages.items() {
+      deep.page < pages.size
+        and deep.rank == pages[deep.page].rank
+        and deep.rank >= max(deep_level, @rank_reached(pages))
+    }
+}
+
+spec fn Queue.has_place_for(self, page: PageNumber, pages: [Page]) -> Bool {
+  require @members.size == deep_level
+
+  page < pages.size
+    and if pages[page].rank < deep_level {
+      @members[pages[page].rank].has(page)
+    } else {
+      @current == page or any deep in @deep_pages.items() { deep.page == page }
+    }
+}
+
+// It's too late to add a page of a lower rank than this.
+pub spec fn Queue.rank_reached(self, pages: [Page]) -> Int {
+  if @current is some(page) and page < pages.size { pages[page].rank } else { 0 }
+}
+
+pub spec fn Queue.has_given(self, before: Queue, group: Group, pages: [Page]) -> Bool {
+  @is_sorted(pages)
+    and group.page < pages.size
+    and @rank_reached(pages) <= pages[group.page].rank
+    and (every cell: Cell {
+      if group.has(cell) {
+        before.has(cell) and not @has(cell)
+      } else {
+        @has(cell) == before.has(cell)
+      }
+    })
+    and every cell: Cell {
+      every other: Cell {
+        if group.has(cell) and before.has(other) { not comes_before(pages, other, cell) }
+      }
+    }
+}
+
+pub fn Queue.new() -> Queue {
+  claim result.is_idle()
+
+  Queue {}
+}
 
 // Makes room for the heap's pages.
-pub inline fn Queue.cover(edit self, page_count: Size) {
-  if @entries.size < page_count { @entries.grow_to(page_count, Entry {}) }
+pub inline fn Queue.cover(edit self, pages: [Page]) {
+  proved require @is_idle()
+  claim @is_sorted(pages) and @rank_reached(pages) == 0 and every cell: Cell { not @has(cell) }
+
+  if @entries.size < pages.size { @entries.grow_to(pages.size, Entry {}) }
 }
 
 pub inline fn Queue.add(edit self, group: Group, pages: [Page]) {
+  proved require @is_sorted(pages), group.lanes != 0
+  proved require group.page >= pages.size or pages[group.page].rank >= @rank_reached(pages)
+  claim @is_sorted(pages) and @rank_reached(pages) == (old self).rank_reached(pages)
+  claim every cell: Cell { @has(cell) == ((old self).has(cell) or group.has(cell)) }
+
   before = @entries[group.page].lanes
   @entries[group.page].lanes = before | group.lanes
   if before != 0 { return }
@@ -46,29 +158,64 @@ pub inline fn Queue.add(edit self, group: Group, pages: [Page]) {
 
   @lines[rank].last = group.page
   @busy_levels |= u32(1) << rank
+  @members = proof_only(@members.with_item_at(Int(rank), @members[rank] + [group.page]))
+  prove every level in 0..deep_level { not (old @members)[level].has(group.page) }
+  prove @is_linked(Int(rank))
+  prove every level in 0..deep_level { level == rank or @is_linked(level) }
 }
 
 fn Queue.add_deep(edit self, page: DeepPage) {
   if page.page != @current { @deep_pages.push(page, is_lower) }
 }
 
-// Removes some cells that can be visited now.
-pub inline fn Queue.pop(edit self) -> Group? {
-  if @busy_levels == 0 { return @pop_deep() }
-  edit line = @lines[@busy_levels.trailing_zeros()]
+// Removes some cells that can be visited now. The pages are only for its claims.
+pub inline fn Queue.pop(edit self, pages: [Page]) -> Group? {
+  proved require @is_sorted(pages)
+  claim if result is some(group) { @has_given(old self, group, pages) }
+  claim if result is none {
+    @is_idle() and every cell: Cell { not (old self).has(cell) }
+  }
+
+  if @busy_levels == 0 { return @pop_deep(pages) }
+  level = @busy_levels.trailing_zeros()
+  prove @is_linked(level) and @is_line_for(level, pages) and @members[level].size > 0
+  edit line = @lines[level]
   page = line.first
   if page == line.last { @busy_levels &= @busy_levels - 1 }
   line.first = @entries[page].next
-  Group { page, lanes: replace(edit @entries[page].lanes, 0) }
+  lanes = replace(edit @entries[page].lanes, 0)
+  @members = proof_only(@members.with_item_at(level, @members[level][1..]))
+  prove every lower in 0..level { @members[lower].size == 0 }
+  prove @is_linked(level)
+  prove every other in 0..deep_level { other == level or @is_linked(other) }
+  Group { page, lanes }
 }
 
 // A deep page's formulas may depend on each other, so they come one at a time.
-inline fn Queue.pop_deep(edit self) -> Group? {
+inline fn Queue.pop_deep(edit self, _pages: [Page]) -> Group? {
+  proved require @is_sorted(_pages), @busy_levels == 0
+  claim if result is some(group) { @has_given(old self, group, _pages) }
+  claim if result is none {
+    @is_idle() and every cell: Cell { not (old self).has(cell) }
+  }
+
   if @current is none or (@current is some(finished) and @entries[finished].lanes == 0) {
     @current = @deep_pages.pop(is_lower)?.page
   }
 
+  prove @is_sorted(_pages)
+  prove every level in 0..deep_level { @members[level].size == 0 }
   page = try @current
+  prove every other: Cell {
+    if @has(other) { _pages[page_of(other)].rank >= _pages[page].rank }
+  }
+
+  prove every lane: cells.Lane {
+    if page < @entries.size and has_lane(@entries[page].lanes, lane) {
+      lane >= lowest_lane(@entries[page].lanes)
+    }
+  }
+
   lanes = only(lowest_lane(@entries[page].lanes))
   @entries[page].lanes &= ~lanes
   Group { page, lanes }

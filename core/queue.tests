@@ -8,14 +8,14 @@ fn ranked_pages() -> List<Page> { ranks.map(rank => Page { rank }) }
 fn queue_of(groups: [Group]) -> Queue {
   pages = ranked_pages()
   var queue = Queue()
-  queue.cover(pages.size)
+  queue.cover(pages)
   for group in groups { queue.add(group, pages) }
   queue
 }
 
 fn Queue.drain(edit self) -> List<(PageNumber, Lanes)> {
   var groups = List<(PageNumber, Lanes)>()
-  while @pop() is some(group) { groups.push((group.page, group.lanes)) }
+  while @pop(ranked_pages()) is some(group) { groups.push((group.page, group.lanes)) }
   groups
 }
 
@@ -32,7 +32,7 @@ test "deep pages come last, a lane at a time" {
 
 test "a deep page that has just run out can be given a later lane" {
   var queue = queue_of([Group { page: 4, lanes: 0b1 }, Group { page: 8, lanes: 0b1 }])
-  expect queue.pop() == Group { page: 4, lanes: 0b1 }
+  expect queue.pop(ranked_pages()) == Group { page: 4, lanes: 0b1 }
   queue.add(Group { page: 4, lanes: 0b10 }, ranked_pages())
   expect queue.drain() == [(4, 0b10), (8, 0b1)]
 }
@@ -61,7 +61,7 @@ test "each cell comes out once, when none is waiting before it" (updates: List<L
           queue.add(Group { page, lanes: only(lane) }, pages)
           waiting.add((page, lane))
         }
-        :pop => if queue.pop() is some(group) {
+        :pop => if queue.pop(pages) is some(group) {
           expect group.lanes != 0
           now = turn(group.page, lowest_lane(group.lanes))
           for lane in lanes_in(group.lanes) {

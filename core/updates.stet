@@ -24,11 +24,11 @@ pub fn Updater.update(
   sources: [Cell],
   edit report: Report,
 ) -> Int {
-  @queue.cover(pages.size)
+  @queue.cover(pages)
   for source in sources { @pass_on(pages, group_of(source), edit report) }
 
   var reads = 0, recalculations = 0
-  while @queue.pop() is some(group) {
+  while @queue.pop(pages) is some(group) {
     page = pages[group.page]
     page.subscribers.prefetch_groups(group.lanes)
     outcome = page.formulas.recalculate(edit values, group, edit @workspace)
