@@ -3,7 +3,8 @@
 import masks
 import ./cells { Cell, Group, Lane, Lanes, PageNumber, all_lanes, lanes_per_page }
 import ./cells { group_of, has_lane, is_marked, lane_of, lanes_in, lowest_lane, mark, page_of }
-import ./rules { Rule, clear_lanes, in_lane, item_in, put_in_lane }
+import ./cells { has_changed, max_pages, value_at, values_at }
+import ./rules { Rule, clear_lanes, gives, in_lane, item_in, put_in_lane }
 import ./series { Series }
 
 // Each arity has loops of its own, and more of them would only make the program larger.
@@ -145,6 +146,49 @@ pub inline fn Batch.prefetch(self, lane: Lane) {
   for inputs in @inputs[..@arity] { inputs.prefetch(lane) }
 }
 
+// Whether a lane's formula gives this value, from its previous one and its inputs in `values`.
+spec fn Batch.gives(self, lane: Lane, previous: Int, values: [Int], value: Int) -> Bool {
+  gives(@rule_in(lane), previous, values_at(values, @inputs_in(lane)), value)
+}
+
+pub spec fn Batch.can_recalculate(self, values: [Int], group: Group) -> Bool {
+  values.size <= max_pages * lanes_per_page and every cell: Cell {
+    if group.has(cell) {
+      every input in @inputs_in(lane_of(cell)) { not group.has(input) }
+    }
+  }
+}
+
+pub spec fn Batch.has_recalculated(
+  self,
+  values: [Int],
+  before: [Int],
+  group: Group,
+  changed: Lanes,
+) -> Bool {
+  group.has_changes(changed, values, before) and every cell: Cell {
+    if group.has(cell) {
+      @gives(lane_of(cell), value_at(before, cell), before, value_at(values, cell))
+    }
+  }
+}
+
+spec fn Batch.has_gathered(self, rows: [Row; max_batch_arity], values: [Int], count: Int) -> Bool {
+  every k in 0..max_batch_arity {
+    every lane: Lane {
+      if k < count and @inputs[k].start_of_run() is none {
+        rows[k][lane] == value_at(values, @inputs[k].get(lane))
+      }
+    }
+  }
+}
+
+spec fn Batch.has_calculated(self, results: [Int], values: [Int], first: Int) -> Bool {
+  results.size == lanes_per_page
+    and 0 <= first <= values.size - lanes_per_page
+    and every lane: Lane { @gives(lane, values[first + lane], values, results[lane]) }
+}
+
 // Returns the lanes whose values changed. A small graph never needs the scratch space.
 pub inline fn Batch.recalculate(
   self,
@@ -152,6 +196,9 @@ pub inline fn Batch.recalculate(
   group: Group,
   edit scratch: Box<Scratch>?,
 ) -> Lanes {
+  proved require @can_recalculate(values, group)
+  claim @has_recalculated(values, old values, group, result)
+
   Group { page, lanes } = group
   if lanes.is_power_of_two() {
     return @recalculate_one(edit values, page, lowest_lane(lanes))
@@ -163,9 +210,13 @@ pub inline fn Batch.recalculate(
 
 // A small update has just one formula in most pages, which isn't worth setting up a loop for.
 inline fn Batch.recalculate_one(self, edit values: [Int], page: PageNumber, lane: Lane) -> Lanes {
+  proved require values.size <= max_pages * lanes_per_page
+  claim @has_recalculated(values, old values, Group { page, lanes: cells.only(lane) }, result)
+
   cell = Int(page) * lanes_per_page + lane
   before = values[cell]
   a = values[@inputs[0].get(lane)]
+  proof @lists_arguments(values, lane)
   value = match @arity {
     1 => @rule(lane).apply(before, [a])
     2 => @rule(lane).apply(before, [a, values[@inputs[1].get(lane)]])
@@ -173,6 +224,7 @@ inline fn Batch.recalculate_one(self, edit values: [Int], page: PageNumber, lane
       @rule(lane).apply(before, [a, values[@inputs[1].get(lane)], values[@inputs[2].get(lane)]])
   }
 
+  prove @gives(lane, before, values, value)
   values[cell] = value
   u64(value != before) << lane
 }
@@ -184,6 +236,9 @@ simd fn Batch.recalculate_page(
   page: PageNumber,
   edit space: Box<Scratch>?,
 ) -> Lanes {
+  proved require values.size <= max_pages * lanes_per_page
+  claim @has_recalculated(values, old values, Group { page, lanes: all_lanes }, result)
+
   if space is none { space = Box.of(Scratch {}) }
   edit scratch = space else panic("it was just made")
 
@@ -191,13 +246,15 @@ simd fn Batch.recalculate_page(
   first = Int(page) * lanes_per_page
   for offset in 0..lanes_per_page by 8 { values.prefetch(first + offset) }
   for position, inputs in @inputs[..@arity] {
+    invariant @has_gathered(scratch.rows, values, position)
+
     if inputs.start_of_run() is none { inputs.gather(values, edit scratch.rows[position]) }
   }
 
   @calculate_page(values, first, scratch.rows, edit scratch.results)
-  edit cells = values[first..first + lanes_per_page]
-  changed = masks.bitmask_x64(lane => scratch.results[lane] != cells[lane])
-  for lane in 0..lanes_per_page { cells[lane] = scratch.results[lane] }
+  edit own = values[first..first + lanes_per_page]
+  changed = masks.bitmask_x64(lane => scratch.results[lane] != own[lane])
+  for lane in 0..lanes_per_page { own[lane] = scratch.results[lane] }
   changed
 }
 
@@ -208,6 +265,10 @@ fn Batch.calculate_page(
   rows: [Row; max_batch_arity],
   edit results: [Int],
 ) {
+  proved require values.size <= max_pages * lanes_per_page, results.size == lanes_per_page
+  proved require @has_gathered(rows, values, @arity)
+  claim @has_calculated(results, values, first)
+
   match @arity {
     1 => @calculate_rows<1>(values, first, rows, edit results)
     2 => @calculate_rows<2>(values, first, rows, edit results)
@@ -223,18 +284,41 @@ inline fn Batch.calculate_rows<arity>(
   rows: [Row; max_batch_arity],
   edit results: [Int],
 ) {
+  proved require values.size <= max_pages * lanes_per_page, results.size == lanes_per_page
+  proved require @has_gathered(rows, values, @arity), arity == @arity
+  claim @has_calculated(results, values, first)
+
   before = values[first..first + results.size]
   a = row_of(@inputs[0], values, rows[0])[..results.size]
   b = if arity >= 2 { row_of(@inputs[1], values, rows[1])[..results.size] } else { a }
   c = if arity >= 3 { row_of(@inputs[2], values, rows[2])[..results.size] } else { a }
+  prove every lane: Lane { a[lane] == value_at(values, @inputs[0].get(lane)) }
+  prove every lane: Lane {
+    arity < 2 or b[lane] == value_at(values, @inputs[1].get(lane))
+  }
+
+  prove every lane: Lane {
+    arity < 3 or c[lane] == value_at(values, @inputs[2].get(lane))
+  }
+
+  prove every lane: Lane {
+    values_at(values, @inputs_in(lane)) == [a[lane], b[lane], c[lane]][..arity]
+  }
+
   match @rules {
     :shared(:stateless(calculate)) => for lane, edit result in results {
+      invariant every done in 0..lane { @gives(done, before[done], values, results[done]) }
+
       result = calculate([a[lane], b[lane], c[lane]][..arity])
     }
     :shared(:fold(step)) => for lane, edit result in results {
+      invariant every done in 0..lane { @gives(done, before[done], values, results[done]) }
+
       result = step(before[lane], [a[lane], b[lane], c[lane]][..arity])
     }
     else => for lane, edit result in results {
+      invariant every done in 0..lane { @gives(done, before[done], values, results[done]) }
+
       result = @rule(lane).apply(before[lane], [a[lane], b[lane], c[lane]][..arity])
     }
   }
@@ -246,6 +330,9 @@ inline fn row_of(inputs: Series, values: [Int], gathered: [Int]) -> [Int] {
 }
 
 simd fn Batch.recalculate_lanes(self, edit values: [Int], page: PageNumber, lanes: Lanes) -> Lanes {
+  proved require @can_recalculate(values, Group { page, lanes })
+  claim @has_recalculated(values, old values, Group { page, lanes }, result)
+
   match @arity {
     1 => @recalculate_lanes_of<1>(edit values, page, lanes)
     2 => @recalculate_lanes_of<2>(edit values, page, lanes)
@@ -259,36 +346,40 @@ inline fn Batch.recalculate_lanes_of<arity>(
   page: PageNumber,
   lanes: Lanes,
 ) -> Lanes {
-  match @rules {
-    :shared(:stateless(calculate)) =>
-      @update_each<arity>(edit values, page, lanes, (_, _, inputs) => calculate(inputs))
-    else => @update_each<arity>(
-      edit values,
-      page,
-      lanes,
-      (lane, before, inputs) => @rule(lane).apply(before, inputs),
-    )
-  }
-}
+  proved require @can_recalculate(values, Group { page, lanes }), arity == @arity
+  claim @has_recalculated(values, old values, Group { page, lanes }, result)
 
-inline fn Batch.update_each<arity>(
-  self,
-  edit values: [Int],
-  page: PageNumber,
-  lanes: Lanes,
-  calculate: fn(Lane, Int, [Int]) -> Int,
-) -> Lanes {
   var changed: Lanes = 0
   for lane in lanes_in(lanes) {
-    var arguments = [0; arity]
-    for position in 0..arity { arguments[position] = values[@inputs[position].get(lane)] }
-    edit value = values[Int(page) * lanes_per_page + lane]
-    before = value
-    value = calculate(lane, before, arguments)
+    spec done = Group { page, lanes: lanes & ~_rest.lanes }
+
+    invariant every each: Lane {
+      if _rest.has(each) { has_lane(lanes, each) }
+    }
+
+    invariant @has_recalculated(values, old values, done, changed)
+
+    cell = Int(page) * lanes_per_page + lane
+    before = values[cell]
+    prove Group { page, lanes }.has(u32(cell)) and before == value_at(old values, u32(cell))
+    prove values_at(values, @inputs_in(lane)) == values_at(old values, @inputs_in(lane))
+    value = @calculate_lane<arity>(values, lane, before)
+    values[cell] = value
     changed |= u64(value != before) << lane
   }
 
   changed
+}
+
+inline fn Batch.calculate_lane<arity>(self, values: [Int], lane: Lane, before: Int) -> Int {
+  proved require arity == @arity
+  claim @gives(lane, before, values, result)
+
+  var arguments = [0; arity]
+  for position in 0..arity { arguments[position] = values[@inputs[position].get(lane)] }
+  prove arguments == values_at(values, @inputs_in(lane))
+  if @rules is :shared(:stateless(calculate)) { return calculate(arguments) }
+  @rule(lane).apply(before, arguments)
 }
 
 inline fn Batch.rule(self, lane: Lane) -> read Rule {
@@ -296,4 +387,11 @@ inline fn Batch.rule(self, lane: Lane) -> read Rule {
     :shared(rule) => rule
     :separate(rules) => in_lane(rules, lane)
   }
+}
+
+proof fn Batch.lists_arguments(self, values: [Int], lane: Lane) {
+  spec a = value_at(values, @inputs[0].get(lane))
+  spec b = value_at(values, @inputs[1].get(lane))
+  spec c = value_at(values, @inputs[2].get(lane))
+  claim values_at(values, @inputs_in(lane)) == [a, b, c][..@arity]
 }

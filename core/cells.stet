@@ -64,6 +64,29 @@ pub spec fn covers(groups: [Group], cell: Cell) -> Bool {
   any group in groups { group.has(cell) }
 }
 
+pub spec fn value_at(values: [Int], cell: Cell) -> Int {
+  if cell < values.size { values[cell] } else { 0 }
+}
+
+pub spec fn values_at(values: [Int], cells: [Cell]) -> [Int] {
+  claim result.size == cells.size
+  claim every i in 0..cells.size { result[i] == value_at(values, cells[i]) }
+
+  cells.map(cell => value_at(values, cell))
+}
+
+pub spec fn has_changed(values: [Int], before: [Int], cell: Cell) -> Bool {
+  value_at(values, cell) != value_at(before, cell)
+}
+
+// Whether the cells that have changed are just these lanes of the group.
+pub spec fn Group.has_changes(self, lanes: Lanes, values: [Int], before: [Int]) -> Bool {
+  every cell: Cell {
+    has_changed(values, before, cell) == (page_of(cell) == @page and has_lane(lanes, lane_of(cell)))
+      and (@has(cell) or not has_changed(values, before, cell))
+  }
+}
+
 // `marks` has a set of lanes for each page.
 pub spec fn is_marked(marks: [Lanes], cell: Cell) -> Bool {
   page_of(cell) < marks.size and has_lane(marks[page_of(cell)], lane_of(cell))

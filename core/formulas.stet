@@ -1,7 +1,8 @@
 // The formulas in a page. Most pages are batches, but one of assorted formulas can hold any.
 import ./batch { Batch, Scratch }
 import ./cells { Cell, Group, Lane, Lanes, cell_at, group_of, has_lane, is_marked, lanes_in, mark }
-import ./rules { Rule, clear_lanes, in_lane, item_in, put_in_lane }
+import ./cells { lane_of, lanes_per_page, max_pages, value_at, values_at }
+import ./rules { Rule, clear_lanes, gives, in_lane, item_in, put_in_lane }
 
 pub data Formula { rule: Rule, inputs: List<Cell> }
 
@@ -159,6 +160,34 @@ pub fn Workspace.new() -> Workspace { Workspace {} }
 // The lanes whose values changed, and the number of inputs that were read.
 pub data Outcome { changed: Lanes, reads: Int }
 
+pub spec fn Formulas.can_recalculate(self, values: [Int], group: Group) -> Bool {
+  values.size <= max_pages * lanes_per_page and every cell: Cell {
+    if group.has(cell) {
+      every input in @inputs_in(lane_of(cell)) { not group.has(input) }
+    }
+  }
+}
+
+// Each formula in the group has stepped once, and `changed` has those with a new value.
+pub spec fn Formulas.has_recalculated(
+  self,
+  values: [Int],
+  before: [Int],
+  group: Group,
+  changed: Lanes,
+) -> Bool {
+  group.has_changes(changed, values, before) and every cell: Cell {
+    if group.has(cell) {
+      gives(
+        @rule_in(lane_of(cell)),
+        value_at(before, cell),
+        values_at(before, @inputs_in(lane_of(cell))),
+        value_at(values, cell),
+      )
+    }
+  }
+}
+
 // Recalculates some of a page's formulas, none of which depends on another.
 pub inline fn Formulas.recalculate(
   self,
@@ -166,34 +195,62 @@ pub inline fn Formulas.recalculate(
   group: Group,
   edit workspace: Workspace,
 ) -> Outcome {
+  proved require @can_recalculate(values, group)
+  claim @has_recalculated(values, old values, group, result.changed)
+
   match self {
     :absent => panic("only a formula subscribes")
     :batch(batch) => Outcome {
       changed: batch.recalculate(edit values, group, edit workspace.scratch),
       reads: batch.arity * group.lanes.count_ones(),
     }
-    :assorted(formulas) => recalculate_each(formulas, edit values, group, edit workspace.arguments)
+    :assorted(_) => @recalculate_each(edit values, group, edit workspace.arguments)
   }
 }
 
-fn recalculate_each(
-  formulas: [Formula?],
+fn Formulas.recalculate_each(
+  self,
   edit values: [Int],
   group: Group,
   edit arguments: List<Int>,
 ) -> Outcome {
+  proved require @can_recalculate(values, group)
+  claim @has_recalculated(values, old values, group, result.changed)
+
+  :assorted(formulas) = self else panic("a batch has its own loops")
   var changed: Lanes = 0, reads = 0
   for lane in lanes_in(group.lanes) {
+    invariant every each: Lane {
+      if _rest.has(each) { has_lane(group.lanes, each) }
+    }
+
+    invariant @has_recalculated(
+      values,
+      old values,
+      Group { ..group, lanes: group.lanes & ~_rest.lanes },
+      changed,
+    )
+
     formula = in_lane(formulas, lane)
-    arguments.grow_to(formula.inputs.size, 0)
-    edit used = arguments[..formula.inputs.size]
-    for position, input in formula.inputs { used[position] = values[input] }
-    edit value = values[cell_at(group.page, lane)]
-    before = value
-    value = formula.rule.apply(before, used)
+    cell = cell_at(group.page, lane)
+    prove group.has(cell) and @inputs_in(lane) == formula.inputs
+    prove values_at(values, formula.inputs) == values_at(old values, @inputs_in(lane))
+    before = values[cell]
+    value = formula.calculate(before, values, edit arguments)
+    values[cell] = value
     changed |= u64(value != before) << lane
-    reads += used.size
+    reads += formula.inputs.size
   }
 
   Outcome { changed, reads }
+}
+
+inline fn Formula.calculate(self, before: Int, values: [Int], edit arguments: List<Int>) -> Int {
+  claim gives(@rule, before, values_at(values, @inputs), result)
+
+  arguments.grow_to(@inputs.size, 0)
+  edit used = arguments[..@inputs.size]
+  for position, input in @inputs { used[position] = values[input] }
+  prove used == values_at(values, @inputs)
+  @rule.apply(before, used)
 }

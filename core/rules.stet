@@ -6,10 +6,25 @@ import ./cells { Lane, Lanes, has_lane, lanes_in }
 pub type Rule = stateless(fn([Int]) -> Int) | fold(fn(Int, [Int]) -> Int) | repeat
 
 pub inline fn Rule.apply(self, before: Int, inputs: [Int]) -> Int {
+  claim gives(self, before, inputs, result)
+
   match self {
     :stateless(calculate) => calculate(inputs)
     :fold(step) => step(before, inputs)
     :repeat => inputs[0]
+  }
+}
+
+// Whether there's a rule, and it returns this value. A proof's list has no limits, so it can't be
+// passed to a function directly.
+pub spec fn gives(rule: Rule?, before: Int, inputs: [Int], value: Int) -> Bool {
+  opaque
+
+  own = rule else return false
+  match own {
+    :stateless(calculate) => any list: List<Int> { list == inputs and calculate(list) == value }
+    :fold(step) => any list: List<Int> { list == inputs and step(before, list) == value }
+    :repeat => inputs.size > 0 and inputs[0] == value
   }
 }
 

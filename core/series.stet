@@ -43,6 +43,10 @@ pub inline fn Series.only_number(self) -> u32? {
 
 // Uses every lane's number as an index into the items.
 pub inline fn Series.gather(self, items: [Int], edit row: [Int]) {
+  claim every lane: Lane {
+    if lane < row.size { row[lane] == cells.value_at(items, @get(lane)) }
+  }
+
   if @only_number() is some(index) {
     row.fill(items[index])
   } else {

@@ -83,9 +83,7 @@ spec fn display_in(pages: [Page], cell: Cell) -> DisplayNumber {
   }
 }
 
-pub spec fn SignalHeap.value_in(self, cell: Cell) -> Int {
-  if cell < @values.size { @values[cell] } else { 0 }
-}
+pub spec fn SignalHeap.value_in(self, cell: Cell) -> Int { cells.value_at(@values, cell) }
 
 pub spec fn SignalHeap.cell_shown_by(self, display: DisplayNumber) -> Cell? {
   @displays.get(display)
