@@ -4,7 +4,7 @@ pub module
 
 part promises
 
-import ./core/cells { Cell, lanes_per_page }
+import ./core/cells { Cell, has_changed, lanes_per_page, value_at }
 import ./core/collector
 import ./core/display_table { DisplayNumber, display_number_bits }
 import ./core/heap { SignalHeap }
@@ -68,6 +68,7 @@ pub type Graph {
 }
   // Among other things, a formula's inputs are still in the heap, and come before it.
   claim @heap.is_sound()
+  claim @updater.is_idle()
 
   // A call that fails has changed nothing.
   claim every pub method {
@@ -168,18 +169,21 @@ pub fn Graph.is_constant(self, signal: Signal) -> Bool fails Problem {
 // display whose value changed, in the order that they were opened.
 pub fn Graph.set(edit self, source: Source, value: Int) -> List<Frame> fails Problem {
   claim succeeds == (old self).can_set(source)
+  claim if succeeds { @has_updated(old self, [(source, value)]) }
   claim @has_same_handles(old self)
 
   cell = @settable_cell_of(source)
-  if @heap.values[cell] == value { return @update([]) }
+  if @heap.values[cell] == value { return @update([], proof_only(@heap.values)) }
+  before: ProofOnly<List<Int>> = proof_only(@heap.values)
   @heap.values[cell] = value
-  @update([cell])
+  @update([cell], before)
 }
 
 // Changes several sources in one update, so that no display shows some of the changes without the
 // others. If a source is listed twice, its last value is used.
 pub fn Graph.set_together(edit self, changes: [(Source, Int)]) -> List<Frame> fails Problem {
   claim succeeds == every change in changes { (old self).can_set(change.0) }
+  claim if succeeds { @has_updated(old self, changes) }
   claim @has_same_handles(old self)
 
   @cells.clear()
@@ -192,18 +196,9 @@ pub fn Graph.set_together(edit self, changes: [(Source, Int)]) -> List<Frame> fa
     @cells.push(@settable_cell_of(source))
   }
 
-  // A source that's listed twice may end up as it was, so the values are compared afterward.
-  @values.clear()
-  for cell in @cells { @values.push(@heap.values[cell]) }
-  for position, cell in @cells { @heap.values[cell] = changes[position].1 }
-  var changed = List<Cell>()
-  for position, cell in @cells {
-    if @heap.values[cell] != @values[position] { changed.push(cell) }
-  }
-
-  changed.sort()
-  changed.dedup()
-  @update(changed)
+  before: ProofOnly<List<Int>> = proof_only(@heap.values)
+  changed = store(changes, @cells, edit @heap.values, edit @values)
+  @update(changed, before)
 }
 
 // Promises that a source will never be set again. It keeps its last value. Ending it twice is
@@ -268,7 +263,7 @@ pub fn Graph.close(edit self, display: Display) fails Problem {
 // Removes whatever can't change a display or a held signal, and replaces whatever can't change at
 // all with a constant. Every value stays the same, and every handle stays valid.
 pub fn Graph.collect(edit self) {
-  claim @may_have_collected(old self)
+  claim @may_have_collected(old self) and @heap.values == old @heap.values
   claim collector.is_fully_collected(@heap.pages, old @heap.pages)
 
   collector.collect(edit @heap, edit @report)
@@ -280,14 +275,67 @@ pub fn Graph.collect(edit self) {
 pub fn Graph.heap_words(self) -> Int { @heap.words }
 
 fn Graph.collect_if_due(edit self) {
-  claim @may_have_collected(old self)
+  claim @may_have_collected(old self) and @heap.values == old @heap.values
 
   if @collection is :automatic and @pacer.is_due(@heap.words) { @collect() }
 }
 
+// Gives each source's cell its new value, and returns the cells that changed, with no repeats.
+inline fn store(
+  changes: [(Source, Int)],
+  cells: [Cell],
+  edit values: [Int],
+  edit previous: List<Int>,
+) -> List<Cell> {
+  proved require cells == changes.map(change => change.0.signal.handle.cell)
+  claim every cell: Cell { has_changed(values, old values, cell) == result.has(cell) }
+  claim every cell in result { cells.has(cell) }
+  claim every cell: Cell {
+    value_at(values, cell) == last_value(changes, cell, value_at(old values, cell))
+  }
+
+  // A source that's listed twice may end up as it was, so the values are compared afterward.
+  previous.clear()
+  for position, cell in cells {
+    invariant previous.size == position
+      and every i in 0..position { previous[i] == value_at(values, cells[i]) }
+
+    previous.push(values[cell])
+  }
+
+  for position, cell in cells {
+    invariant every each: Cell { cells.has(each) or not has_changed(values, old values, each) }
+    invariant every each: Cell {
+      value_at(values, each) == last_value(changes[..position], each, value_at(old values, each))
+    }
+
+    values[cell] = changes[position].1
+  }
+
+  var changed = List<Cell>()
+  for position, cell in cells {
+    invariant every each: Cell {
+      changed.has(each) == (cells[..position].has(each) and has_changed(values, old values, each))
+    }
+
+    if values[cell] != previous[position] { changed.push(cell) }
+  }
+
+  changed.sort()
+  changed.dedup()
+  changed
+}
+
 // Takes the sources that have new values, with no repeats.
-fn Graph.update(edit self, sources: [Cell]) -> List<Frame> {
-  @pacer.note_reads(@updater.update(@heap.pages, edit @heap.values, sources, edit @report))
+fn Graph.update(edit self, sources: [Cell], before: ProofOnly<List<Int>>) -> List<Frame> {
+  proved require updates.has_set(@heap.pages, @heap.values, before, sources)
+  claim @may_have_collected(old self)
+  claim updates.is_update(old @heap.pages, @heap.values, before)
+  claim every cell: Cell {
+    if can_fire(old @heap.pages, cell) { not has_changed(@heap.values, old @heap.values, cell) }
+  }
+
+  @pacer.note_reads(@updater.update(@heap.pages, edit @heap.values, before, sources, edit @report))
   frames = @take_frames()
   @collect_if_due()
   frames

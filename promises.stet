@@ -77,11 +77,29 @@ pub spec fn Graph.freezes_only_finished(self, before: Graph) -> Bool {
   }
 }
 
+// Just these sources have been set, and each formula with a changed input has stepped once, on the
+// new values of all its inputs.
+pub spec fn Graph.has_updated(self, before: Graph, changes: [(Source, Int)]) -> Bool {
+  @may_have_collected(before)
+    and updates.is_update(before.heap.pages, @heap.values, before.heap.values)
+    and every cell: Cell {
+      if can_fire(before.heap.pages, cell) {
+        @heap.value_in(cell) == last_value(changes, cell, before.heap.value_in(cell))
+      }
+    }
+}
+
+// The last value that's listed for the source in a cell, if any is.
+pub spec fn last_value(changes: [(Source, Int)], cell: Cell, otherwise: Int) -> Int {
+  (source, value) = changes.last() else return otherwise
+  if source.signal.handle.cell == cell { return value }
+  last_value(changes[..changes.size - 1], cell, otherwise)
+}
+
 // What's true after a collection, and also if there wasn't one.
 spec fn Graph.may_have_collected(self, before: Graph) -> Bool {
   @id == before.id
     and @heap.keeps_handles(before.heap)
     and @heap.keeps_displays(before.heap)
-    and @heap.values == before.heap.values
     and collector.is_safely_collected(@heap.pages, before.heap.pages)
 }

@@ -252,9 +252,27 @@ simd fn Batch.recalculate_page(
   }
 
   @calculate_page(values, first, scratch.rows, edit scratch.results)
+  changed = store_page(scratch.results, edit values, page)
+  prove every cell: Cell {
+    if page_of(cell) == page {
+      @gives(lane_of(cell), value_at(old values, cell), old values, scratch.results[lane_of(cell)])
+    }
+  }
+
+  changed
+}
+
+// Returns the lanes whose values changed.
+inline fn store_page(results: Row, edit values: [Int], page: PageNumber) -> Lanes {
+  claim Group { page, lanes: all_lanes }.has_changes(result, values, old values)
+  claim every cell: Cell {
+    if page_of(cell) == page { value_at(values, cell) == results[lane_of(cell)] }
+  }
+
+  first = Int(page) * lanes_per_page
   edit own = values[first..first + lanes_per_page]
-  changed = masks.bitmask_x64(lane => scratch.results[lane] != own[lane])
-  for lane in 0..lanes_per_page { own[lane] = scratch.results[lane] }
+  changed = masks.bitmask_x64(lane => results[lane] != own[lane])
+  for lane in 0..lanes_per_page { own[lane] = results[lane] }
   changed
 }
 

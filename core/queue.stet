@@ -107,22 +107,30 @@ pub spec fn Queue.rank_reached(self, pages: [Page]) -> Int {
   if @current is some(page) and page < pages.size { pages[page].rank } else { 0 }
 }
 
-pub spec fn Queue.has_given(self, before: Queue, group: Group, pages: [Page]) -> Bool {
-  @is_sorted(pages)
-    and group.page < pages.size
-    and @rank_reached(pages) <= pages[group.page].rank
-    and (every cell: Cell {
-      if group.has(cell) {
-        before.has(cell) and not @has(cell)
-      } else {
-        @has(cell) == before.has(cell)
-      }
-    })
-    and every cell: Cell {
-      every other: Cell {
-        if group.has(cell) and before.has(other) { not comes_before(pages, other, cell) }
+// Whether the group's cells are waiting, and nothing that comes before them is.
+pub spec fn Queue.can_give(self, group: Group, pages: [Page]) -> Bool {
+  every cell: Cell {
+    if group.has(cell) {
+      @has(cell) and every other: Cell {
+        if @has(other) { not comes_before(pages, other, cell) }
       }
     }
+  }
+}
+
+pub spec fn Queue.has_given(self, before: Queue, group: Group, pages: [Page]) -> Bool {
+  before.can_give(group, pages)
+    and @accepts(group.page, pages)
+    and every cell: Cell { @has(cell) == (before.has(cell) and not group.has(cell)) }
+}
+
+// Whether it isn't too late to add this page, or any of a higher rank.
+pub spec fn Queue.accepts(self, page: PageNumber, pages: [Page]) -> Bool {
+  @is_sorted(pages) and page < pages.size and @rank_reached(pages) <= pages[page].rank
+}
+
+pub spec fn Queue.is_still_sorted(self, before: Queue, pages: [Page]) -> Bool {
+  @is_sorted(pages) and @rank_reached(pages) == before.rank_reached(pages)
 }
 
 pub fn Queue.new() -> Queue {
@@ -142,7 +150,7 @@ pub inline fn Queue.cover(edit self, pages: [Page]) {
 pub inline fn Queue.add(edit self, group: Group, pages: [Page]) {
   proved require @is_sorted(pages), group.lanes != 0
   proved require group.page >= pages.size or pages[group.page].rank >= @rank_reached(pages)
-  claim @is_sorted(pages) and @rank_reached(pages) == (old self).rank_reached(pages)
+  claim @is_still_sorted(old self, pages)
   claim every cell: Cell { @has(cell) == ((old self).has(cell) or group.has(cell)) }
 
   before = @entries[group.page].lanes

@@ -6,8 +6,6 @@ import ./cells { Lane, Lanes, has_lane, lanes_in }
 pub type Rule = stateless(fn([Int]) -> Int) | fold(fn(Int, [Int]) -> Int) | repeat
 
 pub inline fn Rule.apply(self, before: Int, inputs: [Int]) -> Int {
-  claim gives(self, before, inputs, result)
-
   match self {
     :stateless(calculate) => calculate(inputs)
     :fold(step) => step(before, inputs)
@@ -20,11 +18,29 @@ pub inline fn Rule.apply(self, before: Int, inputs: [Int]) -> Int {
 pub spec fn gives(rule: Rule?, before: Int, inputs: [Int], value: Int) -> Bool {
   opaque
 
-  own = rule else return false
-  match own {
-    :stateless(calculate) => any list: List<Int> { list == inputs and calculate(list) == value }
-    :fold(step) => any list: List<Int> { list == inputs and step(before, list) == value }
-    :repeat => inputs.size > 0 and inputs[0] == value
+  rule is some(own) and Int.min_value() <= before <= Int.max_value() and any list: List<Int> {
+    list == inputs and own.apply(before, list) returns _ and own.apply(before, list) == value
+  }
+}
+
+// With this, a proof needn't look inside `gives` to see that two of its calls are alike.
+proof fn equal_calls_give_alike(
+  rule: Rule?,
+  before: Int,
+  inputs: [Int],
+  value: Int,
+  other_rule: Rule?,
+  other_before: Int,
+  other_inputs: [Int],
+  other_value: Int,
+) {
+  about gives(rule, before, inputs, value),
+    gives(other_rule, other_before, other_inputs, other_value)
+  claim if gives(rule, before, inputs, value)
+      and identical(rule, other_rule)
+      and before == other_before
+      and inputs == other_inputs {
+    gives(other_rule, other_before, other_inputs, other_value) == (value == other_value)
   }
 }
 

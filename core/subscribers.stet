@@ -9,13 +9,13 @@ import ./cells { covers, lanes_in, has_lane, is_marked, lane_of, mark, only, pag
 const max_links = 4
 
 // `savings` is how many removed formulas would be recalculated each time that the cell changes.
-data Audience { groups: List<Group> = [], savings: u32 = 0 }
+pub data Audience { groups: List<Group> = [], savings: u32 = 0 }
 
 pub type Subscribers {
-  links: [Group; max_links] = [Group { page: 0, lanes: 0 }; max_links],
+  pub readonly links: [Group; max_links] = [Group { page: 0, lanes: 0 }; max_links],
   // The lanes whose audiences aren't empty.
-  with_audience: Lanes = 0,
-  audiences: List<Audience> = [],
+  pub readonly with_audience: Lanes = 0,
+  pub readonly audiences: List<Audience> = [],
 }
   // The links that are in use come first, and the rest have no lanes.
   claim every j in 0..max_links {
@@ -37,8 +37,12 @@ pub spec fn Subscribers.feeds(self, input: Lane, formula: Cell) -> Bool {
   (input == lane_of(formula) and covers(@links, formula)) or @lists(input, formula)
 }
 
-spec fn Subscribers.lists(self, input: Lane, formula: Cell) -> Bool {
+pub spec fn Subscribers.lists(self, input: Lane, formula: Cell) -> Bool {
   input < @audiences.size and covers(@audiences[input].groups, formula)
+}
+
+pub spec fn Subscribers.any_feeds(self, inputs: Lanes, formula: Cell) -> Bool {
+  any input: Lane { has_lane(inputs, input) and @feeds(input, formula) }
 }
 
 pub fn Subscribers.new() -> Subscribers {
@@ -91,9 +95,7 @@ pub fn Subscribers.add_savings(edit self, lane: Lane, count: u32) {
 // Marks every formula that depends on the given lanes.
 pub inline fn Subscribers.mark_fed(self, lanes: Lanes, edit marks: [Lanes]) {
   claim every cell: Cell {
-    is_marked(marks, cell)
-      == (is_marked(old marks, cell)
-        or any lane: Lane { has_lane(lanes, lane) and @feeds(lane, cell) })
+    is_marked(marks, cell) == (is_marked(old marks, cell) or @any_feeds(lanes, cell))
   }
 
   for position, link in @links {
@@ -139,25 +141,7 @@ inline fn mark_groups(groups: [Group], edit marks: [Lanes]) {
   }
 }
 
-pub inline fn Subscribers.each_linked(self, lanes: Lanes, visit: fn(Group)) {
-  for link in @links {
-    if link.lanes == 0 { break }
-    if link.lanes & lanes != 0 { visit(Group { page: link.page, lanes: link.lanes & lanes }) }
-  }
-}
-
 pub fn Subscribers.has_listed(self, lanes: Lanes) -> Bool { lanes & @with_audience != 0 }
-
-// Returns the lanes' total savings.
-pub inline fn Subscribers.each_listed(self, lanes: Lanes, visit: fn(Group)) -> Int {
-  var savings = 0
-  for lane in lanes_in(lanes & @with_audience) {
-    for group in @audiences[lane].groups { visit(group) }
-    savings += @audiences[lane].savings
-  }
-
-  savings
-}
 
 pub inline fn Subscribers.prefetch_audience(self, lane: Lane) { @audiences.prefetch(lane) }
 

@@ -1,9 +1,16 @@
 // Carries a change from the sources to everything that depends on them.
-import ./cells { Cell, Group, group_of, lowest_lane }
+part stepping
+
+import ./cells { Cell, Group, Lane, PageNumber, lanes_per_page, max_pages }
+import ./cells { cell_at, covers, group_of, has_lane, lane_of, lanes_in, lowest_lane }
+import ./cells { has_changed, value_at, values_at }
 import ./formulas { Workspace }
-import ./heap { Page, SignalHeap }
+import ./heap { Page }
 import ./queue { Queue }
 import ./report { Report }
+import ./rules { gives }
+import ./wiring { can_fire, inputs_of, is_active, rank_of, reads, rule_of }
+import ./wiring { comes_before, inputs_come_first, is_wired }
 
 // The space that updates work in, which is kept so that they needn't allocate.
 pub type Updater {
@@ -13,7 +20,13 @@ pub type Updater {
   pub changed_displays: List<Group> = [],
 }
 
-pub fn Updater.new() -> Updater { Updater {} }
+pub spec fn Updater.is_idle(self) -> Bool { @queue.is_idle() }
+
+pub fn Updater.new() -> Updater {
+  claim result.is_idle()
+
+  Updater {}
+}
 
 // Takes the sources that have new values, with no repeats, and recalculates each formula that has a
 // changed input. Returns the number of inputs that it read, as a measure of its work.
@@ -21,49 +34,185 @@ pub fn Updater.update(
   edit self,
   pages: [Page],
   edit values: [Int],
+  before: ProofOnly<List<Int>>,
   sources: [Cell],
   edit report: Report,
 ) -> Int {
-  @queue.cover(pages)
-  for source in sources { @pass_on(pages, group_of(source), edit report) }
+  proved require is_wired(pages), values.size == lanes_per_page * pages.size
+  proved require has_set(pages, values, before, sources), @is_idle()
+  claim is_update(pages, values, before) and @is_idle()
+  claim every cell: Cell {
+    if can_fire(pages, cell) { not has_changed(values, old values, cell) }
+  }
 
-  var reads = 0, recalculations = 0
-  while @queue.pop(pages) is some(group) {
+  @queue.cover(pages)
+  for position, source in sources {
+    invariant @queue.is_sorted(pages) and @queue.rank_reached(pages) == 0
+    invariant every cell: Cell {
+      @queue.has(cell) == any i in 0..position { reads(pages, cell, sources[i]) }
+    }
+
+    prove every cell: Cell { group_of(source).has(cell) == (cell == source) }
+    @pass_on(pages, group_of(source), edit report)
+  }
+
+  prove every cell: Cell {
+    @queue.has(cell) == has_changed_input(pages, values, before, cell)
+  }
+
+  var inputs_read = 0, recalculations = 0
+  loop {
+    invariant @queue.is_sorted(pages) and is_under_way(pages, values, before, @queue)
+    invariant every cell: Cell {
+      if can_fire(pages, cell) { not has_changed(values, old values, cell) }
+    }
+
+    spec earlier_queue = @queue
+    spec earlier_values = values
+    group = @queue.pop(pages) else break
+    prove every cell: Cell {
+      if group.has(cell) { is_active(pages, cell) and not can_fire(pages, cell) }
+    }
+
     page = pages[group.page]
     page.subscribers.prefetch_groups(group.lanes)
     outcome = page.formulas.recalculate(edit values, group, edit @workspace)
-    reads += outcome.reads
+    prove has_stepped(pages, values, earlier_values, group)
+    inputs_read += outcome.reads
     recalculations += (group.lanes & page.signals).count_ones()
 
     // An update goes no further than a signal whose value stays the same.
-    if outcome.changed != 0 {
-      @pass_on(pages, Group { page: group.page, lanes: outcome.changed }, edit report)
-    }
+    changed = Group { page: group.page, lanes: outcome.changed }
+    if changed.lanes != 0 { @pass_on(pages, changed, edit report) }
+    proof a_turn_keeps_it_under_way(
+      pages, before, earlier_values, earlier_queue, group, changed, values, @queue,
+    )
   }
 
   report.recalculations += recalculations
-  reads
+  inputs_read
 }
 
 inline fn Updater.pass_on(edit self, pages: [Page], changed: Group, edit report: Report) {
+  proved require is_wired(pages), @queue.accepts(changed.page, pages)
+  proved require every cell: Cell {
+    if changed.has(cell) { is_active(pages, cell) }
+  }
+
+  claim @queue.is_still_sorted(old @queue, pages)
+  claim every cell: Cell {
+    @queue.has(cell) == ((old @queue).has(cell) or reads_from(pages, cell, changed))
+  }
+
+  proof subscribers_are_readers(pages, changed)
   page = pages[changed.page]
-  page.subscribers.each_linked(changed.lanes, group => @queue.add(group, pages))
+  @pass_to_linked(pages, changed)
   if page.subscribers.has_listed(changed.lanes) { @pass_to_listed(pages, changed, edit report) }
+  prove every cell: Cell {
+    @queue.has(cell) == ((old @queue).has(cell) or page.subscribers.any_feeds(changed.lanes, cell))
+  }
+
   shown = changed.lanes & page.shown
   if shown != 0 {
     @changed_displays.push(Group { page: changed.page, lanes: shown })
   }
 }
 
-fn Updater.pass_to_listed(edit self, pages: [Page], changed: Group, edit report: Report) {
-  savings = pages[changed.page].subscribers.each_listed(changed.lanes, group => {
-    @queue.add(group, pages)
+inline fn Updater.pass_to_linked(edit self, pages: [Page], changed: Group) {
+  proved require feeds_upward(pages, changed.page), @queue.accepts(changed.page, pages)
+  claim @queue.is_still_sorted(old @queue, pages)
+  claim every cell: Cell {
+    @queue.has(cell)
+      == ((old @queue).has(cell)
+        or (has_lane(changed.lanes, lane_of(cell))
+          and covers(pages[changed.page].subscribers.links, cell)))
+  }
 
-    // These formulas are scattered, so their memory is fetched while they wait.
-    pages[group.page].formulas.prefetch(lowest_lane(group.lanes))
-    pages[group.page].subscribers.prefetch_audience(lowest_lane(group.lanes))
-  })
+  subscribers = pages[changed.page].subscribers
+  for position, link in subscribers.links {
+    invariant @queue.is_still_sorted(old @queue, pages)
+    invariant every cell: Cell {
+      @queue.has(cell)
+        == ((old @queue).has(cell)
+          or (has_lane(changed.lanes, lane_of(cell))
+            and covers(subscribers.links[..position], cell)))
+    }
+
+    if link.lanes == 0 { break }
+    if link.lanes & changed.lanes == 0 { continue }
+    spec first = lowest_lane(link.lanes)
+    prove if link.page < pages.size {
+      link.has(cell_at(link.page, first)) and subscribers.feeds(first, cell_at(link.page, first))
+    }
+
+    @queue.add(Group { page: link.page, lanes: link.lanes & changed.lanes }, pages)
+  }
+}
+
+fn Updater.pass_to_listed(edit self, pages: [Page], changed: Group, edit report: Report) {
+  proved require feeds_upward(pages, changed.page), @queue.accepts(changed.page, pages)
+  claim @queue.is_still_sorted(old @queue, pages)
+  claim every cell: Cell {
+    @queue.has(cell)
+      == ((old @queue).has(cell) or any lane: Lane {
+        has_lane(changed.lanes, lane) and pages[changed.page].subscribers.lists(lane, cell)
+      })
+  }
+
+  subscribers = pages[changed.page].subscribers
+  var savings = 0
+  for lane in lanes_in(changed.lanes & subscribers.with_audience) {
+    invariant @queue.is_still_sorted(old @queue, pages)
+    invariant every each: Lane {
+      if _rest.has(each) { has_lane(changed.lanes, each) }
+    }
+
+    invariant every cell: Cell {
+      @queue.has(cell)
+        == ((old @queue).has(cell) or any done: Lane {
+          has_lane(changed.lanes, done) and not _rest.has(done) and subscribers.lists(done, cell)
+        })
+    }
+
+    audience = subscribers.audiences[lane]
+    prove every cell: Cell {
+      if covers(audience.groups, cell) { subscribers.feeds(lane, cell) }
+    }
+
+    @add_groups(audience.groups, pages)
+    savings += audience.savings
+  }
 
   // This can grow with the square of the running time. It's a lower bound, so it may stop growing.
   report.recalculations_avoided = report.recalculations_avoided.saturating_add(savings)
+}
+
+inline fn Updater.add_groups(edit self, groups: [Group], pages: [Page]) {
+  proved require @queue.is_sorted(pages), pages.size <= max_pages
+  proved require every cell: Cell {
+    if covers(groups, cell) { rank_of(pages, cell) >= @queue.rank_reached(pages) }
+  }
+
+  claim @queue.is_still_sorted(old @queue, pages)
+  claim every cell: Cell {
+    @queue.has(cell) == ((old @queue).has(cell) or covers(groups, cell))
+  }
+
+  for position, group in groups {
+    invariant @queue.is_still_sorted(old @queue, pages)
+    invariant every cell: Cell {
+      @queue.has(cell) == ((old @queue).has(cell) or covers(groups[..position], cell))
+    }
+
+    first = lowest_lane(group.lanes)
+    prove if group.page < pages.size {
+      group.has(cell_at(group.page, first)) and covers(groups, cell_at(group.page, first))
+    }
+
+    @queue.add(group, pages)
+
+    // These formulas are scattered, so their memory is fetched while they wait.
+    pages[group.page].formulas.prefetch(first)
+    pages[group.page].subscribers.prefetch_audience(first)
+  }
 }

@@ -1,0 +1,182 @@
+// What an update has to do, and what's true partway through one.
+part of updates
+
+// A formula steps once if any of its inputs has changed, and it sees the new values of them all.
+// Apart from the sources, nothing else changes.
+pub spec fn is_update(pages: [Page], values: [Int], before: [Int]) -> Bool {
+  every cell: Cell { is_up_to_date(pages, values, before, cell) }
+}
+
+pub spec fn is_up_to_date(pages: [Page], values: [Int], before: [Int], cell: Cell) -> Bool {
+  if has_changed_input(pages, values, before, cell) {
+    gives(
+      rule_of(pages, cell),
+      value_at(before, cell),
+      values_at(values, inputs_of(pages, cell)),
+      value_at(values, cell),
+    )
+  } else {
+    can_fire(pages, cell) or not has_changed(values, before, cell)
+  }
+}
+
+pub spec fn has_changed_input(pages: [Page], values: [Int], before: [Int], cell: Cell) -> Bool {
+  any input: Cell {
+    reads(pages, cell, input) and has_changed(values, before, input)
+  }
+}
+
+// Whether just these cells have changed so far, and they're all sources that haven't ended.
+pub spec fn has_set(pages: [Page], values: [Int], before: [Int], sources: [Cell]) -> Bool {
+  (every cell: Cell { has_changed(values, before, cell) == sources.has(cell) })
+    and every source in sources { can_fire(pages, source) }
+}
+
+spec fn reads_from(pages: [Page], formula: Cell, group: Group) -> Bool {
+  any input: Cell { group.has(input) and reads(pages, formula, input) }
+}
+
+// Each cell is either waiting or up to date, and none was recalculated too early.
+spec fn is_under_way(pages: [Page], values: [Int], before: [Int], queue: Queue) -> Bool {
+  (every cell: Cell {
+    if queue.has(cell) {
+      has_changed_input(pages, values, before, cell) and not has_changed(values, before, cell)
+    }
+  })
+    and (every cell: Cell {
+      queue.has(cell) or is_up_to_date(pages, values, before, cell)
+    })
+    and every done: Cell {
+      every waiting: Cell {
+        if has_changed_input(pages, values, before, done)
+            and not queue.has(done)
+            and queue.has(waiting) {
+          not comes_before(pages, waiting, done)
+        }
+      }
+    }
+}
+
+// One turn of an update's loop takes `group` from the queue, and changes the cells in `changed`.
+proof fn a_turn_keeps_it_under_way(
+  pages: [Page],
+  before: [Int],
+  earlier_values: [Int],
+  earlier_queue: Queue,
+  group: Group,
+  changed: Group,
+  values: [Int],
+  queue: Queue,
+) {
+  require inputs_come_first(pages), is_under_way(pages, earlier_values, before, earlier_queue)
+  require earlier_queue.can_give(group, pages)
+  require changed.page == group.page, group.has_changes(changed.lanes, values, earlier_values)
+  require has_stepped(pages, values, earlier_values, group)
+  require every cell: Cell {
+    queue.has(cell)
+      == ((earlier_queue.has(cell) and not group.has(cell)) or reads_from(pages, cell, changed))
+  }
+
+  claim is_under_way(pages, values, before, queue)
+
+  prove every cell: Cell {
+    has_changed(values, before, cell)
+      == (has_changed(earlier_values, before, cell) or changed.has(cell))
+  }
+
+  prove every cell: Cell {
+    has_changed_input(pages, values, before, cell)
+      == (has_changed_input(pages, earlier_values, before, cell)
+        or reads_from(pages, cell, changed))
+  }
+
+  prove every cell: Cell {
+    if reads_from(pages, cell, changed) {
+      not group.has(cell)
+        and (earlier_queue.has(cell) or not has_changed_input(pages, earlier_values, before, cell))
+        and not can_fire(pages, cell)
+    }
+  }
+
+  prove every cell: Cell {
+    if not reads_from(pages, cell, changed) {
+      values_at(values, inputs_of(pages, cell)) == values_at(earlier_values, inputs_of(pages, cell))
+    }
+  } by {
+    prove every input in inputs_of(pages, cell) {
+      reads(pages, cell, input) and not has_changed(values, earlier_values, input)
+    }
+  }
+
+  prove every cell: Cell {
+    if group.has(cell) { is_up_to_date(pages, values, before, cell) }
+  }
+
+  prove every cell: Cell {
+    queue.has(cell) or is_up_to_date(pages, values, before, cell)
+  }
+
+  prove every done: Cell {
+    every waiting: Cell {
+      if has_changed_input(pages, values, before, done)
+          and not queue.has(done)
+          and earlier_queue.has(waiting) {
+        not comes_before(pages, waiting, done)
+      }
+    }
+  }
+
+  prove every waiting: Cell {
+    if queue.has(waiting) {
+      earlier_queue.has(waiting) or any input: Cell {
+        earlier_queue.has(input) and comes_before(pages, input, waiting)
+      }
+    }
+  }
+}
+
+spec fn has_stepped(pages: [Page], values: [Int], earlier: [Int], group: Group) -> Bool {
+  every cell: Cell {
+    if group.has(cell) {
+      gives(
+        rule_of(pages, cell),
+        value_at(earlier, cell),
+        values_at(earlier, inputs_of(pages, cell)),
+        value_at(values, cell),
+      )
+    }
+  }
+}
+
+// A change to a page is passed on just to the formulas that read it, and never to a lower rank.
+proof fn subscribers_are_readers(pages: [Page], changed: Group) {
+  require is_wired(pages), changed.page < pages.size
+  require every cell: Cell {
+    if changed.has(cell) { is_active(pages, cell) }
+  }
+
+  claim every formula: Cell {
+    reads_from(pages, formula, changed)
+      == pages[changed.page].subscribers.any_feeds(changed.lanes, formula)
+  }
+
+  claim feeds_upward(pages, changed.page)
+
+  prove every lane: Lane {
+    every formula: Cell {
+      if pages[changed.page].subscribers.feeds(lane, formula) {
+        reads(pages, formula, cell_at(changed.page, lane))
+      }
+    }
+  }
+}
+
+spec fn feeds_upward(pages: [Page], page: PageNumber) -> Bool {
+  page < pages.size and pages.size <= max_pages and every lane: Lane {
+    every formula: Cell {
+      if pages[page].subscribers.feeds(lane, formula) {
+        rank_of(pages, formula) >= pages[page].rank
+      }
+    }
+  }
+}
