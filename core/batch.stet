@@ -190,7 +190,7 @@ spec fn Batch.has_calculated(self, results: [Int], values: [Int], first: Int) ->
 }
 
 // Returns the lanes whose values changed. A small graph never needs the scratch space.
-pub inline fn Batch.recalculate(
+internal inline fn Batch.recalculate(
   self,
   edit values: [Int],
   group: Group,

@@ -12,7 +12,7 @@ import ./traces { marks_changeable, marks_needed, trace_backward, trace_forward 
 import ./wiring { behaves_alike, can_change, feeds, has_no_repeats, is_in_order, is_wired, reads }
 import ./wiring { is_active, is_constant, is_held, is_in_use, is_shown }
 
-pub fn collect(edit heap: SignalHeap, edit report: Report) {
+internal fn collect(edit heap: SignalHeap, edit report: Report) {
   proved require heap.is_sound()
   claim heap.is_sound() and heap.keeps_handles(old heap) and heap.keeps_displays(old heap)
   claim heap.values == old heap.values

@@ -189,7 +189,7 @@ pub spec fn Formulas.has_recalculated(
 }
 
 // Recalculates some of a page's formulas, none of which depends on another.
-pub inline fn Formulas.recalculate(
+internal inline fn Formulas.recalculate(
   self,
   edit values: [Int],
   group: Group,

@@ -68,7 +68,7 @@ pub fn SignalHeap.new() -> SignalHeap {
   SignalHeap {}
 }
 
-pub fn SignalHeap.add_source(edit self, value: Int) -> Handle {
+internal fn SignalHeap.add_source(edit self, value: Int) -> Handle {
   proved require @is_sound()
   claim @has_added(old self, result, value) and can_fire(@pages, result.cell)
 
@@ -78,7 +78,7 @@ pub fn SignalHeap.add_source(edit self, value: Int) -> Handle {
   @hold(cell)
 }
 
-pub fn SignalHeap.add_constant(edit self, value: Int) -> Handle {
+internal fn SignalHeap.add_constant(edit self, value: Int) -> Handle {
   proved require @is_sound()
   claim @has_added(old self, result, value) and is_constant(@pages, result.cell)
 
@@ -88,7 +88,12 @@ pub fn SignalHeap.add_constant(edit self, value: Int) -> Handle {
   @hold(cell)
 }
 
-pub fn SignalHeap.add_formula(edit self, take rule: Rule, inputs: [Cell], value: Int) -> Handle {
+internal fn SignalHeap.add_formula(
+  edit self,
+  take rule: Rule,
+  inputs: [Cell],
+  value: Int,
+) -> Handle {
   proved require @is_sound(), every input in inputs { is_in_use(@pages, input) }
   claim @has_added(old self, result, value)
   claim is_active(@pages, result.cell) and inputs_of(@pages, result.cell) == inputs
@@ -97,7 +102,7 @@ pub fn SignalHeap.add_formula(edit self, take rule: Rule, inputs: [Cell], value:
 }
 
 // A cell can have one display. Any other gets a cell of its own, which repeats the signal's value.
-pub fn SignalHeap.add_display(edit self, signal: Cell) -> DisplayNumber {
+internal fn SignalHeap.add_display(edit self, signal: Cell) -> DisplayNumber {
   proved require @is_sound(), is_in_use(@pages, signal)
   claim @has_opened(old self, result)
   claim @cell_shown_by(result) is some(cell)
@@ -144,7 +149,7 @@ pub fn birth(pages: [Page], signal: Cell) -> u64 {
 }
 
 // This does nothing to a formula.
-pub fn SignalHeap.end_source(edit self, cell: Cell) {
+internal fn SignalHeap.end_source(edit self, cell: Cell) {
   proved require @is_sound()
   claim @has_ended(old self, cell) and @keeps_handles(old self)
 
@@ -153,7 +158,7 @@ pub fn SignalHeap.end_source(edit self, cell: Cell) {
 }
 
 // Returns false if the signal had already been released.
-pub fn SignalHeap.release(edit self, signal: Handle) -> Bool {
+internal fn SignalHeap.release(edit self, signal: Handle) -> Bool {
   proved require @is_sound()
   claim result == (old self).is_held(signal)
   claim if result { @has_expired(signal) } else { identical(self, old self) }
@@ -165,7 +170,7 @@ pub fn SignalHeap.release(edit self, signal: Handle) -> Bool {
 }
 
 // Returns false if the display had already been closed.
-pub fn SignalHeap.close(edit self, display: DisplayNumber) -> Bool {
+internal fn SignalHeap.close(edit self, display: DisplayNumber) -> Bool {
   proved require @is_sound()
   claim result == ((old self).cell_shown_by(display) is not none)
   claim if result { @has_closed(display) } else { identical(self, old self) }
@@ -178,7 +183,7 @@ pub fn SignalHeap.close(edit self, display: DisplayNumber) -> Bool {
 }
 
 // The pages that are in use, with inputs before the formulas that depend on them.
-pub fn SignalHeap.pages_in_order(self) -> List<PageNumber> {
+internal fn SignalHeap.pages_in_order(self) -> List<PageNumber> {
   proved require @is_sound()
   claim is_in_order(@pages, result) and @has_used_pages(result)
 
@@ -186,7 +191,7 @@ pub fn SignalHeap.pages_in_order(self) -> List<PageNumber> {
 }
 
 // Takes stock after a collection has swept the pages, which are given in order.
-pub fn SignalHeap.reclaim(edit self, order: [PageNumber]) {
+internal fn SignalHeap.reclaim(edit self, order: [PageNumber]) {
   proved require @is_sound(), is_in_order(@pages, order), @has_used_pages(order)
   claim @is_sound() and @keeps_handles(old self) and @keeps_displays(old self)
   claim @values == old @values and has_same_graph(@pages, old @pages)

@@ -149,7 +149,12 @@ pub fn Pools.new() -> Pools {
   Pools { all: List.filled(2, Pool { level: 0, kind: :without_formulas }) }
 }
 
-pub fn Pools.for_formula(edit self, level: Level, rule: Rule, input_count: Size) -> PoolNumber {
+internal fn Pools.for_formula(
+  edit self,
+  level: Level,
+  rule: Rule,
+  input_count: Size,
+) -> PoolNumber {
   proved require @is_indexed()
   claim @extends(old self) and @is_for(result, level, input_count)
 

@@ -140,14 +140,14 @@ pub fn Queue.new() -> Queue {
 }
 
 // Makes room for the heap's pages.
-pub inline fn Queue.cover(edit self, pages: [Page]) {
+internal inline fn Queue.cover(edit self, pages: [Page]) {
   proved require @is_idle()
   claim @is_sorted(pages) and @rank_reached(pages) == 0 and every cell: Cell { not @has(cell) }
 
   if @entries.size < pages.size { @entries.grow_to(pages.size, Entry {}) }
 }
 
-pub inline fn Queue.add(edit self, group: Group, pages: [Page]) {
+internal inline fn Queue.add(edit self, group: Group, pages: [Page]) {
   proved require @is_sorted(pages), group.lanes != 0
   proved require group.page >= pages.size or pages[group.page].rank >= @rank_reached(pages)
   claim @is_still_sorted(old self, pages)
@@ -177,7 +177,7 @@ fn Queue.add_deep(edit self, page: DeepPage) {
 }
 
 // Removes some cells that can be visited now. The pages are only for its claims.
-pub inline fn Queue.pop(edit self, pages: [Page]) -> Group? {
+internal inline fn Queue.pop(edit self, pages: [Page]) -> Group? {
   proved require @is_sorted(pages)
   claim if result is some(group) { @has_given(old self, group, pages) }
   claim if result is none {

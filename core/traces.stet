@@ -12,7 +12,7 @@ pub spec fn marks_changeable(pages: [Page], marks: [Lanes]) -> Bool {
 }
 
 // Marks the sources that can fire, along with everything that depends on them.
-pub fn trace_forward(pages: [Page], order: [PageNumber]) -> List<Lanes> {
+internal fn trace_forward(pages: [Page], order: [PageNumber]) -> List<Lanes> {
   proved require is_wired(pages), is_in_order(pages, order)
   claim marks_changeable(pages, result)
 
@@ -146,7 +146,7 @@ pub spec fn marks_needed(pages: [Page], marks: [Lanes]) -> Bool {
 }
 
 // Marks the roots, along with the inputs of whatever is both needed and changeable.
-pub fn trace_backward(pages: [Page], order: [PageNumber], changeable: [Lanes]) -> List<Lanes> {
+internal fn trace_backward(pages: [Page], order: [PageNumber], changeable: [Lanes]) -> List<Lanes> {
   proved require is_wired(pages), is_in_order(pages, order), marks_changeable(pages, changeable)
   claim marks_needed(pages, result)
 

@@ -30,7 +30,7 @@ pub fn Updater.new() -> Updater {
 
 // Takes the sources that have new values, with no repeats, and recalculates each formula that has a
 // changed input. Returns the number of inputs that it read, as a measure of its work.
-pub fn Updater.update(
+internal fn Updater.update(
   edit self,
   pages: [Page],
   edit values: [Int],

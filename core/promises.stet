@@ -1,5 +1,5 @@
 // The words that a graph's claims use. None of this is ever run.
-part of livesignals
+part of graph
 
 // Whether the signal is this graph's, and hasn't been released.
 pub spec fn Graph.holds(self, signal: Signal) -> Bool {

@@ -1,7 +1,7 @@
 // These tests look at what a caller can't see. The rest are in tests/.
 
-import ./core/heap { overhead_of }
-import ./core/page_handles { nearly_worn_out, wear_out }
+import ./heap { overhead_of }
+import ./page_handles { nearly_worn_out, wear_out }
 
 fn plus(inputs: [Int], amount: Int) -> Int { inputs[0] + amount }
 

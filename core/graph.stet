@@ -1,0 +1,416 @@
+// The calls that a program makes, and what's proved of each.
+part promises
+
+import ./cells { Cell, has_changed, lanes_per_page, value_at }
+import ./collector
+import ./display_table { DisplayNumber, display_number_bits }
+import ./heap { SignalHeap }
+import ./pacer { Pacer }
+import ./page_handles { Handle }
+import ./report as reports
+import ./runs { Runs }
+import ./updates { Updater }
+import ./wiring { behaves_alike, can_change, can_fire, is_constant, is_in_use, reads }
+
+// Each handle has its graph's id, and a graph refuses a handle that has another.
+pub type GraphId = u16
+
+// Refers to a signal, and keeps it alive until it's released. Copies of it are all the same hold.
+pub type Signal { graph: GraphId, handle: Handle }
+
+// A signal that the program sets.
+pub type Source { pub readonly signal: Signal }
+
+// A visible output. It keeps its signal alive until it's closed.
+pub type Display { bits: u64 }
+
+Signal is Equal
+Source is Equal
+Display is Equal
+
+// A new value for a display to show.
+pub data Frame { display: Display, value: Int }
+
+pub type Report = reports.Report
+
+// A call that fails with one of these has changed nothing.
+pub type Problem = released | ended | closed | foreign
+
+Problem is Shown {
+  fn text(self) -> Text {
+    match self {
+      :released => "the signal has been released"
+      :ended => "the source has ended"
+      :closed => "the display has been closed"
+      :foreign => "the handle is from another graph"
+    }
+  }
+}
+
+// An automatic graph collects at the end of a call that adds to it or updates it, when enough work
+// has been done to pay for that. A manual one collects only when it's told to.
+pub type Collection = automatic | manual
+
+pub type Graph {
+  id: GraphId,
+  collection: Collection,
+  pacer: Pacer = Pacer(),
+  heap: SignalHeap = SignalHeap(),
+  updater: Updater = Updater(),
+  // Scratch space, which is kept so that calls needn't allocate.
+  cells: List<Cell> = [],
+  values: List<Int> = [],
+  runs: Runs<Frame> = Runs(),
+  pub readonly report: Report = Report {},
+}
+  // Among other things, a formula's inputs are still in the heap, and come before it.
+  claim @heap.is_sound()
+  claim @updater.is_idle()
+
+  // A call that fails has changed nothing.
+  claim every pub method {
+    if fails { @is_unchanged(old self) }
+  }
+
+  // A handle that has been given up stays that way.
+  claim every pub method { @revives_nothing(old self) }
+
+  // A held signal keeps its value until an update, and so does an open display.
+  claim every pub method except [set, set_together, release] {
+    every signal: Signal { @keeps_signal(old self, signal) }
+  }
+  claim every pub method except [set, set_together, close] {
+    every display: Display { @keeps_display(old self, display) }
+  }
+
+  // A source can be set until the program ends it.
+  claim every pub method except [end, release] {
+    every each: Source {
+      if (old self).holds(each.signal) { @can_set(each) == (old self).can_set(each) }
+    }
+  }
+
+  // A formula is frozen only when all its inputs have ended or been frozen.
+  claim every pub method { @freezes_only_finished(old self) }
+
+// If a program has several graphs, give each its own id, so that they refuse each other's handles.
+pub fn Graph.new(collection: Collection = :automatic, id: GraphId = 0) -> Graph {
+  Graph { id, collection }
+}
+
+pub fn Graph.source(edit self, initial: Int) -> Source {
+  claim @can_set(result) and @value_of(result.signal) == initial
+  claim not (old self).holds(result.signal)
+
+  handle = @heap.add_source(initial)
+  proof wiring.additions_cut_nothing_off(@heap.pages, old @heap.pages)
+  Source { signal: @hold(handle) }
+}
+
+pub fn Graph.constant(edit self, value: Int) -> Signal {
+  claim @holds(result) and @value_of(result) == value and not (old self).holds(result)
+
+  handle = @heap.add_constant(value)
+  proof wiring.additions_cut_nothing_off(@heap.pages, old @heap.pages)
+  @hold(handle)
+}
+
+// Adds a signal whose value is always `calculate` of its inputs' values, in the order given.
+pub fn Graph.formula(edit self, inputs: [Signal], take calculate: fn([Int]) -> Int) -> Signal
+    fails Problem {
+  claim succeeds == every input in inputs { (old self).holds(input) }
+  claim if succeeds { @holds(result) and not (old self).holds(result) }
+
+  @look_up(inputs)
+  initial = calculate(@values)
+  handle = @heap.add_formula(:stateless(calculate), @cells, initial)
+  proof wiring.additions_cut_nothing_off(@heap.pages, old @heap.pages)
+  @hold(handle)
+}
+
+// Adds a formula that has state, such as a count or a maximum. It starts at `initial`. In each
+// update that changes any of its inputs, it becomes `step` of its own value and theirs.
+pub fn Graph.fold(
+  edit self,
+  inputs: [Signal],
+  initial: Int,
+  take step: fn(Int, [Int]) -> Int,
+) -> Signal fails Problem {
+  claim succeeds == every input in inputs { (old self).holds(input) }
+  claim if succeeds {
+    @holds(result) and @value_of(result) == initial and not (old self).holds(result)
+  }
+
+  @look_up(inputs)
+  handle = @heap.add_formula(:fold(step), @cells, initial)
+  proof wiring.additions_cut_nothing_off(@heap.pages, old @heap.pages)
+  @hold(handle)
+}
+
+pub fn Graph.value(self, signal: Signal) -> Int fails Problem {
+  claim succeeds == @holds(signal)
+  claim if succeeds { result == @value_of(signal) }
+
+  @heap.values[@cell_of(signal)]
+}
+
+// Whether a signal was made as a constant, or a collection has since replaced it with one.
+pub fn Graph.is_constant(self, signal: Signal) -> Bool fails Problem {
+  claim succeeds == @holds(signal)
+  claim if succeeds { result == is_constant(@heap.pages, signal.handle.cell) }
+
+  @heap.is_constant(@cell_of(signal))
+}
+
+// Changes a source, and brings everything that depends on it up to date. Returns a frame for each
+// display whose value changed, in the order that they were opened.
+pub fn Graph.set(edit self, source: Source, value: Int) -> List<Frame> fails Problem {
+  claim succeeds == (old self).can_set(source)
+  claim if succeeds { @has_updated(old self, [(source, value)]) }
+  claim @has_same_handles(old self)
+
+  cell = @settable_cell_of(source)
+  if @heap.values[cell] == value { return @update([], proof_only(@heap.values)) }
+  before: ProofOnly<List<Int>> = proof_only(@heap.values)
+  @heap.values[cell] = value
+  @update([cell], before)
+}
+
+// Changes several sources in one update, so that no display shows some of the changes without the
+// others. If a source is listed twice, its last value is used.
+pub fn Graph.set_together(edit self, changes: [(Source, Int)]) -> List<Frame> fails Problem {
+  claim succeeds == every change in changes { (old self).can_set(change.0) }
+  claim if succeeds { @has_updated(old self, changes) }
+  claim @has_same_handles(old self)
+
+  @cells.clear()
+  for position, (source, _) in changes {
+    invariant @cells.size == position
+    invariant every i in 0..position {
+      @can_set(changes[i].0) and @cells[i] == changes[i].0.signal.handle.cell
+    }
+
+    @cells.push(@settable_cell_of(source))
+  }
+
+  before: ProofOnly<List<Int>> = proof_only(@heap.values)
+  changed = store(changes, @cells, edit @heap.values, edit @values)
+  @update(changed, before)
+}
+
+// Promises that a source will never be set again. It keeps its last value. Ending it twice is
+// harmless.
+pub fn Graph.end(edit self, source: Source) fails Problem {
+  claim succeeds == (old self).holds(source.signal)
+  claim every each: Source {
+    @can_set(each) == ((old self).can_set(each) and each != source)
+  }
+
+  @heap.end_source(@cell_of(source.signal))
+  @pacer.note_garbage()
+}
+
+// Gives up the program's hold on a signal. Whatever depends on it carries on. Releasing a source
+// also ends it, since nothing can set it any more.
+pub fn Graph.release(edit self, signal: Signal) fails Problem {
+  claim succeeds == (old self).holds(signal)
+  claim if succeeds { @has_released(signal) }
+  claim every other: Signal { other == signal or @keeps_signal(old self, other) }
+  claim every each: Source {
+    @can_set(each) == ((old self).can_set(each) and each.signal != signal)
+  }
+
+  @refuse_foreign(signal.graph)
+  if not @heap.release(signal.handle) { fail :released }
+  @heap.end_source(signal.handle.cell)
+  @pacer.note_garbage()
+}
+
+// Opens a display of a signal. `shown` gives its first value, and later ones come as frames.
+pub fn Graph.show(edit self, signal: Signal) -> Display fails Problem {
+  claim succeeds == (old self).holds(signal)
+  claim if succeeds {
+    @is_open(result) and @value_on(result) == @value_of(signal) and not (old self).is_open(result)
+  }
+
+  number = @heap.add_display(@cell_of(signal))
+  proof wiring.additions_cut_nothing_off(@heap.pages, old @heap.pages)
+  @collect_if_due()
+  Display.of(@id, number)
+}
+
+pub fn Graph.shown(self, display: Display) -> Int fails Problem {
+  claim succeeds == @is_open(display)
+  claim if succeeds { result == @value_on(display) }
+
+  @refuse_foreign(display.graph())
+  @heap.shown(display.number()) else fail :closed
+}
+
+pub fn Graph.close(edit self, display: Display) fails Problem {
+  claim succeeds == (old self).is_open(display)
+  claim if succeeds { @has_closed(display) }
+  claim every other: Display { other == display or @keeps_display(old self, other) }
+
+  @refuse_foreign(display.graph())
+  if not @heap.close(display.number()) { fail :closed }
+  @pacer.note_garbage()
+}
+
+// Removes whatever can't change a display or a held signal, and replaces whatever can't change at
+// all with a constant. Every value stays the same, and every handle stays valid.
+pub fn Graph.collect(edit self) {
+  claim @may_have_collected(old self) and @heap.values == old @heap.values
+  claim collector.is_fully_collected(@heap.pages, old @heap.pages)
+
+  collector.collect(edit @heap, edit @report)
+  @pacer = Pacer.after_collection(@heap.words, @heap.pages.size)
+}
+
+// The 32-bit words that signals and displays take up in the simulated heap, including those that
+// haven't been collected yet.
+pub fn Graph.heap_words(self) -> Int { @heap.words }
+
+fn Graph.collect_if_due(edit self) {
+  claim @may_have_collected(old self) and @heap.values == old @heap.values
+
+  if @collection is :automatic and @pacer.is_due(@heap.words) { @collect() }
+}
+
+// Gives each source's cell its new value, and returns the cells that changed, with no repeats.
+inline fn store(
+  changes: [(Source, Int)],
+  cells: [Cell],
+  edit values: [Int],
+  edit previous: List<Int>,
+) -> List<Cell> {
+  proved require cells == changes.map(change => change.0.signal.handle.cell)
+  claim every cell: Cell { has_changed(values, old values, cell) == result.has(cell) }
+  claim every cell in result { cells.has(cell) }
+  claim every cell: Cell {
+    value_at(values, cell) == last_value(changes, cell, value_at(old values, cell))
+  }
+
+  // A source that's listed twice may end up as it was, so the values are compared afterward.
+  previous.clear()
+  for position, cell in cells {
+    invariant previous.size == position
+      and every i in 0..position { previous[i] == value_at(values, cells[i]) }
+
+    previous.push(values[cell])
+  }
+
+  for position, cell in cells {
+    invariant every each: Cell { cells.has(each) or not has_changed(values, old values, each) }
+    invariant every each: Cell {
+      value_at(values, each) == last_value(changes[..position], each, value_at(old values, each))
+    }
+
+    values[cell] = changes[position].1
+  }
+
+  var changed = List<Cell>()
+  for position, cell in cells {
+    invariant every each: Cell {
+      changed.has(each) == (cells[..position].has(each) and has_changed(values, old values, each))
+    }
+
+    if values[cell] != previous[position] { changed.push(cell) }
+  }
+
+  changed.sort()
+  changed.dedup()
+  changed
+}
+
+// Takes the sources that have new values, with no repeats.
+fn Graph.update(edit self, sources: [Cell], before: ProofOnly<List<Int>>) -> List<Frame> {
+  proved require updates.has_set(@heap.pages, @heap.values, before, sources)
+  claim @may_have_collected(old self)
+  claim updates.is_update(old @heap.pages, @heap.values, before)
+  claim every cell: Cell {
+    if can_fire(old @heap.pages, cell) { not has_changed(@heap.values, old @heap.values, cell) }
+  }
+
+  @pacer.note_reads(@updater.update(@heap.pages, edit @heap.values, before, sources, edit @report))
+  frames = @take_frames()
+  @collect_if_due()
+  frames
+}
+
+// Returns a frame for each display that the update changed, in the order that they were opened.
+simd fn Graph.take_frames(edit self) -> List<Frame> {
+  claim identical(@heap, old @heap) and @id == old @id
+
+  count = @updater.changed_displays.sum(group => group.lanes.count_ones())
+  var frames = List.filled(count, Frame { display: Display { bits: 0 }, value: 0 })
+  var filled = 0, latest: DisplayNumber = 0
+  for group in @updater.changed_displays {
+    values = @heap.values[Int(group.page) * lanes_per_page..][..lanes_per_page]
+    @heap.pages[group.page].display_numbers.each(group.lanes, (lane, number) => {
+      if number < latest {
+        @runs.start_another(edit frames[..filled], frame => frame.display.bits)
+      }
+
+      frames[filled] = Frame { display: Display.of(@id, number), value: values[lane] }
+      filled += 1
+      latest = number
+    })
+  }
+
+  @updater.changed_displays.clear()
+  @runs.finish(edit frames, frame => frame.display.bits)
+  frames
+}
+
+// Puts the signals' cells and values in the scratch space.
+inline fn Graph.look_up(edit self, signals: [Signal]) fails Problem {
+  claim identical(self, Graph { ..old self, cells: @cells, values: @values })
+  claim fails == any signal in signals { not @holds(signal) }
+  claim if succeeds { @cells == signals.map(signal => signal.handle.cell) }
+
+  @cells.clear()
+  @values.clear()
+  for position, signal in signals {
+    invariant @cells.size == position
+      and every i in 0..position { @holds(signals[i]) and @cells[i] == signals[i].handle.cell }
+
+    cell = @cell_of(signal)
+    @cells.push(cell)
+    @values.push(@heap.values[cell])
+  }
+}
+
+fn Graph.hold(edit self, handle: Handle) -> Signal {
+  @collect_if_due()
+  Signal { graph: @id, handle }
+}
+
+fn Graph.refuse_foreign(self, owner: GraphId) fails Problem {
+  if owner != @id { fail :foreign }
+}
+
+fn Graph.cell_of(self, signal: Signal) -> Cell fails Problem {
+  @refuse_foreign(signal.graph)
+  if not @heap.is_held(signal.handle) { fail :released }
+  signal.handle.cell
+}
+
+fn Graph.settable_cell_of(self, source: Source) -> Cell fails Problem {
+  cell = @cell_of(source.signal)
+  if not @heap.can_be_set(cell) { fail :ended }
+  cell
+}
+
+// The id and the number share a word, since larger frames made updates up to a tenth slower.
+fn Display.of(graph: GraphId, number: DisplayNumber) -> Display {
+  claim if number < 1 << display_number_bits {
+    result.graph() == graph and result.number() == number
+  }
+
+  Display { bits: (u64(graph) << display_number_bits) | number }
+}
+
+fn Display.graph(self) -> GraphId { u16(@bits >> display_number_bits) }
+
+fn Display.number(self) -> DisplayNumber { @bits % (u64(1) << display_number_bits) }
