@@ -1,10 +1,11 @@
 // The calls that a program makes, and what's proved of each.
-part promises
+part promises, two_runs
 
 import ./cells { Cell, has_changed, lanes_per_page, value_at }
 import ./collector
 import ./display_table { DisplayNumber, display_number_bits }
 import ./heap { SignalHeap }
+import ./mirroring
 import ./pacer { Pacer }
 import ./page_handles { Handle }
 import ./report as reports
@@ -103,7 +104,7 @@ pub fn Graph.source(edit self, initial: Int) -> Source {
   claim not (old self).holds(result.signal)
 
   handle = @heap.add_source(initial)
-  proof wiring.additions_cut_nothing_off(@heap.pages, old @heap.pages)
+  proof wiring.nothing_is_cut_off(@heap.pages, old @heap.pages)
   Source { signal: @hold(handle) }
 }
 
@@ -111,7 +112,7 @@ pub fn Graph.constant(edit self, value: Int) -> Signal {
   claim @holds(result) and @value_of(result) == value and not (old self).holds(result)
 
   handle = @heap.add_constant(value)
-  proof wiring.additions_cut_nothing_off(@heap.pages, old @heap.pages)
+  proof wiring.nothing_is_cut_off(@heap.pages, old @heap.pages)
   @hold(handle)
 }
 
@@ -124,7 +125,7 @@ pub fn Graph.formula(edit self, inputs: [Signal], take calculate: fn([Int]) -> I
   @look_up(inputs)
   initial = calculate(@values)
   handle = @heap.add_formula(:stateless(calculate), @cells, initial)
-  proof wiring.additions_cut_nothing_off(@heap.pages, old @heap.pages)
+  proof wiring.nothing_is_cut_off(@heap.pages, old @heap.pages)
   @hold(handle)
 }
 
@@ -143,7 +144,7 @@ pub fn Graph.fold(
 
   @look_up(inputs)
   handle = @heap.add_formula(:fold(step), @cells, initial)
-  proof wiring.additions_cut_nothing_off(@heap.pages, old @heap.pages)
+  proof wiring.nothing_is_cut_off(@heap.pages, old @heap.pages)
   @hold(handle)
 }
 
@@ -202,6 +203,7 @@ pub fn Graph.set_together(edit self, changes: [(Source, Int)]) -> List<Frame> fa
 // harmless.
 pub fn Graph.end(edit self, source: Source) fails Problem {
   claim succeeds == (old self).holds(source.signal)
+  claim if succeeds { @heap.has_ended(old @heap, source.signal.handle.cell) }
   claim every each: Source {
     @can_set(each) == ((old self).can_set(each) and each != source)
   }
@@ -214,7 +216,10 @@ pub fn Graph.end(edit self, source: Source) fails Problem {
 // also ends it, since nothing can set it any more.
 pub fn Graph.release(edit self, signal: Signal) fails Problem {
   claim succeeds == (old self).holds(signal)
-  claim if succeeds { @has_released(signal) }
+  claim if succeeds {
+    @has_released(signal) and @heap.has_ended(old @heap, signal.handle.cell)
+  }
+
   claim every other: Signal { other == signal or @keeps_signal(old self, other) }
   claim every each: Source {
     @can_set(each) == ((old self).can_set(each) and each.signal != signal)
@@ -234,7 +239,7 @@ pub fn Graph.show(edit self, signal: Signal) -> Display fails Problem {
   }
 
   number = @heap.add_display(@cell_of(signal))
-  proof wiring.additions_cut_nothing_off(@heap.pages, old @heap.pages)
+  proof wiring.nothing_is_cut_off(@heap.pages, old @heap.pages)
   @collect_if_due()
   Display.of(@id, number)
 }
@@ -249,7 +254,10 @@ pub fn Graph.shown(self, display: Display) -> Int fails Problem {
 
 pub fn Graph.close(edit self, display: Display) fails Problem {
   claim succeeds == (old self).is_open(display)
-  claim if succeeds { @has_closed(display) }
+  claim if succeeds {
+    @has_closed(display) and @heap.lacks_only(old @heap, display.number())
+  }
+
   claim every other: Display { other == display or @keeps_display(old self, other) }
 
   @refuse_foreign(display.graph())
@@ -272,6 +280,7 @@ pub fn Graph.collect(edit self) {
 pub fn Graph.heap_words(self) -> Int { @heap.words }
 
 fn Graph.collect_if_due(edit self) {
+  claim @obeys_its_setting(old self)
   claim @may_have_collected(old self) and @heap.values == old @heap.values
 
   if @collection is :automatic and @pacer.is_due(@heap.words) { @collect() }
@@ -326,6 +335,7 @@ inline fn store(
 // Takes the sources that have new values, with no repeats.
 fn Graph.update(edit self, sources: [Cell], before: ProofOnly<List<Int>>) -> List<Frame> {
   proved require updates.has_set(@heap.pages, @heap.values, before, sources)
+  claim @obeys_its_setting(old self)
   claim @may_have_collected(old self)
   claim updates.is_update(old @heap.pages, @heap.values, before)
   claim every cell: Cell {

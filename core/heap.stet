@@ -174,8 +174,7 @@ internal fn SignalHeap.close(edit self, display: DisplayNumber) -> Bool {
   proved require @is_sound()
   claim result == ((old self).cell_shown_by(display) is not none)
   claim if result { @has_closed(display) } else { identical(self, old self) }
-  claim @is_sound() and @keeps_cells(old self) and @keeps_handles(old self)
-  claim every other: DisplayNumber { other == display or @keeps_display(old self, other) }
+  claim @lacks_only(old self, display)
 
   cell = @displays.remove(display) else return false
   @pages[page_of(cell)].shown &= ~only(lane_of(cell))

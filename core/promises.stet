@@ -81,6 +81,7 @@ pub spec fn Graph.freezes_only_finished(self, before: Graph) -> Bool {
 // new values of all its inputs.
 pub spec fn Graph.has_updated(self, before: Graph, changes: [(Source, Int)]) -> Bool {
   @may_have_collected(before)
+    and @obeys_its_setting(before)
     and updates.is_update(before.heap.pages, @heap.values, before.heap.values)
     and every cell: Cell {
       if can_fire(before.heap.pages, cell) {
@@ -102,4 +103,10 @@ spec fn Graph.may_have_collected(self, before: Graph) -> Bool {
     and @heap.keeps_handles(before.heap)
     and @heap.keeps_displays(before.heap)
     and collector.is_safely_collected(@heap.pages, before.heap.pages)
+}
+
+// A manual graph doesn't collect by itself.
+spec fn Graph.obeys_its_setting(self, before: Graph) -> Bool {
+  @collection == before.collection
+    and (@collection is :automatic or identical(@heap.pages, before.heap.pages))
 }

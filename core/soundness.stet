@@ -138,6 +138,10 @@ pub spec fn SignalHeap.keeps_cells_but(self, before: SignalHeap, changed: Cell) 
   }
 }
 
+pub spec fn SignalHeap.uses_same_cells(self, before: SignalHeap) -> Bool {
+  every cell: Cell { is_in_use(@pages, cell) == is_in_use(before.pages, cell) }
+}
+
 // Whether the heap is still sound, and differs only in cells that were vacant.
 pub spec fn SignalHeap.extends(self, before: SignalHeap) -> Bool {
   @is_sound() and @keeps_cells(before) and @keeps_handles(before) and @keeps_displays(before)
@@ -165,6 +169,16 @@ pub spec fn SignalHeap.has_opened(self, before: SignalHeap, display: DisplayNumb
     and every other: DisplayNumber { other == display or @keeps_display(before, other) }
 }
 
+// Whether the display isn't open, and all else is as it was.
+pub spec fn SignalHeap.lacks_only(self, before: SignalHeap, display: DisplayNumber) -> Bool {
+  @is_sound()
+    and @keeps_cells(before)
+    and @uses_same_cells(before)
+    and @keeps_handles(before)
+    and @cell_shown_by(display) is none
+    and every other: DisplayNumber { other == display or @keeps_display(before, other) }
+}
+
 pub spec fn SignalHeap.has_ended(self, before: SignalHeap, cell: Cell) -> Bool {
   @is_sound()
     and @keeps_displays(before)
@@ -172,6 +186,7 @@ pub spec fn SignalHeap.has_ended(self, before: SignalHeap, cell: Cell) -> Bool {
     and not can_fire(@pages, cell)
     and is_constant(@pages, cell) == is_constant(before.pages, cell)
     and @keeps_cells_but(before, cell)
+    and @uses_same_cells(before)
     and if can_fire(before.pages, cell) {
       not is_active(@pages, cell)
     } else {

@@ -147,34 +147,29 @@ pub spec fn has_same_graph(a: [Page], b: [Page]) -> Bool {
   }
 }
 
-pub proof fn additions_cut_nothing_off(pages: [Page], before: [Page]) {
-  require is_wired(pages), is_wired(before)
-  require every cell: Cell {
-    if is_in_use(before, cell) { behaves_alike(pages, before, cell) }
+// Whether each cell that could change, and is still in use, behaves as it did.
+pub spec fn keeps_changeable(pages: [Page], before: [Page]) -> Bool {
+  is_wired(pages) and is_wired(before) and every cell: Cell {
+    if can_change(before, cell) and is_in_use(pages, cell) { behaves_alike(pages, before, cell) }
   }
+}
 
+pub proof fn nothing_is_cut_off(pages: [Page], before: [Page]) {
+  require keeps_changeable(pages, before)
   claim every cell: Cell {
-    if can_change(before, cell) { can_change(pages, cell) }
-  }
-
-  prove every cell: Cell {
-    if can_change(before, cell) { can_change(pages, cell) }
+    if can_change(before, cell) and is_in_use(pages, cell) { can_change(pages, cell) }
   } by {
     can_still_change(pages, before, cell)
   }
 }
 
 proof fn can_still_change(pages: [Page], before: [Page], cell: Cell) {
-  require is_wired(pages), is_wired(before)
-  require every each: Cell {
-    if is_in_use(before, each) { behaves_alike(pages, before, each) }
-  }
-
-  decreases (rank_of(before, cell), lane_of(cell))
-  claim if can_change(before, cell) { can_change(pages, cell) }
+  require keeps_changeable(pages, before), can_change(before, cell), is_in_use(pages, cell)
+  decreases (rank_of(pages, cell), lane_of(cell))
+  claim can_change(pages, cell)
 
   prove every input: Cell {
-    if comes_before(before, input, cell) and can_change(before, input) { can_change(pages, input) }
+    if reads(pages, cell, input) and can_change(before, input) { can_change(pages, input) }
   } by {
     can_still_change(pages, before, input)
   }

@@ -1,0 +1,152 @@
+// Compares two runs of a graph, one of which is never collected. Nothing calls this code, which is
+// here to be proved.
+part of graph
+
+// Calls that add a signal or a display are left out, since the runs may put it in different cells.
+type Call =
+  | set(Source, Int)
+  | set_together(List<(Source, Int)>)
+  | end(Source)
+  | release(Signal)
+  | close(Display)
+  | collect
+
+// From any graph, and after any of those calls, every display and every held signal has the same
+// value with collections as without them.
+internal fn collection_changes_nothing_visible(graph: Graph, calls: [Call]) -> ProofOnly<Bool> {
+  claim result
+
+  var collected = copy graph, leaky = copy graph
+  leaky.collection = :manual
+  for call in calls {
+    invariant collected.mirrors(leaky)
+
+    match call {
+      :set(source, value) => set_both(edit collected, edit leaky, source, value)
+      :set_together(changes) => set_both_together(edit collected, edit leaky, changes)
+      :end(source) => end_both(edit collected, edit leaky, source)
+      :release(signal) => release_both(edit collected, edit leaky, signal)
+      :close(display) => close_both(edit collected, edit leaky, display)
+      :collect => collect_one(edit collected, leaky)
+    }
+  }
+
+  proof_only(collected.looks_like(leaky))
+}
+
+spec fn Graph.looks_like(self, other: Graph) -> Bool {
+  @has_same_handles(other)
+    and (every display: Display { @keeps_display(other, display) })
+    and every signal: Signal { @keeps_signal(other, signal) }
+}
+
+spec fn Graph.mirrors(self, leaky: Graph) -> Bool {
+  leaky.collection is :manual
+    and @id == leaky.id
+    and (every handle: Handle { @heap.is_held(handle) == leaky.heap.is_held(handle) })
+    and (every display: DisplayNumber {
+      @heap.cell_shown_by(display) == leaky.heap.cell_shown_by(display)
+    })
+    and collector.is_safely_collected(@heap.pages, leaky.heap.pages)
+    and mirroring.agree_on(@heap.pages, @heap.values, leaky.heap.values)
+}
+
+fn set_both(edit graph: Graph, edit leaky: Graph, source: Source, value: Int) {
+  proved require graph.mirrors(leaky)
+  claim graph.mirrors(leaky)
+
+  prove graph.can_set(source) == leaky.can_set(source)
+  _ = graph.set(source, value) catch _ {}
+  _ = leaky.set(source, value) catch _ {}
+  proof if (old graph).can_set(source) {
+    updates_keep_the_mirror(graph, leaky, old graph, old leaky, [(source, value)])
+  }
+}
+
+fn set_both_together(edit graph: Graph, edit leaky: Graph, changes: [(Source, Int)]) {
+  proved require graph.mirrors(leaky)
+  claim graph.mirrors(leaky)
+
+  prove every source: Source { graph.can_set(source) == leaky.can_set(source) }
+  _ = graph.set_together(changes) catch _ {}
+  _ = leaky.set_together(changes) catch _ {}
+  spec succeeded = every change in changes { (old graph).can_set(change.0) }
+  proof if succeeded {
+    updates_keep_the_mirror(graph, leaky, old graph, old leaky, changes)
+  }
+}
+
+fn end_both(edit graph: Graph, edit leaky: Graph, source: Source) {
+  proved require graph.mirrors(leaky)
+  claim graph.mirrors(leaky)
+
+  graph.end(source) catch _ {}
+  leaky.end(source) catch _ {}
+  proof if (old graph).holds(source.signal) {
+    mirroring.endings_agree(
+      graph.heap,
+      leaky.heap,
+      old graph.heap,
+      old leaky.heap,
+      source.signal.handle.cell,
+    )
+  }
+}
+
+fn release_both(edit graph: Graph, edit leaky: Graph, signal: Signal) {
+  proved require graph.mirrors(leaky)
+  claim graph.mirrors(leaky)
+
+  graph.release(signal) catch _ {}
+  leaky.release(signal) catch _ {}
+  proof if (old graph).holds(signal) {
+    mirroring.endings_agree(
+      graph.heap,
+      leaky.heap,
+      old graph.heap,
+      old leaky.heap,
+      signal.handle.cell,
+    )
+  }
+}
+
+fn close_both(edit graph: Graph, edit leaky: Graph, display: Display) {
+  proved require graph.mirrors(leaky)
+  claim graph.mirrors(leaky)
+
+  prove graph.is_open(display) == leaky.is_open(display)
+  graph.close(display) catch _ {}
+  leaky.close(display) catch _ {}
+  proof if (old graph).is_open(display) {
+    mirroring.closings_agree(
+      graph.heap,
+      leaky.heap,
+      old graph.heap,
+      old leaky.heap,
+      display.number(),
+    )
+  }
+}
+
+fn collect_one(edit graph: Graph, _leaky: Graph) {
+  proved require graph.mirrors(_leaky)
+  claim graph.mirrors(_leaky)
+
+  graph.collect()
+  proof mirroring.collections_add_up(graph.heap.pages, old graph.heap.pages, _leaky.heap.pages)
+}
+
+proof fn updates_keep_the_mirror(
+  graph: Graph,
+  leaky: Graph,
+  before: Graph,
+  leaky_before: Graph,
+  changes: [(Source, Int)],
+) {
+  require before.mirrors(leaky_before)
+  require graph.has_updated(before, changes), leaky.has_updated(leaky_before, changes)
+  claim graph.mirrors(leaky)
+
+  mirroring.updates_agree(before.heap, leaky_before.heap, graph.heap.values, leaky.heap.values)
+  mirroring.collections_add_up(graph.heap.pages, before.heap.pages, leaky.heap.pages)
+}
