@@ -11,7 +11,7 @@ import ./page_handles { Handle }
 import ./report as reports
 import ./runs { Runs }
 import ./updates { Updater }
-import ./wiring { behaves_alike, can_change, can_fire, is_constant, is_in_use, reads }
+import ./wiring { behaves_alike, can_change, can_fire, inputs_of, is_constant, is_in_use, reads }
 
 // Each handle has its graph's id, and a graph refuses a handle that has another.
 pub type GraphId = u16
@@ -120,6 +120,7 @@ pub fn Graph.constant(edit self, value: Int) -> Signal {
 pub fn Graph.formula(edit self, inputs: [Signal], take calculate: fn([Int]) -> Int) -> Signal
     fails Problem {
   claim succeeds == every input in inputs { (old self).holds(input) }
+  claim if succeeds { @has_connected(old self, result, inputs) }
   claim if succeeds { @holds(result) and not (old self).holds(result) }
 
   @look_up(inputs)
@@ -138,6 +139,7 @@ pub fn Graph.fold(
   take step: fn(Int, [Int]) -> Int,
 ) -> Signal fails Problem {
   claim succeeds == every input in inputs { (old self).holds(input) }
+  claim if succeeds { @has_connected(old self, result, inputs) }
   claim if succeeds {
     @holds(result) and @value_of(result) == initial and not (old self).holds(result)
   }
@@ -234,6 +236,7 @@ pub fn Graph.release(edit self, signal: Signal) fails Problem {
 // Opens a display of a signal. `shown` gives its first value, and later ones come as frames.
 pub fn Graph.show(edit self, signal: Signal) -> Display fails Problem {
   claim succeeds == (old self).holds(signal)
+  claim if succeeds { @has_attached(old self, result, signal) }
   claim if succeeds {
     @is_open(result) and @value_on(result) == @value_of(signal) and not (old self).is_open(result)
   }
@@ -377,7 +380,7 @@ simd fn Graph.take_frames(edit self) -> List<Frame> {
 inline fn Graph.look_up(edit self, signals: [Signal]) fails Problem {
   claim identical(self, Graph { ..old self, cells: @cells, values: @values })
   claim fails == any signal in signals { not @holds(signal) }
-  claim if succeeds { @cells == signals.map(signal => signal.handle.cell) }
+  claim if succeeds { @cells == cells_of(signals) }
 
   @cells.clear()
   @values.clear()

@@ -77,6 +77,22 @@ pub spec fn Graph.freezes_only_finished(self, before: Graph) -> Bool {
   }
 }
 
+// The call that makes a formula may also collect, and so freeze it if no input can change.
+pub spec fn Graph.has_connected(self, before: Graph, formula: Signal, inputs: [Signal]) -> Bool {
+  inputs_of(@heap.pages, formula.handle.cell) == cells_of(inputs)
+    or not any input in inputs { can_change(before.heap.pages, input.handle.cell) }
+}
+
+pub spec fn cells_of(signals: [Signal]) -> [Cell] { signals.map(signal => signal.handle.cell) }
+
+// A second display of a signal has a cell of its own, with that signal as its one input.
+pub spec fn Graph.has_attached(self, before: Graph, display: Display, signal: Signal) -> Bool {
+  cell = @heap.cell_shown_by(display.number()) else return false
+  cell == signal.handle.cell
+    or inputs_of(@heap.pages, cell) == [signal.handle.cell]
+    or not can_change(before.heap.pages, signal.handle.cell)
+}
+
 // Just these sources have been set, and each formula with a changed input has stepped once, on the
 // new values of all its inputs.
 pub spec fn Graph.has_updated(self, before: Graph, changes: [(Source, Int)]) -> Bool {
