@@ -2,6 +2,7 @@
 
 import ./heap { overhead_of }
 import ./page_handles { nearly_worn_out, wear_out }
+import ./pools { deep_level }
 
 fn plus(inputs: [Int], amount: Int) -> Int { inputs[0] + amount }
 
@@ -93,5 +94,15 @@ test "what heap_words leaves out doesn't grow as boats come and go" {
     graph.release(countdown)
     overhead = overhead_of(graph.heap)
     expect overhead.display_blocks <= 3 and overhead.pages <= 5 and overhead.pools <= 4
+  }
+}
+
+test "ranks don't run out as deep formulas come and go" {
+  var graph = Graph(:manual), last = graph.source(0).signal
+  for _ in 0..deep_level { last = graph.formula([last], plus(_, 1)) }
+  for _ in 0..10 {
+    for _ in 0..2 * lanes_per_page { graph.release(graph.formula([last], plus(_, 1))) }
+    expect graph.heap.pages.all(page => page.rank <= deep_level + 2)
+    graph.collect()
   }
 }

@@ -42,3 +42,27 @@ test "the report has the words that were freed" {
   expect graph.report.collections == 2
   expect graph.report.words_freed == before - graph.heap_words()
 }
+
+// The size is kept as a running total, and each collection counts it again.
+test "heap_words counts each signal, input and display" {
+  var graph = Graph(:manual), sizes = List<Int>()
+  input_count = each(1, 3, 5)
+  clock = graph.source(0)
+  sizes.push(graph.heap_words())
+  total = graph.formula(List.filled(input_count, clock.signal), sum)
+  sizes.push(graph.heap_words())
+  for _ in 0..2 {
+    _ = graph.show(total)
+    sizes.push(graph.heap_words())
+  }
+
+  expect sizes == [3, 6 + input_count, 7 + input_count, 12 + input_count]
+  graph.collect()
+  expect graph.heap_words() == 12 + input_count and graph.report.words_freed == 0
+
+  // Only the two displays outlive this.
+  graph.release(clock.signal)
+  graph.release(total)
+  graph.collect()
+  expect graph.heap_words() == 8
+}
