@@ -58,20 +58,7 @@ pub inline fn Batch.add(edit self, lane: Lane, take rule: Rule, inputs: [Cell], 
     }
   }
 
-  for position, input in inputs {
-    invariant position <= max_batch_arity
-    invariant every k in 0..position { @inputs[k].get(lane) == inputs[k] }
-    invariant every k in 0..max_batch_arity {
-      every other: Lane {
-        if other != lane and has_lane(others, other) {
-          @inputs[k].get(other) == (old @inputs)[k].get(other)
-        }
-      }
-    }
-
-    @inputs[position].set(lane, input, others)
-  }
-
+  for position, input in inputs { @inputs[position].set(lane, input, others) }
   if edit @rules is :separate(rules) { put_in_lane(edit rules, lane, rule) }
 }
 
@@ -118,11 +105,6 @@ inline fn mark_series(inputs: Series, lanes: Lanes, edit marks: [Lanes]) {
     prove has_lane(lanes, lowest_lane(lanes)) and inputs.get(lowest_lane(lanes)) == input
     mark(edit marks, group_of(input))
   } else if inputs.start_of_run() is some(start) and lane_of(start) == 0 {
-    prove every lane: Lane { inputs.get(lane) == start + lane }
-    prove every cell: Cell {
-      if page_of(cell) == page_of(start) { inputs.get(lane_of(cell)) == cell }
-    }
-
     mark(edit marks, Group { page: page_of(start), lanes })
   } else {
     for lane in lanes_in(lanes) {
@@ -216,7 +198,6 @@ inline fn Batch.recalculate_one(self, edit values: [Int], page: PageNumber, lane
   cell = Int(page) * lanes_per_page + lane
   before = values[cell]
   a = values[@inputs[0].get(lane)]
-  proof @lists_arguments(values, lane)
   value = match @arity {
     1 => @rule(lane).apply(before, [a])
     2 => @rule(lane).apply(before, [a, values[@inputs[1].get(lane)]])
@@ -246,20 +227,11 @@ simd fn Batch.recalculate_page(
   first = Int(page) * lanes_per_page
   for offset in 0..lanes_per_page by 8 { values.prefetch(first + offset) }
   for position, inputs in @inputs[..@arity] {
-    invariant @has_gathered(scratch.rows, values, position)
-
     if inputs.start_of_run() is none { inputs.gather(values, edit scratch.rows[position]) }
   }
 
   @calculate_page(values, first, scratch.rows, edit scratch.results)
-  changed = store_page(scratch.results, edit values, page)
-  prove every cell: Cell {
-    if page_of(cell) == page {
-      @gives(lane_of(cell), value_at(old values, cell), old values, scratch.results[lane_of(cell)])
-    }
-  }
-
-  changed
+  store_page(scratch.results, edit values, page)
 }
 
 // Returns the lanes whose values changed.
@@ -405,11 +377,4 @@ inline fn Batch.rule(self, lane: Lane) -> read Rule {
     :shared(rule) => rule
     :separate(rules) => in_lane(rules, lane)
   }
-}
-
-proof fn Batch.lists_arguments(self, values: [Int], lane: Lane) {
-  spec a = value_at(values, @inputs[0].get(lane))
-  spec b = value_at(values, @inputs[1].get(lane))
-  spec c = value_at(values, @inputs[2].get(lane))
-  claim values_at(values, @inputs_in(lane)) == [a, b, c][..@arity]
 }

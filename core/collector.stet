@@ -24,7 +24,6 @@ internal fn collect(edit heap: SignalHeap, edit report: Report) {
   needed = trace_backward(heap.pages, order, changeable)
   sweep(edit heap.pages, order, changeable, needed, edit report)
   proof sweeping_is_safe(heap.pages, old heap.pages, changeable, needed)
-  prove heap.keeps_handles(old heap)
 
   words_before = heap.words
   spec swept = heap.pages
@@ -129,10 +128,6 @@ inline fn credit_savings(edit pages: [Page], page: PageNumber, formulas: Lanes, 
   claim every each in 0..pages.size { differs_only_in_savings(pages[each], (old pages)[each]) }
 
   for lane in lanes_in(formulas) {
-    invariant every each in 0..pages.size {
-      differs_only_in_savings(pages[each], (old pages)[each])
-    }
-
     if oldest_live_input(pages, page, lane, live) is some(input) {
       pages[page_of(input)].subscribers.add_savings(lane_of(input), 1)
     }

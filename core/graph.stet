@@ -127,6 +127,7 @@ pub fn Graph.formula(edit self, inputs: [Signal], take calculate: fn([Int]) -> I
   initial = calculate(@values)
   handle = @heap.add_formula(:stateless(calculate), @cells, initial)
   proof wiring.nothing_is_cut_off(@heap.pages, old @heap.pages)
+  proof a_formula_follows_its_inputs(@heap.pages, handle.cell, inputs)
   @hold(handle)
 }
 
@@ -147,6 +148,7 @@ pub fn Graph.fold(
   @look_up(inputs)
   handle = @heap.add_formula(:fold(step), @cells, initial)
   proof wiring.nothing_is_cut_off(@heap.pages, old @heap.pages)
+  proof a_formula_follows_its_inputs(@heap.pages, handle.cell, inputs)
   @hold(handle)
 }
 
@@ -314,9 +316,6 @@ inline fn store(
 
   for position, cell in cells {
     invariant every each: Cell { cells.has(each) or not has_changed(values, old values, each) }
-    invariant every each: Cell {
-      value_at(values, each) == last_value(changes[..position], each, value_at(old values, each))
-    }
 
     values[cell] = changes[position].1
   }

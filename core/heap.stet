@@ -203,15 +203,11 @@ internal fn SignalHeap.reclaim(edit self, order: [PageNumber]) {
   for position, number in order {
     invariant @has_reclaimed(old self, order[..position])
     invariant @has_relisted(old self, order[..position])
-    invariant @has_renumbered(old self)
     invariant @is_counting_pools(old self)
 
-    prove every done in order[..position] {
-      done != number and (old @pages)[done].rank <= (old @pages)[number].rank
-    }
+    // The pages come in order of rank, so their new ranks are in the same order as their old ones.
+    invariant @has_renumbered(old self)
 
-    prove identical(@pages[number], (old @pages)[number]) and not @used_pages.has(number)
-    prove (old @used_pages).has(number) and not @free_pages.has(number)
     edit page = @pages[number]
     if page.in_use == 0 {
       page = Page { holds: page.holds }
@@ -240,10 +236,7 @@ internal fn SignalHeap.reclaim(edit self, order: [PageNumber]) {
 fn finish_census(edit all: [Pool], pages: [Page]) {
   claim every pool in 0..all.size { has_finished_census(all[pool], (old all)[pool], pages) }
 
-  for position, edit pool in all {
-    invariant every done in 0..position { has_finished_census(all[done], (old all)[done], pages) }
-    invariant every rest in position..all.size { identical(all[rest], (old all)[rest]) }
-
+  for edit pool in all {
     pool.finish_census()
     if pool.vacant != 0 and pages[pool.page].in_use == 0 { pool.leave_page() }
   }
@@ -282,9 +275,7 @@ inline fn level_above(pages: [Page], inputs: [Cell]) -> Level {
   claim result == deep_level or every input in inputs { rank_of(pages, input) < result }
 
   var level: Level = 1
-  for position, input in inputs {
-    invariant level == deep_level or every i in 0..position { rank_of(pages, inputs[i]) < level }
-
+  for input in inputs {
     level = max(level, min(Int(pages[page_of(input)].rank) + 1, deep_level))
   }
 
@@ -383,7 +374,6 @@ inline fn SignalHeap.occupy(edit self, pool: PoolNumber, value: Int) -> Cell {
   claim rank_of(@pages, result) == rank_of(old @pages, result)
 
   cell = @pools.all[pool].next_cell()
-  prove not is_in_use(@pages, cell)
   @values[cell] = value
   @pages[page_of(cell)].in_use |= only(lane_of(cell))
   @words += words_per_cell

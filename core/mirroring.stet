@@ -96,9 +96,6 @@ proof fn updates_agree_at(
   decreases (rank_of(heap.pages, cell), lane_of(cell))
   claim value_at(values, cell) == value_at(leaky_values, cell)
 
-  prove is_up_to_date(heap.pages, values, heap.values, cell)
-  prove is_up_to_date(leaky.pages, leaky_values, leaky.values, cell)
-
   if is_active(heap.pages, cell) {
     prove every input: Cell {
       if reads(heap.pages, cell, input) { value_at(values, input) == value_at(leaky_values, input) }
@@ -130,6 +127,4 @@ proof fn finished_cells_never_change(pages: [Page], values: [Int], before: [Int]
   } by {
     finished_cells_never_change(pages, values, before, input)
   }
-
-  prove is_up_to_date(pages, values, before, cell)
 }

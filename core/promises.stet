@@ -126,3 +126,12 @@ spec fn Graph.obeys_its_setting(self, before: Graph) -> Bool {
   @collection == before.collection
     and (@collection is :automatic or identical(@heap.pages, before.heap.pages))
 }
+
+proof fn a_formula_follows_its_inputs(pages: [heap.Page], formula: Cell, inputs: [Signal]) {
+  require wiring.is_wired(pages), inputs_of(pages, formula) == cells_of(inputs)
+  claim every input in inputs {
+    if can_change(pages, input.handle.cell) { can_change(pages, formula) }
+  }
+
+  prove every i in 0..inputs.size { reads(pages, formula, cells_of(inputs)[i]) }
+}

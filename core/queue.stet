@@ -169,7 +169,6 @@ internal inline fn Queue.add(edit self, group: Group, pages: [Page]) {
   @members = proof_only(@members.with_item_at(Int(rank), @members[rank] + [group.page]))
   prove every level in 0..deep_level { not (old @members)[level].has(group.page) }
   prove @is_linked(Int(rank))
-  prove every level in 0..deep_level { level == rank or @is_linked(level) }
 }
 
 fn Queue.add_deep(edit self, page: DeepPage) {

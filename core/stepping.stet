@@ -108,24 +108,6 @@ proof fn a_turn_keeps_it_under_way(
     }
   }
 
-  prove every cell: Cell {
-    if group.has(cell) { is_up_to_date(pages, values, before, cell) }
-  }
-
-  prove every cell: Cell {
-    queue.has(cell) or is_up_to_date(pages, values, before, cell)
-  }
-
-  prove every done: Cell {
-    every waiting: Cell {
-      if has_changed_input(pages, values, before, done)
-          and not queue.has(done)
-          and earlier_queue.has(waiting) {
-        not comes_before(pages, waiting, done)
-      }
-    }
-  }
-
   prove every waiting: Cell {
     if queue.has(waiting) {
       earlier_queue.has(waiting) or any input: Cell {

@@ -132,13 +132,7 @@ inline fn mark_groups(groups: [Group], edit marks: [Lanes]) {
     is_marked(marks, cell) == (is_marked(old marks, cell) or covers(groups, cell))
   }
 
-  for position, group in groups {
-    invariant every cell: Cell {
-      is_marked(marks, cell) == (is_marked(old marks, cell) or covers(groups[..position], cell))
-    }
-
-    mark(edit marks, group)
-  }
+  for group in groups { mark(edit marks, group) }
 }
 
 pub fn Subscribers.has_listed(self, lanes: Lanes) -> Bool { lanes & @with_audience != 0 }
@@ -162,7 +156,6 @@ pub fn Subscribers.retain(edit self, inputs: Lanes, live: [Lanes]) {
 
   retain_links(edit @links, inputs, live)
   for lane in lanes_in(@with_audience) {
-    invariant @audiences.size == old @audiences.size
     invariant every input: Lane {
       if _rest.has(input) { has_lane(old @with_audience, input) }
     }
@@ -191,17 +184,6 @@ pub fn Subscribers.retain(edit self, inputs: Lanes, live: [Lanes]) {
     }
 
     if audience.groups.is_empty() and audience.savings == 0 { @with_audience &= ~only(lane) }
-  }
-
-  prove every input: Lane {
-    if input < @audiences.size {
-      is_retained(
-        (old @audiences)[input].groups,
-        @audiences[input].groups,
-        has_lane(inputs, input),
-        live,
-      )
-    }
   }
 
   if @with_audience == 0 { @audiences = [] }
@@ -239,10 +221,7 @@ inline fn retain_links(edit links: [Group; max_links], inputs: Lanes, live: [Lan
   }
 
   kept = keep_live(edit links, live)
-  spec front = links[..kept]
   for edit link in links[kept..] { link.lanes = 0 }
-  prove links[..kept] == front
-  prove every cell: Cell { covers(links, cell) == covers(front, cell) }
 }
 
 // Moves the groups that have any live lanes to the front, and returns how many there are.
@@ -255,13 +234,7 @@ fn keep_live(edit groups: [Group], live: [Lanes]) -> Int {
 
   var kept = 0
   for position in 0..groups.size {
-    invariant 0 <= kept <= position
     invariant every i in position..groups.size { groups[i] == (old groups)[i] }
-    invariant every i in 0..kept { groups[i].lanes != 0 }
-    invariant every cell: Cell {
-      covers(groups[..kept], cell)
-        == (covers((old groups)[..position], cell) and is_marked(live, cell))
-    }
 
     Group { page, lanes: before } = groups[position]
     lanes = before & live[page]

@@ -23,6 +23,7 @@ internal fn trace_forward(pages: [Page], order: [PageNumber]) -> List<Lanes> {
       if order[..position].has(page_of(cell)) { is_traced_forward(pages, changeable, cell) }
     }
 
+    // This page only marks itself and those of a higher rank, so the earlier ones stay traced.
     prove every done in order[..position] {
       done != number and pages[done].rank <= pages[number].rank
     }
@@ -200,11 +201,6 @@ inline fn trace_page_backward(
 
     lanes = needed[number] & changeable[number] & ~followed
     followed |= lanes
-    prove every lane: Lane {
-      if has_lane(lanes, lane) {
-        is_marked(needed, cell_at(number, lane)) and can_change(pages, cell_at(number, lane))
-      }
-    }
 
     prove every lane: Lane {
       every input: Cell {

@@ -114,7 +114,6 @@ fn close_both(edit graph: Graph, edit leaky: Graph, display: Display) {
   proved require graph.mirrors(leaky)
   claim graph.mirrors(leaky)
 
-  prove graph.is_open(display) == leaky.is_open(display)
   graph.close(display) catch _ {}
   leaky.close(display) catch _ {}
   proof if (old graph).is_open(display) {

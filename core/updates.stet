@@ -52,7 +52,6 @@ internal fn Updater.update(
       @queue.has(cell) == any i in 0..position { reads(pages, cell, sources[i]) }
     }
 
-    prove every cell: Cell { group_of(source).has(cell) == (cell == source) }
     @pass_on(pages, group_of(source), edit report)
   }
 
@@ -63,9 +62,6 @@ internal fn Updater.update(
   var inputs_read = 0, recalculations = 0
   loop {
     invariant @queue.is_sorted(pages) and is_under_way(pages, values, before, @queue)
-    invariant every cell: Cell {
-      if can_fire(pages, cell) { not has_changed(values, old values, cell) }
-    }
 
     spec earlier_queue = @queue
     spec earlier_values = values
@@ -77,7 +73,6 @@ internal fn Updater.update(
     page = pages[group.page]
     page.subscribers.prefetch_groups(group.lanes)
     outcome = page.formulas.recalculate(edit values, group, edit @workspace)
-    prove has_stepped(pages, values, earlier_values, group)
     inputs_read += outcome.reads
     recalculations += (group.lanes & page.signals).count_ones()
 
@@ -108,9 +103,6 @@ inline fn Updater.pass_on(edit self, pages: [Page], changed: Group, edit report:
   page = pages[changed.page]
   @pass_to_linked(pages, changed)
   if page.subscribers.has_listed(changed.lanes) { @pass_to_listed(pages, changed, edit report) }
-  prove every cell: Cell {
-    @queue.has(cell) == ((old @queue).has(cell) or page.subscribers.any_feeds(changed.lanes, cell))
-  }
 
   shown = changed.lanes & page.shown
   if shown != 0 {
@@ -130,7 +122,6 @@ inline fn Updater.pass_to_linked(edit self, pages: [Page], changed: Group) {
 
   subscribers = pages[changed.page].subscribers
   for position, link in subscribers.links {
-    invariant @queue.is_still_sorted(old @queue, pages)
     invariant every cell: Cell {
       @queue.has(cell)
         == ((old @queue).has(cell)
@@ -162,7 +153,6 @@ fn Updater.pass_to_listed(edit self, pages: [Page], changed: Group, edit report:
   subscribers = pages[changed.page].subscribers
   var savings = 0
   for lane in lanes_in(changed.lanes & subscribers.with_audience) {
-    invariant @queue.is_still_sorted(old @queue, pages)
     invariant every each: Lane {
       if _rest.has(each) { has_lane(changed.lanes, each) }
     }
@@ -198,12 +188,7 @@ inline fn Updater.add_groups(edit self, groups: [Group], pages: [Page]) {
     @queue.has(cell) == ((old @queue).has(cell) or covers(groups, cell))
   }
 
-  for position, group in groups {
-    invariant @queue.is_still_sorted(old @queue, pages)
-    invariant every cell: Cell {
-      @queue.has(cell) == ((old @queue).has(cell) or covers(groups[..position], cell))
-    }
-
+  for group in groups {
     first = lowest_lane(group.lanes)
     prove if group.page < pages.size {
       group.has(cell_at(group.page, first)) and covers(groups, cell_at(group.page, first))
