@@ -126,24 +126,55 @@ sources. A function with no stored arguments is fastest, since a page then share
 
 ## What's proved and what's tested
 
-**Proved,** of a page's handles to signals (core/page_handles.stet) and of the table of displays
-(core/display_table.stet): a removed handle never finds anything again, a new one finds what it was
-made for, and adding or removing one leaves the others as they were. That the graph uses these
-tables correctly is only tested, and so are updates and collections.
+**Proved,** for every graph that a program can build. The claims are on `Graph` and its calls, in
+core/graph.stet, and those on the type also bind any call that's added later.
 
-**Tested,** by examples and by generated runs against a plain model that never removes anything:
+- **Collection changes nothing that you can read.** Take any graph and a copy that's never collected
+  again. After any run of `set`, `set_together`, `end`, `release` and `close` on both, with
+  collections of the first at any points, each open display and held signal has the same value in
+  both (core/two_runs.stet). Runs that add a signal or open a display on the way are only tested.
+- **A held signal keeps its state,** whether or not it's displayed. It can be read until it's
+  released, and only an update changes its value. The same goes for a display, until it's closed.
+- **A formula is frozen only when all its inputs have finished.** While a source that hasn't ended
+  can reach it, it keeps its function and all its inputs for as long as it's in the heap. A source
+  ends only when you end or release it.
+- **An update never mixes old and new inputs.** It gives the sources their new values. Each formula
+  with a changed input takes one step, on the new values of all its inputs, and no other value
+  changes.
+- **A collection leaves no garbage.** Whatever is left is held, is on a display, or is an input of a
+  formula that isn't frozen. Each formula that no source can reach has been frozen or removed.
+- **A handle that you've given up never reads or changes anything again,** and nor does one from a
+  graph with another id. A call fails just when it's given one of those, or is asked to set an ended
+  source, and then it changes nothing. Which `Problem` it fails with is only tested.
+- **A formula has the inputs that it was given,** until it's frozen. They stay in the heap, and come
+  before it in the order that updates and traces follow (core/wiring.stet, core/soundness.stet).
 
-- Every display shows the same sequence of values with no collection, with automatic ones, and with
-  one after every step.
-- A held signal keeps its state, even when nothing displays it.
-- A formula is frozen only when all its inputs have ended or been frozen.
-- No display shows a mix of old and new inputs.
-- A collection removes and freezes all that it can.
+**The proofs stop here:**
+
+- They're about calls that return. They don't rule out a panic or an endless loop, whether in the
+  package or in a formula's function.
+- They're about what `value` and `shown` read. That an update's frames match those values, and come
+  in order, is only tested.
+- They're about the function that's stored with a formula. That it's the one you gave is only
+  tested, as are a `formula`'s first value and the function that copies a signal to its second
+  display.
+- They say nothing of the report, `heap_words`, the memory that's used, or when an automatic
+  collection happens.
+
+**Tested,** by examples and by generated runs of all the calls, against a plain model that never
+removes anything:
+
+- Every display gets the same frames with no collection, with automatic ones, and with one after
+  every step.
+- Each signal has the model's value, and is frozen just when the model's is.
 - The report's counts of signals, recalculations and savings match the model's, and it never
   overstates the savings.
 
-Some of those runs have hundreds of boats, so that pages fill, empty and are used again.
+Some of those runs have hundreds of boats, so that pages fill, empty and are used again. Other tests
+check what `heap_words` counts, that pages, ranks and the table of displays don't grow as boats come
+and go, and that a page which has run out of generations for its handles isn't filled again.
 test/large.stet runs graphs that are a million formulas deep and a million wide, and test/ferries.sh
 checks the values in the benchmark's frames against a known checksum.
 
-**Checked at run time:** every read and write stays inside the heap, and addresses fit in 32 bits.
+**Checked at run time:** every read and write stays inside the heap, and addresses, ranks,
+generations and display numbers never wrap around.
