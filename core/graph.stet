@@ -127,8 +127,10 @@ pub fn Graph.formula(edit self, inputs: [Signal], take calculate: fn([Int]) -> I
   initial = calculate(@values)
   handle = @heap.add_formula(:stateless(calculate), @cells, initial)
   proof wiring.nothing_is_cut_off(@heap.pages, old @heap.pages)
-  proof a_formula_follows_its_inputs(@heap.pages, handle.cell, inputs)
-  @hold(handle)
+  spec placed = @heap
+  signal = @hold(handle)
+  proof a_new_formula_stays_connected(self, placed, old self, signal, inputs)
+  signal
 }
 
 // Adds a formula that has state, such as a count or a maximum. It starts at `initial`. In each
@@ -148,8 +150,10 @@ pub fn Graph.fold(
   @look_up(inputs)
   handle = @heap.add_formula(:fold(step), @cells, initial)
   proof wiring.nothing_is_cut_off(@heap.pages, old @heap.pages)
-  proof a_formula_follows_its_inputs(@heap.pages, handle.cell, inputs)
-  @hold(handle)
+  spec placed = @heap
+  signal = @hold(handle)
+  proof a_new_formula_stays_connected(self, placed, old self, signal, inputs)
+  signal
 }
 
 pub fn Graph.value(self, signal: Signal) -> Int fails Problem {

@@ -79,6 +79,8 @@ pub spec fn Graph.freezes_only_finished(self, before: Graph) -> Bool {
 
 // The call that makes a formula may also collect, and so freeze it if no input can change.
 pub spec fn Graph.has_connected(self, before: Graph, formula: Signal, inputs: [Signal]) -> Bool {
+  opaque
+
   inputs_of(@heap.pages, formula.handle.cell) == cells_of(inputs)
     or not any input in inputs { can_change(before.heap.pages, input.handle.cell) }
 }
@@ -127,11 +129,18 @@ spec fn Graph.obeys_its_setting(self, before: Graph) -> Bool {
     and (@collection is :automatic or identical(@heap.pages, before.heap.pages))
 }
 
-proof fn a_formula_follows_its_inputs(pages: [heap.Page], formula: Cell, inputs: [Signal]) {
-  require wiring.is_wired(pages), inputs_of(pages, formula) == cells_of(inputs)
-  claim every input in inputs {
-    if can_change(pages, input.handle.cell) { can_change(pages, formula) }
-  }
+// `placed` is the heap once the formula has been added, and before any collection.
+proof fn a_new_formula_stays_connected(
+  graph: Graph,
+  placed: SignalHeap,
+  before: Graph,
+  formula: Signal,
+  inputs: [Signal],
+) {
+  require placed.is_sound(), placed.keeps_cells(before.heap)
+  require inputs_of(placed.pages, formula.handle.cell) == cells_of(inputs)
+  require collector.is_safely_collected(graph.heap.pages, placed.pages), graph.holds(formula)
+  claim graph.has_connected(before, formula, inputs)
 
-  prove every i in 0..inputs.size { reads(pages, formula, cells_of(inputs)[i]) }
+  wiring.nothing_is_cut_off(placed.pages, before.heap.pages)
 }

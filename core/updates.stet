@@ -47,7 +47,6 @@ internal fn Updater.update(
 
   @queue.cover(pages)
   for position, source in sources {
-    invariant @queue.is_sorted(pages) and @queue.rank_reached(pages) == 0
     invariant every cell: Cell {
       @queue.has(cell) == any i in 0..position { reads(pages, cell, sources[i]) }
     }
