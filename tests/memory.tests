@@ -1,8 +1,9 @@
 // Measures the real memory that departed boats leave behind, which `heap_words` doesn't count.
-import livesignals { Graph, Problem, Signal }
+import livesignals { Display, Graph, Problem, Signal }
+import random { Rng }
 import runtime
 import tasks
-import ./formulas { count_steps, sum }
+import ./formulas { count_steps, divided, sum }
 
 // The runtime counts a task's memory only if the task has a limit.
 const metered = tasks.Limits { memory: 256 << 20 }
@@ -39,4 +40,79 @@ test "a source doesn't keep the memory of the subscribers that have left it" {
   })
 
   expect growth < 4096
+}
+
+type Function = bare | with_arguments | fold
+
+// A formula of a boat. Its inputs are the pier, the boat's delay and its earlier parts, by
+// position.
+data Part { function: Function, inputs: List<Int>, displays: Int }
+
+data Boat { signals: List<Signal>, displays: List<Display> }
+
+fn any_plan(edit rng: Rng) -> List<Part> {
+  List.filled_by(2 + rng.below(3), position => Part {
+    function: Function.all[rng.below(3)],
+    inputs: List.filled_by(1 + rng.below(4), _ => rng.below(2 + position)),
+    displays: rng.below(3),
+  })
+}
+
+fn list_boat(edit graph: Graph, pier: Signal, plan: [Part]) -> Boat {
+  var signals: List<Signal> = [pier, graph.source(0).signal], displays = List<Display>()
+  for part in plan {
+    inputs = part.inputs.map(position => signals[position])
+    signal = match part.function {
+      :bare => graph.formula(inputs, sum)
+      :with_arguments => graph.formula(inputs, divided(_, 60))
+      :fold => graph.fold(inputs, 0, count_steps)
+    }
+
+    signals.push(signal)
+    for _ in 0..part.displays { displays.push(graph.show(signal)) }
+  }
+
+  Boat { signals: signals[1..], displays }
+}
+
+// The boats leave in waves of this size, with a collection after each.
+fn run_rush(edit graph: Graph, pier: Signal, plan: [Part], wave_size: Int) {
+  boats = List.filled_by(256, _ => list_boat(edit graph, pier, plan))
+  for wave in boats.chunks(wave_size) {
+    for boat in wave {
+      for display in boat.displays { graph.close(display) }
+      for signal in boat.signals { graph.release(signal) }
+    }
+
+    graph.collect()
+  }
+}
+
+// A source, or a formula that's this far from one.
+fn add_pier(edit graph: Graph, depth: Int) -> Signal {
+  var pier = graph.source(0).signal
+  for _ in 0..depth { pier = graph.formula([pier], sum) }
+  pier
+}
+
+test "a rush that moves from pier to pier takes no more memory than it did at the first" (
+  seed: u32,
+) {
+  growth = tasks.isolated(limits: metered, () => {
+    var network = Graph(:manual), rng = random.new(seed)
+    plan = any_plan(edit rng)
+    depth = [0, 1, 40][rng.below(3)]
+    wave_size = [16, 100, 256][rng.below(3)]
+    piers = List.filled_by(12, _ => add_pier(edit network, depth))
+
+    // Each pier may have a boat that never leaves.
+    if rng.below(2) == 0 {
+      for pier in piers { _ = list_boat(edit network, pier, plan) }
+    }
+
+    growth_over(edit network, piers, (graph, pier) => run_rush(edit graph, pier, plan, wave_size))
+  })
+
+  // The boats don't always fall into pages in the same way.
+  expect growth < 16 << 10
 }
