@@ -26,6 +26,7 @@
 6. A handle that I've given up never reads or changes anything again.
 7. The report never claims more savings than there were.
 8. A handle from a graph with another id never reads or changes anything.
+9. A signal that lasts doesn't keep the memory of the subscribers that a collection has removed.
 
 ## Other rules
 - An update's frames come in the order that their displays were opened, at most one for each.

@@ -178,7 +178,7 @@ pub fn Subscribers.retain(edit self, inputs: Lanes, live: [Lanes]) {
 
     edit audience = @audiences[lane]
     if has_lane(inputs, lane) {
-      audience.groups.truncate(keep_live(edit audience.groups, live))
+      retain_groups(edit audience.groups, live)
     } else {
       audience = Audience {}
     }
@@ -222,6 +222,15 @@ inline fn retain_links(edit links: [Group; max_links], inputs: Lanes, live: [Lan
 
   kept = keep_live(edit links, live)
   for edit link in links[kept..] { link.lanes = 0 }
+}
+
+// No other cell could use the list's spare room, so a signal that lasts would keep enough for its
+// busiest moment forever.
+inline fn retain_groups(edit groups: List<Group>, live: [Lanes]) {
+  kept = keep_live(edit groups, live)
+  if kept == groups.size { return }
+  groups.truncate(kept)
+  groups.shrink_to_fit()
 }
 
 // Moves the groups that have any live lanes to the front, and returns how many there are.
