@@ -17,6 +17,16 @@ test "a removed formula's function is dropped with it" {
     == :separate([none, none, :stateless(plus(_, 2)), none, :stateless(plus(_, 4))])
 }
 
+test "a page's list of audiences is dropped once its signals have finished" {
+  var graph = Graph(:manual)
+  delay = graph.source(0)
+  for amount in 0..2 { _ = graph.formula([delay.signal], plus(_, amount)) }
+  expect not graph.heap.pages[0].subscribers.audiences.is_empty()
+  graph.end(delay)
+  graph.collect()
+  expect graph.heap.pages[0].subscribers.audiences.is_empty()
+}
+
 test "the savings stop growing instead of overflowing" {
   var graph = Graph()
   clock = graph.source(0)
