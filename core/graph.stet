@@ -11,7 +11,8 @@ import ./page_handles { Handle }
 import ./report as reports
 import ./runs { Runs }
 import ./updates { Updater }
-import ./wiring { behaves_alike, can_change, can_fire, inputs_of, is_constant, is_in_use, reads }
+import ./wiring { behaves_alike, can_change, can_fire, inputs_of, reads }
+import ./wiring { is_active, is_constant, is_in_use }
 
 // Each handle has its graph's id, and a graph refuses a handle that has another.
 pub type GraphId = u16
@@ -94,8 +95,13 @@ pub type Graph {
   // A formula is frozen only when all its inputs have ended or been frozen.
   claim every pub method { @freezes_only_finished(old self) }
 
+  // No call gives a formula other inputs or another function, or thaws one that's frozen.
+  claim every pub method { @rewires_nothing(old self) }
+
 // If a program has several graphs, give each its own id, so that they refuse each other's handles.
 pub fn Graph.new(collection: Collection = :automatic, id: GraphId = 0) -> Graph {
+  claim result.id == id and result.collection == collection
+
   Graph { id, collection }
 }
 
@@ -110,6 +116,7 @@ pub fn Graph.source(edit self, initial: Int) -> Source {
 
 pub fn Graph.constant(edit self, value: Int) -> Signal {
   claim @holds(result) and @value_of(result) == value and not (old self).holds(result)
+  claim not can_change(@heap.pages, result.handle.cell)
 
   handle = @heap.add_constant(value)
   proof wiring.nothing_is_cut_off(@heap.pages, old @heap.pages)

@@ -77,12 +77,24 @@ pub spec fn Graph.freezes_only_finished(self, before: Graph) -> Bool {
   }
 }
 
+// Whatever can still take part in an update does so as it did before.
+pub spec fn Graph.rewires_nothing(self, before: Graph) -> Bool {
+  every cell: Cell {
+    if is_in_use(before.heap.pages, cell) and is_active(@heap.pages, cell) {
+      behaves_alike(@heap.pages, before.heap.pages, cell)
+    }
+  }
+}
+
 // The call that makes a formula may also collect, and so freeze it if no input can change.
 pub spec fn Graph.has_connected(self, before: Graph, formula: Signal, inputs: [Signal]) -> Bool {
   opaque
 
-  inputs_of(@heap.pages, formula.handle.cell) == cells_of(inputs)
-    or not any input in inputs { can_change(before.heap.pages, input.handle.cell) }
+  if is_active(@heap.pages, formula.handle.cell) {
+    inputs_of(@heap.pages, formula.handle.cell) == cells_of(inputs)
+  } else {
+    not any input in inputs { can_change(before.heap.pages, input.handle.cell) }
+  }
 }
 
 pub spec fn cells_of(signals: [Signal]) -> [Cell] { signals.map(signal => signal.handle.cell) }
@@ -90,9 +102,12 @@ pub spec fn cells_of(signals: [Signal]) -> [Cell] { signals.map(signal => signal
 // A second display of a signal has a cell of its own, with that signal as its one input.
 pub spec fn Graph.has_attached(self, before: Graph, display: Display, signal: Signal) -> Bool {
   cell = @heap.cell_shown_by(display.number()) else return false
-  cell == signal.handle.cell
-    or inputs_of(@heap.pages, cell) == [signal.handle.cell]
-    or not can_change(before.heap.pages, signal.handle.cell)
+  if cell == signal.handle.cell { return true }
+  if is_active(@heap.pages, cell) {
+    inputs_of(@heap.pages, cell) == [signal.handle.cell]
+  } else {
+    not can_change(before.heap.pages, signal.handle.cell)
+  }
 }
 
 // Just these sources have been set, and each formula with a changed input has stepped once, on the
