@@ -4,7 +4,7 @@ import masks
 import ./cells { Cell, Group, Lane, Lanes, PageNumber, all_lanes, lanes_per_page }
 import ./cells { group_of, has_lane, is_marked, lane_of, lanes_in, lowest_lane, mark, page_of }
 import ./cells { has_changed, max_pages, value_at, values_at }
-import ./rules { Rule, clear_lanes, gives, in_lane, item_in, put_in_lane }
+import ./rules { Rule, clear_lanes, gives, in_lane, is_same_rule, item_in, put_in_lane }
 import ./series { Series }
 
 // Each arity has loops of its own, and more of them would only make the program larger.
@@ -51,6 +51,12 @@ pub spec fn Batch.rule_in(self, lane: Lane) -> Rule? {
 pub inline fn Batch.add(edit self, lane: Lane, take rule: Rule, inputs: [Cell], others: Lanes) {
   claim @arity == old @arity
   claim if inputs.size == @arity { @inputs_in(lane) == inputs }
+  claim if old @rules is :shared(_) {
+    identical(@rules, old @rules)
+  } else {
+    @rules is :separate(_) and is_same_rule(@rule_in(lane), rule)
+  }
+
   claim every other: Lane {
     if other != lane and has_lane(others, other) {
       @inputs_in(other) == (old self).inputs_in(other)

@@ -2,7 +2,7 @@
 import ./batch { Batch, Scratch }
 import ./cells { Cell, Group, Lane, Lanes, cell_at, group_of, has_lane, is_marked, lanes_in, mark }
 import ./cells { lane_of, lanes_per_page, max_pages, value_at, values_at }
-import ./rules { Rule, clear_lanes, gives, in_lane, item_in, put_in_lane }
+import ./rules { Rule, clear_lanes, gives, in_lane, is_same_rule, item_in, put_in_lane }
 
 pub data Formula { rule: Rule, inputs: List<Cell> }
 
@@ -34,18 +34,26 @@ pub spec fn Formulas.rule_in(self, lane: Lane) -> Rule? {
 }
 
 // Which formulas a page has room for.
-pub spec type Shape = no_formulas | arity(Int) | any_arity
+pub spec type Shape = no_formulas | one_rule(Int, Rule) | arity(Int) | any_arity
 
 pub spec fn Formulas.shape(self) -> Shape {
   match self {
     :absent => :no_formulas
-    :batch(batch) => :arity(batch.arity)
+    :batch(batch) => match batch.rules {
+      :shared(rule) => :one_rule(batch.arity, rule)
+      :separate(_) => :arity(batch.arity)
+    }
     :assorted(_) => :any_arity
   }
 }
 
-pub spec fn Shape.fits(self, input_count: Int) -> Bool {
-  self is :any_arity or (self is :arity(arity) and arity == input_count)
+pub spec fn Shape.fits(self, rule: Rule, input_count: Int) -> Bool {
+  match self {
+    :no_formulas => false
+    :one_rule(arity, shared) => arity == input_count and is_same_rule(shared, rule)
+    :arity(arity) => arity == input_count
+    :any_arity => true
+  }
 }
 
 pub spec fn Formulas.keeps(self, before: Formulas, lane: Lane) -> Bool {
@@ -54,8 +62,11 @@ pub spec fn Formulas.keeps(self, before: Formulas, lane: Lane) -> Bool {
 
 // `others` are the lanes that already have formulas.
 pub fn Formulas.add(edit self, lane: Lane, take rule: Rule, inputs: [Cell], others: Lanes) {
-  claim @shape() == (old self).shape()
-  claim if @shape().fits(inputs.size) { @inputs_in(lane) == inputs }
+  claim identical(@shape(), (old self).shape())
+  claim if @shape().fits(rule, inputs.size) {
+    @inputs_in(lane) == inputs and is_same_rule(@rule_in(lane), rule)
+  }
+
   claim every other: Lane {
     if other != lane and has_lane(others, other) { @keeps(old self, other) }
   }
@@ -69,7 +80,7 @@ pub fn Formulas.add(edit self, lane: Lane, take rule: Rule, inputs: [Cell], othe
 
 // Drops the lanes' functions, with their stored arguments. `others` are the lanes that keep theirs.
 pub fn Formulas.remove(edit self, lanes: Lanes, others: Lanes) {
-  claim @shape() == (old self).shape()
+  claim identical(@shape(), (old self).shape())
   claim every other: Lane {
     if has_lane(others, other) and not has_lane(lanes, other) { @keeps(old self, other) }
   }

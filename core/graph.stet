@@ -1,7 +1,7 @@
 // The calls that a program makes, and what's proved of each.
 part promises, two_runs
 
-import ./cells { Cell, has_changed, lanes_per_page, value_at }
+import ./cells { Cell, has_changed, lanes_per_page, value_at, values_at }
 import ./collector
 import ./display_table { DisplayNumber, display_number_bits }
 import ./heap { SignalHeap }
@@ -9,10 +9,11 @@ import ./mirroring
 import ./pacer { Pacer }
 import ./page_handles { Handle }
 import ./report as reports
+import ./rules { Rule, gives }
 import ./runs { Runs }
 import ./updates { Updater }
-import ./wiring { behaves_alike, can_change, can_fire, inputs_of, reads }
-import ./wiring { is_active, is_constant, is_in_use }
+import ./wiring { behaves_alike, can_change, can_fire, reads }
+import ./wiring { is_active, is_constant, is_formula, is_in_use }
 
 // Each handle has its graph's id, and a graph refuses a handle that has another.
 pub type GraphId = u16
@@ -126,9 +127,14 @@ pub fn Graph.constant(edit self, value: Int) -> Signal {
 // Adds a signal whose value is always `calculate` of its inputs' values, in the order given.
 pub fn Graph.formula(edit self, inputs: [Signal], take calculate: fn([Int]) -> Int) -> Signal
     fails Problem {
+  spec rule = Rule.stateless(old calculate)
+
   claim succeeds == every input in inputs { (old self).holds(input) }
-  claim if succeeds { @has_connected(old self, result, inputs) }
+  claim if succeeds { @has_connected(old self, result, rule, inputs) }
   claim if succeeds { @holds(result) and not (old self).holds(result) }
+  claim if succeeds {
+    gives(rule, 0, (old self).values_of(inputs), @value_of(result))
+  }
 
   @look_up(inputs)
   initial = calculate(@values)
@@ -136,7 +142,7 @@ pub fn Graph.formula(edit self, inputs: [Signal], take calculate: fn([Int]) -> I
   proof wiring.nothing_is_cut_off(@heap.pages, old @heap.pages)
   spec placed = @heap
   signal = @hold(handle)
-  proof a_new_formula_stays_connected(self, placed, old self, signal, inputs)
+  proof a_new_formula_stays_connected(self, placed, old self, signal, rule, inputs)
   signal
 }
 
@@ -148,8 +154,10 @@ pub fn Graph.fold(
   initial: Int,
   take step: fn(Int, [Int]) -> Int,
 ) -> Signal fails Problem {
+  spec rule = Rule.fold(old step)
+
   claim succeeds == every input in inputs { (old self).holds(input) }
-  claim if succeeds { @has_connected(old self, result, inputs) }
+  claim if succeeds { @has_connected(old self, result, rule, inputs) }
   claim if succeeds {
     @holds(result) and @value_of(result) == initial and not (old self).holds(result)
   }
@@ -159,7 +167,7 @@ pub fn Graph.fold(
   proof wiring.nothing_is_cut_off(@heap.pages, old @heap.pages)
   spec placed = @heap
   signal = @hold(handle)
-  proof a_new_formula_stays_connected(self, placed, old self, signal, inputs)
+  proof a_new_formula_stays_connected(self, placed, old self, signal, rule, inputs)
   signal
 }
 
@@ -390,13 +398,17 @@ simd fn Graph.take_frames(edit self) -> List<Frame> {
 inline fn Graph.look_up(edit self, signals: [Signal]) fails Problem {
   claim identical(self, Graph { ..old self, cells: @cells, values: @values })
   claim fails == any signal in signals { not @holds(signal) }
-  claim if succeeds { @cells == cells_of(signals) }
+  claim if succeeds {
+    @cells == cells_of(signals) and @values == @values_of(signals)
+  }
 
   @cells.clear()
   @values.clear()
   for position, signal in signals {
     invariant @cells.size == position
       and every i in 0..position { @holds(signals[i]) and @cells[i] == signals[i].handle.cell }
+    invariant @values.size == position
+      and every i in 0..position { @values[i] == @value_of(signals[i]) }
 
     cell = @cell_of(signal)
     @cells.push(cell)

@@ -14,8 +14,8 @@ import ./pools { Level, Pool, PoolNumber, Pools, deep_level }
 import ./rules { Rule }
 import ./series { WideSeries }
 import ./subscribers { Subscribers }
-import ./wiring { behaves_alike, can_fire, comes_before, inputs_of, is_wired, rank_of }
-import ./wiring { feeds, is_active, is_constant, is_in_use, is_shown, reads }
+import ./wiring { behaves_alike, can_fire, comes_before, is_wired, rank_of }
+import ./wiring { feeds, is_active, is_constant, is_formula, is_in_use, is_shown, reads }
 import ./wiring { has_no_repeats, has_same_graph, is_in_order }
 
 // What the heap's size counts, in 32-bit words, besides a word for each input of a formula.
@@ -96,7 +96,7 @@ internal fn SignalHeap.add_formula(
 ) -> Handle {
   proved require @is_sound(), every input in inputs { is_in_use(@pages, input) }
   claim @has_added(old self, result, value)
-  claim is_active(@pages, result.cell) and inputs_of(@pages, result.cell) == inputs
+  claim is_formula(@pages, result.cell, rule, inputs)
 
   @hold(@place_formula(rule, inputs, value))
 }
@@ -107,7 +107,7 @@ internal fn SignalHeap.add_display(edit self, signal: Cell) -> DisplayNumber {
   claim @has_opened(old self, result)
   claim @cell_shown_by(result) is some(cell)
     and @value_in(cell) == (old self).value_in(signal)
-    and (cell == signal or inputs_of(@pages, cell) == [signal])
+    and (cell == signal or is_formula(@pages, cell, :repeat, [signal]))
 
   if not has_lane(@pages[page_of(signal)].shown, lane_of(signal)) { return @show(signal) }
   @show(@place_formula(:repeat, [signal], @values[signal]))
@@ -245,7 +245,7 @@ fn finish_census(edit all: [Pool], pages: [Page]) {
 fn SignalHeap.place_formula(edit self, take rule: Rule, inputs: [Cell], value: Int) -> Cell {
   proved require @is_sound(), every input in inputs { is_in_use(@pages, input) }
   claim @extends(old self) and @value_in(result) == value and not is_shown(@pages, result)
-  claim is_active(@pages, result) and inputs_of(@pages, result) == inputs
+  claim is_formula(@pages, result, rule, inputs)
 
   cell = @allocate(@prepare_pool(rule, inputs), value)
   @connect(cell, rule, inputs)
@@ -256,7 +256,7 @@ fn SignalHeap.place_formula(edit self, take rule: Rule, inputs: [Cell], value: I
 inline fn SignalHeap.prepare_pool(edit self, rule: Rule, inputs: [Cell]) -> PoolNumber {
   proved require @is_sound(), every input in inputs { is_in_use(@pages, input) }
   claim @extends(old self)
-  claim result < @pools.all.size and @pools.all[result].shape().fits(inputs.size)
+  claim result < @pools.all.size and @pools.all[result].shape().fits(rule, inputs.size)
   claim every input in inputs { is_past(@pages, @pools.all[result], input) }
 
   level = level_above(@pages, inputs)
@@ -285,14 +285,14 @@ inline fn level_above(pages: [Page], inputs: [Cell]) -> Level {
 // Makes a cell a formula, and subscribes it to those of its inputs that can change.
 inline fn SignalHeap.connect(edit self, cell: Cell, take rule: Rule, inputs: [Cell]) {
   proved require @is_sound(), is_blank(@pages, cell)
-  proved require @pages[page_of(cell)].formulas.shape().fits(inputs.size)
+  proved require @pages[page_of(cell)].formulas.shape().fits(rule, inputs.size)
   proved require every input in inputs {
     is_in_use(@pages, input) and comes_before(@pages, input, cell)
   }
 
   claim @is_sound() and @keeps_handles(old self) and @keeps_displays(old self)
   claim @keeps_cells_but(old self, cell) and @values == old @values
-  claim is_active(@pages, cell) and inputs_of(@pages, cell) == inputs and not is_shown(@pages, cell)
+  claim is_formula(@pages, cell, rule, inputs) and not is_shown(@pages, cell)
 
   (number, lane) = (page_of(cell), lane_of(cell))
   @pages[number].formulas.add(lane, rule, inputs, @pages[number].active)
@@ -323,12 +323,12 @@ inline fn subscribe(edit pages: [Page], cell: Cell, inputs: [Cell]) {
 
 // Skips any gaps that would put a deep formula before its inputs. A new page is after all of them.
 fn SignalHeap.move_past(edit self, pool: PoolNumber, inputs: [Cell]) {
-  proved require @is_sound(), @pools.is_for(pool, deep_level, inputs.size)
-  claim @extends(old self) and @pools.is_for(pool, deep_level, inputs.size)
+  proved require @is_sound(), pool < @pools.all.size, @pools.all[pool].level == deep_level
+  claim @extends(old self) and has_same_kinds(@pools.all, old @pools.all)
   claim every input in inputs { is_past(@pages, @pools.all[pool], input) }
 
   loop {
-    invariant @extends(old self) and @pools.is_for(pool, deep_level, inputs.size)
+    invariant @extends(old self) and has_same_kinds(@pools.all, old @pools.all)
 
     if @pools.all[pool].vacant == 0 { @open_page(pool) }
     place = (@pages[@pools.all[pool].page].rank, lowest_lane(@pools.all[pool].vacant))
@@ -352,7 +352,7 @@ inline fn SignalHeap.allocate(edit self, pool: PoolNumber, value: Int) -> Cell {
   proved require @is_sound(), pool < @pools.all.size
   claim @extends(old self) and not is_in_use(old @pages, result)
   claim is_blank(@pages, result) and @value_in(result) == value
-  claim @pages[page_of(result)].formulas.shape() == (old @pools).all[pool].shape()
+  claim identical(@pages[page_of(result)].formulas.shape(), (old @pools).all[pool].shape())
   claim every input: Cell {
     if is_in_use(old @pages, input) and is_past(old @pages, (old @pools).all[pool], input) {
       comes_before(@pages, input, result)

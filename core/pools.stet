@@ -50,7 +50,8 @@ spec fn Kind.shape(self) -> Shape {
   match self {
     :without_formulas => :no_formulas
     :assorted => :any_arity
-    :one_rule(arity, _) | :one_function(arity, _) => :arity(arity)
+    :one_rule(arity, rule) => :one_rule(arity, rule)
+    :one_function(arity, _) => :arity(arity)
   }
 }
 
@@ -105,7 +106,7 @@ pub inline fn Pool.next_cell(edit self) -> Cell {
 
 // What a new page starts with.
 pub fn Pool.no_formulas_yet(self) -> Formulas {
-  claim result.shape() == @shape()
+  claim identical(result.shape(), @shape())
 
   match @kind {
     :without_formulas => :absent
@@ -141,8 +142,14 @@ pub spec fn Pools.extends(self, before: Pools) -> Bool {
   }
 }
 
-pub spec fn Pools.is_for(self, pool: PoolNumber, level: Level, input_count: Int) -> Bool {
-  pool < @all.size and @all[pool].level == level and @all[pool].shape().fits(input_count)
+pub spec fn Pools.is_for(
+  self,
+  pool: PoolNumber,
+  level: Level,
+  rule: Rule,
+  input_count: Int,
+) -> Bool {
+  pool < @all.size and @all[pool].level == level and @all[pool].shape().fits(rule, input_count)
 }
 
 pub fn Pools.new() -> Pools {
@@ -156,7 +163,7 @@ internal fn Pools.for_formula(
   input_count: Size,
 ) -> PoolNumber {
   proved require @is_indexed()
-  claim @extends(old self) and @is_for(result, level, input_count)
+  claim @extends(old self) and @is_for(result, level, rule, input_count)
 
   if @by_level.size <= level { @by_level.grow_to(level + 1, []) }
   arity = BatchArity.of(input_count) else return @assorted(level)
@@ -176,7 +183,7 @@ fn Kind.is_named(self, arity: BatchArity, name: Str) -> Bool {
 // it.
 fn Pools.by_name(edit self, level: Level, arity: BatchArity, rule: Rule) -> PoolNumber {
   proved require @is_indexed()
-  claim @extends(old self) and @is_for(result, level, arity)
+  claim @extends(old self) and @is_for(result, level, rule, arity)
 
   @name.clear()
   match rule {
@@ -209,7 +216,7 @@ inline fn Pools.find(self, level: Level, fits: fn(Kind) -> Bool) -> PoolNumber? 
 fn Pools.add(edit self, level: Level, take kind: Kind) -> PoolNumber {
   proved require @is_indexed()
   claim @extends(old self) and result < @all.size
-  claim @all[result].level == level and @all[result].shape() == kind.shape()
+  claim @all[result].level == level and identical(@all[result].shape(), kind.shape())
 
   pool = u32(@all.size)
   @all.push(Pool { level, kind })

@@ -29,6 +29,10 @@ pub spec fn Graph.has_closed(self, display: Display) -> Bool {
 // These mean nothing unless the signal is held, or the display is open.
 pub spec fn Graph.value_of(self, signal: Signal) -> Int { @heap.value_in(signal.handle.cell) }
 
+pub spec fn Graph.values_of(self, signals: [Signal]) -> [Int] {
+  values_at(@heap.values, cells_of(signals))
+}
+
 pub spec fn Graph.value_on(self, display: Display) -> Int {
   if @heap.cell_shown_by(display.number()) is some(cell) { @heap.value_in(cell) } else { 0 }
 }
@@ -87,11 +91,17 @@ pub spec fn Graph.rewires_nothing(self, before: Graph) -> Bool {
 }
 
 // The call that makes a formula may also collect, and so freeze it if no input can change.
-pub spec fn Graph.has_connected(self, before: Graph, formula: Signal, inputs: [Signal]) -> Bool {
+spec fn Graph.has_connected(
+  self,
+  before: Graph,
+  formula: Signal,
+  rule: Rule,
+  inputs: [Signal],
+) -> Bool {
   opaque
 
   if is_active(@heap.pages, formula.handle.cell) {
-    inputs_of(@heap.pages, formula.handle.cell) == cells_of(inputs)
+    is_formula(@heap.pages, formula.handle.cell, rule, cells_of(inputs))
   } else {
     not any input in inputs { can_change(before.heap.pages, input.handle.cell) }
   }
@@ -99,12 +109,12 @@ pub spec fn Graph.has_connected(self, before: Graph, formula: Signal, inputs: [S
 
 pub spec fn cells_of(signals: [Signal]) -> [Cell] { signals.map(signal => signal.handle.cell) }
 
-// A second display of a signal has a cell of its own, with that signal as its one input.
+// A second display of a signal has a cell of its own, which repeats the signal's value.
 pub spec fn Graph.has_attached(self, before: Graph, display: Display, signal: Signal) -> Bool {
   cell = @heap.cell_shown_by(display.number()) else return false
   if cell == signal.handle.cell { return true }
   if is_active(@heap.pages, cell) {
-    inputs_of(@heap.pages, cell) == [signal.handle.cell]
+    is_formula(@heap.pages, cell, :repeat, [signal.handle.cell])
   } else {
     not can_change(before.heap.pages, signal.handle.cell)
   }
@@ -150,12 +160,13 @@ proof fn a_new_formula_stays_connected(
   placed: SignalHeap,
   before: Graph,
   formula: Signal,
+  rule: Rule,
   inputs: [Signal],
 ) {
   require placed.is_sound(), placed.keeps_cells(before.heap)
-  require inputs_of(placed.pages, formula.handle.cell) == cells_of(inputs)
+  require is_formula(placed.pages, formula.handle.cell, rule, cells_of(inputs))
   require collector.is_safely_collected(graph.heap.pages, placed.pages), graph.holds(formula)
-  claim graph.has_connected(before, formula, inputs)
+  claim graph.has_connected(before, formula, rule, inputs)
 
   wiring.nothing_is_cut_off(placed.pages, before.heap.pages)
 }

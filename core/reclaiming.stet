@@ -56,7 +56,7 @@ spec fn SignalHeap.is_counting_pools(self, before: SignalHeap) -> Bool {
 
 spec fn has_finished_census(pool: Pool, before: Pool, pages: [Page]) -> Bool {
   pool.level == before.level
-    and pool.shape() == before.shape()
+    and identical(pool.shape(), before.shape())
     and pool.page == before.page
     and (every number in pool.sparse_pages { before.sparse_pages.has(number) })
     and (pool.vacant == 0

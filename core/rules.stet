@@ -23,6 +23,11 @@ pub spec fn gives(rule: Rule?, before: Int, inputs: [Int], value: Int) -> Bool {
   }
 }
 
+// A page may share one copy of rules that are equal. One that stores a NaN isn't equal to itself.
+pub spec fn is_same_rule(stored: Rule?, given: Rule) -> Bool {
+  stored is some(own) and (identical(own, given) or own == given)
+}
+
 // With this, a proof needn't look inside `gives` to see that two of its calls are alike.
 proof fn equal_calls_give_alike(
   rule: Rule?,

@@ -44,7 +44,7 @@ spec fn pages_suit_pools(pages: [Page], used: [PageNumber], all: [Pool]) -> Bool
 }
 
 spec fn Page.suits(self, pool: Pool) -> Bool {
-  pool.level == min(Int(@rank), deep_level) and pool.shape() == @formulas.shape()
+  pool.level == min(Int(@rank), deep_level) and identical(pool.shape(), @formulas.shape())
 }
 
 spec fn pools_offer_vacant_cells(pages: [Page], used: [PageNumber], all: [Pool]) -> Bool {
@@ -216,7 +216,7 @@ spec fn is_past(pages: [Page], pool: Pool, cell: Cell) -> Bool {
 
 spec fn has_same_kinds(all: [Pool], before: [Pool]) -> Bool {
   all.size == before.size and every pool in 0..all.size {
-    all[pool].level == before[pool].level and all[pool].shape() == before[pool].shape()
+    all[pool].level == before[pool].level and identical(all[pool].shape(), before[pool].shape())
   }
 }
 

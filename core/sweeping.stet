@@ -4,7 +4,7 @@ part of collector
 spec fn keeps_place_and_handles(page: Page, before: Page) -> Bool {
   page.rank == before.rank
     and page.pool == before.pool
-    and page.formulas.shape() == before.formulas.shape()
+    and identical(page.formulas.shape(), before.formulas.shape())
     and identical(page.holds, before.holds)
     and page.shown == before.shown
     and identical(page.display_numbers, before.display_numbers)

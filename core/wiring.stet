@@ -2,7 +2,7 @@
 import ./cells { Cell, PageNumber, has_lane, lane_of, max_pages, page_of }
 import ./heap { Page }
 import ./pools { deep_level }
-import ./rules { Rule }
+import ./rules { Rule, is_same_rule }
 
 pub spec fn is_in_use(pages: [Page], cell: Cell) -> Bool {
   page_of(cell) < pages.size and has_lane(pages[page_of(cell)].in_use, lane_of(cell))
@@ -36,6 +36,12 @@ pub spec fn inputs_of(pages: [Page], cell: Cell) -> [Cell] {
 
 pub spec fn rule_of(pages: [Page], cell: Cell) -> Rule? {
   if is_active(pages, cell) { pages[page_of(cell)].formulas.rule_in(lane_of(cell)) } else { none }
+}
+
+pub spec fn is_formula(pages: [Page], cell: Cell, rule: Rule, inputs: [Cell]) -> Bool {
+  is_active(pages, cell)
+    and inputs_of(pages, cell) == inputs
+    and is_same_rule(rule_of(pages, cell), rule)
 }
 
 pub spec fn reads(pages: [Page], formula: Cell, input: Cell) -> Bool {

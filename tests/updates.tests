@@ -88,3 +88,14 @@ test "each formula keeps its own arguments, even if they're equal to another's" 
   _ = graph.set(clock, 5)
   expect formulas.map(formula => graph.value(formula)) == [5, -5]
 }
+
+fn times<factor>(inputs: [Int]) -> Int { inputs[0] * factor }
+
+test "each formula keeps its own function, even if it prints like another's" {
+  var graph = Graph()
+  clock = graph.source(0)
+  doubled = graph.formula([clock.signal], times<2>(_))
+  tripled = graph.formula([clock.signal], times<3>(_))
+  _ = graph.set(clock, 5)
+  expect graph.value(doubled) == 10 and graph.value(tripled) == 15
+}
