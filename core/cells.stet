@@ -48,6 +48,7 @@ pub LaneIterator is Iterator {
     claim (result is none) == (old @lanes == 0)
     claim if result is some(lane) { (old self).has(lane) }
     claim every lane: Lane { @has(lane) == ((old self).has(lane) and result != lane) }
+    claim result is none or @lanes.count_ones() == (old @lanes).count_ones() - 1
 
     if @lanes == 0 { return none }
     lane = lowest_lane(@lanes)

@@ -17,6 +17,7 @@ pub type DisplayTable { blocks: List<Block> = [], pub readonly next: DisplayNumb
     every j in 0..i { @blocks[j].index < @blocks[i].index }
   }
 
+  claim @next <= 1 << display_number_bits
   claim every block in @blocks { block.index * lanes_per_page < @next }
   claim every block in @blocks {
     every place: Lane {

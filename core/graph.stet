@@ -1,19 +1,20 @@
 // The calls that a program makes, and what's proved of each.
 part promises, two_runs
 
-import ./cells { Cell, has_changed, lanes_per_page, value_at, values_at }
+import ./cells { Cell, Group, Lane, cell_at, covers, has_lane, lanes_in, lanes_per_page }
+import ./cells { has_changed, value_at, values_at }
 import ./collector
 import ./display_table { DisplayNumber, display_number_bits }
-import ./heap { SignalHeap }
+import ./heap { SignalHeap, display_in }
 import ./mirroring
 import ./pacer { Pacer }
 import ./page_handles { Handle }
 import ./report as reports
 import ./rules { Rule, gives }
-import ./runs { Runs }
+import ./runs { Runs, has_same_items }
 import ./updates { Updater }
 import ./wiring { behaves_alike, can_change, can_fire, reads }
-import ./wiring { is_active, is_constant, is_formula, is_in_use }
+import ./wiring { is_active, is_constant, is_formula, is_in_use, is_shown }
 
 // Each handle has its graph's id, and a graph refuses a handle that has another.
 pub type GraphId = u16
@@ -191,6 +192,7 @@ pub fn Graph.is_constant(self, signal: Signal) -> Bool fails Problem {
 pub fn Graph.set(edit self, source: Source, value: Int) -> List<Frame> fails Problem {
   claim succeeds == (old self).can_set(source)
   claim if succeeds { @has_updated(old self, [(source, value)]) }
+  claim if succeeds { @are_frames_since(old self, result) }
   claim @has_same_handles(old self)
 
   cell = @settable_cell_of(source)
@@ -205,6 +207,7 @@ pub fn Graph.set(edit self, source: Source, value: Int) -> List<Frame> fails Pro
 pub fn Graph.set_together(edit self, changes: [(Source, Int)]) -> List<Frame> fails Problem {
   claim succeeds == every change in changes { (old self).can_set(change.0) }
   claim if succeeds { @has_updated(old self, changes) }
+  claim if succeeds { @are_frames_since(old self, result) }
   claim @has_same_handles(old self)
 
   @cells.clear()
@@ -363,6 +366,11 @@ fn Graph.update(edit self, sources: [Cell], before: ProofOnly<List<Int>>) -> Lis
     if can_fire(old @heap.pages, cell) { not has_changed(@heap.values, old @heap.values, cell) }
   }
 
+  claim every frame: Frame {
+    result.has(frame)
+      == (@shows(frame) and frame.value != value_at(before, @cell_on(frame.display)))
+  }
+
   @pacer.note_reads(@updater.update(@heap.pages, edit @heap.values, before, sources, edit @report))
   frames = @take_frames()
   @collect_if_due()
@@ -371,27 +379,76 @@ fn Graph.update(edit self, sources: [Cell], before: ProofOnly<List<Int>>) -> Lis
 
 // Returns a frame for each display that the update changed, in the order that they were opened.
 simd fn Graph.take_frames(edit self) -> List<Frame> {
-  claim identical(@heap, old @heap) and @id == old @id
+  proved require every cell: Cell {
+    if covers(@updater.changed_displays, cell) { is_shown(@heap.pages, cell) }
+  }
 
+  claim identical(self, Graph { ..old self, runs: @runs })
+  claim @are_frames_of(result, @updater.changed_displays)
+
+  spec groups = @updater.changed_displays
   count = @updater.changed_displays.sum(group => group.lanes.count_ones())
   var frames = List.filled(count, Frame { display: Display { bits: 0 }, value: 0 })
   var filled = 0, latest: DisplayNumber = 0
-  for group in @updater.changed_displays {
-    values = @heap.values[Int(group.page) * lanes_per_page..][..lanes_per_page]
-    @heap.pages[group.page].display_numbers.each(group.lanes, (lane, number) => {
-      if number < latest {
-        @runs.start_another(edit frames[..filled], frame => frame.display.bits)
-      }
+  for position in 0..@updater.changed_displays.size {
+    invariant filled == groups[..position].sum(each => each.lanes.count_ones())
+    invariant 0 <= filled <= count and @are_frames_of(frames[..filled], groups[..position])
 
-      frames[filled] = Frame { display: Display.of(@id, number), value: values[lane] }
-      filled += 1
-      latest = number
-    })
+    @write_frames(@updater.changed_displays[position], edit frames, edit filled, edit latest)
   }
 
-  @updater.changed_displays.clear()
   @runs.finish(edit frames, frame => frame.display.bits)
   frames
+}
+
+// Writes a group's frames after the first `filled`. `latest` is the last display that was written.
+inline fn Graph.write_frames(
+  edit self,
+  group: Group,
+  edit frames: [Frame],
+  edit filled: Int,
+  edit latest: DisplayNumber,
+) {
+  proved require 0 <= filled <= frames.size
+  proved require every cell: Cell {
+    if group.has(cell) { is_shown(@heap.pages, cell) }
+  }
+
+  claim identical(self, Graph { ..old self, runs: @runs })
+  claim filled == old filled + group.lanes.count_ones() and filled <= frames.size
+  claim @has_added_frames(frames[..filled], (old frames)[..old filled], group)
+
+  values = @heap.values[Int(group.page) * lanes_per_page..][..lanes_per_page]
+  numbers = @heap.pages[group.page].display_numbers
+  for lane in lanes_in(group.lanes) {
+    spec done = Group { ..group, lanes: group.lanes & ~_rest.lanes }
+
+    invariant every each: Lane {
+      if _rest.has(each) { has_lane(group.lanes, each) }
+    }
+
+    invariant filled + _rest.lanes.count_ones() == old filled + group.lanes.count_ones()
+    invariant 0 <= filled <= frames.size
+      and @has_added_frames(frames[..filled], (old frames)[..old filled], done)
+
+    spec earlier = frames[..filled]
+    number = numbers.get(lane)
+    if number < latest {
+      @runs.start_another(edit frames[..filled], frame => frame.display.bits)
+    }
+
+    spec merged = frames[..filled]
+    prove has_same_items(merged, earlier)
+    frame = Frame { display: Display.of(@id, number), value: values[lane] }
+    proof a_shown_cell_has_one_frame(self, cell_at(group.page, lane), frame)
+    frames[filled] = frame
+    filled += 1
+    latest = number
+    prove frames[..filled] == merged + [frame]
+    prove every other: Frame {
+      frames[..filled].has(other) == (earlier.has(other) or other == frame)
+    }
+  }
 }
 
 // Puts the signals' cells and values in the scratch space.

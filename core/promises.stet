@@ -140,6 +140,36 @@ pub spec fn last_value(changes: [(Source, Int)], cell: Cell, otherwise: Int) -> 
   last_value(changes[..changes.size - 1], cell, otherwise)
 }
 
+// Each open display whose value has changed has a frame with its new value, and there are no
+// others.
+pub spec fn Graph.are_frames_since(self, before: Graph, frames: [Frame]) -> Bool {
+  every frame: Frame {
+    frames.has(frame) == (@shows(frame) and frame.value != before.value_on(frame.display))
+  }
+}
+
+// The same, of the displays whose cells are in the groups.
+spec fn Graph.are_frames_of(self, frames: [Frame], groups: [Group]) -> Bool {
+  every frame: Frame {
+    frames.has(frame) == (@shows(frame) and covers(groups, @cell_on(frame.display)))
+  }
+}
+
+spec fn Graph.has_added_frames(self, frames: [Frame], before: [Frame], group: Group) -> Bool {
+  every frame: Frame {
+    frames.has(frame)
+      == (before.has(frame) or (@shows(frame) and group.has(@cell_on(frame.display))))
+  }
+}
+
+pub spec fn Graph.shows(self, frame: Frame) -> Bool {
+  @is_open(frame.display) and frame.value == @value_on(frame.display)
+}
+
+spec fn Graph.cell_on(self, display: Display) -> Cell {
+  @heap.cell_shown_by(display.number()) else 0
+}
+
 // What's true after a collection, and also if there wasn't one.
 spec fn Graph.may_have_collected(self, before: Graph) -> Bool {
   @id == before.id
@@ -169,4 +199,17 @@ proof fn a_new_formula_stays_connected(
   claim graph.has_connected(before, formula, rule, inputs)
 
   wiring.nothing_is_cut_off(placed.pages, before.heap.pages)
+}
+
+proof fn a_shown_cell_has_one_frame(graph: Graph, cell: Cell, frame: Frame) {
+  require is_shown(graph.heap.pages, cell), frame.value == graph.heap.value_in(cell)
+  require frame.display == Display.of(graph.id, display_in(graph.heap.pages, cell))
+  claim every other: Frame {
+    (other == frame) == (graph.shows(other) and graph.cell_on(other.display) == cell)
+  }
+
+  prove display_in(graph.heap.pages, cell) < 1 << display_number_bits
+  prove every display: Display {
+    display.bits == Int(display.graph()) * (1 << display_number_bits) + display.number()
+  }
 }

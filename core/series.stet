@@ -1,6 +1,6 @@
 // A number for each lane of a page. Signals that a loop makes tend to have evenly spaced inputs and
 // ages, so the numbers are only listed once one of them breaks the pattern.
-import ./cells { Lane, Lanes, lanes_in, has_lane, lanes_per_page, lowest_lane, only }
+import ./cells { Lane, Lanes, has_lane, lanes_per_page, lowest_lane, only }
 
 // The pattern is `origin + step * lane` modulo 2^32, so that a step can go down as well as up.
 pub type Series { origin: u32 = 0, step: u32 = 0, listed: Box<[u32; lanes_per_page]>? = none }
@@ -99,16 +99,4 @@ pub inline fn WideSeries.set(edit self, lane: Lane, number: u64, kept: Lanes) {
 
   @low.set(lane, u32.wrap(number), kept)
   @high.set(lane, u32(number >> 32), kept)
-}
-
-// Visits the lanes in order, with their numbers.
-pub inline fn WideSeries.each(self, lanes: Lanes, visit: fn(Lane, u64)) {
-  if @low.listed is none and @high.only_number() is some(high) {
-    (origin, step) = (@low.origin, @low.step)
-    for lane in lanes_in(lanes) {
-      visit(lane, (u64(high) << 32) | u64(origin +% step *% u32(lane)))
-    }
-  } else {
-    for lane in lanes_in(lanes) { visit(lane, @get(lane)) }
-  }
 }

@@ -1,4 +1,4 @@
-import ./cells { all_lanes, only }
+import ./cells { all_lanes, only, lanes_in }
 
 // Small numbers often fall into a pattern by chance.
 type Step = set(Lane, u64) | set_small(Lane, Bool) | forget(Lanes)
@@ -35,9 +35,8 @@ test "evenly spaced numbers aren't listed" {
 }
 
 test "wide numbers carry on past 32 bits" {
-  var series = WideSeries(), visited = List<u64>()
+  var series = WideSeries()
   first = each(u64(5), (u64(1) << 32) - 30, u64(1) << 40)
   for lane in 0..lanes_per_page { series.set(lane, first + u64(lane), only(lane) - 1) }
-  series.each(all_lanes, (_, number) => visited.push(number))
-  expect visited == List.filled_by(lanes_per_page, lane => first + u64(lane))
+  for lane in 0..lanes_per_page { expect series.get(lane) == first + u64(lane) }
 }

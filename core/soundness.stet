@@ -75,7 +75,7 @@ spec fn displays_agree(pages: [Page], displays: DisplayTable) -> Bool {
     }
 }
 
-spec fn display_in(pages: [Page], cell: Cell) -> DisplayNumber {
+pub spec fn display_in(pages: [Page], cell: Cell) -> DisplayNumber {
   if page_of(cell) < pages.size {
     pages[page_of(cell)].display_numbers.get(lane_of(cell))
   } else {

@@ -32,6 +32,17 @@ pub spec fn has_set(pages: [Page], values: [Int], before: [Int], sources: [Cell]
     and every source in sources { can_fire(pages, source) }
 }
 
+pub spec fn lists_changed_displays(
+  pages: [Page],
+  values: [Int],
+  before: [Int],
+  groups: [Group],
+) -> Bool {
+  every cell: Cell {
+    covers(groups, cell) == (is_shown(pages, cell) and has_changed(values, before, cell))
+  }
+}
+
 spec fn reads_from(pages: [Page], formula: Cell, group: Group) -> Bool {
   any input: Cell { group.has(input) and reads(pages, formula, input) }
 }
@@ -78,8 +89,7 @@ proof fn a_turn_keeps_it_under_way(
   }
 
   claim is_under_way(pages, values, before, queue)
-
-  prove every cell: Cell {
+  claim every cell: Cell {
     has_changed(values, before, cell)
       == (has_changed(earlier_values, before, cell) or changed.has(cell))
   }

@@ -9,15 +9,15 @@ import ./heap { Page }
 import ./queue { Queue }
 import ./report { Report }
 import ./rules { gives }
-import ./wiring { can_fire, inputs_of, is_active, rank_of, reads, rule_of }
+import ./wiring { can_fire, inputs_of, is_active, is_shown, rank_of, reads, rule_of }
 import ./wiring { comes_before, inputs_come_first, is_wired }
 
 // The space that updates work in, which is kept so that they needn't allocate.
 pub type Updater {
   queue: Queue = Queue(),
   workspace: Workspace = Workspace(),
-  // The cells with a display that the update has changed. The caller clears this.
-  pub changed_displays: List<Group> = [],
+  // The cells with a display that the last update changed.
+  pub readonly changed_displays: List<Group> = [],
 }
 
 pub spec fn Updater.is_idle(self) -> Bool { @queue.is_idle() }
@@ -45,10 +45,17 @@ internal fn Updater.update(
     if can_fire(pages, cell) { not has_changed(values, old values, cell) }
   }
 
+  claim lists_changed_displays(pages, values, before, @changed_displays)
+
+  @changed_displays.clear()
   @queue.cover(pages)
   for position, source in sources {
     invariant every cell: Cell {
       @queue.has(cell) == any i in 0..position { reads(pages, cell, sources[i]) }
+    }
+
+    invariant every cell: Cell {
+      covers(@changed_displays, cell) == (is_shown(pages, cell) and sources[..position].has(cell))
     }
 
     @pass_on(pages, group_of(source), edit report)
@@ -61,6 +68,7 @@ internal fn Updater.update(
   var inputs_read = 0, recalculations = 0
   loop {
     invariant @queue.is_sorted(pages) and is_under_way(pages, values, before, @queue)
+    invariant lists_changed_displays(pages, values, before, @changed_displays)
 
     spec earlier_queue = @queue
     spec earlier_values = values
@@ -96,6 +104,11 @@ inline fn Updater.pass_on(edit self, pages: [Page], changed: Group, edit report:
   claim @queue.is_still_sorted(old @queue, pages)
   claim every cell: Cell {
     @queue.has(cell) == ((old @queue).has(cell) or reads_from(pages, cell, changed))
+  }
+
+  claim every cell: Cell {
+    covers(@changed_displays, cell)
+      == (covers(old @changed_displays, cell) or (is_shown(pages, cell) and changed.has(cell)))
   }
 
   proof subscribers_are_readers(pages, changed)
