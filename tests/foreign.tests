@@ -25,3 +25,15 @@ test "a handle from a graph with another id is refused, and changes nothing" {
   expect besiktas.value(delay.signal) == 9
   expect besiktas.set(delay, 10) == [Frame { display, value: 10 }]
 }
+
+test "a handle from a larger graph with the same id is refused, and doesn't panic" {
+  var large = Graph(), small = Graph()
+  _ = small.show(small.constant(0))
+  sources = List.filled_by(200, value => large.source(value))
+  displays = sources.map(source => large.show(source.signal))
+  expect small.value(sources[199].signal) fails :released
+  expect small.set(sources[199], 1) fails :released
+  expect small.release(sources[199].signal) fails :released
+  expect small.shown(displays[199]) fails :closed
+  expect small.close(displays[199]) fails :closed
+}

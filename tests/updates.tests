@@ -46,7 +46,10 @@ test "a released signal is refused, even after another has taken its place" {
   graph.release(gone.signal)
   other = graph.source(2)
   expect graph.value(gone.signal) fails :released
+  expect graph.is_constant(gone.signal) fails :released
+  expect graph.show(gone.signal) fails :released
   expect graph.set(gone, 3) fails :released
+  expect graph.set_together([(other, 3), (gone, 3)]) fails :released
   expect graph.end(gone) fails :released
   expect graph.release(gone.signal) fails :released
   expect graph.formula([other.signal, gone.signal], sum) fails :released
