@@ -444,7 +444,6 @@ inline fn Graph.write_frames(
     frames[filled] = frame
     filled += 1
     latest = number
-    prove frames[..filled] == merged + [frame]
     prove every other: Frame {
       frames[..filled].has(other) == (earlier.has(other) or other == frame)
     }

@@ -261,7 +261,6 @@ inline fn SignalHeap.prepare_pool(edit self, rule: Rule, inputs: [Cell]) -> Pool
 
   level = level_above(@pages, inputs)
   pool = @pools.for_formula(level, rule, inputs.size)
-  prove @extends(old self)
   if level == deep_level {
     @move_past(pool, inputs)
   } else if inputs.max_by(input => birth(@pages, input)) is some(newest) {

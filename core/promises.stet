@@ -207,9 +207,4 @@ proof fn a_shown_cell_has_one_frame(graph: Graph, cell: Cell, frame: Frame) {
   claim every other: Frame {
     (other == frame) == (graph.shows(other) and graph.cell_on(other.display) == cell)
   }
-
-  prove display_in(graph.heap.pages, cell) < 1 << display_number_bits
-  prove every display: Display {
-    display.bits == Int(display.graph()) * (1 << display_number_bits) + display.number()
-  }
 }

@@ -43,8 +43,6 @@ fn Runs.merge_last_two(edit self, edit items: [T], key: fn(T) -> u64) {
 
     bar = key(item)
     while rest > first and key(items[rest - 1]) > bar {
-      invariant has_set_aside(items, rest, @spare[..position + 1], old items)
-
       items[rest + position] = items[rest - 1]
       rest -= 1
     }

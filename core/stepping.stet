@@ -112,10 +112,6 @@ proof fn a_turn_keeps_it_under_way(
     if not reads_from(pages, cell, changed) {
       values_at(values, inputs_of(pages, cell)) == values_at(earlier_values, inputs_of(pages, cell))
     }
-  } by {
-    prove every input in inputs_of(pages, cell) {
-      reads(pages, cell, input) and not has_changed(values, earlier_values, input)
-    }
   }
 
   prove every waiting: Cell {

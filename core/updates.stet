@@ -68,6 +68,8 @@ internal fn Updater.update(
   var inputs_read = 0, recalculations = 0
   loop {
     invariant @queue.is_sorted(pages) and is_under_way(pages, values, before, @queue)
+
+    // A cell changes at most once, so a display that has been listed stays changed.
     invariant lists_changed_displays(pages, values, before, @changed_displays)
 
     spec earlier_queue = @queue
