@@ -9,6 +9,10 @@
   can only be found by doing the work that it saved, since a formula whose value stays the same
   doesn't pass an update on. So the report gives two numbers that can be known: how many removed
   formulas were still being fed by a source, and a lower bound on the recalculations avoided since.
+- **Is a finished formula frozen or removed, if only a display still needs it?** Taken as removed,
+  since the display keeps just its value. So a program that releases each formula once it's shown
+  sees no frozen formulas in the report. It could instead count as frozen then, and as removed once
+  its display has closed.
 - **Has a source ended if the program lets go of it?** Taken as yes, since nothing can set it again.
 - **What is a value?** Taken as one 64-bit integer, so that it fits in the simulated heap.
 - **Do the moments of automatic collections count as answers?** Taken as no. They follow the heap's
@@ -37,8 +41,6 @@
 - A fold doesn't step when it's made, but only on later changes.
 - Ending a source twice is harmless. Releasing a signal or closing a display twice fails.
 - A formula with no inputs is frozen at the next collection.
-- A formula that nothing needs is still recalculated until it's collected, so its function has to
-  cope with its inputs' later values.
 - The savings in the report stop growing at their largest value, instead of overflowing.
 - `heap_words` counts 3 words for a signal, 1 for each input of a formula that isn't frozen, and 1
   for a display. A second display of a signal takes 4 more, and one that outlives its signal takes

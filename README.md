@@ -56,6 +56,8 @@ without. Build and run it with `stet build demo/main.stet -o tmp/demo && tmp/dem
 
 - You hold each signal that you make until you `release` it. Dropping the handle isn't enough.
 - A formula takes a named function. To store arguments with it, write `delayed(_, due)`.
+- A formula that nothing needs is still recalculated until it's collected. So its function has to
+  cope with its inputs' later values, such as a countdown that reaches zero, without panicking.
 - Setting a source to the value that it has does nothing. To count events, set it to a number that
   changes each time.
 - A call on a released signal, an ended source or a closed display fails with `:released`, `:ended`
@@ -77,6 +79,9 @@ done. Two more numbers measure the waste:
   on a single live signal, such as a countdown on a clock. It leaves out those further down a
   removed branch.
 
+A finished formula that only a display needs counts as removed, and not as frozen, since the display
+keeps just its value.
+
 ## How it works
 
 The graph lives in a simulated heap (core/heap.stet) of pages, each with 64 cells. Formulas that
@@ -97,7 +102,9 @@ backward from the displays and the held signals. It sweeps each page in place:
 The call that collects waits for the whole collection. If a pause matters, use `Graph(:manual)` and
 collect between frames. The heap can hold 2^32 cells, and a graph can open 2^48 displays in its life
 (a million a second for nearly nine years). The program panics beyond either. A page that has
-emptied is used again, but its memory isn't given back until the graph is dropped.
+emptied is used again, but its memory isn't given back until the graph is dropped. Cells never
+move, so formulas that are 32 or more deep can each keep a page of about 6 KB, if they form a chain
+and outlast all that were made between them.
 
 ## Speed
 
@@ -124,6 +131,9 @@ on a shared machine, where others took up to twice as long.
 The fast cases are formulas with one to three inputs that are fewer than 32 formulas from their
 sources. A function with no stored arguments is fastest, since a page then shares one copy of it.
 
+A larger heap is collected less often, so more is wasted in between. With one boat leaving on each
+tick, a million idle formulas elsewhere raise a tick to about 1,400 recalculations, or 3 µs.
+
 ## What's proved and what's tested
 
 **Proved,** for every graph that a program can build. The claims are on `Graph` and its calls, in
@@ -133,11 +143,14 @@ core/graph.stet, and those on the type also bind any call that's added later.
   again. After any run of `set`, `set_together`, `end`, `release` and `close` on both, with
   collections of the first at any points, each open display and held signal has the same value in
   both (core/two_runs.stet). Runs that add a signal or open a display on the way are only tested.
+- **An update's frames are right.** Each open display whose value changed gets a frame with its new
+  value, and there's no frame for any other display or value.
 - **A held signal keeps its state,** whether or not it's displayed. It can be read until it's
   released, and only an update changes its value. The same goes for a display, until it's closed.
 - **A formula is frozen only when all its inputs have finished.** While a source that hasn't ended
   can reach it, it keeps its function and all its inputs for as long as it's in the heap. A source
-  ends only when you end or release it.
+  ends only when you end or release it. A constant, a frozen formula or an ended source never
+  changes again.
 - **An update never mixes old and new inputs.** It gives the sources their new values. Each formula
   with a changed input takes one step, on the new values of all its inputs, and no other value
   changes.
@@ -146,18 +159,18 @@ core/graph.stet, and those on the type also bind any call that's added later.
 - **A handle that you've given up never reads or changes anything again,** and nor does one from a
   graph with another id. A call fails just when it's given one of those, or is asked to set an ended
   source, and then it changes nothing. Which `Problem` it fails with is only tested.
-- **A formula has the inputs that it was given,** until it's frozen. They stay in the heap, and come
-  before it in the order that updates and traces follow (core/wiring.stet, core/soundness.stet).
+- **A formula has the inputs that it was given, and that function or an equal one,** until it's
+  frozen or removed. It starts at its function of their values, or for a fold, at `initial`. A
+  display follows the signal that it was given. Inputs stay in the heap, and come before their
+  formula in the order that updates and traces follow (core/wiring.stet, core/soundness.stet).
 
 **The proofs stop here:**
 
 - They're about calls that return. They don't rule out a panic or an endless loop, whether in the
   package or in a formula's function.
-- They're about what `value` and `shown` read. That an update's frames match those values, and come
-  in order, is only tested.
-- They're about the function that's stored with a formula. That it's the one you gave is only
-  tested, as are a `formula`'s first value and the function that copies a signal to its second
-  display.
+- That an update's frames come in order, and that none is repeated, is only tested.
+- Two functions can be equal and still give different answers, if they store 0.0 and -0.0. That each
+  formula keeps its own is only tested.
 - They say nothing of the report, `heap_words`, the memory that's used, or when an automatic
   collection happens.
 
@@ -173,6 +186,7 @@ removes anything:
 Some of those runs have hundreds of boats, so that pages fill, empty and are used again. Other tests
 check what `heap_words` counts, that pages, ranks and the table of displays don't grow as boats come
 and go, and that a page which has run out of generations for its handles isn't filled again.
+tests/memory.tests checks that real memory doesn't grow as a rush of boats moves from pier to pier.
 test/large.stet runs graphs that are a million formulas deep and a million wide, and test/ferries.sh
 checks the values in the benchmark's frames against a known checksum.
 
