@@ -87,6 +87,11 @@ pub type Graph {
     every display: Display { @keeps_display(old self, display) }
   }
 
+  // So does a released signal, which other formulas may still read.
+  claim every pub method except [set, set_together] {
+    mirroring.agree_on(old @heap.pages, @heap.values, old @heap.values)
+  }
+
   // A source can be set until the program ends it.
   claim every pub method except [end, release] {
     every each: Source {
