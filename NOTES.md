@@ -1,47 +1,58 @@
 # Notes
 
 ## Open questions
-- **Should two graphs refuse each other's handles even if I give them no ids?** Taken as no. `Graph()`
-  could only get an id of its own from `Random`. Every program that imports the package would then
-  have to grant that port, and two graphs that are given the same calls would no longer give equal
-  frames. So the caller chooses the id, and graphs that share one still accept each other's handles.
-- **What does the report count as wasted recalculation?** The exact number that a collection saves
-  can only be found by doing the work that it saved, since a formula whose value stays the same
-  doesn't pass an update on. So the report gives two numbers that can be known: how many removed
-  formulas were still being fed by a source, and a lower bound on the recalculations avoided since.
-- **Is a finished formula frozen or removed, if only a display still needs it?** Taken as removed,
-  since the display keeps just its value. So a program that releases each formula once it's shown
-  sees no frozen formulas in the report. It could instead count as frozen then, and as removed once
-  its display has closed.
-- **Has a source ended if the program lets go of it?** Taken as yes, since nothing can set it again.
-- **What is a value?** Taken as one 64-bit integer, so that it fits in the simulated heap.
-- **Do the moments of automatic collections count as answers?** Taken as no. They follow the heap's
-  size, so a change of layout moves them, along with `heap_words` and the report's totals. Values
-  and frames never depend on them.
+- **Which problem does an update report if it has several, and none is a loop?** Taken as the first
+  that's listed, with the sources before the switches, and a switch before the signal that it's
+  given. So pointing a locked switch at a released signal fails as locked.
 
 ## Rules that must always hold
 1. Every display shows the same sequence of values, whether or not there's a collection, and
    whenever it happens.
 2. A signal that I still hold keeps its state, even when nothing displays it.
-3. A formula is frozen only when all its inputs have ended or been frozen.
+3. A formula is frozen only when all its inputs have ended or been frozen. An unlocked switch is
+   never frozen, and nor is anything that depends on it.
 4. A display never shows a value that was worked out from a mix of old and new inputs.
 5. After a collection, nothing is left that can't change a display or a signal that I hold, and
-   every formula whose inputs have all finished is a constant.
+   every formula or locked switch whose inputs have all finished is a constant.
 6. A handle that I've given up never reads or changes anything again.
 7. The report never claims more savings than there were.
 8. A handle from a graph with another id never reads or changes anything.
-9. A signal that lasts doesn't keep the memory of the subscribers that a collection has removed.
+9. A signal that lasts doesn't keep the memory of the subscribers that a collection has removed, or of
+   the switches that have been pointed elsewhere.
+10. After every call, a switch has the value of the signal that it was last given, and no signal
+    depends on itself.
+11. An update is refused as a loop only if it would really make one, whether or not there have been
+    collections.
+12. Only pointing a switch gives a signal another input.
 
 ## Other rules
+The owner has settled these six:
+- Two graphs refuse each other's handles only if I give them different ids.
+- The report measures waste by how many removed formulas a source was still feeding, and by a lower
+  bound on the recalculations avoided since.
+- A finished formula that only a display needs counts as removed, and not as frozen.
+- A source has ended once I release it.
+- A value is one 64-bit integer.
+- The moments of automatic collections aren't answers. A change of layout may move them, along with
+  `heap_words` and the report's totals, but never a value or a frame.
+
+The rest:
 - An update's frames come in the order that their displays were opened, at most one for each.
 - Two graphs that have the same id and are given the same calls give equal frames, however each is
   collected. Their signals' handles may differ.
 - A display's first value isn't a frame. It's read with `shown`.
-- If `set_together` lists a source twice, the last value is used.
+- If an update lists a source or a switch twice, the last entry is used. Every entry's handles are
+  checked. A switch whose last entry is the signal that it already follows isn't pointed at all.
+- Pointing a switch may take time for the signals above and below it, but not for the rest of the
+  graph. Memory and the time of an update don't grow with how often switches have been pointed.
+- A removed formula counts as wasteful if an unlocked switch could still reach it, as it does if a
+  source could.
 - A fold doesn't step when it's made, but only on later changes.
-- Ending a source twice is harmless. Releasing a signal or closing a display twice fails.
+- Ending a source or locking a switch twice is harmless. Releasing a signal or closing a display
+  twice fails.
 - A formula with no inputs is frozen at the next collection.
 - The savings in the report stop growing at their largest value, instead of overflowing.
 - `heap_words` counts 3 words for a signal, 1 for each input of a formula that isn't frozen, and 1
   for a display. A second display of a signal takes 4 more, and one that outlives its signal takes
   3. It leaves out vacant cells and subscriptions, so it isn't the memory that the graph takes.
+  A switch counts as a formula with one input.
