@@ -12,6 +12,7 @@ pub type GraphId = graph.GraphId
 pub type Collection = graph.Collection
 pub type Signal = graph.Signal
 pub type Source = graph.Source
+pub type Switch = graph.Switch
 pub type Display = graph.Display
 pub type Frame = graph.Frame
 pub type Problem = graph.Problem

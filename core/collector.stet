@@ -1,8 +1,9 @@
 // A collection traces the graph in both directions, and then sweeps each page.
 //
-// The forward trace starts at the sources that can still fire, and finds what's changeable. The
-// backward trace starts at the displays and the held signals, and finds what's needed. The forward
-// one has to come first, because a formula that can't change no longer needs its inputs.
+// The forward trace starts at the sources that can still fire and the switches that can still be
+// pointed, and finds what's changeable. The backward trace starts at the displays and the held
+// signals, and finds what's needed. The forward one has to come first, because a formula that can't
+// change no longer needs its inputs.
 part sweeping
 
 import ./cells { Cell, Lane, Lanes, PageNumber, has_lane, is_marked, lanes_in, lane_of, page_of }

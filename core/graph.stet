@@ -25,11 +25,15 @@ pub type Signal { graph: GraphId, handle: Handle }
 // A signal that the program sets.
 pub type Source { pub readonly signal: Signal }
 
+// A signal that follows another, and can be pointed at a different one until it's locked.
+pub type Switch { pub readonly signal: Signal }
+
 // A visible output. It keeps its signal alive until it's closed.
 pub type Display { bits: u64 }
 
 Signal is Equal
 Source is Equal
+Switch is Equal
 Display is Equal
 
 // A new value for a display to show.
@@ -177,6 +181,12 @@ pub fn Graph.fold(
   signal
 }
 
+// Adds a signal that always has the value of the one that it follows, which at first is `target`.
+pub fn Graph.switch(edit self, target: Signal) -> Switch fails Problem {
+  handle = @heap.add_switch(@cell_of(target))
+  Switch { signal: @hold(handle) }
+}
+
 pub fn Graph.value(self, signal: Signal) -> Int fails Problem {
   claim succeeds == @holds(signal)
   claim if succeeds { result == @value_of(signal) }
@@ -243,8 +253,15 @@ pub fn Graph.end(edit self, source: Source) fails Problem {
   @pacer.note_garbage()
 }
 
+// Promises that a switch will never be pointed again. It goes on following its signal. Locking it
+// twice is harmless.
+pub fn Graph.lock(edit self, switch: Switch) fails Problem {
+  @heap.lock_switch(@cell_of(switch.signal))
+  @pacer.note_garbage()
+}
+
 // Gives up the program's hold on a signal. Whatever depends on it carries on. Releasing a source
-// also ends it, since nothing can set it any more.
+// also ends it, since nothing can set it any more, and releasing a switch locks it.
 pub fn Graph.release(edit self, signal: Signal) fails Problem {
   claim succeeds == (old self).holds(signal)
   claim if succeeds {
@@ -259,6 +276,7 @@ pub fn Graph.release(edit self, signal: Signal) fails Problem {
   @refuse_foreign(signal.graph)
   if not @heap.release(signal.handle) { fail :released }
   @heap.end_source(signal.handle.cell)
+  @heap.lock_switch(signal.handle.cell)
   @pacer.note_garbage()
 }
 

@@ -3,7 +3,7 @@
 // Every page has a rank, which is its pool's level, or higher if that's the deep one. A formula's
 // inputs are in pages of a lower rank, or in earlier lanes of its own deep page, and both updates
 // and traces rely on that order. It's part of `is_sound`, which every call is proved to keep.
-part soundness, reclaiming
+part switches, soundness, reclaiming
 
 import ./cells { Cell, Lanes, PageNumber, all_lanes, lanes_per_page, max_pages }
 import ./cells { has_lane, lane_of, lowest_lane, only, page_of }
@@ -34,6 +34,8 @@ pub data Page {
   signals: Lanes = 0,
   // The sources that haven't ended, or the formulas that haven't been frozen.
   active: Lanes = 0,
+  // The switches that can still be pointed.
+  unlocked: Lanes = 0,
   constants: Lanes = 0,
   holds: PageHandles = PageHandles(),
   // The cells that have an open display.

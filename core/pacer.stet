@@ -25,7 +25,7 @@ pub fn Pacer.after_collection(heap_words: Size, pages: Int) -> Pacer {
 
 pub fn Pacer.note_reads(edit self, count: Int) { @reads += count }
 
-// Until something is released, ended or closed, the graph isn't worth tracing again.
+// Until something has been given up, ended or locked, the graph isn't worth tracing again.
 pub fn Pacer.note_garbage(edit self) { @may_have_garbage = true }
 
 pub fn Pacer.is_due(self, heap_words: Size) -> Bool {

@@ -1,11 +1,12 @@
-// What a graph's updates and collections have done, in total since it was made.
+// What a graph's updates and collections have done, in total since it was made. A switch counts as
+// a formula.
 pub data Report {
   collections: Int = 0,
   signals_removed: Int = 0,
   formulas_frozen: Int = 0,
   words_freed: Int = 0,
-  // The removed formulas that a source could still reach. Without collection, each would have gone
-  // on being recalculated for nobody.
+  // The removed formulas that a source or an unlocked switch could still reach. Without collection,
+  // each would have gone on being recalculated for nobody.
   wasteful_formulas_removed: Int = 0,
   // The times that an update has called a formula's function.
   recalculations: Int = 0,

@@ -11,7 +11,7 @@ pub spec fn marks_changeable(pages: [Page], marks: [Lanes]) -> Bool {
     and every cell: Cell { is_marked(marks, cell) == can_change(pages, cell) }
 }
 
-// Marks the sources that can fire, along with everything that depends on them.
+// Marks the sources that can fire and the unlocked switches, along with all that depends on them.
 internal fn trace_forward(pages: [Page], order: [PageNumber]) -> List<Lanes> {
   proved require is_wired(pages), is_in_order(pages, order)
   claim marks_changeable(pages, result)
@@ -50,7 +50,7 @@ inline fn trace_page_forward(pages: [Page], number: PageNumber, edit changeable:
   }
 
   page = pages[number]
-  if page.formulas is :absent { changeable[number] |= page.active }
+  changeable[number] |= if page.formulas is :absent { page.active } else { page.unlocked }
 
   // This repeats if a formula has a subscriber in its own page.
   var followed: Lanes = 0
