@@ -100,3 +100,17 @@ pub inline fn mark(edit marks: [Lanes], group: Group) {
 
   marks[group.page] |= group.lanes
 }
+
+pub inline fn mark_each(cells: [Cell], edit marks: [Lanes]) {
+  claim every cell: Cell {
+    is_marked(marks, cell) == (is_marked(old marks, cell) or cells.has(cell))
+  }
+
+  for position, input in cells {
+    invariant every cell: Cell {
+      is_marked(marks, cell) == (is_marked(old marks, cell) or cells[..position].has(cell))
+    }
+
+    mark(edit marks, group_of(input))
+  }
+}

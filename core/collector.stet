@@ -117,6 +117,7 @@ inline fn sweep_page(
   report.formulas_frozen += (page.signals & finished & needed).count_ones()
   page.formulas.remove(finished, live)
   page.subscribers.retain(live, all_live)
+  page.followers.retain(live, all_live)
   page.signals &= needed
   page.active = live
   page.constants = needed & ~live

@@ -1,6 +1,6 @@
 // The formulas in a page. Most pages are batches, but one of assorted formulas can hold any.
 import ./batch { Batch, Scratch }
-import ./cells { Cell, Group, Lane, Lanes, cell_at, group_of, has_lane, is_marked, lanes_in, mark }
+import ./cells { Cell, Group, Lane, Lanes, cell_at, has_lane, is_marked, lanes_in, mark_each }
 import ./cells { lane_of, lanes_per_page, max_pages, value_at, values_at }
 import ./rules { Rule, clear_lanes, gives, in_lane, is_same_rule, item_in, put_in_lane }
 
@@ -126,20 +126,6 @@ pub inline fn Formulas.mark_inputs(self, lanes: Lanes, edit marks: [Lanes]) {
 
       mark_each(in_lane(formulas, lane).inputs, edit marks)
     }
-  }
-}
-
-inline fn mark_each(cells: [Cell], edit marks: [Lanes]) {
-  claim every cell: Cell {
-    is_marked(marks, cell) == (is_marked(old marks, cell) or cells.has(cell))
-  }
-
-  for position, input in cells {
-    invariant every cell: Cell {
-      is_marked(marks, cell) == (is_marked(old marks, cell) or cells[..position].has(cell))
-    }
-
-    mark(edit marks, group_of(input))
   }
 }
 

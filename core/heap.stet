@@ -8,6 +8,7 @@ part switches, soundness, reclaiming
 import ./cells { Cell, Lanes, PageNumber, all_lanes, lanes_per_page, max_pages }
 import ./cells { has_lane, lane_of, lowest_lane, only, page_of }
 import ./display_table { DisplayNumber, DisplayTable, display_number_bits }
+import ./followers { Followers }
 import ./formulas { Formulas }
 import ./page_handles { Handle, PageHandles }
 import ./pools { Level, Pool, PoolNumber, Pools, deep_level }
@@ -29,6 +30,7 @@ pub data Page {
   pool: PoolNumber = 0,
   formulas: Formulas = :absent,
   subscribers: Subscribers = Subscribers(),
+  followers: Followers = Followers(),
   in_use: Lanes = 0,
   // The other cells in use only have a value for a display to show.
   signals: Lanes = 0,

@@ -2,9 +2,24 @@
 part of heap
 
 internal fn SignalHeap.add_switch(edit self, target: Cell) -> Handle {
-  cell = @place_formula(:repeat, [target], @values[target])
-  @pages[page_of(cell)].unlocked |= only(lane_of(cell))
+  cell = @allocate(@prepare_pool(:repeat, [target]), @values[target])
+  @connect_switch(cell, target)
   @hold(cell)
+}
+
+fn SignalHeap.connect_switch(edit self, cell: Cell, target: Cell) {
+  follow(edit @pages, cell, target)
+  @pages[page_of(cell)].active |= only(lane_of(cell))
+  @pages[page_of(cell)].unlocked |= only(lane_of(cell))
+  @words += 1
+}
+
+// Makes the target a switch's input, and subscribes to it if it can change.
+fn follow(edit pages: [Page], switch: Cell, target: Cell) {
+  edit own = pages[page_of(switch)]
+  own.formulas.add(lane_of(switch), :repeat, [target], own.active & ~only(lane_of(switch)))
+  edit page = pages[page_of(target)]
+  if has_lane(page.active, lane_of(target)) { page.followers.add(lane_of(target), switch) }
 }
 
 // This does nothing to any other signal.

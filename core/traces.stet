@@ -1,5 +1,6 @@
 // The two traces of a collection. A trace's marks are a set of lanes for each page.
 import ./cells { Cell, Lane, Lanes, PageNumber, cell_at, has_lane, is_marked, lane_of, page_of }
+import ./cells { mark_each }
 import ./heap { Page }
 import ./wiring {
   can_change, can_fire, is_active, is_held, is_in_order, is_in_use, is_shown, is_wired,
@@ -70,7 +71,7 @@ inline fn trace_page_forward(pages: [Page], number: PageNumber, edit changeable:
     lanes = changeable[number] & ~followed
     followed |= lanes
     spec before = changeable
-    page.subscribers.mark_fed(lanes, edit changeable)
+    mark_readers(page, lanes, edit changeable)
     prove every lane: Lane {
       if has_lane(lanes, lane) {
         is_marked(before, cell_at(number, lane)) and can_change(pages, cell_at(number, lane))
@@ -85,6 +86,11 @@ inline fn trace_page_forward(pages: [Page], number: PageNumber, edit changeable:
       }
     }
   }
+}
+
+inline fn mark_readers(page: Page, lanes: Lanes, edit marks: [Lanes]) {
+  page.subscribers.mark_fed(lanes, edit marks)
+  if page.followers.has_any(lanes) { mark_each(page.followers.of(lanes), edit marks) }
 }
 
 spec fn marks_only_changeable(pages: [Page], marks: [Lanes]) -> Bool {

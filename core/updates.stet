@@ -117,6 +117,7 @@ inline fn Updater.pass_on(edit self, pages: [Page], changed: Group, edit report:
   page = pages[changed.page]
   @pass_to_linked(pages, changed)
   if page.subscribers.has_listed(changed.lanes) { @pass_to_listed(pages, changed, edit report) }
+  if page.followers.has_any(changed.lanes) { @pass_to_followers(pages, changed) }
 
   shown = changed.lanes & page.shown
   if shown != 0 {
@@ -189,6 +190,12 @@ fn Updater.pass_to_listed(edit self, pages: [Page], changed: Group, edit report:
 
   // This can grow with the square of the running time. It's a lower bound, so it may stop growing.
   report.recalculations_avoided = report.recalculations_avoided.saturating_add(savings)
+}
+
+fn Updater.pass_to_followers(edit self, pages: [Page], changed: Group) {
+  for switch in pages[changed.page].followers.of(changed.lanes) {
+    @queue.add(group_of(switch), pages)
+  }
 }
 
 inline fn Updater.add_groups(edit self, groups: [Group], pages: [Page]) {
