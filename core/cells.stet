@@ -65,6 +65,10 @@ pub spec fn covers(groups: [Group], cell: Cell) -> Bool {
   any group in groups { group.has(cell) }
 }
 
+pub inline fn push_cells(edit cells: List<Cell>, group: Group) {
+  for lane in lanes_in(group.lanes) { cells.push(cell_at(group.page, lane)) }
+}
+
 pub spec fn value_at(values: [Int], cell: Cell) -> Int {
   if cell < values.size { values[cell] } else { 0 }
 }

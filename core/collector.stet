@@ -21,8 +21,9 @@ internal fn collect(edit heap: SignalHeap, edit report: Report) {
   claim is_fully_collected(heap.pages, old heap.pages)
 
   order = heap.pages_in_order()
-  changeable = trace_forward(heap.pages, order)
-  needed = trace_backward(heap.pages, order, changeable)
+  switched = heap.switched_in_order()
+  changeable = trace_forward(heap.pages, order, switched)
+  needed = trace_backward(heap.pages, order, switched, changeable)
   sweep(edit heap.pages, order, changeable, needed, edit report)
   proof sweeping_is_safe(heap.pages, old heap.pages, changeable, needed)
 
@@ -118,6 +119,7 @@ inline fn sweep_page(
   page.formulas.remove(finished, live)
   page.subscribers.retain(live, all_live)
   page.followers.retain(live, all_live)
+  page.tiers.retain(live)
   page.signals &= needed
   page.active = live
   page.constants = needed & ~live

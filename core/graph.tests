@@ -116,3 +116,13 @@ test "ranks don't run out as deep formulas come and go" {
     graph.collect()
   }
 }
+
+test "a formula on a frozen switch isn't switched, even in a cell that was" {
+  var graph = Graph(:manual)
+  switch = graph.switch(graph.constant(1))
+  graph.release(graph.formula([switch.signal], plus(_, 1)))
+  graph.lock(switch)
+  graph.collect()
+  _ = graph.formula([switch.signal], plus(_, 1))
+  expect graph.heap.pages.all(page => page.tiers.switched == 0)
+}

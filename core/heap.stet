@@ -1,12 +1,13 @@
 // The simulated heap: pages of 64 cells, each of which holds one signal's value. Cells never move.
 //
 // Every page has a rank, which is its pool's level, or higher if that's the deep one. A formula's
-// inputs are in pages of a lower rank, or in earlier lanes of its own deep page, and both updates
-// and traces rely on that order. It's part of `is_sound`, which every call is proved to keep.
+// inputs are in pages of a lower rank, or in earlier lanes of its own deep page. But switches and
+// what depends on them come after all other cells, in the order of their tiers. Both updates and
+// traces rely on that order. It's part of `is_sound`, which every call is proved to keep.
 part switches, soundness, reclaiming
 
 import ./cells { Cell, Lanes, PageNumber, all_lanes, lanes_per_page, max_pages }
-import ./cells { has_lane, lane_of, lowest_lane, only, page_of }
+import ./cells { Group, has_lane, lane_of, lowest_lane, only, page_of, push_cells }
 import ./display_table { DisplayNumber, DisplayTable, display_number_bits }
 import ./followers { Followers }
 import ./formulas { Formulas }
@@ -15,6 +16,7 @@ import ./pools { Level, Pool, PoolNumber, Pools, deep_level }
 import ./rules { Rule }
 import ./series { WideSeries }
 import ./subscribers { Subscribers }
+import ./tiers { Tier, Tiers }
 import ./wiring { behaves_alike, can_fire, comes_before, is_wired, rank_of }
 import ./wiring { feeds, is_active, is_constant, is_formula, is_in_use, is_shown, reads }
 import ./wiring { has_no_repeats, has_same_graph, is_in_order }
@@ -28,6 +30,7 @@ pub type Rank = u32
 pub data Page {
   rank: Rank = 0,
   pool: PoolNumber = 0,
+  tiers: Tiers = Tiers(),
   formulas: Formulas = :absent,
   subscribers: Subscribers = Subscribers(),
   followers: Followers = Followers(),
@@ -185,7 +188,7 @@ internal fn SignalHeap.close(edit self, display: DisplayNumber) -> Bool {
   true
 }
 
-// The pages that are in use, with inputs before the formulas that depend on them.
+// The pages that are in use, in order of rank.
 internal fn SignalHeap.pages_in_order(self) -> List<PageNumber> {
   proved require @is_sound()
   claim is_in_order(@pages, result) and @has_used_pages(result)
@@ -301,6 +304,8 @@ inline fn SignalHeap.connect(edit self, cell: Cell, take rule: Rule, inputs: [Ce
   @pages[number].formulas.add(lane, rule, inputs, @pages[number].active)
   @pages[number].active |= only(lane)
   subscribe(edit @pages, cell, inputs)
+  tier = highest_tier(@pages, inputs)
+  if tier > 0 { @pages[number].tiers.set(lane, tier + 1) }
   @words += inputs.size
   prove every other: Cell { other == cell or behaves_alike(@pages, old @pages, other) }
   prove every formula: Cell {

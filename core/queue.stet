@@ -1,9 +1,9 @@
-// The cells that an update has yet to visit. It gives them back in the heap's order, so that each
-// formula is recalculated once, and only after all of its inputs.
+// The cells that an update has yet to visit, apart from the switched ones. It gives them back in
+// order of rank.
 import ./cells { Cell, Group, Lanes, PageNumber, has_lane, lane_of, lowest_lane, only, page_of }
 import ./heap { Page, Rank }
 import ./pools { deep_level }
-import ./wiring { comes_before, has_no_repeats }
+import ./wiring { ranks_before, has_no_repeats }
 
 // A page is queued if it has lanes here. `next` is the page behind it, unless it's the last.
 data Entry { lanes: Lanes = 0, next: PageNumber = 0 }
@@ -107,12 +107,12 @@ pub spec fn Queue.rank_reached(self, pages: [Page]) -> Int {
   if @current is some(page) and page < pages.size { pages[page].rank } else { 0 }
 }
 
-// Whether the group's cells are waiting, and nothing that comes before them is.
+// Whether the group's cells are waiting, and nothing that ranks before them is.
 pub spec fn Queue.can_give(self, group: Group, pages: [Page]) -> Bool {
   every cell: Cell {
     if group.has(cell) {
       @has(cell) and every other: Cell {
-        if @has(other) { not comes_before(pages, other, cell) }
+        if @has(other) { not ranks_before(pages, other, cell) }
       }
     }
   }

@@ -48,47 +48,47 @@ spec fn reads_from(pages: [Page], formula: Cell, group: Group) -> Bool {
 }
 
 // Each cell is either waiting or up to date, and none was recalculated too early.
-spec fn is_under_way(pages: [Page], values: [Int], before: [Int], queue: Queue) -> Bool {
+spec fn is_under_way(pages: [Page], values: [Int], before: [Int], agenda: Agenda) -> Bool {
   (every cell: Cell {
-    if queue.has(cell) {
+    if agenda.has(cell) {
       has_changed_input(pages, values, before, cell) and not has_changed(values, before, cell)
     }
   })
     and (every cell: Cell {
-      queue.has(cell) or is_up_to_date(pages, values, before, cell)
+      agenda.has(cell) or is_up_to_date(pages, values, before, cell)
     })
     and every done: Cell {
       every waiting: Cell {
         if has_changed_input(pages, values, before, done)
-            and not queue.has(done)
-            and queue.has(waiting) {
+            and not agenda.has(done)
+            and agenda.has(waiting) {
           not comes_before(pages, waiting, done)
         }
       }
     }
 }
 
-// One turn of an update's loop takes `group` from the queue, and changes the cells in `changed`.
+// One turn of an update's loop takes `group` from the agenda, and changes the cells in `changed`.
 proof fn a_turn_keeps_it_under_way(
   pages: [Page],
   before: [Int],
   earlier_values: [Int],
-  earlier_queue: Queue,
+  earlier_agenda: Agenda,
   group: Group,
   changed: Group,
   values: [Int],
-  queue: Queue,
+  agenda: Agenda,
 ) {
-  require inputs_come_first(pages), is_under_way(pages, earlier_values, before, earlier_queue)
-  require earlier_queue.can_give(group, pages)
+  require inputs_come_first(pages), is_under_way(pages, earlier_values, before, earlier_agenda)
+  require earlier_agenda.can_give(group, pages)
   require changed.page == group.page, group.has_changes(changed.lanes, values, earlier_values)
   require has_stepped(pages, values, earlier_values, group)
   require every cell: Cell {
-    queue.has(cell)
-      == ((earlier_queue.has(cell) and not group.has(cell)) or reads_from(pages, cell, changed))
+    agenda.has(cell)
+      == ((earlier_agenda.has(cell) and not group.has(cell)) or reads_from(pages, cell, changed))
   }
 
-  claim is_under_way(pages, values, before, queue)
+  claim is_under_way(pages, values, before, agenda)
   claim every cell: Cell {
     has_changed(values, before, cell)
       == (has_changed(earlier_values, before, cell) or changed.has(cell))
@@ -103,7 +103,7 @@ proof fn a_turn_keeps_it_under_way(
   prove every cell: Cell {
     if reads_from(pages, cell, changed) {
       not group.has(cell)
-        and (earlier_queue.has(cell) or not has_changed_input(pages, earlier_values, before, cell))
+        and (earlier_agenda.has(cell) or not has_changed_input(pages, earlier_values, before, cell))
         and not can_fire(pages, cell)
     }
   }
@@ -115,9 +115,9 @@ proof fn a_turn_keeps_it_under_way(
   }
 
   prove every waiting: Cell {
-    if queue.has(waiting) {
-      earlier_queue.has(waiting) or any input: Cell {
-        earlier_queue.has(input) and comes_before(pages, input, waiting)
+    if agenda.has(waiting) {
+      earlier_agenda.has(waiting) or any input: Cell {
+        earlier_agenda.has(input) and comes_before(pages, input, waiting)
       }
     }
   }

@@ -11,6 +11,7 @@ fn SignalHeap.connect_switch(edit self, cell: Cell, target: Cell) {
   follow(edit @pages, cell, target)
   @pages[page_of(cell)].active |= only(lane_of(cell))
   @pages[page_of(cell)].unlocked |= only(lane_of(cell))
+  @pages[page_of(cell)].tiers.set(lane_of(cell), tier_in(@pages, target) + 1)
   @words += 1
 }
 
@@ -25,4 +26,25 @@ fn follow(edit pages: [Page], switch: Cell, target: Cell) {
 // This does nothing to any other signal.
 internal fn SignalHeap.lock_switch(edit self, cell: Cell) {
   @pages[page_of(cell)].unlocked &= ~only(lane_of(cell))
+}
+
+// The switched cells, with inputs before the formulas that depend on them.
+internal fn SignalHeap.switched_in_order(self) -> List<Cell> {
+  var switched = List<Cell>()
+  for page in @used_pages {
+    push_cells(edit switched, Group { page, lanes: @pages[page].tiers.switched })
+  }
+
+  switched.sort_by_int(cell => tier_in(@pages, cell))
+  switched
+}
+
+pub inline fn tier_in(pages: [Page], cell: Cell) -> Tier {
+  pages[page_of(cell)].tiers.get(lane_of(cell))
+}
+
+inline fn highest_tier(pages: [Page], inputs: [Cell]) -> Tier {
+  var highest: Tier = 0
+  for input in inputs { highest = max(highest, tier_in(pages, input)) }
+  highest
 }

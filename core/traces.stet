@@ -1,6 +1,9 @@
 // The two traces of a collection. A trace's marks are a set of lanes for each page.
+//
+// They follow the heap's order, so they take the pages in `order` a page at a time, and the
+// `switched` cells, which come after all others, one at a time.
 import ./cells { Cell, Lane, Lanes, PageNumber, cell_at, has_lane, is_marked, lane_of, page_of }
-import ./cells { mark_each }
+import ./cells { mark_each, only }
 import ./heap { Page }
 import ./wiring {
   can_change, can_fire, is_active, is_held, is_in_order, is_in_use, is_shown, is_wired,
@@ -13,7 +16,7 @@ pub spec fn marks_changeable(pages: [Page], marks: [Lanes]) -> Bool {
 }
 
 // Marks the sources that can fire and the unlocked switches, along with all that depends on them.
-internal fn trace_forward(pages: [Page], order: [PageNumber]) -> List<Lanes> {
+internal fn trace_forward(pages: [Page], order: [PageNumber], switched: [Cell]) -> List<Lanes> {
   proved require is_wired(pages), is_in_order(pages, order)
   claim marks_changeable(pages, result)
 
@@ -30,6 +33,11 @@ internal fn trace_forward(pages: [Page], order: [PageNumber]) -> List<Lanes> {
     }
 
     trace_page_forward(pages, number, edit changeable)
+  }
+
+  for cell in switched {
+    lanes = changeable[page_of(cell)] & only(lane_of(cell))
+    mark_readers(pages[page_of(cell)], lanes, edit changeable)
   }
 
   prove every cell: Cell { is_traced_forward(pages, changeable, cell) }
@@ -153,11 +161,18 @@ pub spec fn marks_needed(pages: [Page], marks: [Lanes]) -> Bool {
 }
 
 // Marks the roots, along with the inputs of whatever is both needed and changeable.
-internal fn trace_backward(pages: [Page], order: [PageNumber], changeable: [Lanes]) -> List<Lanes> {
+internal fn trace_backward(
+  pages: [Page],
+  order: [PageNumber],
+  switched: [Cell],
+  changeable: [Lanes],
+) -> List<Lanes> {
   proved require is_wired(pages), is_in_order(pages, order), marks_changeable(pages, changeable)
   claim marks_needed(pages, result)
 
   var needed = List.filled(pages.size, u64(0))
+  for cell in reverse switched { trace_cell_backward(pages, cell, changeable, edit needed) }
+
   for position, number in reverse order {
     invariant needed.size == pages.size and marks_only_needed(pages, needed)
     invariant every cell: Cell {
@@ -174,6 +189,23 @@ internal fn trace_backward(pages: [Page], order: [PageNumber], changeable: [Lane
   needed
 }
 
+inline fn trace_cell_backward(
+  pages: [Page],
+  cell: Cell,
+  changeable: [Lanes],
+  edit needed: [Lanes],
+) {
+  (number, lane) = (page_of(cell), lane_of(cell))
+  needed[number] |= roots_in(pages[number], changeable[number]) & only(lane)
+  if has_lane(needed[number] & changeable[number], lane) {
+    pages[number].formulas.mark_inputs(only(lane), edit needed)
+  }
+}
+
+inline fn roots_in(page: Page, changeable: Lanes) -> Lanes {
+  page.holds.in_use | (page.shown & changeable)
+}
+
 inline fn trace_page_backward(
   pages: [Page],
   number: PageNumber,
@@ -188,7 +220,7 @@ inline fn trace_page_backward(
   }
 
   page = pages[number]
-  needed[number] |= page.holds.in_use | (page.shown & changeable[number])
+  needed[number] |= roots_in(page, changeable[number])
 
   // This repeats if a formula has an input in its own page.
   var followed: Lanes = 0

@@ -6,7 +6,7 @@ import ./cells { cell_at, covers, group_of, has_lane, lane_of, lanes_in, lowest_
 import ./cells { has_changed, value_at, values_at }
 import ./formulas { Workspace }
 import ./heap { Page }
-import ./queue { Queue }
+import ./agenda { Agenda }
 import ./report { Report }
 import ./rules { gives }
 import ./wiring { can_fire, inputs_of, is_active, is_shown, rank_of, reads, rule_of }
@@ -14,13 +14,13 @@ import ./wiring { comes_before, inputs_come_first, is_wired }
 
 // The space that updates work in, which is kept so that they needn't allocate.
 pub type Updater {
-  queue: Queue = Queue(),
+  agenda: Agenda = Agenda(),
   workspace: Workspace = Workspace(),
   // The cells with a display that the last update changed.
   pub readonly changed_displays: List<Group> = [],
 }
 
-pub spec fn Updater.is_idle(self) -> Bool { @queue.is_idle() }
+pub spec fn Updater.is_idle(self) -> Bool { @agenda.is_idle() }
 
 pub fn Updater.new() -> Updater {
   claim result.is_idle()
@@ -48,10 +48,10 @@ internal fn Updater.update(
   claim lists_changed_displays(pages, values, before, @changed_displays)
 
   @changed_displays.clear()
-  @queue.cover(pages)
+  @agenda.cover(pages)
   for position, source in sources {
     invariant every cell: Cell {
-      @queue.has(cell) == any i in 0..position { reads(pages, cell, sources[i]) }
+      @agenda.has(cell) == any i in 0..position { reads(pages, cell, sources[i]) }
     }
 
     invariant every cell: Cell {
@@ -62,19 +62,19 @@ internal fn Updater.update(
   }
 
   prove every cell: Cell {
-    @queue.has(cell) == has_changed_input(pages, values, before, cell)
+    @agenda.has(cell) == has_changed_input(pages, values, before, cell)
   }
 
   var inputs_read = 0, recalculations = 0
   loop {
-    invariant @queue.is_sorted(pages) and is_under_way(pages, values, before, @queue)
+    invariant @agenda.is_sorted(pages) and is_under_way(pages, values, before, @agenda)
 
     // A cell changes at most once, so a display that has been listed stays changed.
     invariant lists_changed_displays(pages, values, before, @changed_displays)
 
-    spec earlier_queue = @queue
+    spec earlier_agenda = @agenda
     spec earlier_values = values
-    group = @queue.pop(pages) else break
+    group = @agenda.pop(pages) else break
     prove every cell: Cell {
       if group.has(cell) { is_active(pages, cell) and not can_fire(pages, cell) }
     }
@@ -89,7 +89,7 @@ internal fn Updater.update(
     changed = Group { page: group.page, lanes: outcome.changed }
     if changed.lanes != 0 { @pass_on(pages, changed, edit report) }
     proof a_turn_keeps_it_under_way(
-      pages, before, earlier_values, earlier_queue, group, changed, values, @queue,
+      pages, before, earlier_values, earlier_agenda, group, changed, values, @agenda,
     )
   }
 
@@ -98,14 +98,14 @@ internal fn Updater.update(
 }
 
 inline fn Updater.pass_on(edit self, pages: [Page], changed: Group, edit report: Report) {
-  proved require is_wired(pages), @queue.accepts(changed.page, pages)
+  proved require is_wired(pages), @agenda.accepts(changed.page, pages)
   proved require every cell: Cell {
     if changed.has(cell) { is_active(pages, cell) }
   }
 
-  claim @queue.is_still_sorted(old @queue, pages)
+  claim @agenda.is_still_sorted(old @agenda, pages)
   claim every cell: Cell {
-    @queue.has(cell) == ((old @queue).has(cell) or reads_from(pages, cell, changed))
+    @agenda.has(cell) == ((old @agenda).has(cell) or reads_from(pages, cell, changed))
   }
 
   claim every cell: Cell {
@@ -126,11 +126,11 @@ inline fn Updater.pass_on(edit self, pages: [Page], changed: Group, edit report:
 }
 
 inline fn Updater.pass_to_linked(edit self, pages: [Page], changed: Group) {
-  proved require feeds_upward(pages, changed.page), @queue.accepts(changed.page, pages)
-  claim @queue.is_still_sorted(old @queue, pages)
+  proved require feeds_upward(pages, changed.page), @agenda.accepts(changed.page, pages)
+  claim @agenda.is_still_sorted(old @agenda, pages)
   claim every cell: Cell {
-    @queue.has(cell)
-      == ((old @queue).has(cell)
+    @agenda.has(cell)
+      == ((old @agenda).has(cell)
         or (has_lane(changed.lanes, lane_of(cell))
           and covers(pages[changed.page].subscribers.links, cell)))
   }
@@ -138,8 +138,8 @@ inline fn Updater.pass_to_linked(edit self, pages: [Page], changed: Group) {
   subscribers = pages[changed.page].subscribers
   for position, link in subscribers.links {
     invariant every cell: Cell {
-      @queue.has(cell)
-        == ((old @queue).has(cell)
+      @agenda.has(cell)
+        == ((old @agenda).has(cell)
           or (has_lane(changed.lanes, lane_of(cell))
             and covers(subscribers.links[..position], cell)))
     }
@@ -151,16 +151,16 @@ inline fn Updater.pass_to_linked(edit self, pages: [Page], changed: Group) {
       link.has(cell_at(link.page, first)) and subscribers.feeds(first, cell_at(link.page, first))
     }
 
-    @queue.add(Group { page: link.page, lanes: link.lanes & changed.lanes }, pages)
+    @agenda.add(Group { page: link.page, lanes: link.lanes & changed.lanes }, pages)
   }
 }
 
 fn Updater.pass_to_listed(edit self, pages: [Page], changed: Group, edit report: Report) {
-  proved require feeds_upward(pages, changed.page), @queue.accepts(changed.page, pages)
-  claim @queue.is_still_sorted(old @queue, pages)
+  proved require feeds_upward(pages, changed.page), @agenda.accepts(changed.page, pages)
+  claim @agenda.is_still_sorted(old @agenda, pages)
   claim every cell: Cell {
-    @queue.has(cell)
-      == ((old @queue).has(cell) or any lane: Lane {
+    @agenda.has(cell)
+      == ((old @agenda).has(cell) or any lane: Lane {
         has_lane(changed.lanes, lane) and pages[changed.page].subscribers.lists(lane, cell)
       })
   }
@@ -173,8 +173,8 @@ fn Updater.pass_to_listed(edit self, pages: [Page], changed: Group, edit report:
     }
 
     invariant every cell: Cell {
-      @queue.has(cell)
-        == ((old @queue).has(cell) or any done: Lane {
+      @agenda.has(cell)
+        == ((old @agenda).has(cell) or any done: Lane {
           has_lane(changed.lanes, done) and not _rest.has(done) and subscribers.lists(done, cell)
         })
     }
@@ -194,19 +194,19 @@ fn Updater.pass_to_listed(edit self, pages: [Page], changed: Group, edit report:
 
 fn Updater.pass_to_followers(edit self, pages: [Page], changed: Group) {
   for switch in pages[changed.page].followers.of(changed.lanes) {
-    @queue.add(group_of(switch), pages)
+    @agenda.add(group_of(switch), pages)
   }
 }
 
 inline fn Updater.add_groups(edit self, groups: [Group], pages: [Page]) {
-  proved require @queue.is_sorted(pages), pages.size <= max_pages
+  proved require @agenda.is_sorted(pages), pages.size <= max_pages
   proved require every cell: Cell {
-    if covers(groups, cell) { rank_of(pages, cell) >= @queue.rank_reached(pages) }
+    if covers(groups, cell) { rank_of(pages, cell) >= @agenda.rank_reached(pages) }
   }
 
-  claim @queue.is_still_sorted(old @queue, pages)
+  claim @agenda.is_still_sorted(old @agenda, pages)
   claim every cell: Cell {
-    @queue.has(cell) == ((old @queue).has(cell) or covers(groups, cell))
+    @agenda.has(cell) == ((old @agenda).has(cell) or covers(groups, cell))
   }
 
   for group in groups {
@@ -215,7 +215,7 @@ inline fn Updater.add_groups(edit self, groups: [Group], pages: [Page]) {
       group.has(cell_at(group.page, first)) and covers(groups, cell_at(group.page, first))
     }
 
-    @queue.add(group, pages)
+    @agenda.add(group, pages)
 
     // These formulas are scattered, so their memory is fetched while they wait.
     pages[group.page].formulas.prefetch(first)

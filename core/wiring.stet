@@ -58,8 +58,17 @@ pub spec fn rank_of(pages: [Page], cell: Cell) -> Int {
   if page_of(cell) < pages.size { pages[page_of(cell)].rank } else { 0 }
 }
 
-// The heap's order, which is by rank, and then by lane within a deep page.
+pub spec fn tier_of(pages: [Page], cell: Cell) -> Int {
+  if page_of(cell) < pages.size { pages[page_of(cell)].tiers.get(lane_of(cell)) } else { 0 }
+}
+
+// The heap's order, which is by tier, and then by rank among the cells that aren't switched.
 pub spec fn comes_before(pages: [Page], a: Cell, b: Cell) -> Bool {
+  tier_of(pages, a) < tier_of(pages, b) or (tier_of(pages, a) == 0 and ranks_before(pages, a, b))
+}
+
+// The order by rank, and then by lane within a deep page.
+pub spec fn ranks_before(pages: [Page], a: Cell, b: Cell) -> Bool {
   rank_of(pages, a) < rank_of(pages, b)
     or (page_of(a) == page_of(b) and rank_of(pages, a) >= deep_level and lane_of(a) < lane_of(b))
 }

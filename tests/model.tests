@@ -27,7 +27,9 @@ pub data Node {
   value: Int,
   recipe: Recipe? = none,
   inputs: List<Int> = [],
+  is_switch: Bool = false,
   can_be_set: Bool = false,
+  can_be_pointed: Bool = false,
   is_held: Bool = true,
   is_removed: Bool = false,
   is_constant: Bool = false,
@@ -52,9 +54,15 @@ pub fn Model.add_formula(edit self, recipe: Recipe, inputs: [Int]) {
   @nodes.push(Node { value, recipe, inputs })
 }
 
+pub fn Model.add_switch(edit self, target: Int) {
+  value = @nodes[target].value
+  @nodes.push(Node { value, inputs: [target], is_switch: true, can_be_pointed: true })
+}
+
 pub fn Model.release(edit self, node: Int) {
   @nodes[node].is_held = false
   @nodes[node].can_be_set = false
+  @nodes[node].can_be_pointed = false
 }
 
 // Sets some sources, and returns each open screen that changed, with its new value.
@@ -62,10 +70,9 @@ pub fn Model.update(edit self, changes: [(Int, Int)]) -> List<(Int, Int)> {
   before = @nodes.map(node => node.value)
   for (source, value) in changes { @nodes[source].value = value }
   for id in 0..@nodes.size {
-    recipe = @nodes[id].recipe else continue
     inputs = @nodes[id].inputs
     if inputs.any(input => @nodes[input].value != before[input]) {
-      @nodes[id].value = calculate(recipe, before[id], @values_of(inputs))
+      @nodes[id].value = @next_value(@nodes[id])
       if @nodes[id].is_removed {
         @recalculations_of_removed += 1
       } else {
@@ -85,6 +92,11 @@ pub fn Model.update(edit self, changes: [(Int, Int)]) -> List<(Int, Int)> {
   }
 
   frames
+}
+
+fn Model.next_value(self, node: Node) -> Int {
+  inputs = @values_of(node.inputs)
+  if node.recipe is some(recipe) { calculate(recipe, node.value, inputs) } else { inputs[0] }
 }
 
 pub fn Model.collect(edit self) {
@@ -116,7 +128,9 @@ pub fn Model.collect(edit self) {
 fn Model.changeable_nodes(self) -> List<Bool> {
   var can_change = List<Bool>()
   for node in @nodes {
-    can_change.push(node.can_be_set or node.inputs.any(input => can_change[input]))
+    can_change.push(
+      node.can_be_set or node.can_be_pointed or node.inputs.any(input => can_change[input])
+    )
   }
 
   can_change

@@ -1,5 +1,5 @@
 // Takes the same steps in a graph and in the model, and expects the same from both.
-import livesignals { Display, Frame, Graph, Signal, Source }
+import livesignals { Display, Frame, Graph, Signal, Source, Switch }
 import random
 import ./model { Model, Node, Recipe, Screen, calculate }
 
@@ -14,10 +14,12 @@ pub type Step =
   | source(Int)
   | constant(Int)
   | formula(Recipe, Form, Picks)
+  | switch(Pick)
   | show(Pick)
   | set(Pick, Int)
   | set_together(List<(Pick, Int)>)
   | end(Pick)
+  | lock(Pick)
   | release(Pick)
   | close(Pick)
   | collect
@@ -28,6 +30,7 @@ pub data Trial {
   model: Model = Model {},
   signals: List<Signal> = [],
   sources: Map<Int, Source> = Map(),
+  switches: Map<Int, Switch> = Map(),
   displays: List<Display> = [],
   frames: List<Frame> = [],
   collections: Int = 0,
@@ -47,12 +50,14 @@ fn Trial.apply(edit self, step: Step) {
     :formula(recipe, form, picks) => {
       _ = @add_formula(recipe, form, picks.filter_map(pick => @held(pick)))
     }
+    :switch(pick) => if @held(pick) is some(node) { _ = @add_switch(node) }
     :show(pick) => if @held(pick) is some(node) { _ = @show(node) }
     :set(pick, value) => if @settable(pick) is some(node) { @set(node, value) }
     :set_together(picks) => {
       @set_together(picks.filter_map(((pick, value)) => (try @settable(pick), value)))
     }
     :end(pick) => if @settable(pick) is some(node) { @end(node) }
+    :lock(pick) => if @unlocked(pick) is some(node) { @lock(node) }
     :release(pick) => if @held(pick) is some(node) { @release(node) }
     :close(pick) => if choose(@model.screens, pick, screen => screen.is_open) is some(screen) {
       @close(screen)
@@ -97,6 +102,13 @@ fn history(previous: Int, inputs: [Int]) -> Int { calculate(:history, previous, 
 
 fn count(previous: Int, inputs: [Int]) -> Int { calculate(:count, previous, inputs) }
 
+pub fn Trial.add_switch(edit self, target: Int) -> Int {
+  switch = @graph.switch(@signals[target])
+  @switches[@signals.size] = switch
+  @model.add_switch(target)
+  @keep(switch.signal)
+}
+
 pub fn Trial.show(edit self, node: Int) -> Int {
   @displays.push(@graph.show(@signals[node]))
   @model.screens.push(Screen { node })
@@ -116,6 +128,11 @@ pub fn Trial.set_together(edit self, changes: [(Int, Int)]) {
 pub fn Trial.end(edit self, node: Int) {
   @graph.end(@source(node))
   @model.nodes[node].can_be_set = false
+}
+
+pub fn Trial.lock(edit self, node: Int) {
+  @graph.lock(@switches[node])
+  @model.nodes[node].can_be_pointed = false
 }
 
 pub fn Trial.release(edit self, node: Int) {
@@ -178,7 +195,8 @@ fn Trial.expect_same_values(self) {
 
 fn Trial.expect_same_report(self) {
   report = @graph.report
-  frozen = @model.nodes.count(node => node.is_constant and node.recipe is not none)
+  frozen =
+    @model.nodes.count(node => node.is_constant and (node.is_switch or node.recipe is not none))
   expect report.signals_removed == @model.nodes.count(node => node.is_removed)
   expect report.formulas_frozen == frozen
   expect report.wasteful_formulas_removed == @model.wasteful_formulas_removed
@@ -192,6 +210,10 @@ fn Trial.source(self, node: Int) -> Source { @sources.get(node) else panic("not 
 fn Trial.held(self, pick: Pick) -> Int? { choose(@model.nodes, pick, node => node.is_held) }
 
 fn Trial.settable(self, pick: Pick) -> Int? { choose(@model.nodes, pick, node => node.can_be_set) }
+
+fn Trial.unlocked(self, pick: Pick) -> Int? {
+  choose(@model.nodes, pick, node => node.can_be_pointed)
+}
 
 fn choose<T>(items: [T], pick: Pick, fits: fn(T) -> Bool) -> Int? {
   var positions = List<Int>()
@@ -221,6 +243,22 @@ pub fn long_run(seed: u32) -> List<Step> {
       25..=26 => :set_together(picks.map(each => (each, rng.below(7) - 3)))
       else => :set(pick, value)
     })
+  }
+
+  steps
+}
+
+// A long run, with steps for switches in between.
+pub fn long_run_with_switches(seed: u32) -> List<Step> {
+  var rng = random.new(~seed), steps = List<Step>()
+  for step in long_run(seed).first_items(200) {
+    steps.push(step)
+    pick = u8(rng.below(256))
+    match rng.below(32) {
+      0..=3 => steps.push(:switch(pick))
+      4 => steps.push(:lock(pick))
+      else => {}
+    }
   }
 
   steps

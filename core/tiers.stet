@@ -1,0 +1,37 @@
+// The order of a page's *switched* cells, which are the switches and whatever depends on one.
+//
+// Pointing a switch can put any of them after any other, even in the same page, so a page's rank
+// can't order them. Each has a tier instead, one above its highest input's. The rest are in tier 0.
+import ./cells { Lane, Lanes, has_lane, lanes_in, lanes_per_page, only }
+
+pub type Tier = Size
+
+pub type Tiers { pub readonly switched: Lanes = 0, numbers: Box<[Tier; lanes_per_page]>? = none }
+
+pub fn Tiers.new() -> Tiers { Tiers {} }
+
+pub inline fn Tiers.get(self, lane: Lane) -> Tier {
+  if has_lane(@switched, lane) and @numbers is some(numbers) { numbers.value[lane] } else { 0 }
+}
+
+pub fn Tiers.set(edit self, lane: Lane, tier: Tier) {
+  require tier > 0
+
+  if @numbers is none { @numbers = Box.of([Tier(0); lanes_per_page]) }
+  edit numbers = @numbers else panic("it was just made")
+  numbers.value[lane] = tier
+  @switched |= only(lane)
+}
+
+// Puts every other lane back in tier 0.
+pub inline fn Tiers.retain(edit self, lanes: Lanes) { @switched &= lanes }
+
+// Those of the lanes that are in this tier.
+pub fn Tiers.among(self, lanes: Lanes, tier: Tier) -> Lanes {
+  var found: Lanes = 0
+  for lane in lanes_in(lanes) {
+    if @get(lane) == tier { found |= only(lane) }
+  }
+
+  found
+}
