@@ -100,6 +100,12 @@ pub inline fn Formulas.each_input(self, lane: Lane, visit: fn(Cell)) {
   }
 }
 
+pub fn Formulas.inputs(self, lane: Lane) -> List<Cell> {
+  var inputs = List<Cell>()
+  @each_input(lane, input => inputs.push(input))
+  inputs
+}
+
 pub inline fn Formulas.mark_inputs(self, lanes: Lanes, edit marks: [Lanes]) {
   require lanes != 0
 

@@ -10,6 +10,7 @@ import ./mirroring
 import ./pacer { Pacer }
 import ./page_handles { Handle }
 import ./report as reports
+import ./rewiring { Targets }
 import ./rules { Rule, gives }
 import ./runs { Runs, has_same_items }
 import ./updates { Updater }
@@ -42,7 +43,7 @@ pub data Frame { display: Display, value: Int }
 pub type Report = reports.Report
 
 // A call that fails with one of these has changed nothing.
-pub type Problem = released | ended | closed | foreign
+pub type Problem = released | ended | closed | foreign | locked | loop
 
 Problem is Shown {
   fn text(self) -> Text {
@@ -51,6 +52,8 @@ Problem is Shown {
       :ended => "the source has ended"
       :closed => "the display has been closed"
       :foreign => "the handle is from another graph"
+      :locked => "the switch has been locked"
+      :loop => "the update would make a loop"
     }
   }
 }
@@ -211,10 +214,10 @@ pub fn Graph.set(edit self, source: Source, value: Int) -> List<Frame> fails Pro
   claim @has_same_handles(old self)
 
   cell = @settable_cell_of(source)
-  if @heap.values[cell] == value { return @update([], proof_only(@heap.values)) }
+  if @heap.values[cell] == value { return @update([], [], proof_only(@heap.values)) }
   before: ProofOnly<List<Int>> = proof_only(@heap.values)
   @heap.values[cell] = value
-  @update([cell], before)
+  @update([cell], [], before)
 }
 
 // Changes several sources in one update, so that no display shows some of the changes without the
@@ -225,19 +228,29 @@ pub fn Graph.set_together(edit self, changes: [(Source, Int)]) -> List<Frame> fa
   claim if succeeds { @are_frames_since(old self, result) }
   claim @has_same_handles(old self)
 
-  @cells.clear()
-  for position, (source, _) in changes {
-    invariant @cells.size == position
-    invariant every i in 0..position {
-      @can_set(changes[i].0) and @cells[i] == changes[i].0.signal.handle.cell
-    }
-
-    @cells.push(@settable_cell_of(source))
-  }
-
+  @look_up_sources(changes)
   before: ProofOnly<List<Int>> = proof_only(@heap.values)
   changed = store(changes, @cells, edit @heap.values, edit @values)
-  @update(changed, before)
+  @update(changed, [], before)
+}
+
+// Has a switch follow another signal. That's an update, and returns frames as `set` does.
+pub fn Graph.point(edit self, switch: Switch, target: Signal) -> List<Frame> fails Problem {
+  @set_and_point([], [(switch, target)])
+}
+
+// Sets sources and points switches in one update. If one is listed twice, its last entry is used.
+// Fails with `:loop` if nothing else is wrong, but a signal would end up depending on itself.
+pub fn Graph.set_and_point(
+  edit self,
+  changes: [(Source, Int)],
+  pointings: [(Switch, Signal)],
+) -> List<Frame> fails Problem {
+  @look_up_sources(changes)
+  pointed = @rewire(@targets_of(pointings))
+  before: ProofOnly<List<Int>> = proof_only(@heap.values)
+  changed = store(changes, @cells, edit @heap.values, edit @values)
+  @update(changed, pointed, before)
 }
 
 // Promises that a source will never be set again. It keeps its last value. Ending it twice is
@@ -379,8 +392,13 @@ inline fn store(
   changed
 }
 
-// Takes the sources that have new values, with no repeats.
-fn Graph.update(edit self, sources: [Cell], before: ProofOnly<List<Int>>) -> List<Frame> {
+// Takes the sources that have new values, with no repeats, and the switches that have new inputs.
+fn Graph.update(
+  edit self,
+  sources: [Cell],
+  pointed: [Cell],
+  before: ProofOnly<List<Int>>,
+) -> List<Frame> {
   proved require updates.has_set(@heap.pages, @heap.values, before, sources)
   claim @obeys_its_setting(old self)
   claim @may_have_collected(old self)
@@ -394,7 +412,8 @@ fn Graph.update(edit self, sources: [Cell], before: ProofOnly<List<Int>>) -> Lis
       == (@shows(frame) and frame.value != value_at(before, @cell_on(frame.display)))
   }
 
-  @pacer.note_reads(@updater.update(@heap.pages, edit @heap.values, before, sources, edit @report))
+  work = @updater.update(@heap.pages, edit @heap.values, before, sources, pointed, edit @report)
+  @pacer.note_reads(work)
   frames = @take_frames()
   @collect_if_due()
   frames
@@ -493,6 +512,38 @@ inline fn Graph.look_up(edit self, signals: [Signal]) fails Problem {
     @cells.push(cell)
     @values.push(@heap.values[cell])
   }
+}
+
+// Puts the sources' cells in the scratch space.
+inline fn Graph.look_up_sources(edit self, changes: [(Source, Int)]) fails Problem {
+  @cells.clear()
+  for position, (source, _) in changes {
+    invariant @cells.size == position
+    invariant every i in 0..position {
+      @can_set(changes[i].0) and @cells[i] == changes[i].0.signal.handle.cell
+    }
+
+    @cells.push(@settable_cell_of(source))
+  }
+}
+
+fn Graph.targets_of(self, pointings: [(Switch, Signal)]) -> Targets fails Problem {
+  var targets = Targets()
+  for (switch, target) in pointings {
+    cell = @cell_of(switch.signal)
+    if not @heap.can_be_pointed(cell) { fail :locked }
+    targets[cell] = @cell_of(target)
+  }
+
+  targets
+}
+
+// Gives the switches their new inputs, but not yet their values. Returns those that have moved.
+fn Graph.rewire(edit self, targets: Targets) -> List<Cell> fails Problem {
+  plan = rewiring.plan(@heap.pages, targets) else fail :loop
+  @pacer.note_reads(plan.size)
+  if targets.any((switch, _) => @heap.follows_released(switch)) { @pacer.note_garbage() }
+  @heap.point(targets, plan)
 }
 
 fn Graph.hold(edit self, handle: Handle) -> Signal {

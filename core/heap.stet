@@ -13,6 +13,7 @@ import ./followers { Followers }
 import ./formulas { Formulas }
 import ./page_handles { Handle, PageHandles }
 import ./pools { Level, Pool, PoolNumber, Pools, deep_level }
+import ./rewiring { Targets }
 import ./rules { Rule }
 import ./series { WideSeries }
 import ./subscribers { Subscribers }

@@ -3,7 +3,7 @@
 // A loop that builds signals tends to put each formula in the same lane as its input. Up to 64 such
 // subscriptions make one link between two pages. Any other is listed in its input's audience.
 import ./cells { Cell, Group, Lane, Lanes, PageNumber, lanes_per_page }
-import ./cells { covers, lanes_in, has_lane, is_marked, lane_of, mark, only, page_of }
+import ./cells { covers, lanes_in, has_lane, is_marked, lane_of, mark, only, page_of, push_cells }
 
 // Every update of a page looks at all of its links.
 const max_links = 4
@@ -133,6 +133,20 @@ inline fn mark_groups(groups: [Group], edit marks: [Lanes]) {
   }
 
   for group in groups { mark(edit marks, group) }
+}
+
+// The formulas that depend on one lane.
+pub fn Subscribers.of(self, lane: Lane) -> List<Cell> {
+  var formulas = List<Cell>()
+  for link in @links {
+    push_cells(edit formulas, Group { page: link.page, lanes: link.lanes & only(lane) })
+  }
+
+  if @audiences.get(lane) is some(audience) {
+    for group in audience.groups { push_cells(edit formulas, group) }
+  }
+
+  formulas
 }
 
 pub fn Subscribers.has_listed(self, lanes: Lanes) -> Bool { lanes & @with_audience != 0 }

@@ -23,6 +23,51 @@ fn follow(edit pages: [Page], switch: Cell, target: Cell) {
   if has_lane(page.active, lane_of(target)) { page.followers.add(lane_of(target), switch) }
 }
 
+// Gives the switches their targets, and returns those that had been following something else.
+// `plan` is what `rewiring.plan` returned.
+internal fn SignalHeap.point(edit self, targets: Targets, plan: [Cell]) -> List<Cell> {
+  var pointed = List<Cell>()
+  for switch, target in targets {
+    if redirect(edit @pages, switch, target) { pointed.push(switch) }
+  }
+
+  work_out_tiers(edit @pages, plan)
+  pointed
+}
+
+// Returns false if the switch was already following the target.
+fn redirect(edit pages: [Page], switch: Cell, target: Cell) -> Bool {
+  previous = followed_by(pages, switch)
+  if previous == target { return false }
+  pages[page_of(previous)].followers.remove(lane_of(previous), switch)
+  follow(edit pages, switch, target)
+  true
+}
+
+fn work_out_tiers(edit pages: [Page], plan: [Cell]) {
+  for cell in reverse plan {
+    tier = highest_tier(pages, pages[page_of(cell)].formulas.inputs(lane_of(cell))) + 1
+    pages[page_of(cell)].tiers.set(lane_of(cell), tier)
+  }
+}
+
+fn followed_by(pages: [Page], switch: Cell) -> Cell {
+  [target] = pages[page_of(switch)].formulas.inputs(lane_of(switch)) else {
+    panic("a switch has one input")
+  }
+
+  target
+}
+
+pub fn SignalHeap.follows_released(self, switch: Cell) -> Bool {
+  target = followed_by(@pages, switch)
+  not has_lane(@pages[page_of(target)].holds.in_use, lane_of(target))
+}
+
+pub fn SignalHeap.can_be_pointed(self, cell: Cell) -> Bool {
+  has_lane(@pages[page_of(cell)].unlocked, lane_of(cell))
+}
+
 // This does nothing to any other signal.
 internal fn SignalHeap.lock_switch(edit self, cell: Cell) {
   @pages[page_of(cell)].unlocked &= ~only(lane_of(cell))

@@ -28,14 +28,16 @@ pub fn Updater.new() -> Updater {
   Updater {}
 }
 
-// Takes the sources that have new values, with no repeats, and recalculates each formula that has a
-// changed input. Returns the number of inputs that it read, as a measure of its work.
+// Takes the sources that have new values, with no repeats, and the switches that have been pointed
+// elsewhere. Recalculates those switches, and each formula that has a changed input. Returns the
+// number of inputs that it read, as a measure of its work.
 internal fn Updater.update(
   edit self,
   pages: [Page],
   edit values: [Int],
   before: ProofOnly<List<Int>>,
   sources: [Cell],
+  pointed: [Cell],
   edit report: Report,
 ) -> Int {
   proved require is_wired(pages), values.size == lanes_per_page * pages.size
@@ -64,6 +66,8 @@ internal fn Updater.update(
   prove every cell: Cell {
     @agenda.has(cell) == has_changed_input(pages, values, before, cell)
   }
+
+  for switch in pointed { @agenda.add(group_of(switch), pages) }
 
   var inputs_read = 0, recalculations = 0
   loop {
