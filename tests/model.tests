@@ -65,13 +65,40 @@ pub fn Model.release(edit self, node: Int) {
   @nodes[node].can_be_pointed = false
 }
 
-// Sets some sources, and returns each open screen that changed, with its new value.
-pub fn Model.update(edit self, changes: [(Int, Int)]) -> List<(Int, Int)> {
+// Each node after its inputs, or none if some node depends on itself.
+fn Model.order(self) -> List<Int>? {
+  var order = List<Int>(), is_placed = List.filled(@nodes.size, false)
+  while order.size < @nodes.size {
+    placed_before = order.size
+    for id, node in @nodes {
+      if is_placed[id] or node.inputs.any(input => not is_placed[input]) { continue }
+      is_placed[id] = true
+      order.push(id)
+    }
+
+    if order.size == placed_before { return none }
+  }
+
+  order
+}
+
+pub fn Model.would_loop(self, pointings: [(Int, Int)]) -> Bool {
+  var pointed = copy self
+  for (switch, target) in pointings { pointed.nodes[switch].inputs = [target] }
+  pointed.order() is none
+}
+
+// Sets some sources and points some switches, and returns each open screen that changed, with its
+// new value.
+pub fn Model.update(edit self, changes: [(Int, Int)], pointings: [(Int, Int)]) -> List<(Int, Int)> {
   before = @nodes.map(node => node.value)
+  followed = Map.of(pointings, ((switch, _)) => (switch, @nodes[switch].inputs[0]))
   for (source, value) in changes { @nodes[source].value = value }
-  for id in 0..@nodes.size {
+  for (switch, target) in pointings { @nodes[switch].inputs = [target] }
+  for id in @order() else panic("a loop has to be refused") {
     inputs = @nodes[id].inputs
-    if inputs.any(input => @nodes[input].value != before[input]) {
+    has_moved = followed.get(id) is some(earlier) and earlier != inputs[0]
+    if has_moved or inputs.any(input => @nodes[input].value != before[input]) {
       @nodes[id].value = @next_value(@nodes[id])
       if @nodes[id].is_removed {
         @recalculations_of_removed += 1
@@ -100,15 +127,16 @@ fn Model.next_value(self, node: Node) -> Int {
 }
 
 pub fn Model.collect(edit self) {
-  can_change = @changeable_nodes()
+  order = @order() else panic("a loop has to be refused")
+  can_change = @changeable_nodes(order)
   var is_needed = @nodes.map(node => node.is_held)
   for screen in @screens {
     if screen.is_open and can_change[screen.node] { is_needed[screen.node] = true }
   }
 
-  for id, node in reverse @nodes {
+  for id in reverse order {
     if is_needed[id] and can_change[id] {
-      for input in node.inputs { is_needed[input] = true }
+      for input in @nodes[id].inputs { is_needed[input] = true }
     }
   }
 
@@ -125,12 +153,10 @@ pub fn Model.collect(edit self) {
   }
 }
 
-fn Model.changeable_nodes(self) -> List<Bool> {
-  var can_change = List<Bool>()
-  for node in @nodes {
-    can_change.push(
-      node.can_be_set or node.can_be_pointed or node.inputs.any(input => can_change[input])
-    )
+fn Model.changeable_nodes(self, order: [Int]) -> List<Bool> {
+  var can_change = @nodes.map(node => node.can_be_set or node.can_be_pointed)
+  for id in order {
+    if @nodes[id].inputs.any(input => can_change[input]) { can_change[id] = true }
   }
 
   can_change

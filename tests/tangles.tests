@@ -37,6 +37,19 @@ fn Tangle.update(edit self) {
   }
 }
 
+fn Tangle.point_switches(edit self) {
+  switches = @held.filter(node => @trial.model.nodes[node].can_be_pointed)
+  sources = @held.filter(node => @trial.model.nodes[node].can_be_set)
+  if switches.is_empty() { return }
+  for count in [1, 1, 1, 1, 2, 2, 3, 3, 5, 8] {
+    pointings = List.filled_by(count, _ => (switches[@rng.below(switches.size)], @any_held()))
+    changes = sources.last_items(@rng.below(3)).map(source => (source, @rng.below(3)))
+    @trial.set_and_point(changes, pointings)
+  }
+
+  @trial.lock(switches[@rng.below(switches.size)])
+}
+
 test "a tangle agrees with the model as it grows and shrinks" (seed: u32, collection: Collection) {
   set_time_limit(120s)
   var tangle = Tangle { trial: Trial { graph: Graph(collection) }, rng: random.new(seed) }
@@ -46,6 +59,30 @@ test "a tangle agrees with the model as it grows and shrinks" (seed: u32, collec
     tangle.shrink_to(tangle.rng.below(60))
     if tangle.rng.below(4) > 0 { tangle.trial.collect() }
     tangle.update()
+    tangle.trial.expect_agreement()
+  }
+}
+
+test "a tangle of switches agrees with the model" (seed: u32, collection: Collection) {
+  set_time_limit(120s)
+  var tangle = Tangle { trial: Trial { graph: Graph(collection) }, rng: random.new(seed) }
+  for _ in 0..3 {
+    for _ in 0..tangle.rng.below(100) {
+      tangle.grow()
+      if tangle.rng.below(4) == 0 { tangle.held.push(tangle.trial.add_switch(tangle.any_held())) }
+    }
+
+    // This is deeper than any switch was when it was made, and depends on none.
+    var deep = tangle.trial.add_source(0)
+    tangle.held.push(deep)
+    for _ in 0..40 { deep = tangle.trial.add_formula(:mix, :bare, [deep]) }
+    tangle.held.push(deep)
+
+    tangle.point_switches()
+    tangle.update()
+    tangle.shrink_to(1 + tangle.rng.below(60))
+    if tangle.rng.below(4) > 0 { tangle.trial.collect() }
+    tangle.point_switches()
     tangle.trial.expect_agreement()
   }
 }

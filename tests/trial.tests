@@ -18,6 +18,8 @@ pub type Step =
   | show(Pick)
   | set(Pick, Int)
   | set_together(List<(Pick, Int)>)
+  | point(Pick, Pick)
+  | set_and_point(List<(Pick, Int)>, List<(Pick, Pick)>)
   | end(Pick)
   | lock(Pick)
   | release(Pick)
@@ -53,8 +55,12 @@ fn Trial.apply(edit self, step: Step) {
     :switch(pick) => if @held(pick) is some(node) { _ = @add_switch(node) }
     :show(pick) => if @held(pick) is some(node) { _ = @show(node) }
     :set(pick, value) => if @settable(pick) is some(node) { @set(node, value) }
-    :set_together(picks) => {
-      @set_together(picks.filter_map(((pick, value)) => (try @settable(pick), value)))
+    :set_together(changes) => @set_together(@chosen_changes(changes))
+    :point(switch, target) => {
+      for (node, followed) in @chosen_pointings([(switch, target)]) { @point(node, followed) }
+    }
+    :set_and_point(changes, pointings) => {
+      @set_and_point(@chosen_changes(changes), @chosen_pointings(pointings))
     }
     :end(pick) => if @settable(pick) is some(node) { @end(node) }
     :lock(pick) => if @unlocked(pick) is some(node) { @lock(node) }
@@ -117,12 +123,30 @@ pub fn Trial.show(edit self, node: Int) -> Int {
 }
 
 pub fn Trial.set(edit self, node: Int, value: Int) {
-  @expect_update([(node, value)], @graph.set(@source(node), value))
+  @expect_update([(node, value)], [], @graph.set(@source(node), value))
 }
 
 pub fn Trial.set_together(edit self, changes: [(Int, Int)]) {
   frames = @graph.set_together(changes.map(((node, value)) => (@source(node), value)))
-  @expect_update(changes, frames)
+  @expect_update(changes, [], frames)
+}
+
+pub fn Trial.point(edit self, node: Int, target: Int) {
+  if @model.would_loop([(node, target)]) {
+    expect @graph.point(@switches[node], @signals[target]) fails :loop
+  } else {
+    @expect_update([], [(node, target)], @graph.point(@switches[node], @signals[target]))
+  }
+}
+
+pub fn Trial.set_and_point(edit self, changes: [(Int, Int)], pointings: [(Int, Int)]) {
+  sources = changes.map(((node, value)) => (@source(node), value))
+  switches = pointings.map(((node, target)) => (@switches[node], @signals[target]))
+  if @model.would_loop(pointings) {
+    expect @graph.set_and_point(sources, switches) fails :loop
+  } else {
+    @expect_update(changes, pointings, @graph.set_and_point(sources, switches))
+  }
 }
 
 pub fn Trial.end(edit self, node: Int) {
@@ -162,8 +186,8 @@ fn Trial.follow_collection(edit self) {
   @collections = @graph.report.collections
 }
 
-fn Trial.expect_update(edit self, changes: [(Int, Int)], frames: [Frame]) {
-  changed = @model.update(changes)
+fn Trial.expect_update(edit self, changes: [(Int, Int)], pointings: [(Int, Int)], frames: [Frame]) {
+  changed = @model.update(changes, pointings)
   expect frames == changed.map(((screen, value)) => Frame { display: @displays[screen], value })
   @frames.extend(frames)
   @follow_collection()
@@ -215,6 +239,14 @@ fn Trial.unlocked(self, pick: Pick) -> Int? {
   choose(@model.nodes, pick, node => node.can_be_pointed)
 }
 
+fn Trial.chosen_changes(self, picks: [(Pick, Int)]) -> List<(Int, Int)> {
+  picks.filter_map(((pick, value)) => (try @settable(pick), value))
+}
+
+fn Trial.chosen_pointings(self, picks: [(Pick, Pick)]) -> List<(Int, Int)> {
+  picks.filter_map(((switch, target)) => (try @unlocked(switch), try @held(target)))
+}
+
 fn choose<T>(items: [T], pick: Pick, fits: fn(T) -> Bool) -> Int? {
   var positions = List<Int>()
   for position, item in items {
@@ -254,9 +286,12 @@ pub fn long_run_with_switches(seed: u32) -> List<Step> {
   for step in long_run(seed).first_items(200) {
     steps.push(step)
     pick = u8(rng.below(256))
+    pairs = List.filled_by(rng.below(5), _ => (u8(rng.below(256)), u8(rng.below(256))))
     match rng.below(32) {
       0..=3 => steps.push(:switch(pick))
       4 => steps.push(:lock(pick))
+      5..=12 => steps.push(:point(pick, u8(rng.below(256))))
+      13..=18 => steps.push(:set_and_point([(pick, rng.below(7) - 3)], pairs))
       else => {}
     }
   }
