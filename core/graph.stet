@@ -541,9 +541,10 @@ fn Graph.targets_of(self, pointings: [(Switch, Signal)]) -> Targets fails Proble
 // Gives the switches their new inputs, but not yet their values. Returns those that have moved.
 fn Graph.rewire(edit self, targets: Targets) -> List<Cell> fails Problem {
   plan = rewiring.plan(@heap.pages, targets) else fail :loop
-  @pacer.note_reads(plan.size)
   if targets.any((switch, _) => @heap.follows_released(switch)) { @pacer.note_garbage() }
-  @heap.point(targets, plan)
+  pointed = @heap.point(targets, plan)
+  @pacer.note_reads(pointed.reads)
+  pointed.switches
 }
 
 fn Graph.hold(edit self, handle: Handle) -> Signal {

@@ -23,16 +23,17 @@ fn follow(edit pages: [Page], switch: Cell, target: Cell) {
   if has_lane(page.active, lane_of(target)) { page.followers.add(lane_of(target), switch) }
 }
 
-// Gives the switches their targets, and returns those that had been following something else.
-// `plan` is what `rewiring.plan` returned.
-internal fn SignalHeap.point(edit self, targets: Targets, plan: [Cell]) -> List<Cell> {
+// The switches that had been following something else, and the number of inputs that were read.
+pub data Pointed { switches: List<Cell>, reads: Int }
+
+// Gives the switches their targets. `plan` is what `rewiring.plan` returned.
+internal fn SignalHeap.point(edit self, targets: Targets, plan: [Cell]) -> Pointed {
   var pointed = List<Cell>()
   for switch, target in targets {
     if redirect(edit @pages, switch, target) { pointed.push(switch) }
   }
 
-  work_out_tiers(edit @pages, plan)
-  pointed
+  Pointed { switches: pointed, reads: work_out_tiers(edit @pages, plan) }
 }
 
 // Returns false if the switch was already following the target.
@@ -44,11 +45,16 @@ fn redirect(edit pages: [Page], switch: Cell, target: Cell) -> Bool {
   true
 }
 
-fn work_out_tiers(edit pages: [Page], plan: [Cell]) {
+// Returns the number of inputs that it read.
+fn work_out_tiers(edit pages: [Page], plan: [Cell]) -> Int {
+  var inputs_read = 0
   for cell in reverse plan {
-    tier = highest_tier(pages, pages[page_of(cell)].formulas.inputs(lane_of(cell))) + 1
-    pages[page_of(cell)].tiers.set(lane_of(cell), tier)
+    inputs = pages[page_of(cell)].formulas.inputs(lane_of(cell))
+    pages[page_of(cell)].tiers.set(lane_of(cell), highest_tier(pages, inputs) + 1)
+    inputs_read += inputs.size
   }
+
+  inputs_read
 }
 
 fn followed_by(pages: [Page], switch: Cell) -> Cell {

@@ -1,6 +1,6 @@
 // Runs graphs of a million formulas, which would overflow the stack if any trace were recursive,
 // and would hardly finish if an update or a collection took quadratic time.
-import livesignals { Frame, Graph }
+import livesignals { Frame, Graph, Signal }
 
 const size = 1_000_000
 
@@ -46,7 +46,44 @@ fn wide() {
   verify(graph.report.recalculations_avoided == size, "the savings are counted")
 }
 
+fn chain_on(edit graph: Graph, start: Signal) -> Signal {
+  var last = start
+  for _ in 0..size / 2 { last = graph.formula([last], plus_one) }
+  last
+}
+
+fn deep_switches() {
+  var graph = Graph()
+  clock = graph.source(0)
+  upper = graph.switch(clock.signal)
+  middle = chain_on(edit graph, upper.signal)
+  lower = graph.switch(middle)
+  bottom = chain_on(edit graph, lower.signal)
+  var is_refused = false
+  _ = graph.point(upper, bottom) catch :loop { is_refused = true }
+  verify(is_refused, "a long loop is found")
+  _ = graph.set_and_point([(clock, 5)], [(upper, bottom), (lower, clock.signal)])
+  graph.collect()
+  verify(graph.value(middle) == size + 5, "two long chains trade places")
+  verify(graph.report.recalculations == size + 2, "each formula and switch is recalculated once")
+}
+
+// This would hardly finish if a switch took time for the others that follow the same signal.
+fn wide_switches() {
+  var graph = Graph()
+  clock = graph.source(0)
+  spare = graph.switch(graph.constant(7))
+  switches = List.filled_by(size, _ => graph.switch(clock.signal))
+  boards = switches.map(switch => graph.formula([switch.signal, clock.signal], plus_one))
+  for switch in switches { _ = graph.point(switch, spare.signal) }
+  verify(boards.all(board => graph.value(board) == 8), "every board follows the spare")
+  verify(graph.report.recalculations == 2 * size, "only a switch's own board is recalculated")
+  verify(graph.report.collections == 0, "a graph with no garbage isn't traced")
+}
+
 fn main() {
   deep()
   wide()
+  deep_switches()
+  wide_switches()
 }

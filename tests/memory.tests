@@ -116,3 +116,42 @@ test "a rush that moves from pier to pier takes no more memory than it did at th
   // The boats don't always fall into pages in the same way.
   expect growth < 16 << 10
 }
+
+test "a signal doesn't keep the memory of the switches that have left it" {
+  (has_resident, are_removed) = (each(false, true), each(false, true))
+  growth = tasks.isolated(limits: metered, () => {
+    var network = Graph(:manual)
+    depot = network.source(0).signal
+    piers = List.filled_by(20, _ => network.source(0).signal)
+    if has_resident {
+      for pier in piers { _ = network.switch(pier) }
+    }
+
+    switches = List.filled_by(1024, _ => network.switch(depot))
+    growth_over(edit network, piers, (graph, pier) => {
+      if are_removed {
+        for _ in 0..1024 { graph.release(graph.switch(pier).signal) }
+        graph.collect()
+      } else {
+        for switch in switches { _ = graph.point(switch, pier) }
+      }
+    })
+  })
+
+  expect growth < 4096
+}
+
+test "switches that keep trading places take no more memory, even with no collection" {
+  growth = tasks.isolated(limits: metered, () => {
+    var network = Graph(:manual)
+    piers = List.filled_by(1000, value => network.source(value).signal)
+    (p, q) = (network.switch(piers[0]), network.switch(piers[0]))
+    (f, g) = (network.formula([p.signal], sum), network.formula([q.signal], sum))
+    growth_over(edit network, piers, (graph, pier) => {
+      _ = graph.set_and_point([], [(p, g), (q, pier)])
+      _ = graph.set_and_point([], [(q, f), (p, pier)])
+    })
+  })
+
+  expect growth < 4096
+}

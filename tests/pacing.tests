@@ -56,3 +56,36 @@ test "an abandoned formula with many inputs is collected after a few updates" {
   for passengers in 1..=100 { _ = graph.set(gates[0], passengers) }
   expect graph.report.signals_removed == 1 and graph.report.recalculations < 20
 }
+
+test "a switch brings on a collection only once it's locked, or leaves a released signal" {
+  var graph = Graph()
+  (clock, wind) = (graph.source(0), graph.source(1))
+  countdown = graph.formula([clock.signal], sum)
+  (board, restless) = (graph.switch(countdown), graph.switch(wind.signal))
+  graph.release(countdown)
+  graph.collect()
+  for _ in 0..1000 {
+    for target in [clock, wind] { _ = graph.point(restless, target.signal) }
+    _ = graph.point(restless, board.signal)
+  }
+
+  expect graph.report.collections == 1
+  is_locked = each(true, false)
+  if is_locked { graph.lock(board) } else { _ = graph.point(board, clock.signal) }
+  for minute in 1..=2000 { _ = graph.set(clock, minute) }
+  expect graph.report.collections == 2 and graph.report.signals_removed == Int(not is_locked)
+}
+
+test "an abandoned branch is collected if pointing a switch keeps having to reorder it" {
+  var graph = Graph()
+  clock = graph.source(0)
+  (switch, relay) = (graph.switch(clock.signal), graph.switch(clock.signal))
+  total = graph.formula(List.filled(2000, switch.signal), sum)
+  graph.collect()
+  graph.release(total)
+  for _ in 0..10 {
+    for target in [relay.signal, clock.signal] { _ = graph.point(switch, target) }
+  }
+
+  expect graph.report.signals_removed == 1
+}
