@@ -1,5 +1,6 @@
 // The cells that an update has yet to visit. It gives them back in the heap's order, so that each
 // formula is recalculated once, and only after all of its inputs.
+import hint
 import ./cells { Cell, Group, PageNumber }
 import ./heap { Page }
 import ./queue { Queue }
@@ -14,11 +15,16 @@ pub fn Agenda.new() -> Agenda { Agenda {} }
 internal inline fn Agenda.cover(edit self, pages: [Page]) { @ranked.cover(pages) }
 
 internal inline fn Agenda.add(edit self, group: Group, pages: [Page]) {
-  switched = group.lanes & pages[group.page].tiers.switched
-  if switched != 0 {
-    @switched.add(Group { page: group.page, lanes: switched }, pages)
-  }
+  if pages[group.page].tiers.switched == 0 { return @ranked.add(group, pages) }
 
+  // This keeps a graph with no switches from paying for them.
+  hint.cold_path()
+  @split(group, pages)
+}
+
+fn Agenda.split(edit self, group: Group, pages: [Page]) {
+  switched = group.lanes & pages[group.page].tiers.switched
+  @switched.add(Group { page: group.page, lanes: switched }, pages)
   ranked = group.lanes & ~switched
   if ranked != 0 {
     @ranked.add(Group { page: group.page, lanes: ranked }, pages)

@@ -61,7 +61,7 @@ pub spec fn Formulas.keeps(self, before: Formulas, lane: Lane) -> Bool {
 }
 
 // `others` are the lanes that already have formulas.
-pub fn Formulas.add(edit self, lane: Lane, take rule: Rule, inputs: [Cell], others: Lanes) {
+pub inline fn Formulas.add(edit self, lane: Lane, take rule: Rule, inputs: [Cell], others: Lanes) {
   claim identical(@shape(), (old self).shape())
   claim if @shape().fits(rule, inputs.size) {
     @inputs_in(lane) == inputs and is_same_rule(@rule_in(lane), rule)
