@@ -1,6 +1,6 @@
 // A day of departures at Eminönü pier, run once with collection and once without. Times are in
 // minutes after midnight.
-import livesignals { Display, Graph, Signal, Source }
+import livesignals { Display, Graph, Signal, Source, Switch }
 
 const opening = 6 * 60
 const closing = 23 * 60
@@ -11,13 +11,33 @@ const destinations: List<Text> = ["Kadıköy", "Üsküdar", "Adalar"]
 const minutes_listed = 40
 const minutes_confirmed = 20
 
-data Boat { destination: Text, due: Int, delay: Source, time: Display, countdown: Display }
+const minutes_boarding = 5
+
+// `signals` are its time and its countdown, which the pier holds until it's the next boat.
+data Boat {
+  destination: Text,
+  due: Int,
+  delay: Source,
+  time: Display,
+  countdown: Display,
+  signals: (Signal, Signal)?,
+}
+
+// A board that's built once, and follows each boat in turn.
+data NextBoat {
+  time: Switch,
+  countdown: Switch,
+  shown_time: Display,
+  is_boarding: Display,
+  longest_wait: Signal,
+}
 
 data Pier {
   graph: Graph,
   clock: Source,
   strongest_wind: Signal,
   wind: Source,
+  next_boat: NextBoat,
   boats: List<Boat> = [],
 }
 
@@ -27,13 +47,29 @@ fn difference(inputs: [Int]) -> Int { inputs[0] - inputs[1] }
 
 fn highest(so_far: Int, inputs: [Int]) -> Int { max(so_far, inputs[0]) }
 
+fn boarding(inputs: [Int]) -> Int { Int(inputs[0] <= minutes_boarding) }
+
+fn NextBoat.new(edit graph: Graph) -> NextBoat {
+  blank = graph.constant(0)
+  (time, countdown) = (graph.switch(blank), graph.switch(blank))
+  graph.release(blank)
+  NextBoat {
+    time,
+    countdown,
+    shown_time: graph.show(time.signal),
+    is_boarding: graph.show(graph.formula([countdown.signal], boarding)),
+    longest_wait: graph.fold([countdown.signal], 0, highest),
+  }
+}
+
 fn Pier.new(take graph: Graph) -> Pier {
   clock = graph.source(opening)
   wind = graph.source(0)
 
   // Nothing displays this, but the pier holds it, so it keeps its state all day.
   strongest_wind = graph.fold([wind.signal], 0, highest)
-  Pier { graph, clock, strongest_wind, wind }
+  next_boat = NextBoat(edit graph)
+  Pier { graph, clock, strongest_wind, wind, next_boat }
 }
 
 fn Pier.list_boat(edit self, due: Int) {
@@ -47,11 +83,20 @@ fn Pier.list_boat(edit self, due: Int) {
     delay,
     time: @graph.show(time),
     countdown: @graph.show(countdown),
+    signals: (time, countdown),
   })
+}
 
-  // The displays keep these alive from here on.
+// Points the "next boat" board at the first boat that's listed, unless it's there already.
+fn Pier.announce_next_boat(edit self) -> List<livesignals.Frame> {
+  edit boat = @boats.first() else return []
+  (time, countdown) = boat.signals.take() else return []
+  frames = @graph.set_and_point([], [(@next_boat.time, time), (@next_boat.countdown, countdown)])
+
+  // The displays and the switches keep these alive from here on.
   @graph.release(time)
   @graph.release(countdown)
+  frames
 }
 
 // Moves on to a minute, and returns the frames that a real pier would now draw.
@@ -72,7 +117,7 @@ fn Pier.advance(edit self, now: Int) -> List<livesignals.Frame> {
     _ = @boats.remove(0)
   }
 
-  frames
+  frames + @announce_next_boat()
 }
 
 fn Pier.print_board(self) {
@@ -83,7 +128,8 @@ fn Pier.print_board(self) {
     Console.print("  {time}  {countdown}  {boat.destination}")
   }
 
-  Console.print("")
+  status = if @graph.shown(@next_boat.is_boarding) == 1 { "now boarding" } else { "please wait" }
+  Console.print("  Next boat: {clock_text(@graph.shown(@next_boat.shown_time))}, {status}\n")
 }
 
 fn clock_text(minutes: Int) -> Text { "{(minutes / 60).zero_pad(2)}:{(minutes % 60).zero_pad(2)}" }
@@ -100,7 +146,8 @@ fn main() {
   Console.print(
     "With and without collection, the displays got the same {frame_count.with_commas()} frames."
   )
-  Console.print("The strongest wind was {pier.graph.value(pier.strongest_wind)} knots.\n")
+  Console.print("The strongest wind was {pier.graph.value(pier.strongest_wind)} knots.")
+  Console.print("The longest wait was {pier.graph.value(pier.next_boat.longest_wait)} minutes.\n")
   Console.print("{pier.graph.report}\n")
   print_costs("Without collection", leaky.graph)
   print_costs("With collection", pier.graph)
