@@ -66,7 +66,22 @@ pub spec fn covers(groups: [Group], cell: Cell) -> Bool {
 }
 
 pub inline fn push_cells(edit cells: List<Cell>, group: Group) {
-  for lane in lanes_in(group.lanes) { cells.push(cell_at(group.page, lane)) }
+  claim every cell: Cell {
+    cells.has(cell) == ((old cells).has(cell) or group.has(cell))
+  }
+
+  for lane in lanes_in(group.lanes) {
+    invariant every each: Lane {
+      if _rest.has(each) { has_lane(group.lanes, each) }
+    }
+
+    invariant every cell: Cell {
+      cells.has(cell)
+        == ((old cells).has(cell) or (group.has(cell) and not _rest.has(lane_of(cell))))
+    }
+
+    cells.push(cell_at(group.page, lane))
+  }
 }
 
 pub spec fn value_at(values: [Int], cell: Cell) -> Int {

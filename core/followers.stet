@@ -1,29 +1,76 @@
 // The switches that follow each cell of a page. Unlike a page's other subscribers, one of these can
 // leave at any time, and mustn't have to search a clock's whole audience to do it.
-import ./cells { Cell, Lane, Lanes, has_lane, lane_of, lanes_in, only, page_of }
+import ./cells { Cell, Lane, Lanes, has_lane, is_marked, lane_of, lanes_in, only, page_of }
 
 // `peak` is the most switches that the set has held since it last gave back its spare room.
 data Crowd { switches: Set<Cell> = Set(), peak: Size = 0 }
 
 // `lanes` are those that have a crowd. Most pages have none, so the map is kept out of line.
 pub type Followers { lanes: Lanes = 0, crowds: Box<Map<Lane, Crowd>>? = none }
+  claim every lane: Lane {
+    if @crowds is some(crowds) and crowds.value.has(lane) { has_lane(@lanes, lane) }
+  }
 
-pub fn Followers.new() -> Followers { Followers {} }
+pub spec fn Followers.has(self, lane: Lane, switch: Cell) -> Bool {
+  opaque
 
-pub inline fn Followers.has_any(self, lanes: Lanes) -> Bool { lanes & @lanes != 0 }
+  @crowds is some(crowds) and crowds.value.get(lane) is some(crowd) and crowd.switches.has(switch)
+}
+
+pub spec fn Followers.has_among(self, lanes: Lanes, switch: Cell) -> Bool {
+  any lane: Lane { has_lane(lanes, lane) and @has(lane, switch) }
+}
+
+pub fn Followers.new() -> Followers {
+  claim every lane: Lane {
+    every switch: Cell { not result.has(lane, switch) }
+  }
+
+  Followers {}
+}
+
+pub inline fn Followers.has_any(self, lanes: Lanes) -> Bool {
+  claim result or every switch: Cell { not @has_among(lanes, switch) }
+
+  lanes & @lanes != 0
+}
 
 // The switches that follow any of the lanes.
 pub fn Followers.of(self, lanes: Lanes) -> List<Cell> {
+  claim every switch: Cell { result.has(switch) == @has_among(lanes, switch) }
+
   var switches = List<Cell>()
   crowds = @crowds else return switches
   for lane in lanes_in(lanes & @lanes) {
-    for switch in crowds.value[lane].switches { switches.push(switch) }
+    invariant every each: Lane {
+      if _rest.has(each) { has_lane(lanes, each) }
+    }
+
+    invariant every switch: Cell {
+      switches.has(switch) == any done: Lane {
+        has_lane(lanes, done) and not _rest.has(done) and @has(done, switch)
+      }
+    }
+
+    push_all(edit switches, crowds.value[lane].switches)
   }
 
   switches
 }
 
+inline fn push_all(edit list: List<Cell>, set: Set<Cell>) {
+  claim every cell: Cell { list.has(cell) == ((old list).has(cell) or set.has(cell)) }
+
+  for cell in set { list.push(cell) }
+}
+
 pub fn Followers.add(edit self, lane: Lane, switch: Cell) {
+  claim every each: Lane {
+    every other: Cell {
+      @has(each, other) == ((old self).has(each, other) or (each == lane and other == switch))
+    }
+  }
+
   if @crowds is none { @crowds = Box.of(Map<Lane, Crowd>()) }
   edit crowds = @crowds else panic("it was just made")
   edit crowd = crowds.value.get_or_insert(lane, Crowd {})
@@ -34,6 +81,12 @@ pub fn Followers.add(edit self, lane: Lane, switch: Cell) {
 
 // This does nothing if the switch isn't there.
 pub fn Followers.remove(edit self, lane: Lane, switch: Cell) {
+  claim every each: Lane {
+    every other: Cell {
+      @has(each, other) == ((old self).has(each, other) and not (each == lane and other == switch))
+    }
+  }
+
   edit crowds = @crowds else return
   edit crowd = crowds.value.get(lane) else return
   crowd.switches.swap_remove(switch)
@@ -50,11 +103,48 @@ pub fn Followers.remove(edit self, lane: Lane, switch: Cell) {
 
 // Forgets the inputs and the switches that aren't live. `live` has the lanes of every page.
 pub inline fn Followers.retain(edit self, inputs: Lanes, live: [Lanes]) {
+  claim every lane: Lane {
+    every switch: Cell {
+      @has(lane, switch)
+        == ((old self).has(lane, switch) and has_lane(inputs, lane) and is_marked(live, switch))
+    }
+  }
+
   for lane in lanes_in(@lanes) {
-    for switch in @of(only(lane)) {
-      if not has_lane(inputs, lane) or not has_lane(live[page_of(switch)], lane_of(switch)) {
-        @remove(lane, switch)
+    invariant every each: Lane {
+      every switch: Cell {
+        @has(each, switch)
+          == ((old self).has(each, switch)
+            and (_rest.has(each) or (has_lane(inputs, each) and is_marked(live, switch))))
       }
     }
+
+    @retain_lane(lane, has_lane(inputs, lane), live)
+  }
+}
+
+fn Followers.retain_lane(edit self, lane: Lane, is_input_live: Bool, live: [Lanes]) {
+  claim every each: Lane {
+    every switch: Cell {
+      @has(each, switch)
+        == ((old self).has(each, switch)
+          and (each != lane or (is_input_live and is_marked(live, switch))))
+    }
+  }
+
+  switches = @of(only(lane))
+  for position, switch in switches {
+    invariant every each: Lane {
+      every other: Cell {
+        @has(each, other)
+          == ((old self).has(each, other)
+            and (each != lane
+              or not switches[..position].has(other)
+              or (is_input_live and is_marked(live, other))))
+      }
+    }
+
+    is_live = has_lane(live[page_of(switch)], lane_of(switch))
+    if not (is_input_live and is_live) { @remove(lane, switch) }
   }
 }

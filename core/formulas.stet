@@ -101,6 +101,8 @@ pub inline fn Formulas.each_input(self, lane: Lane, visit: fn(Cell)) {
 }
 
 pub fn Formulas.inputs(self, lane: Lane) -> List<Cell> {
+  claim result == @inputs_in(lane)
+
   var inputs = List<Cell>()
   @each_input(lane, input => inputs.push(input))
   inputs

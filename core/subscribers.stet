@@ -137,13 +137,26 @@ inline fn mark_groups(groups: [Group], edit marks: [Lanes]) {
 
 // The formulas that depend on one lane.
 pub fn Subscribers.of(self, lane: Lane) -> List<Cell> {
+  claim every formula: Cell { result.has(formula) == @feeds(lane, formula) }
+
   var formulas = List<Cell>()
-  for link in @links {
+  for position, link in @links {
+    invariant every cell: Cell {
+      formulas.has(cell) == (lane_of(cell) == lane and covers(@links[..position], cell))
+    }
+
     push_cells(edit formulas, Group { page: link.page, lanes: link.lanes & only(lane) })
   }
 
   if @audiences.get(lane) is some(audience) {
-    for group in audience.groups { push_cells(edit formulas, group) }
+    spec linked = formulas
+    for position, group in audience.groups {
+      invariant every cell: Cell {
+        formulas.has(cell) == (linked.has(cell) or covers(audience.groups[..position], cell))
+      }
+
+      push_cells(edit formulas, group)
+    }
   }
 
   formulas
