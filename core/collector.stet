@@ -11,7 +11,7 @@ import ./heap { Page, SignalHeap, birth }
 import ./report { Report }
 import ./traces { marks_changeable, marks_needed, trace_backward, trace_forward }
 import ./wiring { behaves_alike, can_change, feeds, has_no_repeats, is_in_order, is_wired, reads }
-import ./wiring { is_active, is_constant, is_held, is_in_use, is_shown }
+import ./wiring { has_subscriber, is_active, is_constant, is_held, is_in_use, is_shown, tier_of }
 
 internal fn collect(edit heap: SignalHeap, edit report: Report) {
   proved require heap.is_sound()

@@ -278,7 +278,7 @@ pub fn Graph.lock(edit self, switch: Switch) fails Problem {
 pub fn Graph.release(edit self, signal: Signal) fails Problem {
   claim succeeds == (old self).holds(signal)
   claim if succeeds {
-    @has_released(signal) and @heap.has_ended(old @heap, signal.handle.cell)
+    @has_released(signal) and @heap.has_ended_or_locked(old @heap, signal.handle.cell)
   }
 
   claim every other: Signal { other == signal or @keeps_signal(old self, other) }
@@ -289,7 +289,6 @@ pub fn Graph.release(edit self, signal: Signal) fails Problem {
   @refuse_foreign(signal.graph)
   if not @heap.release(signal.handle) { fail :released }
   @heap.end_source(signal.handle.cell)
-  @heap.lock_switch(signal.handle.cell)
   @pacer.note_garbage()
 }
 

@@ -6,7 +6,7 @@
 // traces rely on that order. It's part of `is_sound`, which every call is proved to keep.
 part switches, soundness, reclaiming
 
-import ./cells { Cell, Lanes, PageNumber, all_lanes, lanes_per_page, max_pages }
+import ./cells { Cell, Lane, Lanes, PageNumber, all_lanes, lanes_per_page, max_pages }
 import ./cells { Group, has_lane, lane_of, lowest_lane, only, page_of, push_cells }
 import ./display_table { DisplayNumber, DisplayTable, display_number_bits }
 import ./followers { Followers }
@@ -18,9 +18,10 @@ import ./rules { Rule }
 import ./series { WideSeries }
 import ./subscribers { Subscribers }
 import ./tiers { Tier, Tiers }
-import ./wiring { behaves_alike, can_fire, comes_before, is_wired, rank_of }
+import ./wiring { behaves_alike, can_fire, ranks_before, is_wired, rank_of }
 import ./wiring { feeds, is_active, is_constant, is_formula, is_in_use, is_shown, reads }
 import ./wiring { has_no_repeats, has_same_graph, is_in_order }
+import ./wiring { can_move, has_subscriber, is_unlocked, is_wired_alike, tier_of }
 
 // What the heap's size counts, in 32-bit words, besides a word for each input of a formula.
 const words_per_cell = 3
@@ -165,16 +166,22 @@ internal fn SignalHeap.end_source(edit self, cell: Cell) {
   if page.formulas is :absent { page.active &= ~only(lane_of(cell)) }
 }
 
-// Returns false if the signal had already been released.
+// Releasing a switch also locks it. Returns false if the signal had already been released.
 internal fn SignalHeap.release(edit self, signal: Handle) -> Bool {
   proved require @is_sound()
   claim result == (old self).is_held(signal)
-  claim if result { @has_expired(signal) } else { identical(self, old self) }
-  claim @is_sound() and @keeps_cells(old self) and @keeps_displays(old self)
+  claim if result {
+    @has_expired(signal) and @has_locked(old self, signal.cell)
+  } else {
+    identical(self, old self)
+  }
+
   claim every other: Handle { other == signal or @keeps_handle(old self, other) }
 
   edit page = @pages.get(page_of(signal.cell)) else return false
-  page.holds.remove(lane_of(signal.cell), signal.generation)
+  if not page.holds.remove(lane_of(signal.cell), signal.generation) { return false }
+  page.unlocked &= ~only(lane_of(signal.cell))
+  true
 }
 
 // Returns false if the display had already been closed.
@@ -294,7 +301,7 @@ inline fn SignalHeap.connect(edit self, cell: Cell, take rule: Rule, inputs: [Ce
   proved require @is_sound(), is_blank(@pages, cell)
   proved require @pages[page_of(cell)].formulas.shape().fits(rule, inputs.size)
   proved require every input in inputs {
-    is_in_use(@pages, input) and comes_before(@pages, input, cell)
+    is_in_use(@pages, input) and ranks_before(@pages, input, cell)
   }
 
   claim @is_sound() and @keeps_handles(old self) and @keeps_displays(old self)
@@ -364,7 +371,7 @@ inline fn SignalHeap.allocate(edit self, pool: PoolNumber, value: Int) -> Cell {
   claim identical(@pages[page_of(result)].formulas.shape(), (old @pools).all[pool].shape())
   claim every input: Cell {
     if is_in_use(old @pages, input) and is_past(old @pages, (old @pools).all[pool], input) {
-      comes_before(@pages, input, result)
+      ranks_before(@pages, input, result)
     }
   }
 

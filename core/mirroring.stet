@@ -4,7 +4,7 @@ import ./collector { is_safely_collected }
 import ./display_table { DisplayNumber }
 import ./heap { Page, SignalHeap }
 import ./updates { has_changed_input, is_up_to_date, is_update }
-import ./wiring { can_change, can_fire, comes_before, inputs_of, rank_of, reads }
+import ./wiring { can_change, can_fire, comes_before, inputs_of, rank_of, reads, tier_of }
 import ./wiring { is_active, is_in_use, is_wired, nothing_is_cut_off }
 
 // Whether two lists have the same value for each cell that's in use.
@@ -93,7 +93,7 @@ proof fn updates_agree_at(
   cell: Cell,
 ) {
   require is_same_update(heap, leaky, values, leaky_values), is_in_use(heap.pages, cell)
-  decreases (rank_of(heap.pages, cell), lane_of(cell))
+  decreases (tier_of(heap.pages, cell), rank_of(heap.pages, cell), lane_of(cell))
   claim value_at(values, cell) == value_at(leaky_values, cell)
 
   if is_active(heap.pages, cell) {
@@ -119,7 +119,7 @@ proof fn updates_agree_at(
 // This is why freezing does no harm.
 proof fn finished_cells_never_change(pages: [Page], values: [Int], before: [Int], cell: Cell) {
   require is_wired(pages), is_update(pages, values, before), not can_change(pages, cell)
-  decreases (rank_of(pages, cell), lane_of(cell))
+  decreases (tier_of(pages, cell), rank_of(pages, cell), lane_of(cell))
   claim not has_changed(values, before, cell)
 
   prove every input: Cell {

@@ -75,6 +75,14 @@ spec fn displays_agree(pages: [Page], displays: DisplayTable) -> Bool {
     }
 }
 
+pub spec fn Page.feeds(self, input: Lane, formula: Cell) -> Bool {
+  @subscribers.feeds(input, formula) or @followers.has(input, formula)
+}
+
+pub spec fn Page.any_feeds(self, inputs: Lanes, formula: Cell) -> Bool {
+  @subscribers.any_feeds(inputs, formula) or @followers.has_among(inputs, formula)
+}
+
 pub spec fn display_in(pages: [Page], cell: Cell) -> DisplayNumber {
   if page_of(cell) < pages.size {
     pages[page_of(cell)].display_numbers.get(lane_of(cell))
@@ -179,19 +187,35 @@ pub spec fn SignalHeap.lacks_only(self, before: SignalHeap, display: DisplayNumb
     and every other: DisplayNumber { other == display or @keeps_display(before, other) }
 }
 
-pub spec fn SignalHeap.has_ended(self, before: SignalHeap, cell: Cell) -> Bool {
+// Whether all is as it was, except that this cell may have been ended or locked.
+pub spec fn SignalHeap.has_at_most_stopped(self, before: SignalHeap, cell: Cell) -> Bool {
   @is_sound()
     and @keeps_displays(before)
     and @values == before.values
-    and not can_fire(@pages, cell)
     and is_constant(@pages, cell) == is_constant(before.pages, cell)
     and @keeps_cells_but(before, cell)
     and @uses_same_cells(before)
-    and if can_fire(before.pages, cell) {
-      not is_active(@pages, cell)
-    } else {
-      behaves_alike(@pages, before.pages, cell)
-    }
+    and (is_unlocked(before.pages, cell) or not is_unlocked(@pages, cell))
+    and (is_wired_alike(@pages, before.pages, cell)
+      or (can_fire(before.pages, cell) and not is_active(@pages, cell)))
+}
+
+pub spec fn SignalHeap.has_ended(self, before: SignalHeap, cell: Cell) -> Bool {
+  @has_at_most_stopped(before, cell)
+    and not can_fire(@pages, cell)
+    and is_unlocked(@pages, cell) == is_unlocked(before.pages, cell)
+}
+
+pub spec fn SignalHeap.has_locked(self, before: SignalHeap, cell: Cell) -> Bool {
+  @has_at_most_stopped(before, cell)
+    and not is_unlocked(@pages, cell)
+    and is_wired_alike(@pages, before.pages, cell)
+}
+
+pub spec fn SignalHeap.has_ended_or_locked(self, before: SignalHeap, cell: Cell) -> Bool {
+  @has_at_most_stopped(before, cell)
+    and not can_fire(@pages, cell)
+    and not is_unlocked(@pages, cell)
 }
 
 // A cell that has just been allocated.
@@ -227,11 +251,33 @@ spec fn has_subscribed(pages: [Page], before: [Page], cell: Cell, inputs: [Cell]
     })
     and every formula: Cell {
       every input: Cell {
-        feeds(pages, input, formula)
-          == (feeds(before, input, formula)
+        has_subscriber(pages, input, formula)
+          == (has_subscriber(before, input, formula)
             or (formula == cell and inputs.has(input) and is_active(before, input)))
       }
     }
+}
+
+spec fn has_followed(pages: [Page], before: [Page], switch: Cell, target: Cell) -> Bool {
+  differs_only_in_inputs(pages, before)
+    and page_of(switch) < pages.size
+    and pages[page_of(switch)].formulas.inputs_in(lane_of(switch)) == [target]
+    and pages[page_of(switch)].formulas.rule_in(lane_of(switch)) is some(:repeat)
+    and (every other: Cell { other == switch or behaves_alike(pages, before, other) })
+    and every formula: Cell {
+      every input: Cell {
+        feeds(pages, input, formula)
+          == (feeds(before, input, formula)
+            or (formula == switch and input == target and is_active(before, input)))
+      }
+    }
+}
+
+spec fn differs_only_in_inputs(pages: [Page], before: [Page]) -> Bool {
+  pages.size == before.size and every number, page in pages {
+    identical(page, Page { ..before[number], formulas: page.formulas, followers: page.followers })
+      and identical(page.formulas.shape(), before[number].formulas.shape())
+  }
 }
 
 // A page that has left the free list, and has yet to join a pool.

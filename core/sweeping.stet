@@ -7,6 +7,7 @@ spec fn keeps_place_and_handles(page: Page, before: Page) -> Bool {
     and identical(page.formulas.shape(), before.formulas.shape())
     and identical(page.holds, before.holds)
     and page.shown == before.shown
+    and page.unlocked == before.unlocked
     and identical(page.display_numbers, before.display_numbers)
 }
 
@@ -32,12 +33,16 @@ spec fn is_page_swept(
     and (every lane: Lane {
       if has_lane(live, lane) { page.formulas.keeps(before.formulas, lane) }
     })
+    and (every lane: Lane {
+      page.tiers.get(lane) == if has_lane(live, lane) { before.tiers.get(lane) } else { 0 }
+    })
     and every input: Lane {
       every formula: Cell {
+        is_kept = has_lane(live, input) and is_marked(all_live, formula)
         page.subscribers.feeds(input, formula)
-          == (before.subscribers.feeds(input, formula)
-            and has_lane(live, input)
-            and is_marked(all_live, formula))
+            == (before.subscribers.feeds(input, formula) and is_kept)
+          and page.followers.has(input, formula)
+            == (before.followers.has(input, formula) and is_kept)
       }
     }
 }
@@ -54,12 +59,16 @@ spec fn is_swept(pages: [Page], before: [Page], changeable: [Lanes], needed: [La
     and (every cell: Cell {
       if is_active(pages, cell) { behaves_alike(pages, before, cell) }
     })
+    and (every cell: Cell {
+      tier_of(pages, cell) == tier_of(before, cell)
+        or (tier_of(pages, cell) == 0 and not is_active(pages, cell))
+    })
     and every input: Cell {
       every formula: Cell {
-        feeds(pages, input, formula)
-          == (feeds(before, input, formula)
-            and is_active(pages, input)
-            and is_active(pages, formula))
+        is_kept = is_active(pages, input) and is_active(pages, formula)
+        feeds(pages, input, formula) == (feeds(before, input, formula) and is_kept)
+          and has_subscriber(pages, input, formula)
+            == (has_subscriber(before, input, formula) and is_kept)
       }
     }
 }

@@ -2,21 +2,53 @@
 part of heap
 
 internal fn SignalHeap.add_switch(edit self, target: Cell) -> Handle {
+  proved require @is_sound(), is_in_use(@pages, target)
+  claim @has_added(old self, result, (old self).value_in(target))
+  claim is_formula(@pages, result.cell, :repeat, [target]) and is_unlocked(@pages, result.cell)
+
+  handle = @hold(@place_switch(target))
+  @pages[page_of(handle.cell)].unlocked |= only(lane_of(handle.cell))
+  handle
+}
+
+fn SignalHeap.place_switch(edit self, target: Cell) -> Cell {
+  proved require @is_sound(), is_in_use(@pages, target)
+  claim @extends(old self) and @value_in(result) == (old self).value_in(target)
+  claim is_formula(@pages, result, :repeat, [target]) and not is_in_use(old @pages, result)
+  claim can_move(@pages, result)
+
   cell = @allocate(@prepare_pool(:repeat, [target]), @values[target])
   @connect_switch(cell, target)
-  @hold(cell)
+  cell
 }
 
 fn SignalHeap.connect_switch(edit self, cell: Cell, target: Cell) {
+  proved require @is_sound(), is_blank(@pages, cell), is_in_use(@pages, target), target != cell
+  proved require @pages[page_of(cell)].formulas.shape().fits(:repeat, 1)
+  claim @is_sound() and @keeps_handles(old self) and @keeps_displays(old self)
+  claim @keeps_cells_but(old self, cell) and @values == old @values
+  claim is_formula(@pages, cell, :repeat, [target])
+  claim can_move(@pages, cell)
+
   follow(edit @pages, cell, target)
   @pages[page_of(cell)].active |= only(lane_of(cell))
-  @pages[page_of(cell)].unlocked |= only(lane_of(cell))
   @pages[page_of(cell)].tiers.set(lane_of(cell), tier_in(@pages, target) + 1)
   @words += 1
+  prove every other: Cell { other == cell or behaves_alike(@pages, old @pages, other) }
+  prove every formula: Cell {
+    every input: Cell {
+      reads(@pages, formula, input)
+        == (reads(old @pages, formula, input) or (formula == cell and input == target))
+    }
+  }
 }
 
 // Makes the target a switch's input, and subscribes to it if it can change.
 fn follow(edit pages: [Page], switch: Cell, target: Cell) {
+  proved require page_of(switch) < pages.size
+  proved require pages[page_of(switch)].formulas.shape().fits(:repeat, 1)
+  claim has_followed(pages, old pages, switch, target)
+
   edit own = pages[page_of(switch)]
   own.formulas.add(lane_of(switch), :repeat, [target], own.active & ~only(lane_of(switch)))
   edit page = pages[page_of(target)]
@@ -76,13 +108,24 @@ pub fn SignalHeap.can_be_pointed(self, cell: Cell) -> Bool {
 
 // This does nothing to any other signal.
 internal fn SignalHeap.lock_switch(edit self, cell: Cell) {
+  proved require @is_sound()
+  claim @has_locked(old self, cell) and @keeps_handles(old self)
+
   @pages[page_of(cell)].unlocked &= ~only(lane_of(cell))
 }
 
 // The switched cells, with inputs before the formulas that depend on them.
 internal fn SignalHeap.switched_in_order(self) -> List<Cell> {
+  proved require @is_sound()
+  claim wiring.is_in_tier_order(@pages, result)
+
   var switched = List<Cell>()
-  for page in @used_pages {
+  for position, page in @used_pages {
+    invariant every cell: Cell {
+      switched.has(cell)
+        == (tier_of(@pages, cell) > 0 and @used_pages[..position].has(page_of(cell)))
+    }
+
     push_cells(edit switched, Group { page, lanes: @pages[page].tiers.switched })
   }
 
@@ -95,6 +138,8 @@ pub inline fn tier_in(pages: [Page], cell: Cell) -> Tier {
 }
 
 inline fn highest_tier(pages: [Page], inputs: [Cell]) -> Tier {
+  claim every input in inputs { tier_of(pages, input) <= result }
+
   var highest: Tier = 0
   for input in inputs { highest = max(highest, tier_in(pages, input)) }
   highest

@@ -5,10 +5,8 @@
 import ./cells { Cell, Lane, Lanes, PageNumber, cell_at, has_lane, is_marked, lane_of, page_of }
 import ./cells { mark_each, only }
 import ./heap { Page }
-import ./wiring {
-  can_change, can_fire, is_active, is_held, is_in_order, is_in_use, is_shown, is_wired,
-}
-import ./wiring { comes_before, inputs_of, rank_of, reads }
+import ./wiring { can_change, is_active, is_held, is_in_order, is_in_use, is_shown, is_wired }
+import ./wiring { comes_before, is_in_tier_order, is_origin, rank_of, reads, tier_of }
 
 pub spec fn marks_changeable(pages: [Page], marks: [Lanes]) -> Bool {
   marks.size == pages.size
@@ -17,17 +15,17 @@ pub spec fn marks_changeable(pages: [Page], marks: [Lanes]) -> Bool {
 
 // Marks the sources that can fire and the unlocked switches, along with all that depends on them.
 internal fn trace_forward(pages: [Page], order: [PageNumber], switched: [Cell]) -> List<Lanes> {
-  proved require is_wired(pages), is_in_order(pages, order)
+  proved require is_wired(pages), is_in_order(pages, order), is_in_tier_order(pages, switched)
   claim marks_changeable(pages, result)
 
   var changeable = List.filled(pages.size, u64(0))
   for position, number in order {
     invariant changeable.size == pages.size and marks_only_changeable(pages, changeable)
     invariant every cell: Cell {
-      if order[..position].has(page_of(cell)) { is_traced_forward(pages, changeable, cell) }
+      if order[..position].has(page_of(cell)) { is_traced_by_rank(pages, changeable, cell) }
     }
 
-    // This page only marks itself and those of a higher rank, so the earlier ones stay traced.
+    // Switched cells aside, this page marks none of a lower rank, so the earlier ones stay traced.
     prove every done in order[..position] {
       done != number and pages[done].rank <= pages[number].rank
     }
@@ -35,11 +33,7 @@ internal fn trace_forward(pages: [Page], order: [PageNumber], switched: [Cell]) 
     trace_page_forward(pages, number, edit changeable)
   }
 
-  for cell in switched {
-    lanes = changeable[page_of(cell)] & only(lane_of(cell))
-    mark_readers(pages[page_of(cell)], lanes, edit changeable)
-  }
-
+  trace_switched_forward(pages, switched, edit changeable)
   prove every cell: Cell { is_traced_forward(pages, changeable, cell) }
   prove every cell: Cell {
     if can_change(pages, cell) { is_marked(changeable, cell) }
@@ -55,7 +49,7 @@ inline fn trace_page_forward(pages: [Page], number: PageNumber, edit changeable:
   claim marks_only_changeable(pages, changeable)
   claim has_grown_forward(pages, number, changeable, old changeable)
   claim every cell: Cell {
-    if page_of(cell) == number { is_traced_forward(pages, changeable, cell) }
+    if page_of(cell) == number { is_traced_by_rank(pages, changeable, cell) }
   }
 
   page = pages[number]
@@ -67,7 +61,7 @@ inline fn trace_page_forward(pages: [Page], number: PageNumber, edit changeable:
     invariant marks_only_changeable(pages, changeable)
     invariant has_grown_forward(pages, number, changeable, old changeable)
     invariant every cell: Cell {
-      if page_of(cell) == number and can_fire(pages, cell) { is_marked(changeable, cell) }
+      if page_of(cell) == number and is_origin(pages, cell) { is_marked(changeable, cell) }
     }
 
     invariant every cell: Cell {
@@ -88,15 +82,50 @@ inline fn trace_page_forward(pages: [Page], number: PageNumber, edit changeable:
 
     prove every lane: Lane {
       every formula: Cell {
-        if has_lane(lanes, lane) and page.subscribers.feeds(lane, formula) {
-          reads(pages, formula, cell_at(number, lane)) and can_change(pages, formula)
+        if has_lane(lanes, lane) and page.feeds(lane, formula) {
+          reads(pages, formula, cell_at(number, lane))
+            and can_change(pages, formula)
+            and comes_before(pages, cell_at(number, lane), formula)
+            and tier_of(pages, cell_at(number, lane)) >= 0
         }
       }
     }
   }
 }
 
+fn trace_switched_forward(pages: [Page], switched: [Cell], edit changeable: [Lanes]) {
+  proved require is_wired(pages), is_in_tier_order(pages, switched)
+  proved require marks_only_changeable(pages, changeable)
+  proved require every cell: Cell { is_traced_by_rank(pages, changeable, cell) }
+  claim marks_only_changeable(pages, changeable)
+  claim every cell: Cell { is_traced_forward(pages, changeable, cell) }
+
+  for position, cell in switched {
+    invariant marks_only_changeable(pages, changeable)
+    invariant every each: Cell { is_traced_by_rank(pages, changeable, each) }
+    invariant every done in switched[..position] { is_traced_forward(pages, changeable, done) }
+
+    if not has_lane(changeable[page_of(cell)], lane_of(cell)) { continue }
+    spec before = changeable
+    prove is_marked(before, cell) and can_change(pages, cell)
+    mark_readers(pages[page_of(cell)], only(lane_of(cell)), edit changeable)
+    prove every each: Cell {
+      is_marked(changeable, each) == (is_marked(before, each) or reads(pages, each, cell))
+    }
+
+    prove every each: Cell {
+      if reads(pages, each, cell) {
+        can_change(pages, each) and tier_of(pages, each) > tier_of(pages, cell)
+      }
+    }
+  }
+}
+
 inline fn mark_readers(page: Page, lanes: Lanes, edit marks: [Lanes]) {
+  claim every cell: Cell {
+    is_marked(marks, cell) == (is_marked(old marks, cell) or page.any_feeds(lanes, cell))
+  }
+
   page.subscribers.mark_fed(lanes, edit marks)
   if page.followers.has_any(lanes) { mark_each(page.followers.of(lanes), edit marks) }
 }
@@ -114,10 +143,19 @@ spec fn marks_readers(pages: [Page], marks: [Lanes], input: Cell) -> Bool {
 }
 
 spec fn is_traced_forward(pages: [Page], marks: [Lanes], cell: Cell) -> Bool {
-  if is_marked(marks, cell) { marks_readers(pages, marks, cell) } else { not can_fire(pages, cell) }
+  if is_marked(marks, cell) {
+    marks_readers(pages, marks, cell)
+  } else {
+    not is_origin(pages, cell)
+  }
 }
 
-// No mark is lost, and the new ones are in this page or in those of a higher rank.
+// A switched cell can still be marked after its page's turn, so its readers may have to wait.
+spec fn is_traced_by_rank(pages: [Page], marks: [Lanes], cell: Cell) -> Bool {
+  is_traced_forward(pages, marks, cell) or (is_marked(marks, cell) and tier_of(pages, cell) > 0)
+}
+
+// No mark is lost, and the new ones are switched, in this page or in those of a higher rank.
 spec fn has_grown_forward(
   pages: [Page],
   number: PageNumber,
@@ -127,13 +165,15 @@ spec fn has_grown_forward(
   number < pages.size and every cell: Cell {
     is_marked(marks, cell) == is_marked(before, cell)
       or (is_marked(marks, cell)
-        and (page_of(cell) == number or rank_of(pages, cell) > pages[number].rank))
+        and (page_of(cell) == number
+          or rank_of(pages, cell) > pages[number].rank
+          or tier_of(pages, cell) > 0))
   }
 }
 
 proof fn full_trace_misses_nothing(pages: [Page], marks: [Lanes], cell: Cell) {
   require every each: Cell { is_traced_forward(pages, marks, each) }
-  decreases (rank_of(pages, cell), lane_of(cell))
+  decreases (tier_of(pages, cell), rank_of(pages, cell), lane_of(cell))
   claim if can_change(pages, cell) { is_marked(marks, cell) }
 
   prove every input: Cell {
@@ -168,13 +208,21 @@ internal fn trace_backward(
   changeable: [Lanes],
 ) -> List<Lanes> {
   proved require is_wired(pages), is_in_order(pages, order), marks_changeable(pages, changeable)
+  proved require is_in_tier_order(pages, switched)
   claim marks_needed(pages, result)
 
   var needed = List.filled(pages.size, u64(0))
-  for cell in reverse switched { trace_cell_backward(pages, cell, changeable, edit needed) }
+  for position, cell in reverse switched {
+    invariant needed.size == pages.size and marks_only_needed(pages, needed)
+    invariant every done in switched[position..] { is_traced_backward(pages, needed, done) }
+
+    prove every done in switched[position + 1..] { tier_of(pages, done) >= tier_of(pages, cell) }
+    trace_cell_backward(pages, cell, changeable, edit needed)
+  }
 
   for position, number in reverse order {
     invariant needed.size == pages.size and marks_only_needed(pages, needed)
+    invariant has_traced_switched(pages, needed)
     invariant every cell: Cell {
       if order[position..].has(page_of(cell)) { is_traced_backward(pages, needed, cell) }
     }
@@ -195,6 +243,14 @@ inline fn trace_cell_backward(
   changeable: [Lanes],
   edit needed: [Lanes],
 ) {
+  proved require is_wired(pages), tier_of(pages, cell) > 0
+  proved require marks_changeable(pages, changeable), marks_only_needed(pages, needed)
+  claim marks_only_needed(pages, needed) and is_traced_backward(pages, needed, cell)
+  claim every each: Cell {
+    is_marked(needed, each) == is_marked(old needed, each)
+      or (is_marked(needed, each) and (each == cell or tier_of(pages, each) < tier_of(pages, cell)))
+  }
+
   (number, lane) = (page_of(cell), lane_of(cell))
   needed[number] |= roots_in(pages[number], changeable[number]) & only(lane)
   if has_lane(needed[number] & changeable[number], lane) {
@@ -214,6 +270,7 @@ inline fn trace_page_backward(
 ) {
   proved require is_wired(pages), number < pages.size
   proved require marks_changeable(pages, changeable), marks_only_needed(pages, needed)
+  proved require has_traced_switched(pages, needed)
   claim marks_only_needed(pages, needed) and has_grown_backward(pages, number, needed, old needed)
   claim every cell: Cell {
     if page_of(cell) == number { is_traced_backward(pages, needed, cell) }
@@ -272,7 +329,13 @@ spec fn is_traced_backward(pages: [Page], marks: [Lanes], cell: Cell) -> Bool {
   }
 }
 
-// No mark is lost, and the new ones are in this page or in those of a lower rank.
+spec fn has_traced_switched(pages: [Page], marks: [Lanes]) -> Bool {
+  every cell: Cell {
+    if tier_of(pages, cell) > 0 { is_traced_backward(pages, marks, cell) }
+  }
+}
+
+// No mark is lost. The new ones aren't switched, and are in this page or in those of a lower rank.
 spec fn has_grown_backward(
   pages: [Page],
   number: PageNumber,
@@ -282,6 +345,7 @@ spec fn has_grown_backward(
   number < pages.size and every cell: Cell {
     is_marked(marks, cell) == is_marked(before, cell)
       or (is_marked(marks, cell)
+        and tier_of(pages, cell) == 0
         and (page_of(cell) == number or rank_of(pages, cell) < pages[number].rank))
   }
 }

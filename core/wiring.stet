@@ -29,6 +29,16 @@ pub spec fn can_fire(pages: [Page], cell: Cell) -> Bool {
   is_active(pages, cell) and pages[page_of(cell)].formulas is :absent
 }
 
+// A switch that can still be pointed.
+pub spec fn is_unlocked(pages: [Page], cell: Cell) -> Bool {
+  page_of(cell) < pages.size and has_lane(pages[page_of(cell)].unlocked, lane_of(cell))
+}
+
+// A cell at which an update can start.
+pub spec fn is_origin(pages: [Page], cell: Cell) -> Bool {
+  can_fire(pages, cell) or (is_active(pages, cell) and is_unlocked(pages, cell))
+}
+
 // A frozen formula has no inputs and no rule.
 pub spec fn inputs_of(pages: [Page], cell: Cell) -> [Cell] {
   if is_active(pages, cell) { pages[page_of(cell)].formulas.inputs_in(lane_of(cell)) } else { [] }
@@ -50,8 +60,13 @@ pub spec fn reads(pages: [Page], formula: Cell, input: Cell) -> Bool {
 }
 
 // Whether the formula is among the input's subscribers.
-pub spec fn feeds(pages: [Page], input: Cell, formula: Cell) -> Bool {
+pub spec fn has_subscriber(pages: [Page], input: Cell, formula: Cell) -> Bool {
   page_of(input) < pages.size and pages[page_of(input)].subscribers.feeds(lane_of(input), formula)
+}
+
+// Whether it's among either the input's subscribers or its followers.
+pub spec fn feeds(pages: [Page], input: Cell, formula: Cell) -> Bool {
+  page_of(input) < pages.size and pages[page_of(input)].feeds(lane_of(input), formula)
 }
 
 pub spec fn rank_of(pages: [Page], cell: Cell) -> Int {
@@ -59,6 +74,8 @@ pub spec fn rank_of(pages: [Page], cell: Cell) -> Int {
 }
 
 pub spec fn tier_of(pages: [Page], cell: Cell) -> Int {
+  claim result >= 0
+
   if page_of(cell) < pages.size { pages[page_of(cell)].tiers.get(lane_of(cell)) } else { 0 }
 }
 
@@ -73,13 +90,13 @@ pub spec fn ranks_before(pages: [Page], a: Cell, b: Cell) -> Bool {
     or (page_of(a) == page_of(b) and rank_of(pages, a) >= deep_level and lane_of(a) < lane_of(b))
 }
 
-// Whether a source that hasn't ended can reach a cell. Inputs always do come first, so testing
-// that only shows that the recursion ends.
+// Whether a source that hasn't ended, or a switch that isn't locked, can reach a cell. Inputs
+// always do come first, so testing that only shows that the recursion ends.
 pub spec fn can_change(pages: [Page], cell: Cell) -> Bool {
-  decreases (rank_of(pages, cell), lane_of(cell))
+  decreases (tier_of(pages, cell), rank_of(pages, cell), lane_of(cell))
   claim if result { is_active(pages, cell) }
 
-  can_fire(pages, cell) or any input: Cell {
+  is_origin(pages, cell) or any input: Cell {
     reads(pages, cell, input) and comes_before(pages, input, cell) and can_change(pages, input)
   }
 }
@@ -96,6 +113,17 @@ pub spec fn is_in_order(pages: [Page], order: [PageNumber]) -> Bool {
     }
 }
 
+// Whether a list has each switched cell that's in use, in order of tier.
+pub spec fn is_in_tier_order(pages: [Page], cells: [Cell]) -> Bool {
+  (every cell in cells { tier_of(pages, cell) > 0 })
+    and (every cell: Cell {
+      if is_in_use(pages, cell) and tier_of(pages, cell) > 0 { cells.has(cell) }
+    })
+    and every j in 0..cells.size {
+      every i in 0..j { tier_of(pages, cells[i]) <= tier_of(pages, cells[j]) }
+    }
+}
+
 pub spec fn has_no_repeats(numbers: [PageNumber]) -> Bool {
   every j in 0..numbers.size {
     every i in 0..j { numbers[i] != numbers[j] }
@@ -108,6 +136,7 @@ pub spec fn is_wired(pages: [Page]) -> Bool {
     and flags_agree(pages)
     and inputs_come_first(pages)
     and subscriptions_match_inputs(pages)
+    and switches_can_move(pages)
 }
 
 pub spec fn flags_agree(pages: [Page]) -> Bool {
@@ -144,8 +173,26 @@ pub spec fn subscriptions_match_inputs(pages: [Page]) -> Bool {
   }
 }
 
-// Whether a cell would respond to an update in the same way in both heaps.
+pub spec fn switches_can_move(pages: [Page]) -> Bool {
+  every switch: Cell {
+    if is_unlocked(pages, switch) { is_held(pages, switch) and can_move(pages, switch) }
+  }
+}
+
+// Whether a cell repeats its input, and has no subscription that it couldn't leave.
+pub spec fn can_move(pages: [Page], cell: Cell) -> Bool {
+  rule_of(pages, cell) is some(:repeat)
+    and pages[page_of(cell)].formulas.shape().fits(:repeat, 1)
+    and every input: Cell { not has_subscriber(pages, input, cell) }
+}
+
+// Whether a cell would respond to any call in the same way in both heaps.
 pub spec fn behaves_alike(a: [Page], b: [Page], cell: Cell) -> Bool {
+  is_wired_alike(a, b, cell) and is_unlocked(a, cell) == is_unlocked(b, cell)
+}
+
+// The same, except that it may be locked in just one of them.
+pub spec fn is_wired_alike(a: [Page], b: [Page], cell: Cell) -> Bool {
   is_active(a, cell) == is_active(b, cell)
     and can_fire(a, cell) == can_fire(b, cell)
     and inputs_of(a, cell) == inputs_of(b, cell)
@@ -180,7 +227,7 @@ pub proof fn nothing_is_cut_off(pages: [Page], before: [Page]) {
 
 proof fn can_still_change(pages: [Page], before: [Page], cell: Cell) {
   require keeps_changeable(pages, before), can_change(before, cell), is_in_use(pages, cell)
-  decreases (rank_of(pages, cell), lane_of(cell))
+  decreases (tier_of(pages, cell), rank_of(pages, cell), lane_of(cell))
   claim can_change(pages, cell)
 
   prove every input: Cell {
