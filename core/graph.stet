@@ -6,6 +6,7 @@ import ./cells { has_changed, value_at, values_at }
 import ./collector
 import ./display_table { DisplayNumber, display_number_bits }
 import ./heap { SignalHeap, display_in }
+import ./loops { Move }
 import ./mirroring
 import ./pacer { Pacer }
 import ./page_handles { Handle }
@@ -531,7 +532,7 @@ fn Graph.targets_of(self, pointings: [(Switch, Signal)]) -> Targets fails Proble
   for (switch, target) in pointings {
     cell = @cell_of(switch.signal)
     if not @heap.can_be_pointed(cell) { fail :locked }
-    targets[cell] = @cell_of(target)
+    targets.add(Move { switch: cell, target: @cell_of(target) })
   }
 
   targets
@@ -540,7 +541,7 @@ fn Graph.targets_of(self, pointings: [(Switch, Signal)]) -> Targets fails Proble
 // Gives the switches their new inputs, but not yet their values. Returns those that have moved.
 fn Graph.rewire(edit self, targets: Targets) -> List<Cell> fails Problem {
   plan = rewiring.plan(@heap.pages, targets) else fail :loop
-  if targets.any((switch, _) => @heap.follows_released(switch)) { @pacer.note_garbage() }
+  if targets.by_switch.any((switch, _) => @heap.follows_released(switch)) { @pacer.note_garbage() }
   pointed = @heap.point(targets, plan)
   @pacer.note_reads(pointed.reads)
   pointed.switches

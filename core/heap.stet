@@ -4,13 +4,14 @@
 // inputs are in pages of a lower rank, or in earlier lanes of its own deep page. But switches and
 // what depends on them come after all other cells, in the order of their tiers. Both updates and
 // traces rely on that order. It's part of `is_sound`, which every call is proved to keep.
-part switches, soundness, reclaiming
+part switches, soundness, reclaiming, pointing
 
 import ./cells { Cell, Lane, Lanes, PageNumber, all_lanes, lanes_per_page, max_pages }
 import ./cells { Group, has_lane, lane_of, lowest_lane, only, page_of, push_cells }
 import ./display_table { DisplayNumber, DisplayTable, display_number_bits }
 import ./followers { Followers }
 import ./formulas { Formulas }
+import ./loops { Move, are_allowed, is_rewired, target_of }
 import ./page_handles { Handle, PageHandles }
 import ./pools { Level, Pool, PoolNumber, Pools, deep_level }
 import ./rewiring { Targets }
@@ -21,7 +22,9 @@ import ./tiers { Tier, Tiers }
 import ./wiring { behaves_alike, can_fire, ranks_before, is_wired, rank_of }
 import ./wiring { feeds, is_active, is_constant, is_formula, is_in_use, is_shown, reads }
 import ./wiring { has_no_repeats, has_same_graph, is_in_order }
-import ./wiring { can_move, has_subscriber, is_unlocked, is_wired_alike, tier_of }
+import ./wiring {
+  can_move, comes_before, inputs_of, has_subscriber, is_unlocked, is_wired_alike, tier_of,
+}
 
 // What the heap's size counts, in 32-bit words, besides a word for each input of a formula.
 const words_per_cell = 3

@@ -258,28 +258,6 @@ spec fn has_subscribed(pages: [Page], before: [Page], cell: Cell, inputs: [Cell]
     }
 }
 
-spec fn has_followed(pages: [Page], before: [Page], switch: Cell, target: Cell) -> Bool {
-  differs_only_in_inputs(pages, before)
-    and page_of(switch) < pages.size
-    and pages[page_of(switch)].formulas.inputs_in(lane_of(switch)) == [target]
-    and pages[page_of(switch)].formulas.rule_in(lane_of(switch)) is some(:repeat)
-    and (every other: Cell { other == switch or behaves_alike(pages, before, other) })
-    and every formula: Cell {
-      every input: Cell {
-        feeds(pages, input, formula)
-          == (feeds(before, input, formula)
-            or (formula == switch and input == target and is_active(before, input)))
-      }
-    }
-}
-
-spec fn differs_only_in_inputs(pages: [Page], before: [Page]) -> Bool {
-  pages.size == before.size and every number, page in pages {
-    identical(page, Page { ..before[number], formulas: page.formulas, followers: page.followers })
-      and identical(page.formulas.shape(), before[number].formulas.shape())
-  }
-}
-
 // A page that has left the free list, and has yet to join a pool.
 spec fn SignalHeap.is_spare(self, number: PageNumber) -> Bool {
   number < @pages.size and not @used_pages.has(number) and not @free_pages.has(number)

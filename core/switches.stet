@@ -60,27 +60,80 @@ pub data Pointed { switches: List<Cell>, reads: Int }
 
 // Gives the switches their targets. `plan` is what `rewiring.plan` returned.
 internal fn SignalHeap.point(edit self, targets: Targets, plan: [Cell]) -> Pointed {
-  var pointed = List<Cell>()
-  for switch, target in targets {
-    if redirect(edit @pages, switch, target) { pointed.push(switch) }
+  proved require @is_sound(), are_allowed(@pages, targets.moves)
+  proved require rewiring.is_plan(@pages, targets.moves, plan)
+  claim @has_pointed(old self, targets.moves, result.switches)
+
+  switches = redirect_all(edit @pages, targets)
+  spec redirected = @pages
+  inputs_read = work_out_tiers(edit @pages, plan)
+  proof pointing_keeps_the_wiring(@pages, redirected, old @pages, targets.moves)
+  Pointed { switches, reads: inputs_read }
+}
+
+fn redirect_all(edit pages: [Page], targets: Targets) -> List<Cell> {
+  proved require is_wired(pages), are_allowed(pages, targets.moves)
+  claim has_redirected(pages, old pages, targets.moves)
+  claim lists_moved(old pages, targets.moves, result)
+
+  var moved = List<Cell>()
+  for switch, target in targets.by_switch {
+    invariant is_being_rewired(pages, old pages)
+    invariant every cell: Cell {
+      if targets.by_switch.get(cell) is some(its) and not _rest.has(cell) {
+        inputs_of(pages, cell) == [its] and moved.has(cell) == (inputs_of(old pages, cell) != [its])
+      } else {
+        inputs_of(pages, cell) == inputs_of(old pages, cell) and not moved.has(cell)
+      }
+    }
+
+    prove is_unlocked(old pages, switch) and can_move(old pages, switch)
+    if redirect(edit pages, switch, target) { moved.push(switch) }
   }
 
-  Pointed { switches: pointed, reads: work_out_tiers(edit @pages, plan) }
+  moved
 }
 
 // Returns false if the switch was already following the target.
 fn redirect(edit pages: [Page], switch: Cell, target: Cell) -> Bool {
+  proved require wiring.subscriptions_match_inputs(pages), can_move(pages, switch)
+  claim is_being_rewired(pages, old pages) and inputs_of(pages, switch) == [target]
+  claim every other: Cell {
+    other == switch or inputs_of(pages, other) == inputs_of(old pages, other)
+  }
+
+  claim result == (inputs_of(old pages, switch) != [target])
+
   previous = followed_by(pages, switch)
   if previous == target { return false }
   pages[page_of(previous)].followers.remove(lane_of(previous), switch)
   follow(edit pages, switch, target)
+  prove every formula: Cell {
+    every input: Cell {
+      reads(pages, formula, input)
+        == if formula == switch { input == target } else { reads(old pages, formula, input) }
+    }
+  }
+
   true
 }
 
 // Returns the number of inputs that it read.
 fn work_out_tiers(edit pages: [Page], plan: [Cell]) -> Int {
+  proved require is_in_order_but(pages, pages, plan)
+  proved require every at in 0..plan.size {
+    every reader: Cell {
+      if reads(pages, reader, plan[at]) { plan[..at].has(reader) }
+    }
+  }
+
+  claim differs_only_in_tiers(pages, old pages) and is_in_order_but(old pages, pages, [])
+
   var inputs_read = 0
-  for cell in reverse plan {
+  for position, cell in reverse plan {
+    invariant differs_only_in_tiers(pages, old pages)
+    invariant is_in_order_but(old pages, pages, plan[..position])
+
     inputs = pages[page_of(cell)].formulas.inputs(lane_of(cell))
     pages[page_of(cell)].tiers.set(lane_of(cell), highest_tier(pages, inputs) + 1)
     inputs_read += inputs.size
@@ -90,6 +143,8 @@ fn work_out_tiers(edit pages: [Page], plan: [Cell]) -> Int {
 }
 
 fn followed_by(pages: [Page], switch: Cell) -> Cell {
+  claim if is_active(pages, switch) { inputs_of(pages, switch) == [result] }
+
   [target] = pages[page_of(switch)].formulas.inputs(lane_of(switch)) else {
     panic("a switch has one input")
   }
