@@ -1,20 +1,34 @@
 // The cells that an update has yet to visit. It gives them back in the heap's order, so that each
 // formula is recalculated once, and only after all of its inputs.
 import hint
-import ./cells { Cell, Group, PageNumber }
+import ./cells { Cell, Group, PageNumber, cell_at, lowest_lane, max_pages }
 import ./heap { Page }
 import ./queue { Queue }
 import ./tier_queue { TierQueue }
-import ./wiring { comes_before, tier_of }
+import ./wiring { comes_before, rank_of, tier_of }
 
 pub type Agenda { ranked: Queue = Queue(), switched: TierQueue = TierQueue() }
 
-pub fn Agenda.new() -> Agenda { Agenda {} }
+pub fn Agenda.new() -> Agenda {
+  claim result.is_idle()
+
+  Agenda {}
+}
 
 // Makes room for the heap's pages.
-internal inline fn Agenda.cover(edit self, pages: [Page]) { @ranked.cover(pages) }
+internal inline fn Agenda.cover(edit self, pages: [Page]) {
+  proved require @is_idle()
+  claim @is_sorted(pages) and @rank_reached(pages) == 0 and every cell: Cell { not @has(cell) }
+
+  @ranked.cover(pages)
+}
 
 internal inline fn Agenda.add(edit self, group: Group, pages: [Page]) {
+  proved require @can_add(group, pages), group.lanes != 0
+  claim @has_added(old self, group, pages)
+
+  spec first = lowest_lane(group.lanes)
+  prove if group.page < pages.size { group.has(cell_at(group.page, first)) }
   if pages[group.page].tiers.switched == 0 { return @ranked.add(group, pages) }
 
   // This keeps a graph with no switches from paying for them.
@@ -23,9 +37,17 @@ internal inline fn Agenda.add(edit self, group: Group, pages: [Page]) {
 }
 
 fn Agenda.split(edit self, group: Group, pages: [Page]) {
+  proved require @can_add(group, pages)
+  claim @has_added(old self, group, pages)
+
   switched = group.lanes & pages[group.page].tiers.switched
   @switched.add(Group { page: group.page, lanes: switched }, pages)
   ranked = group.lanes & ~switched
+  prove if ranked != 0 {
+    first = cell_at(group.page, lowest_lane(ranked))
+    group.has(first) and tier_of(pages, first) == 0
+  }
+
   if ranked != 0 {
     @ranked.add(Group { page: group.page, lanes: ranked }, pages)
   }
@@ -33,7 +55,13 @@ fn Agenda.split(edit self, group: Group, pages: [Page]) {
 
 // Removes some cells that can be visited now.
 internal inline fn Agenda.pop(edit self, pages: [Page]) -> Group? {
-  @ranked.pop(pages) else @switched.pop()
+  proved require @is_sorted(pages)
+  claim if result is some(group) { @has_given(old self, group, pages) }
+  claim if result is none {
+    @is_idle() and every cell: Cell { not (old self).has(cell) }
+  }
+
+  @ranked.pop(pages) else @switched.pop(pages)
 }
 
 pub spec fn Agenda.has(self, cell: Cell) -> Bool { @ranked.has(cell) or @switched.has(cell) }
@@ -60,6 +88,21 @@ pub spec fn Agenda.is_still_sorted(self, before: Agenda, pages: [Page]) -> Bool 
   @is_sorted(pages) and @rank_reached(pages) == before.rank_reached(pages)
 }
 
+pub spec fn Agenda.is_in_time_for(self, cell: Cell, pages: [Page]) -> Bool {
+  tier_of(pages, cell) > 0 or rank_of(pages, cell) >= @rank_reached(pages)
+}
+
+pub spec fn Agenda.can_add(self, group: Group, pages: [Page]) -> Bool {
+  @is_sorted(pages) and pages.size <= max_pages and every cell: Cell {
+    if group.has(cell) { @is_in_time_for(cell, pages) }
+  }
+}
+
+pub spec fn Agenda.has_added(self, before: Agenda, group: Group, pages: [Page]) -> Bool {
+  @is_still_sorted(before, pages)
+    and every cell: Cell { @has(cell) == (before.has(cell) or group.has(cell)) }
+}
+
 // Whether the group's cells are waiting, and nothing that comes before them is.
 pub spec fn Agenda.can_give(self, group: Group, pages: [Page]) -> Bool {
   every cell: Cell {
@@ -69,4 +112,10 @@ pub spec fn Agenda.can_give(self, group: Group, pages: [Page]) -> Bool {
       }
     }
   }
+}
+
+pub spec fn Agenda.has_given(self, before: Agenda, group: Group, pages: [Page]) -> Bool {
+  before.can_give(group, pages)
+    and @accepts(group.page, pages)
+    and every cell: Cell { @has(cell) == (before.has(cell) and not group.has(cell)) }
 }

@@ -16,7 +16,7 @@ import ./rules { Rule, gives }
 import ./runs { Runs, has_same_items }
 import ./updates { Updater }
 import ./wiring { behaves_alike, can_change, can_fire, reads }
-import ./wiring { is_active, is_constant, is_formula, is_in_use, is_shown }
+import ./wiring { is_active, is_constant, is_formula, is_in_use, is_shown, is_unlocked }
 
 // Each handle has its graph's id, and a graph refuses a handle that has another.
 pub type GraphId = u16
@@ -210,7 +210,7 @@ pub fn Graph.is_constant(self, signal: Signal) -> Bool fails Problem {
 // display whose value changed, in the order that they were opened.
 pub fn Graph.set(edit self, source: Source, value: Int) -> List<Frame> fails Problem {
   claim succeeds == (old self).can_set(source)
-  claim if succeeds { @has_updated(old self, [(source, value)]) }
+  claim if succeeds { @has_updated(old self, [(source, value)], []) }
   claim if succeeds { @are_frames_since(old self, result) }
   claim @has_same_handles(old self)
 
@@ -225,7 +225,7 @@ pub fn Graph.set(edit self, source: Source, value: Int) -> List<Frame> fails Pro
 // others. If a source is listed twice, its last value is used.
 pub fn Graph.set_together(edit self, changes: [(Source, Int)]) -> List<Frame> fails Problem {
   claim succeeds == every change in changes { (old self).can_set(change.0) }
-  claim if succeeds { @has_updated(old self, changes) }
+  claim if succeeds { @has_updated(old self, changes, []) }
   claim if succeeds { @are_frames_since(old self, result) }
   claim @has_same_handles(old self)
 
@@ -400,9 +400,10 @@ fn Graph.update(
   before: ProofOnly<List<Int>>,
 ) -> List<Frame> {
   proved require updates.has_set(@heap.pages, @heap.values, before, sources)
+  proved require every switch in pointed { is_unlocked(@heap.pages, switch) }
   claim @obeys_its_setting(old self)
   claim @may_have_collected(old self)
-  claim updates.is_update(old @heap.pages, @heap.values, before)
+  claim updates.is_update(old @heap.pages, pointed, @heap.values, before)
   claim every cell: Cell {
     if can_fire(old @heap.pages, cell) { not has_changed(@heap.values, old @heap.values, cell) }
   }

@@ -3,9 +3,9 @@ import ./cells { Cell, has_changed, lane_of, value_at, values_at }
 import ./collector { is_safely_collected }
 import ./display_table { DisplayNumber }
 import ./heap { Page, SignalHeap }
-import ./updates { has_changed_input, is_up_to_date, is_update }
+import ./updates { has_changed_input, is_update }
 import ./wiring { can_change, can_fire, comes_before, inputs_of, rank_of, reads, tier_of }
-import ./wiring { is_active, is_in_use, is_wired, nothing_is_cut_off }
+import ./wiring { is_active, is_in_use, is_unlocked, is_wired, nothing_is_cut_off }
 
 // Whether two lists have the same value for each cell that's in use.
 pub spec fn agree_on(pages: [Page], values: [Int], others: [Int]) -> Bool {
@@ -55,6 +55,7 @@ pub proof fn closings_agree(
 pub spec fn is_same_update(
   heap: SignalHeap,
   leaky: SignalHeap,
+  pointed: [Cell],
   values: [Int],
   leaky_values: [Int],
 ) -> Bool {
@@ -62,8 +63,9 @@ pub spec fn is_same_update(
     and is_wired(leaky.pages)
     and is_safely_collected(heap.pages, leaky.pages)
     and agree_on(heap.pages, heap.values, leaky.values)
-    and is_update(heap.pages, values, heap.values)
-    and is_update(leaky.pages, leaky_values, leaky.values)
+    and (every switch in pointed { is_unlocked(leaky.pages, switch) })
+    and is_update(heap.pages, pointed, values, heap.values)
+    and is_update(leaky.pages, pointed, leaky_values, leaky.values)
     and every cell: Cell {
       if can_fire(heap.pages, cell) { value_at(values, cell) == value_at(leaky_values, cell) }
     }
@@ -72,27 +74,29 @@ pub spec fn is_same_update(
 pub proof fn updates_agree(
   heap: SignalHeap,
   leaky: SignalHeap,
+  pointed: [Cell],
   values: [Int],
   leaky_values: [Int],
 ) {
-  require is_same_update(heap, leaky, values, leaky_values)
+  require is_same_update(heap, leaky, pointed, values, leaky_values)
   claim agree_on(heap.pages, values, leaky_values)
 
   prove every cell: Cell {
     if is_in_use(heap.pages, cell) { value_at(values, cell) == value_at(leaky_values, cell) }
   } by {
-    updates_agree_at(heap, leaky, values, leaky_values, cell)
+    updates_agree_at(heap, leaky, pointed, values, leaky_values, cell)
   }
 }
 
 proof fn updates_agree_at(
   heap: SignalHeap,
   leaky: SignalHeap,
+  pointed: [Cell],
   values: [Int],
   leaky_values: [Int],
   cell: Cell,
 ) {
-  require is_same_update(heap, leaky, values, leaky_values), is_in_use(heap.pages, cell)
+  require is_same_update(heap, leaky, pointed, values, leaky_values), is_in_use(heap.pages, cell)
   decreases (tier_of(heap.pages, cell), rank_of(heap.pages, cell), lane_of(cell))
   claim value_at(values, cell) == value_at(leaky_values, cell)
 
@@ -100,7 +104,7 @@ proof fn updates_agree_at(
     prove every input: Cell {
       if reads(heap.pages, cell, input) { value_at(values, input) == value_at(leaky_values, input) }
     } by {
-      updates_agree_at(heap, leaky, values, leaky_values, input)
+      updates_agree_at(heap, leaky, pointed, values, leaky_values, input)
     }
 
     prove every input: Cell {
@@ -112,19 +116,26 @@ proof fn updates_agree_at(
     prove values_at(values, inputs_of(heap.pages, cell))
       == values_at(leaky_values, inputs_of(leaky.pages, cell))
   } else {
-    finished_cells_never_change(leaky.pages, leaky_values, leaky.values, cell)
+    finished_cells_never_change(leaky.pages, pointed, leaky_values, leaky.values, cell)
   }
 }
 
 // This is why freezing does no harm.
-proof fn finished_cells_never_change(pages: [Page], values: [Int], before: [Int], cell: Cell) {
-  require is_wired(pages), is_update(pages, values, before), not can_change(pages, cell)
+proof fn finished_cells_never_change(
+  pages: [Page],
+  pointed: [Cell],
+  values: [Int],
+  before: [Int],
+  cell: Cell,
+) {
+  require is_wired(pages), is_update(pages, pointed, values, before), not can_change(pages, cell)
+  require every switch in pointed { is_unlocked(pages, switch) }
   decreases (tier_of(pages, cell), rank_of(pages, cell), lane_of(cell))
   claim not has_changed(values, before, cell)
 
   prove every input: Cell {
     if reads(pages, cell, input) { not has_changed(values, before, input) }
   } by {
-    finished_cells_never_change(pages, values, before, input)
+    finished_cells_never_change(pages, pointed, values, before, input)
   }
 }

@@ -121,11 +121,16 @@ pub spec fn Graph.has_attached(self, before: Graph, display: Display, signal: Si
 }
 
 // Just these sources have been set, and each formula with a changed input has stepped once, on the
-// new values of all its inputs.
-pub spec fn Graph.has_updated(self, before: Graph, changes: [(Source, Int)]) -> Bool {
+// new values of all its inputs. So has each switch that had just been `pointed` elsewhere.
+pub spec fn Graph.has_updated(
+  self,
+  before: Graph,
+  changes: [(Source, Int)],
+  pointed: [Cell],
+) -> Bool {
   @may_have_collected(before)
     and @obeys_its_setting(before)
-    and updates.is_update(before.heap.pages, @heap.values, before.heap.values)
+    and updates.is_update(before.heap.pages, pointed, @heap.values, before.heap.values)
     and every cell: Cell {
       if can_fire(before.heap.pages, cell) {
         @heap.value_in(cell) == last_value(changes, cell, before.heap.value_in(cell))

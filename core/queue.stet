@@ -180,7 +180,7 @@ internal inline fn Queue.pop(edit self, pages: [Page]) -> Group? {
   proved require @is_sorted(pages)
   claim if result is some(group) { @has_given(old self, group, pages) }
   claim if result is none {
-    @is_idle() and every cell: Cell { not (old self).has(cell) }
+    @is_idle() and @is_sorted(pages) and every cell: Cell { not (old self).has(cell) }
   }
 
   if @busy_levels == 0 { return @pop_deep(pages) }
@@ -203,7 +203,7 @@ inline fn Queue.pop_deep(edit self, _pages: [Page]) -> Group? {
   proved require @is_sorted(_pages), @busy_levels == 0
   claim if result is some(group) { @has_given(old self, group, _pages) }
   claim if result is none {
-    @is_idle() and every cell: Cell { not (old self).has(cell) }
+    @is_idle() and @is_sorted(_pages) and every cell: Cell { not (old self).has(cell) }
   }
 
   if @current is none or (@current is some(finished) and @entries[finished].lanes == 0) {

@@ -2,13 +2,19 @@
 part of updates
 
 // A formula steps once if any of its inputs has changed, and it sees the new values of them all.
-// Apart from the sources, nothing else changes.
-pub spec fn is_update(pages: [Page], values: [Int], before: [Int]) -> Bool {
-  every cell: Cell { is_up_to_date(pages, values, before, cell) }
+// So does a switch that has been `pointed` elsewhere. Apart from the sources, nothing else changes.
+pub spec fn is_update(pages: [Page], pointed: [Cell], values: [Int], before: [Int]) -> Bool {
+  every cell: Cell { is_up_to_date(pages, pointed, values, before, cell) }
 }
 
-pub spec fn is_up_to_date(pages: [Page], values: [Int], before: [Int], cell: Cell) -> Bool {
-  if has_changed_input(pages, values, before, cell) {
+pub spec fn is_up_to_date(
+  pages: [Page],
+  pointed: [Cell],
+  values: [Int],
+  before: [Int],
+  cell: Cell,
+) -> Bool {
+  if must_step(pages, pointed, values, before, cell) {
     gives(
       rule_of(pages, cell),
       value_at(before, cell),
@@ -18,6 +24,16 @@ pub spec fn is_up_to_date(pages: [Page], values: [Int], before: [Int], cell: Cel
   } else {
     can_fire(pages, cell) or not has_changed(values, before, cell)
   }
+}
+
+pub spec fn must_step(
+  pages: [Page],
+  pointed: [Cell],
+  values: [Int],
+  before: [Int],
+  cell: Cell,
+) -> Bool {
+  pointed.has(cell) or has_changed_input(pages, values, before, cell)
 }
 
 pub spec fn has_changed_input(pages: [Page], values: [Int], before: [Int], cell: Cell) -> Bool {
@@ -48,18 +64,24 @@ spec fn reads_from(pages: [Page], formula: Cell, group: Group) -> Bool {
 }
 
 // Each cell is either waiting or up to date, and none was recalculated too early.
-spec fn is_under_way(pages: [Page], values: [Int], before: [Int], agenda: Agenda) -> Bool {
+spec fn is_under_way(
+  pages: [Page],
+  pointed: [Cell],
+  values: [Int],
+  before: [Int],
+  agenda: Agenda,
+) -> Bool {
   (every cell: Cell {
     if agenda.has(cell) {
-      has_changed_input(pages, values, before, cell) and not has_changed(values, before, cell)
+      must_step(pages, pointed, values, before, cell) and not has_changed(values, before, cell)
     }
   })
     and (every cell: Cell {
-      agenda.has(cell) or is_up_to_date(pages, values, before, cell)
+      agenda.has(cell) or is_up_to_date(pages, pointed, values, before, cell)
     })
     and every done: Cell {
       every waiting: Cell {
-        if has_changed_input(pages, values, before, done)
+        if must_step(pages, pointed, values, before, done)
             and not agenda.has(done)
             and agenda.has(waiting) {
           not comes_before(pages, waiting, done)
@@ -71,6 +93,7 @@ spec fn is_under_way(pages: [Page], values: [Int], before: [Int], agenda: Agenda
 // One turn of an update's loop takes `group` from the agenda, and changes the cells in `changed`.
 proof fn a_turn_keeps_it_under_way(
   pages: [Page],
+  pointed: [Cell],
   before: [Int],
   earlier_values: [Int],
   earlier_agenda: Agenda,
@@ -79,7 +102,8 @@ proof fn a_turn_keeps_it_under_way(
   values: [Int],
   agenda: Agenda,
 ) {
-  require inputs_come_first(pages), is_under_way(pages, earlier_values, before, earlier_agenda)
+  require inputs_come_first(pages),
+    is_under_way(pages, pointed, earlier_values, before, earlier_agenda)
   require earlier_agenda.can_give(group, pages)
   require changed.page == group.page, group.has_changes(changed.lanes, values, earlier_values)
   require has_stepped(pages, values, earlier_values, group)
@@ -88,22 +112,23 @@ proof fn a_turn_keeps_it_under_way(
       == ((earlier_agenda.has(cell) and not group.has(cell)) or reads_from(pages, cell, changed))
   }
 
-  claim is_under_way(pages, values, before, agenda)
+  claim is_under_way(pages, pointed, values, before, agenda)
   claim every cell: Cell {
     has_changed(values, before, cell)
       == (has_changed(earlier_values, before, cell) or changed.has(cell))
   }
 
   prove every cell: Cell {
-    has_changed_input(pages, values, before, cell)
-      == (has_changed_input(pages, earlier_values, before, cell)
+    must_step(pages, pointed, values, before, cell)
+      == (must_step(pages, pointed, earlier_values, before, cell)
         or reads_from(pages, cell, changed))
   }
 
   prove every cell: Cell {
     if reads_from(pages, cell, changed) {
       not group.has(cell)
-        and (earlier_agenda.has(cell) or not has_changed_input(pages, earlier_values, before, cell))
+        and (earlier_agenda.has(cell)
+          or not must_step(pages, pointed, earlier_values, before, cell))
         and not can_fire(pages, cell)
     }
   }
@@ -136,7 +161,8 @@ spec fn has_stepped(pages: [Page], values: [Int], earlier: [Int], group: Group) 
   }
 }
 
-// A change to a page is passed on just to the formulas that read it, and never to a lower rank.
+// A change to a page is passed on just to the formulas that read it, and never to a lower rank
+// unless they're switched.
 proof fn subscribers_are_readers(pages: [Page], changed: Group) {
   require is_wired(pages), changed.page < pages.size
   require every cell: Cell {
@@ -144,16 +170,16 @@ proof fn subscribers_are_readers(pages: [Page], changed: Group) {
   }
 
   claim every formula: Cell {
-    reads_from(pages, formula, changed)
-      == pages[changed.page].subscribers.any_feeds(changed.lanes, formula)
+    reads_from(pages, formula, changed) == pages[changed.page].any_feeds(changed.lanes, formula)
   }
 
   claim feeds_upward(pages, changed.page)
 
   prove every lane: Lane {
     every formula: Cell {
-      if pages[changed.page].subscribers.feeds(lane, formula) {
+      if pages[changed.page].feeds(lane, formula) {
         reads(pages, formula, cell_at(changed.page, lane))
+          and tier_of(pages, cell_at(changed.page, lane)) >= 0
       }
     }
   }
@@ -162,8 +188,8 @@ proof fn subscribers_are_readers(pages: [Page], changed: Group) {
 spec fn feeds_upward(pages: [Page], page: PageNumber) -> Bool {
   page < pages.size and pages.size <= max_pages and every lane: Lane {
     every formula: Cell {
-      if pages[page].subscribers.feeds(lane, formula) {
-        rank_of(pages, formula) >= pages[page].rank
+      if pages[page].feeds(lane, formula) {
+        tier_of(pages, formula) > 0 or rank_of(pages, formula) >= pages[page].rank
       }
     }
   }

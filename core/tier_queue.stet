@@ -32,18 +32,45 @@ pub spec fn TierQueue.is_sorted(self, pages: [Page]) -> Bool {
       }
     })
     and every entry in @entries.items() {
-      every cell: Cell {
+      entry.group.page < pages.size and every cell: Cell {
         if entry.group.has(cell) { tier_of(pages, cell) == entry.tier }
       }
     }
 }
 
-pub fn TierQueue.new() -> TierQueue { TierQueue {} }
+// Whether the group's cells were waiting, in the lowest tier that had any, and have been removed.
+pub spec fn TierQueue.has_given(self, before: TierQueue, group: Group, pages: [Page]) -> Bool {
+  @is_sorted(pages)
+    and group.page < pages.size
+    and (every cell: Cell { @has(cell) == (before.has(cell) and not group.has(cell)) })
+    and every cell: Cell {
+      if group.has(cell) {
+        before.has(cell) and every other: Cell {
+          if before.has(other) { tier_of(pages, cell) <= tier_of(pages, other) }
+        }
+      }
+    }
+}
+
+pub fn TierQueue.new() -> TierQueue {
+  claim result.is_idle()
+
+  TierQueue {}
+}
 
 internal fn TierQueue.add(edit self, group: Group, pages: [Page]) {
+  proved require @is_sorted(pages)
+  claim @is_sorted(pages)
+  claim every cell: Cell { @has(cell) == ((old self).has(cell) or group.has(cell)) }
+
   @waiting.grow_to(pages.size, 0)
   tiers = pages[group.page].tiers
   loop {
+    invariant @is_sorted(pages)
+    invariant every cell: Cell {
+      @has(cell) == (old self).has(cell) or (@has(cell) and group.has(cell))
+    }
+
     rest = group.lanes & ~@waiting[group.page]
     if rest == 0 { return }
     tier = tiers.get(lowest_lane(rest))
@@ -53,10 +80,18 @@ internal fn TierQueue.add(edit self, group: Group, pages: [Page]) {
   }
 }
 
-// Removes some cells that can be visited now.
-internal inline fn TierQueue.pop(edit self) -> Group? {
+// Removes some cells that can be visited now. The pages are only for its claims.
+internal inline fn TierQueue.pop(edit self, _pages: [Page]) -> Group? {
+  proved require @is_sorted(_pages)
+  claim if result is some(group) {
+    @has_given(old self, group, _pages)
+  } else {
+    @is_idle() and (old self).is_idle()
+  }
+
   if @entries.is_empty() { return none }
   group = (try @entries.pop(is_earlier)).group
+  if group.lanes & ~@waiting[group.page] != 0 { panic("a cell is in only one entry") }
   @waiting[group.page] &= ~group.lanes
   group
 }

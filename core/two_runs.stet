@@ -59,7 +59,7 @@ fn set_both(edit graph: Graph, edit leaky: Graph, source: Source, value: Int) {
   _ = graph.set(source, value) catch _ {}
   _ = leaky.set(source, value) catch _ {}
   proof if (old graph).can_set(source) {
-    updates_keep_the_mirror(graph, leaky, old graph, old leaky, [(source, value)])
+    updates_keep_the_mirror(graph, leaky, old graph, old leaky, [(source, value)], [])
   }
 }
 
@@ -72,7 +72,7 @@ fn set_both_together(edit graph: Graph, edit leaky: Graph, changes: [(Source, In
   _ = leaky.set_together(changes) catch _ {}
   spec succeeded = every change in changes { (old graph).can_set(change.0) }
   proof if succeeded {
-    updates_keep_the_mirror(graph, leaky, old graph, old leaky, changes)
+    updates_keep_the_mirror(graph, leaky, old graph, old leaky, changes, [])
   }
 }
 
@@ -141,11 +141,15 @@ proof fn updates_keep_the_mirror(
   before: Graph,
   leaky_before: Graph,
   changes: [(Source, Int)],
+  pointed: [Cell],
 ) {
   require before.mirrors(leaky_before)
-  require graph.has_updated(before, changes), leaky.has_updated(leaky_before, changes)
+  require graph.has_updated(before, changes, pointed),
+    leaky.has_updated(leaky_before, changes, pointed)
   claim graph.mirrors(leaky)
 
-  mirroring.updates_agree(before.heap, leaky_before.heap, graph.heap.values, leaky.heap.values)
+  mirroring.updates_agree(
+    before.heap, leaky_before.heap, pointed, graph.heap.values, leaky.heap.values,
+  )
   mirroring.collections_add_up(graph.heap.pages, before.heap.pages, leaky.heap.pages)
 }

@@ -10,7 +10,7 @@ import ./agenda { Agenda }
 import ./report { Report }
 import ./rules { gives }
 import ./wiring { can_fire, inputs_of, is_active, is_shown, rank_of, reads, rule_of }
-import ./wiring { comes_before, inputs_come_first, is_wired }
+import ./wiring { comes_before, inputs_come_first, is_unlocked, is_wired, tier_of }
 
 // The space that updates work in, which is kept so that they needn't allocate.
 pub type Updater {
@@ -42,7 +42,8 @@ internal fn Updater.update(
 ) -> Int {
   proved require is_wired(pages), values.size == lanes_per_page * pages.size
   proved require has_set(pages, values, before, sources), @is_idle()
-  claim is_update(pages, values, before) and @is_idle()
+  proved require every switch in pointed { is_unlocked(pages, switch) }
+  claim is_update(pages, pointed, values, before) and @is_idle()
   claim every cell: Cell {
     if can_fire(pages, cell) { not has_changed(values, old values, cell) }
   }
@@ -67,11 +68,14 @@ internal fn Updater.update(
     @agenda.has(cell) == has_changed_input(pages, values, before, cell)
   }
 
-  for switch in pointed { @agenda.add(group_of(switch), pages) }
+  @add_cells(pointed, pages)
+  prove every cell: Cell {
+    @agenda.has(cell) == must_step(pages, pointed, values, before, cell)
+  }
 
   var inputs_read = 0, recalculations = 0
   loop {
-    invariant @agenda.is_sorted(pages) and is_under_way(pages, values, before, @agenda)
+    invariant @agenda.is_sorted(pages) and is_under_way(pages, pointed, values, before, @agenda)
 
     // A cell changes at most once, so a display that has been listed stays changed.
     invariant lists_changed_displays(pages, values, before, @changed_displays)
@@ -93,7 +97,7 @@ internal fn Updater.update(
     changed = Group { page: group.page, lanes: outcome.changed }
     if changed.lanes != 0 { @pass_on(pages, changed, edit report) }
     proof a_turn_keeps_it_under_way(
-      pages, before, earlier_values, earlier_agenda, group, changed, values, @agenda,
+      pages, pointed, before, earlier_values, earlier_agenda, group, changed, values, @agenda,
     )
   }
 
@@ -121,7 +125,15 @@ inline fn Updater.pass_on(edit self, pages: [Page], changed: Group, edit report:
   page = pages[changed.page]
   @pass_to_linked(pages, changed)
   if page.subscribers.has_listed(changed.lanes) { @pass_to_listed(pages, changed, edit report) }
+  prove every cell: Cell {
+    @agenda.has(cell)
+      == ((old @agenda).has(cell) or page.subscribers.any_feeds(changed.lanes, cell))
+  }
+
   if page.followers.has_any(changed.lanes) { @pass_to_followers(pages, changed) }
+  prove every cell: Cell {
+    @agenda.has(cell) == ((old @agenda).has(cell) or page.any_feeds(changed.lanes, cell))
+  }
 
   shown = changed.lanes & page.shown
   if shown != 0 {
@@ -197,15 +209,38 @@ fn Updater.pass_to_listed(edit self, pages: [Page], changed: Group, edit report:
 }
 
 fn Updater.pass_to_followers(edit self, pages: [Page], changed: Group) {
-  for switch in pages[changed.page].followers.of(changed.lanes) {
-    @agenda.add(group_of(switch), pages)
+  proved require feeds_upward(pages, changed.page), @agenda.accepts(changed.page, pages)
+  claim @agenda.is_still_sorted(old @agenda, pages)
+  claim every cell: Cell {
+    @agenda.has(cell)
+      == ((old @agenda).has(cell) or pages[changed.page].followers.has_among(changed.lanes, cell))
+  }
+
+  @add_cells(pages[changed.page].followers.of(changed.lanes), pages)
+}
+
+inline fn Updater.add_cells(edit self, cells: [Cell], pages: [Page]) {
+  proved require @agenda.is_sorted(pages), pages.size <= max_pages
+  proved require every cell in cells { @agenda.is_in_time_for(cell, pages) }
+  claim @agenda.is_still_sorted(old @agenda, pages)
+  claim every cell: Cell {
+    @agenda.has(cell) == ((old @agenda).has(cell) or cells.has(cell))
+  }
+
+  for position, cell in cells {
+    invariant @agenda.is_still_sorted(old @agenda, pages)
+    invariant every each: Cell {
+      @agenda.has(each) == ((old @agenda).has(each) or cells[..position].has(each))
+    }
+
+    @agenda.add(group_of(cell), pages)
   }
 }
 
 inline fn Updater.add_groups(edit self, groups: [Group], pages: [Page]) {
   proved require @agenda.is_sorted(pages), pages.size <= max_pages
   proved require every cell: Cell {
-    if covers(groups, cell) { rank_of(pages, cell) >= @agenda.rank_reached(pages) }
+    if covers(groups, cell) { @agenda.is_in_time_for(cell, pages) }
   }
 
   claim @agenda.is_still_sorted(old @agenda, pages)
