@@ -6,7 +6,7 @@ import ./cells { has_changed, value_at, values_at }
 import ./collector
 import ./display_table { DisplayNumber, display_number_bits }
 import ./heap { SignalHeap, display_in }
-import ./loops { Move }
+import ./loops { Move, target_of, would_loop }
 import ./mirroring
 import ./pacer { Pacer }
 import ./page_handles { Handle }
@@ -15,7 +15,7 @@ import ./rewiring { Targets }
 import ./rules { Rule, gives }
 import ./runs { Runs, has_same_items }
 import ./updates { Updater }
-import ./wiring { behaves_alike, can_change, can_fire, reads }
+import ./wiring { can_change, can_fire, is_wired_alike, reads }
 import ./wiring { is_active, is_constant, is_formula, is_in_use, is_shown, is_unlocked }
 
 // Each handle has its graph's id, and a graph refuses a handle that has another.
@@ -88,15 +88,15 @@ pub type Graph {
   claim every pub method { @revives_nothing(old self) }
 
   // A held signal keeps its value until an update, and so does an open display.
-  claim every pub method except [set, set_together, release] {
+  claim every pub method except [set, set_together, point, set_and_point, release] {
     every signal: Signal { @keeps_signal(old self, signal) }
   }
-  claim every pub method except [set, set_together, close] {
+  claim every pub method except [set, set_together, point, set_and_point, close] {
     every display: Display { @keeps_display(old self, display) }
   }
 
   // So does a released signal, which other formulas may still read.
-  claim every pub method except [set, set_together] {
+  claim every pub method except [set, set_together, point, set_and_point] {
     mirroring.agree_on(old @heap.pages, @heap.values, old @heap.values)
   }
 
@@ -107,11 +107,23 @@ pub type Graph {
     }
   }
 
+  // A switch can be pointed until the program locks it, and so it isn't frozen before then.
+  claim every pub method except [lock, release] {
+    every each: Switch {
+      if (old self).holds(each.signal) { @can_point(each) == (old self).can_point(each) }
+    }
+  }
+
+  // The two calls that point switches claim the next three of the wiring that they leave.
+  //
   // A formula is frozen only when all its inputs have ended or been frozen.
-  claim every pub method { @freezes_only_finished(old self) }
+  claim every pub method except [point, set_and_point] { @freezes_only_finished(old self) }
 
   // No call gives a formula other inputs or another function, or thaws one that's frozen.
-  claim every pub method { @rewires_nothing(old self) }
+  claim every pub method except [point, set_and_point] { @rewires_nothing(old self) }
+
+  // A switch has the value of the signal that it was last given.
+  claim every pub method except [point, set_and_point] { @keeps_switches_in_step(old self, []) }
 
 // If a program has several graphs, give each its own id, so that they refuse each other's handles.
 pub fn Graph.new(collection: Collection = :automatic, id: GraphId = 0) -> Graph {
@@ -187,7 +199,12 @@ pub fn Graph.fold(
 
 // Adds a signal that always has the value of the one that it follows, which at first is `target`.
 pub fn Graph.switch(edit self, target: Signal) -> Switch fails Problem {
+  claim succeeds == (old self).holds(target)
+  claim if succeeds { @can_point(result) and not (old self).holds(result.signal) }
+  claim if succeeds { @is_in_step(result.signal.handle.cell, target.handle.cell) }
+
   handle = @heap.add_switch(@cell_of(target))
+  proof wiring.nothing_is_cut_off(@heap.pages, old @heap.pages)
   Switch { signal: @hold(handle) }
 }
 
@@ -237,6 +254,19 @@ pub fn Graph.set_together(edit self, changes: [(Source, Int)]) -> List<Frame> fa
 
 // Has a switch follow another signal. That's an update, and returns frames as `set` does.
 pub fn Graph.point(edit self, switch: Switch, target: Signal) -> List<Frame> fails Problem {
+  claim succeeds
+    == ((old self).can_point(switch)
+      and (old self).holds(target)
+      and not (old self).would_loop([(switch, target)]))
+  claim if fails :loop { (old self).would_loop([(switch, target)]) }
+  claim if succeeds { @has_set_and_pointed(old self, [], [(switch, target)]) }
+  claim if succeeds {
+    @keeps_switches_in_step(old self, moves_of([(switch, target)]))
+  }
+
+  claim if succeeds { @are_frames_since(old self, result) }
+  claim @has_same_handles(old self)
+
   @set_and_point([], [(switch, target)])
 }
 
@@ -247,11 +277,23 @@ pub fn Graph.set_and_point(
   changes: [(Source, Int)],
   pointings: [(Switch, Signal)],
 ) -> List<Frame> fails Problem {
+  spec is_allowed = (old self).can_set_all(changes) and (old self).can_point_all(pointings)
+
+  claim succeeds == (is_allowed and not (old self).would_loop(pointings))
+  claim (fails :loop) == (is_allowed and (old self).would_loop(pointings))
+  claim if succeeds { @has_set_and_pointed(old self, changes, pointings) }
+  claim if succeeds { @keeps_switches_in_step(old self, moves_of(pointings)) }
+  claim if succeeds { @are_frames_since(old self, result) }
+  claim @has_same_handles(old self)
+
   @look_up_sources(changes)
-  pointed = @rewire(@targets_of(pointings))
+  pointed = @rewire(pointings)
+  spec rewired = self
   before: ProofOnly<List<Int>> = proof_only(@heap.values)
   changed = store(changes, @cells, edit @heap.values, edit @values)
-  @update(changed, pointed, before)
+  frames = @update(changed, pointed, before)
+  proof pointing_and_updating_add_up(self, rewired, old self, changes, pointings, pointed)
+  frames
 }
 
 // Promises that a source will never be set again. It keeps its last value. Ending it twice is
@@ -270,6 +312,12 @@ pub fn Graph.end(edit self, source: Source) fails Problem {
 // Promises that a switch will never be pointed again. It goes on following its signal. Locking it
 // twice is harmless.
 pub fn Graph.lock(edit self, switch: Switch) fails Problem {
+  claim succeeds == (old self).holds(switch.signal)
+  claim if succeeds { @heap.has_locked(old @heap, switch.signal.handle.cell) }
+  claim every each: Switch {
+    @can_point(each) == ((old self).can_point(each) and each != switch)
+  }
+
   @heap.lock_switch(@cell_of(switch.signal))
   @pacer.note_garbage()
 }
@@ -285,6 +333,10 @@ pub fn Graph.release(edit self, signal: Signal) fails Problem {
   claim every other: Signal { other == signal or @keeps_signal(old self, other) }
   claim every each: Source {
     @can_set(each) == ((old self).can_set(each) and each.signal != signal)
+  }
+
+  claim every each: Switch {
+    @can_point(each) == ((old self).can_point(each) and each.signal != signal)
   }
 
   @refuse_foreign(signal.graph)
@@ -413,7 +465,10 @@ fn Graph.update(
       == (@shows(frame) and frame.value != value_at(before, @cell_on(frame.display)))
   }
 
+  claim updates.keeps_repeating(old @heap.pages, pointed, @heap.values, before)
+
   work = @updater.update(@heap.pages, edit @heap.values, before, sources, pointed, edit @report)
+  proof updates.an_update_keeps_repeating(@heap.pages, pointed, @heap.values, before)
   @pacer.note_reads(work)
   frames = @take_frames()
   @collect_if_due()
@@ -517,6 +572,10 @@ inline fn Graph.look_up(edit self, signals: [Signal]) fails Problem {
 
 // Puts the sources' cells in the scratch space.
 inline fn Graph.look_up_sources(edit self, changes: [(Source, Int)]) fails Problem {
+  claim identical(self, Graph { ..old self, cells: @cells })
+  claim succeeds == @can_set_all(changes) and not (fails :loop)
+  claim if succeeds { @cells == changes.map(change => change.0.signal.handle.cell) }
+
   @cells.clear()
   for position, (source, _) in changes {
     invariant @cells.size == position
@@ -529,8 +588,14 @@ inline fn Graph.look_up_sources(edit self, changes: [(Source, Int)]) fails Probl
 }
 
 fn Graph.targets_of(self, pointings: [(Switch, Signal)]) -> Targets fails Problem {
+  claim succeeds == @can_point_all(pointings) and not (fails :loop)
+  claim if succeeds { result.moves == moves_of(pointings) }
+
   var targets = Targets()
-  for (switch, target) in pointings {
+  for position, (switch, target) in pointings {
+    invariant @can_point_all(pointings[..position])
+      and targets.moves == moves_of(pointings)[..position]
+
     cell = @cell_of(switch.signal)
     if not @heap.can_be_pointed(cell) { fail :locked }
     targets.add(Move { switch: cell, target: @cell_of(target) })
@@ -540,10 +605,23 @@ fn Graph.targets_of(self, pointings: [(Switch, Signal)]) -> Targets fails Proble
 }
 
 // Gives the switches their new inputs, but not yet their values. Returns those that have moved.
-fn Graph.rewire(edit self, targets: Targets) -> List<Cell> fails Problem {
+fn Graph.rewire(edit self, pointings: [(Switch, Signal)]) -> List<Cell> fails Problem {
+  spec is_allowed = (old self).can_point_all(pointings)
+
+  claim succeeds == (is_allowed and not (old self).would_loop(pointings))
+  claim (fails :loop) == (is_allowed and (old self).would_loop(pointings))
+  claim if succeeds {
+    @heap.has_pointed(old @heap, moves_of(pointings), result)
+      and identical(self, Graph { ..old self, heap: @heap, pacer: @pacer })
+  } else {
+    identical(self, old self)
+  }
+
+  targets = @targets_of(pointings)
   plan = rewiring.plan(@heap.pages, targets) else fail :loop
   if targets.by_switch.any((switch, _) => @heap.follows_released(switch)) { @pacer.note_garbage() }
   pointed = @heap.point(targets, plan)
+  proof loops.what_is_in_order_has_no_loop(@heap.pages, old @heap.pages, targets.moves)
   @pacer.note_reads(pointed.reads)
   pointed.switches
 }

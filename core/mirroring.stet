@@ -22,7 +22,7 @@ pub proof fn collections_add_up(twice: [Page], once: [Page], leaky: [Page]) {
   nothing_is_cut_off(once, leaky)
 }
 
-pub proof fn endings_agree(
+pub proof fn stoppings_agree(
   heap: SignalHeap,
   leaky: SignalHeap,
   before: SignalHeap,
@@ -31,7 +31,9 @@ pub proof fn endings_agree(
 ) {
   require is_wired(before.pages), is_wired(leaky_before.pages)
   require is_safely_collected(before.pages, leaky_before.pages)
-  require heap.has_ended(before, cell), leaky.has_ended(leaky_before, cell)
+  require (heap.has_ended(before, cell) and leaky.has_ended(leaky_before, cell))
+    or (heap.has_locked(before, cell) and leaky.has_locked(leaky_before, cell))
+    or (heap.has_ended_or_locked(before, cell) and leaky.has_ended_or_locked(leaky_before, cell))
   claim is_safely_collected(heap.pages, leaky.pages)
 
   nothing_is_cut_off(leaky_before.pages, leaky.pages)

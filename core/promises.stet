@@ -14,6 +14,33 @@ pub spec fn Graph.can_set(self, source: Source) -> Bool {
   @holds(source.signal) and can_fire(@heap.pages, source.signal.handle.cell)
 }
 
+pub spec fn Graph.can_set_all(self, changes: [(Source, Int)]) -> Bool {
+  every change in changes { @can_set(change.0) }
+}
+
+pub spec fn Graph.can_point(self, switch: Switch) -> Bool {
+  @holds(switch.signal) and is_unlocked(@heap.pages, switch.signal.handle.cell)
+}
+
+pub spec fn Graph.can_point_all(self, pointings: [(Switch, Signal)]) -> Bool {
+  every pointing in pointings { @can_point(pointing.0) and @holds(pointing.1) }
+}
+
+pub spec fn moves_of(pointings: [(Switch, Signal)]) -> [Move] {
+  claim result.size == pointings.size
+  claim every i in 0..pointings.size {
+    result[i].switch == pointings[i].0.signal.handle.cell
+      and result[i].target == pointings[i].1.handle.cell
+  }
+
+  pointings.map(each => Move { switch: each.0.signal.handle.cell, target: each.1.handle.cell })
+}
+
+// Whether some signal would depend on itself, once each switch had its last entry as its input.
+pub spec fn Graph.would_loop(self, pointings: [(Switch, Signal)]) -> Bool {
+  would_loop(@heap.pages, moves_of(pointings))
+}
+
 pub spec fn Graph.has_released(self, signal: Signal) -> Bool {
   claim if result { not @holds(signal) }
 
@@ -74,7 +101,7 @@ pub spec fn Graph.freezes_only_finished(self, before: Graph) -> Bool {
       if reads(before.heap.pages, formula, input)
           and can_change(before.heap.pages, input)
           and is_in_use(@heap.pages, formula) {
-        behaves_alike(@heap.pages, before.heap.pages, formula)
+        is_wired_alike(@heap.pages, before.heap.pages, formula)
           and not is_constant(@heap.pages, formula)
       }
     }
@@ -85,7 +112,7 @@ pub spec fn Graph.freezes_only_finished(self, before: Graph) -> Bool {
 pub spec fn Graph.rewires_nothing(self, before: Graph) -> Bool {
   every cell: Cell {
     if is_in_use(before.heap.pages, cell) and is_active(@heap.pages, cell) {
-      behaves_alike(@heap.pages, before.heap.pages, cell)
+      is_wired_alike(@heap.pages, before.heap.pages, cell)
     }
   }
 }
@@ -136,6 +163,60 @@ pub spec fn Graph.has_updated(
         @heap.value_in(cell) == last_value(changes, cell, before.heap.value_in(cell))
       }
     }
+}
+
+// The switches have been pointed, and then there has been one update of the rewired graph.
+pub spec fn Graph.has_set_and_pointed(
+  self,
+  before: Graph,
+  changes: [(Source, Int)],
+  pointings: [(Switch, Signal)],
+) -> Bool {
+  opaque
+
+  any midway: Midway { @has_gone_by(midway, before, changes, pointings) }
+}
+
+// A graph whose `pointed` switches have their new inputs, but not yet their new values.
+spec data Midway { graph: Graph, pointed: List<Cell> }
+
+spec fn Graph.has_gone_by(
+  self,
+  midway: Midway,
+  before: Graph,
+  changes: [(Source, Int)],
+  pointings: [(Switch, Signal)],
+) -> Bool {
+  opaque
+
+  midway.graph.id == before.id
+    and midway.graph.collection == before.collection
+    and midway.graph.heap.has_pointed(before.heap, moves_of(pointings), midway.pointed)
+    and @has_updated(midway.graph, changes, midway.pointed)
+    and @freezes_only_finished(midway.graph)
+    and @rewires_nothing(midway.graph)
+}
+
+// Whether a switch follows the target, and has its value.
+pub spec fn Graph.is_in_step(self, switch: Cell, target: Cell) -> Bool {
+  wiring.repeats(@heap.pages, switch, target) and @heap.value_in(switch) == @heap.value_in(target)
+}
+
+// The same, except that it may just have been frozen or removed, with that value.
+spec fn Graph.has_kept_step(self, switch: Cell, target: Cell) -> Bool {
+  @heap.value_in(switch) == @heap.value_in(target)
+    and (wiring.repeats(@heap.pages, switch, target) or not is_active(@heap.pages, switch))
+}
+
+// Each switch that was in step still is, with its new target if it has one.
+pub spec fn Graph.keeps_switches_in_step(self, before: Graph, moves: [Move]) -> Bool {
+  every switch: Cell {
+    every target: Cell {
+      if before.is_in_step(switch, target) {
+        @has_kept_step(switch, target_of(moves, switch) else target)
+      }
+    }
+  }
 }
 
 // The last value that's listed for the source in a cell, if any is.
@@ -204,6 +285,32 @@ proof fn a_new_formula_stays_connected(
   claim graph.has_connected(before, formula, rule, inputs)
 
   wiring.nothing_is_cut_off(placed.pages, before.heap.pages)
+}
+
+proof fn pointing_and_updating_add_up(
+  graph: Graph,
+  rewired: Graph,
+  before: Graph,
+  changes: [(Source, Int)],
+  pointings: [(Switch, Signal)],
+  pointed: [Cell],
+) {
+  require rewired.id == before.id, rewired.collection == before.collection
+  require rewired.heap.has_pointed(before.heap, moves_of(pointings), pointed)
+  require graph.has_updated(rewired, changes, pointed)
+  claim graph.has_set_and_pointed(before, changes, pointings)
+  claim graph.keeps_switches_in_step(before, moves_of(pointings))
+
+  updates.an_update_keeps_repeating(
+    rewired.heap.pages, pointed, graph.heap.values, rewired.heap.values,
+  )
+  prove graph.has_gone_by(Midway { graph: rewired, pointed }, before, changes, pointings)
+}
+
+pub proof fn no_signal_depends_on_itself(graph: Graph) {
+  claim not would_loop(graph.heap.pages, [])
+
+  loops.what_is_in_order_has_no_loop(graph.heap.pages, graph.heap.pages, [])
 }
 
 proof fn a_shown_cell_has_one_frame(graph: Graph, cell: Cell, frame: Frame) {

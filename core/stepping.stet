@@ -48,6 +48,28 @@ pub spec fn has_set(pages: [Page], values: [Int], before: [Int], sources: [Cell]
     and every source in sources { can_fire(pages, source) }
 }
 
+// Each cell that repeats another has that one's value, if it did before or has just been pointed.
+pub spec fn keeps_repeating(pages: [Page], pointed: [Cell], values: [Int], before: [Int]) -> Bool {
+  every cell: Cell {
+    every input: Cell {
+      if repeats(pages, cell, input)
+          and (pointed.has(cell) or value_at(before, cell) == value_at(before, input)) {
+        value_at(values, cell) == value_at(values, input)
+      }
+    }
+  }
+}
+
+pub proof fn an_update_keeps_repeating(
+  pages: [Page],
+  pointed: [Cell],
+  values: [Int],
+  before: [Int],
+) {
+  require is_update(pages, pointed, values, before)
+  claim keeps_repeating(pages, pointed, values, before)
+}
+
 pub spec fn lists_changed_displays(
   pages: [Page],
   values: [Int],

@@ -83,7 +83,7 @@ fn end_both(edit graph: Graph, edit leaky: Graph, source: Source) {
   graph.end(source) catch _ {}
   leaky.end(source) catch _ {}
   proof if (old graph).holds(source.signal) {
-    mirroring.endings_agree(
+    mirroring.stoppings_agree(
       graph.heap,
       leaky.heap,
       old graph.heap,
@@ -100,7 +100,7 @@ fn release_both(edit graph: Graph, edit leaky: Graph, signal: Signal) {
   graph.release(signal) catch _ {}
   leaky.release(signal) catch _ {}
   proof if (old graph).holds(signal) {
-    mirroring.endings_agree(
+    mirroring.stoppings_agree(
       graph.heap,
       leaky.heap,
       old graph.heap,
@@ -144,6 +144,7 @@ proof fn updates_keep_the_mirror(
   pointed: [Cell],
 ) {
   require before.mirrors(leaky_before)
+  require every switch in pointed { is_unlocked(leaky_before.heap.pages, switch) }
   require graph.has_updated(before, changes, pointed),
     leaky.has_updated(leaky_before, changes, pointed)
   claim graph.mirrors(leaky)

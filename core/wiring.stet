@@ -54,6 +54,11 @@ pub spec fn is_formula(pages: [Page], cell: Cell, rule: Rule, inputs: [Cell]) ->
     and is_same_rule(rule_of(pages, cell), rule)
 }
 
+// Whether a cell is a switch that follows the input, or a second display of it.
+pub spec fn repeats(pages: [Page], cell: Cell, input: Cell) -> Bool {
+  rule_of(pages, cell) is some(:repeat) and inputs_of(pages, cell) == [input]
+}
+
 pub spec fn reads(pages: [Page], formula: Cell, input: Cell) -> Bool {
   is_active(pages, formula)
     and pages[page_of(formula)].formulas.inputs_in(lane_of(formula)).has(input)
@@ -209,10 +214,13 @@ pub spec fn has_same_graph(a: [Page], b: [Page]) -> Bool {
   }
 }
 
-// Whether each cell that could change, and is still in use, behaves as it did.
+// Whether each cell that could change, and is still in use, is wired as it was and no more locked.
 pub spec fn keeps_changeable(pages: [Page], before: [Page]) -> Bool {
   is_wired(pages) and is_wired(before) and every cell: Cell {
-    if can_change(before, cell) and is_in_use(pages, cell) { behaves_alike(pages, before, cell) }
+    if can_change(before, cell) and is_in_use(pages, cell) {
+      is_wired_alike(pages, before, cell)
+        and (is_unlocked(pages, cell) or not is_unlocked(before, cell))
+    }
   }
 }
 
