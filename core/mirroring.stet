@@ -3,6 +3,7 @@ import ./cells { Cell, has_changed, lane_of, value_at, values_at }
 import ./collector { is_safely_collected }
 import ./display_table { DisplayNumber }
 import ./heap { Page, SignalHeap }
+import ./loops { Move, Steps, are_allowed, is_rewired, would_loop, would_reach, would_read }
 import ./updates { has_changed_input, is_update }
 import ./wiring { can_change, can_fire, comes_before, inputs_of, rank_of, reads, tier_of }
 import ./wiring { is_active, is_in_use, is_unlocked, is_wired, nothing_is_cut_off }
@@ -139,5 +140,116 @@ proof fn finished_cells_never_change(
     if reads(pages, cell, input) { not has_changed(values, before, input) }
   } by {
     finished_cells_never_change(pages, pointed, values, before, input)
+  }
+}
+
+// Whether the same switches can be pointed in a collected heap and in a leaky one.
+pub spec fn is_same_pointing(pages: [Page], leaky: [Page], moves: [Move]) -> Bool {
+  is_wired(pages)
+    and is_wired(leaky)
+    and is_safely_collected(pages, leaky)
+    and are_allowed(pages, moves)
+    and are_allowed(leaky, moves)
+}
+
+pub proof fn pointings_agree(
+  pages: [Page],
+  leaky: [Page],
+  before: [Page],
+  leaky_before: [Page],
+  moves: [Move],
+) {
+  require is_same_pointing(before, leaky_before, moves)
+  require is_rewired(pages, before, moves), is_rewired(leaky, leaky_before, moves)
+  claim is_safely_collected(pages, leaky)
+
+  prove every cell: Cell {
+    if can_change(leaky, cell) { can_change(leaky_before, cell) }
+  } by {
+    pointing_revives_nothing(leaky, leaky_before, moves, cell)
+  }
+}
+
+// This is why a formula can be frozen, although switches may be pointed later.
+proof fn pointing_revives_nothing(pages: [Page], before: [Page], moves: [Move], cell: Cell) {
+  require is_wired(before), are_allowed(before, moves), is_rewired(pages, before, moves)
+  decreases (tier_of(pages, cell), rank_of(pages, cell), lane_of(cell))
+  claim if can_change(pages, cell) { can_change(before, cell) }
+
+  prove every input: Cell {
+    if comes_before(pages, input, cell) and can_change(pages, input) { can_change(before, input) }
+  } by {
+    pointing_revives_nothing(pages, before, moves, input)
+  }
+}
+
+pub proof fn loops_agree(pages: [Page], leaky: [Page], moves: [Move]) {
+  require is_same_pointing(pages, leaky, moves)
+  claim would_loop(pages, moves) == would_loop(leaky, moves)
+
+  prove every cell: Cell {
+    every steps: Steps {
+      would_reach(pages, moves, cell, cell, steps.count)
+        == would_reach(leaky, moves, cell, cell, steps.count)
+    }
+  } by {
+    paths_agree(pages, leaky, moves, cell, cell, steps.count)
+  }
+}
+
+// A collection adds no path, and keeps any that goes from a cell in use to one that can change. A
+// path can only go against the heap's order through an unlocked switch, which is both of those.
+spec fn keeps_path(
+  pages: [Page],
+  leaky: [Page],
+  moves: [Move],
+  cell: Cell,
+  base: Cell,
+  steps: Int,
+) -> Bool {
+  is_kept = would_reach(pages, moves, cell, base, steps)
+  if not would_reach(leaky, moves, cell, base, steps) { return not is_kept }
+  if not can_change(leaky, base) {
+    return comes_before(leaky, base, cell) or can_change(leaky, cell)
+  }
+
+  can_change(leaky, cell)
+    and (comes_before(leaky, base, cell) or is_in_use(pages, base))
+    and (not is_in_use(pages, cell) or (is_kept and is_in_use(pages, base)))
+}
+
+proof fn paths_agree(
+  pages: [Page],
+  leaky: [Page],
+  moves: [Move],
+  cell: Cell,
+  base: Cell,
+  steps: Int,
+) {
+  require is_same_pointing(pages, leaky, moves)
+  decreases max(steps, 0)
+  claim keeps_path(pages, leaky, moves, cell, base, steps)
+
+  if steps > 0 {
+    prove every input: Cell { keeps_path(pages, leaky, moves, input, base, steps - 1) } by {
+      paths_agree(pages, leaky, moves, input, base, steps - 1)
+    }
+
+    prove every input: Cell {
+      if would_read(pages, moves, cell, input) {
+        would_read(leaky, moves, cell, input) and is_in_use(pages, input)
+      }
+    }
+
+    prove every input: Cell {
+      if would_read(leaky, moves, cell, input) {
+        if can_change(leaky, cell) and is_in_use(pages, cell) {
+          would_read(pages, moves, cell, input)
+        } else {
+          comes_before(leaky, input, cell)
+            and (can_change(leaky, cell) or not can_change(leaky, input))
+        }
+      }
+    }
   }
 }

@@ -6,7 +6,10 @@ part of graph
 type Call =
   | set(Source, Int)
   | set_together(List<(Source, Int)>)
+  | point(Switch, Signal)
+  | set_and_point(List<(Source, Int)>, List<(Switch, Signal)>)
   | end(Source)
+  | lock(Switch)
   | release(Signal)
   | close(Display)
   | collect
@@ -24,7 +27,11 @@ internal fn collection_changes_nothing_visible(graph: Graph, calls: [Call]) -> P
     match call {
       :set(source, value) => set_both(edit collected, edit leaky, source, value)
       :set_together(changes) => set_both_together(edit collected, edit leaky, changes)
+      :point(switch, target) => point_both(edit collected, edit leaky, switch, target)
+      :set_and_point(changes, pointings) =>
+        set_and_point_both(edit collected, edit leaky, changes, pointings)
       :end(source) => end_both(edit collected, edit leaky, source)
+      :lock(switch) => lock_both(edit collected, edit leaky, switch)
       :release(signal) => release_both(edit collected, edit leaky, signal)
       :close(display) => close_both(edit collected, edit leaky, display)
       :collect => collect_one(edit collected, leaky)
@@ -76,6 +83,40 @@ fn set_both_together(edit graph: Graph, edit leaky: Graph, changes: [(Source, In
   }
 }
 
+fn point_both(edit graph: Graph, edit leaky: Graph, switch: Switch, target: Signal) {
+  proved require graph.mirrors(leaky)
+  claim graph.mirrors(leaky)
+
+  proof refusals_agree(graph, leaky, [(switch, target)])
+  _ = graph.point(switch, target) catch _ {}
+  _ = leaky.point(switch, target) catch _ {}
+  proof if (old graph).can_point_all([(switch, target)])
+      and not (old graph).would_loop([(switch, target)]) {
+    pointing_keeps_the_mirror(graph, leaky, old graph, old leaky, [], [(switch, target)])
+  }
+}
+
+fn set_and_point_both(
+  edit graph: Graph,
+  edit leaky: Graph,
+  changes: [(Source, Int)],
+  pointings: [(Switch, Signal)],
+) {
+  proved require graph.mirrors(leaky)
+  claim graph.mirrors(leaky)
+
+  prove every source: Source { graph.can_set(source) == leaky.can_set(source) }
+  proof refusals_agree(graph, leaky, pointings)
+  spec succeeded = graph.can_set_all(changes)
+    and graph.can_point_all(pointings)
+    and not graph.would_loop(pointings)
+  _ = graph.set_and_point(changes, pointings) catch _ {}
+  _ = leaky.set_and_point(changes, pointings) catch _ {}
+  proof if succeeded {
+    pointing_keeps_the_mirror(graph, leaky, old graph, old leaky, changes, pointings)
+  }
+}
+
 fn end_both(edit graph: Graph, edit leaky: Graph, source: Source) {
   proved require graph.mirrors(leaky)
   claim graph.mirrors(leaky)
@@ -89,6 +130,23 @@ fn end_both(edit graph: Graph, edit leaky: Graph, source: Source) {
       old graph.heap,
       old leaky.heap,
       source.signal.handle.cell,
+    )
+  }
+}
+
+fn lock_both(edit graph: Graph, edit leaky: Graph, switch: Switch) {
+  proved require graph.mirrors(leaky)
+  claim graph.mirrors(leaky)
+
+  graph.lock(switch) catch _ {}
+  leaky.lock(switch) catch _ {}
+  proof if (old graph).holds(switch.signal) {
+    mirroring.stoppings_agree(
+      graph.heap,
+      leaky.heap,
+      old graph.heap,
+      old leaky.heap,
+      switch.signal.handle.cell,
     )
   }
 }
@@ -153,4 +211,55 @@ proof fn updates_keep_the_mirror(
     before.heap, leaky_before.heap, pointed, graph.heap.values, leaky.heap.values,
   )
   mirroring.collections_add_up(graph.heap.pages, before.heap.pages, leaky.heap.pages)
+}
+
+// Collections have no say in whether an update is refused as a loop.
+proof fn refusals_agree(graph: Graph, leaky: Graph, pointings: [(Switch, Signal)]) {
+  require graph.mirrors(leaky)
+  claim graph.can_point_all(pointings) == leaky.can_point_all(pointings)
+  claim if graph.can_point_all(pointings) {
+    mirroring.is_same_pointing(graph.heap.pages, leaky.heap.pages, moves_of(pointings))
+      and graph.would_loop(pointings) == leaky.would_loop(pointings)
+  }
+
+  prove every switch: Switch { graph.can_point(switch) == leaky.can_point(switch) }
+
+  if graph.can_point_all(pointings) {
+    mirroring.loops_agree(graph.heap.pages, leaky.heap.pages, moves_of(pointings))
+  }
+}
+
+proof fn pointing_keeps_the_mirror(
+  graph: Graph,
+  leaky: Graph,
+  before: Graph,
+  leaky_before: Graph,
+  changes: [(Source, Int)],
+  pointings: [(Switch, Signal)],
+) {
+  require before.mirrors(leaky_before), before.can_point_all(pointings)
+  require graph.has_set_and_pointed(before, changes, pointings)
+  require leaky.has_set_and_pointed(leaky_before, changes, pointings)
+  claim graph.mirrors(leaky)
+
+  refusals_agree(before, leaky_before, pointings)
+  prove every one: Midway {
+    every other: Midway {
+      if graph.has_gone_by(one, before, changes, pointings)
+          and leaky.has_gone_by(other, leaky_before, changes, pointings) {
+        graph.mirrors(leaky)
+      }
+    }
+  } by {
+    mirroring.pointings_agree(
+      one.graph.heap.pages,
+      other.graph.heap.pages,
+      before.heap.pages,
+      leaky_before.heap.pages,
+      moves_of(pointings),
+    )
+    prove one.graph.mirrors(other.graph)
+    prove every cell: Cell { one.pointed.has(cell) == other.pointed.has(cell) }
+    updates_keep_the_mirror(graph, leaky, one.graph, other.graph, changes, one.pointed)
+  }
 }
