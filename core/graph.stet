@@ -254,11 +254,10 @@ pub fn Graph.set_together(edit self, changes: [(Source, Int)]) -> List<Frame> fa
 
 // Has a switch follow another signal. That's an update, and returns frames as `set` does.
 pub fn Graph.point(edit self, switch: Switch, target: Signal) -> List<Frame> fails Problem {
-  claim succeeds
-    == ((old self).can_point(switch)
-      and (old self).holds(target)
-      and not (old self).would_loop([(switch, target)]))
-  claim if fails :loop { (old self).would_loop([(switch, target)]) }
+  spec is_allowed = (old self).can_point(switch) and (old self).holds(target)
+
+  claim succeeds == (is_allowed and not (old self).would_loop([(switch, target)]))
+  claim (fails :loop) == (is_allowed and (old self).would_loop([(switch, target)]))
   claim if succeeds { @has_set_and_pointed(old self, [], [(switch, target)]) }
   claim if succeeds {
     @keeps_switches_in_step(old self, moves_of([(switch, target)]))
