@@ -44,12 +44,16 @@ without. Build and run it with `stet build demo/main.stet -o tmp/demo && tmp/dem
 | `constant(value)` | Adds a signal that never changes. |
 | `formula(inputs, calculate)` | Adds a signal that's a function of others. |
 | `fold(inputs, initial, step)` | Adds a formula with state. It steps once in each update that changes an input. |
+| `switch(signal)` | Adds a signal that follows another. Like a source, it has a `.signal`. |
 | `set(source, value)` | Updates the graph, and returns a frame for each display that changed. |
 | `set_together(changes)` | The same, for several `(source, value)` pairs in one update. |
+| `point(switch, signal)` | Has the switch follow this signal. That's an update, and returns frames. |
+| `set_and_point(changes, pointings)` | One update, for `(source, value)` pairs and `(switch, signal)` pairs. |
 | `end(source)` | Promises that the source won't be set again. |
+| `lock(switch)` | Promises that the switch won't be pointed again. It goes on following its signal. |
 | `value(signal)` | Reads a signal. |
 | `is_constant(signal)` | Says whether it's a constant, or has been replaced with one. |
-| `release(signal)` | Gives up your hold on a signal. Releasing a source also ends it. |
+| `release(signal)` | Gives up your hold on a signal. That also ends a source, or locks a switch. |
 | `show(signal)`, `shown(display)`, `close(display)` | Open, read and close a display. |
 | `collect()` | Collects now. |
 | `report`, `heap_words()` | Give the totals so far, and the size of what's in the heap. |
@@ -60,20 +64,61 @@ without. Build and run it with `stet build demo/main.stet -o tmp/demo && tmp/dem
   cope with its inputs' later values, such as a countdown that reaches zero, without panicking.
 - Setting a source to the value that it has does nothing. To count events, set it to a number that
   changes each time.
-- A call on a released signal, an ended source or a closed display fails with `:released`, `:ended`
-  or `:closed`, and changes nothing. An ended source can still be read, used as an input or
-  released.
+- A call on a released signal, an ended source, a locked switch or a closed display fails with
+  `:released`, `:ended`, `:locked` or `:closed`, and changes nothing. An ended source or a locked
+  switch can still be read, used as an input or released.
 - **If you have several graphs, give each its own id.** A call with another graph's handle then
   fails with `:foreign`, and changes nothing. Graphs with the same id can't tell their handles
   apart, and a copy of a graph has the same id.
 
+## Switches
+
+A formula's inputs are fixed for life, but a switch can be pointed at any signal that you hold. So a
+"next boat" board is built once, and keeps its displays and its folds' state from boat to boat.
+
+```stet
+import livesignals { Graph }
+
+fn difference(inputs: [Int]) -> Int { inputs[0] - inputs[1] }
+
+fn main() {
+  var graph = Graph()
+  clock = graph.source(600)
+  first = graph.formula([graph.constant(615), clock.signal], difference)
+  next_boat = graph.switch(first)
+  board = graph.show(next_boat.signal)
+  graph.release(first)  // The switch keeps it alive, for as long as it follows it.
+  Console.print("{graph.shown(board)} min")  // 15 min
+
+  second = graph.formula([graph.constant(630), clock.signal], difference)
+  for frame in graph.point(next_boat, second) { Console.print("{frame.value} min") }  // 30 min
+
+  // The clock and the board move on together, so there's just one frame.
+  third = graph.formula([graph.constant(645), clock.signal], difference)
+  for frame in graph.set_and_point([(clock, 631)], [(next_boat, third)]) {
+    Console.print("{frame.value} min")  // 14 min
+  }
+
+  graph.lock(next_boat)  // That was the last boat.
+}
+```
+
+- If a switch's value stays the same, there's no frame and no fold steps. Pointing it where it
+  already points does nothing.
+- If an update lists a switch twice, its last entry is used, but every entry's handles are checked.
+- An update that would make a signal depend on itself, even through a fold, fails with `:loop`, and
+  changes nothing. Only the wiring that the whole update would leave counts, so two switches can
+  trade places in one. Any other problem is reported first.
+- Until a switch is locked, neither it nor anything that depends on it is frozen.
+
 ## The report
 
 `graph.report` counts collections, signals removed, formulas frozen, words freed and recalculations
-done. Two more numbers measure the waste:
+done. A switch counts as a formula, which is recalculated once in each update that points it
+elsewhere or changes the signal that it follows. Two more numbers measure the waste:
 
-- `wasteful_formulas_removed` is how many removed formulas a source could still reach, and so would
-  have gone on being recalculated for nobody.
+- `wasteful_formulas_removed` is how many removed formulas a source or an unlocked switch could
+  still reach, and so would have gone on being recalculated for nobody.
 - `recalculations_avoided` is a lower bound on the recalculations that this has saved. A removed
   formula counts each time that its oldest surviving input changes. That's exact for one that hung
   on a single live signal, such as a countdown on a clock. It leaves out those further down a
@@ -91,10 +136,16 @@ change on to a page of formulas, and one loop can recalculate them (core/batch.s
 fit no pattern are listed one by one. An update visits the shallowest pages first, and recalculates
 only formulas with a changed input, once each.
 
-A collection (core/collector.stet) traces forward from the sources that can still fire, and then
-backward from the displays and the held signals. It sweeps each page in place:
+A switch's depth can change, so switches and what depends on them come after all other cells, in
+*tiers* (core/tiers.stet). Each is one tier above its highest input. If pointing a switch would
+change its tier, a search of what depends on it looks for a loop before anything is changed
+(core/rewiring.stet), and those cells' tiers are then worked out again.
 
-| | A live source reaches it | None does |
+A collection (core/collector.stet) traces forward from the sources that can still fire and the
+unlocked switches, and then backward from the displays and the held signals. It sweeps each page in
+place:
+
+| | A live source or an unlocked switch reaches it | None does |
 |-|-|-|
 | **A display or a held signal needs it** | kept | frozen, and cut off from its inputs |
 | **Nothing needs it** | removed, as waste | removed |
@@ -131,6 +182,11 @@ on a shared machine, where others took up to twice as long.
 The fast cases are formulas with one to three inputs that are fewer than 32 formulas from their
 sources. A function with no stored arguments is fastest, since a page then shares one copy of it.
 
+test/long_day.stet points the boards of 2,000 piers at a million boats in turn. That takes 0.5 µs
+for each boat's whole life, and 1.2 MB, from morning to night. Pointing a switch needs no search
+unless its old or new signal is a switch or depends on one. The search visits each formula that
+depends on the switch, and looks at that formula's inputs.
+
 A larger heap is collected less often, so more is wasted in between. With one boat leaving on each
 tick, a million idle formulas elsewhere raise a tick to about 1,400 recalculations, or 3 µs.
 
@@ -140,29 +196,38 @@ tick, a million idle formulas elsewhere raise a tick to about 1,400 recalculatio
 core/graph.stet, and those on the type also bind any call that's added later.
 
 - **Collection changes nothing that you can read.** Take any graph and a copy that's never collected
-  again. After any run of `set`, `set_together`, `end`, `release` and `close` on both, with
-  collections of the first at any points, each open display and held signal has the same value in
-  both (core/two_runs.stet). Runs that add a signal or open a display on the way are only tested.
+  again. After any run of `set`, `set_together`, `point`, `set_and_point`, `end`, `lock`, `release`
+  and `close` on both, with collections of the first at any points, each open display and held
+  signal has the same value in both (core/two_runs.stet). Runs that add a signal or open a display
+  on the way are only tested.
 - **An update's frames are right.** Each open display whose value changed gets a frame with its new
   value, and there's no frame for any other display or value.
 - **A held signal keeps its state,** whether or not it's displayed. It can be read until it's
   released, and only an update changes its value. The same goes for a display, until it's closed.
 - **A formula is frozen only when all its inputs have finished.** While a source that hasn't ended
-  can reach it, it keeps its function and all its inputs for as long as it's in the heap. A source
-  ends only when you end or release it. A constant, a frozen formula or an ended source never
-  changes again.
-- **An update never mixes old and new inputs.** It gives the sources their new values. Each formula
-  with a changed input takes one step, on the new values of all its inputs, and no other value
-  changes.
-- **A collection leaves no garbage.** Whatever is left is held, is on a display, or is an input of a
-  formula that isn't frozen. Each formula that no source can reach has been frozen or removed.
+  or a switch that isn't locked can reach it, it keeps its function and all its inputs for as long
+  as it's in the heap. A source ends only when you end or release it. A switch is locked only when
+  you lock or release it, and isn't frozen before then. A constant, a frozen formula or an ended
+  source never changes again.
+- **An update never mixes old and new inputs.** It gives the sources their new values, and the
+  switches their new inputs. Each formula with a changed input, and each switch that was pointed
+  elsewhere, takes one step, on the new values of all its inputs. No other value changes.
+- **A switch has the value of the signal that it was last given,** when it's made and after every
+  later call, up to and including one that freezes or removes it.
+- **No signal depends on itself.** An update fails as a loop just when nothing else is wrong with it,
+  and the wiring that it would leave has one (core/loops.stet). Collections have no say in that.
+- **A collection leaves no garbage.** Whatever is left is held, is on a display, or is now an input
+  of a formula or a switch that isn't frozen. Each formula or switch that no source or unlocked
+  switch can reach has been frozen or removed.
 - **A handle that you've given up never reads or changes anything again,** and nor does one from a
   graph with another id. A call fails just when it's given one of those, or is asked to set an ended
-  source, and then it changes nothing. Which `Problem` it fails with is only tested.
+  source, point a locked switch or make a loop, and then it changes nothing. Apart from `:loop`,
+  which `Problem` it fails with is only tested.
 - **A formula has the inputs that it was given, and that function or an equal one,** until it's
-  frozen or removed. It starts at its function of their values, or for a fold, at `initial`. A
-  display follows the signal that it was given. Inputs stay in the heap, and come before their
-  formula in the order that updates and traces follow (core/wiring.stet, core/soundness.stet).
+  frozen or removed. Only a switch that you point gets another input. A formula starts at its
+  function of its inputs' values, or for a fold, at `initial`. A display follows the signal that it
+  was given. Inputs stay in the heap, and come before their formula in the order that updates and
+  traces follow (core/wiring.stet, core/soundness.stet).
 
 **The proofs stop here:**
 
@@ -171,7 +236,7 @@ core/graph.stet, and those on the type also bind any call that's added later.
 - That an update's frames come in order, and that none is repeated, is only tested.
 - Two functions can be equal and still give different answers, if they store 0.0 and -0.0. That each
   formula keeps its own is only tested.
-- They say nothing of the report, `heap_words`, the memory that's used, or when an automatic
+- They say nothing of the report, `heap_words`, the time or memory that's used, or when an automatic
   collection happens.
 
 **Tested,** by examples and by generated runs of all the calls, against a plain model that never
@@ -180,15 +245,18 @@ removes anything:
 - Every display gets the same frames with no collection, with automatic ones, and with one after
   every step.
 - Each signal has the model's value, and is frozen just when the model's is.
+- An update is refused as a loop just when the model's signals can't then be put in order.
 - The report's counts of signals, recalculations and savings match the model's, and it never
   overstates the savings.
 
-Some of those runs have hundreds of boats, so that pages fill, empty and are used again. Other tests
-check what `heap_words` counts, that pages, ranks and the table of displays don't grow as boats come
-and go, and that a page which has run out of generations for its handles isn't filled again.
-tests/memory.tests checks that real memory doesn't grow as a rush of boats moves from pier to pier.
-test/large.stet runs graphs that are a million formulas deep and a million wide, and test/ferries.sh
-checks the values in the benchmark's frames against a known checksum.
+Some of those runs have hundreds of boats, so that pages fill, empty and are used again, and some
+point rows of boards at each other. Other tests check what `heap_words` counts, that pages, ranks
+and the table of displays don't grow as boats come and go, and that a page which has run out of
+generations for its handles isn't filled again. tests/memory.tests checks that real memory doesn't
+grow as a rush of boats or of switches moves from pier to pier, and test/long_day.stet that neither
+memory nor time grows over a million pointings. test/large.stet runs graphs that are a million
+formulas deep and a million wide, with switches and without, and test/ferries.sh checks the values
+in the benchmark's frames against a known checksum.
 
 **Checked at run time:** every read and write stays inside the heap, and addresses, ranks,
 generations and display numbers never wrap around.
