@@ -184,7 +184,7 @@ sources. A function with no stored arguments is fastest, since a page then share
 
 test/long_day.stet points the boards of 2,000 piers at a million boats in turn. That takes 0.5 µs
 for each boat's whole life, and 1.2 MB, from morning to night. Pointing a switch needs no search
-unless its old or new signal is a switch or depends on one. The search visits each formula that
+unless its old or new signal is a switch or was built on one. The search visits each formula that
 depends on the switch, and looks at that formula's inputs.
 
 A larger heap is collected less often, so more is wasted in between. With one boat leaving on each

@@ -354,8 +354,11 @@ pub fn Graph.show(edit self, signal: Signal) -> Display fails Problem {
 
   number = @heap.add_display(@cell_of(signal))
   proof wiring.nothing_is_cut_off(@heap.pages, old @heap.pages)
+  spec placed = @heap
   @collect_if_due()
-  Display.of(@id, number)
+  display = Display.of(@id, number)
+  proof a_new_display_stays_attached(self, placed, old self, display, signal)
+  display
 }
 
 pub fn Graph.shown(self, display: Display) -> Int fails Problem {
@@ -578,9 +581,6 @@ inline fn Graph.look_up_sources(edit self, changes: [(Source, Int)]) fails Probl
   @cells.clear()
   for position, (source, _) in changes {
     invariant @cells.size == position
-    invariant every i in 0..position {
-      @can_set(changes[i].0) and @cells[i] == changes[i].0.signal.handle.cell
-    }
 
     @cells.push(@settable_cell_of(source))
   }
@@ -591,10 +591,7 @@ fn Graph.targets_of(self, pointings: [(Switch, Signal)]) -> Targets fails Proble
   claim if succeeds { result.moves == moves_of(pointings) }
 
   var targets = Targets()
-  for position, (switch, target) in pointings {
-    invariant @can_point_all(pointings[..position])
-      and targets.moves == moves_of(pointings)[..position]
-
+  for (switch, target) in pointings {
     cell = @cell_of(switch.signal)
     if not @heap.can_be_pointed(cell) { fail :locked }
     targets.add(Move { switch: cell, target: @cell_of(target) })

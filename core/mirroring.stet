@@ -110,10 +110,6 @@ proof fn updates_agree_at(
       updates_agree_at(heap, leaky, pointed, values, leaky_values, input)
     }
 
-    prove every input: Cell {
-      reads(heap.pages, cell, input) == reads(leaky.pages, cell, input)
-    }
-
     prove has_changed_input(heap.pages, values, heap.values, cell)
       == has_changed_input(leaky.pages, leaky_values, leaky.values, cell)
     prove values_at(values, inputs_of(heap.pages, cell))

@@ -138,6 +138,8 @@ pub spec fn cells_of(signals: [Signal]) -> [Cell] { signals.map(signal => signal
 
 // A second display of a signal has a cell of its own, which repeats the signal's value.
 pub spec fn Graph.has_attached(self, before: Graph, display: Display, signal: Signal) -> Bool {
+  opaque
+
   cell = @heap.cell_shown_by(display.number()) else return false
   if cell == signal.handle.cell { return true }
   if is_active(@heap.pages, cell) {
@@ -283,6 +285,23 @@ proof fn a_new_formula_stays_connected(
   require is_formula(placed.pages, formula.handle.cell, rule, cells_of(inputs))
   require collector.is_safely_collected(graph.heap.pages, placed.pages), graph.holds(formula)
   claim graph.has_connected(before, formula, rule, inputs)
+
+  wiring.nothing_is_cut_off(placed.pages, before.heap.pages)
+}
+
+proof fn a_new_display_stays_attached(
+  graph: Graph,
+  placed: SignalHeap,
+  before: Graph,
+  display: Display,
+  signal: Signal,
+) {
+  require placed.is_sound(), placed.keeps_cells(before.heap), graph.heap.keeps_displays(placed)
+  require placed.cell_shown_by(display.number()) is some(cell)
+    and (cell == signal.handle.cell
+      or is_formula(placed.pages, cell, :repeat, [signal.handle.cell]))
+  require collector.is_safely_collected(graph.heap.pages, placed.pages)
+  claim graph.has_attached(before, display, signal)
 
   wiring.nothing_is_cut_off(placed.pages, before.heap.pages)
 }

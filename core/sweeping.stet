@@ -90,6 +90,13 @@ proof fn sweeping_is_safe(pages: [Page], before: [Page], changeable: [Lanes], ne
     if is_in_use(pages, cell) { is_in_use(before, cell) }
   }
 
+  // Whatever needed a cell has survived too.
+  prove every cell: Cell {
+    if is_marked(needed, cell) and not traces.is_root(before, cell) {
+      any formula: Cell { reads(pages, formula, cell) }
+    }
+  }
+
   prove every number in 0..pages.size { pages[number].in_use & ~before[number].in_use == 0 } by {
     gained = pages[number].in_use & ~before[number].in_use
     if gained != 0 {

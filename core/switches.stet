@@ -131,7 +131,6 @@ fn work_out_tiers(edit pages: [Page], plan: [Cell]) -> Int {
 
   var inputs_read = 0
   for position, cell in reverse plan {
-    invariant differs_only_in_tiers(pages, old pages)
     invariant is_in_order_but(old pages, pages, plan[..position])
 
     inputs = pages[page_of(cell)].formulas.inputs(lane_of(cell))

@@ -34,7 +34,6 @@ internal fn trace_forward(pages: [Page], order: [PageNumber], switched: [Cell]) 
   }
 
   trace_switched_forward(pages, switched, edit changeable)
-  prove every cell: Cell { is_traced_forward(pages, changeable, cell) }
   prove every cell: Cell {
     if can_change(pages, cell) { is_marked(changeable, cell) }
   } by {
@@ -101,7 +100,6 @@ fn trace_switched_forward(pages: [Page], switched: [Cell], edit changeable: [Lan
   claim every cell: Cell { is_traced_forward(pages, changeable, cell) }
 
   for position, cell in switched {
-    invariant marks_only_changeable(pages, changeable)
     invariant every each: Cell { is_traced_by_rank(pages, changeable, each) }
     invariant every done in switched[..position] { is_traced_forward(pages, changeable, done) }
 
@@ -213,10 +211,8 @@ internal fn trace_backward(
 
   var needed = List.filled(pages.size, u64(0))
   for position, cell in reverse switched {
-    invariant needed.size == pages.size and marks_only_needed(pages, needed)
     invariant every done in switched[position..] { is_traced_backward(pages, needed, done) }
 
-    prove every done in switched[position + 1..] { tier_of(pages, done) >= tier_of(pages, cell) }
     trace_cell_backward(pages, cell, changeable, edit needed)
   }
 
@@ -282,7 +278,6 @@ inline fn trace_page_backward(
   // This repeats if a formula has an input in its own page.
   var followed: Lanes = 0
   while followed != needed[number] & changeable[number] {
-    invariant marks_only_needed(pages, needed)
     invariant has_grown_backward(pages, number, needed, old needed)
     invariant every cell: Cell {
       if page_of(cell) == number and is_root(pages, cell) { is_marked(needed, cell) }
@@ -296,14 +291,6 @@ inline fn trace_page_backward(
 
     lanes = needed[number] & changeable[number] & ~followed
     followed |= lanes
-
-    prove every lane: Lane {
-      every input: Cell {
-        if has_lane(lanes, lane) and page.formulas.inputs_in(lane).has(input) {
-          reads(pages, cell_at(number, lane), input)
-        }
-      }
-    }
 
     page.formulas.mark_inputs(lanes, edit needed)
   }

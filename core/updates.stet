@@ -131,9 +131,6 @@ inline fn Updater.pass_on(edit self, pages: [Page], changed: Group, edit report:
   }
 
   if page.followers.has_any(changed.lanes) { @pass_to_followers(pages, changed) }
-  prove every cell: Cell {
-    @agenda.has(cell) == ((old @agenda).has(cell) or page.any_feeds(changed.lanes, cell))
-  }
 
   shown = changed.lanes & page.shown
   if shown != 0 {
@@ -227,11 +224,8 @@ inline fn Updater.add_cells(edit self, cells: [Cell], pages: [Page]) {
     @agenda.has(cell) == ((old @agenda).has(cell) or cells.has(cell))
   }
 
-  for position, cell in cells {
+  for cell in cells {
     invariant @agenda.is_still_sorted(old @agenda, pages)
-    invariant every each: Cell {
-      @agenda.has(each) == ((old @agenda).has(each) or cells[..position].has(each))
-    }
 
     @agenda.add(group_of(cell), pages)
   }
@@ -250,9 +244,6 @@ inline fn Updater.add_groups(edit self, groups: [Group], pages: [Page]) {
 
   for group in groups {
     first = lowest_lane(group.lanes)
-    prove if group.page < pages.size {
-      group.has(cell_at(group.page, first)) and covers(groups, cell_at(group.page, first))
-    }
 
     @agenda.add(group, pages)
 
