@@ -1,6 +1,5 @@
 // The cells that an update has yet to visit. It gives them back in the heap's order, so that each
 // formula is recalculated once, and only after all of its inputs.
-import hint
 import ./cells { Cell, Group, PageNumber, cell_at, lowest_lane, max_pages }
 import ./heap { Page }
 import ./queue { Queue }
@@ -30,12 +29,10 @@ internal inline fn Agenda.add(edit self, group: Group, pages: [Page]) {
   spec first = lowest_lane(group.lanes)
   prove if group.page < pages.size { group.has(cell_at(group.page, first)) }
   if pages[group.page].tiers.switched == 0 { return @ranked.add(group, pages) }
-
-  // This keeps a graph with no switches from paying for them.
-  hint.cold_path()
   @split(group, pages)
 }
 
+// Most pages have no switched cells, so this is kept out of `add`, which is inlined.
 fn Agenda.split(edit self, group: Group, pages: [Page]) {
   proved require @can_add(group, pages)
   claim @has_added(old self, group, pages)

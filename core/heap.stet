@@ -35,7 +35,6 @@ pub type Rank = u32
 pub data Page {
   rank: Rank = 0,
   pool: PoolNumber = 0,
-  tiers: Tiers = Tiers(),
   formulas: Formulas = :absent,
   subscribers: Subscribers = Subscribers(),
   followers: Followers = Followers(),
@@ -53,6 +52,7 @@ pub data Page {
   // The order in which the signals were made.
   births: WideSeries = WideSeries(),
   display_numbers: WideSeries = WideSeries(),
+  tiers: Tiers = Tiers(),
 }
 
 pub fn Page.words(self) -> Int {
