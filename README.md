@@ -214,8 +214,8 @@ core/graph.stet, and those on the type also bind any call that's added later.
   elsewhere, takes one step, on the new values of all its inputs. No other value changes.
 - **A switch has the value of the signal that it was last given,** when it's made and after every
   later call, up to and including one that freezes or removes it.
-- **No signal depends on itself.** An update fails as a loop just when nothing else is wrong with it,
-  and the wiring that it would leave has one (core/loops.stet). Collections have no say in that.
+- **No signal depends on itself.** An update fails as a loop just when nothing else is wrong with
+  it, and the wiring that it would leave has one (core/loops.stet). Collections have no say in that.
 - **A collection leaves no garbage.** Whatever is left is held, is on a display, or is now an input
   of a formula or a switch that isn't frozen. Each formula or switch that no source or unlocked
   switch can reach has been frozen or removed.
