@@ -1,9 +1,11 @@
 # Notes
 
 ## Open questions
-- **Which problem does an update report if it has several, and none is a loop?** Taken as the first
-  that's listed, with the sources before the switches, and a switch before the signal that it's
-  given. So pointing a locked switch at a released signal fails as locked.
+- **What does a frozen switch answer, once a collection has removed the signal that it followed?**
+  Rule 5 doesn't let that signal be kept in case I ask. So the answer is a hold on the frozen switch
+  itself, which is a constant with the same value. That switch then stands in for the signal,
+  whichever of its followers I ask, until it's removed in turn. Only the report and `heap_words` can
+  tell the difference.
 
 ## Rules that must always hold
 1. Every display shows the same sequence of values, whether or not there's a collection, and
@@ -24,17 +26,24 @@
 11. An update is refused as a loop only if it would really make one, whether or not there have been
     collections.
 12. Only pointing a switch gives a signal another input.
+13. Until I release it, the handle that I got by asking a switch always has the current value of the
+    signal that the switch followed when I asked.
+14. Releasing one hold never takes away another.
 
 ## Other rules
-The owner has settled these six:
+The owner has settled these seven:
 - Two graphs refuse each other's handles only if I give them different ids.
 - The report measures waste by how many removed formulas a source was still feeding, and by a lower
   bound on the recalculations avoided since.
 - A finished formula that only a display needs counts as removed, and not as frozen.
-- A source has ended once I release it.
+- A source has ended once I release the handle that I got when I made it, even if other holds
+  remain.
 - A value is one 64-bit integer.
 - The moments of automatic collections aren't answers. A change of layout may move them, along with
   `heap_words` and the report's totals, but never a value or a frame.
+- If an update has several problems, and none is a loop, it reports the first that's listed, with
+  the sources before the switches, and a switch before the signal that it's given. So pointing a
+  locked switch at a released signal fails as locked.
 
 The rest:
 - An update's frames come in the order that their displays were opened, at most one for each.
@@ -45,6 +54,9 @@ The rest:
   checked. A switch whose last entry is the signal that it already follows isn't pointed at all.
 - Pointing a switch may take time for the signals above and below it, but not for the rest of the
   graph. Memory and the time of an update don't grow with how often switches have been pointed.
+- Time and memory don't grow with how often I've asked switches and released the answers.
+- Asking a switch never brings on a collection, and adds nothing to the report or `heap_words`.
+- Two holds on one signal are different handles, so they aren't `==`.
 - A removed formula counts as wasteful if an unlocked switch could still reach it, as it does if a
   source could.
 - A fold doesn't step when it's made, but only on later changes.
