@@ -9,7 +9,7 @@ import ./heap { SignalHeap, display_in }
 import ./loops { Move, target_of, would_loop }
 import ./mirroring
 import ./pacer { Pacer }
-import ./page_handles { Handle }
+import ./page_handles { Handle, Serial }
 import ./report as reports
 import ./rewiring { Targets }
 import ./rules { Rule, gives }
@@ -22,7 +22,7 @@ import ./wiring { is_active, is_constant, is_formula, is_in_use, is_shown, is_un
 pub type GraphId = u16
 
 // Refers to a signal, and keeps it alive until it's released. Copies of it are all the same hold.
-pub type Signal { graph: GraphId, handle: Handle }
+pub type Signal { graph: GraphId, cell: Cell, serial: Serial }
 
 // A signal that the program sets.
 pub type Source { pub readonly signal: Signal }
@@ -143,7 +143,7 @@ pub fn Graph.source(edit self, initial: Int) -> Source {
 
 pub fn Graph.constant(edit self, value: Int) -> Signal {
   claim @holds(result) and @value_of(result) == value and not (old self).holds(result)
-  claim not can_change(@heap.pages, result.handle.cell)
+  claim not can_change(@heap.pages, result.cell)
 
   handle = @heap.add_constant(value)
   proof wiring.nothing_is_cut_off(@heap.pages, old @heap.pages)
@@ -201,7 +201,7 @@ pub fn Graph.fold(
 pub fn Graph.switch(edit self, target: Signal) -> Switch fails Problem {
   claim succeeds == (old self).holds(target)
   claim if succeeds { @can_point(result) and not (old self).holds(result.signal) }
-  claim if succeeds { @is_in_step(result.signal.handle.cell, target.handle.cell) }
+  claim if succeeds { @is_in_step(result.signal.cell, target.cell) }
 
   handle = @heap.add_switch(@cell_of(target))
   proof wiring.nothing_is_cut_off(@heap.pages, old @heap.pages)
@@ -218,7 +218,7 @@ pub fn Graph.value(self, signal: Signal) -> Int fails Problem {
 // Whether a signal was made as a constant, or a collection has since replaced it with one.
 pub fn Graph.is_constant(self, signal: Signal) -> Bool fails Problem {
   claim succeeds == @holds(signal)
-  claim if succeeds { result == is_constant(@heap.pages, signal.handle.cell) }
+  claim if succeeds { result == is_constant(@heap.pages, signal.cell) }
 
   @heap.is_constant(@cell_of(signal))
 }
@@ -299,7 +299,7 @@ pub fn Graph.set_and_point(
 // harmless.
 pub fn Graph.end(edit self, source: Source) fails Problem {
   claim succeeds == (old self).holds(source.signal)
-  claim if succeeds { @heap.has_ended(old @heap, source.signal.handle.cell) }
+  claim if succeeds { @heap.has_ended(old @heap, source.signal.cell) }
   claim every each: Source {
     @can_set(each) == ((old self).can_set(each) and each != source)
   }
@@ -312,7 +312,7 @@ pub fn Graph.end(edit self, source: Source) fails Problem {
 // twice is harmless.
 pub fn Graph.lock(edit self, switch: Switch) fails Problem {
   claim succeeds == (old self).holds(switch.signal)
-  claim if succeeds { @heap.has_locked(old @heap, switch.signal.handle.cell) }
+  claim if succeeds { @heap.has_locked(old @heap, switch.signal.cell) }
   claim every each: Switch {
     @can_point(each) == ((old self).can_point(each) and each != switch)
   }
@@ -326,7 +326,7 @@ pub fn Graph.lock(edit self, switch: Switch) fails Problem {
 pub fn Graph.release(edit self, signal: Signal) fails Problem {
   claim succeeds == (old self).holds(signal)
   claim if succeeds {
-    @has_released(signal) and @heap.has_ended_or_locked(old @heap, signal.handle.cell)
+    @has_released(signal) and @heap.has_ended_or_locked(old @heap, signal.cell)
   }
 
   claim every other: Signal { other == signal or @keeps_signal(old self, other) }
@@ -339,8 +339,8 @@ pub fn Graph.release(edit self, signal: Signal) fails Problem {
   }
 
   @refuse_foreign(signal.graph)
-  if not @heap.release(signal.handle) { fail :released }
-  @heap.end_source(signal.handle.cell)
+  if not @heap.release(signal.handle()) { fail :released }
+  @heap.end_source(signal.cell)
   @pacer.note_garbage()
 }
 
@@ -410,7 +410,7 @@ inline fn store(
   edit values: [Int],
   edit previous: List<Int>,
 ) -> List<Cell> {
-  proved require cells == changes.map(change => change.0.signal.handle.cell)
+  proved require cells == changes.map(change => change.0.signal.cell)
   claim every cell: Cell { has_changed(values, old values, cell) == result.has(cell) }
   claim every cell in result { cells.has(cell) }
   claim every cell: Cell {
@@ -562,7 +562,7 @@ inline fn Graph.look_up(edit self, signals: [Signal]) fails Problem {
   @values.clear()
   for position, signal in signals {
     invariant @cells.size == position
-      and every i in 0..position { @holds(signals[i]) and @cells[i] == signals[i].handle.cell }
+      and every i in 0..position { @holds(signals[i]) and @cells[i] == signals[i].cell }
     invariant @values.size == position
       and every i in 0..position { @values[i] == @value_of(signals[i]) }
 
@@ -576,7 +576,7 @@ inline fn Graph.look_up(edit self, signals: [Signal]) fails Problem {
 inline fn Graph.look_up_sources(edit self, changes: [(Source, Int)]) fails Problem {
   claim identical(self, Graph { ..old self, cells: @cells })
   claim succeeds == @can_set_all(changes) and not (fails :loop)
-  claim if succeeds { @cells == changes.map(change => change.0.signal.handle.cell) }
+  claim if succeeds { @cells == changes.map(change => change.0.signal.cell) }
 
   @cells.clear()
   for position, (source, _) in changes {
@@ -624,7 +624,7 @@ fn Graph.rewire(edit self, pointings: [(Switch, Signal)]) -> List<Cell> fails Pr
 
 fn Graph.hold(edit self, handle: Handle) -> Signal {
   @collect_if_due()
-  Signal { graph: @id, handle }
+  Signal.of(@id, handle)
 }
 
 fn Graph.refuse_foreign(self, owner: GraphId) fails Problem {
@@ -633,8 +633,8 @@ fn Graph.refuse_foreign(self, owner: GraphId) fails Problem {
 
 fn Graph.cell_of(self, signal: Signal) -> Cell fails Problem {
   @refuse_foreign(signal.graph)
-  if not @heap.is_held(signal.handle) { fail :released }
-  signal.handle.cell
+  if not @heap.is_held(signal.handle()) { fail :released }
+  signal.cell
 }
 
 fn Graph.settable_cell_of(self, source: Source) -> Cell fails Problem {
@@ -642,6 +642,13 @@ fn Graph.settable_cell_of(self, source: Source) -> Cell fails Problem {
   if not @heap.can_be_set(cell) { fail :ended }
   cell
 }
+
+// A signal that held the whole handle would take three words instead of two.
+fn Signal.of(graph: GraphId, handle: Handle) -> Signal {
+  Signal { graph, cell: handle.cell, serial: handle.serial }
+}
+
+fn Signal.handle(self) -> Handle { Handle { cell: @cell, serial: @serial } }
 
 // The id and the number share a word, since larger frames made updates up to a tenth slower.
 fn Display.of(graph: GraphId, number: DisplayNumber) -> Display {

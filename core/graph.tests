@@ -59,7 +59,7 @@ test "a page that has run out of generations isn't used again" {
   last = graph.constant(2)
   graph.release(last)
   graph.collect()
-  expect last.handle.cell == 0 and graph.constant(3).handle.cell == lanes_per_page
+  expect last.cell == 0 and graph.constant(3).cell == lanes_per_page
   expect graph.value(last) fails :released
 }
 
@@ -73,7 +73,7 @@ test "a worn-out page that's partly in use isn't filled again" {
   // All eight pages are now sparse enough to be filled, and the first would be chosen first.
   wear_out(edit graph.heap.pages[0].holds)
   graph.collect()
-  pages = List.filled_by(8 * lanes_per_page, _ => graph.constant(0).handle.cell / lanes_per_page)
+  pages = List.filled_by(8 * lanes_per_page, _ => graph.constant(0).cell / lanes_per_page)
   expect not pages.has(0) and pages.has(1)
   expect graph.value(signals[0]) == 0
   expect graph.value(signals[1]) fails :released
@@ -86,7 +86,7 @@ test "a page that wears out while it's being filled isn't returned to" {
   graph.heap.pages[0].holds = nearly_worn_out()
   for count in 0..40 * lanes_per_page {
     signal = graph.constant(count)
-    expect (signal.handle.cell < lanes_per_page) == (count < lanes_per_page)
+    expect (signal.cell < lanes_per_page) == (count < lanes_per_page)
     if count % 32 != 0 { graph.release(signal) }
     if count % 20 == 0 { graph.collect() }
   }

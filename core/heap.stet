@@ -139,7 +139,7 @@ inline fn SignalHeap.show(edit self, cell: Cell) -> DisplayNumber {
 
 pub fn SignalHeap.is_held(self, signal: Handle) -> Bool {
   page = @pages.get(page_of(signal.cell)) else return false
-  page.holds.has(lane_of(signal.cell), signal.generation)
+  page.holds.has(lane_of(signal.cell), signal.serial)
 }
 
 // Returns none if the display has been closed.
@@ -182,7 +182,7 @@ internal fn SignalHeap.release(edit self, signal: Handle) -> Bool {
   claim every other: Handle { other == signal or @keeps_handle(old self, other) }
 
   edit page = @pages.get(page_of(signal.cell)) else return false
-  if not page.holds.remove(lane_of(signal.cell), signal.generation) { return false }
+  if not page.holds.remove(lane_of(signal.cell), signal.serial) { return false }
   page.unlocked &= ~only(lane_of(signal.cell))
   true
 }
@@ -364,7 +364,7 @@ inline fn SignalHeap.hold(edit self, cell: Cell) -> Handle {
   page.births.set(lane_of(cell), @next_birth, page.signals)
   page.signals |= only(lane_of(cell))
   @next_birth += 1
-  Handle { cell, generation: page.holds.add(lane_of(cell)) }
+  Handle { cell, serial: page.holds.add(lane_of(cell)) }
 }
 
 inline fn SignalHeap.allocate(edit self, pool: PoolNumber, value: Int) -> Cell {

@@ -4,7 +4,10 @@ import ./cells { Cell, Lane, Lanes, has_lane, lanes_per_page, only }
 
 pub type Generation = u32
 
-pub data Handle { cell: Cell, generation: Generation }
+// Tells apart all the handles that a cell has ever had.
+pub type Serial = u64
+
+pub data Handle { cell: Cell, serial: Serial }
 
 pub type PageHandles {
   pub readonly in_use: Lanes = 0,
@@ -20,7 +23,7 @@ pub type PageHandles {
 
 pub fn PageHandles.new() -> PageHandles {
   claim every lane: Lane {
-    every generation: Generation { not result.has(lane, generation) }
+    every serial: Serial { not result.has(lane, serial) }
   }
 
   PageHandles {}
@@ -31,8 +34,8 @@ pub inline fn PageHandles.generation(self, lane: Lane) -> Generation {
   if @mixed is some(generations) { generations.value[lane] } else { @current }
 }
 
-pub inline fn PageHandles.has(self, lane: Lane, generation: Generation) -> Bool {
-  has_lane(@in_use, lane) and @generation(lane) == generation
+pub inline fn PageHandles.has(self, lane: Lane, serial: Serial) -> Bool {
+  has_lane(@in_use, lane) and @generation(lane) == serial
 }
 
 // After 2^32 generations, a page has to be retired, or an old handle would come back to life.
@@ -44,15 +47,14 @@ pub inline fn PageHandles.add(edit self, lane: Lane) -> Generation {
 
   claim @has(lane, result) and not (old self).has_expired(lane, result)
   claim every other: Lane {
-    every generation: Generation {
-      (other == lane and generation == result)
-        or @has(other, generation) == (old self).has(other, generation)
+    every serial: Serial {
+      (other == lane and serial == result) or @has(other, serial) == (old self).has(other, serial)
     }
   }
 
   claim every other: Lane {
-    every generation: Generation {
-      if (old self).has_expired(other, generation) { @has_expired(other, generation) }
+    every serial: Serial {
+      if (old self).has_expired(other, serial) { @has_expired(other, serial) }
     }
   }
 
@@ -75,31 +77,31 @@ fn PageHandles.start_generation(edit self) {
 }
 
 // Returns false if the handle had already been removed.
-pub inline fn PageHandles.remove(edit self, lane: Lane, generation: Generation) -> Bool {
-  claim result == (old self).has(lane, generation)
-  claim if result { @has_expired(lane, generation) }
+pub inline fn PageHandles.remove(edit self, lane: Lane, serial: Serial) -> Bool {
+  claim result == (old self).has(lane, serial)
+  claim if result { @has_expired(lane, serial) }
   claim every other: Lane {
-    every its: Generation {
-      (other == lane and its == generation) or @has(other, its) == (old self).has(other, its)
+    every its: Serial {
+      (other == lane and its == serial) or @has(other, its) == (old self).has(other, its)
     }
   }
 
   claim every other: Lane {
-    every its: Generation {
+    every its: Serial {
       if (old self).has_expired(other, its) { @has_expired(other, its) }
     }
   }
 
-  if not @has(lane, generation) { return false }
+  if not @has(lane, serial) { return false }
   @in_use &= ~only(lane)
   true
 }
 
 // Whether a handle finds nothing, and can never be given out again.
-pub spec fn PageHandles.has_expired(self, lane: Lane, generation: Generation) -> Bool {
-  not @has(lane, generation) and @is_too_old(lane, generation)
+pub spec fn PageHandles.has_expired(self, lane: Lane, serial: Serial) -> Bool {
+  not @has(lane, serial) and @is_too_old(lane, serial)
 }
 
-spec fn PageHandles.is_too_old(self, lane: Lane, generation: Generation) -> Bool {
-  generation < @current or (generation == @current and has_lane(@spent, lane))
+spec fn PageHandles.is_too_old(self, lane: Lane, serial: Serial) -> Bool {
+  serial < @current or (serial == @current and has_lane(@spent, lane))
 }

@@ -3,7 +3,7 @@ part of graph
 
 // Whether the signal is this graph's, and hasn't been released.
 pub spec fn Graph.holds(self, signal: Signal) -> Bool {
-  signal.graph == @id and @heap.is_held(signal.handle)
+  signal.graph == @id and @heap.is_held(signal.handle())
 }
 
 pub spec fn Graph.is_open(self, display: Display) -> Bool {
@@ -11,7 +11,7 @@ pub spec fn Graph.is_open(self, display: Display) -> Bool {
 }
 
 pub spec fn Graph.can_set(self, source: Source) -> Bool {
-  @holds(source.signal) and can_fire(@heap.pages, source.signal.handle.cell)
+  @holds(source.signal) and can_fire(@heap.pages, source.signal.cell)
 }
 
 pub spec fn Graph.can_set_all(self, changes: [(Source, Int)]) -> Bool {
@@ -19,7 +19,7 @@ pub spec fn Graph.can_set_all(self, changes: [(Source, Int)]) -> Bool {
 }
 
 pub spec fn Graph.can_point(self, switch: Switch) -> Bool {
-  @holds(switch.signal) and is_unlocked(@heap.pages, switch.signal.handle.cell)
+  @holds(switch.signal) and is_unlocked(@heap.pages, switch.signal.cell)
 }
 
 pub spec fn Graph.can_point_all(self, pointings: [(Switch, Signal)]) -> Bool {
@@ -29,11 +29,10 @@ pub spec fn Graph.can_point_all(self, pointings: [(Switch, Signal)]) -> Bool {
 pub spec fn moves_of(pointings: [(Switch, Signal)]) -> [Move] {
   claim result.size == pointings.size
   claim every i in 0..pointings.size {
-    result[i].switch == pointings[i].0.signal.handle.cell
-      and result[i].target == pointings[i].1.handle.cell
+    result[i].switch == pointings[i].0.signal.cell and result[i].target == pointings[i].1.cell
   }
 
-  pointings.map(each => Move { switch: each.0.signal.handle.cell, target: each.1.handle.cell })
+  pointings.map(each => Move { switch: each.0.signal.cell, target: each.1.cell })
 }
 
 // Whether some signal would depend on itself, once each switch had its last entry as its input.
@@ -44,7 +43,7 @@ pub spec fn Graph.would_loop(self, pointings: [(Switch, Signal)]) -> Bool {
 pub spec fn Graph.has_released(self, signal: Signal) -> Bool {
   claim if result { not @holds(signal) }
 
-  signal.graph == @id and @heap.has_expired(signal.handle)
+  signal.graph == @id and @heap.has_expired(signal.handle())
 }
 
 pub spec fn Graph.has_closed(self, display: Display) -> Bool {
@@ -54,7 +53,7 @@ pub spec fn Graph.has_closed(self, display: Display) -> Bool {
 }
 
 // These mean nothing unless the signal is held, or the display is open.
-pub spec fn Graph.value_of(self, signal: Signal) -> Int { @heap.value_in(signal.handle.cell) }
+pub spec fn Graph.value_of(self, signal: Signal) -> Int { @heap.value_in(signal.cell) }
 
 pub spec fn Graph.values_of(self, signals: [Signal]) -> [Int] {
   values_at(@heap.values, cells_of(signals))
@@ -127,25 +126,25 @@ spec fn Graph.has_connected(
 ) -> Bool {
   opaque
 
-  if is_active(@heap.pages, formula.handle.cell) {
-    is_formula(@heap.pages, formula.handle.cell, rule, cells_of(inputs))
+  if is_active(@heap.pages, formula.cell) {
+    is_formula(@heap.pages, formula.cell, rule, cells_of(inputs))
   } else {
-    not any input in inputs { can_change(before.heap.pages, input.handle.cell) }
+    not any input in inputs { can_change(before.heap.pages, input.cell) }
   }
 }
 
-pub spec fn cells_of(signals: [Signal]) -> [Cell] { signals.map(signal => signal.handle.cell) }
+pub spec fn cells_of(signals: [Signal]) -> [Cell] { signals.map(signal => signal.cell) }
 
 // A second display of a signal has a cell of its own, which repeats the signal's value.
 pub spec fn Graph.has_attached(self, before: Graph, display: Display, signal: Signal) -> Bool {
   opaque
 
   cell = @heap.cell_shown_by(display.number()) else return false
-  if cell == signal.handle.cell { return true }
+  if cell == signal.cell { return true }
   if is_active(@heap.pages, cell) {
-    is_formula(@heap.pages, cell, :repeat, [signal.handle.cell])
+    is_formula(@heap.pages, cell, :repeat, [signal.cell])
   } else {
-    not can_change(before.heap.pages, signal.handle.cell)
+    not can_change(before.heap.pages, signal.cell)
   }
 }
 
@@ -224,7 +223,7 @@ pub spec fn Graph.keeps_switches_in_step(self, before: Graph, moves: [Move]) -> 
 // The last value that's listed for the source in a cell, if any is.
 pub spec fn last_value(changes: [(Source, Int)], cell: Cell, otherwise: Int) -> Int {
   (source, value) = changes.last() else return otherwise
-  if source.signal.handle.cell == cell { return value }
+  if source.signal.cell == cell { return value }
   last_value(changes[..changes.size - 1], cell, otherwise)
 }
 
@@ -282,7 +281,7 @@ proof fn a_new_formula_stays_connected(
   inputs: [Signal],
 ) {
   require placed.is_sound(), placed.keeps_cells(before.heap)
-  require is_formula(placed.pages, formula.handle.cell, rule, cells_of(inputs))
+  require is_formula(placed.pages, formula.cell, rule, cells_of(inputs))
   require collector.is_safely_collected(graph.heap.pages, placed.pages), graph.holds(formula)
   claim graph.has_connected(before, formula, rule, inputs)
 
@@ -298,8 +297,7 @@ proof fn a_new_display_stays_attached(
 ) {
   require placed.is_sound(), placed.keeps_cells(before.heap), graph.heap.keeps_displays(placed)
   require placed.cell_shown_by(display.number()) is some(cell)
-    and (cell == signal.handle.cell
-      or is_formula(placed.pages, cell, :repeat, [signal.handle.cell]))
+    and (cell == signal.cell or is_formula(placed.pages, cell, :repeat, [signal.cell]))
   require collector.is_safely_collected(graph.heap.pages, placed.pages)
   claim graph.has_attached(before, display, signal)
 

@@ -100,7 +100,7 @@ pub spec fn SignalHeap.cell_shown_by(self, display: DisplayNumber) -> Cell? {
 // Whether a handle finds nothing, and can never be given out again.
 pub spec fn SignalHeap.has_expired(self, handle: Handle) -> Bool {
   page_of(handle.cell) < @pages.size
-    and @pages[page_of(handle.cell)].holds.has_expired(lane_of(handle.cell), handle.generation)
+    and @pages[page_of(handle.cell)].holds.has_expired(lane_of(handle.cell), handle.serial)
 }
 
 // The same, of a display's number.

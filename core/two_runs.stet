@@ -129,7 +129,7 @@ fn end_both(edit graph: Graph, edit leaky: Graph, source: Source) {
       leaky.heap,
       old graph.heap,
       old leaky.heap,
-      source.signal.handle.cell,
+      source.signal.cell,
     )
   }
 }
@@ -146,7 +146,7 @@ fn lock_both(edit graph: Graph, edit leaky: Graph, switch: Switch) {
       leaky.heap,
       old graph.heap,
       old leaky.heap,
-      switch.signal.handle.cell,
+      switch.signal.cell,
     )
   }
 }
@@ -158,13 +158,7 @@ fn release_both(edit graph: Graph, edit leaky: Graph, signal: Signal) {
   graph.release(signal) catch _ {}
   leaky.release(signal) catch _ {}
   proof if (old graph).holds(signal) {
-    mirroring.stoppings_agree(
-      graph.heap,
-      leaky.heap,
-      old graph.heap,
-      old leaky.heap,
-      signal.handle.cell,
-    )
+    mirroring.stoppings_agree(graph.heap, leaky.heap, old graph.heap, old leaky.heap, signal.cell)
   }
 }
 
