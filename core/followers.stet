@@ -1,12 +1,10 @@
 // The switches that follow each cell of a page. Unlike a page's other subscribers, one of these can
 // leave at any time, and mustn't have to search a clock's whole audience to do it.
 import ./cells { Cell, Lane, Lanes, has_lane, is_marked, lane_of, lanes_in, only, page_of }
-
-// `peak` is the most switches that the set has held since it last gave back its spare room.
-data Crowd { switches: Set<Cell> = Set(), peak: Size = 0 }
+import ./crowd { Crowd }
 
 // `lanes` are those that have a crowd. Most pages have none, so the map is kept out of line.
-pub type Followers { lanes: Lanes = 0, crowds: Box<Map<Lane, Crowd>>? = none }
+pub type Followers { lanes: Lanes = 0, crowds: Box<Map<Lane, Crowd<Cell>>>? = none }
   claim every lane: Lane {
     if @crowds is some(crowds) and crowds.value.has(lane) { has_lane(@lanes, lane) }
   }
@@ -14,7 +12,7 @@ pub type Followers { lanes: Lanes = 0, crowds: Box<Map<Lane, Crowd>>? = none }
 pub spec fn Followers.has(self, lane: Lane, switch: Cell) -> Bool {
   opaque
 
-  @crowds is some(crowds) and crowds.value.get(lane) is some(crowd) and crowd.switches.has(switch)
+  @crowds is some(crowds) and crowds.value.get(lane) is some(crowd) and crowd.members.has(switch)
 }
 
 pub spec fn Followers.has_among(self, lanes: Lanes, switch: Cell) -> Bool {
@@ -52,7 +50,7 @@ pub fn Followers.of(self, lanes: Lanes) -> List<Cell> {
       }
     }
 
-    push_all(edit switches, crowds.value[lane].switches)
+    push_all(edit switches, crowds.value[lane].members)
   }
 
   switches
@@ -71,11 +69,9 @@ pub fn Followers.add(edit self, lane: Lane, switch: Cell) {
     }
   }
 
-  if @crowds is none { @crowds = Box.of(Map<Lane, Crowd>()) }
+  if @crowds is none { @crowds = Box.of(Map<Lane, Crowd<Cell>>()) }
   edit crowds = @crowds else panic("it was just made")
-  edit crowd = crowds.value.get_or_insert(lane, Crowd {})
-  crowd.switches.add(switch)
-  crowd.peak = max(crowd.peak, crowd.switches.size)
+  crowds.value.get_or_insert(lane, Crowd()).add(switch)
   @lanes |= only(lane)
 }
 
@@ -89,15 +85,11 @@ pub fn Followers.remove(edit self, lane: Lane, switch: Cell) {
 
   edit crowds = @crowds else return
   edit crowd = crowds.value.get(lane) else return
-  crowd.switches.swap_remove(switch)
-  if crowd.switches.is_empty() {
+  crowd.remove(switch)
+  if crowd.members.is_empty() {
     crowds.value.swap_remove(lane)
     @lanes &= ~only(lane)
     if @lanes == 0 { @crowds = none }
-  } else if crowd.switches.size <= crowd.peak / 4 {
-    // Waiting until most have left keeps the cost of each removal constant on average.
-    crowd.switches.shrink_to_fit()
-    crowd.peak = crowd.switches.size
   }
 }
 
