@@ -9,6 +9,7 @@ part switches, soundness, reclaiming, pointing
 import ./cells { Cell, Lane, Lanes, PageNumber, all_lanes, lanes_per_page, max_pages }
 import ./cells { Group, has_lane, lane_of, lowest_lane, only, page_of, push_cells }
 import ./display_table { DisplayNumber, DisplayTable, display_number_bits }
+import ./extra_holds { ExtraHolds }
 import ./followers { Followers }
 import ./formulas { Formulas }
 import ./loops { Move, are_allowed, is_rewired, target_of }
@@ -53,7 +54,11 @@ pub data Page {
   births: WideSeries = WideSeries(),
   display_numbers: WideSeries = WideSeries(),
   tiers: Tiers = Tiers(),
+  extra_holds: ExtraHolds = ExtraHolds(),
 }
+
+// The cells that the program has any hold on.
+pub inline fn Page.held(self) -> Lanes { @holds.in_use | @extra_holds.lanes }
 
 pub fn Page.words(self) -> Int {
   words_per_cell * @in_use.count_ones()
@@ -139,7 +144,16 @@ inline fn SignalHeap.show(edit self, cell: Cell) -> DisplayNumber {
 
 pub fn SignalHeap.is_held(self, signal: Handle) -> Bool {
   page = @pages.get(page_of(signal.cell)) else return false
-  page.holds.has(lane_of(signal.cell), signal.serial)
+  lane = lane_of(signal.cell)
+  page.holds.has(lane, signal.serial) or page.extra_holds.has(lane, signal.serial)
+}
+
+internal fn SignalHeap.add_extra_hold(edit self, cell: Cell) -> Handle {
+  proved require @is_sound(), is_in_use(@pages, cell)
+  claim result.cell == cell and not result.is_original()
+  claim @has_added(old self, result, (old self).value_in(cell)) and @differs_only_in_holds(old self)
+
+  Handle { cell, serial: @pages[page_of(cell)].extra_holds.add(lane_of(cell)) }
 }
 
 // Returns none if the display has been closed.
@@ -169,12 +183,18 @@ internal fn SignalHeap.end_source(edit self, cell: Cell) {
   if page.formulas is :absent { page.active &= ~only(lane_of(cell)) }
 }
 
-// Releasing a switch also locks it. Returns false if the signal had already been released.
+// Releasing a switch's original handle also locks it. Returns false if the handle had already been
+// released.
 internal fn SignalHeap.release(edit self, signal: Handle) -> Bool {
   proved require @is_sound()
   claim result == (old self).is_held(signal)
   claim if result {
-    @has_expired(signal) and @has_locked(old self, signal.cell)
+    @has_expired(signal)
+      and if signal.is_original() {
+        @has_locked(old self, signal.cell)
+      } else {
+        @differs_only_in_holds(old self)
+      }
   } else {
     identical(self, old self)
   }
@@ -182,8 +202,10 @@ internal fn SignalHeap.release(edit self, signal: Handle) -> Bool {
   claim every other: Handle { other == signal or @keeps_handle(old self, other) }
 
   edit page = @pages.get(page_of(signal.cell)) else return false
-  if not page.holds.remove(lane_of(signal.cell), signal.serial) { return false }
-  page.unlocked &= ~only(lane_of(signal.cell))
+  lane = lane_of(signal.cell)
+  if not signal.is_original() { return page.extra_holds.remove(lane, signal.serial) }
+  if not page.holds.remove(lane, signal.serial) { return false }
+  page.unlocked &= ~only(lane)
   true
 }
 
@@ -228,7 +250,7 @@ internal fn SignalHeap.reclaim(edit self, order: [PageNumber]) {
 
     edit page = @pages[number]
     if page.in_use == 0 {
-      page = Page { holds: page.holds }
+      page = Page { holds: page.holds, extra_holds: page.extra_holds }
       if not page.holds.is_worn_out() { @free_pages.push(number) }
       continue
     }

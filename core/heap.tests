@@ -29,3 +29,13 @@ test "a long chain doesn't take a page for each formula" {
   for _ in 0..640 { last = heap.follower(last) }
   expect heap.pages.size == deep_level + 10
 }
+
+test "only a switch's original hold keeps it unlocked" {
+  var heap = SignalHeap()
+  original = heap.add_switch(heap.add_source(0).cell)
+  (early, late) = (heap.add_extra_hold(original.cell), heap.add_extra_hold(original.cell))
+  expect heap.release(early) and not heap.release(early)
+  expect heap.is_held(original) and heap.can_be_pointed(original.cell)
+  expect heap.release(original)
+  expect heap.is_held(late) and not heap.can_be_pointed(original.cell)
+}

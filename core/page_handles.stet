@@ -1,5 +1,6 @@
 // Which of a page's cells the program has handles to. Cells are used again and again, so a handle
-// also has a generation, and no cell is given out twice in the same one.
+// also has a serial. A signal's original handle has its page's generation for that, and no cell is
+// given out twice in the same one.
 import ./cells { Cell, Lane, Lanes, has_lane, lanes_per_page, only }
 
 pub type Generation = u32
@@ -7,9 +8,16 @@ pub type Generation = u32
 // Tells apart all the handles that a cell has ever had.
 pub type Serial = u64
 
+// An extra hold's serial is higher than any generation.
+pub const first_extra_serial: Serial = Serial(Generation.max_value()) + 1
+
 pub data Handle { cell: Cell, serial: Serial }
 
+// Whether it's the handle that its signal was made with.
+pub fn Handle.is_original(self) -> Bool { @serial < first_extra_serial }
+
 pub type PageHandles {
+  // The lanes whose original handles haven't been removed.
   pub readonly in_use: Lanes = 0,
   // The lanes that have been given out in the current generation.
   spent: Lanes = 0,

@@ -14,7 +14,10 @@ spec fn SignalHeap.has_reclaimed(self, before: SignalHeap, done: [PageNumber]) -
 }
 
 spec fn Page.is_reclaimed(self, before: Page) -> Bool {
-  if before.in_use == 0 { return identical(self, Page { holds: before.holds }) }
+  if before.in_use == 0 {
+    return identical(self, Page { holds: before.holds, extra_holds: before.extra_holds })
+  }
+
   identical(self, Page { ..before, rank: @rank })
     and min(Int(@rank), deep_level) == min(Int(before.rank), deep_level)
 }

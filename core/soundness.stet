@@ -99,8 +99,13 @@ pub spec fn SignalHeap.cell_shown_by(self, display: DisplayNumber) -> Cell? {
 
 // Whether a handle finds nothing, and can never be given out again.
 pub spec fn SignalHeap.has_expired(self, handle: Handle) -> Bool {
-  page_of(handle.cell) < @pages.size
-    and @pages[page_of(handle.cell)].holds.has_expired(lane_of(handle.cell), handle.serial)
+  (number, lane) = (page_of(handle.cell), lane_of(handle.cell))
+  number < @pages.size
+    and if handle.is_original() {
+      @pages[number].holds.has_expired(lane, handle.serial)
+    } else {
+      @pages[number].extra_holds.has_expired(lane, handle.serial)
+    }
 }
 
 // The same, of a display's number.
@@ -185,6 +190,14 @@ pub spec fn SignalHeap.lacks_only(self, before: SignalHeap, display: DisplayNumb
     and @keeps_handles(before)
     and @cell_shown_by(display) is none
     and every other: DisplayNumber { other == display or @keeps_display(before, other) }
+}
+
+pub spec fn SignalHeap.differs_only_in_holds(self, before: SignalHeap) -> Bool {
+  @is_sound()
+    and @keeps_displays(before)
+    and @values == before.values
+    and @keeps_cells(before)
+    and @uses_same_cells(before)
 }
 
 // Whether all is as it was, except that this cell may have been ended or locked.

@@ -6,6 +6,7 @@ spec fn keeps_place_and_handles(page: Page, before: Page) -> Bool {
     and page.pool == before.pool
     and identical(page.formulas.shape(), before.formulas.shape())
     and identical(page.holds, before.holds)
+    and identical(page.extra_holds, before.extra_holds)
     and page.shown == before.shown
     and page.unlocked == before.unlocked
     and identical(page.display_numbers, before.display_numbers)

@@ -153,7 +153,7 @@ fn followed_by(pages: [Page], switch: Cell) -> Cell {
 
 pub fn SignalHeap.follows_released(self, switch: Cell) -> Bool {
   target = followed_by(@pages, switch)
-  not has_lane(@pages[page_of(target)].holds.in_use, lane_of(target))
+  not has_lane(@pages[page_of(target)].held(), lane_of(target))
 }
 
 pub fn SignalHeap.can_be_pointed(self, cell: Cell) -> Bool {

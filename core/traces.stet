@@ -255,7 +255,7 @@ inline fn trace_cell_backward(
 }
 
 inline fn roots_in(page: Page, changeable: Lanes) -> Lanes {
-  page.holds.in_use | (page.shown & changeable)
+  page.held() | (page.shown & changeable)
 }
 
 inline fn trace_page_backward(

@@ -17,6 +17,11 @@ pub spec fn is_constant(pages: [Page], cell: Cell) -> Bool {
 }
 
 pub spec fn is_held(pages: [Page], cell: Cell) -> Bool {
+  page_of(cell) < pages.size and has_lane(pages[page_of(cell)].held(), lane_of(cell))
+}
+
+// Whether the program still has the handle that a signal was made with.
+pub spec fn has_original_hold(pages: [Page], cell: Cell) -> Bool {
   page_of(cell) < pages.size and has_lane(pages[page_of(cell)].holds.in_use, lane_of(cell))
 }
 
@@ -180,7 +185,7 @@ pub spec fn subscriptions_match_inputs(pages: [Page]) -> Bool {
 
 pub spec fn switches_can_move(pages: [Page]) -> Bool {
   every switch: Cell {
-    if is_unlocked(pages, switch) { is_held(pages, switch) and can_move(pages, switch) }
+    if is_unlocked(pages, switch) { has_original_hold(pages, switch) and can_move(pages, switch) }
   }
 }
 
