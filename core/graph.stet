@@ -5,7 +5,7 @@ import ./cells { Cell, Group, Lane, cell_at, covers, has_lane, lanes_in, lanes_p
 import ./cells { has_changed, value_at, values_at }
 import ./collector
 import ./display_table { DisplayNumber, display_number_bits }
-import ./heap { SignalHeap, display_in }
+import ./heap { SignalHeap, display_in, followed_by }
 import ./loops { Move, target_of, would_loop }
 import ./mirroring
 import ./pacer { Pacer }
@@ -26,9 +26,11 @@ pub type Signal { graph: GraphId, cell: Cell, serial: Serial }
 
 // A signal that the program sets.
 pub type Source { pub readonly signal: Signal }
+  claim @signal.is_original()
 
 // A signal that follows another, and can be pointed at a different one until it's locked.
 pub type Switch { pub readonly signal: Signal }
+  claim @signal.is_original()
 
 // A visible output. It keeps its signal alive until it's closed.
 pub type Display { bits: u64 }
@@ -208,6 +210,29 @@ pub fn Graph.switch(edit self, target: Signal) -> Switch fails Problem {
   Switch { signal: @hold(handle) }
 }
 
+// Returns a new hold on the signal that a switch follows, which lasts until it's released. It stays
+// with that signal, wherever the switch is pointed later.
+pub fn Graph.followed(edit self, switch: Switch) -> Signal fails Problem {
+  claim succeeds == (old self).holds(switch.signal)
+  claim if succeeds {
+    @holds(result) and not (old self).holds(result) and not result.is_original()
+  }
+
+  claim if succeeds { (old self).is_followed_by(result.cell, switch.signal.cell) }
+  claim if succeeds {
+    every other: Signal { other == result or @holds(other) == (old self).holds(other) }
+  }
+
+  // It isn't an update, and leaves the report alone.
+  claim @heap.differs_only_in_holds(old @heap) and identical(@report, old @report)
+
+  cell = @cell_of(switch.signal)
+
+  // A frozen switch has been cut off from its signal, but has the same value for good.
+  target = if @heap.is_constant(cell) { cell } else { followed_by(@heap.pages, cell) }
+  Signal.of(@id, @heap.add_extra_hold(target))
+}
+
 pub fn Graph.value(self, signal: Signal) -> Int fails Problem {
   claim succeeds == @holds(signal)
   claim if succeeds { result == @value_of(signal) }
@@ -321,12 +346,15 @@ pub fn Graph.lock(edit self, switch: Switch) fails Problem {
   @pacer.note_garbage()
 }
 
-// Gives up the program's hold on a signal. Whatever depends on it carries on. Releasing a source
-// also ends it, since nothing can set it any more, and releasing a switch locks it.
+// Gives up one hold on a signal. Whatever depends on it carries on. Releasing the handle that a
+// source was made with also ends it, since nothing can set it any more, and a switch's locks it.
 pub fn Graph.release(edit self, signal: Signal) fails Problem {
   claim succeeds == (old self).holds(signal)
-  claim if succeeds {
-    @has_released(signal) and @heap.has_ended_or_locked(old @heap, signal.cell)
+  claim if succeeds { @has_released(signal) }
+  claim if succeeds and signal.is_original() {
+    @heap.has_ended_or_locked(old @heap, signal.cell)
+  } else {
+    @heap.differs_only_in_holds(old @heap)
   }
 
   claim every other: Signal { other == signal or @keeps_signal(old self, other) }
@@ -340,7 +368,7 @@ pub fn Graph.release(edit self, signal: Signal) fails Problem {
 
   @refuse_foreign(signal.graph)
   if not @heap.release(signal.handle()) { fail :released }
-  @heap.end_source(signal.cell)
+  if signal.is_original() { @heap.end_source(signal.cell) }
   @pacer.note_garbage()
 }
 
@@ -649,6 +677,9 @@ fn Signal.of(graph: GraphId, handle: Handle) -> Signal {
 }
 
 fn Signal.handle(self) -> Handle { Handle { cell: @cell, serial: @serial } }
+
+// Whether it's the handle that its signal was made with, and not an answer from `followed`.
+fn Signal.is_original(self) -> Bool { @handle().is_original() }
 
 // The id and the number share a word, since larger frames made updates up to a tenth slower.
 fn Display.of(graph: GraphId, number: DisplayNumber) -> Display {

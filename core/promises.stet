@@ -198,6 +198,17 @@ spec fn Graph.has_gone_by(
     and @rewires_nothing(midway.graph)
 }
 
+// A frozen switch has no input, but followed what's now a constant with the same value.
+pub spec fn Graph.is_followed_by(self, target: Cell, switch: Cell) -> Bool {
+  if is_constant(@heap.pages, switch) {
+    is_constant(@heap.pages, target) and @heap.value_in(target) == @heap.value_in(switch)
+  } else {
+    every input: Cell {
+      if reads(@heap.pages, switch, input) { input == target }
+    }
+  }
+}
+
 // Whether a switch follows the target, and has its value.
 pub spec fn Graph.is_in_step(self, switch: Cell, target: Cell) -> Bool {
   wiring.repeats(@heap.pages, switch, target) and @heap.value_in(switch) == @heap.value_in(target)

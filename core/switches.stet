@@ -141,7 +141,7 @@ fn work_out_tiers(edit pages: [Page], plan: [Cell]) -> Int {
   inputs_read
 }
 
-fn followed_by(pages: [Page], switch: Cell) -> Cell {
+pub fn followed_by(pages: [Page], switch: Cell) -> Cell {
   claim if is_active(pages, switch) { inputs_of(pages, switch) == [result] }
 
   [target] = pages[page_of(switch)].formulas.inputs(lane_of(switch)) else {
