@@ -2,10 +2,9 @@
 
 ## Open questions
 - **What does a frozen switch answer, once a collection has removed the signal that it followed?**
-  Rule 5 doesn't let that signal be kept in case I ask. So the answer is a hold on the frozen switch
-  itself, which is a constant with the same value. That switch then stands in for the signal,
-  whichever of its followers I ask, until it's removed in turn. Only the report and `heap_words` can
-  tell the difference.
+  Rule 5 doesn't let that signal be kept in case I ask. So the answer is a hold on a stand-in with
+  the same value: the frozen switch itself, or one that already stands in for that signal. Only the
+  report and `heap_words` can tell, and it never takes more recalculations than the signal would.
 
 ## Rules that must always hold
 1. Every display shows the same sequence of values, whether or not there's a collection, and

@@ -7,13 +7,14 @@
 part sweeping
 
 import ./cells { Cell, Lane, Lanes, PageNumber, has_lane, is_marked, lanes_in, lane_of, page_of }
+import ./frozen_switches { FrozenSwitches }
 import ./heap { Page, SignalHeap, birth }
 import ./report { Report }
 import ./traces { marks_changeable, marks_needed, trace_backward, trace_forward }
 import ./wiring { behaves_alike, can_change, feeds, has_no_repeats, is_in_order, is_wired, reads }
 import ./wiring { has_subscriber, is_active, is_constant, is_held, is_in_use, is_shown, tier_of }
 
-internal fn collect(edit heap: SignalHeap, edit report: Report) {
+internal fn collect(edit heap: SignalHeap, edit frozen: FrozenSwitches, edit report: Report) {
   proved require heap.is_sound()
   claim heap.is_sound() and heap.keeps_handles(old heap) and heap.keeps_displays(old heap)
   claim heap.values == old heap.values
@@ -24,6 +25,7 @@ internal fn collect(edit heap: SignalHeap, edit report: Report) {
   switched = heap.switched_in_order()
   changeable = trace_forward(heap.pages, order, switched)
   needed = trace_backward(heap.pages, order, switched, changeable)
+  frozen.note_collection(heap.pages, switched, changeable, needed)
   sweep(edit heap.pages, order, changeable, needed, edit report)
   proof sweeping_is_safe(heap.pages, old heap.pages, changeable, needed)
 

@@ -108,6 +108,18 @@ pub fn Formulas.inputs(self, lane: Lane) -> List<Cell> {
   inputs
 }
 
+// The input of a switch or a second display, or none for any other formula.
+pub fn Formulas.repeated_input(self, lane: Lane) -> Cell? {
+  match self {
+    :absent => none
+    :batch(batch) => batch.repeated_input(lane)
+    :assorted(formulas) => {
+      formula = in_lane(formulas, lane)
+      if formula.rule is :repeat { formula.inputs[0] } else { none }
+    }
+  }
+}
+
 pub inline fn Formulas.mark_inputs(self, lanes: Lanes, edit marks: [Lanes]) {
   require lanes != 0
 

@@ -5,6 +5,7 @@ import ./cells { Cell, Group, Lane, cell_at, covers, has_lane, lanes_in, lanes_p
 import ./cells { has_changed, value_at, values_at }
 import ./collector
 import ./display_table { DisplayNumber, display_number_bits }
+import ./frozen_switches { FrozenSwitches }
 import ./heap { SignalHeap, display_in, followed_by }
 import ./loops { Move, target_of, would_loop }
 import ./mirroring
@@ -71,6 +72,7 @@ pub type Graph {
   pacer: Pacer = Pacer(),
   heap: SignalHeap = SignalHeap(),
   updater: Updater = Updater(),
+  frozen_switches: FrozenSwitches = FrozenSwitches(),
   // Scratch space, which is kept so that calls needn't allocate.
   cells: List<Cell> = [],
   values: List<Int> = [],
@@ -227,9 +229,12 @@ pub fn Graph.followed(edit self, switch: Switch) -> Signal fails Problem {
   claim @heap.differs_only_in_holds(old @heap) and identical(@report, old @report)
 
   cell = @cell_of(switch.signal)
+  target = if @heap.is_constant(cell) {
+    @frozen_switches.target_of(@heap, cell)
+  } else {
+    followed_by(@heap.pages, cell)
+  }
 
-  // A frozen switch has been cut off from its signal, but has the same value for good.
-  target = if @heap.is_constant(cell) { cell } else { followed_by(@heap.pages, cell) }
   Signal.of(@id, @heap.add_extra_hold(target))
 }
 
@@ -416,7 +421,7 @@ pub fn Graph.collect(edit self) {
   claim @may_have_collected(old self) and @heap.values == old @heap.values
   claim collector.is_fully_collected(@heap.pages, old @heap.pages)
 
-  collector.collect(edit @heap, edit @report)
+  collector.collect(edit @heap, edit @frozen_switches, edit @report)
   @pacer = Pacer.after_collection(@heap.words, @heap.pages.size)
 }
 

@@ -1,4 +1,4 @@
-import livesignals { Frame, Graph }
+import livesignals { Frame, Graph, Signal, Switch }
 import ./formulas { count_steps, difference, plus }
 
 fn values(frames: [Frame]) -> List<Int> { frames.map(frame => frame.value) }
@@ -111,7 +111,7 @@ test "a locked switch can be asked, but not a foreign or a released one" {
 }
 
 test "a released answer stays released once its page has been used again" {
-  var graph = Graph(:manual), answers = List<livesignals.Signal>()
+  var graph = Graph(:manual), answers = List<Signal>()
   for value in 0..3 {
     x = graph.source(value)
     switch = graph.switch(x.signal)
@@ -122,4 +122,66 @@ test "a released answer stays released once its page has been used again" {
     graph.collect()
     expect graph.heap_words() == 0
   }
+}
+
+fn frozen_switch(edit graph: Graph, target: Signal) -> Switch {
+  switch = graph.switch(target)
+  graph.lock(switch)
+  graph.collect()
+  expect graph.is_constant(switch.signal)
+  switch
+}
+
+// Only pointing a switch where it already points takes no recalculation.
+fn are_one_signal(edit graph: Graph, a: Signal, b: Signal) -> Bool {
+  before = graph.report.recalculations
+  probe = graph.switch(a)
+  _ = graph.point(probe, b)
+  graph.release(probe.signal)
+  graph.report.recalculations == before
+}
+
+test "a frozen switch answers with the signal that it followed, if that's still there" {
+  var graph = Graph(:manual), target = graph.constant(4)
+  for _ in 0..each(0, 1, 40) { target = graph.formula([target], plus(_, 0)) }
+  inner = frozen_switch(edit graph, target)
+  outer = frozen_switch(edit graph, inner.signal)
+  (near, far) = (graph.followed(outer), graph.followed(inner))
+  expect are_one_signal(edit graph, near, inner.signal) and are_one_signal(edit graph, far, target)
+  expect not are_one_signal(edit graph, near, far)
+}
+
+test "a frozen switch keeps nothing alive, and doesn't answer with what took its signal's cell" {
+  var graph = Graph(:manual)
+  x = graph.source(7)
+  graph.end(x)
+  switch = frozen_switch(edit graph, x.signal)
+  graph.release(x.signal)
+  graph.collect()
+  expect graph.report.signals_removed == 1 and graph.heap_words() == 3
+
+  newcomer = if each(true, false) { graph.source(7).signal } else { graph.constant(each(7, 8)) }
+  answer = graph.followed(switch)
+  expect graph.value(answer) == 7 and graph.is_constant(answer)
+  expect not are_one_signal(edit graph, answer, newcomer)
+  graph.release(switch.signal)
+  graph.collect()
+  expect graph.value(answer) == 7
+}
+
+test "all the answers for a removed signal are one signal" {
+  var graph = Graph(:manual)
+  x = graph.constant(7)
+  (p, q) = (frozen_switch(edit graph, x), frozen_switch(edit graph, x))
+  graph.release(x)
+  graph.collect()
+  (a, b) = (graph.followed(p), graph.followed(q))
+  expect are_one_signal(edit graph, a, b)
+
+  // This one only ever followed x's stand-in, which is then removed too.
+  r = frozen_switch(edit graph, a)
+  for signal in [a, b, p.signal] { graph.release(signal) }
+  graph.collect()
+  (c, d) = (graph.followed(q), graph.followed(r))
+  expect are_one_signal(edit graph, c, d) and graph.value(d) == 7
 }
