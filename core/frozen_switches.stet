@@ -49,10 +49,6 @@ pub fn FrozenSwitches.note_collection(
   changeable: [Lanes],
   needed: [Lanes],
 ) {
-  for number, edit targets in @by_page { targets.lanes &= needed[number] }
-  @by_page.retain((_, targets) => targets.lanes != 0)
-  @stand_ins.retain((_, cell) => has_lane(needed[page_of(cell)], lane_of(cell)))
-
   // A switch comes after any that it follows, so that one's root is already known.
   for cell in switched {
     (number, lane) = (page_of(cell), lane_of(cell))
@@ -61,6 +57,11 @@ pub fn FrozenSwitches.note_collection(
       @add(pages, cell, target)
     }
   }
+
+  // This comes last, since a switch that's being removed may have had a root to pass on.
+  for number, edit targets in @by_page { targets.lanes &= needed[number] }
+  @by_page.retain((_, targets) => targets.lanes != 0)
+  @stand_ins.retain((_, cell) => has_lane(needed[page_of(cell)], lane_of(cell)))
 }
 
 fn FrozenSwitches.add(edit self, pages: [Page], switch: Cell, target: Cell) {

@@ -1,5 +1,5 @@
 import livesignals { Graph }
-import ./trial { Step, Trial, long_run, long_run_with_switches }
+import ./trial { Step, Trial, long_run, long_run_with_switches, run_of_questions }
 
 test "a graph agrees with the model" (steps: List<Step>) {
   var trial = Trial { graph: Graph() }
@@ -45,10 +45,23 @@ test "with switches, displays show the same values with no collection" (seed: u3
   expect_same_frames(collected, leaky)
 }
 
+test "with questions, nothing is left once everything has been given up" (seed: u32) {
+  expect_nothing_left_after(run_of_questions(seed))
+}
+
+test "with questions, displays show the same values with no collection" (seed: u32) {
+  steps = run_of_questions(seed)
+  var leaky = Trial { graph: Graph(:manual) }, collected = Trial { graph: Graph(:automatic) }
+  leaky.run(steps.filter(step => step is not :collect))
+  collected.run(steps + [:collect])
+  expect_same_frames(collected, leaky)
+}
+
 fn expect_nothing_left_after(steps: [Step]) {
   var trial = Trial { graph: Graph() }
   trial.run(steps)
   while trial.model.nodes.any(node => node.is_held) { trial.run([:release(0)]) }
+  while trial.answers.any(answer => answer.is_held) { trial.run([:release_answer(0)]) }
   while trial.model.screens.any(screen => screen.is_open) { trial.run([:close(0)]) }
   trial.run([:collect])
   expect trial.graph.heap_words() == Graph().heap_words()

@@ -185,3 +185,14 @@ test "all the answers for a removed signal are one signal" {
   (c, d) = (graph.followed(q), graph.followed(r))
   expect are_one_signal(edit graph, c, d) and graph.value(d) == 7
 }
+
+test "a switch that's frozen just as its signal is removed answers as earlier ones do" {
+  var graph = Graph(:manual)
+  inner = frozen_switch(edit graph, graph.constant(7))
+  (early, late) = (frozen_switch(edit graph, inner.signal), graph.switch(inner.signal))
+  graph.lock(late)
+  graph.release(inner.signal)
+  graph.collect()
+  (a, b) = (graph.followed(early), graph.followed(late))
+  expect are_one_signal(edit graph, a, b)
+}

@@ -30,7 +30,9 @@ pub data Node {
   is_switch: Bool = false,
   can_be_set: Bool = false,
   can_be_pointed: Bool = false,
+  // By the handle that it was made with, and by how many answers from switches.
   is_held: Bool = true,
+  extra_holds: Int = 0,
   is_removed: Bool = false,
   is_constant: Bool = false,
   // The removed formulas whose oldest surviving input this was.
@@ -42,6 +44,8 @@ pub data Screen { node: Int, is_open: Bool = true }
 pub data Model {
   nodes: List<Node> = [],
   screens: List<Screen> = [],
+  // The frozen switches that have been given as answers, in place of removed nodes.
+  stand_ins: List<Int> = [],
   wasteful_formulas_removed: Int = 0,
   recalculations_of_kept: Int = 0,
   recalculations_of_removed: Int = 0,
@@ -63,6 +67,29 @@ pub fn Model.release(edit self, node: Int) {
   @nodes[node].is_held = false
   @nodes[node].can_be_set = false
   @nodes[node].can_be_pointed = false
+}
+
+// Adds a hold on the node that a switch follows, and returns that node.
+pub fn Model.ask(edit self, switch: Int) -> Int {
+  target = @nodes[switch].inputs[0]
+  answer = if @nodes[target].is_removed { @stand_in_for(switch) } else { target }
+  expect @nodes[answer].value == @nodes[target].value
+  @nodes[answer].extra_holds += 1
+  answer
+}
+
+fn Model.stand_in_for(edit self, switch: Int) -> Int {
+  for other in @stand_ins {
+    if not @nodes[other].is_removed and @root_of(other) == @root_of(switch) { return other }
+  }
+
+  @stand_ins.push(switch)
+  switch
+}
+
+fn Model.root_of(self, id: Int) -> Int {
+  node = @nodes[id]
+  if node.is_switch and node.is_constant { @root_of(node.inputs[0]) } else { id }
 }
 
 // Each node after its inputs, or none if some node depends on itself.
@@ -129,7 +156,7 @@ fn Model.next_value(self, node: Node) -> Int {
 pub fn Model.collect(edit self) {
   order = @order() else panic("a loop has to be refused")
   can_change = @changeable_nodes(order)
-  var is_needed = @nodes.map(node => node.is_held)
+  var is_needed = @nodes.map(node => node.is_held or node.extra_holds > 0)
   for screen in @screens {
     if screen.is_open and can_change[screen.node] { is_needed[screen.node] = true }
   }

@@ -15,6 +15,7 @@ pub type Step =
   | constant(Int)
   | formula(Recipe, Form, Picks)
   | switch(Pick)
+  | ask(Pick)
   | show(Pick)
   | set(Pick, Int)
   | set_together(List<(Pick, Int)>)
@@ -23,8 +24,12 @@ pub type Step =
   | end(Pick)
   | lock(Pick)
   | release(Pick)
+  | release_answer(Pick)
   | close(Pick)
   | collect
+
+// What a switch gave when it was asked.
+pub data Answer { signal: Signal, node: Int, is_held: Bool = true }
 
 // The handles have the same positions as the model's nodes and screens.
 pub data Trial {
@@ -34,6 +39,7 @@ pub data Trial {
   sources: Map<Int, Source> = Map(),
   switches: Map<Int, Switch> = Map(),
   displays: List<Display> = [],
+  answers: List<Answer> = [],
   frames: List<Frame> = [],
   collections: Int = 0,
 }
@@ -53,6 +59,10 @@ fn Trial.apply(edit self, step: Step) {
       _ = @add_formula(recipe, form, picks.filter_map(pick => @held(pick)))
     }
     :switch(pick) => if @held(pick) is some(node) { _ = @add_switch(node) }
+    :ask(pick) => if choose(@model.nodes, pick, node => node.is_switch and node.is_held)
+        is some(switch) {
+      @ask(switch)
+    }
     :show(pick) => if @held(pick) is some(node) { _ = @show(node) }
     :set(pick, value) => if @settable(pick) is some(node) { @set(node, value) }
     :set_together(changes) => @set_together(@chosen_changes(changes))
@@ -64,7 +74,12 @@ fn Trial.apply(edit self, step: Step) {
     }
     :end(pick) => if @settable(pick) is some(node) { @end(node) }
     :lock(pick) => if @unlocked(pick) is some(node) { @lock(node) }
-    :release(pick) => if @held(pick) is some(node) { @release(node) }
+    :release(pick) => if choose(@model.nodes, pick, node => node.is_held) is some(node) {
+      @release(node)
+    }
+    :release_answer(pick) => if choose(@answers, pick, answer => answer.is_held) is some(answer) {
+      @release_answer(answer)
+    }
     :close(pick) => if choose(@model.screens, pick, screen => screen.is_open) is some(screen) {
       @close(screen)
     }
@@ -85,7 +100,7 @@ pub fn Trial.add_constant(edit self, value: Int) -> Int {
 }
 
 pub fn Trial.add_formula(edit self, recipe: Recipe, form: Form, nodes: [Int]) -> Int {
-  inputs = nodes.map(node => @signals[node])
+  inputs = nodes.map(node => @signal(node))
   @model.add_formula(recipe, nodes)
   @keep(match (form, recipe) {
     (:bare, :mix) => @graph.formula(inputs, mix)
@@ -109,14 +124,18 @@ fn history(previous: Int, inputs: [Int]) -> Int { calculate(:history, previous, 
 fn count(previous: Int, inputs: [Int]) -> Int { calculate(:count, previous, inputs) }
 
 pub fn Trial.add_switch(edit self, target: Int) -> Int {
-  switch = @graph.switch(@signals[target])
+  switch = @graph.switch(@signal(target))
   @switches[@signals.size] = switch
   @model.add_switch(target)
   @keep(switch.signal)
 }
 
+fn Trial.ask(edit self, switch: Int) {
+  @answers.push(Answer { signal: @graph.followed(@switches[switch]), node: @model.ask(switch) })
+}
+
 pub fn Trial.show(edit self, node: Int) -> Int {
-  @displays.push(@graph.show(@signals[node]))
+  @displays.push(@graph.show(@signal(node)))
   @model.screens.push(Screen { node })
   @follow_collection()
   @displays.size - 1
@@ -133,15 +152,15 @@ pub fn Trial.set_together(edit self, changes: [(Int, Int)]) {
 
 pub fn Trial.point(edit self, node: Int, target: Int) {
   if @model.would_loop([(node, target)]) {
-    expect @graph.point(@switches[node], @signals[target]) fails :loop
+    expect @graph.point(@switches[node], @signal(target)) fails :loop
   } else {
-    @expect_update([], [(node, target)], @graph.point(@switches[node], @signals[target]))
+    @expect_update([], [(node, target)], @graph.point(@switches[node], @signal(target)))
   }
 }
 
 pub fn Trial.set_and_point(edit self, changes: [(Int, Int)], pointings: [(Int, Int)]) {
   sources = changes.map(((node, value)) => (@source(node), value))
-  switches = pointings.map(((node, target)) => (@switches[node], @signals[target]))
+  switches = pointings.map(((node, target)) => (@switches[node], @signal(target)))
   if @model.would_loop(pointings) {
     expect @graph.set_and_point(sources, switches) fails :loop
   } else {
@@ -162,6 +181,13 @@ pub fn Trial.lock(edit self, node: Int) {
 pub fn Trial.release(edit self, node: Int) {
   @graph.release(@signals[node])
   @model.release(node)
+}
+
+fn Trial.release_answer(edit self, position: Int) {
+  edit answer = @answers[position]
+  @graph.release(answer.signal)
+  answer.is_held = false
+  @model.nodes[answer.node].extra_holds -= 1
 }
 
 pub fn Trial.close(edit self, screen: Int) {
@@ -199,13 +225,9 @@ pub fn Trial.expect_agreement(self) {
 }
 
 fn Trial.expect_same_values(self) {
-  for id, node in @model.nodes {
-    if node.is_held {
-      expect @graph.value(@signals[id]) == node.value
-      expect @graph.is_constant(@signals[id]) == node.is_constant
-    } else {
-      expect @graph.value(@signals[id]) fails :released
-    }
+  for id, node in @model.nodes { @expect_hold(@signals[id], node, node.is_held) }
+  for answer in @answers {
+    @expect_hold(answer.signal, @model.nodes[answer.node], answer.is_held)
   }
 
   for id, screen in @model.screens {
@@ -214,6 +236,15 @@ fn Trial.expect_same_values(self) {
     } else {
       expect @graph.shown(@displays[id]) fails :closed
     }
+  }
+}
+
+fn Trial.expect_hold(self, signal: Signal, node: Node, is_held: Bool) {
+  if is_held {
+    expect @graph.value(signal) == node.value
+    expect @graph.is_constant(signal) == node.is_constant
+  } else {
+    expect @graph.value(signal) fails :released
   }
 }
 
@@ -229,9 +260,19 @@ fn Trial.expect_same_report(self) {
   expect report.recalculations_avoided <= @model.recalculations_of_removed
 }
 
+// The newest handle that still holds a node.
+fn Trial.signal(self, node: Int) -> Signal {
+  @answers.last_where(answer => answer.is_held and answer.node == node)?.signal else @signals[node]
+}
+
 fn Trial.source(self, node: Int) -> Source { @sources.get(node) else panic("not a source") }
 
-fn Trial.held(self, pick: Pick) -> Int? { choose(@model.nodes, pick, node => node.is_held) }
+// This chooses among holds and not nodes, so that stand-ins don't change what a pick means.
+fn Trial.held(self, pick: Pick) -> Int? {
+  holds = @model.nodes.map(node => node.is_held) + @answers.map(answer => answer.is_held)
+  position = try choose(holds, pick, is_held => is_held)
+  if position < @signals.size { position } else { @answers[position - @signals.size].node }
+}
 
 fn Trial.settable(self, pick: Pick) -> Int? { choose(@model.nodes, pick, node => node.can_be_set) }
 
@@ -297,4 +338,27 @@ pub fn long_run_with_switches(seed: u32) -> List<Step> {
   }
 
   steps
+}
+
+// A run on just a few signals, in which switches are often locked, frozen and asked.
+pub fn run_of_questions(seed: u32) -> List<Step> {
+  var rng = random.new(seed)
+  List.filled_by(200, _ => {
+    pick = u8(rng.below(256))
+    match rng.below(32) {
+      0 => Step.source(rng.below(3))
+      1 => :constant(rng.below(3))
+      2 => :formula(Recipe.all[rng.below(Recipe.all.size)], :bare, [pick])
+      3..=6 => :switch(pick)
+      7..=9 => :lock(pick)
+      10..=13 => :ask(pick)
+      14..=17 => :release_answer(pick)
+      18..=22 => :release(pick)
+      23..=25 => :point(pick, u8(rng.below(256)))
+      26..=27 => :set(pick, rng.below(3))
+      28 => :show(pick)
+      29 => :close(pick)
+      else => :collect
+    }
+  })
 }
