@@ -81,9 +81,36 @@ fn wide_switches() {
   verify(graph.report.collections == 0, "a graph with no garbage isn't traced")
 }
 
+// This would hardly finish if a hold took time for the others, on its signal or elsewhere.
+fn many_answers() {
+  var graph = Graph(:manual)
+  clock = graph.source(7)
+  board = graph.switch(clock.signal)
+  frozen = List.filled_by(size, value => {
+    boat = graph.constant(value)
+    switch = graph.switch(boat)
+    graph.release(boat)
+    graph.lock(switch)
+    switch
+  })
+
+  graph.collect()
+  answers = frozen.map(switch => (graph.followed(switch), graph.followed(board)))
+  for switch in frozen { graph.release(switch.signal) }
+  graph.collect()
+  for value, (boat, time) in answers {
+    verify(graph.value(boat) == value and graph.value(time) == 7, "each answer has its own hold")
+    for signal in [boat, time] { graph.release(signal) }
+  }
+
+  graph.collect()
+  verify(graph.report.signals_removed == 2 * size, "released answers keep nothing alive")
+}
+
 fn main() {
   deep()
   wide()
   deep_switches()
   wide_switches()
+  many_answers()
 }

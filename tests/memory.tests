@@ -1,5 +1,5 @@
 // Measures the real memory that departed boats leave behind, which `heap_words` doesn't count.
-import livesignals { Display, Graph, Problem, Signal }
+import livesignals { Display, Graph, Problem, Signal, Switch }
 import random { Rng }
 import runtime
 import tasks
@@ -151,6 +151,39 @@ test "switches that keep trading places take no more memory, even with no collec
       _ = graph.set_and_point([], [(p, g), (q, pier)])
       _ = graph.set_and_point([], [(q, f), (p, pier)])
     })
+  })
+
+  expect growth < 4096
+}
+
+fn growth_over_questions(edit graph: Graph, boards: [Switch]) -> Int {
+  before = memory_left()
+  for board in boards {
+    answers = List.filled_by(1024, _ => graph.followed(board))
+    for answer in answers { graph.release(answer) }
+  }
+
+  before - memory_left()
+}
+
+test "a signal doesn't keep the memory of released answers, even with no collection" {
+  (has_resident, is_frozen) = (each(false, true), each(false, true))
+  growth = tasks.isolated(limits: metered, () => {
+    var graph = Graph(:manual)
+    boards = List.filled_by(20, value => {
+      boat = graph.constant(value)
+      board = graph.switch(boat)
+      graph.release(boat)
+      if is_frozen { graph.lock(board) }
+      board
+    })
+
+    graph.collect()
+    if has_resident {
+      for board in boards { _ = graph.followed(board) }
+    }
+
+    growth_over_questions(edit graph, boards)
   })
 
   expect growth < 4096
