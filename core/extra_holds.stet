@@ -4,55 +4,70 @@ import ./cells { Lane, Lanes, has_lane, only }
 import ./crowd { Crowd }
 import ./page_handles { Serial, first_extra_serial }
 
-// `lanes` are those that have a crowd. Most pages have none, so the map is kept out of line.
-pub type ExtraHolds {
-  pub readonly lanes: Lanes = 0,
-  crowds: Box<Map<Lane, Crowd<Serial>>>? = none,
-  pub readonly next: Serial = first_extra_serial,
+// `lanes` are those that have a crowd.
+data Ledger {
+  lanes: Lanes = 0,
+  crowds: Map<Lane, Crowd<Serial>> = Map(),
+  next: Serial = first_extra_serial,
 }
-  claim @next >= first_extra_serial
+
+// Most pages never have any, and larger pages make updates slower, so they're kept out of line.
+pub type ExtraHolds { ledger: Box<Ledger>? = none }
+  claim @next() >= first_extra_serial
   claim every lane: Lane {
     every serial: Serial {
       if @has(lane, serial) {
-        has_lane(@lanes, lane) and first_extra_serial <= serial < @next
+        has_lane(@lanes(), lane) and first_extra_serial <= serial < @next()
       }
     }
   }
 
   // So a collection keeps no cell for a hold that has gone.
   claim every lane: Lane {
-    if has_lane(@lanes, lane) {
+    if has_lane(@lanes(), lane) {
       any serial: Serial { @has(lane, serial) }
     }
   }
 
 pub fn ExtraHolds.new() -> ExtraHolds { ExtraHolds {} }
 
+// The lanes that have a hold.
+pub fn ExtraHolds.lanes(self) -> Lanes {
+  if @ledger is some(ledger) { ledger.value.lanes } else { 0 }
+}
+
+pub spec fn ExtraHolds.next(self) -> Serial {
+  if @ledger is some(ledger) { ledger.value.next } else { first_extra_serial }
+}
+
 pub fn ExtraHolds.has(self, lane: Lane, serial: Serial) -> Bool {
-  @crowds is some(crowds) and crowds.value.get(lane) is some(crowd) and crowd.members.has(serial)
+  ledger = @ledger else return false
+  ledger.value.crowds.get(lane) is some(crowd) and crowd.members.has(serial)
 }
 
 pub fn ExtraHolds.add(edit self, lane: Lane) -> Serial {
-  claim result == old @next and @next == result + 1 and @lanes == old @lanes | only(lane)
+  claim result == (old self).next() and @next() == result + 1
+  claim @lanes() == (old self).lanes() | only(lane)
   claim every each: Lane {
     every other: Serial {
       @has(each, other) == ((old self).has(each, other) or (each == lane and other == result))
     }
   }
 
-  serial = @next
-  @next += 1
-  if @crowds is none { @crowds = Box.of(Map<Lane, Crowd<Serial>>()) }
-  edit crowds = @crowds else panic("it was just made")
-  crowds.value.get_or_insert(lane, Crowd()).add(serial)
-  @lanes |= only(lane)
+  if @ledger is none { @ledger = Box.of(Ledger {}) }
+  edit box = @ledger else panic("it was just made")
+  edit ledger = box.value
+  serial = ledger.next
+  ledger.next += 1
+  ledger.crowds.get_or_insert(lane, Crowd()).add(serial)
+  ledger.lanes |= only(lane)
   serial
 }
 
 // Returns false if the hold had already been removed.
 pub fn ExtraHolds.remove(edit self, lane: Lane, serial: Serial) -> Bool {
-  claim result == (old self).has(lane, serial) and @next == old @next
-  claim if result { @lanes & ~(old @lanes) == 0 } else { identical(self, old self) }
+  claim result == (old self).has(lane, serial) and @next() == (old self).next()
+  claim if result { @lanes() & ~(old self).lanes() == 0 } else { identical(self, old self) }
   claim every each: Lane {
     every other: Serial {
       @has(each, other) == ((old self).has(each, other) and not (each == lane and other == serial))
@@ -60,13 +75,14 @@ pub fn ExtraHolds.remove(edit self, lane: Lane, serial: Serial) -> Bool {
   }
 
   if not @has(lane, serial) { return false }
-  edit crowds = @crowds else panic("the hold was just found")
-  edit crowd = crowds.value[lane]
+  edit box = @ledger else panic("the hold was just found")
+  edit ledger = box.value
+  edit crowd = ledger.crowds[lane]
   crowd.remove(serial)
   if crowd.members.is_empty() {
-    crowds.value.swap_remove(lane)
-    @lanes &= ~only(lane)
-    if @lanes == 0 { @crowds = none }
+    ledger.crowds.swap_remove(lane)
+    ledger.lanes &= ~only(lane)
+    if ledger.lanes == 0 { ledger.crowds = Map() }
   }
 
   true
@@ -74,5 +90,5 @@ pub fn ExtraHolds.remove(edit self, lane: Lane, serial: Serial) -> Bool {
 
 // Whether a hold isn't there, and can never be given out again.
 pub spec fn ExtraHolds.has_expired(self, lane: Lane, serial: Serial) -> Bool {
-  not @has(lane, serial) and serial < @next
+  not @has(lane, serial) and serial < @next()
 }

@@ -20,9 +20,10 @@ test "just the holds that haven't been removed are found" (steps: List<Step>) {
 
     for lane in 0..4 {
       for (_, serial) in given { expect holds.has(lane, serial) == open.has((lane, serial)) }
-      expect has_lane(holds.lanes, lane) == open.any(hold => hold.0 == lane)
+      expect has_lane(holds.lanes(), lane) == open.any(hold => hold.0 == lane)
     }
 
-    expect (holds.crowds is none) == open.is_empty()
+    expect (holds.ledger is some(ledger) and not ledger.value.crowds.is_empty())
+      == not open.is_empty()
   }
 }

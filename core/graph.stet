@@ -670,8 +670,11 @@ fn Graph.cell_of(self, signal: Signal) -> Cell fails Problem {
   signal.cell
 }
 
+// This is on the path of every update, so unlike `cell_of` it has no code for extra holds.
 fn Graph.settable_cell_of(self, source: Source) -> Cell fails Problem {
-  cell = @cell_of(source.signal)
+  @refuse_foreign(source.signal.graph)
+  if not @heap.is_original_hold(source.signal.handle()) { fail :released }
+  cell = source.signal.cell
   if not @heap.can_be_set(cell) { fail :ended }
   cell
 }

@@ -58,7 +58,7 @@ pub data Page {
 }
 
 // The cells that the program has any hold on.
-pub inline fn Page.held(self) -> Lanes { @holds.in_use | @extra_holds.lanes }
+pub inline fn Page.held(self) -> Lanes { @holds.in_use | @extra_holds.lanes() }
 
 pub fn Page.words(self) -> Int {
   words_per_cell * @in_use.count_ones()
@@ -143,9 +143,17 @@ inline fn SignalHeap.show(edit self, cell: Cell) -> DisplayNumber {
 }
 
 pub fn SignalHeap.is_held(self, signal: Handle) -> Bool {
+  @is_original_hold(signal) or @is_extra_hold(signal)
+}
+
+pub fn SignalHeap.is_original_hold(self, signal: Handle) -> Bool {
   page = @pages.get(page_of(signal.cell)) else return false
-  lane = lane_of(signal.cell)
-  page.holds.has(lane, signal.serial) or page.extra_holds.has(lane, signal.serial)
+  page.holds.has(lane_of(signal.cell), signal.serial)
+}
+
+fn SignalHeap.is_extra_hold(self, signal: Handle) -> Bool {
+  page = @pages.get(page_of(signal.cell)) else return false
+  page.extra_holds.has(lane_of(signal.cell), signal.serial)
 }
 
 internal fn SignalHeap.add_extra_hold(edit self, cell: Cell) -> Handle {
