@@ -24,9 +24,7 @@ pub type ExtraHolds { ledger: Box<Ledger>? = none }
 
   // So a collection keeps no cell for a hold that has gone.
   claim every lane: Lane {
-    if has_lane(@lanes(), lane) {
-      any serial: Serial { @has(lane, serial) }
-    }
+    if has_lane(@lanes(), lane) { @count(lane) > 0 }
   }
 
 pub fn ExtraHolds.new() -> ExtraHolds { ExtraHolds {} }
@@ -38,6 +36,11 @@ pub fn ExtraHolds.lanes(self) -> Lanes {
 
 pub spec fn ExtraHolds.next(self) -> Serial {
   if @ledger is some(ledger) { ledger.value.next } else { first_extra_serial }
+}
+
+spec fn ExtraHolds.count(self, lane: Lane) -> Int {
+  ledger = @ledger else return 0
+  if ledger.value.crowds.get(lane) is some(crowd) { crowd.members.size } else { 0 }
 }
 
 pub fn ExtraHolds.has(self, lane: Lane, serial: Serial) -> Bool {

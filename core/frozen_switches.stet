@@ -27,7 +27,7 @@ pub fn FrozenSwitches.new() -> FrozenSwitches { FrozenSwitches {} }
 pub fn FrozenSwitches.target_of(edit self, heap: SignalHeap, switch: Cell) -> Cell {
   claim heap.is_constant(result) and heap.value_in(result) == heap.value_in(switch)
 
-  targets = @by_page[page_of(switch)]
+  targets = @by_page.get(page_of(switch)) else panic("a collection of this graph froze the switch")
   var target = targets.cells.get(lane_of(switch))
   if not heap.is_constant(target)
       or birth(heap.pages, target) != targets.births.get(lane_of(switch)) {

@@ -229,10 +229,10 @@ pub fn Graph.followed(edit self, switch: Switch) -> Signal fails Problem {
   claim @heap.differs_only_in_holds(old @heap) and identical(@report, old @report)
 
   cell = @cell_of(switch.signal)
-  target = if @heap.is_constant(cell) {
-    @frozen_switches.target_of(@heap, cell)
-  } else {
+  target = if @heap.is_active(cell) {
     followed_by(@heap.pages, cell)
+  } else {
+    @frozen_switches.target_of(@heap, cell)
   }
 
   Signal.of(@id, @heap.add_extra_hold(target))

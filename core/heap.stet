@@ -174,6 +174,10 @@ pub fn SignalHeap.can_be_set(self, cell: Cell) -> Bool {
   page.formulas is :absent and has_lane(page.active, lane_of(cell))
 }
 
+pub fn SignalHeap.is_active(self, cell: Cell) -> Bool {
+  has_lane(@pages[page_of(cell)].active, lane_of(cell))
+}
+
 pub fn SignalHeap.is_constant(self, cell: Cell) -> Bool {
   has_lane(@pages[page_of(cell)].constants, lane_of(cell))
 }

@@ -35,6 +35,7 @@ pub proof fn stoppings_agree(
   require (heap.has_ended(before, cell) and leaky.has_ended(leaky_before, cell))
     or (heap.has_locked(before, cell) and leaky.has_locked(leaky_before, cell))
     or (heap.has_ended_or_locked(before, cell) and leaky.has_ended_or_locked(leaky_before, cell))
+    or (heap.differs_only_in_holds(before) and leaky.differs_only_in_holds(leaky_before))
   claim is_safely_collected(heap.pages, leaky.pages)
 
   nothing_is_cut_off(leaky_before.pages, leaky.pages)

@@ -200,13 +200,8 @@ spec fn Graph.has_gone_by(
 
 // A frozen switch has no input, but followed what's now a constant with the same value.
 pub spec fn Graph.is_followed_by(self, target: Cell, switch: Cell) -> Bool {
-  if is_constant(@heap.pages, switch) {
-    is_constant(@heap.pages, target) and @heap.value_in(target) == @heap.value_in(switch)
-  } else {
-    every input: Cell {
-      if reads(@heap.pages, switch, input) { input == target }
-    }
-  }
+  if is_active(@heap.pages, switch) { return wiring.inputs_of(@heap.pages, switch) == [target] }
+  is_constant(@heap.pages, target) and @heap.value_in(target) == @heap.value_in(switch)
 }
 
 // Whether a switch follows the target, and has its value.
@@ -295,6 +290,7 @@ proof fn a_new_formula_stays_connected(
   require is_formula(placed.pages, formula.cell, rule, cells_of(inputs))
   require collector.is_safely_collected(graph.heap.pages, placed.pages), graph.holds(formula)
   claim graph.has_connected(before, formula, rule, inputs)
+  claim graph.freezes_only_finished(before)
 
   wiring.nothing_is_cut_off(placed.pages, before.heap.pages)
 }

@@ -3,7 +3,7 @@ part of heap
 
 internal fn SignalHeap.add_switch(edit self, target: Cell) -> Handle {
   proved require @is_sound(), is_in_use(@pages, target)
-  claim @has_added(old self, result, (old self).value_in(target))
+  claim @has_added(old self, result, (old self).value_in(target)) and result.is_original()
   claim is_formula(@pages, result.cell, :repeat, [target]) and is_unlocked(@pages, result.cell)
 
   handle = @hold(@place_switch(target))
