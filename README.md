@@ -51,14 +51,16 @@ without. Build and run it with `stet build demo/main.stet -o tmp/demo && tmp/dem
 | `set_and_point(changes, pointings)` | One update, for `(source, value)` pairs and `(switch, signal)` pairs. |
 | `end(source)` | Promises that the source won't be set again. |
 | `lock(switch)` | Promises that the switch won't be pointed again. It goes on following its signal. |
+| `followed(switch)` | Returns a new hold on the signal that the switch follows. |
 | `value(signal)` | Reads a signal. |
 | `is_constant(signal)` | Says whether it's a constant, or has been replaced with one. |
-| `release(signal)` | Gives up your hold on a signal. That also ends a source, or locks a switch. |
+| `release(signal)` | Gives up one hold. For a source's or a switch's own `.signal`, that also ends or locks it. |
 | `show(signal)`, `shown(display)`, `close(display)` | Open, read and close a display. |
 | `collect()` | Collects now. |
 | `report`, `heap_words()` | Give the totals so far, and the size of what's in the heap. |
 
-- You hold each signal that you make until you `release` it. Dropping the handle isn't enough.
+- You hold each signal that you make, or get from `followed`, until you `release` it. Dropping the
+  handle isn't enough.
 - A formula takes a named function. To store arguments with it, write `delayed(_, due)`.
 - A formula that nothing needs is still recalculated until it's collected. So its function has to
   cope with its inputs' later values, such as a countdown that reaches zero, without panicking.
@@ -110,6 +112,45 @@ fn main() {
   changes nothing. Only the wiring that the whole update would leave counts, so two switches can
   trade places in one. Any other problem is reported first.
 - Until a switch is locked, neither it nor anything that depends on it is frozen.
+
+### Asking a switch what it follows
+
+`followed` gives you a hold on the signal that a switch follows, even if you've released that
+signal. So an announcement can take over a board, and put it back afterward.
+
+```stet
+import livesignals { Graph, Signal, Switch }
+
+fn difference(inputs: [Int]) -> Int { inputs[0] - inputs[1] }
+
+fn announce(edit graph: Graph, board: Switch, notice: Signal) {
+  boat = graph.followed(board)
+  for frame in graph.point(board, notice) { Console.print("{frame.value}") }  // -1
+  for frame in graph.point(board, boat) { Console.print("{frame.value}") }  // 15
+  graph.release(boat)  // This is safe, whoever else holds the boat.
+}
+
+fn main() {
+  var graph = Graph()
+  clock = graph.source(600)
+  countdown = graph.formula([graph.constant(615), clock.signal], difference)
+  board = graph.switch(countdown)
+  _ = graph.show(board.signal)
+  graph.release(countdown)
+
+  notice = graph.constant(-1)
+  announce(edit graph, board, notice)
+}
+```
+
+- The answer is a plain `Signal`, which stays with that signal wherever the switch is pointed later.
+  If the switch follows another switch, the answer is for that one, and not for what lies beyond it.
+- Each answer is a hold of its own, and isn't `==` to any other. Releasing it never ends a source or
+  locks a switch. Releasing their own `.signal` still does, even if other holds remain.
+- Asking isn't an update. It gives no frames, steps no folds and adds no recalculations.
+- You can ask any switch that you hold, even one that's locked or frozen. A frozen switch doesn't
+  keep its signal alive. If that has been removed, a frozen switch with the same value stands in for
+  it, and the answer keeps that one in the heap instead.
 
 ## The report
 
@@ -187,6 +228,9 @@ for each boat's whole life, and 1.2 MB, from morning to night. Pointing a switch
 unless its old or new signal is a switch or was built on one. The search visits each formula that
 depends on the switch, and looks at that formula's inputs.
 
+test/announcements.stet asks a switch, points it away and back, and releases the answer, a million
+times. Each announcement takes 0.3 µs, and leaves no memory behind.
+
 A larger heap is collected less often, so more is wasted in between. With one boat leaving on each
 tick, a million idle formulas elsewhere raise a tick to about 1,400 recalculations, or 3 µs.
 
@@ -198,23 +242,28 @@ core/graph.stet, and those on the type also bind any call that's added later.
 - **Collection changes nothing that you can read.** Take any graph and a copy that's never collected
   again. After any run of `set`, `set_together`, `point`, `set_and_point`, `end`, `lock`, `release`
   and `close` on both, with collections of the first at any points, each open display and held
-  signal has the same value in both (core/two_runs.stet). Runs that add a signal or open a display
-  on the way are only tested.
+  signal has the same value in both (core/two_runs.stet). Runs that add a signal, ask a switch or
+  open a display on the way are only tested.
 - **An update's frames are right.** Each open display whose value changed gets a frame with its new
   value, and there's no frame for any other display or value.
 - **A held signal keeps its state,** whether or not it's displayed. It can be read until it's
   released, and only an update changes its value. The same goes for a display, until it's closed.
 - **A formula is frozen only when all its inputs have finished.** While a source that hasn't ended
   or a switch that isn't locked can reach it, it keeps its function and all its inputs for as long
-  as it's in the heap. A source ends only when you end or release it. A switch is locked only when
-  you lock or release it, and isn't frozen before then. A constant, a frozen formula or an ended
-  source never changes again.
+  as it's in the heap. A source ends only when you end it or release its `.signal`. A switch is
+  locked only when you lock it or release its `.signal`, and isn't frozen before then. A constant, a
+  frozen formula or an ended source never changes again.
 - **An update never mixes old and new inputs.** It gives the sources their new values, and the
   switches their new inputs. Each formula with a changed input, and each switch that was pointed
   elsewhere, takes one step, on the new values of all its inputs. No other value changes.
 - **A switch has the value of the signal that it was last given,** when it's made and after every
   later call, up to and including one that freezes or removes it.
-- **No signal depends on itself.** An update fails as a loop just when nothing else is wrong with
+- **Asking a switch gives a new hold on the signal that it follows,** so the answer has that
+  signal's value until it's released. Asking changes no value, wiring, display or other hold, nor
+  the report. For a frozen switch, that the answer is a constant with the switch's value is checked
+  on every call, and the choice of constant is only tested.
+- **Releasing one hold never takes away another.** Releasing an answer ends and locks nothing.
+ An update fails as a loop just when nothing else is wrong with
   it, and the wiring that it would leave has one (core/loops.stet). Collections have no say in that.
 - **A collection leaves no garbage.** Whatever is left is held, is on a display, or is now an input
   of a formula or a switch that isn't frozen. Each formula or switch that no source or unlocked
@@ -236,8 +285,8 @@ core/graph.stet, and those on the type also bind any call that's added later.
 - That an update's frames come in order, and that none is repeated, is only tested.
 - Two functions can be equal and still give different answers, if they store 0.0 and -0.0. That each
   formula keeps its own is only tested.
-- They say nothing of the report, `heap_words`, the time or memory that's used, or when an automatic
-  collection happens.
+- They say nothing of the report's counts, `heap_words`, the time or memory that's used, or when an
+  automatic collection happens.
 
 **Tested,** by examples and by generated runs of all the calls, against a plain model that never
 removes anything:
@@ -253,10 +302,11 @@ Some of those runs have hundreds of boats, so that pages fill, empty and are use
 point rows of boards at each other. Other tests check what `heap_words` counts, that pages, ranks
 and the table of displays don't grow as boats come and go, and that a page which has run out of
 generations for its handles isn't filled again. tests/memory.tests checks that real memory doesn't
-grow as a rush of boats or of switches moves from pier to pier, and test/long_day.stet that neither
-memory nor time grows over a million pointings. test/large.stet runs graphs that are a million
-formulas deep and a million wide, with switches and without, and test/ferries.sh checks the values
-in the benchmark's frames against a known checksum.
+grow as a rush of boats, switches or answers moves from pier to pier. test/long_day.stet and
+test/announcements.stet check that neither memory nor time grows over a million pointings or
+announcements. test/large.stet runs graphs that are a million formulas deep and a million wide, with
+switches and without, and holds two million answers at once. test/ferries.sh checks the values in
+the benchmark's frames against a known checksum.
 
 **Checked at run time:** every read and write stays inside the heap, and addresses, ranks,
-generations and display numbers never wrap around.
+generations and the numbers of holds and displays never wrap around.
