@@ -169,10 +169,10 @@ pub fn Graph.formula(edit self, inputs: [Signal], take calculate: fn([Int]) -> I
   @look_up(inputs)
   initial = calculate(@values)
   handle = @heap.add_formula(:stateless(calculate), @cells, initial)
-  proof wiring.nothing_is_cut_off(@heap.pages, old @heap.pages)
   spec placed = @heap
   signal = @hold(handle)
   proof a_new_formula_stays_connected(self, placed, old self, signal, rule, inputs)
+  proof adding_and_collecting_rewire_nothing(self, placed, old self)
   signal
 }
 
@@ -194,10 +194,10 @@ pub fn Graph.fold(
 
   @look_up(inputs)
   handle = @heap.add_formula(:fold(step), @cells, initial)
-  proof wiring.nothing_is_cut_off(@heap.pages, old @heap.pages)
   spec placed = @heap
   signal = @hold(handle)
   proof a_new_formula_stays_connected(self, placed, old self, signal, rule, inputs)
+  proof adding_and_collecting_rewire_nothing(self, placed, old self)
   signal
 }
 

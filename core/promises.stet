@@ -290,7 +290,17 @@ proof fn a_new_formula_stays_connected(
   require is_formula(placed.pages, formula.cell, rule, cells_of(inputs))
   require collector.is_safely_collected(graph.heap.pages, placed.pages), graph.holds(formula)
   claim graph.has_connected(before, formula, rule, inputs)
-  claim graph.freezes_only_finished(before)
+
+  // Either kind of hold keeps its cell in use.
+  prove is_in_use(graph.heap.pages, formula.cell)
+
+  wiring.nothing_is_cut_off(placed.pages, before.heap.pages)
+}
+
+proof fn adding_and_collecting_rewire_nothing(graph: Graph, placed: SignalHeap, before: Graph) {
+  require placed.is_sound(), placed.keeps_cells(before.heap)
+  require collector.is_safely_collected(graph.heap.pages, placed.pages)
+  claim graph.freezes_only_finished(before) and graph.rewires_nothing(before)
 
   wiring.nothing_is_cut_off(placed.pages, before.heap.pages)
 }
