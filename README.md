@@ -236,57 +236,59 @@ tick, a million idle formulas elsewhere raise a tick to about 1,400 recalculatio
 
 ## What's proved and what's tested
 
-**Proved,** for every graph that a program can build. The claims are on `Graph` and its calls, in
-core/graph.stet, and those on the type also bind any call that's added later.
+**Proved,** for every graph that a program can build, within the limits that follow this list. The
+claims are in core/graph.stet, apart from the first, which is in core/two_runs.stet.
 
-- **Collection changes nothing that you can read.** Take any graph and a copy that's never collected
-  again. After any run of `set`, `set_together`, `point`, `set_and_point`, `end`, `lock`, `release`
-  and `close` on both, with collections of the first at any points, each open display and held
-  signal has the same value in both (core/two_runs.stet). Runs that add a signal, ask a switch or
-  open a display on the way are only tested.
+- **Collection changes no value that you can read.** Each open display and held signal has the same
+  value with collections as without. That's proved from any graph onward, while you set, point, end,
+  lock, release and close. Runs that also add a signal, ask a switch or open a display on the way
+  are only tested.
 - **An update's frames are right.** Each open display whose value changed gets a frame with its new
   value, and there's no frame for any other display or value.
 - **A held signal keeps its state,** whether or not it's displayed. It can be read until it's
-  released, and only an update changes its value. The same goes for a display, until it's closed.
-- **A formula is frozen only when all its inputs have finished.** While a source that hasn't ended
-  or a switch that isn't locked can reach it, it keeps its function and all its inputs for as long
-  as it's in the heap. A source ends only when you end it or release its `.signal`. A switch is
-  locked only when you lock it or release its `.signal`, and isn't frozen before then. A constant, a
-  frozen formula or an ended source never changes again.
+  released, and only an update changes its value.
+- **A display follows the signal that it was given,** and can be read until it's closed.
+- **A formula keeps the inputs and the function that it was given,** until it's frozen or removed.
+  It starts at its function of its inputs' values, or for a fold, at `initial`. Only a switch that
+  you point gets another input.
+- **A formula is frozen only when all its inputs have finished:** no source that can still be set,
+  and no unlocked switch, can reach it. An unlocked switch is never frozen. A constant, a frozen
+  formula or an ended source never changes again.
+- **Only you end a source or lock a switch,** with `end` or `lock`, or by releasing its `.signal`.
 - **An update never mixes old and new inputs.** It gives the sources their new values, and the
   switches their new inputs. Each formula with a changed input, and each switch that was pointed
   elsewhere, takes one step, on the new values of all its inputs. No other value changes.
 - **A switch has the value of the signal that it was last given,** when it's made and after every
-  later call, up to and including one that freezes or removes it.
+  later call.
+- **No signal depends on itself.** An update fails as a loop just when it would leave one, and
+  nothing else is wrong with it. Collections have no say in that.
 - **Asking a switch gives a new hold on the signal that it follows,** so the answer has that
-  signal's value until it's released. Asking changes no value, wiring, display or other hold, nor
-  the report. For a frozen switch, that the answer is a constant with the switch's value is checked
-  on every call, and the choice of constant is only tested.
+  signal's value until it's released. That's proved of a switch that isn't frozen. For a frozen one,
+  every call checks that the answer is a constant with the switch's value, and panics if it isn't.
+  That it's the right constant is only tested.
+- **Asking changes nothing else:** no value, input, display or other hold, nor the report.
 - **Releasing one hold never takes away another.** Releasing an answer ends and locks nothing.
- An update fails as a loop just when nothing else is wrong with
-  it, and the wiring that it would leave has one (core/loops.stet). Collections have no say in that.
-- **A collection leaves no garbage.** Whatever is left is held, is on a display, or is now an input
-  of a formula or a switch that isn't frozen. Each formula or switch that no source or unlocked
-  switch can reach has been frozen or removed.
+- **A collection leaves no garbage.** Whatever is left is held, is on a display, or is an input of a
+  formula or a switch that's left and isn't frozen. Each formula or locked switch whose inputs have
+  all finished has been frozen or removed.
 - **A handle that you've given up never reads or changes anything again,** and nor does one from a
-  graph with another id. A call fails just when it's given one of those, or is asked to set an ended
-  source, point a locked switch or make a loop, and then it changes nothing. Apart from `:loop`,
-  which `Problem` it fails with is only tested.
-- **A formula has the inputs that it was given, and that function or an equal one,** until it's
-  frozen or removed. Only a switch that you point gets another input. A formula starts at its
-  function of its inputs' values, or for a fold, at `initial`. A display follows the signal that it
-  was given. Inputs stay in the heap, and come before their formula in the order that updates and
-  traces follow (core/wiring.stet, core/soundness.stet).
+  graph with another id.
+- **A call that fails changes nothing.** It fails just when it's given such a handle, or is asked to
+  set an ended source, point a locked switch or make a loop.
 
 **The proofs stop here:**
 
 - They're about calls that return. They don't rule out a panic or an endless loop, whether in the
-  package or in a formula's function.
+  package or in a formula's function. So an abandoned formula may panic in one run, and be collected
+  before it can in another.
+- They don't keep apart graphs with the same id, such as two plain `Graph()`s. Given the other's
+  handle, a graph may read, set or release one of its own signals instead, or fail, or panic.
 - That an update's frames come in order, and that none is repeated, is only tested.
-- Two functions can be equal and still give different answers, if they store 0.0 and -0.0. That each
-  formula keeps its own is only tested.
-- They say nothing of the report's counts, `heap_words`, the time or memory that's used, or when an
-  automatic collection happens.
+- Apart from `:loop`, which `Problem` a call fails with is only tested.
+- They would let a formula's function be swapped for one that's `==`, such as one that stores 0.0
+  instead of -0.0. That each formula keeps its own is only tested.
+- They don't say that the report's counts or `heap_words` are right, how much time or memory is
+  used, or whether and when a graph collects by itself.
 
 **Tested,** by examples and by generated runs of all the calls, against a plain model that never
 removes anything:
