@@ -176,3 +176,19 @@ test "every entry of an update is checked, and any other problem comes before a 
   expect graph.lock(foreign) fails :foreign
   expect graph.value(x.signal) == 1 and graph.value(switch.signal) == 1
 }
+
+test "a loop through a sum of boards is found, but only while it's there" {
+  var graph = Graph(:manual)
+  x = graph.source(1)
+  relay = graph.switch(x.signal)
+  boards = List.filled_by(each(3, 300), _ => graph.switch(x.signal))
+  total = graph.formula(boards.map(board => board.signal), sum)
+  expect graph.shown(graph.show(total)) == boards.size
+  for board in boards { _ = graph.point(board, relay.signal) }
+  expect graph.point(relay, total) fails :loop
+
+  for board in boards { _ = graph.point(board, x.signal) }
+  expect graph.point(relay, total).is_empty() and graph.value(relay.signal) == boards.size
+  expect values(graph.set(x, 2)) == [2 * boards.size]
+  expect graph.value(relay.signal) == 2 * boards.size
+}
