@@ -1,0 +1,68 @@
+// Measures the work that calls take. Unlike a time, a count of steps is the same on a busy machine.
+import livesignals { Collection, Graph, Problem, Signal }
+import random
+import runtime
+import ./formulas { count_steps, sum }
+
+pub fn steps_of(work: fn() fails Problem) -> Int {
+  before = steps_so_far()
+  work()
+  steps_so_far() - before
+}
+
+fn steps_so_far() -> Int {
+  runtime.read(:test_steps) else panic("a test counts its steps")
+}
+
+// A signal that's neither above nor below the board.
+type Bystander = source | constant | switch | formula
+
+fn add_bystander(edit graph: Graph, kind: Bystander, input: Signal) -> Signal {
+  match kind {
+    :source => graph.source(1).signal
+    :constant => graph.constant(1)
+    :switch => graph.switch(input).signal
+    :formula => graph.formula([input], sum)
+  }
+}
+
+// The seed decides what's above and below the board. The bystanders read the signals above it, and
+// some of those below it read them. Its value never changes, so only it is recalculated.
+fn steps_to_point(seed: u32, collection: Collection, bystander_count: Size) -> Int {
+  var graph = Graph(collection), rng = random.new(seed)
+  var above: List<Signal> = [graph.source(1).signal]
+  for _ in 0..4 {
+    input = above[rng.below(above.size)]
+    above.push(
+      if rng.below(3) == 0 { graph.formula([input], sum) } else { graph.switch(input).signal }
+    )
+  }
+
+  board = graph.switch(above[0])
+  var below: List<Signal> = [board.signal]
+  for _ in 0..=rng.below(4) {
+    (kind, shared) = (Bystander.all[rng.below(4)], above[rng.below(above.size)])
+    bystanders = List.filled_by(bystander_count, _ => add_bystander(edit graph, kind, shared))
+    input = below[rng.below(below.size)]
+    below.push(match rng.below(4) {
+      0 => graph.formula(bystanders + [input], sum)
+      1 => graph.fold([input, board.signal] + bystanders, 0, count_steps)
+      2 => graph.formula([input, bystanders[0]], sum)
+      else => graph.switch(input).signal
+    })
+  }
+
+  // The first update makes room for all of the graph's pages.
+  _ = graph.point(board, above[1])
+  steps_of(() => {
+    for _ in 0..10 { _ = graph.point(board, above[rng.below(above.size)]) }
+  })
+}
+
+test "pointing a switch takes no work for signals that are neither above nor below it" (
+  seed: u32,
+  collection: Collection,
+) {
+  few = steps_to_point(seed, collection, 100)
+  expect steps_to_point(seed, collection, 1000) < few + few / 4
+}
