@@ -28,6 +28,8 @@
 13. Until I release it, the handle that I got by asking a switch always has the current value of the
     signal that the switch followed when I asked.
 14. Releasing one hold never takes away another.
+15. Apart from the recalculations that it causes, pointing a switch takes time only for the signals
+    above and below it.
 
 ## Other rules
 The owner has settled these seven:
@@ -51,8 +53,7 @@ The rest:
 - A display's first value isn't a frame. It's read with `shown`.
 - If an update lists a source or a switch twice, the last entry is used. Every entry's handles are
   checked. A switch whose last entry is the signal that it already follows isn't pointed at all.
-- Pointing a switch may take time for the signals above and below it, but not for the rest of the
-  graph. Memory and the time of an update don't grow with how often switches have been pointed.
+- Memory and the time of an update don't grow with how often switches have been pointed.
 - Time and memory don't grow with how often I've asked switches and released the answers.
 - Asking a switch never brings on a collection, and adds nothing to the report or `heap_words`.
 - Two holds on one signal are different handles, so they aren't `==`.

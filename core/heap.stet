@@ -60,6 +60,13 @@ pub data Page {
 // The cells that the program has any hold on.
 pub inline fn Page.held(self) -> Lanes { @holds.in_use | @extra_holds.lanes() }
 
+// The formulas and switches that a change to the lane is passed on to.
+pub inline fn Page.readers(self, lane: Lane) -> List<Cell> {
+  claim every reader: Cell { result.has(reader) == @feeds(lane, reader) }
+
+  @subscribers.of(lane) + @followers.of(only(lane))
+}
+
 pub fn Page.words(self) -> Int {
   words_per_cell * @in_use.count_ones()
     + @formulas.input_count(@active)

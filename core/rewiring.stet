@@ -1,5 +1,5 @@
 // Looks at the wiring that an update would leave, before anything is changed.
-import ./cells { Cell, lane_of, only, page_of }
+import ./cells { Cell, lane_of, page_of }
 import ./heap { Page, tier_in }
 import ./loops { Move, are_allowed, target_of, would_depend, would_loop, would_read }
 import ./wiring { is_active, is_wired, tier_of }
@@ -123,8 +123,7 @@ fn readers_of(
     result.has(reader) == would_read(pages, targets.moves, reader, cell)
   }
 
-  page = pages[page_of(cell)]
-  var readers = page.subscribers.of(lane_of(cell)) + page.followers.of(only(lane_of(cell)))
+  var readers = pages[page_of(cell)].readers(lane_of(cell))
   readers.retain(reader => not targets.by_switch.has(reader))
   if arrivals.get(cell) is some(switches) { readers.extend(switches) }
   readers

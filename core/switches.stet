@@ -1,6 +1,9 @@
 // A switch is a formula that repeats its one input. Until it's locked, that input can be replaced.
 part of heap
 
+// Reading this many inputs' tiers takes about as long as the search takes to visit their formula.
+const max_narrow_inputs = 64
+
 internal fn SignalHeap.add_switch(edit self, target: Cell) -> Handle {
   proved require @is_sound(), is_in_use(@pages, target)
   claim @has_added(old self, result, (old self).value_in(target)) and result.is_original()
@@ -55,7 +58,7 @@ fn follow(edit pages: [Page], switch: Cell, target: Cell) {
   if has_lane(page.active, lane_of(target)) { page.followers.add(lane_of(target), switch) }
 }
 
-// The switches that had been following something else, and the number of inputs that were read.
+// The switches that had been following something else, and the number of tiers that were read.
 pub data Pointed { switches: List<Cell>, reads: Int }
 
 // Gives the switches their targets. `plan` is what `rewiring.plan` returned.
@@ -118,9 +121,10 @@ fn redirect(edit pages: [Page], switch: Cell, target: Cell) -> Bool {
   true
 }
 
-// Returns the number of inputs that it read.
+// Returns the number of inputs and readers that it looked at.
 fn work_out_tiers(edit pages: [Page], plan: [Cell]) -> Int {
-  proved require is_in_order_but(pages, pages, plan)
+  proved require wiring.subscriptions_match_inputs(pages), is_in_order_but(pages, pages, plan)
+  proved require every cell in plan { is_active(pages, cell) }
   proved require every at in 0..plan.size {
     every reader: Cell {
       if reads(pages, reader, plan[at]) { plan[..at].has(reader) }
@@ -129,16 +133,38 @@ fn work_out_tiers(edit pages: [Page], plan: [Cell]) -> Int {
 
   claim differs_only_in_tiers(pages, old pages) and is_in_order_but(old pages, pages, [])
 
-  var inputs_read = 0
+  has_wide_formula = plan.any(cell => is_wide(pages, cell))
+  var work = 0
   for position, cell in reverse plan {
+    invariant differs_only_in_tiers(pages, old pages)
     invariant is_in_order_but(old pages, pages, plan[..position])
 
-    inputs = pages[page_of(cell)].formulas.inputs(lane_of(cell))
-    pages[page_of(cell)].tiers.set(lane_of(cell), highest_tier(pages, inputs) + 1)
-    inputs_read += inputs.size
+    if not is_wide(pages, cell) {
+      inputs = pages[page_of(cell)].formulas.inputs(lane_of(cell))
+      pages[page_of(cell)].tiers.set(lane_of(cell), highest_tier(pages, inputs) + 1)
+      work += inputs.size
+    }
+
+    if has_wide_formula {
+      readers = pages[page_of(cell)].readers(lane_of(cell))
+      raise_above(edit pages, readers, tier_in(pages, cell))
+      work += readers.size
+    }
   }
 
-  inputs_read
+  work
+}
+
+// Most of a wide formula's inputs may have nothing to do with the switch that was pointed, so they
+// aren't read. Those that do depend on it raise the formula's tier, which is never lowered.
+fn is_wide(pages: [Page], cell: Cell) -> Bool {
+  pages[page_of(cell)].formulas.input_count(only(lane_of(cell))) > max_narrow_inputs
+}
+
+fn raise_above(edit pages: [Page], cells: [Cell], tier: Tier) {
+  for cell in cells {
+    if tier_in(pages, cell) <= tier { pages[page_of(cell)].tiers.set(lane_of(cell), tier + 1) }
+  }
 }
 
 pub fn followed_by(pages: [Page], switch: Cell) -> Cell {

@@ -1,7 +1,8 @@
 // The order of a page's *switched* cells, which are the switches and whatever depends on one.
 //
 // Pointing a switch can put any of them after any other, even in the same page, so a page's rank
-// can't order them. Each has a tier instead, one above its highest input's. The rest are in tier 0.
+// can't order them. Each has a tier instead, above those of all its inputs. The rest are in tier 0.
+// Only cells in one tier are recalculated together, so a tier is kept low where that's cheap.
 import ./cells { Lane, Lanes, has_lane, lanes_in, lanes_per_page, only }
 
 pub type Tier = Size

@@ -23,6 +23,10 @@ test "boards agree with the model, whatever order they follow each other in" (
     Board { switch, output }
   })
 
+  // These have too many inputs for a pointing to read them all.
+  total = trial.add_formula(:history, :bare, boards.map(board => board.output))
+  _ = trial.show(trial.add_formula(:history, :bare, boards.map(board => board.switch) + [total]))
+
   for minute in 1..=8 {
     rng.shuffle(edit boards)
     chain_length = [1, 1, 2, 7, boards.size][rng.below(5)]

@@ -80,12 +80,12 @@ test "an abandoned branch is collected if pointing a switch keeps having to reor
   var graph = Graph()
   clock = graph.source(0)
   (switch, relay) = (graph.switch(clock.signal), graph.switch(clock.signal))
-  total = graph.formula(List.filled(2000, switch.signal), sum)
+  branch = List.filled_by(2000, _ => graph.formula([switch.signal], sum))
   graph.collect()
-  graph.release(total)
+  for formula in branch { graph.release(formula) }
   for _ in 0..10 {
     for target in [relay.signal, clock.signal] { _ = graph.point(switch, target) }
   }
 
-  expect graph.report.signals_removed == 1
+  expect graph.report.signals_removed == branch.size
 }

@@ -21,6 +21,13 @@ fn Tangle.grow(edit self) {
   if @rng.below(2) == 0 { @screens.push(@trial.show(@any_held())) }
 }
 
+// A pointing doesn't read all the inputs of a formula that has this many.
+fn Tangle.add_wide_formula(edit self) {
+  few = List.filled_by(1 + @rng.below(4), _ => @any_held())
+  inputs = List.filled_by(65, _ => few[@rng.below(few.size)])
+  @held.push(@trial.add_formula(:history, :bare, inputs))
+}
+
 fn Tangle.shrink_to(edit self, size: Int) {
   while @held.size > size { @trial.release(@held.remove(@rng.below(@held.size))) }
   while @screens.size > size {
@@ -69,6 +76,7 @@ test "a tangle of switches agrees with the model" (seed: u32, collection: Collec
   for _ in 0..3 {
     for _ in 0..tangle.rng.below(100) {
       tangle.grow()
+      if tangle.rng.below(8) == 0 { tangle.add_wide_formula() }
       if tangle.rng.below(4) == 0 { tangle.held.push(tangle.trial.add_switch(tangle.any_held())) }
     }
 

@@ -66,3 +66,16 @@ test "pointing a switch takes no work for signals that are neither above nor bel
   few = steps_to_point(seed, collection, 100)
   expect steps_to_point(seed, collection, 1000) < few + few / 4
 }
+
+test "a tick takes no more work once boards have followed each other and gone back" {
+  var graph = Graph(:manual)
+  (clock, input_count) = (graph.source(0), each(1, 8))
+  boards = List.filled_by(200, _ => graph.switch(clock.signal))
+  outputs = boards.map(board => graph.formula(List.filled(input_count, board.signal), sum))
+  _ = graph.formula(outputs, sum)
+  _ = graph.set(clock, 1)
+  before = steps_of(() => { _ = graph.set(clock, 0) })
+  for position, board in boards[1..] { _ = graph.point(board, outputs[position]) }
+  for board in reverse boards { _ = graph.point(board, clock.signal) }
+  expect steps_of(() => { _ = graph.set(clock, 1) }) < before + before / 4
+}
