@@ -1,10 +1,30 @@
 // Runs large graphs, each of which has to take about the time or the memory of a plainer one.
 import livesignals { Graph, Signal, Source, Switch }
+import runtime
+import tasks
+
+const million = 1_000_000
 
 fn sum(inputs: [Int]) -> Int { inputs.sum() }
 
+fn plus_one(inputs: [Int]) -> Int { inputs[0] + 1 }
+
+fn difference(inputs: [Int]) -> Int { inputs[0] - inputs[1] }
+
 fn verify(holds: Bool, what: Str) {
   if not holds { panic("it isn't true that {what}") }
+}
+
+// The runtime counts a task's memory only if the task has a limit.
+const memory_limit = 512 << 20
+
+fn memory_used() -> Int {
+  memory_limit - (runtime.read(:memory_left) else panic("the task has a memory limit"))
+}
+
+fn verify_about_as_much(bytes: Int, expected: Int, what: Str) {
+  Console.print("{bytes.with_commas()} bytes with {what}, and {expected.with_commas()} without")
+  verify(bytes < expected + expected / 10, "memory is about the same with {what}")
 }
 
 // Two graphs take turns, and each is judged by its best time, since the machine may be busy.
@@ -51,4 +71,73 @@ fn boards_with_a_sum() {
   }
 }
 
-fn main() { boards_with_a_sum() }
+// A running total, which is either a frozen formula or a constant that was made as one.
+data Till { graph: Graph, clock: Source, total: Signal, is_frozen: Bool }
+
+fn Till.new(is_frozen: Bool) -> Till {
+  var graph = Graph(:manual)
+  (clock, total) = (graph.source(0), graph.constant(0))
+  Till { graph, clock, total, is_frozen }
+}
+
+fn Till.add_one(edit self) {
+  next = if @is_frozen {
+    @graph.formula([@total], plus_one)
+  } else {
+    @graph.constant(@graph.value(@total) + 1)
+  }
+
+  @graph.release(@total)
+  @graph.collect()
+  @total = next
+}
+
+fn Till.add_formula(edit self) -> Signal { @graph.formula([@total, @clock.signal], difference) }
+
+// Returns how long it took.
+fn Till.tick(edit self, minute: Int) -> Duration {
+  start = Clock.monotonic()
+  _ = @graph.set(@clock, minute)
+  Clock.monotonic() - start
+}
+
+// Returns the bytes that it added.
+fn Till.build_on_forty(edit self) -> Int {
+  before = memory_used()
+  for _ in 0..40 { @add_one() }
+  verify(@graph.value(@total) == 40 and @graph.is_constant(@total), "the total is a constant 40")
+  for _ in 0..million { _ = @add_formula() }
+  memory_used() - before
+}
+
+fn a_frozen_total() {
+  var plain = Till(is_frozen: false), till = Till(is_frozen: true)
+  verify_about_as_much(till.build_on_forty(), plain.build_on_forty(), "a frozen total")
+  (on_constant, on_frozen) =
+    best_times(List.filled_by(100, last => (plain.tick(last + 1), till.tick(last + 1))))
+  Console.print("A tick takes {on_constant} on a constant, and {on_frozen} on a frozen total")
+  verify(on_frozen < on_constant + on_constant / 2, "a tick takes about as long")
+}
+
+fn memory_of_survivors(is_frozen: Bool) -> Int {
+  before = memory_used()
+  var till = Till(is_frozen)
+  for _ in 0..20_000 {
+    till.add_one()
+    formulas = List.filled_by(63, _ => till.add_formula())
+    for formula in formulas[1..] { till.graph.release(formula) }
+  }
+
+  till.graph.collect()
+  added = memory_used() - before
+  verify(till.graph.heap_words() == 160_003, "each total and its first formula are left")
+  added
+}
+
+fn main() {
+  boards_with_a_sum()
+  tasks.isolated(limits: tasks.Limits { memory: memory_limit }, () => {
+    a_frozen_total()
+    verify_about_as_much(memory_of_survivors(true), memory_of_survivors(false), "frozen totals")
+  })
+}
