@@ -6,9 +6,9 @@ import tasks
 import ./formulas { count_steps, divided, sum }
 
 // The runtime counts a task's memory only if the task has a limit.
-const metered = tasks.Limits { memory: 256 << 20 }
+pub const metered = tasks.Limits { memory: 256 << 20 }
 
-fn memory_left() -> Int {
+pub fn memory_left() -> Int {
   runtime.read(:memory_left) else panic("the task has a memory limit")
 }
 

@@ -2,9 +2,11 @@
 import livesignals { Collection, Graph, Problem, Signal }
 import random
 import runtime
-import ./formulas { count_steps, sum }
+import tasks
+import ./formulas { count_steps, plus, sum }
+import ./memory { memory_left, metered }
 
-pub fn steps_of(work: fn() fails Problem) -> Int {
+fn steps_of(work: fn() fails Problem) -> Int {
   before = steps_so_far()
   work()
   steps_so_far() - before
@@ -78,4 +80,64 @@ test "a tick takes no more work once boards have followed each other and gone ba
   for position, board in boards[1..] { _ = graph.point(board, outputs[position]) }
   for board in reverse boards { _ = graph.point(board, clock.signal) }
   expect steps_of(() => { _ = graph.set(clock, 1) }) < before + before / 4
+}
+
+type Link = formula | with_arguments | fold | switch
+
+// A switch follows the first input, and is locked.
+fn add_link(edit graph: Graph, link: Link, inputs: [Signal]) -> Signal {
+  match link {
+    :formula => graph.formula(inputs, sum)
+    :with_arguments => graph.formula(inputs, plus(_, 1))
+    :fold => graph.fold(inputs, 0, count_steps)
+    :switch => {
+      switch = graph.switch(inputs[0])
+      graph.lock(switch)
+      switch.signal
+    }
+  }
+}
+
+// The end of a chain of any length, which was frozen all at once or a part at a time.
+fn any_frozen_signal(edit graph: Graph, edit rng: random.Rng) -> Signal {
+  var last = graph.source(1).signal
+  for _ in 0..=rng.below(100) {
+    next = add_link(edit graph, Link.all[rng.below(4)], [last])
+    graph.release(last)
+    last = next
+    if rng.below(20) == 0 { graph.collect() }
+  }
+
+  graph.collect()
+  expect graph.is_constant(last)
+  last
+}
+
+data Cost { bytes: Int, steps: Int }
+
+// The seed decides what's built. The graph has both signals, whichever one is used.
+fn cost_of_building(seed: u32, is_on_frozen: Bool) -> Cost {
+  var graph = Graph(:manual), rng = random.new(seed)
+  clock = graph.source(0)
+  var time = clock.signal
+  for _ in 0..[0, 20, 40][rng.below(3)] { time = graph.formula([time], sum) }
+  frozen = any_frozen_signal(edit graph, edit rng)
+  constant = graph.constant(graph.value(frozen))
+  links = List.filled_by(1 + rng.below(3), _ => Link.all[rng.below(4)])
+
+  before = memory_left()
+  for _ in 0..1000 {
+    var last = if is_on_frozen { frozen } else { constant }
+    for link in links { last = add_link(edit graph, link, [last, time]) }
+  }
+
+  bytes = before - memory_left()
+  Cost { bytes, steps: steps_of(() => { _ = graph.set(clock, 1) }) }
+}
+
+test "a frozen signal is as cheap to build on as a constant, whatever its history" (seed: u32) {
+  plain = tasks.isolated(limits: metered, () => cost_of_building(seed, false))
+  frozen = tasks.isolated(limits: metered, () => cost_of_building(seed, true))
+  expect frozen.bytes <= plain.bytes + plain.bytes / 10
+  expect frozen.steps <= plain.steps + plain.steps / 10
 }
