@@ -30,6 +30,7 @@
 14. Releasing one hold never takes away another.
 15. Apart from the recalculations that it causes, pointing a switch takes time only for the signals
     above and below it.
+16. A frozen signal is as cheap to build on as a constant.
 
 ## Other rules
 The owner has settled these seven:

@@ -222,7 +222,8 @@ on a shared machine, where others took up to twice as long.
 | Making, updating and dropping a graph of two formulas | 0.4 µs |
 
 The fast cases are formulas with one to three inputs that are fewer than 32 formulas from their
-sources. A function with no stored arguments is fastest, since a page then shares one copy of it.
+sources. An input that's already frozen when a formula is made adds nothing to that depth. A
+function with no stored arguments is fastest, since a page then shares one copy of it.
 
 test/long_day.stet points the boards of 2,000 piers at a million boats in turn. That takes 0.5 µs
 for each boat's whole life, and 1.2 MB, from morning to night. Pointing a switch needs no search

@@ -1,9 +1,10 @@
 // The simulated heap: pages of 64 cells, each of which holds one signal's value. Cells never move.
 //
 // Every page has a rank, which is its pool's level, or higher if that's the deep one. A formula's
-// inputs are in pages of a lower rank, or in earlier lanes of its own deep page. But switches and
-// what depends on them come after all other cells, in the order of their tiers. Both updates and
-// traces rely on that order. It's part of `is_sound`, which every call is proved to keep.
+// active inputs are in pages of a lower rank, or in earlier lanes of its own deep page. Its others
+// never change, so they can be anywhere. But switches and what depends on them come after all other
+// cells, in the order of their tiers. Both updates and traces rely on that order. It's part of
+// `is_sound`, which every call is proved to keep.
 part switches, soundness, reclaiming, pointing
 
 import ./cells { Cell, Lane, Lanes, PageNumber, all_lanes, lanes_per_page, max_pages }
@@ -311,12 +312,14 @@ fn SignalHeap.place_formula(edit self, take rule: Rule, inputs: [Cell], value: I
   cell
 }
 
-// Chooses a pool for a formula, and sees that its next cell comes after the inputs.
+// Chooses a pool for a formula, and sees that its next cell comes after the active inputs.
 inline fn SignalHeap.prepare_pool(edit self, rule: Rule, inputs: [Cell]) -> PoolNumber {
   proved require @is_sound(), every input in inputs { is_in_use(@pages, input) }
   claim @extends(old self)
   claim result < @pools.all.size and @pools.all[result].shape().fits(rule, inputs.size)
-  claim every input in inputs { is_past(@pages, @pools.all[result], input) }
+  claim every input in inputs {
+    if is_active(@pages, input) { is_past(@pages, @pools.all[result], input) }
+  }
 
   level = level_above(@pages, inputs)
   pool = @pools.for_formula(level, rule, inputs.size)
@@ -329,12 +332,18 @@ inline fn SignalHeap.prepare_pool(edit self, rule: Rule, inputs: [Cell]) -> Pool
   pool
 }
 
+// A frozen formula stays in its page, whose rank only says how deep it once was.
 inline fn level_above(pages: [Page], inputs: [Cell]) -> Level {
-  claim result == deep_level or every input in inputs { rank_of(pages, input) < result }
+  claim result == deep_level or every input in inputs {
+    if is_active(pages, input) { rank_of(pages, input) < result }
+  }
 
   var level: Level = 1
   for input in inputs {
-    level = max(level, min(Int(pages[page_of(input)].rank) + 1, deep_level))
+    page = pages[page_of(input)]
+    if has_lane(page.active, lane_of(input)) {
+      level = max(level, min(Int(page.rank) + 1, deep_level))
+    }
   }
 
   level
@@ -345,7 +354,9 @@ inline fn SignalHeap.connect(edit self, cell: Cell, take rule: Rule, inputs: [Ce
   proved require @is_sound(), is_blank(@pages, cell)
   proved require @pages[page_of(cell)].formulas.shape().fits(rule, inputs.size)
   proved require every input in inputs {
-    is_in_use(@pages, input) and ranks_before(@pages, input, cell)
+    is_in_use(@pages, input)
+      and input != cell
+      and (not is_active(@pages, input) or ranks_before(@pages, input, cell))
   }
 
   claim @is_sound() and @keeps_handles(old self) and @keeps_displays(old self)
@@ -385,14 +396,20 @@ inline fn subscribe(edit pages: [Page], cell: Cell, inputs: [Cell]) {
 fn SignalHeap.move_past(edit self, pool: PoolNumber, inputs: [Cell]) {
   proved require @is_sound(), pool < @pools.all.size, @pools.all[pool].level == deep_level
   claim @extends(old self) and has_same_kinds(@pools.all, old @pools.all)
-  claim every input in inputs { is_past(@pages, @pools.all[pool], input) }
+  claim every input in inputs {
+    if is_active(@pages, input) { is_past(@pages, @pools.all[pool], input) }
+  }
 
   loop {
     invariant @extends(old self) and has_same_kinds(@pools.all, old @pools.all)
 
     if @pools.all[pool].vacant == 0 { @open_page(pool) }
     place = (@pages[@pools.all[pool].page].rank, lowest_lane(@pools.all[pool].vacant))
-    if inputs.all(input => (@pages[page_of(input)].rank, lane_of(input)) < place) { return }
+    is_too_early = inputs.any(input => {
+      @is_active(input) and (@pages[page_of(input)].rank, lane_of(input)) >= place
+    })
+
+    if not is_too_early { return }
     @pools.all[pool].leave_page()
   }
 }

@@ -1,8 +1,9 @@
 // Sorts cells into pools, each of which fills pages of its own. Formulas share a pool if they have
 // the same function, arity and level, so that an update can recalculate a page of them in one loop.
 //
-// A source's level is 0, and a formula's is one more than its highest input's. Pools for every
-// level of a long chain would waste a page on each formula, so the deep ones all share a pool.
+// A formula's level is one more than its highest input's, where a source, a constant or a frozen
+// formula counts as 0. Pools for every level of a long chain would waste a page on each formula, so
+// the deep ones all share a pool.
 import ./batch { Batch, BatchArity }
 import ./cells { Cell, Lanes, PageNumber, cell_at, lane_of, lanes_per_page, lowest_lane, only }
 import ./formulas { Formulas, Shape }

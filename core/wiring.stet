@@ -94,14 +94,19 @@ pub spec fn comes_before(pages: [Page], a: Cell, b: Cell) -> Bool {
   tier_of(pages, a) < tier_of(pages, b) or (tier_of(pages, a) == 0 and ranks_before(pages, a, b))
 }
 
+// Whether an input has its final value by a formula's turn. One that isn't active always does.
+pub spec fn settles_before(pages: [Page], input: Cell, formula: Cell) -> Bool {
+  not is_active(pages, input) or comes_before(pages, input, formula)
+}
+
 // The order by rank, and then by lane within a deep page.
 pub spec fn ranks_before(pages: [Page], a: Cell, b: Cell) -> Bool {
   rank_of(pages, a) < rank_of(pages, b)
     or (page_of(a) == page_of(b) and rank_of(pages, a) >= deep_level and lane_of(a) < lane_of(b))
 }
 
-// Whether a source that hasn't ended, or a switch that isn't locked, can reach a cell. Inputs
-// always do come first, so testing that only shows that the recursion ends.
+// Whether a source that hasn't ended, or a switch that isn't locked, can reach a cell. Active
+// inputs always do come first, so testing that only shows that the recursion ends.
 pub spec fn can_change(pages: [Page], cell: Cell) -> Bool {
   decreases (tier_of(pages, cell), rank_of(pages, cell), lane_of(cell))
   claim if result { is_active(pages, cell) }
@@ -164,7 +169,7 @@ pub spec fn inputs_come_first(pages: [Page]) -> Bool {
   every formula: Cell {
     every input: Cell {
       if reads(pages, formula, input) {
-        is_in_use(pages, input) and comes_before(pages, input, formula)
+        is_in_use(pages, input) and settles_before(pages, input, formula)
       }
     }
   }
