@@ -134,10 +134,26 @@ fn memory_of_survivors(is_frozen: Bool) -> Int {
   added
 }
 
+fn a_formula_for_each_source() {
+  var graph = Graph(:manual)
+  sources = List.filled_by(million, _ => graph.source(0))
+  formulas = sources.map(source => graph.formula([source.signal], plus_one))
+  before = memory_used()
+  for formula in formulas { graph.release(formula) }
+  graph.collect()
+  added = memory_used() - before
+  Console.print("Removing {formulas.size.with_commas()} formulas adds {added.with_commas()} bytes")
+  verify(added <= 10 * million, "counting the savings takes little room")
+  verify(graph.heap_words() == 3 * million, "only the sources are left")
+  for source in sources { _ = graph.set(source, 1) }
+  verify(graph.report.recalculations_avoided == million, "the savings are counted")
+}
+
 fn main() {
   boards_with_a_sum()
   tasks.isolated(limits: tasks.Limits { memory: memory_limit }, () => {
     a_frozen_total()
     verify_about_as_much(memory_of_survivors(true), memory_of_survivors(false), "frozen totals")
+    a_formula_for_each_source()
   })
 }
