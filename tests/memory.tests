@@ -188,3 +188,35 @@ test "a signal doesn't keep the memory of released answers, even with no collect
 
   expect growth < 4096
 }
+
+data Footprint { before: Int, after: Int }
+
+const lasting_count = 2048
+
+// The memory in use around the removal of some subscribers of lasting signals. If they aren't
+// spread over those, they're all on the first, and take as many pages.
+fn footprint_of_removal(seed: u32, are_spread: Bool) -> Footprint {
+  start = memory_left()
+  var graph = Graph(:manual), rng = random.new(seed)
+  (depth, are_switches, per_signal) = (rng.below(2), rng.below(2) == 0, 1 + rng.below(5))
+  var lasting = List.filled_by(lasting_count, _ => add_pier(edit graph, depth))
+  if are_switches { lasting = lasting.map(pier => graph.switch(pier).signal) }
+  if rng.below(2) == 0 { lasting.reverse() }
+  subscribers = List.filled_by(per_signal * lasting.size, count => {
+    graph.fold([lasting[if are_spread { count % lasting.size } else { 0 }]], 0, count_steps)
+  })
+
+  before = start - memory_left()
+  for subscriber in subscribers { graph.release(subscriber) }
+  graph.collect()
+  after = start - memory_left()
+  expect graph.report.wasteful_formulas_removed == subscribers.size
+  Footprint { before, after }
+}
+
+test "removed subscribers leave only a few bytes with each signal that lasts" (seed: u32) {
+  spread = tasks.isolated(limits: metered, () => footprint_of_removal(seed, true))
+  gathered = tasks.isolated(limits: metered, () => footprint_of_removal(seed, false))
+  expect spread.after <= spread.before + 10 * lasting_count
+  expect spread.after <= gathered.after + 10 * lasting_count
+}
