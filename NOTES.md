@@ -19,7 +19,7 @@
 7. The report never claims more savings than there were.
 8. A handle from a graph with another id never reads or changes anything.
 9. A signal that lasts doesn't keep the memory of the subscribers that a collection has removed, or
-   of the switches that have been pointed elsewhere.
+   of the switches that have been pointed elsewhere. Counting its savings may take a few bytes.
 10. After every call, a switch has the value of the signal that it was last given, and no signal
     depends on itself.
 11. An update is refused as a loop only if it would really make one, whether or not there have been

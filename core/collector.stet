@@ -121,6 +121,7 @@ inline fn sweep_page(
   page.formulas.remove(finished, live)
   page.subscribers.retain(live, all_live)
   page.followers.retain(live, all_live)
+  page.savings.retain(live)
   page.tiers.retain(live)
   page.signals &= needed
   page.active = live
@@ -135,7 +136,7 @@ inline fn credit_savings(edit pages: [Page], page: PageNumber, formulas: Lanes, 
 
   for lane in lanes_in(formulas) {
     if oldest_live_input(pages, page, lane, live) is some(input) {
-      pages[page_of(input)].subscribers.add_savings(lane_of(input), 1)
+      pages[page_of(input)].savings.add(lane_of(input), 1)
     }
   }
 }

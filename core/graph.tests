@@ -30,7 +30,7 @@ test "a page's list of audiences is dropped once its signals have finished" {
 test "the savings stop growing instead of overflowing" {
   var graph = Graph()
   clock = graph.source(0)
-  graph.heap.pages[0].subscribers.add_savings(0, u32.max_value())
+  graph.heap.pages[0].savings.add(0, u32.max_value())
   graph.release(graph.formula([clock.signal], plus(_, 1)))
   graph.collect()
   _ = graph.set(clock, 1)

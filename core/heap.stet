@@ -18,6 +18,7 @@ import ./page_handles { Handle, PageHandles }
 import ./pools { Level, Pool, PoolNumber, Pools, deep_level }
 import ./rewiring { Targets }
 import ./rules { Rule }
+import ./savings { Savings }
 import ./series { WideSeries }
 import ./subscribers { Subscribers }
 import ./tiers { Tier, Tiers }
@@ -40,6 +41,7 @@ pub data Page {
   formulas: Formulas = :absent,
   subscribers: Subscribers = Subscribers(),
   followers: Followers = Followers(),
+  savings: Savings = Savings(),
   in_use: Lanes = 0,
   // The other cells in use only have a value for a display to show.
   signals: Lanes = 0,

@@ -8,8 +8,7 @@ import ./cells { covers, lanes_in, has_lane, is_marked, lane_of, mark, only, pag
 // Every update of a page looks at all of its links.
 const max_links = 4
 
-// `savings` is how many removed formulas would be recalculated each time that the cell changes.
-pub data Audience { groups: List<Group> = [], savings: u32 = 0 }
+pub type Audience = List<Group>
 
 pub type Subscribers {
   pub readonly links: [Group; max_links] = [Group { page: 0, lanes: 0 }; max_links],
@@ -25,9 +24,7 @@ pub type Subscribers {
   }
   claim @audiences.size == lanes_per_page or (@audiences.size == 0 and @with_audience == 0)
   claim every lane: Lane {
-    if lane < @audiences.size and not has_lane(@with_audience, lane) {
-      @audiences[lane].groups.size == 0
-    }
+    if lane < @audiences.size and not has_lane(@with_audience, lane) { @audiences[lane].size == 0 }
   }
 
 // Whether a formula subscribes to the cell that's in the lane `input`.
@@ -38,7 +35,7 @@ pub spec fn Subscribers.feeds(self, input: Lane, formula: Cell) -> Bool {
 }
 
 pub spec fn Subscribers.lists(self, input: Lane, formula: Cell) -> Bool {
-  input < @audiences.size and covers(@audiences[input].groups, formula)
+  input < @audiences.size and covers(@audiences[input], formula)
 }
 
 pub spec fn Subscribers.any_feeds(self, inputs: Lanes, formula: Cell) -> Bool {
@@ -73,23 +70,13 @@ pub fn Subscribers.add(edit self, input: Lane, page: PageNumber, lane: Lane) {
   }
 
   edit audience = @audience(input)
-  if edit audience.groups.last() is some(last) and last.page == page {
+  if edit audience.last() is some(last) and last.page == page {
     last.lanes |= only(lane)
   } else {
     // Most cells only ever have one group.
-    if audience.groups.is_empty() { audience.groups.reserve_exact(1) }
-    audience.groups.push(Group { page, lanes: only(lane) })
+    if audience.is_empty() { audience.reserve_exact(1) }
+    audience.push(Group { page, lanes: only(lane) })
   }
-}
-
-// The count is only used as a lower bound, so it can stop at the most that a word holds.
-pub fn Subscribers.add_savings(edit self, lane: Lane, count: u32) {
-  claim every input: Lane {
-    every formula: Cell { @feeds(input, formula) == (old self).feeds(input, formula) }
-  }
-
-  edit audience = @audience(lane)
-  audience.savings = audience.savings.saturating_add(count)
 }
 
 // Marks every formula that depends on the given lanes.
@@ -123,7 +110,7 @@ pub inline fn Subscribers.mark_fed(self, lanes: Lanes, edit marks: [Lanes]) {
         })
     }
 
-    mark_groups(@audiences[lane].groups, edit marks)
+    mark_groups(@audiences[lane], edit marks)
   }
 }
 
@@ -150,9 +137,9 @@ pub fn Subscribers.of(self, lane: Lane) -> List<Cell> {
 
   if @audiences.get(lane) is some(audience) {
     spec linked = formulas
-    for position, group in audience.groups {
+    for position, group in audience {
       invariant every cell: Cell {
-        formulas.has(cell) == (linked.has(cell) or covers(audience.groups[..position], cell))
+        formulas.has(cell) == (linked.has(cell) or covers(audience[..position], cell))
       }
 
       push_cells(edit formulas, group)
@@ -167,7 +154,7 @@ pub fn Subscribers.has_listed(self, lanes: Lanes) -> Bool { lanes & @with_audien
 pub inline fn Subscribers.prefetch_audience(self, lane: Lane) { @audiences.prefetch(lane) }
 
 pub inline fn Subscribers.prefetch_groups(self, lanes: Lanes) {
-  for lane in lanes_in(lanes & @with_audience) { @audiences[lane].groups.prefetch(0) }
+  for lane in lanes_in(lanes & @with_audience) { @audiences[lane].prefetch(0) }
 }
 
 // Forgets the inputs and the subscribers that aren't live. `live` has the lanes of every page.
@@ -190,12 +177,8 @@ pub fn Subscribers.retain(edit self, inputs: Lanes, live: [Lanes]) {
     invariant every input: Lane {
       if input < @audiences.size {
         if has_lane(old @with_audience, input) and not _rest.has(input) {
-          is_retained(
-            (old @audiences)[input].groups,
-            @audiences[input].groups,
-            has_lane(inputs, input),
-            live,
-          ) and (has_lane(@with_audience, input) or @audiences[input].groups.size == 0)
+          is_retained((old @audiences)[input], @audiences[input], has_lane(inputs, input), live)
+            and (has_lane(@with_audience, input) or @audiences[input].size == 0)
         } else {
           identical(@audiences[input], (old @audiences)[input])
             and has_lane(@with_audience, input) == has_lane(old @with_audience, input)
@@ -204,13 +187,9 @@ pub fn Subscribers.retain(edit self, inputs: Lanes, live: [Lanes]) {
     }
 
     edit audience = @audiences[lane]
-    if has_lane(inputs, lane) {
-      retain_groups(edit audience.groups, live)
-    } else {
-      audience = Audience {}
-    }
+    if has_lane(inputs, lane) { retain_groups(edit audience, live) } else { audience = [] }
 
-    if audience.groups.is_empty() and audience.savings == 0 { @with_audience &= ~only(lane) }
+    if audience.is_empty() { @with_audience &= ~only(lane) }
   }
 
   if @with_audience == 0 { @audiences = [] }
@@ -284,7 +263,7 @@ fn keep_live(edit groups: [Group], live: [Lanes]) -> Int {
 // The caller has to leave something in the audience.
 fn Subscribers.audience(edit self, lane: Lane) -> edit Audience {
   if @audiences.is_empty() {
-    @audiences = List.filled_by(lanes_per_page, _ => Audience {})
+    @audiences = List.filled_by(lanes_per_page, _ => List<Group>())
   }
 
   @with_audience |= only(lane)

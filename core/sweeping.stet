@@ -13,11 +13,7 @@ spec fn keeps_place_and_handles(page: Page, before: Page) -> Bool {
 }
 
 spec fn differs_only_in_savings(page: Page, before: Page) -> Bool {
-  identical(page, Page { ..before, subscribers: page.subscribers }) and every input: Lane {
-    every formula: Cell {
-      page.subscribers.feeds(input, formula) == before.subscribers.feeds(input, formula)
-    }
-  }
+  identical(page, Page { ..before, savings: page.savings })
 }
 
 spec fn is_page_swept(

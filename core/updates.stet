@@ -1,7 +1,7 @@
 // Carries a change from the sources to everything that depends on them.
 part stepping
 
-import ./cells { Cell, Group, Lane, PageNumber, lanes_per_page, max_pages }
+import ./cells { Cell, Group, Lane, Lanes, PageNumber, lanes_per_page, max_pages }
 import ./cells { cell_at, covers, group_of, has_lane, lane_of, lanes_in, lowest_lane }
 import ./cells { has_changed, value_at, values_at }
 import ./formulas { Workspace }
@@ -124,18 +124,25 @@ inline fn Updater.pass_on(edit self, pages: [Page], changed: Group, edit report:
   proof subscribers_are_readers(pages, changed)
   page = pages[changed.page]
   @pass_to_linked(pages, changed)
-  if page.subscribers.has_listed(changed.lanes) { @pass_to_listed(pages, changed, edit report) }
+  if page.subscribers.has_listed(changed.lanes) { @pass_to_listed(pages, changed) }
   prove every cell: Cell {
     @agenda.has(cell)
       == ((old @agenda).has(cell) or page.subscribers.any_feeds(changed.lanes, cell))
   }
 
   if page.followers.has_any(changed.lanes) { @pass_to_followers(pages, changed) }
+  if not page.savings.is_empty() { count_savings(page, changed.lanes, edit report) }
 
   shown = changed.lanes & page.shown
   if shown != 0 {
     @changed_displays.push(Group { page: changed.page, lanes: shown })
   }
+}
+
+// This can grow with the square of the running time. It's a lower bound, so it may stop growing.
+fn count_savings(page: Page, changed: Lanes, edit report: Report) {
+  savings = page.savings.total(changed)
+  report.recalculations_avoided = report.recalculations_avoided.saturating_add(savings)
 }
 
 inline fn Updater.pass_to_linked(edit self, pages: [Page], changed: Group) {
@@ -168,7 +175,7 @@ inline fn Updater.pass_to_linked(edit self, pages: [Page], changed: Group) {
   }
 }
 
-fn Updater.pass_to_listed(edit self, pages: [Page], changed: Group, edit report: Report) {
+fn Updater.pass_to_listed(edit self, pages: [Page], changed: Group) {
   proved require feeds_upward(pages, changed.page), @agenda.accepts(changed.page, pages)
   claim @agenda.is_still_sorted(old @agenda, pages)
   claim every cell: Cell {
@@ -179,7 +186,6 @@ fn Updater.pass_to_listed(edit self, pages: [Page], changed: Group, edit report:
   }
 
   subscribers = pages[changed.page].subscribers
-  var savings = 0
   for lane in lanes_in(changed.lanes & subscribers.with_audience) {
     invariant every each: Lane {
       if _rest.has(each) { has_lane(changed.lanes, each) }
@@ -194,15 +200,11 @@ fn Updater.pass_to_listed(edit self, pages: [Page], changed: Group, edit report:
 
     audience = subscribers.audiences[lane]
     prove every cell: Cell {
-      if covers(audience.groups, cell) { subscribers.feeds(lane, cell) }
+      if covers(audience, cell) { subscribers.feeds(lane, cell) }
     }
 
-    @add_groups(audience.groups, pages)
-    savings += audience.savings
+    @add_groups(audience, pages)
   }
-
-  // This can grow with the square of the running time. It's a lower bound, so it may stop growing.
-  report.recalculations_avoided = report.recalculations_avoided.saturating_add(savings)
 }
 
 fn Updater.pass_to_followers(edit self, pages: [Page], changed: Group) {
