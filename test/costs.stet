@@ -149,11 +149,36 @@ fn a_formula_for_each_source() {
   verify(graph.report.recalculations_avoided == million, "the savings are counted")
 }
 
+fn frozen_switches_asked_once() {
+  start = memory_used()
+  var graph = Graph(:manual)
+  switches = List.filled_by(million, value => {
+    boat = graph.constant(value)
+    switch = graph.switch(boat)
+    graph.lock(switch)
+    graph.release(boat)
+    switch
+  })
+
+  graph.collect()
+  before = memory_used() - start
+  for value, switch in switches {
+    answer = graph.followed(switch)
+    verify(graph.value(answer) == value, "an answer reads as the switch's constant did")
+    graph.release(answer)
+  }
+
+  graph.collect()
+  verify_about_as_much(memory_used() - start, before, "released answers")
+  verify(switches.all(switch => graph.is_constant(switch.signal)), "the switches are still held")
+}
+
 fn main() {
   boards_with_a_sum()
   tasks.isolated(limits: tasks.Limits { memory: memory_limit }, () => {
     a_frozen_total()
     verify_about_as_much(memory_of_survivors(true), memory_of_survivors(false), "frozen totals")
     a_formula_for_each_source()
+    frozen_switches_asked_once()
   })
 }
