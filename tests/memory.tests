@@ -220,3 +220,67 @@ test "removed subscribers leave only a few bytes with each signal that lasts" (s
   expect spread.after <= spread.before + 10 * lasting_count
   expect spread.after <= gathered.after + 10 * lasting_count
 }
+
+type Use = nothing | formula | display | switch | frozen_switch
+
+fn use_signal(edit graph: Graph, how: Use, signal: Signal) {
+  match how {
+    :nothing => {}
+    :formula => _ = graph.formula([signal], sum)
+    :display => _ = graph.show(signal)
+    :switch => _ = graph.switch(signal)
+    :frozen_switch => graph.lock(graph.switch(signal))
+  }
+}
+
+// Switches that share boats or follow each other, and have uses of their own.
+fn any_boards(edit graph: Graph, edit rng: Rng) -> List<Switch> {
+  (per_boat, how) = ([1, 1, 2, 100][rng.below(4)], Use.all[rng.below(Use.all.size)])
+  (are_chained, are_frozen) = (rng.below(2) == 0, rng.below(4) > 0)
+  are_boats_held = rng.below(4) == 0
+  var boards = List<Switch>()
+  while boards.size < 1000 {
+    boat = graph.constant(boards.size)
+    var target = boat
+    for _ in 0..per_boat {
+      board = graph.switch(target)
+      if are_frozen { graph.lock(board) }
+      if are_chained { target = board.signal }
+      use_signal(edit graph, how, board.signal)
+      boards.push(board)
+    }
+
+    if not are_boats_held { graph.release(boat) }
+  }
+
+  boards
+}
+
+fn memory_after_questions(seed: u32, is_asking: Bool) -> Int {
+  before = memory_left()
+  var graph = Graph(:manual), rng = random.new(seed)
+  boards = any_boards(edit graph, edit rng)
+  notice = graph.constant(-1)
+  spare = graph.switch(notice)
+  graph.collect()
+  for wave in boards.chunks(1 + rng.below(boards.size)) {
+    signals = wave.map(board => if is_asking { graph.followed(board) } else { board.signal })
+    for signal in signals { _ = graph.point(spare, signal) }
+    if rng.below(4) == 0 { graph.collect() }
+    if is_asking {
+      for answer in signals { graph.release(answer) }
+    }
+  }
+
+  _ = graph.point(spare, notice)
+  graph.collect()
+  used = before - memory_left()
+  expect graph.value(spare.signal) == -1
+  used
+}
+
+test "released answers leave the memory that there would be if I'd never asked" (seed: u32) {
+  unasked = tasks.isolated(limits: metered, () => memory_after_questions(seed, false))
+  asked = tasks.isolated(limits: metered, () => memory_after_questions(seed, true))
+  expect asked <= unasked + 256
+}
