@@ -1,10 +1,7 @@
 # Notes
 
 ## Open questions
-- **What does a frozen switch answer, once a collection has removed the signal that it followed?**
-  Rule 5 doesn't let that signal be kept in case I ask. So the answer is a hold on a stand-in with
-  the same value: the frozen switch itself, or one that already stands in for that signal. Only the
-  report and `heap_words` can tell, and it never takes more recalculations than the signal would.
+None.
 
 ## Rules that must always hold
 1. Every display shows the same sequence of values, whether or not there's a collection, and
@@ -31,9 +28,11 @@
 15. Apart from the recalculations that it causes, pointing a switch takes time only for the signals
     above and below it.
 16. A frozen signal is as cheap to build on as a constant.
+17. Once I've released an answer, and nothing uses it, a collection leaves about the memory in use
+    that there would be if I'd never asked.
 
 ## Other rules
-The owner has settled these seven:
+The owner has settled these eight:
 - Two graphs refuse each other's handles only if I give them different ids.
 - The report measures waste by how many removed formulas a source was still feeding, and by a lower
   bound on the recalculations avoided since.
@@ -46,6 +45,9 @@ The owner has settled these seven:
 - If an update has several problems, and none is a loop, it reports the first that's listed, with
   the sources before the switches, and a switch before the signal that it's given. So pointing a
   locked switch at a released signal fails as locked.
+- Once a collection has removed the signal that a frozen switch followed, the switch answers with a
+  stand-in that has the same value: itself, or another frozen switch that followed that signal. Only
+  the report and `heap_words` can tell, and it never takes more recalculations than the signal would.
 
 The rest:
 - An update's frames come in the order that their displays were opened, at most one for each.
@@ -57,6 +59,8 @@ The rest:
 - Memory and the time of an update don't grow with how often switches have been pointed.
 - Time and memory don't grow with how often I've asked switches and released the answers.
 - Asking a switch never brings on a collection, and adds nothing to the report or `heap_words`.
+- A stand-in is chosen by the collection that removes the signal, or its last stand-in. It's the
+  middle one by age of the frozen switches that need one, or the newer of the two in the middle.
 - Two holds on one signal are different handles, so they aren't `==`.
 - A removed formula counts as wasteful if an unlocked switch could still reach it, as it does if a
   source could.

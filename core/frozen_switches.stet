@@ -1,37 +1,35 @@
 // Remembers what frozen switches followed, without keeping those signals alive.
 //
 // Any constant with the right value would read correctly. But pointing a switch from one cell to
-// another is a recalculation, so all the holds on one signal have to be on one cell.
-import ./cells { Cell, Lanes, PageNumber, has_lane, lane_of, only, page_of }
+// another is a recalculation, so all the holds on one signal have to be on one cell. So when a
+// collection removes a signal, one of its frozen switches stands in for it, and is then the target
+// of them all.
+import ./cells { Cell, Lanes, PageNumber, cell_at, has_lane, lane_of, lanes_in, only, page_of }
 import ./heap { Page, SignalHeap, birth }
-import ./series { Series, WideSeries }
+import ./series { Series }
 
-// What the frozen switches in a page's `lanes` followed. That signal's cell may since have been
-// used again, so it's known by its birth. `roots` has each switch's `root_of`.
-data Targets {
-  lanes: Lanes = 0,
-  cells: Series = Series(),
-  births: WideSeries = WideSeries(),
-  roots: WideSeries = WideSeries(),
-}
+// The targets of the frozen switches in a page's `lanes`. Any other is a stand-in, and is its own.
+data Targets { lanes: Lanes = 0, cells: Series = Series() }
+
+// A frozen switch whose target is being removed.
+data Orphan { switch: Cell, target: Cell }
 
 pub type FrozenSwitches {
   by_page: Map<PageNumber, Targets> = Map(),
-  // For each root, the frozen switch that has been given out in place of a removed signal.
-  stand_ins: Map<u64, Cell> = Map(),
+  // The lanes of each page that have been targets, so that most collections needn't look for
+  // orphans.
+  followed: List<Lanes> = [],
 }
 
 pub fn FrozenSwitches.new() -> FrozenSwitches { FrozenSwitches {} }
 
-// The signal that a frozen switch followed, or a stand-in if that has been removed.
-pub fn FrozenSwitches.target_of(edit self, heap: SignalHeap, switch: Cell) -> Cell {
+// The signal that a frozen switch followed, or its stand-in if it has been removed.
+pub fn FrozenSwitches.target_of(self, heap: SignalHeap, switch: Cell) -> Cell {
   claim heap.is_constant(result) and heap.value_in(result) == heap.value_in(switch)
 
-  targets = @by_page.get(page_of(switch)) else panic("a collection of this graph froze the switch")
-  var target = targets.cells.get(lane_of(switch))
-  if not heap.is_constant(target)
-      or birth(heap.pages, target) != targets.births.get(lane_of(switch)) {
-    target = @stand_ins.get_or_insert(@root_of(heap.pages, switch), switch)
+  var target = switch
+  if @by_page.get(page_of(switch)) is some(targets) and has_lane(targets.lanes, lane_of(switch)) {
+    target = targets.cells.get(lane_of(switch))
   }
 
   if not heap.is_constant(target) or heap.values[target] != heap.values[switch] {
@@ -49,36 +47,87 @@ pub fn FrozenSwitches.note_collection(
   changeable: [Lanes],
   needed: [Lanes],
 ) {
-  // A switch comes after any that it follows, so that one's root is already known.
-  for cell in switched {
-    (number, lane) = (page_of(cell), lane_of(cell))
+  var orphans = @retain(needed)
+  for switch in switched {
+    (number, lane) = (page_of(switch), lane_of(switch))
     if has_lane(needed[number] & ~changeable[number], lane)
         and pages[number].formulas.repeated_input(lane) is some(target) {
-      @add(pages, cell, target)
+      if is_needed(needed, target) {
+        @add(switch, target)
+      } else {
+        orphans.push(Orphan { switch, target })
+      }
     }
   }
 
-  // This comes last, since a switch that's being removed may have had a root to pass on.
-  for number, edit targets in @by_page { targets.lanes &= needed[number] }
+  @choose_stand_ins(pages, edit orphans)
   @by_page.retain((_, targets) => targets.lanes != 0)
-  @stand_ins.retain((_, cell) => has_lane(needed[page_of(cell)], lane_of(cell)))
 }
 
-fn FrozenSwitches.add(edit self, pages: [Page], switch: Cell, target: Cell) {
-  (lane, root) = (lane_of(switch), @root_of(pages, target))
-  edit targets = @by_page.get_or_insert_by(page_of(switch), () => Targets {})
-  targets.cells.set(lane, target, targets.lanes)
-  targets.births.set(lane, birth(pages, target), targets.lanes)
-  targets.roots.set(lane, root, targets.lanes)
-  targets.lanes |= only(lane)
-}
-
-// The birth of the signal at the far end of any frozen switches. A switch has the same root whether
-// it followed a signal or that signal's stand-in.
-fn FrozenSwitches.root_of(self, pages: [Page], signal: Cell) -> u64 {
-  if @by_page.get(page_of(signal)) is some(targets) and has_lane(targets.lanes, lane_of(signal)) {
-    targets.roots.get(lane_of(signal))
-  } else {
-    birth(pages, signal)
+// Forgets the switches and the targets that aren't needed, and returns the orphans.
+fn FrozenSwitches.retain(edit self, needed: [Lanes]) -> List<Orphan> {
+  var lost: Lanes = 0
+  for number, edit lanes in @followed {
+    lost |= lanes & ~needed[number]
+    lanes &= needed[number]
   }
+
+  var orphans = List<Orphan>()
+  for number, edit targets in @by_page {
+    targets.lanes &= needed[number]
+    if lost == 0 { continue }
+    for lane in lanes_in(targets.orphaned(needed)) {
+      orphans.push(Orphan { switch: cell_at(number, lane), target: targets.cells.get(lane) })
+      targets.lanes &= ~only(lane)
+    }
+  }
+
+  orphans
+}
+
+// The lanes whose targets aren't needed. It tests a page at a time where it can.
+fn Targets.orphaned(self, needed: [Lanes]) -> Lanes {
+  if @cells.only_number() is some(target) {
+    return if is_needed(needed, target) { 0 } else { @lanes }
+  }
+
+  if @cells.start_of_run() is some(start) and lane_of(start) == 0 {
+    return @lanes & ~needed[page_of(start)]
+  }
+
+  var orphaned: Lanes = 0
+  for lane in lanes_in(@lanes) {
+    if not is_needed(needed, @cells.get(lane)) { orphaned |= only(lane) }
+  }
+
+  orphaned
+}
+
+fn is_needed(needed: [Lanes], cell: Cell) -> Bool { has_lane(needed[page_of(cell)], lane_of(cell)) }
+
+// A signal's stand-in is the middle one by age. Switches tend to be released in order, so the
+// oldest or the newest might have to be replaced at every collection.
+fn FrozenSwitches.choose_stand_ins(edit self, pages: [Page], edit orphans: [Orphan]) {
+  orphans.sort_by_int(orphan => orphan.target)
+  var start = 0
+  while start < orphans.size {
+    var end = start + 1
+    while end < orphans.size and orphans[end].target == orphans[start].target { end += 1 }
+    edit siblings = orphans[start..end]
+    siblings.sort_by(orphan => birth(pages, orphan.switch))
+    stand_in = siblings[siblings.size / 2].switch
+    for orphan in siblings {
+      if orphan.switch != stand_in { @add(orphan.switch, stand_in) }
+    }
+
+    start = end
+  }
+}
+
+fn FrozenSwitches.add(edit self, switch: Cell, target: Cell) {
+  edit targets = @by_page.get_or_insert_by(page_of(switch), () => Targets {})
+  targets.cells.set(lane_of(switch), target, targets.lanes)
+  targets.lanes |= only(lane_of(switch))
+  @followed.grow_to(Int(page_of(target)) + 1, 0)
+  @followed[page_of(target)] |= only(lane_of(target))
 }

@@ -178,11 +178,12 @@ test "all the answers for a removed signal are one signal" {
   (a, b) = (graph.followed(p), graph.followed(q))
   expect are_one_signal(edit graph, a, b)
 
-  // This one only ever followed x's stand-in, which is then removed too.
+  // This one only ever followed x's stand-in, which in one of the runs is then removed too.
   r = frozen_switch(edit graph, a)
-  for signal in [a, b, p.signal] { graph.release(signal) }
+  (gone, left) = if each(true, false) { (p, q) } else { (q, p) }
+  for signal in [a, b, gone.signal] { graph.release(signal) }
   graph.collect()
-  (c, d) = (graph.followed(q), graph.followed(r))
+  (c, d) = (graph.followed(left), graph.followed(r))
   expect are_one_signal(edit graph, c, d) and graph.value(d) == 7
 }
 

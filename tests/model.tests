@@ -37,6 +37,8 @@ pub data Node {
   is_constant: Bool = false,
   // The removed formulas whose oldest surviving input this was.
   savings: Int = 0,
+  // What a frozen switch answers with, once the node that it followed has been removed.
+  stand_in: Int? = none,
 }
 
 pub data Screen { node: Int, is_open: Bool = true }
@@ -44,8 +46,6 @@ pub data Screen { node: Int, is_open: Bool = true }
 pub data Model {
   nodes: List<Node> = [],
   screens: List<Screen> = [],
-  // The frozen switches that have been given as answers, in place of removed nodes.
-  stand_ins: List<Int> = [],
   wasteful_formulas_removed: Int = 0,
   recalculations_of_kept: Int = 0,
   recalculations_of_removed: Int = 0,
@@ -71,25 +71,29 @@ pub fn Model.release(edit self, node: Int) {
 
 // Adds a hold on the node that a switch follows, and returns that node.
 pub fn Model.ask(edit self, switch: Int) -> Int {
-  target = @nodes[switch].inputs[0]
-  answer = if @nodes[target].is_removed { @stand_in_for(switch) } else { target }
-  expect @nodes[answer].value == @nodes[target].value
+  answer = @answer_of(switch)
+  expect @nodes[answer].value == @nodes[@nodes[switch].inputs[0]].value
+  expect not @nodes[answer].is_removed
   @nodes[answer].extra_holds += 1
   answer
 }
 
-fn Model.stand_in_for(edit self, switch: Int) -> Int {
-  for other in @stand_ins {
-    if not @nodes[other].is_removed and @root_of(other) == @root_of(switch) { return other }
-  }
-
-  @stand_ins.push(switch)
-  switch
+fn Model.answer_of(self, switch: Int) -> Int {
+  @nodes[switch].stand_in else @nodes[switch].inputs[0]
 }
 
-fn Model.root_of(self, id: Int) -> Int {
-  node = @nodes[id]
-  if node.is_switch and node.is_constant { @root_of(node.inputs[0]) } else { id }
+// The middle one of the switches that would answer with a removed node stands in for it.
+fn Model.choose_stand_ins(edit self) {
+  var orphans = Map<Int, List<Int>>()
+  for id, node in @nodes {
+    if node.is_switch and not node.is_removed and @nodes[@answer_of(id)].is_removed {
+      orphans.get_or_insert(@answer_of(id), []).push(id)
+    }
+  }
+
+  for _, switches in orphans {
+    for switch in switches { @nodes[switch].stand_in = switches[switches.size / 2] }
+  }
 }
 
 // Each node after its inputs, or none if some node depends on itself.
@@ -178,6 +182,8 @@ pub fn Model.collect(edit self) {
     if is_newly_removed { @nodes[id].is_removed = true }
     if is_needed[id] and not can_change[id] { @nodes[id].is_constant = true }
   }
+
+  @choose_stand_ins()
 }
 
 fn Model.changeable_nodes(self, order: [Int]) -> List<Bool> {
