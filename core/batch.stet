@@ -78,7 +78,7 @@ pub inline fn Batch.each_input(self, lane: Lane, visit: fn(Cell)) {
 
 // `repeat` stores no arguments, so it's always shared.
 pub inline fn Batch.repeated_input(self, lane: Lane) -> Cell? {
-  if @rules is :shared(:repeat) { @inputs[0].get(lane) } else { none }
+  if @rules is :shared(:repeat) and @arity == 1 { @inputs[0].get(lane) } else { none }
 }
 
 pub inline fn Batch.mark_inputs(self, lanes: Lanes, edit marks: [Lanes]) {

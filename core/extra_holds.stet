@@ -1,17 +1,17 @@
 // The holds on a page's cells, apart from the original one that each signal is made with. A cell
-// can have any number of them, and no serial is given out twice.
+// can have any number of them, each with its own serial.
 import ./cells { Lane, Lanes, has_lane, only }
 import ./crowd { Crowd }
 import ./page_handles { Serial, first_extra_serial }
 
-// `lanes` are those that have a crowd.
+// `lanes` are those that have a crowd, and `next` is above all their serials.
 data Ledger {
   lanes: Lanes = 0,
   crowds: Map<Lane, Crowd<Serial>> = Map(),
   next: Serial = first_extra_serial,
 }
 
-// Most pages never have any, and larger pages make updates slower, so they're kept out of line.
+// Most pages have none, and larger pages make updates slower, so they're kept out of line.
 pub type ExtraHolds { ledger: Box<Ledger>? = none }
   claim @next() >= first_extra_serial
   claim every lane: Lane {
@@ -34,7 +34,7 @@ pub fn ExtraHolds.lanes(self) -> Lanes {
   if @ledger is some(ledger) { ledger.value.lanes } else { 0 }
 }
 
-pub spec fn ExtraHolds.next(self) -> Serial {
+spec fn ExtraHolds.next(self) -> Serial {
   if @ledger is some(ledger) { ledger.value.next } else { first_extra_serial }
 }
 
@@ -48,8 +48,9 @@ pub fn ExtraHolds.has(self, lane: Lane, serial: Serial) -> Bool {
   ledger.value.crowds.get(lane) is some(crowd) and crowd.members.has(serial)
 }
 
-pub fn ExtraHolds.add(edit self, lane: Lane) -> Serial {
-  claim result == (old self).next() and @next() == result + 1
+// A page forgets the holds that have been removed, so `lowest` has to be above their serials.
+pub fn ExtraHolds.add(edit self, lane: Lane, lowest: Serial) -> Serial {
+  claim result >= max(lowest, first_extra_serial) and not (old self).has(lane, result)
   claim @lanes() == (old self).lanes() | only(lane)
   claim every each: Lane {
     every other: Serial {
@@ -60,8 +61,8 @@ pub fn ExtraHolds.add(edit self, lane: Lane) -> Serial {
   if @ledger is none { @ledger = Box.of(Ledger {}) }
   edit box = @ledger else panic("it was just made")
   edit ledger = box.value
-  serial = ledger.next
-  ledger.next += 1
+  serial = max(ledger.next, lowest)
+  ledger.next = serial + 1
   ledger.crowds.get_or_insert(lane, Crowd()).add(serial)
   ledger.lanes |= only(lane)
   serial
@@ -69,7 +70,7 @@ pub fn ExtraHolds.add(edit self, lane: Lane) -> Serial {
 
 // Returns false if the hold had already been removed.
 pub fn ExtraHolds.remove(edit self, lane: Lane, serial: Serial) -> Bool {
-  claim result == (old self).has(lane, serial) and @next() == (old self).next()
+  claim result == (old self).has(lane, serial)
   claim if result { @lanes() & ~(old self).lanes() == 0 } else { identical(self, old self) }
   claim every each: Lane {
     every other: Serial {
@@ -85,13 +86,8 @@ pub fn ExtraHolds.remove(edit self, lane: Lane, serial: Serial) -> Bool {
   if crowd.members.is_empty() {
     ledger.crowds.swap_remove(lane)
     ledger.lanes &= ~only(lane)
-    if ledger.lanes == 0 { ledger.crowds = Map() }
+    if ledger.lanes == 0 { @ledger = none }
   }
 
   true
-}
-
-// Whether a hold isn't there, and can never be given out again.
-pub spec fn ExtraHolds.has_expired(self, lane: Lane, serial: Serial) -> Bool {
-  not @has(lane, serial) and serial < @next()
 }

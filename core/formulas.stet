@@ -110,12 +110,14 @@ pub fn Formulas.inputs(self, lane: Lane) -> List<Cell> {
 
 // The input of a switch or a second display, or none for any other formula.
 pub fn Formulas.repeated_input(self, lane: Lane) -> Cell? {
+  claim if result is some(input) { @inputs_in(lane) == [input] }
+
   match self {
     :absent => none
     :batch(batch) => batch.repeated_input(lane)
     :assorted(formulas) => {
       formula = in_lane(formulas, lane)
-      if formula.rule is :repeat { formula.inputs[0] } else { none }
+      if formula.rule is :repeat and formula.inputs is [input] { input } else { none }
     }
   }
 }

@@ -14,7 +14,7 @@ import ./extra_holds { ExtraHolds }
 import ./followers { Followers }
 import ./formulas { Formulas }
 import ./loops { Move, are_allowed, is_rewired, target_of }
-import ./page_handles { Handle, PageHandles }
+import ./page_handles { Handle, PageHandles, Serial }
 import ./pools { Level, Pool, PoolNumber, Pools, deep_level }
 import ./rewiring { Targets }
 import ./rules { Rule }
@@ -86,6 +86,8 @@ pub type SignalHeap {
   pools: Pools = Pools(),
   next_deep_rank: Rank = deep_level,
   next_birth: u64 = 0,
+  // This is above the serial of every extra hold that has been released.
+  lowest_new_serial: Serial = 0,
   displays: DisplayTable = DisplayTable(),
 }
 
@@ -171,7 +173,7 @@ internal fn SignalHeap.add_extra_hold(edit self, cell: Cell) -> Handle {
   claim result.cell == cell and not result.is_original()
   claim @has_added(old self, result, (old self).value_in(cell)) and @differs_only_in_holds(old self)
 
-  Handle { cell, serial: @pages[page_of(cell)].extra_holds.add(lane_of(cell)) }
+  Handle { cell, serial: @pages[page_of(cell)].extra_holds.add(lane_of(cell), @lowest_new_serial) }
 }
 
 // Returns none if the display has been closed.
@@ -225,9 +227,14 @@ internal fn SignalHeap.release(edit self, signal: Handle) -> Bool {
 
   edit page = @pages.get(page_of(signal.cell)) else return false
   lane = lane_of(signal.cell)
-  if not signal.is_original() { return page.extra_holds.remove(lane, signal.serial) }
-  if not page.holds.remove(lane, signal.serial) { return false }
-  page.unlocked &= ~only(lane)
+  if signal.is_original() {
+    if not page.holds.remove(lane, signal.serial) { return false }
+    page.unlocked &= ~only(lane)
+  } else {
+    if not page.extra_holds.remove(lane, signal.serial) { return false }
+    @lowest_new_serial = max(@lowest_new_serial, signal.serial + 1)
+  }
+
   true
 }
 

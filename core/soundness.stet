@@ -104,7 +104,7 @@ pub spec fn SignalHeap.has_expired(self, handle: Handle) -> Bool {
     and if handle.is_original() {
       @pages[number].holds.has_expired(lane, handle.serial)
     } else {
-      @pages[number].extra_holds.has_expired(lane, handle.serial)
+      not @pages[number].extra_holds.has(lane, handle.serial) and handle.serial < @lowest_new_serial
     }
 }
 

@@ -170,11 +170,7 @@ fn raise_above(edit pages: [Page], cells: [Cell], tier: Tier) {
 pub fn followed_by(pages: [Page], switch: Cell) -> Cell {
   claim if is_active(pages, switch) { inputs_of(pages, switch) == [result] }
 
-  [target] = pages[page_of(switch)].formulas.inputs(lane_of(switch)) else {
-    panic("a switch has one input")
-  }
-
-  target
+  pages[page_of(switch)].formulas.repeated_input(lane_of(switch)) else panic("it's a switch")
 }
 
 pub fn SignalHeap.follows_released(self, switch: Cell) -> Bool {
