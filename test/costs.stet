@@ -173,8 +173,23 @@ fn frozen_switches_asked_once() {
   verify(switches.all(switch => graph.is_constant(switch.signal)), "the switches are still held")
 }
 
+fn nothing_to_collect() {
+  var graph = Graph()
+  clock = graph.source(0)
+  (first, second) = (graph.switch(clock.signal), graph.switch(clock.signal))
+  for _ in 0..million { _ = graph.formula([first.signal], plus_one) }
+  graph.collect()
+  for minute in 1..=200 {
+    graph.release(graph.followed(second))
+    _ = graph.set(clock, minute)
+  }
+
+  verify(graph.report.collections == 1, "asking for a signal that's held brings on no collection")
+}
+
 fn main() {
   boards_with_a_sum()
+  nothing_to_collect()
   tasks.isolated(limits: tasks.Limits { memory: memory_limit }, () => {
     a_frozen_total()
     verify_about_as_much(memory_of_survivors(true), memory_of_survivors(false), "frozen totals")

@@ -1,5 +1,5 @@
 import livesignals { Graph }
-import ./formulas { difference, sum }
+import ./formulas { difference, plus, sum }
 
 test "a steady turnover of boats needs bounded memory and bounded work" {
   var graph = Graph()
@@ -88,4 +88,34 @@ test "an abandoned branch is collected if pointing a switch keeps having to reor
   }
 
   expect graph.report.signals_removed == branch.size
+}
+
+test "releasing an answer brings on no collection while its signal has another hold" {
+  var graph = Graph()
+  clock = graph.source(0)
+  (first, second) = (graph.switch(clock.signal), graph.switch(clock.signal))
+  for _ in 0..1000 { _ = graph.formula([first.signal], sum) }
+  graph.collect()
+  for minute in 1..=200 {
+    graph.release(graph.followed(second))
+    _ = graph.set(clock, minute)
+  }
+
+  expect graph.report.collections == 1
+}
+
+test "releasing an answer brings on a collection if it's the last hold" {
+  var graph = Graph()
+  clock = graph.source(0)
+  countdown = graph.formula([clock.signal], plus(_, 1))
+  board = graph.switch(countdown)
+  graph.release(countdown)
+  answer = graph.followed(board)
+  _ = graph.point(board, clock.signal)
+  graph.collect()
+  expect graph.report.signals_removed == 0
+
+  graph.release(answer)
+  for minute in 1..=2000 { _ = graph.set(clock, minute) }
+  expect graph.report.signals_removed == 1
 }
