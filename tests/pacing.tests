@@ -1,5 +1,8 @@
 import livesignals { Graph }
+import random
 import ./formulas { difference, plus, sum }
+import ./model { Model }
+import ./trial { Trial, run_of_questions }
 
 test "a steady turnover of boats needs bounded memory and bounded work" {
   var graph = Graph()
@@ -118,4 +121,50 @@ test "releasing an answer brings on a collection if it's the last hold" {
   graph.release(answer)
   for minute in 1..=2000 { _ = graph.set(clock, minute) }
   expect graph.report.signals_removed == 1
+}
+
+// Adding constants is work that gives nothing up.
+fn would_collect(graph: Graph) -> Bool {
+  var busy = copy graph
+  for _ in 0..100 + graph.heap_words() { _ = busy.constant(0) }
+  busy.report.collections > graph.report.collections
+}
+
+// What a collection starts from, apart from the displays.
+fn roots_of(model: Model) -> List<(Bool, Bool)> {
+  model.nodes.map(
+    node => (node.is_held or node.extra_holds > 0, node.can_be_set or node.can_be_pointed)
+  )
+}
+
+// This may end a source or lock a switch for the second time.
+fn give_something_up(edit trial: Trial, edit rng: random.Rng) {
+  pick = u8(rng.below(256))
+  match rng.below(4) {
+    0 => trial.run([:release(pick)])
+    1 => trial.run([:release_answer(pick)])
+    2 => if rng.choice(trial.sources.keys()) is some(node) and trial.model.nodes[node].is_held {
+      trial.end(node)
+    }
+    else => if rng.choice(trial.switches.keys()) is some(node) and trial.model.nodes[node].is_held {
+      trial.lock(node)
+    }
+  }
+}
+
+test "a call brings on a collection just if it lets go of a signal, or ends or locks one" (
+  seed: u32,
+) {
+  var trial = Trial { graph: Graph() }, rng = random.new(seed)
+  for step in run_of_questions(seed).first_items(100) {
+    if step is not :release(_) | :release_answer(_) | :lock(_) {
+      trial.run([step])
+      continue
+    }
+
+    trial.collect()
+    before = roots_of(trial.model)
+    give_something_up(edit trial, edit rng)
+    expect would_collect(trial.graph) == (roots_of(trial.model) != before)
+  }
 }
