@@ -59,6 +59,8 @@ The rest:
 - Memory and the time of an update don't grow with how often switches have been pointed.
 - Time and memory don't grow with how often I've asked switches and released the answers.
 - Asking a switch never brings on a collection, and adds nothing to the report or `heap_words`.
+- Releasing a hold brings on no collection while the signal has another, unless that ends a source
+  or locks a switch. Nor does ending or locking one a second time.
 - A stand-in is chosen by the collection that removes the signal, or its last stand-in. It's the
   middle one by age of the frozen switches that need one, or the newer of the two in the middle.
 - Two holds on one signal are different handles, so they aren't `==`.

@@ -334,8 +334,9 @@ pub fn Graph.end(edit self, source: Source) fails Problem {
     @can_set(each) == ((old self).can_set(each) and each != source)
   }
 
-  @heap.end_source(@cell_of(source.signal))
-  @pacer.note_garbage()
+  cell = @cell_of(source.signal)
+  if @heap.is_origin(cell) { @pacer.note_garbage() }
+  @heap.end_source(cell)
 }
 
 // Promises that a switch will never be pointed again. It goes on following its signal. Locking it
@@ -347,8 +348,9 @@ pub fn Graph.lock(edit self, switch: Switch) fails Problem {
     @can_point(each) == ((old self).can_point(each) and each != switch)
   }
 
-  @heap.lock_switch(@cell_of(switch.signal))
-  @pacer.note_garbage()
+  cell = @cell_of(switch.signal)
+  if @heap.is_origin(cell) { @pacer.note_garbage() }
+  @heap.lock_switch(cell)
 }
 
 // Gives up one hold on a signal. Whatever depends on it carries on. Releasing the handle that a
@@ -372,9 +374,10 @@ pub fn Graph.release(edit self, signal: Signal) fails Problem {
   }
 
   @refuse_foreign(signal.graph)
+  ends_or_locks = signal.is_original() and @heap.is_origin(signal.cell)
   if not @heap.release(signal.handle()) { fail :released }
   if signal.is_original() { @heap.end_source(signal.cell) }
-  @pacer.note_garbage()
+  if ends_or_locks or not @heap.has_any_hold(signal.cell) { @pacer.note_garbage() }
 }
 
 // Opens a display of a signal. `shown` gives its first value, and later ones come as frames.

@@ -168,6 +168,10 @@ fn SignalHeap.is_extra_hold(self, signal: Handle) -> Bool {
   page.extra_holds.has(lane_of(signal.cell), signal.serial)
 }
 
+pub fn SignalHeap.has_any_hold(self, cell: Cell) -> Bool {
+  has_lane(@pages[page_of(cell)].held(), lane_of(cell))
+}
+
 internal fn SignalHeap.add_extra_hold(edit self, cell: Cell) -> Handle {
   proved require @is_sound(), is_in_use(@pages, cell)
   claim result.cell == cell and not result.is_original()
@@ -184,6 +188,11 @@ pub fn SignalHeap.shown(self, display: DisplayNumber) -> Int? {
 pub fn SignalHeap.can_be_set(self, cell: Cell) -> Bool {
   page = @pages[page_of(cell)]
   page.formulas is :absent and has_lane(page.active, lane_of(cell))
+}
+
+// Whether it's a source that hasn't ended, or a switch that isn't locked.
+pub fn SignalHeap.is_origin(self, cell: Cell) -> Bool {
+  page_of(cell) < @pages.size and (@can_be_set(cell) or @can_be_pointed(cell))
 }
 
 pub fn SignalHeap.is_active(self, cell: Cell) -> Bool {

@@ -174,8 +174,7 @@ pub fn followed_by(pages: [Page], switch: Cell) -> Cell {
 }
 
 pub fn SignalHeap.follows_released(self, switch: Cell) -> Bool {
-  target = followed_by(@pages, switch)
-  not has_lane(@pages[page_of(target)].held(), lane_of(target))
+  not @has_any_hold(followed_by(@pages, switch))
 }
 
 pub fn SignalHeap.can_be_pointed(self, cell: Cell) -> Bool {
