@@ -108,6 +108,16 @@ pub fn Formulas.inputs(self, lane: Lane) -> List<Cell> {
   inputs
 }
 
+pub fn Formulas.arity(self, lane: Lane) -> Int {
+  claim result == @inputs_in(lane).size
+
+  match self {
+    :absent => 0
+    :batch(batch) => batch.arity
+    :assorted(formulas) => in_lane(formulas, lane).inputs.size
+  }
+}
+
 // The input of a switch or a second display, or none for any other formula.
 pub fn Formulas.repeated_input(self, lane: Lane) -> Cell? {
   claim if result is some(input) { @inputs_in(lane) == [input] }

@@ -1,7 +1,7 @@
 // The words that claims use for the wiring that an update would leave. None of this is ever run.
 import ./cells { Cell }
 import ./heap { Page }
-import ./wiring { can_fire, comes_before, inputs_come_first, inputs_of, reads, rule_of }
+import ./wiring { can_fire, inputs_come_first, inputs_of, reads, rule_of, settles_before }
 import ./wiring { is_active, is_constant, is_in_use, is_unlocked }
 
 pub data Move { switch: Cell, target: Cell }
@@ -144,11 +144,15 @@ proof fn inputs_lead_backward(
 ) {
   require inputs_come_first(pages), is_rewired(pages, before, moves)
   decreases max(steps, 0)
-  claim if would_reach(before, moves, cell, base, steps) { comes_before(pages, base, cell) }
+  claim if would_reach(before, moves, cell, base, steps) {
+    is_active(pages, cell) and settles_before(pages, base, cell)
+  }
 
   if steps > 0 {
     prove every input: Cell {
-      if would_reach(before, moves, input, base, steps - 1) { comes_before(pages, base, input) }
+      if would_reach(before, moves, input, base, steps - 1) {
+        is_active(pages, input) and settles_before(pages, base, input)
+      }
     } by {
       inputs_lead_backward(pages, before, moves, input, base, steps - 1)
     }

@@ -6,7 +6,7 @@ import ./heap { Page, SignalHeap }
 import ./loops { Move, Steps, are_allowed, is_rewired, would_loop, would_reach, would_read }
 import ./updates { has_changed_input, is_update }
 import ./wiring { can_change, can_fire, comes_before, inputs_of, rank_of, reads, tier_of }
-import ./wiring { is_active, is_in_use, is_unlocked, is_wired, nothing_is_cut_off }
+import ./wiring { is_active, is_in_use, is_unlocked, is_wired, nothing_is_cut_off, settles_before }
 
 // Whether two lists have the same value for each cell that's in use.
 pub spec fn agree_on(pages: [Page], values: [Int], others: [Int]) -> Bool {
@@ -101,7 +101,12 @@ proof fn updates_agree_at(
   cell: Cell,
 ) {
   require is_same_update(heap, leaky, pointed, values, leaky_values), is_in_use(heap.pages, cell)
-  decreases (tier_of(heap.pages, cell), rank_of(heap.pages, cell), lane_of(cell))
+  decreases (
+    Int(is_active(heap.pages, cell)),
+    tier_of(heap.pages, cell),
+    rank_of(heap.pages, cell),
+    lane_of(cell),
+  )
   claim value_at(values, cell) == value_at(leaky_values, cell)
 
   if is_active(heap.pages, cell) {
@@ -130,7 +135,7 @@ proof fn finished_cells_never_change(
 ) {
   require is_wired(pages), is_update(pages, pointed, values, before), not can_change(pages, cell)
   require every switch in pointed { is_unlocked(pages, switch) }
-  decreases (tier_of(pages, cell), rank_of(pages, cell), lane_of(cell))
+  decreases (Int(is_active(pages, cell)), tier_of(pages, cell), rank_of(pages, cell), lane_of(cell))
   claim not has_changed(values, before, cell)
 
   prove every input: Cell {
@@ -207,7 +212,7 @@ spec fn keeps_path(
   is_kept = would_reach(pages, moves, cell, base, steps)
   if not would_reach(leaky, moves, cell, base, steps) { return not is_kept }
   if not can_change(leaky, base) {
-    return comes_before(leaky, base, cell) or can_change(leaky, cell)
+    return is_active(leaky, cell) and (settles_before(leaky, base, cell) or can_change(leaky, cell))
   }
 
   can_change(leaky, cell)
@@ -243,7 +248,7 @@ proof fn paths_agree(
         if can_change(leaky, cell) and is_in_use(pages, cell) {
           would_read(pages, moves, cell, input)
         } else {
-          comes_before(leaky, input, cell)
+          settles_before(leaky, input, cell)
             and (can_change(leaky, cell) or not can_change(leaky, input))
         }
       }

@@ -64,15 +64,28 @@ spec fn differs_only_in_tiers(pages: [Page], before: [Page]) -> Bool {
   }
 }
 
-// Whether each formula that isn't `waiting` comes after its inputs, by the tiers in `ordered`.
+spec fn has_raised(pages: [Page], before: [Page], cells: [Cell], tier: Int) -> Bool {
+  differs_only_in_tiers(pages, before) and every cell: Cell {
+    tier_of(pages, cell)
+      == if cells.has(cell) { max(tier_of(before, cell), tier + 1) } else { tier_of(before, cell) }
+  }
+}
+
+// Whether each formula that isn't `waiting` comes after its active inputs, by the tiers in
+// `ordered`. A wide one that is waiting already comes after those that aren't.
 spec fn is_in_order_but(pages: [Page], ordered: [Page], waiting: [Cell]) -> Bool {
   every formula: Cell {
     every input: Cell {
-      if reads(pages, formula, input) {
-        waiting.has(formula) or comes_before(ordered, input, formula)
+      if reads(pages, formula, input) and is_active(pages, input) {
+        comes_before(ordered, input, formula)
+          or (waiting.has(formula) and (waiting.has(input) or not has_many_inputs(pages, formula)))
       }
     }
   }
+}
+
+spec fn has_many_inputs(pages: [Page], cell: Cell) -> Bool {
+  inputs_of(pages, cell).size > max_narrow_inputs
 }
 
 proof fn pointing_keeps_the_wiring(

@@ -56,7 +56,9 @@ fn search(pages: [Page], targets: Targets, starts: [Cell]) -> List<Cell>? {
   proved require is_wired(pages), are_allowed(pages, targets.moves)
   proved require every start in starts { is_active(pages, start) }
   claim if result is some(cells) {
-    has_readers_first(pages, targets.moves, cells) and every start in starts { cells.has(start) }
+    has_readers_first(pages, targets.moves, cells)
+      and (every cell in cells { is_active(pages, cell) })
+      and every start in starts { cells.has(start) }
   } else {
     would_loop(pages, targets.moves)
   }
@@ -65,6 +67,7 @@ fn search(pages: [Page], targets: Targets, starts: [Cell]) -> List<Cell>? {
   var stack = copy starts, visits = Map<Cell, Visit>(), found = List<Cell>()
   while stack.last() is some(cell) {
     invariant every each in stack { is_active(pages, each) }
+    invariant every each in found { is_active(pages, each) }
     invariant every each: Cell { found.has(each) == (visits.get(each) is some(:done)) }
     invariant every start in starts { found.has(start) or stack.has(start) }
     invariant has_readers_first(pages, targets.moves, found)
@@ -131,6 +134,7 @@ fn readers_of(
 
 pub spec fn is_plan(pages: [Page], moves: [Move], cells: [Cell]) -> Bool {
   has_readers_first(pages, moves, cells)
+    and (every cell in cells { is_active(pages, cell) })
     and every cell: Cell { is_in_place(pages, moves, cell) or cells.has(cell) }
 }
 

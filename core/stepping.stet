@@ -195,7 +195,7 @@ proof fn subscribers_are_readers(pages: [Page], changed: Group) {
     reads_from(pages, formula, changed) == pages[changed.page].any_feeds(changed.lanes, formula)
   }
 
-  claim feeds_upward(pages, changed.page)
+  claim feeds_upward(pages, changed)
 
   prove every lane: Lane {
     every formula: Cell {
@@ -207,11 +207,11 @@ proof fn subscribers_are_readers(pages: [Page], changed: Group) {
   }
 }
 
-spec fn feeds_upward(pages: [Page], page: PageNumber) -> Bool {
-  page < pages.size and pages.size <= max_pages and every lane: Lane {
+spec fn feeds_upward(pages: [Page], group: Group) -> Bool {
+  group.page < pages.size and pages.size <= max_pages and every lane: Lane {
     every formula: Cell {
-      if pages[page].feeds(lane, formula) {
-        tier_of(pages, formula) > 0 or rank_of(pages, formula) >= pages[page].rank
+      if has_lane(group.lanes, lane) and pages[group.page].feeds(lane, formula) {
+        tier_of(pages, formula) > 0 or rank_of(pages, formula) >= pages[group.page].rank
       }
     }
   }

@@ -158,11 +158,17 @@ fn work_out_tiers(edit pages: [Page], plan: [Cell]) -> Int {
 // Most of a wide formula's inputs may have nothing to do with the switch that was pointed, so they
 // aren't read. Those that do depend on it raise the formula's tier, which is never lowered.
 fn is_wide(pages: [Page], cell: Cell) -> Bool {
-  pages[page_of(cell)].formulas.input_count(only(lane_of(cell))) > max_narrow_inputs
+  claim if is_active(pages, cell) { result == has_many_inputs(pages, cell) }
+
+  pages[page_of(cell)].formulas.arity(lane_of(cell)) > max_narrow_inputs
 }
 
 fn raise_above(edit pages: [Page], cells: [Cell], tier: Tier) {
-  for cell in cells {
+  claim has_raised(pages, old pages, cells, tier)
+
+  for position, cell in cells {
+    invariant has_raised(pages, old pages, cells[..position], tier)
+
     if tier_in(pages, cell) <= tier { pages[page_of(cell)].tiers.set(lane_of(cell), tier + 1) }
   }
 }

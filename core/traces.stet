@@ -244,7 +244,10 @@ inline fn trace_cell_backward(
   claim marks_only_needed(pages, needed) and is_traced_backward(pages, needed, cell)
   claim every each: Cell {
     is_marked(needed, each) == is_marked(old needed, each)
-      or (is_marked(needed, each) and (each == cell or tier_of(pages, each) < tier_of(pages, cell)))
+      or (is_marked(needed, each)
+        and (each == cell
+          or not is_active(pages, each)
+          or tier_of(pages, each) < tier_of(pages, cell)))
   }
 
   (number, lane) = (page_of(cell), lane_of(cell))
@@ -322,7 +325,8 @@ spec fn has_traced_switched(pages: [Page], marks: [Lanes]) -> Bool {
   }
 }
 
-// No mark is lost. The new ones aren't switched, and are in this page or in those of a lower rank.
+// No mark is lost. The new ones that are active aren't switched, and are in this page or in those
+// of a lower rank.
 spec fn has_grown_backward(
   pages: [Page],
   number: PageNumber,
@@ -332,7 +336,8 @@ spec fn has_grown_backward(
   number < pages.size and every cell: Cell {
     is_marked(marks, cell) == is_marked(before, cell)
       or (is_marked(marks, cell)
-        and tier_of(pages, cell) == 0
-        and (page_of(cell) == number or rank_of(pages, cell) < pages[number].rank))
+        and (not is_active(pages, cell)
+          or (tier_of(pages, cell) == 0
+            and (page_of(cell) == number or rank_of(pages, cell) < pages[number].rank))))
   }
 }

@@ -146,7 +146,7 @@ fn count_savings(page: Page, changed: Lanes, edit report: Report) {
 }
 
 inline fn Updater.pass_to_linked(edit self, pages: [Page], changed: Group) {
-  proved require feeds_upward(pages, changed.page), @agenda.accepts(changed.page, pages)
+  proved require feeds_upward(pages, changed), @agenda.accepts(changed.page, pages)
   claim @agenda.is_still_sorted(old @agenda, pages)
   claim every cell: Cell {
     @agenda.has(cell)
@@ -166,7 +166,7 @@ inline fn Updater.pass_to_linked(edit self, pages: [Page], changed: Group) {
 
     if link.lanes == 0 { break }
     if link.lanes & changed.lanes == 0 { continue }
-    spec first = lowest_lane(link.lanes)
+    spec first = lowest_lane(link.lanes & changed.lanes)
     prove if link.page < pages.size {
       link.has(cell_at(link.page, first)) and subscribers.feeds(first, cell_at(link.page, first))
     }
@@ -176,7 +176,7 @@ inline fn Updater.pass_to_linked(edit self, pages: [Page], changed: Group) {
 }
 
 fn Updater.pass_to_listed(edit self, pages: [Page], changed: Group) {
-  proved require feeds_upward(pages, changed.page), @agenda.accepts(changed.page, pages)
+  proved require feeds_upward(pages, changed), @agenda.accepts(changed.page, pages)
   claim @agenda.is_still_sorted(old @agenda, pages)
   claim every cell: Cell {
     @agenda.has(cell)
@@ -208,7 +208,7 @@ fn Updater.pass_to_listed(edit self, pages: [Page], changed: Group) {
 }
 
 fn Updater.pass_to_followers(edit self, pages: [Page], changed: Group) {
-  proved require feeds_upward(pages, changed.page), @agenda.accepts(changed.page, pages)
+  proved require feeds_upward(pages, changed), @agenda.accepts(changed.page, pages)
   claim @agenda.is_still_sorted(old @agenda, pages)
   claim every cell: Cell {
     @agenda.has(cell)
