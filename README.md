@@ -180,8 +180,8 @@ only formulas with a changed input, once each.
 A switch's depth can change, so switches and what depends on them come after all other cells, in
 *tiers* (core/tiers.stet). Each starts one tier above its highest input. If pointing a switch would
 change its tier, a search of what depends on it looks for a loop before anything is changed
-(core/rewiring.stet), and those cells' tiers are then worked out again. A formula with more than 64
-inputs is only ever raised, so that its other inputs needn't be read.
+(core/rewiring.stet), and those cells' tiers are then worked out again. If a formula has too many
+inputs to read, those that depend on the switch raise its tier, and it isn't lowered.
 
 A collection (core/collector.stet) traces forward from the sources that can still fire and the
 unlocked switches, and then backward from the displays and the held signals. It sweeps each page in
@@ -228,7 +228,9 @@ function with no stored arguments is fastest, since a page then shares one copy 
 test/long_day.stet points the boards of 2,000 piers at a million boats in turn. That takes 0.5 µs
 for each boat's whole life, and 1.2 MB, from morning to night. Pointing a switch needs no search
 unless its old or new signal is a switch or was built on one. The search visits each formula that
-depends on the switch, and looks at no more than 64 of that formula's inputs.
+depends on the switch, and reads about 64 inputs for each at most, so a sum of 100,000 boards adds
+little to pointing one. The few formulas below such a wide one stay as deep as pointing has ever
+made them. If that leaves a page of them at different depths, they take about 200 ns each.
 
 test/announcements.stet asks a switch, points it away and back, and releases the answer, a million
 times. Each announcement takes 0.3 µs, and leaves no memory behind.

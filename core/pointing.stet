@@ -78,13 +78,13 @@ spec fn is_in_order_but(pages: [Page], ordered: [Page], waiting: [Cell]) -> Bool
     every input: Cell {
       if reads(pages, formula, input) and is_active(pages, input) {
         comes_before(ordered, input, formula)
-          or (waiting.has(formula) and (waiting.has(input) or not has_many_inputs(pages, formula)))
+          or (waiting.has(formula) and (waiting.has(input) or not is_wide(pages, formula)))
       }
     }
   }
 }
 
-spec fn has_many_inputs(pages: [Page], cell: Cell) -> Bool {
+spec fn is_wide(pages: [Page], cell: Cell) -> Bool {
   inputs_of(pages, cell).size > max_narrow_inputs
 }
 

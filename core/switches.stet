@@ -122,6 +122,10 @@ fn redirect(edit pages: [Page], switch: Cell, target: Cell) -> Bool {
 }
 
 // Returns the number of inputs and readers that it looked at.
+//
+// Most of a wide formula's inputs may have nothing to do with the switches that were pointed, so
+// they're only read if the plan is large enough to pay for that. Otherwise its tier isn't lowered,
+// and those of its inputs that are in the plan raise it as they need to.
 fn work_out_tiers(edit pages: [Page], plan: [Cell]) -> Int {
   proved require wiring.subscriptions_match_inputs(pages), is_in_order_but(pages, pages, plan)
   proved require every cell in plan { is_active(pages, cell) }
@@ -133,16 +137,18 @@ fn work_out_tiers(edit pages: [Page], plan: [Cell]) -> Int {
 
   claim differs_only_in_tiers(pages, old pages) and is_in_order_but(old pages, pages, [])
 
-  has_wide_formula = plan.any(cell => is_wide(pages, cell))
-  var work = 0
+  has_wide_formula = plan.any(cell => arity_of(pages, cell) > max_narrow_inputs)
+  var work = 0, allowance = max_narrow_inputs * plan.size
   for position, cell in reverse plan {
     invariant differs_only_in_tiers(pages, old pages)
     invariant is_in_order_but(old pages, pages, plan[..position])
 
-    if not is_wide(pages, cell) {
+    arity = arity_of(pages, cell)
+    if arity <= max(allowance, max_narrow_inputs) {
       inputs = pages[page_of(cell)].formulas.inputs(lane_of(cell))
       pages[page_of(cell)].tiers.set(lane_of(cell), highest_tier(pages, inputs) + 1)
-      work += inputs.size
+      work += arity
+      allowance -= arity
     }
 
     if has_wide_formula {
@@ -155,12 +161,8 @@ fn work_out_tiers(edit pages: [Page], plan: [Cell]) -> Int {
   work
 }
 
-// Most of a wide formula's inputs may have nothing to do with the switch that was pointed, so they
-// aren't read. Those that do depend on it raise the formula's tier, which is never lowered.
-fn is_wide(pages: [Page], cell: Cell) -> Bool {
-  claim if is_active(pages, cell) { result == has_many_inputs(pages, cell) }
-
-  pages[page_of(cell)].formulas.arity(lane_of(cell)) > max_narrow_inputs
+inline fn arity_of(pages: [Page], cell: Cell) -> Int {
+  pages[page_of(cell)].formulas.arity(lane_of(cell))
 }
 
 fn raise_above(edit pages: [Page], cells: [Cell], tier: Tier) {

@@ -23,7 +23,7 @@ test "boards agree with the model, whatever order they follow each other in" (
     Board { switch, output }
   })
 
-  // These have too many inputs for a pointing to read them all.
+  // These are wide, so a pointing has their inputs raise their tiers.
   total = trial.add_formula(:history, :bare, boards.map(board => board.output))
   _ = trial.show(trial.add_formula(:history, :bare, boards.map(board => board.switch) + [total]))
 

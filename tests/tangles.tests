@@ -21,10 +21,10 @@ fn Tangle.grow(edit self) {
   if @rng.below(2) == 0 { @screens.push(@trial.show(@any_held())) }
 }
 
-// A pointing doesn't read all the inputs of a formula that has this many.
+// A pointing may not read all the inputs of a formula that has this many.
 fn Tangle.add_wide_formula(edit self) {
   few = List.filled_by(1 + @rng.below(4), _ => @any_held())
-  inputs = List.filled_by(65, _ => few[@rng.below(few.size)])
+  inputs = List.filled_by(65 + @rng.below(600), _ => few[@rng.below(few.size)])
   @held.push(@trial.add_formula(:history, :bare, inputs))
 }
 

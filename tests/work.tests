@@ -65,21 +65,22 @@ test "pointing a switch takes no work for signals that are neither above nor bel
   seed: u32,
   collection: Collection,
 ) {
-  few = steps_to_point(seed, collection, 100)
-  expect steps_to_point(seed, collection, 1000) < few + few / 4
+  few = steps_to_point(seed, collection, 400)
+  expect steps_to_point(seed, collection, 4000) < few + few / 4
 }
 
 test "a tick takes no more work once boards have followed each other and gone back" {
   var graph = Graph(:manual)
-  (clock, input_count) = (graph.source(0), each(1, 8))
-  boards = List.filled_by(200, _ => graph.switch(clock.signal))
+  (clock, boat, input_count) = (graph.source(0), graph.constant(0), each(1, 8, 100))
+  boards = List.filled_by(400, _ => graph.switch(boat))
   outputs = boards.map(board => graph.formula(List.filled(input_count, board.signal), sum))
+  for output in outputs { _ = graph.formula([output, clock.signal], sum) }
   _ = graph.formula(outputs, sum)
   _ = graph.set(clock, 1)
-  before = steps_of(() => { _ = graph.set(clock, 0) })
+  before = steps_of(() => { _ = graph.set(clock, 2) })
   for position, board in boards[1..] { _ = graph.point(board, outputs[position]) }
-  for board in reverse boards { _ = graph.point(board, clock.signal) }
-  expect steps_of(() => { _ = graph.set(clock, 1) }) < before + before / 4
+  for board in reverse boards { _ = graph.point(board, boat) }
+  expect steps_of(() => { _ = graph.set(clock, 3) }) < before + before / 4
 }
 
 type Link = formula | with_arguments | fold | switch
