@@ -47,7 +47,8 @@ The owner has settled these eight:
   locked switch at a released signal fails as locked.
 - Once a collection has removed the signal that a frozen switch followed, the switch answers with a
   stand-in that has the same value: itself, or another frozen switch that followed that signal. Only
-  the report and `heap_words` can tell, and it never takes more recalculations than the signal would.
+  the report and `heap_words` can tell, and it never takes more recalculations than the signal
+  would.
 
 The rest:
 - An update's frames come in the order that their displays were opened, at most one for each.

@@ -314,5 +314,15 @@ announcements. test/large.stet runs graphs that are a million formulas deep and 
 switches and without, and holds two million answers at once. test/ferries.sh checks the values in
 the benchmark's frames against a known checksum.
 
+What a graph costs is only tested, on generated graphs in tests/ and on large ones in
+test/costs.stet:
+
+- Pointing a switch takes no longer with more signals that are neither above nor below it.
+- Formulas on a frozen signal take about the time and memory that they would on a constant.
+- Removed formulas leave at most 10 bytes with each signal that lasts, to count the savings.
+- Once answers are released and unused, a collection leaves the memory of a graph that was never
+  asked.
+- Releasing a hold brings on a collection just if it's the signal's last, or ends or locks it.
+
 **Checked at run time:** every read and write stays inside the heap, and addresses, ranks,
 generations and the numbers of holds and displays never wrap around.
