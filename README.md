@@ -317,9 +317,10 @@ the benchmark's frames against a known checksum.
 What a graph costs is only tested, on generated graphs in tests/ and on large ones in
 test/costs.stet:
 
-- Pointing a switch takes no longer with more signals that are neither above nor below it.
+- Apart from reading 64 inputs for each formula below a switch, signals that are neither above
+  nor below it add nothing to the time that pointing it takes.
 - Formulas on a frozen signal take about the time and memory that they would on a constant.
-- Removed formulas leave at most 10 bytes with each signal that lasts, to count the savings.
+- Removed formulas leave a page of lasting signals with under 10 bytes a cell, to count the savings.
 - Once answers are released and unused, a collection leaves the memory of a graph that was never
   asked.
 - Releasing a hold brings on a collection just if it's the signal's last, or ends or locks it.
