@@ -419,6 +419,7 @@ fn SignalHeap.move_past(edit self, pool: PoolNumber, inputs: [Cell]) {
   }
 
   loop {
+    // Opening and leaving pages touches no cell that's in use.
     invariant @extends(old self) and has_same_kinds(@pools.all, old @pools.all)
 
     if @pools.all[pool].vacant == 0 { @open_page(pool) }

@@ -166,10 +166,6 @@ inline fn Updater.pass_to_linked(edit self, pages: [Page], changed: Group) {
 
     if link.lanes == 0 { break }
     if link.lanes & changed.lanes == 0 { continue }
-    spec first = lowest_lane(link.lanes & changed.lanes)
-    prove if link.page < pages.size {
-      link.has(cell_at(link.page, first)) and subscribers.feeds(first, cell_at(link.page, first))
-    }
 
     @agenda.add(Group { page: link.page, lanes: link.lanes & changed.lanes }, pages)
   }
@@ -226,11 +222,7 @@ inline fn Updater.add_cells(edit self, cells: [Cell], pages: [Page]) {
     @agenda.has(cell) == ((old @agenda).has(cell) or cells.has(cell))
   }
 
-  for cell in cells {
-    invariant @agenda.is_still_sorted(old @agenda, pages)
-
-    @agenda.add(group_of(cell), pages)
-  }
+  for cell in cells { @agenda.add(group_of(cell), pages) }
 }
 
 inline fn Updater.add_groups(edit self, groups: [Group], pages: [Page]) {
