@@ -57,11 +57,14 @@ The rest:
 - A display's first value isn't a frame. It's read with `shown`.
 - If an update lists a source or a switch twice, the last entry is used. Every entry's handles are
   checked. A switch whose last entry is the signal that it already follows isn't pointed at all.
-- Memory and the time of an update don't grow with how often switches have been pointed.
+- Memory and the time of an update don't grow with how often switches have been pointed. The one
+  exception is that the few formulas below a wide one can stay slower once boards have been chained
+  and unchained.
 - Time and memory don't grow with how often I've asked switches and released the answers.
 - Asking a switch never brings on a collection, and adds nothing to the report or `heap_words`.
 - Releasing a hold brings on no collection while the signal has another, unless that ends a source
-  or locks a switch. Nor does ending or locking one a second time.
+  or locks a switch. Nor does ending or locking one a second time. Releasing the last hold can, even
+  while a switch follows the signal.
 - A stand-in is chosen by the collection that removes the signal, or its last stand-in. It's the
   middle one by age of the frozen switches that need one, or the newer of the two in the middle.
 - Two holds on one signal are different handles, so they aren't `==`.
