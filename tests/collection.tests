@@ -66,3 +66,17 @@ test "heap_words counts each signal, input and display" {
   graph.collect()
   expect graph.heap_words() == 8
 }
+
+test "two displays outlive their switch" {
+  var graph = Graph(:manual)
+  x = graph.source(5)
+  switch = graph.switch(x.signal)
+  displays = [graph.show(switch.signal), graph.show(switch.signal)]
+  expect graph.heap_words() == 13
+
+  for signal in [x.signal, switch.signal] { graph.release(signal) }
+  graph.collect()
+  expect displays.map(display => graph.shown(display)) == [5, 5] and graph.heap_words() == 8
+  expect graph.report.signals_removed == 2 and graph.report.words_freed == 5
+  expect graph.report.formulas_frozen == 0 and graph.report.wasteful_formulas_removed == 0
+}

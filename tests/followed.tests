@@ -197,3 +197,36 @@ test "a switch that's frozen just as its signal is removed answers as earlier on
   (a, b) = (graph.followed(early), graph.followed(late))
   expect are_one_signal(edit graph, a, b)
 }
+
+test "the newer of the two middle switches stands in for their signal" {
+  var graph = Graph(:manual)
+  seven = graph.constant(7)
+  (a, b, c, d) =
+    (graph.switch(seven), graph.switch(seven), graph.switch(seven), graph.switch(seven))
+  for switch in [a, b, c, d] { graph.lock(switch) }
+  graph.release(seven)
+  graph.collect()
+  answer = graph.followed(a)
+
+  // The answer holds c, so releasing that removes one signal fewer than releasing b does.
+  (middle, removed, words) = each((b, 4, 3), (c, 3, 6))
+  for switch in [a, middle, d] { graph.release(switch.signal) }
+  graph.collect()
+  expect graph.value(answer) == 7
+  expect graph.report.signals_removed == removed and graph.heap_words() == words
+}
+
+test "a copy of a graph goes its own way" {
+  var original = Graph(:manual)
+  x = original.source(1)
+  switch = original.switch(x.signal)
+  display = original.show(switch.signal)
+  answer = original.followed(switch)
+  var duplicate = copy original
+  for signal in [answer, x.signal] { original.release(signal) }
+  original.collect()
+
+  expect values(duplicate.set(x, 2)) == [2] and duplicate.value(answer) == 2
+  expect original.shown(display) == 1
+  expect original.value(answer) fails :released
+}

@@ -54,3 +54,19 @@ test "a removed formula that nothing could reach wasn't wasting anything" {
   graph.collect()
   expect graph.report.signals_removed == 1 and graph.report.wasteful_formulas_removed == 0
 }
+
+test "the savings are lost if they were counted on a departure that's older than the clock" {
+  var graph = Graph(:manual)
+  is_clock_first = each(true, false)
+  (first, second) = (graph.source(0), graph.source(0))
+  (clock, departure) = if is_clock_first { (first, second) } else { (second, first) }
+  countdown = graph.formula([departure.signal, clock.signal], difference)
+  for signal in [countdown, departure.signal] {
+    graph.release(signal)
+    graph.collect()
+  }
+
+  for minute in 1..=3 { _ = graph.set(clock, minute) }
+  expect graph.report.wasteful_formulas_removed == 1
+  expect graph.report.recalculations_avoided == if is_clock_first { 3 } else { 0 }
+}

@@ -192,3 +192,20 @@ test "a loop through a sum of boards is found, but only while it's there" {
   expect values(graph.set(x, 2)) == [2 * boards.size]
   expect graph.value(relay.signal) == 2 * boards.size
 }
+
+test "a chain of wide formulas can be turned round" {
+  var graph = Graph(:manual)
+  one = graph.constant(1)
+  (p, q, r) = (graph.switch(one), graph.switch(one), graph.switch(one))
+  sums = [p, q, r].map(switch => graph.formula(List.filled(200, switch.signal), sum))
+  displays = sums.map(total => graph.show(total))
+  expect graph.point(q, sums[0]) == [Frame { display: displays[1], value: 40_000 }]
+  expect graph.point(r, sums[1]) == [Frame { display: displays[2], value: 8_000_000 }]
+  expect graph.point(p, sums[2]) fails :loop
+
+  expect graph.set_and_point([], [(p, sums[1]), (q, sums[2]), (r, one)]) == [
+    Frame { display: displays[0], value: 8_000_000 },
+    Frame { display: displays[2], value: 200 },
+  ]
+  expect graph.report.recalculations == 9
+}

@@ -1,4 +1,4 @@
-import livesignals { Graph }
+import livesignals { Frame, Graph }
 import ./formulas { count_steps, difference, divided, sum }
 
 test "a formula follows its inputs" {
@@ -101,4 +101,18 @@ test "each formula keeps its own function, even if it prints like another's" {
   tripled = graph.formula([clock.signal], times<3>(_))
   _ = graph.set(clock, 5)
   expect graph.value(doubled) == 10 and graph.value(tripled) == 15
+}
+
+test "an empty update does nothing, and a value can go from the smallest to the largest" {
+  var graph = Graph(:manual)
+  x = graph.source(Int.min_value())
+  display = graph.show(graph.switch(x.signal).signal)
+  counter = graph.fold([], 9, count_steps)
+  expect graph.set_together([]).is_empty() and graph.set_and_point([], []).is_empty()
+  expect graph.report.recalculations == 0
+
+  expect graph.set(x, Int.max_value()) == [Frame { display, value: 9_223_372_036_854_775_807 }]
+  expect graph.report.recalculations == 1
+  graph.collect()
+  expect graph.is_constant(counter) and graph.value(counter) == 9
 }
