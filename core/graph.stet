@@ -142,7 +142,8 @@ pub fn Graph.source(edit self, initial: Int) -> Source {
 
   handle = @heap.add_source(initial)
   proof wiring.nothing_is_cut_off(@heap.pages, old @heap.pages)
-  Source { signal: @hold(handle) }
+  @collect_if_due()
+  Source { signal: Signal.of(@id, handle) }
 }
 
 pub fn Graph.constant(edit self, value: Int) -> Signal {
@@ -151,7 +152,8 @@ pub fn Graph.constant(edit self, value: Int) -> Signal {
 
   handle = @heap.add_constant(value)
   proof wiring.nothing_is_cut_off(@heap.pages, old @heap.pages)
-  @hold(handle)
+  @collect_if_due()
+  Signal.of(@id, handle)
 }
 
 // Adds a signal whose value is always `calculate` of its inputs' values, in the order given.
@@ -170,7 +172,8 @@ pub fn Graph.formula(edit self, inputs: [Signal], take calculate: fn([Int]) -> I
   initial = calculate(@values)
   handle = @heap.add_formula(:stateless(calculate), @cells, initial)
   spec placed = @heap
-  signal = @hold(handle)
+  @collect_if_due()
+  signal = Signal.of(@id, handle)
   proof a_new_formula_stays_connected(self, placed, old self, signal, rule, inputs)
   proof adding_and_collecting_rewire_nothing(self, placed, old self)
   signal
@@ -195,7 +198,8 @@ pub fn Graph.fold(
   @look_up(inputs)
   handle = @heap.add_formula(:fold(step), @cells, initial)
   spec placed = @heap
-  signal = @hold(handle)
+  @collect_if_due()
+  signal = Signal.of(@id, handle)
   proof a_new_formula_stays_connected(self, placed, old self, signal, rule, inputs)
   proof adding_and_collecting_rewire_nothing(self, placed, old self)
   signal
@@ -209,7 +213,8 @@ pub fn Graph.switch(edit self, target: Signal) -> Switch fails Problem {
 
   handle = @heap.add_switch(@cell_of(target))
   proof wiring.nothing_is_cut_off(@heap.pages, old @heap.pages)
-  Switch { signal: @hold(handle) }
+  @collect_if_due()
+  Switch { signal: Signal.of(@id, handle) }
 }
 
 // Returns a new hold on the signal that a switch follows, which lasts until it's released. It stays
@@ -377,7 +382,7 @@ pub fn Graph.release(edit self, signal: Signal) fails Problem {
   ends_or_locks = signal.is_original() and @heap.is_origin(signal.cell)
   if not @heap.release(signal.handle()) { fail :released }
   if signal.is_original() { @heap.end_source(signal.cell) }
-  if ends_or_locks or not @heap.has_any_hold(signal.cell) { @pacer.note_garbage() }
+  if ends_or_locks or not @heap.is_held(signal.cell) { @pacer.note_garbage() }
 }
 
 // Opens a display of a signal. `shown` gives its first value, and later ones come as frames.
@@ -658,25 +663,20 @@ fn Graph.rewire(edit self, pointings: [(Switch, Signal)]) -> List<Cell> fails Pr
   pointed.switches
 }
 
-fn Graph.hold(edit self, handle: Handle) -> Signal {
-  @collect_if_due()
-  Signal.of(@id, handle)
-}
-
 fn Graph.refuse_foreign(self, owner: GraphId) fails Problem {
   if owner != @id { fail :foreign }
 }
 
 fn Graph.cell_of(self, signal: Signal) -> Cell fails Problem {
   @refuse_foreign(signal.graph)
-  if not @heap.is_held(signal.handle()) { fail :released }
+  if not @heap.has_handle(signal.handle()) { fail :released }
   signal.cell
 }
 
 // This is on the path of every update, so unlike `cell_of` it has no code for extra holds.
 fn Graph.settable_cell_of(self, source: Source) -> Cell fails Problem {
   @refuse_foreign(source.signal.graph)
-  if not @heap.is_original_hold(source.signal.handle()) { fail :released }
+  if not @heap.has_original_handle(source.signal.handle()) { fail :released }
   cell = source.signal.cell
   if not @heap.can_be_set(cell) { fail :ended }
   cell

@@ -104,7 +104,7 @@ internal fn SignalHeap.add_source(edit self, value: Int) -> Handle {
   cell = @allocate(pools.sources, value)
   @pages[page_of(cell)].active |= only(lane_of(cell))
   prove @extends(old self) and can_fire(@pages, cell)
-  @hold(cell)
+  @make_signal(cell)
 }
 
 internal fn SignalHeap.add_constant(edit self, value: Int) -> Handle {
@@ -114,7 +114,7 @@ internal fn SignalHeap.add_constant(edit self, value: Int) -> Handle {
   cell = @allocate(pools.constants, value)
   @pages[page_of(cell)].constants |= only(lane_of(cell))
   prove @extends(old self) and is_constant(@pages, cell)
-  @hold(cell)
+  @make_signal(cell)
 }
 
 internal fn SignalHeap.add_formula(
@@ -127,7 +127,7 @@ internal fn SignalHeap.add_formula(
   claim @has_added(old self, result, value)
   claim is_formula(@pages, result.cell, rule, inputs)
 
-  @hold(@place_formula(rule, inputs, value))
+  @make_signal(@place_formula(rule, inputs, value))
 }
 
 // A cell can have one display. Any other gets a cell of its own, which repeats the signal's value.
@@ -154,21 +154,23 @@ inline fn SignalHeap.show(edit self, cell: Cell) -> DisplayNumber {
   display
 }
 
-pub fn SignalHeap.is_held(self, signal: Handle) -> Bool {
-  @is_original_hold(signal) or @is_extra_hold(signal)
+// Whether the handle was given out, and hasn't been released.
+pub fn SignalHeap.has_handle(self, signal: Handle) -> Bool {
+  @has_original_handle(signal) or @has_extra_handle(signal)
 }
 
-pub fn SignalHeap.is_original_hold(self, signal: Handle) -> Bool {
+pub fn SignalHeap.has_original_handle(self, signal: Handle) -> Bool {
   page = @pages.get(page_of(signal.cell)) else return false
   page.holds.has(lane_of(signal.cell), signal.serial)
 }
 
-fn SignalHeap.is_extra_hold(self, signal: Handle) -> Bool {
+fn SignalHeap.has_extra_handle(self, signal: Handle) -> Bool {
   page = @pages.get(page_of(signal.cell)) else return false
   page.extra_holds.has(lane_of(signal.cell), signal.serial)
 }
 
-pub fn SignalHeap.has_any_hold(self, cell: Cell) -> Bool {
+// Whether the program has any hold on the cell.
+pub fn SignalHeap.is_held(self, cell: Cell) -> Bool {
   has_lane(@pages[page_of(cell)].held(), lane_of(cell))
 }
 
@@ -220,7 +222,7 @@ internal fn SignalHeap.end_source(edit self, cell: Cell) {
 // released.
 internal fn SignalHeap.release(edit self, signal: Handle) -> Bool {
   proved require @is_sound()
-  claim result == (old self).is_held(signal)
+  claim result == (old self).has_handle(signal)
   claim if result {
     @has_expired(signal)
       and if signal.is_original() {
@@ -433,7 +435,8 @@ fn SignalHeap.move_past(edit self, pool: PoolNumber, inputs: [Cell]) {
   }
 }
 
-inline fn SignalHeap.hold(edit self, cell: Cell) -> Handle {
+// Records the birth of a signal in a new cell, and returns its original handle.
+inline fn SignalHeap.make_signal(edit self, cell: Cell) -> Handle {
   proved require @is_sound(), is_in_use(@pages, cell)
   claim result.cell == cell and @has_added(old self, result, (old self).value_in(cell))
 

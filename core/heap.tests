@@ -35,7 +35,7 @@ test "only a switch's original hold keeps it unlocked" {
   original = heap.add_switch(heap.add_source(0).cell)
   (early, late) = (heap.add_extra_hold(original.cell), heap.add_extra_hold(original.cell))
   expect heap.release(early) and not heap.release(early)
-  expect heap.is_held(original) and heap.can_be_pointed(original.cell)
+  expect heap.has_handle(original) and heap.can_be_pointed(original.cell)
   expect heap.release(original)
-  expect heap.is_held(late) and not heap.can_be_pointed(original.cell)
+  expect heap.has_handle(late) and not heap.can_be_pointed(original.cell)
 }

@@ -3,7 +3,7 @@ part of graph
 
 // Whether the signal is this graph's, and hasn't been released.
 pub spec fn Graph.holds(self, signal: Signal) -> Bool {
-  signal.graph == @id and @heap.is_held(signal.handle())
+  signal.graph == @id and @heap.has_handle(signal.handle())
 }
 
 pub spec fn Graph.is_open(self, display: Display) -> Bool {

@@ -114,7 +114,7 @@ pub spec fn SignalHeap.has_closed(self, display: DisplayNumber) -> Bool {
 }
 
 pub spec fn SignalHeap.keeps_handle(self, before: SignalHeap, handle: Handle) -> Bool {
-  @is_held(handle) == before.is_held(handle)
+  @has_handle(handle) == before.has_handle(handle)
     and (@has_expired(handle) or not before.has_expired(handle))
 }
 
@@ -165,8 +165,8 @@ pub spec fn SignalHeap.has_added(self, before: SignalHeap, handle: Handle, value
   @is_sound()
     and @keeps_cells(before)
     and @keeps_displays(before)
-    and @is_held(handle)
-    and not before.is_held(handle)
+    and @has_handle(handle)
+    and not before.has_handle(handle)
     and not before.has_expired(handle)
     and @value_in(handle.cell) == value
     and every other: Handle { other == handle or @keeps_handle(before, other) }

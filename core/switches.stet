@@ -9,7 +9,7 @@ internal fn SignalHeap.add_switch(edit self, target: Cell) -> Handle {
   claim @has_added(old self, result, (old self).value_in(target)) and result.is_original()
   claim is_formula(@pages, result.cell, :repeat, [target]) and is_unlocked(@pages, result.cell)
 
-  handle = @hold(@place_switch(target))
+  handle = @make_signal(@place_switch(target))
   @pages[page_of(handle.cell)].unlocked |= only(lane_of(handle.cell))
   handle
 }
@@ -182,7 +182,7 @@ pub fn followed_by(pages: [Page], switch: Cell) -> Cell {
 }
 
 pub fn SignalHeap.follows_released(self, switch: Cell) -> Bool {
-  not @has_any_hold(followed_by(@pages, switch))
+  not @is_held(followed_by(@pages, switch))
 }
 
 pub fn SignalHeap.can_be_pointed(self, cell: Cell) -> Bool {

@@ -50,7 +50,7 @@ spec fn Graph.looks_like(self, other: Graph) -> Bool {
 spec fn Graph.mirrors(self, leaky: Graph) -> Bool {
   leaky.collection is :manual
     and @id == leaky.id
-    and (every handle: Handle { @heap.is_held(handle) == leaky.heap.is_held(handle) })
+    and (every handle: Handle { @heap.has_handle(handle) == leaky.heap.has_handle(handle) })
     and (every display: DisplayNumber {
       @heap.cell_shown_by(display) == leaky.heap.cell_shown_by(display)
     })
