@@ -339,9 +339,7 @@ pub fn Graph.end(edit self, source: Source) fails Problem {
     @can_set(each) == ((old self).can_set(each) and each != source)
   }
 
-  cell = @cell_of(source.signal)
-  if @heap.is_origin(cell) { @pacer.note_garbage() }
-  @heap.end_source(cell)
+  @heap.end_source(@cell_of(source.signal))
 }
 
 // Promises that a switch will never be pointed again. It goes on following its signal. Locking it
@@ -353,9 +351,7 @@ pub fn Graph.lock(edit self, switch: Switch) fails Problem {
     @can_point(each) == ((old self).can_point(each) and each != switch)
   }
 
-  cell = @cell_of(switch.signal)
-  if @heap.is_origin(cell) { @pacer.note_garbage() }
-  @heap.lock_switch(cell)
+  @heap.lock_switch(@cell_of(switch.signal))
 }
 
 // Gives up one hold on a signal. Whatever depends on it carries on. Releasing the handle that a
@@ -379,10 +375,7 @@ pub fn Graph.release(edit self, signal: Signal) fails Problem {
   }
 
   @refuse_foreign(signal.graph)
-  ends_or_locks = signal.is_original() and @heap.is_origin(signal.cell)
   if not @heap.release(signal.handle()) { fail :released }
-  if signal.is_original() { @heap.end_source(signal.cell) }
-  if ends_or_locks or not @heap.is_held(signal.cell) { @pacer.note_garbage() }
 }
 
 // Opens a display of a signal. `shown` gives its first value, and later ones come as frames.
@@ -420,7 +413,6 @@ pub fn Graph.close(edit self, display: Display) fails Problem {
 
   @refuse_foreign(display.graph())
   if not @heap.close(display.number()) { fail :closed }
-  @pacer.note_garbage()
 }
 
 // Removes whatever can't change a display or a held signal, and replaces whatever can't change at
@@ -441,7 +433,9 @@ fn Graph.collect_if_due(edit self) {
   claim @obeys_its_setting(old self)
   claim @may_have_collected(old self) and @heap.values == old @heap.values
 
-  if @collection is :automatic and @pacer.is_due(@heap.words) { @collect() }
+  if @collection is :automatic and @heap.may_have_garbage and @pacer.is_due(@heap.words) {
+    @collect()
+  }
 }
 
 // Gives each source's cell its new value, and returns the cells that changed, with no repeats.
@@ -656,7 +650,6 @@ fn Graph.rewire(edit self, pointings: [(Switch, Signal)]) -> List<Cell> fails Pr
 
   targets = @targets_of(pointings)
   plan = rewiring.plan(@heap.pages, targets) else fail :loop
-  if targets.by_switch.any((switch, _) => @heap.follows_released(switch)) { @pacer.note_garbage() }
   pointed = @heap.point(targets, plan)
   proof loops.what_is_in_order_has_no_loop(@heap.pages, old @heap.pages, targets.moves)
   @pacer.note_reads(pointed.reads)

@@ -5,7 +5,7 @@
 // never change, so they can be anywhere. But switches and what depends on them come after all other
 // cells, in the order of their tiers. Both updates and traces rely on that order. It's part of
 // `is_sound`, which every call is proved to keep.
-part switches, soundness, reclaiming, pointing
+part holds, switches, soundness, reclaiming, pointing
 
 import ./cells { Cell, Lane, Lanes, PageNumber, all_lanes, lanes_per_page, max_pages }
 import ./cells { Group, has_lane, lane_of, lowest_lane, only, page_of, push_cells }
@@ -81,6 +81,8 @@ pub type SignalHeap {
   pub pages: List<Page> = [],
   // The size in 32-bit words, including any garbage.
   pub readonly words: Int = 0,
+  // Whether anything that was given up since the last collection could have left garbage.
+  pub readonly may_have_garbage: Bool = false,
   used_pages: List<PageNumber> = [],
   free_pages: List<PageNumber> = [],
   pools: Pools = Pools(),
@@ -154,34 +156,6 @@ inline fn SignalHeap.show(edit self, cell: Cell) -> DisplayNumber {
   display
 }
 
-// Whether the handle was given out, and hasn't been released.
-pub fn SignalHeap.has_handle(self, signal: Handle) -> Bool {
-  @has_original_handle(signal) or @has_extra_handle(signal)
-}
-
-pub fn SignalHeap.has_original_handle(self, signal: Handle) -> Bool {
-  page = @pages.get(page_of(signal.cell)) else return false
-  page.holds.has(lane_of(signal.cell), signal.serial)
-}
-
-fn SignalHeap.has_extra_handle(self, signal: Handle) -> Bool {
-  page = @pages.get(page_of(signal.cell)) else return false
-  page.extra_holds.has(lane_of(signal.cell), signal.serial)
-}
-
-// Whether the program has any hold on the cell.
-pub fn SignalHeap.is_held(self, cell: Cell) -> Bool {
-  has_lane(@pages[page_of(cell)].held(), lane_of(cell))
-}
-
-internal fn SignalHeap.add_extra_hold(edit self, cell: Cell) -> Handle {
-  proved require @is_sound(), is_in_use(@pages, cell)
-  claim result.cell == cell and not result.is_original()
-  claim @has_added(old self, result, (old self).value_in(cell)) and @differs_only_in_holds(old self)
-
-  Handle { cell, serial: @pages[page_of(cell)].extra_holds.add(lane_of(cell), @lowest_new_serial) }
-}
-
 // Returns none if the display has been closed.
 pub fn SignalHeap.shown(self, display: DisplayNumber) -> Int? {
   @values[try @displays.get(display)]
@@ -190,11 +164,6 @@ pub fn SignalHeap.shown(self, display: DisplayNumber) -> Int? {
 pub fn SignalHeap.can_be_set(self, cell: Cell) -> Bool {
   page = @pages[page_of(cell)]
   page.formulas is :absent and has_lane(page.active, lane_of(cell))
-}
-
-// Whether it's a source that hasn't ended, or a switch that isn't locked.
-pub fn SignalHeap.is_origin(self, cell: Cell) -> Bool {
-  page_of(cell) < @pages.size and (@can_be_set(cell) or @can_be_pointed(cell))
 }
 
 pub fn SignalHeap.is_active(self, cell: Cell) -> Bool {
@@ -207,58 +176,6 @@ pub fn SignalHeap.is_constant(self, cell: Cell) -> Bool {
 
 pub fn birth(pages: [Page], signal: Cell) -> u64 {
   pages[page_of(signal)].births.get(lane_of(signal))
-}
-
-// This does nothing to a formula.
-internal fn SignalHeap.end_source(edit self, cell: Cell) {
-  proved require @is_sound()
-  claim @has_ended(old self, cell) and @keeps_handles(old self)
-
-  edit page = @pages[page_of(cell)]
-  if page.formulas is :absent { page.active &= ~only(lane_of(cell)) }
-}
-
-// Releasing a switch's original handle also locks it. Returns false if the handle had already been
-// released.
-internal fn SignalHeap.release(edit self, signal: Handle) -> Bool {
-  proved require @is_sound()
-  claim result == (old self).has_handle(signal)
-  claim if result {
-    @has_expired(signal)
-      and if signal.is_original() {
-        @has_locked(old self, signal.cell)
-      } else {
-        @differs_only_in_holds(old self)
-      }
-  } else {
-    identical(self, old self)
-  }
-
-  claim every other: Handle { other == signal or @keeps_handle(old self, other) }
-
-  edit page = @pages.get(page_of(signal.cell)) else return false
-  lane = lane_of(signal.cell)
-  if signal.is_original() {
-    if not page.holds.remove(lane, signal.serial) { return false }
-    page.unlocked &= ~only(lane)
-  } else {
-    if not page.extra_holds.remove(lane, signal.serial) { return false }
-    @lowest_new_serial = max(@lowest_new_serial, signal.serial + 1)
-  }
-
-  true
-}
-
-// Returns false if the display had already been closed.
-internal fn SignalHeap.close(edit self, display: DisplayNumber) -> Bool {
-  proved require @is_sound()
-  claim result == ((old self).cell_shown_by(display) is not none)
-  claim if result { @has_closed(display) } else { identical(self, old self) }
-  claim @lacks_only(old self, display)
-
-  cell = @displays.remove(display) else return false
-  @pages[page_of(cell)].shown &= ~only(lane_of(cell))
-  true
 }
 
 // The pages that are in use, in order of rank.
@@ -278,6 +195,7 @@ internal fn SignalHeap.reclaim(edit self, order: [PageNumber]) {
   @displays.drop_empty_blocks()
   @used_pages.clear()
   @words = 0
+  @may_have_garbage = false
   @next_deep_rank = deep_level
   for edit pool in @pools.all { pool.start_census() }
   for position, number in order {

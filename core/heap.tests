@@ -30,6 +30,16 @@ test "a long chain doesn't take a page for each formula" {
   expect heap.pages.size == deep_level + 10
 }
 
+test "releasing a source's original handle ends it" {
+  var heap = SignalHeap()
+  original = heap.add_source(0)
+  expect heap.release(heap.add_extra_hold(original.cell))
+  expect heap.can_be_set(original.cell) and not heap.may_have_garbage
+  _ = heap.add_extra_hold(original.cell)
+  expect heap.release(original)
+  expect not heap.can_be_set(original.cell) and heap.may_have_garbage
+}
+
 test "only a switch's original hold keeps it unlocked" {
   var heap = SignalHeap()
   original = heap.add_switch(heap.add_source(0).cell)

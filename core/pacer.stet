@@ -1,6 +1,6 @@
-// Decides when a graph collects by itself. A collection takes time in proportion to the heap, so
-// waiting until the graph has done as much other work keeps the cost of each call constant on
-// average. Work is counted in words allocated and in inputs that updates have read.
+// Decides when a graph that may have garbage collects by itself. A collection takes time in
+// proportion to the heap, so waiting until the graph has done as much other work keeps the cost of
+// each call constant on average. Work is counted in words allocated and in what updates have read.
 
 // Below this, a collection's fixed costs would outweigh what it could save.
 const min_work = 256
@@ -13,7 +13,6 @@ pub type Pacer {
   // this.
   threshold: Int = min_work,
   reads: Int = 0,
-  may_have_garbage: Bool = false,
 }
 
 pub fn Pacer.new() -> Pacer { Pacer {} }
@@ -25,9 +24,6 @@ pub fn Pacer.after_collection(heap_words: Size, pages: Int) -> Pacer {
 
 pub fn Pacer.note_reads(edit self, count: Int) { @reads += count }
 
-// Until something has been given up, ended or locked, the graph isn't worth tracing again.
-pub fn Pacer.note_garbage(edit self) { @may_have_garbage = true }
-
 pub fn Pacer.is_due(self, heap_words: Size) -> Bool {
-  @may_have_garbage and heap_words + @reads / reads_per_word >= @threshold
+  heap_words + @reads / reads_per_word >= @threshold
 }

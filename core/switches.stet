@@ -67,6 +67,7 @@ internal fn SignalHeap.point(edit self, targets: Targets, plan: [Cell]) -> Point
   proved require rewiring.is_plan(@pages, targets.moves, plan)
   claim @has_pointed(old self, targets.moves, result.switches)
 
+  for switch, _ in targets.by_switch { @note_less_use(followed_by(@pages, switch)) }
   switches = redirect_all(edit @pages, targets)
   spec redirected = @pages
   inputs_read = work_out_tiers(edit @pages, plan)
@@ -181,20 +182,8 @@ pub fn followed_by(pages: [Page], switch: Cell) -> Cell {
   pages[page_of(switch)].formulas.repeated_input(lane_of(switch)) else panic("it's a switch")
 }
 
-pub fn SignalHeap.follows_released(self, switch: Cell) -> Bool {
-  not @is_held(followed_by(@pages, switch))
-}
-
 pub fn SignalHeap.can_be_pointed(self, cell: Cell) -> Bool {
   has_lane(@pages[page_of(cell)].unlocked, lane_of(cell))
-}
-
-// This does nothing to any other signal.
-internal fn SignalHeap.lock_switch(edit self, cell: Cell) {
-  proved require @is_sound()
-  claim @has_locked(old self, cell) and @keeps_handles(old self)
-
-  @pages[page_of(cell)].unlocked &= ~only(lane_of(cell))
 }
 
 // The switched cells, with inputs before the formulas that depend on them.
