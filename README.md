@@ -180,7 +180,7 @@ only formulas with a changed input, once each.
 A switch's depth can change, so switches and what depends on them come after all other cells, in
 *tiers* (core/tiers.stet). Each starts one tier above its highest input. If pointing a switch would
 change its tier, a search of what depends on it looks for a loop before anything is changed
-(core/rewiring.stet), and those cells' tiers are then worked out again. If a formula has too many
+(core/loop_search.stet), and those cells' tiers are then worked out again. If a formula has too many
 inputs to read, those that depend on the switch raise its tier, and it isn't lowered.
 
 A collection (core/collector.stet) traces forward from the sources that can still fire and the

@@ -9,13 +9,13 @@ import ./heap { Page, SignalHeap, birth }
 import ./series { Series }
 
 // The targets of the frozen switches in a page's `lanes`. Any other is a stand-in, and is its own.
-data Targets { lanes: Lanes = 0, cells: Series = Series() }
+data FormerTargets { lanes: Lanes = 0, cells: Series = Series() }
 
 // A frozen switch whose target is being removed.
 data Orphan { switch: Cell, target: Cell }
 
 pub type FrozenSwitches {
-  by_page: Map<PageNumber, Targets> = Map(),
+  by_page: Map<PageNumber, FormerTargets> = Map(),
   // The lanes of each page that have been targets, so that most collections needn't look for
   // orphans.
   followed: List<Lanes> = [],
@@ -86,7 +86,7 @@ fn FrozenSwitches.retain(edit self, needed: [Lanes]) -> List<Orphan> {
 }
 
 // The lanes whose targets aren't needed. It tests a page at a time where it can.
-fn Targets.orphaned(self, needed: [Lanes]) -> Lanes {
+fn FormerTargets.orphaned(self, needed: [Lanes]) -> Lanes {
   if @cells.only_number() is some(target) {
     return if is_needed(needed, target) { 0 } else { @lanes }
   }
@@ -125,7 +125,7 @@ fn FrozenSwitches.choose_stand_ins(edit self, pages: [Page], edit orphans: [Orph
 }
 
 fn FrozenSwitches.add(edit self, switch: Cell, target: Cell) {
-  edit targets = @by_page.get_or_insert_by(page_of(switch), () => Targets {})
+  edit targets = @by_page.get_or_insert_by(page_of(switch), () => FormerTargets {})
   targets.cells.set(lane_of(switch), target, targets.lanes)
   targets.lanes |= only(lane_of(switch))
   @followed.grow_to(Int(page_of(target)) + 1, 0)

@@ -7,14 +7,15 @@ import ./collector
 import ./display_table { DisplayNumber, display_number_bits }
 import ./frozen_switches { FrozenSwitches }
 import ./heap { SignalHeap, display_in, followed_by }
-import ./loops { Move, target_of, would_loop }
+import ./loop_search
 import ./mirroring
 import ./pacer { Pacer }
 import ./page_handles { Handle, Serial }
+import ./planned_wiring { would_loop }
 import ./report as reports
-import ./rewiring { Targets }
 import ./rules { Rule, gives }
 import ./runs { Runs, has_same_items }
+import ./targets { Move, Targets, target_of }
 import ./updates { Updater }
 import ./wiring { can_change, can_fire, is_wired_alike, reads }
 import ./wiring { is_active, is_constant, is_formula, is_in_use, is_shown, is_unlocked }
@@ -649,9 +650,9 @@ fn Graph.rewire(edit self, pointings: [(Switch, Signal)]) -> List<Cell> fails Pr
   }
 
   targets = @targets_of(pointings)
-  plan = rewiring.plan(@heap.pages, targets) else fail :loop
+  plan = loop_search.plan(@heap.pages, targets) else fail :loop
   pointed = @heap.point(targets, plan)
-  proof loops.what_is_in_order_has_no_loop(@heap.pages, old @heap.pages, targets.moves)
+  proof planned_wiring.what_is_in_order_has_no_loop(@heap.pages, old @heap.pages, targets.moves)
   @pacer.note_reads(pointed.reads)
   pointed.switches
 }

@@ -5,7 +5,7 @@
 // never change, so they can be anywhere. But switches and what depends on them come after all other
 // cells, in the order of their tiers. Both updates and traces rely on that order. It's part of
 // `is_sound`, which every call is proved to keep.
-part holds, switches, soundness, reclaiming, pointing
+part holds, switches, pointing, tier_order, soundness, reclaiming
 
 import ./cells { Cell, Lane, Lanes, PageNumber, all_lanes, lanes_per_page, max_pages }
 import ./cells { Group, has_lane, lane_of, lowest_lane, only, page_of, push_cells }
@@ -13,14 +13,15 @@ import ./display_table { DisplayNumber, DisplayTable, display_number_bits }
 import ./extra_holds { ExtraHolds }
 import ./followers { Followers }
 import ./formulas { Formulas }
-import ./loops { Move, are_allowed, is_rewired, target_of }
+import ./loop_search
 import ./page_handles { Handle, PageHandles, Serial }
+import ./planned_wiring { are_allowed, is_rewired }
 import ./pools { Level, Pool, PoolNumber, Pools, deep_level }
-import ./rewiring { Targets }
 import ./rules { Rule }
 import ./savings { Savings }
 import ./series { WideSeries }
 import ./subscribers { Subscribers }
+import ./targets { Move, Targets, target_of }
 import ./tiers { Tier, Tiers }
 import ./wiring { behaves_alike, can_fire, ranks_before, is_wired, rank_of }
 import ./wiring { feeds, is_active, is_constant, is_formula, is_in_use, is_shown, reads }

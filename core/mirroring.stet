@@ -3,7 +3,8 @@ import ./cells { Cell, has_changed, lane_of, value_at, values_at }
 import ./collector { is_safely_collected }
 import ./display_table { DisplayNumber }
 import ./heap { Page, SignalHeap }
-import ./loops { Move, Steps, are_allowed, is_rewired, would_loop, would_reach, would_read }
+import ./planned_wiring { Steps, are_allowed, is_rewired, would_loop, would_reach, would_read }
+import ./targets { Move }
 import ./updates { has_changed_input, is_update }
 import ./wiring { can_change, can_fire, comes_before, inputs_of, rank_of, reads, tier_of }
 import ./wiring { is_active, is_in_use, is_unlocked, is_wired, nothing_is_cut_off, settles_before }

@@ -1,5 +1,69 @@
-// What pointing some switches has to do, and what's true partway through.
+// Gives switches other inputs, once loop_search.stet has found that they'd make no loop.
 part of heap
+
+// The switches that had been following something else, and the number of tiers that were read.
+pub data Pointed { switches: List<Cell>, reads: Int }
+
+// Gives the switches their targets. `plan` is what `loop_search.plan` returned.
+internal fn SignalHeap.point(edit self, targets: Targets, plan: [Cell]) -> Pointed {
+  proved require @is_sound(), are_allowed(@pages, targets.moves)
+  proved require loop_search.is_plan(@pages, targets.moves, plan)
+  claim @has_pointed(old self, targets.moves, result.switches)
+
+  for switch, _ in targets.by_switch { @note_less_use(followed_by(@pages, switch)) }
+  switches = redirect_all(edit @pages, targets)
+  spec redirected = @pages
+  inputs_read = work_out_tiers(edit @pages, plan)
+  proof pointing_keeps_the_wiring(@pages, redirected, old @pages, targets.moves)
+  Pointed { switches, reads: inputs_read }
+}
+
+fn redirect_all(edit pages: [Page], targets: Targets) -> List<Cell> {
+  proved require is_wired(pages), are_allowed(pages, targets.moves)
+  claim has_redirected(pages, old pages, targets.moves)
+  claim lists_moved(old pages, targets.moves, result)
+
+  var moved = List<Cell>()
+  for switch, target in targets.by_switch {
+    invariant is_being_rewired(pages, old pages)
+    invariant every cell: Cell {
+      if targets.by_switch.get(cell) is some(its) and not _rest.has(cell) {
+        inputs_of(pages, cell) == [its] and moved.has(cell) == (inputs_of(old pages, cell) != [its])
+      } else {
+        inputs_of(pages, cell) == inputs_of(old pages, cell) and not moved.has(cell)
+      }
+    }
+
+    prove is_unlocked(old pages, switch) and can_move(old pages, switch)
+    if redirect(edit pages, switch, target) { moved.push(switch) }
+  }
+
+  moved
+}
+
+// Returns false if the switch was already following the target.
+fn redirect(edit pages: [Page], switch: Cell, target: Cell) -> Bool {
+  proved require wiring.subscriptions_match_inputs(pages), can_move(pages, switch)
+  claim is_being_rewired(pages, old pages) and inputs_of(pages, switch) == [target]
+  claim every other: Cell {
+    other == switch or inputs_of(pages, other) == inputs_of(old pages, other)
+  }
+
+  claim result == (inputs_of(old pages, switch) != [target])
+
+  previous = followed_by(pages, switch)
+  if previous == target { return false }
+  pages[page_of(previous)].followers.remove(lane_of(previous), switch)
+  follow(edit pages, switch, target)
+  prove every formula: Cell {
+    every input: Cell {
+      reads(pages, formula, input)
+        == if formula == switch { input == target } else { reads(old pages, formula, input) }
+    }
+  }
+
+  true
+}
 
 // Whether the switches have their new inputs, and `pointed` has those that had other ones before.
 pub spec fn SignalHeap.has_pointed(
@@ -34,58 +98,6 @@ spec fn is_being_rewired(pages: [Page], before: [Page]) -> Bool {
 
 spec fn has_redirected(pages: [Page], before: [Page], moves: [Move]) -> Bool {
   is_being_rewired(pages, before) and is_rewired(pages, before, moves)
-}
-
-spec fn has_followed(pages: [Page], before: [Page], switch: Cell, target: Cell) -> Bool {
-  differs_only_in_inputs(pages, before)
-    and page_of(switch) < pages.size
-    and pages[page_of(switch)].formulas.inputs_in(lane_of(switch)) == [target]
-    and pages[page_of(switch)].formulas.rule_in(lane_of(switch)) is some(:repeat)
-    and (every other: Cell { other == switch or behaves_alike(pages, before, other) })
-    and every formula: Cell {
-      every input: Cell {
-        feeds(pages, input, formula)
-          == (feeds(before, input, formula)
-            or (formula == switch and input == target and is_active(before, input)))
-      }
-    }
-}
-
-spec fn differs_only_in_inputs(pages: [Page], before: [Page]) -> Bool {
-  pages.size == before.size and every number, page in pages {
-    identical(page, Page { ..before[number], formulas: page.formulas, followers: page.followers })
-      and identical(page.formulas.shape(), before[number].formulas.shape())
-  }
-}
-
-spec fn differs_only_in_tiers(pages: [Page], before: [Page]) -> Bool {
-  pages.size == before.size and every number, page in pages {
-    identical(page, Page { ..before[number], tiers: page.tiers })
-  }
-}
-
-spec fn has_raised(pages: [Page], before: [Page], cells: [Cell], tier: Int) -> Bool {
-  differs_only_in_tiers(pages, before) and every cell: Cell {
-    tier_of(pages, cell)
-      == if cells.has(cell) { max(tier_of(before, cell), tier + 1) } else { tier_of(before, cell) }
-  }
-}
-
-// Whether each formula that isn't `waiting` comes after its active inputs, by the tiers in
-// `ordered`. A wide one that is waiting already comes after those that aren't.
-spec fn is_in_order_but(pages: [Page], ordered: [Page], waiting: [Cell]) -> Bool {
-  every formula: Cell {
-    every input: Cell {
-      if reads(pages, formula, input) and is_active(pages, input) {
-        comes_before(ordered, input, formula)
-          or (waiting.has(formula) and (waiting.has(input) or not is_wide(pages, formula)))
-      }
-    }
-  }
-}
-
-spec fn is_wide(pages: [Page], cell: Cell) -> Bool {
-  inputs_of(pages, cell).size > max_narrow_inputs
 }
 
 proof fn pointing_keeps_the_wiring(

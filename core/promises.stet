@@ -344,7 +344,7 @@ proof fn pointing_and_updating_add_up(
 pub proof fn no_signal_depends_on_itself(graph: Graph) {
   claim not would_loop(graph.heap.pages, [])
 
-  loops.what_is_in_order_has_no_loop(graph.heap.pages, graph.heap.pages, [])
+  planned_wiring.what_is_in_order_has_no_loop(graph.heap.pages, graph.heap.pages, [])
 }
 
 proof fn a_shown_cell_has_one_frame(graph: Graph, cell: Cell, frame: Frame) {

@@ -1,28 +1,10 @@
-// Looks at the wiring that an update would leave, before anything is changed.
+// Searches the wiring that an update would leave for a loop, before anything is changed. If there's
+// none, the cells that it visited are the *plan* for putting the tiers back in order.
 import ./cells { Cell, lane_of, page_of }
 import ./heap { Page, tier_in }
-import ./loops { Move, are_allowed, target_of, would_depend, would_loop, would_read }
+import ./planned_wiring { are_allowed, would_depend, would_loop, would_read }
+import ./targets { Move, Targets, target_of }
 import ./wiring { is_active, is_wired, tier_of }
-
-// The signal that each of an update's switches is to follow. `moves` are the update's entries.
-pub type Targets {
-  pub readonly by_switch: Map<Cell, Cell> = Map(),
-  pub readonly moves: ProofOnly<List<Move>> = proof_only([]),
-}
-  claim every switch: Cell { @by_switch.get(switch) == target_of(@moves, switch) }
-
-pub fn Targets.new() -> Targets {
-  claim result.moves.size == 0
-
-  Targets {}
-}
-
-pub fn Targets.add(edit self, move: Move) {
-  claim @moves == old @moves + [move]
-
-  @by_switch[move.switch] = move.target
-  @moves = proof_only(@moves + [move])
-}
 
 // A cell is open, at a position in the search's stack, until all that depends on it is done.
 type Visit = open(Size) | done
@@ -82,7 +64,7 @@ fn search(pages: [Page], targets: Targets, starts: [Cell]) -> List<Cell>? {
       none => {
         visits[cell] = :open(top)
         stack.append(readers_of(pages, targets, arrivals, cell))
-        proof loops.readers_would_depend_too(pages, targets.moves, cell)
+        proof planned_wiring.readers_would_depend_too(pages, targets.moves, cell)
       }
       some(:open(position)) => {
         if position != top { return none }

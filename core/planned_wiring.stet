@@ -1,20 +1,9 @@
 // The words that claims use for the wiring that an update would leave. None of this is ever run.
 import ./cells { Cell }
 import ./heap { Page }
+import ./targets { Move, target_of }
 import ./wiring { can_fire, inputs_come_first, inputs_of, reads, rule_of, settles_before }
 import ./wiring { is_active, is_constant, is_in_use, is_unlocked }
-
-pub data Move { switch: Cell, target: Cell }
-
-// The last target that's listed for a cell, if any is.
-pub spec fn target_of(moves: [Move], cell: Cell) -> Cell? {
-  claim if result is some(target) {
-    any move in moves { move.switch == cell and move.target == target }
-  }
-
-  move = moves.last() else return none
-  if move.switch == cell { move.target } else { target_of(moves[..moves.size - 1], cell) }
-}
 
 pub spec fn are_allowed(pages: [Page], moves: [Move]) -> Bool {
   every switch: Cell {
