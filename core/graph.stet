@@ -505,9 +505,10 @@ fn Graph.update(
 
   claim updates.keeps_repeating(old @heap.pages, pointed, @heap.values, before)
 
-  work = @updater.update(@heap.pages, edit @heap.values, before, sources, pointed, edit @report)
+  inputs_read =
+    @updater.update(@heap.pages, edit @heap.values, before, sources, pointed, edit @report)
   proof updates.an_update_keeps_repeating(@heap.pages, pointed, @heap.values, before)
-  @pacer.note_reads(work)
+  @pacer.note_reads(inputs_read)
   frames = @take_frames()
   @collect_if_due()
   frames
@@ -653,7 +654,7 @@ fn Graph.rewire(edit self, pointings: [(Switch, Signal)]) -> List<Cell> fails Pr
   plan = loop_search.plan(@heap.pages, targets) else fail :loop
   pointed = @heap.point(targets, plan)
   proof planned_wiring.what_is_in_order_has_no_loop(@heap.pages, old @heap.pages, targets.moves)
-  @pacer.note_reads(pointed.reads)
+  @pacer.note_reads(pointed.tiers_read)
   pointed.switches
 }
 

@@ -2,7 +2,7 @@
 part of heap
 
 // The switches that had been following something else, and the number of tiers that were read.
-pub data Pointed { switches: List<Cell>, reads: Int }
+pub data Pointed { switches: List<Cell>, tiers_read: Int }
 
 // Gives the switches their targets. `plan` is what `loop_search.plan` returned.
 internal fn SignalHeap.point(edit self, targets: Targets, plan: [Cell]) -> Pointed {
@@ -13,9 +13,9 @@ internal fn SignalHeap.point(edit self, targets: Targets, plan: [Cell]) -> Point
   for switch, _ in targets.by_switch { @note_less_use(followed_by(@pages, switch)) }
   switches = redirect_all(edit @pages, targets)
   spec redirected = @pages
-  inputs_read = work_out_tiers(edit @pages, plan)
+  tiers_read = work_out_tiers(edit @pages, plan)
   proof pointing_keeps_the_wiring(@pages, redirected, old @pages, targets.moves)
-  Pointed { switches, reads: inputs_read }
+  Pointed { switches, tiers_read }
 }
 
 fn redirect_all(edit pages: [Page], targets: Targets) -> List<Cell> {

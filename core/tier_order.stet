@@ -1,47 +1,64 @@
 // Keeps each switched cell in a tier above those of its inputs.
 part of heap
 
-// Reading this many inputs' tiers takes about as long as the search takes to visit their formula.
+// A formula with more inputs than this is wide. Most of them may have nothing to do with the
+// switches that were pointed, so it isn't always worth reading their tiers.
 const max_narrow_inputs = 64
 
-// Returns the number of inputs and readers that it looked at.
-//
-// Most of a wide formula's inputs may have nothing to do with the switches that were pointed, so
-// they're only read if the plan is large enough to pay for that. Otherwise its tier isn't lowered,
-// and those of its inputs that are in the plan raise it as they need to.
-fn work_out_tiers(edit pages: [Page], plan: [Cell]) -> Int {
-  proved require wiring.subscriptions_match_inputs(pages), is_in_order_but(pages, pages, plan)
-  proved require every cell in plan { is_active(pages, cell) }
-  proved require every at in 0..plan.size {
-    every reader: Cell {
-      if reads(pages, reader, plan[at]) { plan[..at].has(reader) }
-    }
-  }
+// Reading this many tiers takes about as long as the search for a loop took to visit one cell.
+const budget_per_cell = 64
 
+// Puts each cell of a plan above its inputs, and returns the number of tiers that it read.
+fn work_out_tiers(edit pages: [Page], plan: [Cell]) -> Int {
+  proved require can_be_ordered(pages, plan)
   claim differs_only_in_tiers(pages, old pages) and is_in_order_but(old pages, pages, [])
 
-  has_wide_formula = plan.any(cell => arity_of(pages, cell) > max_narrow_inputs)
-  var work = 0, allowance = max_narrow_inputs * plan.size
+  if plan.any(cell => arity_of(pages, cell) > max_narrow_inputs) {
+    return work_out_tiers_on_budget(edit pages, plan)
+  }
+
+  var tiers_read = 0
+  for position, cell in reverse plan {
+    invariant differs_only_in_tiers(pages, old pages)
+    invariant is_in_order_but(old pages, pages, plan[..position])
+
+    tiers_read += put_above_inputs(edit pages, cell)
+  }
+
+  tiers_read
+}
+
+// The same, for a plan with a wide formula, whose inputs are only read if the plan is large enough
+// to pay for that. Otherwise its tier isn't lowered. In case it has to rise, each cell raises its
+// readers.
+fn work_out_tiers_on_budget(edit pages: [Page], plan: [Cell]) -> Int {
+  proved require can_be_ordered(pages, plan)
+  claim differs_only_in_tiers(pages, old pages) and is_in_order_but(old pages, pages, [])
+
+  var tiers_read = 0, budget = budget_per_cell * plan.size
   for position, cell in reverse plan {
     invariant differs_only_in_tiers(pages, old pages)
     invariant is_in_order_but(old pages, pages, plan[..position])
 
     arity = arity_of(pages, cell)
-    if arity <= max(allowance, max_narrow_inputs) {
-      inputs = pages[page_of(cell)].formulas.inputs(lane_of(cell))
-      pages[page_of(cell)].tiers.set(lane_of(cell), highest_tier(pages, inputs) + 1)
-      work += arity
-      allowance -= arity
+    if arity <= max_narrow_inputs or arity <= budget {
+      tiers_read += put_above_inputs(edit pages, cell)
+      budget -= arity
     }
 
-    if has_wide_formula {
-      readers = pages[page_of(cell)].readers(lane_of(cell))
-      raise_above(edit pages, readers, tier_in(pages, cell))
-      work += readers.size
-    }
+    readers = pages[page_of(cell)].readers(lane_of(cell))
+    raise_above(edit pages, readers, tier_in(pages, cell))
+    tiers_read += readers.size
   }
 
-  work
+  tiers_read
+}
+
+// Returns the number of tiers that it read.
+inline fn put_above_inputs(edit pages: [Page], cell: Cell) -> Int {
+  inputs = pages[page_of(cell)].formulas.inputs(lane_of(cell))
+  pages[page_of(cell)].tiers.set(lane_of(cell), highest_tier(pages, inputs) + 1)
+  inputs.size
 }
 
 inline fn arity_of(pages: [Page], cell: Cell) -> Int {
@@ -87,6 +104,18 @@ inline fn highest_tier(pages: [Page], inputs: [Cell]) -> Tier {
   var highest: Tier = 0
   for input in inputs { highest = max(highest, tier_in(pages, input)) }
   highest
+}
+
+// Whether only the plan's cells are out of order, and it lists each of them after all its readers.
+spec fn can_be_ordered(pages: [Page], plan: [Cell]) -> Bool {
+  wiring.subscriptions_match_inputs(pages)
+    and is_in_order_but(pages, pages, plan)
+    and (every cell in plan { is_active(pages, cell) })
+    and every at in 0..plan.size {
+      every reader: Cell {
+        if reads(pages, reader, plan[at]) { plan[..at].has(reader) }
+      }
+    }
 }
 
 spec fn differs_only_in_tiers(pages: [Page], before: [Page]) -> Bool {
