@@ -6,9 +6,6 @@ pub module
 // one were `pub`, every program that imports this package would have to repeat its proofs.
 import ./core/graph
 import ./core/report
-import ./core/targets
-
-pub type Move = targets.Move
 
 pub type Graph = graph.Graph
 pub type GraphId = graph.GraphId

@@ -295,10 +295,7 @@ pub fn Graph.point(edit self, switch: Switch, target: Signal) -> List<Frame> fai
   claim succeeds == (is_allowed and not (old self).would_loop([(switch, target)]))
   claim (fails :loop) == (is_allowed and (old self).would_loop([(switch, target)]))
   claim if succeeds { @has_set_and_pointed(old self, [], [(switch, target)]) }
-  claim if succeeds {
-    @keeps_switches_in_step(old self, moves_of([(switch, target)]))
-  }
-
+  claim if succeeds { @keeps_switches_in_step(old self, [(switch, target)]) }
   claim if succeeds { @are_frames_since(old self, result) }
   claim @has_same_handles(old self)
 
@@ -317,7 +314,7 @@ pub fn Graph.set_and_point(
   claim succeeds == (is_allowed and not (old self).would_loop(pointings))
   claim (fails :loop) == (is_allowed and (old self).would_loop(pointings))
   claim if succeeds { @has_set_and_pointed(old self, changes, pointings) }
-  claim if succeeds { @keeps_switches_in_step(old self, moves_of(pointings)) }
+  claim if succeeds { @keeps_switches_in_step(old self, pointings) }
   claim if succeeds { @are_frames_since(old self, result) }
   claim @has_same_handles(old self)
 

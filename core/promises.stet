@@ -216,11 +216,15 @@ spec fn Graph.has_kept_step(self, switch: Cell, target: Cell) -> Bool {
 }
 
 // Each switch that was in step still is, with its new target if it has one.
-pub spec fn Graph.keeps_switches_in_step(self, before: Graph, moves: [Move]) -> Bool {
+pub spec fn Graph.keeps_switches_in_step(
+  self,
+  before: Graph,
+  pointings: [(Switch, Signal)],
+) -> Bool {
   every switch: Cell {
     every target: Cell {
       if before.is_in_step(switch, target) {
-        @has_kept_step(switch, target_of(moves, switch) else target)
+        @has_kept_step(switch, target_of(moves_of(pointings), switch) else target)
       }
     }
   }
@@ -333,7 +337,7 @@ proof fn pointing_and_updating_add_up(
   require rewired.heap.has_pointed(before.heap, moves_of(pointings), pointed)
   require graph.has_updated(rewired, changes, pointed)
   claim graph.has_set_and_pointed(before, changes, pointings)
-  claim graph.keeps_switches_in_step(before, moves_of(pointings))
+  claim graph.keeps_switches_in_step(before, pointings)
 
   updates.an_update_keeps_repeating(
     rewired.heap.pages, pointed, graph.heap.values, rewired.heap.values,
