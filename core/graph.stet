@@ -1,5 +1,6 @@
-// The calls that a program makes, and what's proved of each.
-part promises, two_runs
+// The calls that a program makes, and what's proved of each. The claims' words are defined in
+// promises.stet.
+part handles, call_steps, frames, promises, two_runs
 
 import ./cells { Cell, Group, Lane, cell_at, covers, has_lane, lanes_in, lanes_per_page }
 import ./cells { has_changed, value_at, values_at }
@@ -19,31 +20,6 @@ import ./targets { Move, Targets, target_of }
 import ./updates { Updater }
 import ./wiring { can_change, can_fire, is_wired_alike, reads }
 import ./wiring { is_active, is_constant, is_formula, is_in_use, is_shown, is_unlocked }
-
-// Each handle has its graph's id, and a graph refuses a handle that has another.
-pub type GraphId = u16
-
-// Refers to a signal, and keeps it alive until it's released. Copies of it are all the same hold.
-pub type Signal { graph: GraphId, cell: Cell, serial: Serial }
-
-// A signal that the program sets.
-pub type Source { pub readonly signal: Signal }
-  claim @signal.is_original()
-
-// A signal that follows another, and can be pointed at a different one until it's locked.
-pub type Switch { pub readonly signal: Signal }
-  claim @signal.is_original()
-
-// A visible output. It keeps its signal alive until it's closed.
-pub type Display { bits: u64 }
-
-Signal is Equal
-Source is Equal
-Switch is Equal
-Display is Equal
-
-// A new value for a display to show.
-pub data Frame { display: Display, value: Int }
 
 pub type Report = reports.Report
 
@@ -426,273 +402,3 @@ pub fn Graph.collect(edit self) {
 // The 32-bit words that signals and displays take up in the simulated heap, including those that
 // haven't been collected yet.
 pub fn Graph.heap_words(self) -> Int { @heap.words }
-
-fn Graph.collect_if_due(edit self) {
-  claim @obeys_its_setting(old self)
-  claim @may_have_collected(old self) and @heap.values == old @heap.values
-
-  if @collection is :automatic and @heap.may_have_garbage and @pacer.is_due(@heap.words) {
-    @collect()
-  }
-}
-
-// Gives each source's cell its new value, and returns the cells that changed, with no repeats.
-inline fn store(
-  changes: [(Source, Int)],
-  cells: [Cell],
-  edit values: [Int],
-  edit previous: List<Int>,
-) -> List<Cell> {
-  proved require cells == changes.map(change => change.0.signal.cell)
-  claim every cell: Cell { has_changed(values, old values, cell) == result.has(cell) }
-  claim every cell in result { cells.has(cell) }
-  claim every cell: Cell {
-    value_at(values, cell) == last_value(changes, cell, value_at(old values, cell))
-  }
-
-  // A source that's listed twice may end up as it was, so the values are compared afterward.
-  previous.clear()
-  for position, cell in cells {
-    invariant previous.size == position
-      and every i in 0..position { previous[i] == value_at(values, cells[i]) }
-
-    previous.push(values[cell])
-  }
-
-  for position, cell in cells {
-    invariant every each: Cell { cells.has(each) or not has_changed(values, old values, each) }
-
-    values[cell] = changes[position].1
-  }
-
-  var changed = List<Cell>()
-  for position, cell in cells {
-    invariant every each: Cell {
-      changed.has(each) == (cells[..position].has(each) and has_changed(values, old values, each))
-    }
-
-    if values[cell] != previous[position] { changed.push(cell) }
-  }
-
-  changed.sort()
-  changed.dedup()
-  changed
-}
-
-// Takes the sources that have new values, with no repeats, and the switches that have new inputs.
-fn Graph.update(
-  edit self,
-  sources: [Cell],
-  pointed: [Cell],
-  before: ProofOnly<List<Int>>,
-) -> List<Frame> {
-  proved require updates.has_set(@heap.pages, @heap.values, before, sources)
-  proved require every switch in pointed { is_unlocked(@heap.pages, switch) }
-  claim @obeys_its_setting(old self)
-  claim @may_have_collected(old self)
-  claim updates.is_update(old @heap.pages, pointed, @heap.values, before)
-  claim every cell: Cell {
-    if can_fire(old @heap.pages, cell) { not has_changed(@heap.values, old @heap.values, cell) }
-  }
-
-  claim every frame: Frame {
-    result.has(frame)
-      == (@shows(frame) and frame.value != value_at(before, @cell_on(frame.display)))
-  }
-
-  claim updates.keeps_repeating(old @heap.pages, pointed, @heap.values, before)
-
-  inputs_read =
-    @updater.update(@heap.pages, edit @heap.values, before, sources, pointed, edit @report)
-  proof updates.an_update_keeps_repeating(@heap.pages, pointed, @heap.values, before)
-  @pacer.note_reads(inputs_read)
-  frames = @take_frames()
-  @collect_if_due()
-  frames
-}
-
-// Returns a frame for each display that the update changed, in the order that they were opened.
-simd fn Graph.take_frames(edit self) -> List<Frame> {
-  proved require every cell: Cell {
-    if covers(@updater.changed_displays, cell) { is_shown(@heap.pages, cell) }
-  }
-
-  claim identical(self, Graph { ..old self, runs: @runs })
-  claim @are_frames_of(result, @updater.changed_displays)
-
-  spec groups = @updater.changed_displays
-  count = @updater.changed_displays.sum(group => group.lanes.count_ones())
-  var frames = List.filled(count, Frame { display: Display { bits: 0 }, value: 0 })
-  var filled = 0, latest: DisplayNumber = 0
-  for position in 0..@updater.changed_displays.size {
-    invariant filled == groups[..position].sum(each => each.lanes.count_ones())
-    invariant 0 <= filled <= count and @are_frames_of(frames[..filled], groups[..position])
-
-    @write_frames(@updater.changed_displays[position], edit frames, edit filled, edit latest)
-  }
-
-  @runs.finish(edit frames, frame => frame.display.bits)
-  frames
-}
-
-// Writes a group's frames after the first `filled`. `latest` is the last display that was written.
-inline fn Graph.write_frames(
-  edit self,
-  group: Group,
-  edit frames: [Frame],
-  edit filled: Int,
-  edit latest: DisplayNumber,
-) {
-  proved require 0 <= filled <= frames.size
-  proved require every cell: Cell {
-    if group.has(cell) { is_shown(@heap.pages, cell) }
-  }
-
-  claim identical(self, Graph { ..old self, runs: @runs })
-  claim filled == old filled + group.lanes.count_ones() and filled <= frames.size
-  claim @has_added_frames(frames[..filled], (old frames)[..old filled], group)
-
-  values = @heap.values[Int(group.page) * lanes_per_page..][..lanes_per_page]
-  numbers = @heap.pages[group.page].display_numbers
-  for lane in lanes_in(group.lanes) {
-    spec done = Group { ..group, lanes: group.lanes & ~_rest.lanes }
-
-    invariant every each: Lane {
-      if _rest.has(each) { has_lane(group.lanes, each) }
-    }
-
-    invariant filled + _rest.lanes.count_ones() == old filled + group.lanes.count_ones()
-    invariant 0 <= filled <= frames.size
-      and @has_added_frames(frames[..filled], (old frames)[..old filled], done)
-
-    spec earlier = frames[..filled]
-    number = numbers.get(lane)
-    if number < latest {
-      @runs.start_another(edit frames[..filled], frame => frame.display.bits)
-    }
-
-    spec merged = frames[..filled]
-    prove has_same_items(merged, earlier)
-    frame = Frame { display: Display.of(@id, number), value: values[lane] }
-    proof a_shown_cell_has_one_frame(self, cell_at(group.page, lane), frame)
-    frames[filled] = frame
-    filled += 1
-    latest = number
-    prove every other: Frame {
-      frames[..filled].has(other) == (earlier.has(other) or other == frame)
-    }
-  }
-}
-
-// Puts the signals' cells and values in the scratch space.
-inline fn Graph.look_up(edit self, signals: [Signal]) fails Problem {
-  claim identical(self, Graph { ..old self, cells: @cells, values: @values })
-  claim fails == any signal in signals { not @holds(signal) }
-  claim if succeeds {
-    @cells == cells_of(signals) and @values == @values_of(signals)
-  }
-
-  @cells.clear()
-  @values.clear()
-  for position, signal in signals {
-    invariant @cells.size == position
-      and every i in 0..position { @holds(signals[i]) and @cells[i] == signals[i].cell }
-    invariant @values.size == position
-      and every i in 0..position { @values[i] == @value_of(signals[i]) }
-
-    cell = @cell_of(signal)
-    @cells.push(cell)
-    @values.push(@heap.values[cell])
-  }
-}
-
-// Puts the sources' cells in the scratch space.
-inline fn Graph.look_up_sources(edit self, changes: [(Source, Int)]) fails Problem {
-  claim identical(self, Graph { ..old self, cells: @cells })
-  claim succeeds == @can_set_all(changes) and not (fails :loop)
-  claim if succeeds { @cells == changes.map(change => change.0.signal.cell) }
-
-  @cells.clear()
-  for position, (source, _) in changes {
-    invariant @cells.size == position
-
-    @cells.push(@settable_cell_of(source))
-  }
-}
-
-fn Graph.targets_of(self, pointings: [(Switch, Signal)]) -> Targets fails Problem {
-  claim succeeds == @can_point_all(pointings) and not (fails :loop)
-  claim if succeeds { result.moves == moves_of(pointings) }
-
-  var targets = Targets()
-  for (switch, target) in pointings {
-    cell = @cell_of(switch.signal)
-    if not @heap.can_be_pointed(cell) { fail :locked }
-    targets.add(Move { switch: cell, target: @cell_of(target) })
-  }
-
-  targets
-}
-
-// Gives the switches their new inputs, but not yet their values. Returns those that have moved.
-fn Graph.rewire(edit self, pointings: [(Switch, Signal)]) -> List<Cell> fails Problem {
-  spec is_allowed = (old self).can_point_all(pointings)
-
-  claim succeeds == (is_allowed and not (old self).would_loop(pointings))
-  claim (fails :loop) == (is_allowed and (old self).would_loop(pointings))
-  claim if succeeds {
-    @heap.has_pointed(old @heap, moves_of(pointings), result)
-      and identical(self, Graph { ..old self, heap: @heap, pacer: @pacer })
-  } else {
-    identical(self, old self)
-  }
-
-  targets = @targets_of(pointings)
-  plan = loop_search.plan(@heap.pages, targets) else fail :loop
-  pointed = @heap.point(targets, plan)
-  proof planned_wiring.what_is_in_order_has_no_loop(@heap.pages, old @heap.pages, targets.moves)
-  @pacer.note_reads(pointed.tiers_read)
-  pointed.switches
-}
-
-fn Graph.refuse_foreign(self, owner: GraphId) fails Problem {
-  if owner != @id { fail :foreign }
-}
-
-fn Graph.cell_of(self, signal: Signal) -> Cell fails Problem {
-  @refuse_foreign(signal.graph)
-  if not @heap.has_handle(signal.handle()) { fail :released }
-  signal.cell
-}
-
-// This is on the path of every update, so unlike `cell_of` it has no code for extra holds.
-fn Graph.settable_cell_of(self, source: Source) -> Cell fails Problem {
-  @refuse_foreign(source.signal.graph)
-  if not @heap.has_original_handle(source.signal.handle()) { fail :released }
-  cell = source.signal.cell
-  if not @heap.can_be_set(cell) { fail :ended }
-  cell
-}
-
-// A signal that held the whole handle would take three words instead of two.
-fn Signal.of(graph: GraphId, handle: Handle) -> Signal {
-  Signal { graph, cell: handle.cell, serial: handle.serial }
-}
-
-fn Signal.handle(self) -> Handle { Handle { cell: @cell, serial: @serial } }
-
-// Whether it's the handle that its signal was made with, and not an answer from `followed`.
-fn Signal.is_original(self) -> Bool { @handle().is_original() }
-
-// The id and the number share a word, since larger frames made updates up to a tenth slower.
-fn Display.of(graph: GraphId, number: DisplayNumber) -> Display {
-  claim if number < 1 << display_number_bits {
-    result.graph() == graph and result.number() == number
-  }
-
-  Display { bits: (u64(graph) << display_number_bits) | number }
-}
-
-fn Display.graph(self) -> GraphId { u16(@bits >> display_number_bits) }
-
-fn Display.number(self) -> DisplayNumber { @bits % (u64(1) << display_number_bits) }
