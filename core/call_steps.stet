@@ -1,39 +1,50 @@
 // The steps that a graph's calls share, between checking their handles and returning.
 part of graph
 
+// Lists that mean nothing between calls, and are kept so that calls needn't allocate.
+data Scratch {
+  // Those of a new formula's inputs, or of the sources that an update sets.
+  cells: List<Cell> = [],
+  input_values: List<Int> = [],
+  // What the sources' values were before the update.
+  previous_values: List<Int> = [],
+}
+
 // Puts the signals' cells and values in the scratch space.
-inline fn Graph.look_up(edit self, signals: [Signal]) fails Problem {
-  claim identical(self, Graph { ..old self, cells: @cells, values: @values })
+inline fn Graph.look_up_inputs(edit self, signals: [Signal]) fails Problem {
+  claim identical(self, Graph { ..old self, scratch: @scratch })
   claim fails == any signal in signals { not @holds(signal) }
   claim if succeeds {
-    @cells == cells_of(signals) and @values == @values_of(signals)
+    @scratch.cells == cells_of(signals) and @scratch.input_values == @values_of(signals)
   }
 
-  @cells.clear()
-  @values.clear()
+  @scratch.cells.clear()
+  @scratch.input_values.clear()
   for position, signal in signals {
-    invariant @cells.size == position
-      and every i in 0..position { @holds(signals[i]) and @cells[i] == signals[i].cell }
-    invariant @values.size == position
-      and every i in 0..position { @values[i] == @value_of(signals[i]) }
+    invariant @scratch.cells.size == position
+      and every i in 0..position { @holds(signals[i]) and @scratch.cells[i] == signals[i].cell }
+    invariant @scratch.input_values.size == position
+      and every i in 0..position { @scratch.input_values[i] == @value_of(signals[i]) }
 
     cell = @cell_of(signal)
-    @cells.push(cell)
-    @values.push(@heap.values[cell])
+    @scratch.cells.push(cell)
+    @scratch.input_values.push(@heap.values[cell])
   }
 }
 
 // Puts the sources' cells in the scratch space.
 inline fn Graph.look_up_sources(edit self, changes: [(Source, Int)]) fails Problem {
-  claim identical(self, Graph { ..old self, cells: @cells })
+  claim identical(self, Graph { ..old self, scratch: @scratch })
   claim succeeds == @can_set_all(changes) and not (fails :loop)
-  claim if succeeds { @cells == changes.map(change => change.0.signal.cell) }
+  claim if succeeds {
+    @scratch.cells == changes.map(change => change.0.signal.cell)
+  }
 
-  @cells.clear()
+  @scratch.cells.clear()
   for position, (source, _) in changes {
-    invariant @cells.size == position
+    invariant @scratch.cells.size == position
 
-    @cells.push(@settable_cell_of(source))
+    @scratch.cells.push(@settable_cell_of(source))
   }
 }
 
@@ -73,7 +84,7 @@ fn Graph.rewire(edit self, pointings: [(Switch, Signal)]) -> List<Cell> fails Pr
 }
 
 // Gives each source's cell its new value, and returns the cells that changed, with no repeats.
-inline fn store(
+inline fn store_changes(
   changes: [(Source, Int)],
   cells: [Cell],
   edit values: [Int],

@@ -50,9 +50,7 @@ pub type Graph {
   heap: SignalHeap = SignalHeap(),
   updater: Updater = Updater(),
   frozen_switches: FrozenSwitches = FrozenSwitches(),
-  // Scratch space, which is kept so that calls needn't allocate.
-  cells: List<Cell> = [],
-  values: List<Int> = [],
+  scratch: Scratch = Scratch {},
   runs: Runs<Frame> = Runs(),
   pub readonly report: Report = Report {},
 }
@@ -145,9 +143,9 @@ pub fn Graph.formula(edit self, inputs: [Signal], take calculate: fn([Int]) -> I
     gives(rule, 0, (old self).values_of(inputs), @value_of(result))
   }
 
-  @look_up(inputs)
-  initial = calculate(@values)
-  handle = @heap.add_formula(:stateless(calculate), @cells, initial)
+  @look_up_inputs(inputs)
+  initial = calculate(@scratch.input_values)
+  handle = @heap.add_formula(:stateless(calculate), @scratch.cells, initial)
   spec placed = @heap
   @collect_if_due()
   signal = Signal.of(@id, handle)
@@ -172,8 +170,8 @@ pub fn Graph.fold(
     @holds(result) and @value_of(result) == initial and not (old self).holds(result)
   }
 
-  @look_up(inputs)
-  handle = @heap.add_formula(:fold(step), @cells, initial)
+  @look_up_inputs(inputs)
+  handle = @heap.add_formula(:fold(step), @scratch.cells, initial)
   spec placed = @heap
   @collect_if_due()
   signal = Signal.of(@id, handle)
@@ -260,7 +258,7 @@ pub fn Graph.set_together(edit self, changes: [(Source, Int)]) -> List<Frame> fa
 
   @look_up_sources(changes)
   before: ProofOnly<List<Int>> = proof_only(@heap.values)
-  changed = store(changes, @cells, edit @heap.values, edit @values)
+  changed = store_changes(changes, @scratch.cells, edit @heap.values, edit @scratch.previous_values)
   @update(changed, [], before)
 }
 
@@ -298,7 +296,7 @@ pub fn Graph.set_and_point(
   pointed = @rewire(pointings)
   spec rewired = self
   before: ProofOnly<List<Int>> = proof_only(@heap.values)
-  changed = store(changes, @cells, edit @heap.values, edit @values)
+  changed = store_changes(changes, @scratch.cells, edit @heap.values, edit @scratch.previous_values)
   frames = @update(changed, pointed, before)
   proof pointing_and_updating_add_up(self, rewired, old self, changes, pointings, pointed)
   frames

@@ -65,7 +65,7 @@ pub spec fn Graph.value_on(self, display: Display) -> Int {
 
 // Only the scratch space differs.
 pub spec fn Graph.is_unchanged(self, before: Graph) -> Bool {
-  identical(self, Graph { ..before, cells: @cells, values: @values })
+  identical(self, Graph { ..before, scratch: @scratch })
 }
 
 pub spec fn Graph.revives_nothing(self, before: Graph) -> Bool {
