@@ -1,15 +1,11 @@
 // The holds on a page's cells, apart from the original one that each signal is made with. A cell
 // can have any number of them, each with its own serial.
 import ./cells { Lane, Lanes, has_lane, only }
-import ./crowd { Crowd }
+import ./crowds { Crowds }
 import ./page_handles { Serial, first_extra_serial }
 
-// `lanes` are those that have a crowd, and `next` is above all their serials.
-data Ledger {
-  lanes: Lanes = 0,
-  crowds: Map<Lane, Crowd<Serial>> = Map(),
-  next: Serial = first_extra_serial,
-}
+// `next` is above all of the serials.
+data Ledger { serials: Crowds<Serial> = Crowds(), next: Serial = first_extra_serial }
 
 // Most pages have none, and larger pages make updates slower, so they're kept out of line.
 pub type ExtraHolds { ledger: Box<Ledger>? = none }
@@ -31,7 +27,7 @@ pub fn ExtraHolds.new() -> ExtraHolds { ExtraHolds {} }
 
 // The lanes that have a hold.
 pub fn ExtraHolds.lanes(self) -> Lanes {
-  if @ledger is some(ledger) { ledger.value.lanes } else { 0 }
+  if @ledger is some(ledger) { ledger.value.serials.lanes } else { 0 }
 }
 
 spec fn ExtraHolds.next(self) -> Serial {
@@ -39,13 +35,11 @@ spec fn ExtraHolds.next(self) -> Serial {
 }
 
 spec fn ExtraHolds.count(self, lane: Lane) -> Int {
-  ledger = @ledger else return 0
-  if ledger.value.crowds.get(lane) is some(crowd) { crowd.members.size } else { 0 }
+  if @ledger is some(ledger) { ledger.value.serials.count(lane) } else { 0 }
 }
 
 pub fn ExtraHolds.has(self, lane: Lane, serial: Serial) -> Bool {
-  ledger = @ledger else return false
-  ledger.value.crowds.get(lane) is some(crowd) and crowd.members.has(serial)
+  @ledger is some(ledger) and ledger.value.serials.has(lane, serial)
 }
 
 // A page forgets the holds that have been removed, so `lowest` has to be above their serials.
@@ -63,8 +57,7 @@ pub fn ExtraHolds.add(edit self, lane: Lane, lowest: Serial) -> Serial {
   edit ledger = box.value
   serial = max(ledger.next, lowest)
   ledger.next = serial + 1
-  ledger.crowds.get_or_insert(lane, Crowd()).add(serial)
-  ledger.lanes |= only(lane)
+  ledger.serials.add(lane, serial)
   serial
 }
 
@@ -79,15 +72,8 @@ pub fn ExtraHolds.remove(edit self, lane: Lane, serial: Serial) -> Bool {
   }
 
   if not @has(lane, serial) { return false }
-  edit box = @ledger else panic("the hold was just found")
-  edit ledger = box.value
-  edit crowd = ledger.crowds[lane]
-  crowd.remove(serial)
-  if crowd.members.is_empty() {
-    ledger.crowds.swap_remove(lane)
-    ledger.lanes &= ~only(lane)
-    if ledger.lanes == 0 { @ledger = none }
-  }
-
+  edit ledger = @ledger else panic("the hold was just found")
+  ledger.value.serials.remove(lane, serial)
+  if ledger.value.serials.lanes == 0 { @ledger = none }
   true
 }

@@ -1,18 +1,15 @@
 // The switches that follow each cell of a page. Unlike a page's other subscribers, one of these can
 // leave at any time, and mustn't have to search a clock's whole audience to do it.
 import ./cells { Cell, Lane, Lanes, has_lane, is_marked, lane_of, lanes_in, only, page_of }
-import ./crowd { Crowd }
+import ./crowds { Crowds }
 
-// `lanes` are those that have a crowd. Most pages have none, so the map is kept out of line.
-pub type Followers { lanes: Lanes = 0, crowds: Box<Map<Lane, Crowd<Cell>>>? = none }
-  claim every lane: Lane {
-    if @crowds is some(crowds) and crowds.value.has(lane) { has_lane(@lanes, lane) }
-  }
+// Most pages have none, so they're kept out of line.
+pub type Followers { crowds: Box<Crowds<Cell>>? = none }
 
 pub spec fn Followers.has(self, lane: Lane, switch: Cell) -> Bool {
   opaque
 
-  @crowds is some(crowds) and crowds.value.get(lane) is some(crowd) and crowd.members.has(switch)
+  @crowds is some(crowds) and crowds.value.has(lane, switch)
 }
 
 pub spec fn Followers.has_among(self, lanes: Lanes, switch: Cell) -> Bool {
@@ -27,10 +24,15 @@ pub fn Followers.new() -> Followers {
   Followers {}
 }
 
+// The lanes that have a follower.
+inline fn Followers.lanes(self) -> Lanes {
+  if @crowds is some(crowds) { crowds.value.lanes } else { 0 }
+}
+
 pub inline fn Followers.has_any(self, lanes: Lanes) -> Bool {
   claim result or every switch: Cell { not @has_among(lanes, switch) }
 
-  lanes & @lanes != 0
+  lanes & @lanes() != 0
 }
 
 // The switches that follow any of the lanes.
@@ -39,7 +41,7 @@ pub fn Followers.of(self, lanes: Lanes) -> List<Cell> {
 
   var switches = List<Cell>()
   crowds = @crowds else return switches
-  for lane in lanes_in(lanes & @lanes) {
+  for lane in lanes_in(lanes & crowds.value.lanes) {
     invariant every each: Lane {
       if _rest.has(each) { has_lane(lanes, each) }
     }
@@ -50,7 +52,7 @@ pub fn Followers.of(self, lanes: Lanes) -> List<Cell> {
       }
     }
 
-    push_all(edit switches, crowds.value[lane].members)
+    push_all(edit switches, crowds.value.members(lane))
   }
 
   switches
@@ -69,10 +71,9 @@ pub fn Followers.add(edit self, lane: Lane, switch: Cell) {
     }
   }
 
-  if @crowds is none { @crowds = Box.of(Map<Lane, Crowd<Cell>>()) }
+  if @crowds is none { @crowds = Box.of(Crowds<Cell>()) }
   edit crowds = @crowds else panic("it was just made")
-  crowds.value.get_or_insert(lane, Crowd()).add(switch)
-  @lanes |= only(lane)
+  crowds.value.add(lane, switch)
 }
 
 // This does nothing if the switch isn't there.
@@ -84,13 +85,8 @@ pub fn Followers.remove(edit self, lane: Lane, switch: Cell) {
   }
 
   edit crowds = @crowds else return
-  edit crowd = crowds.value.get(lane) else return
-  crowd.remove(switch)
-  if crowd.members.is_empty() {
-    crowds.value.swap_remove(lane)
-    @lanes &= ~only(lane)
-    if @lanes == 0 { @crowds = none }
-  }
+  crowds.value.remove(lane, switch)
+  if crowds.value.lanes == 0 { @crowds = none }
 }
 
 // Forgets the inputs and the switches that aren't live. `live` has the lanes of every page.
@@ -102,7 +98,7 @@ pub inline fn Followers.retain(edit self, inputs: Lanes, live: [Lanes]) {
     }
   }
 
-  for lane in lanes_in(@lanes) {
+  for lane in lanes_in(@lanes()) {
     invariant every each: Lane {
       every switch: Cell {
         @has(each, switch)
