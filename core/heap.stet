@@ -130,7 +130,7 @@ internal fn SignalHeap.add_formula(
   claim @has_added(old self, result, value)
   claim is_formula(@pages, result.cell, rule, inputs)
 
-  @make_signal(@place_formula(rule, inputs, value))
+  @make_signal(@place_formula(rule, inputs, value, :fixed))
 }
 
 // A cell can have one display. Any other gets a cell of its own, which repeats the signal's value.
@@ -142,7 +142,7 @@ internal fn SignalHeap.add_display(edit self, signal: Cell) -> DisplayNumber {
     and (cell == signal or is_formula(@pages, cell, :repeat, [signal]))
 
   if not has_lane(@pages[page_of(signal)].shown, lane_of(signal)) { return @show(signal) }
-  @show(@place_formula(:repeat, [signal], @values[signal]))
+  @show(@place_formula(:repeat, [signal], @values[signal], :fixed))
 }
 
 inline fn SignalHeap.show(edit self, cell: Cell) -> DisplayNumber {
@@ -241,13 +241,26 @@ fn finish_census(edit all: [Pool], pages: [Page]) {
   }
 }
 
-fn SignalHeap.place_formula(edit self, take rule: Rule, inputs: [Cell], value: Int) -> Cell {
+// A switch is tied to its input so that it can be pointed elsewhere, which differs in two ways. It
+// joins the input's followers, since a subscriber can't leave until a collection. And it has a tier
+// from the start, since its page's rank won't do once it follows something deeper.
+type Tie = fixed | movable
+
+inline fn SignalHeap.place_formula(
+  edit self,
+  take rule: Rule,
+  inputs: [Cell],
+  value: Int,
+  tie: Tie,
+) -> Cell {
   proved require @is_sound(), every input in inputs { is_in_use(@pages, input) }
+  proved require tie is :fixed or (rule is :repeat and inputs.size == 1)
   claim @extends(old self) and @value_in(result) == value and not is_shown(@pages, result)
-  claim is_formula(@pages, result, rule, inputs)
+  claim is_formula(@pages, result, rule, inputs) and not is_in_use(old @pages, result)
+  claim tie is :fixed or can_move(@pages, result)
 
   cell = @allocate(@prepare_pool(rule, inputs), value)
-  @connect(cell, rule, inputs)
+  @connect(cell, rule, inputs, tie)
   cell
 }
 
@@ -288,9 +301,10 @@ inline fn level_above(pages: [Page], inputs: [Cell]) -> Level {
   level
 }
 
-// Makes a cell a formula, and subscribes it to those of its inputs that can change.
-inline fn SignalHeap.connect(edit self, cell: Cell, take rule: Rule, inputs: [Cell]) {
+// Makes a cell a formula, and ties it to those of its inputs that can change.
+inline fn SignalHeap.connect(edit self, cell: Cell, take rule: Rule, inputs: [Cell], tie: Tie) {
   proved require @is_sound(), is_blank(@pages, cell)
+  proved require tie is :fixed or (rule is :repeat and inputs.size == 1)
   proved require @pages[page_of(cell)].formulas.shape().fits(rule, inputs.size)
   proved require every input in inputs {
     is_in_use(@pages, input)
@@ -301,13 +315,18 @@ inline fn SignalHeap.connect(edit self, cell: Cell, take rule: Rule, inputs: [Ce
   claim @is_sound() and @keeps_handles(old self) and @keeps_displays(old self)
   claim @keeps_cells_but(old self, cell) and @values == old @values
   claim is_formula(@pages, cell, rule, inputs) and not is_shown(@pages, cell)
+  claim tie is :fixed or can_move(@pages, cell)
 
   (number, lane) = (page_of(cell), lane_of(cell))
   @pages[number].formulas.add(lane, rule, inputs, @pages[number].active)
   @pages[number].active |= only(lane)
-  subscribe(edit @pages, cell, inputs)
+  match tie {
+    :fixed => subscribe(edit @pages, cell, inputs)
+    :movable => join_followers(edit @pages, cell, inputs[0])
+  }
+
   tier = highest_tier(@pages, inputs)
-  if tier > 0 { @pages[number].tiers.set(lane, tier + 1) }
+  if tier > 0 or tie is :movable { @pages[number].tiers.set(lane, tier + 1) }
   @words += inputs.size
   prove every other: Cell { other == cell or behaves_alike(@pages, old @pages, other) }
   prove every formula: Cell {
@@ -316,6 +335,20 @@ inline fn SignalHeap.connect(edit self, cell: Cell, take rule: Rule, inputs: [Ce
         == (reads(old @pages, formula, input) or (formula == cell and inputs.has(input)))
     }
   }
+
+  prove every formula: Cell {
+    every input: Cell {
+      is_new = formula == cell and inputs.has(input) and is_active(old @pages, input)
+      feeds(@pages, input, formula) == (feeds(old @pages, input, formula) or is_new)
+        and has_subscriber(@pages, input, formula)
+          == (has_subscriber(old @pages, input, formula) or (is_new and tie is :fixed))
+    }
+  }
+
+  prove every input: Cell { not feeds(old @pages, input, cell) }
+  prove wiring.inputs_come_first(@pages)
+  prove wiring.switches_can_move(@pages)
+  prove is_wired(@pages)
 }
 
 inline fn subscribe(edit pages: [Page], cell: Cell, inputs: [Cell]) {

@@ -65,6 +65,17 @@ fn redirect(edit pages: [Page], switch: Cell, target: Cell) -> Bool {
   true
 }
 
+// Makes the target the input of a switch that has left its last one's followers.
+fn follow(edit pages: [Page], switch: Cell, target: Cell) {
+  proved require page_of(switch) < pages.size
+  proved require pages[page_of(switch)].formulas.shape().fits(:repeat, 1)
+  claim has_followed(pages, old pages, switch, target)
+
+  edit own = pages[page_of(switch)]
+  own.formulas.add(lane_of(switch), :repeat, [target], own.active & ~only(lane_of(switch)))
+  join_followers(edit pages, switch, target)
+}
+
 // Whether the switches have their new inputs, and `pointed` has those that had other ones before.
 pub spec fn SignalHeap.has_pointed(
   self,
@@ -98,6 +109,28 @@ spec fn is_being_rewired(pages: [Page], before: [Page]) -> Bool {
 
 spec fn has_redirected(pages: [Page], before: [Page], moves: [Move]) -> Bool {
   is_being_rewired(pages, before) and is_rewired(pages, before, moves)
+}
+
+spec fn has_followed(pages: [Page], before: [Page], switch: Cell, target: Cell) -> Bool {
+  differs_only_in_inputs(pages, before)
+    and page_of(switch) < pages.size
+    and pages[page_of(switch)].formulas.inputs_in(lane_of(switch)) == [target]
+    and pages[page_of(switch)].formulas.rule_in(lane_of(switch)) is some(:repeat)
+    and (every other: Cell { other == switch or behaves_alike(pages, before, other) })
+    and every formula: Cell {
+      every input: Cell {
+        feeds(pages, input, formula)
+          == (feeds(before, input, formula)
+            or (formula == switch and input == target and is_active(before, input)))
+      }
+    }
+}
+
+spec fn differs_only_in_inputs(pages: [Page], before: [Page]) -> Bool {
+  pages.size == before.size and every number, page in pages {
+    identical(page, Page { ..before[number], formulas: page.formulas, followers: page.followers })
+      and identical(page.formulas.shape(), before[number].formulas.shape())
+  }
 }
 
 proof fn pointing_keeps_the_wiring(
