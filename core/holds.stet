@@ -51,36 +51,52 @@ internal fn SignalHeap.release(edit self, handle: Handle) -> Bool {
 
   claim every other: Handle { other == handle or @keeps_handle(old self, other) }
 
-  if @has_original_handle(handle) {
-    @end_source(handle.cell)
-    @lock_switch(handle.cell)
-  }
-
-  @remove_hold(handle)
+  if handle.is_original() { @release_original(handle) } else { @release_extra(handle) }
 }
 
-// Returns false if it had already been removed.
-inline fn SignalHeap.remove_hold(edit self, handle: Handle) -> Bool {
-  proved require @is_sound()
-  proved require not (@has_original_handle(handle) and is_unlocked(@pages, handle.cell))
-  claim result == (old self).has_handle(handle)
-  claim if result {
-    @has_expired(handle) and @differs_only_in_holds(old self)
-  } else {
-    identical(self, old self)
-  }
-
-  claim every other: Handle { other == handle or @keeps_handle(old self, other) }
+inline fn SignalHeap.release_original(edit self, handle: Handle) -> Bool {
+  proved require @is_sound(), handle.is_original()
+  claim @has_released(old self, handle, result)
+  claim if result { @has_ended_or_locked(old self, handle.cell) }
 
   edit page = @pages.get(page_of(handle.cell)) else return false
-  lane = lane_of(handle.cell)
-  if handle.is_original() {
-    if not page.holds.remove(lane, handle.serial) { return false }
-  } else {
-    if not page.extra_holds.remove(lane, handle.serial) { return false }
-    @lowest_new_serial = max(@lowest_new_serial, handle.serial + 1)
+  if not page.holds.remove(lane_of(handle.cell), handle.serial) { return false }
+  @stop(handle.cell)
+  @note_less_use(handle.cell)
+  prove every other: Cell {
+    other == handle.cell or behaves_alike(@pages, old @pages, other)
   }
 
+  prove every cell: Cell { inputs_of(@pages, cell) == inputs_of(old @pages, cell) }
+  prove every formula: Cell {
+    every input: Cell {
+      reads(@pages, formula, input) == reads(old @pages, formula, input)
+    }
+  }
+
+  prove every formula: Cell {
+    every input: Cell {
+      feeds(@pages, input, formula) == feeds(old @pages, input, formula)
+        and has_subscriber(@pages, input, formula) == has_subscriber(old @pages, input, formula)
+    }
+  }
+
+  prove wiring.flags_agree(@pages)
+  prove wiring.inputs_come_first(@pages)
+  prove wiring.switches_can_move(@pages)
+  prove is_wired(@pages)
+  prove @is_sound()
+  true
+}
+
+inline fn SignalHeap.release_extra(edit self, handle: Handle) -> Bool {
+  proved require @is_sound(), not handle.is_original()
+  claim @has_released(old self, handle, result)
+  claim if result { @differs_only_in_holds(old self) }
+
+  edit page = @pages.get(page_of(handle.cell)) else return false
+  if not page.extra_holds.remove(lane_of(handle.cell), handle.serial) { return false }
+  @lowest_new_serial = max(@lowest_new_serial, handle.serial + 1)
   @note_less_use(handle.cell)
   true
 }
@@ -90,7 +106,7 @@ internal fn SignalHeap.end_source(edit self, cell: Cell) {
   proved require @is_sound()
   claim @has_ended(old self, cell) and @keeps_handles(old self)
 
-  if @can_be_set(cell) { @stop_origin(cell) }
+  if @can_be_set(cell) { @stop(cell) }
 }
 
 // This does nothing to any other signal.
@@ -98,7 +114,7 @@ internal fn SignalHeap.lock_switch(edit self, cell: Cell) {
   proved require @is_sound()
   claim @has_locked(old self, cell) and @keeps_handles(old self)
 
-  if @can_be_pointed(cell) { @stop_origin(cell) }
+  if @can_be_pointed(cell) { @stop(cell) }
 }
 
 // Returns false if the display had already been closed.
@@ -114,10 +130,12 @@ internal fn SignalHeap.close(edit self, display: DisplayNumber) -> Bool {
   true
 }
 
-inline fn SignalHeap.stop_origin(edit self, cell: Cell) {
+// Ends or locks the signal in a cell, if it's an origin.
+inline fn SignalHeap.stop(edit self, cell: Cell) {
   edit page = @pages[page_of(cell)]
-  others = ~only(lane_of(cell))
-  if page.formulas is :absent { page.active &= others } else { page.unlocked &= others }
+  edit origins = if page.formulas is :absent { page.active } else { page.unlocked }
+  if not has_lane(origins, lane_of(cell)) { return }
+  origins &= ~only(lane_of(cell))
   @may_have_garbage = true
 }
 
@@ -125,4 +143,11 @@ inline fn SignalHeap.stop_origin(edit self, cell: Cell) {
 // whether anything else still needs it, so it may be garbage unless it's held.
 inline fn SignalHeap.note_less_use(edit self, cell: Cell) {
   @may_have_garbage = @may_have_garbage or not @is_held(cell)
+}
+
+// Whether just this handle has expired, if it was found, and otherwise nothing has changed.
+spec fn SignalHeap.has_released(self, before: SignalHeap, handle: Handle, was_found: Bool) -> Bool {
+  was_found == before.has_handle(handle)
+    and (if was_found { @has_expired(handle) } else { identical(self, before) })
+    and every other: Handle { other == handle or @keeps_handle(before, other) }
 }
