@@ -24,15 +24,10 @@ pub fn Followers.new() -> Followers {
   Followers {}
 }
 
-// The lanes that have a follower.
-inline fn Followers.lanes(self) -> Lanes {
-  if @crowds is some(crowds) { crowds.value.lanes } else { 0 }
-}
-
 pub inline fn Followers.has_any(self, lanes: Lanes) -> Bool {
   claim result or every switch: Cell { not @has_among(lanes, switch) }
 
-  lanes & @lanes() != 0
+  @crowds is some(crowds) and lanes & crowds.value.lanes != 0
 }
 
 // The switches that follow any of the lanes.
@@ -98,7 +93,8 @@ pub inline fn Followers.retain(edit self, inputs: Lanes, live: [Lanes]) {
     }
   }
 
-  for lane in lanes_in(@lanes()) {
+  followed = if @crowds is some(crowds) { crowds.value.lanes } else { 0 }
+  for lane in lanes_in(followed) {
     invariant every each: Lane {
       every switch: Cell {
         @has(each, switch)
