@@ -112,6 +112,12 @@ pub spec fn is_marked(marks: [Lanes], cell: Cell) -> Bool {
   page_of(cell) < marks.size and has_lane(marks[page_of(cell)], lane_of(cell))
 }
 
+pub inline fn has_mark(marks: [Lanes], cell: Cell) -> Bool {
+  claim result == is_marked(marks, cell)
+
+  has_lane(marks[page_of(cell)], lane_of(cell))
+}
+
 pub inline fn mark(edit marks: [Lanes], group: Group) {
   claim every cell: Cell {
     is_marked(marks, cell) == (is_marked(old marks, cell) or group.has(cell))

@@ -6,7 +6,8 @@
 // change no longer needs its inputs.
 part sweeping
 
-import ./cells { Cell, Lane, Lanes, PageNumber, has_lane, is_marked, lanes_in, lane_of, page_of }
+import ./cells { Cell, Lane, Lanes, PageNumber, has_lane, lanes_in, lane_of, page_of }
+import ./cells { has_mark, is_marked }
 import ./frozen_switches { FrozenSwitches }
 import ./heap { Page, SignalHeap, birth }
 import ./report { Report }
@@ -144,7 +145,7 @@ inline fn credit_savings(edit pages: [Page], page: PageNumber, formulas: Lanes, 
 fn oldest_live_input(pages: [Page], page: PageNumber, lane: Lane, live: [Lanes]) -> Cell? {
   var oldest: Cell? = none
   pages[page].formulas.each_input(lane, input => {
-    if not has_lane(live[page_of(input)], lane_of(input)) { return }
+    if not has_mark(live, input) { return }
     if oldest is some(rival) and birth(pages, rival) <= birth(pages, input) { return }
     oldest = input
   })

@@ -1,6 +1,6 @@
 // The switches that follow each cell of a page. Unlike a page's other subscribers, one of these can
 // leave at any time, and mustn't have to search a clock's whole audience to do it.
-import ./cells { Cell, Lane, Lanes, has_lane, is_marked, lane_of, lanes_in, only, page_of }
+import ./cells { Cell, Lane, Lanes, has_lane, has_mark, is_marked, lanes_in, only }
 import ./crowds { Crowds }
 
 // Most pages have none, so they're kept out of line.
@@ -128,7 +128,6 @@ fn Followers.retain_lane(edit self, lane: Lane, is_input_live: Bool, live: [Lane
       }
     }
 
-    is_live = has_lane(live[page_of(switch)], lane_of(switch))
-    if not (is_input_live and is_live) { @remove(lane, switch) }
+    if not (is_input_live and has_mark(live, switch)) { @remove(lane, switch) }
   }
 }

@@ -1,3 +1,5 @@
+import ./cells { lane_of }
+
 type Small = Int where 0 <= it < 4
 type Step = add(Small, Small) | remove(Small, Small) | retain(Lanes, Lanes)
 

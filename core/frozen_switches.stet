@@ -5,6 +5,7 @@
 // collection removes a signal, one of its frozen switches stands in for it, and is then the target
 // of them all.
 import ./cells { Cell, Lanes, PageNumber, cell_at, has_lane, lane_of, lanes_in, only, page_of }
+import ./cells { has_mark }
 import ./heap { Page, SignalHeap, birth }
 import ./series { Series }
 
@@ -49,10 +50,10 @@ pub fn FrozenSwitches.note_collection(
 ) {
   var orphans = @retain(needed)
   for switch in switched {
-    (number, lane) = (page_of(switch), lane_of(switch))
-    if has_lane(needed[number] & ~changeable[number], lane)
-        and pages[number].formulas.repeated_input(lane) is some(target) {
-      if is_needed(needed, target) {
+    if has_mark(needed, switch)
+        and not has_mark(changeable, switch)
+        and pages[page_of(switch)].formulas.repeated_input(lane_of(switch)) is some(target) {
+      if has_mark(needed, target) {
         @add(switch, target)
       } else {
         orphans.push(Orphan { switch, target })
@@ -88,7 +89,7 @@ fn FrozenSwitches.retain(edit self, needed: [Lanes]) -> List<Orphan> {
 // The lanes whose targets aren't needed. It tests a page at a time where it can.
 fn FormerTargets.orphaned(self, needed: [Lanes]) -> Lanes {
   if @cells.only_number() is some(target) {
-    return if is_needed(needed, target) { 0 } else { @lanes }
+    return if has_mark(needed, target) { 0 } else { @lanes }
   }
 
   if @cells.start_of_run() is some(start) and lane_of(start) == 0 {
@@ -97,13 +98,11 @@ fn FormerTargets.orphaned(self, needed: [Lanes]) -> Lanes {
 
   var orphaned: Lanes = 0
   for lane in lanes_in(@lanes) {
-    if not is_needed(needed, @cells.get(lane)) { orphaned |= only(lane) }
+    if not has_mark(needed, @cells.get(lane)) { orphaned |= only(lane) }
   }
 
   orphaned
 }
-
-fn is_needed(needed: [Lanes], cell: Cell) -> Bool { has_lane(needed[page_of(cell)], lane_of(cell)) }
 
 // A signal's stand-in is the middle one by age. Switches tend to be released in order, so the
 // oldest or the newest might have to be replaced at every collection.

@@ -3,7 +3,7 @@
 // They follow the heap's order, so they take the pages in `order` a page at a time, and the
 // `switched` cells, which come after all others, one at a time.
 import ./cells { Cell, Lane, Lanes, PageNumber, cell_at, has_lane, is_marked, lane_of, page_of }
-import ./cells { mark_each, only }
+import ./cells { has_mark, mark_each, only }
 import ./heap { Page }
 import ./wiring { can_change, is_active, is_held, is_in_order, is_in_use, is_shown, is_wired }
 import ./wiring { comes_before, is_in_tier_order, is_origin, rank_of, reads, tier_of }
@@ -103,7 +103,7 @@ fn trace_switched_forward(pages: [Page], switched: [Cell], edit changeable: [Lan
     invariant every each: Cell { is_traced_by_rank(pages, changeable, each) }
     invariant every done in switched[..position] { is_traced_forward(pages, changeable, done) }
 
-    if not has_lane(changeable[page_of(cell)], lane_of(cell)) { continue }
+    if not has_mark(changeable, cell) { continue }
     spec before = changeable
     prove is_marked(before, cell) and can_change(pages, cell)
     mark_readers(pages[page_of(cell)], only(lane_of(cell)), edit changeable)
@@ -252,7 +252,7 @@ inline fn trace_cell_backward(
 
   (number, lane) = (page_of(cell), lane_of(cell))
   needed[number] |= roots_in(pages[number], changeable[number]) & only(lane)
-  if has_lane(needed[number] & changeable[number], lane) {
+  if has_mark(needed, cell) and has_mark(changeable, cell) {
     pages[number].formulas.mark_inputs(only(lane), edit needed)
   }
 }
