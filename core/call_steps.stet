@@ -1,4 +1,4 @@
-// The steps that a graph's calls share, between checking their handles and returning.
+// The steps that a graph's calls are made of.
 part of graph
 
 // Lists that mean nothing between calls, and are kept so that calls needn't allocate.

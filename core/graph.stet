@@ -54,7 +54,7 @@ pub type Graph {
   runs: Runs<Frame> = Runs(),
   pub readonly report: Report = Report {},
 }
-  // Among other things, a formula's inputs are still in the heap, and come before it.
+  // Among other things, a formula's inputs are still in the heap, and the active ones come first.
   claim @heap.is_sound()
   claim @updater.is_idle()
 

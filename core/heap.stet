@@ -346,7 +346,7 @@ inline fn SignalHeap.connect(edit self, cell: Cell, take rule: Rule, inputs: [Ce
   }
 
   prove every input: Cell { not feeds(old @pages, input, cell) }
-  prove wiring.inputs_come_first(@pages)
+  prove wiring.active_inputs_come_first(@pages)
   prove wiring.switches_can_move(@pages)
   prove is_wired(@pages)
 }

@@ -82,7 +82,7 @@ inline fn SignalHeap.release_original(edit self, handle: Handle) -> Bool {
   }
 
   prove wiring.flags_agree(@pages)
-  prove wiring.inputs_come_first(@pages)
+  prove wiring.active_inputs_come_first(@pages)
   prove wiring.switches_can_move(@pages)
   prove is_wired(@pages)
   prove @is_sound()

@@ -2,7 +2,7 @@
 import ./cells { Cell }
 import ./heap { Page }
 import ./targets { Move, target_of }
-import ./wiring { can_fire, inputs_come_first, inputs_of, reads, rule_of, settles_before }
+import ./wiring { can_fire, active_inputs_come_first, inputs_of, reads, rule_of, settles_before }
 import ./wiring { is_active, is_constant, is_in_use, is_unlocked }
 
 pub spec fn are_allowed(pages: [Page], moves: [Move]) -> Bool {
@@ -113,7 +113,7 @@ pub proof fn reaching_is_depending(
 }
 
 pub proof fn what_is_in_order_has_no_loop(pages: [Page], before: [Page], moves: [Move]) {
-  require inputs_come_first(pages), is_rewired(pages, before, moves)
+  require active_inputs_come_first(pages), is_rewired(pages, before, moves)
   claim not would_loop(before, moves)
 
   prove every cell: Cell {
@@ -131,7 +131,7 @@ proof fn inputs_lead_backward(
   base: Cell,
   steps: Int,
 ) {
-  require inputs_come_first(pages), is_rewired(pages, before, moves)
+  require active_inputs_come_first(pages), is_rewired(pages, before, moves)
   decreases max(steps, 0)
   claim if would_reach(before, moves, cell, base, steps) {
     is_active(pages, cell) and settles_before(pages, base, cell)

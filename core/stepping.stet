@@ -124,7 +124,7 @@ proof fn a_turn_keeps_it_under_way(
   values: [Int],
   agenda: Agenda,
 ) {
-  require inputs_come_first(pages),
+  require active_inputs_come_first(pages),
     is_under_way(pages, pointed, earlier_values, before, earlier_agenda)
   require earlier_agenda.can_give(group, pages)
   require changed.page == group.page, group.has_changes(changed.lanes, values, earlier_values)

@@ -3,6 +3,7 @@
 part of graph
 
 // Calls that add a signal or a display are left out, since the runs may put it in different cells.
+// So is `followed`, since only the collected run may answer with a stand-in.
 type Call =
   | set(Source, Int)
   | set_together(List<(Source, Int)>)

@@ -10,7 +10,7 @@ import ./agenda { Agenda }
 import ./report { Report }
 import ./rules { gives }
 import ./wiring { can_fire, inputs_of, is_active, is_shown, rank_of, reads, rule_of }
-import ./wiring { comes_before, inputs_come_first, is_unlocked, is_wired, repeats, tier_of }
+import ./wiring { comes_before, active_inputs_come_first, is_unlocked, is_wired, repeats, tier_of }
 
 // The space that updates work in, which is kept so that they needn't allocate.
 pub type Updater {

@@ -149,7 +149,7 @@ pub spec fn has_no_repeats(numbers: [PageNumber]) -> Bool {
 pub spec fn is_wired(pages: [Page]) -> Bool {
   pages.size <= max_pages
     and flags_agree(pages)
-    and inputs_come_first(pages)
+    and active_inputs_come_first(pages)
     and subscriptions_match_inputs(pages)
     and switches_can_move(pages)
 }
@@ -165,7 +165,8 @@ pub spec fn flags_agree(pages: [Page]) -> Bool {
   }
 }
 
-pub spec fn inputs_come_first(pages: [Page]) -> Bool {
+// Every input is still in the heap, too. One that isn't active never changes, and can be anywhere.
+pub spec fn active_inputs_come_first(pages: [Page]) -> Bool {
   every formula: Cell {
     every input: Cell {
       if reads(pages, formula, input) {
