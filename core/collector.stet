@@ -137,7 +137,7 @@ inline fn credit_savings(edit pages: [Page], page: PageNumber, formulas: Lanes, 
 
   for lane in lanes_in(formulas) {
     if oldest_live_input(pages, page, lane, live) is some(input) {
-      pages[page_of(input)].savings.add(lane_of(input), 1)
+      pages[page_of(input)].savings.count_formula(lane_of(input))
     }
   }
 }

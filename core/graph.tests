@@ -3,6 +3,7 @@
 import ./heap { overhead_of }
 import ./page_handles { nearly_worn_out, wear_out }
 import ./pools { deep_level }
+import ./savings { fill_up }
 
 fn plus(inputs: [Int], amount: Int) -> Int { inputs[0] + amount }
 
@@ -30,7 +31,7 @@ test "a page's list of audiences is dropped once its signals have finished" {
 test "the savings stop growing instead of overflowing" {
   var graph = Graph()
   clock = graph.source(0)
-  graph.heap.pages[0].savings.add(0, u32.max_value())
+  fill_up(edit graph.heap.pages[0].savings, 0)
   graph.release(graph.formula([clock.signal], plus(_, 1)))
   graph.collect()
   _ = graph.set(clock, 1)

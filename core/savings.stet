@@ -13,10 +13,10 @@ pub fn Savings.new() -> Savings { Savings {} }
 pub inline fn Savings.is_empty(self) -> Bool { @tally is none }
 
 // A count is only used as a lower bound, so it can stop at the most that a word holds.
-pub fn Savings.add(edit self, lane: Lane, count: u32) {
+pub fn Savings.count_formula(edit self, lane: Lane) {
   if @tally is none { @tally = Box.of(Tally {}) }
   edit tally = @tally else panic("it was just made")
-  tally.value.counts[lane] = tally.value.counts[lane].saturating_add(count)
+  tally.value.counts[lane] = tally.value.counts[lane].saturating_add(1)
   tally.value.lanes |= only(lane)
 }
 
