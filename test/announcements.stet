@@ -1,20 +1,16 @@
 // A board makes a million announcements. The last 100,000 have to take about as much time as the
 // second 100,000, and leave about as much memory in use.
 import livesignals { Graph, Signal, Source, Switch }
-import runtime
 import tasks
+import ./support/formulas { difference }
+import ./support/meter { memory_used, metered }
+import ./support/verify { verify }
 
 const announcements_per_round = 1000
 const rounds_per_shift = 100_000 / announcements_per_round
 const shift_count = 10
 
 data Pier { graph: Graph, clock: Source, board: Switch, notice: Signal }
-
-fn difference(inputs: [Int]) -> Int { inputs[0] - inputs[1] }
-
-fn verify(holds: Bool, what: Str) {
-  if not holds { panic("it isn't true that {what}") }
-}
 
 fn Pier.new() -> Pier {
   var graph = Graph()
@@ -41,13 +37,6 @@ fn Pier.run_round(edit self) -> Duration {
 
 fn Pier.run_shifts(edit self, count: Int) {
   for _ in 0..count * rounds_per_shift { _ = @run_round() }
-}
-
-// The runtime counts a task's memory only if the task has a limit.
-const memory_limit = 256 << 20
-
-fn memory_used() -> Int {
-  memory_limit - (runtime.read(:memory_left) else panic("the task has a memory limit"))
 }
 
 fn compare_memory() {
@@ -78,6 +67,6 @@ fn compare_times() {
 }
 
 fn main() {
-  tasks.isolated(limits: tasks.Limits { memory: memory_limit }, () => compare_memory())
+  tasks.isolated(limits: metered, () => compare_memory())
   compare_times()
 }

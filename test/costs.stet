@@ -1,26 +1,11 @@
 // Runs large graphs, each of which has to take about the time or the memory of a plainer one.
 import livesignals { Graph, Signal, Source, Switch }
-import runtime
 import tasks
+import ./support/formulas { difference, sum, sum_plus_one }
+import ./support/meter { memory_used, metered }
+import ./support/verify { verify }
 
 const million = 1_000_000
-
-fn sum(inputs: [Int]) -> Int { inputs.sum() }
-
-fn plus_one(inputs: [Int]) -> Int { inputs[0] + 1 }
-
-fn difference(inputs: [Int]) -> Int { inputs[0] - inputs[1] }
-
-fn verify(holds: Bool, what: Str) {
-  if not holds { panic("it isn't true that {what}") }
-}
-
-// The runtime counts a task's memory only if the task has a limit.
-const memory_limit = 512 << 20
-
-fn memory_used() -> Int {
-  memory_limit - (runtime.read(:memory_left) else panic("the task has a memory limit"))
-}
 
 fn verify_about_as_much(bytes: Int, expected: Int, what: Str) {
   Console.print("{bytes.with_commas()} bytes with {what}, and {expected.with_commas()} without")
@@ -82,7 +67,7 @@ fn Till.new(is_frozen: Bool) -> Till {
 
 fn Till.add_one(edit self) {
   next = if @is_frozen {
-    @graph.formula([@total], plus_one)
+    @graph.formula([@total], sum_plus_one)
   } else {
     @graph.constant(@graph.value(@total) + 1)
   }
@@ -137,7 +122,7 @@ fn memory_of_survivors(is_frozen: Bool) -> Int {
 fn a_formula_for_each_source() {
   var graph = Graph(:manual)
   sources = List.filled_by(million, _ => graph.source(0))
-  formulas = sources.map(source => graph.formula([source.signal], plus_one))
+  formulas = sources.map(source => graph.formula([source.signal], sum_plus_one))
   before = memory_used()
   for formula in formulas { graph.release(formula) }
   graph.collect()
@@ -177,7 +162,7 @@ fn nothing_to_collect() {
   var graph = Graph()
   clock = graph.source(0)
   (first, second) = (graph.switch(clock.signal), graph.switch(clock.signal))
-  for _ in 0..million { _ = graph.formula([first.signal], plus_one) }
+  for _ in 0..million { _ = graph.formula([first.signal], sum_plus_one) }
   graph.collect()
   for minute in 1..=200 {
     graph.release(graph.followed(second))
@@ -190,7 +175,7 @@ fn nothing_to_collect() {
 fn main() {
   boards_with_a_sum()
   nothing_to_collect()
-  tasks.isolated(limits: tasks.Limits { memory: memory_limit }, () => {
+  tasks.isolated(limits: metered, () => {
     a_frozen_total()
     verify_about_as_much(memory_of_survivors(true), memory_of_survivors(false), "frozen totals")
     a_formula_for_each_source()

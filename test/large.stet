@@ -1,21 +1,17 @@
 // Runs graphs of a million formulas, which would overflow the stack if any trace were recursive,
 // and would hardly finish if an update or a collection took quadratic time.
 import livesignals { Frame, Graph, Signal }
+import ./support/formulas { sum_plus_one }
+import ./support/verify { verify }
 
 const size = 1_000_000
-
-fn plus_one(inputs: [Int]) -> Int { inputs.sum() + 1 }
-
-fn verify(holds: Bool, what: Str) {
-  if not holds { panic("it isn't true that {what}") }
-}
 
 fn deep() {
   var graph = Graph()
   clock = graph.source(0)
-  var last = graph.formula([clock.signal], plus_one)
+  var last = graph.formula([clock.signal], sum_plus_one)
   for _ in 1..size {
-    next = graph.formula([last], plus_one)
+    next = graph.formula([last], sum_plus_one)
     graph.release(last)
     last = next
   }
@@ -32,8 +28,8 @@ fn deep() {
 fn wide() {
   var graph = Graph()
   clock = graph.source(0)
-  formulas = List.filled_by(size, _ => graph.formula([clock.signal], plus_one))
-  total = graph.formula(formulas, plus_one)
+  formulas = List.filled_by(size, _ => graph.formula([clock.signal], sum_plus_one))
+  total = graph.formula(formulas, sum_plus_one)
   for formula in formulas { graph.release(formula) }
   graph.collect()
   _ = graph.set(clock, 1)
@@ -48,7 +44,7 @@ fn wide() {
 
 fn chain_on(edit graph: Graph, start: Signal) -> Signal {
   var last = start
-  for _ in 0..size / 2 { last = graph.formula([last], plus_one) }
+  for _ in 0..size / 2 { last = graph.formula([last], sum_plus_one) }
   last
 }
 
@@ -74,7 +70,7 @@ fn wide_switches() {
   clock = graph.source(0)
   spare = graph.switch(graph.constant(7))
   switches = List.filled_by(size, _ => graph.switch(clock.signal))
-  boards = switches.map(switch => graph.formula([switch.signal, clock.signal], plus_one))
+  boards = switches.map(switch => graph.formula([switch.signal, clock.signal], sum_plus_one))
   for switch in switches { _ = graph.point(switch, spare.signal) }
   verify(boards.all(board => graph.value(board) == 8), "every board follows the spare")
   verify(graph.report.recalculations == 2 * size, "only a switch's own board is recalculated")

@@ -1,8 +1,10 @@
 // A million boats come to 2,000 piers in turn. The last 100,000 have to take about as much time as
 // the second 100,000, and leave about as much memory in use.
 import livesignals { Graph, Signal, Source, Switch }
-import runtime
 import tasks
+import ./support/formulas { count_steps, difference }
+import ./support/meter { memory_used, metered }
+import ./support/verify { verify }
 
 const pier_count = 2000
 const rounds_per_shift = 100_000 / pier_count
@@ -11,15 +13,7 @@ const shift_count = 10
 data Pier { switch: Switch, counter: Signal, boat: List<Signal> = [] }
 data Harbor { graph: Graph, clock: Source, piers: List<Pier>, now: Int = 0 }
 
-fn difference(inputs: [Int]) -> Int { inputs[0] - inputs[1] }
-
 fn in_seconds(inputs: [Int]) -> Int { inputs[0] * 60 }
-
-fn count_steps(count: Int, _inputs: [Int]) -> Int { count + 1 }
-
-fn verify(holds: Bool, what: Str) {
-  if not holds { panic("it isn't true that {what}") }
-}
 
 fn Harbor.new() -> Harbor {
   var graph = Graph()
@@ -52,13 +46,6 @@ fn Harbor.run_round(edit self) -> Duration {
   Clock.monotonic() - start
 }
 
-// The runtime counts a task's memory only if the task has a limit.
-const memory_limit = 256 << 20
-
-fn memory_used() -> Int {
-  memory_limit - (runtime.read(:memory_left) else panic("the task has a memory limit"))
-}
-
 fn Harbor.run_shifts(edit self, count: Int) {
   for _ in 0..count * rounds_per_shift { _ = @run_round() }
 }
@@ -89,6 +76,6 @@ fn compare_times() {
 }
 
 fn main() {
-  tasks.isolated(limits: tasks.Limits { memory: memory_limit }, () => compare_memory())
+  tasks.isolated(limits: metered, () => compare_memory())
   compare_times()
 }

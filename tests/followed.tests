@@ -1,7 +1,6 @@
-import livesignals { Frame, Graph, Signal, Switch }
-import ./formulas { count_steps, difference, plus }
-
-fn values(frames: [Frame]) -> List<Int> { frames.map(frame => frame.value) }
+import livesignals { Graph, Signal, Switch }
+import /test/support/formulas { count_steps, difference, plus }
+import ./frames { values }
 
 test "a board goes back to its boat after an announcement" {
   var graph = Graph(:manual)

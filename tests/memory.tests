@@ -1,16 +1,9 @@
 // Measures the real memory that departed boats leave behind, which `heap_words` doesn't count.
 import livesignals { Display, Graph, Problem, Signal, Switch }
 import random { Rng }
-import runtime
 import tasks
-import ./formulas { count_steps, divided, sum }
-
-// The runtime counts a task's memory only if the task has a limit.
-pub const metered = tasks.Limits { memory: 256 << 20 }
-
-pub fn memory_left() -> Int {
-  runtime.read(:memory_left) else panic("the task has a memory limit")
-}
+import /test/support/formulas { count_steps, divided, sum }
+import /test/support/meter { memory_used, metered }
 
 // Has a rush at each pier in turn, and returns the bytes that were added after the first two.
 fn growth_over(
@@ -19,9 +12,9 @@ fn growth_over(
   rush: fn(edit Graph, Signal) fails Problem,
 ) -> Int {
   for pier in piers[..2] { rush(edit graph, pier) }
-  before = memory_left()
+  before = memory_used()
   for pier in piers[2..] { rush(edit graph, pier) }
-  before - memory_left()
+  memory_used() - before
 }
 
 test "a source doesn't keep the memory of the subscribers that have left it" {
@@ -157,13 +150,13 @@ test "switches that keep trading places take no more memory, even with no collec
 }
 
 fn growth_over_questions(edit graph: Graph, boards: [Switch]) -> Int {
-  before = memory_left()
+  before = memory_used()
   for board in boards {
     answers = List.filled_by(1024, _ => graph.followed(board))
     for answer in answers { graph.release(answer) }
   }
 
-  before - memory_left()
+  memory_used() - before
 }
 
 test "a signal doesn't keep the memory of released answers, even with no collection" {
@@ -196,7 +189,7 @@ const lasting_count = 2048
 // The memory in use around the removal of some subscribers of lasting signals. If they aren't
 // spread over those, they're all on the first, and take as many pages.
 fn footprint_of_removal(seed: u32, are_spread: Bool) -> Footprint {
-  start = memory_left()
+  start = memory_used()
   var graph = Graph(:manual), rng = random.new(seed)
   (depth, are_switches, per_signal) = (rng.below(2), rng.below(2) == 0, 1 + rng.below(5))
   var lasting = List.filled_by(lasting_count, _ => add_pier(edit graph, depth))
@@ -206,10 +199,10 @@ fn footprint_of_removal(seed: u32, are_spread: Bool) -> Footprint {
     graph.fold([lasting[if are_spread { count % lasting.size } else { 0 }]], 0, count_steps)
   })
 
-  before = start - memory_left()
+  before = memory_used() - start
   for subscriber in subscribers { graph.release(subscriber) }
   graph.collect()
-  after = start - memory_left()
+  after = memory_used() - start
   expect graph.report.wasteful_formulas_removed == subscribers.size
   Footprint { before, after }
 }
@@ -257,7 +250,7 @@ fn any_boards(edit graph: Graph, edit rng: Rng) -> List<Switch> {
 }
 
 fn memory_after_questions(seed: u32, is_asking: Bool) -> Int {
-  before = memory_left()
+  before = memory_used()
   var graph = Graph(:manual), rng = random.new(seed)
   boards = any_boards(edit graph, edit rng)
   notice = graph.constant(-1)
@@ -274,7 +267,7 @@ fn memory_after_questions(seed: u32, is_asking: Bool) -> Int {
 
   _ = graph.point(spare, notice)
   graph.collect()
-  used = before - memory_left()
+  used = memory_used() - before
   expect graph.value(spare.signal) == -1
   used
 }

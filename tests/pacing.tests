@@ -1,6 +1,6 @@
 import livesignals { Graph }
 import random
-import ./formulas { difference, plus, sum }
+import /test/support/formulas { difference, plus, sum }
 import ./model { Model }
 import ./trial { Trial, run_of_questions }
 

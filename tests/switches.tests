@@ -1,7 +1,6 @@
 import livesignals { Frame, Graph }
-import ./formulas { count_steps, difference, plus, sum, times }
-
-fn values(frames: [Frame]) -> List<Int> { frames.map(frame => frame.value) }
+import /test/support/formulas { count_steps, difference, plus, sum, times }
+import ./frames { values }
 
 test "a switch can be read, shown, used as an input and released, like any other signal" {
   var graph = Graph(:manual)

@@ -3,8 +3,8 @@ import livesignals { Collection, Graph, Problem, Signal }
 import random
 import runtime
 import tasks
-import ./formulas { count_steps, plus, sum }
-import ./memory { memory_left, metered }
+import /test/support/formulas { count_steps, plus, sum }
+import /test/support/meter { memory_used, metered }
 
 fn steps_of(work: fn() fails Problem) -> Int {
   before = steps_so_far()
@@ -126,13 +126,13 @@ fn cost_of_building(seed: u32, is_on_frozen: Bool) -> Cost {
   constant = graph.constant(graph.value(frozen))
   links = List.filled_by(1 + rng.below(3), _ => Link.all[rng.below(4)])
 
-  before = memory_left()
+  before = memory_used()
   for _ in 0..1000 {
     var last = if is_on_frozen { frozen } else { constant }
     for link in links { last = add_link(edit graph, link, [last, time]) }
   }
 
-  bytes = before - memory_left()
+  bytes = memory_used() - before
   Cost { bytes, steps: steps_of(() => { _ = graph.set(clock, 1) }) }
 }
 

@@ -1,6 +1,8 @@
-// Formulas that the tests share.
+// Formulas that the tests and the scripts share.
 
 pub fn sum(inputs: [Int]) -> Int { inputs.sum() }
+
+pub fn sum_plus_one(inputs: [Int]) -> Int { inputs.sum() + 1 }
 
 pub fn difference(inputs: [Int]) -> Int { inputs[0] - inputs[1] }
 
