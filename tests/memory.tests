@@ -2,8 +2,9 @@
 import livesignals { Display, Graph, Problem, Signal, Switch }
 import random { Rng }
 import tasks
-import /test/support/formulas { count_steps, divided, sum }
+import /test/support/formulas { count_steps, sum }
 import /test/support/meter { memory_used, metered }
+import ./kinds { Kind, add_signal, formula_kinds }
 
 // Has a rush at each pier in turn, and returns the bytes that were added after the first two.
 fn growth_over(
@@ -35,17 +36,15 @@ test "a source doesn't keep the memory of the subscribers that have left it" {
   expect growth < 4096
 }
 
-type Function = bare | with_arguments | fold
-
 // A formula of a boat. Its inputs are the pier, the boat's delay and its earlier parts, by
 // position.
-data Part { function: Function, inputs: List<Int>, displays: Int }
+data Part { kind: Kind, inputs: List<Int>, displays: Int }
 
 data Boat { signals: List<Signal>, displays: List<Display> }
 
 fn any_plan(edit rng: Rng) -> List<Part> {
   List.filled_by(2 + rng.below(3), position => Part {
-    function: Function.all[rng.below(3)],
+    kind: formula_kinds[rng.below(formula_kinds.size)],
     inputs: List.filled_by(1 + rng.below(4), _ => rng.below(2 + position)),
     displays: rng.below(3),
   })
@@ -55,12 +54,7 @@ fn list_boat(edit graph: Graph, pier: Signal, plan: [Part]) -> Boat {
   var signals: List<Signal> = [pier, graph.source(0).signal], displays = List<Display>()
   for part in plan {
     inputs = part.inputs.map(position => signals[position])
-    signal = match part.function {
-      :bare => graph.formula(inputs, sum)
-      :with_arguments => graph.formula(inputs, divided(_, 60))
-      :fold => graph.fold(inputs, 0, count_steps)
-    }
-
+    signal = add_signal(edit graph, part.kind, inputs)
     signals.push(signal)
     for _ in 0..part.displays { displays.push(graph.show(signal)) }
   }
@@ -214,21 +208,19 @@ test "removed subscribers leave only a few bytes with each signal that lasts" (s
   expect spread.after <= gathered.after + 10 * lasting_count
 }
 
-type Use = nothing | formula | display | switch | frozen_switch
+type Use = nothing | display | input_of(Kind)
 
-fn use_signal(edit graph: Graph, how: Use, signal: Signal) {
-  match how {
-    :nothing => {}
-    :formula => _ = graph.formula([signal], sum)
-    :display => _ = graph.show(signal)
-    :switch => _ = graph.switch(signal)
-    :frozen_switch => graph.lock(graph.switch(signal))
-  }
-}
+const board_uses: List<Use> = [
+  :nothing,
+  :input_of(:formula),
+  :display,
+  :input_of(:switch),
+  :input_of(:locked_switch),
+]
 
 // Switches that share boats or follow each other, and have uses of their own.
 fn any_boards(edit graph: Graph, edit rng: Rng) -> List<Switch> {
-  (per_boat, how) = ([1, 1, 2, 100][rng.below(4)], Use.all[rng.below(Use.all.size)])
+  (per_boat, how) = ([1, 1, 2, 100][rng.below(4)], board_uses[rng.below(board_uses.size)])
   (are_chained, are_frozen) = (rng.below(2) == 0, rng.below(4) > 0)
   are_boats_held = rng.below(4) == 0
   var boards = List<Switch>()
@@ -239,7 +231,12 @@ fn any_boards(edit graph: Graph, edit rng: Rng) -> List<Switch> {
       board = graph.switch(target)
       if are_frozen { graph.lock(board) }
       if are_chained { target = board.signal }
-      use_signal(edit graph, how, board.signal)
+      match how {
+        :nothing => {}
+        :display => _ = graph.show(board.signal)
+        :input_of(kind) => _ = add_signal(edit graph, kind, [board.signal])
+      }
+
       boards.push(board)
     }
 

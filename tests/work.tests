@@ -3,8 +3,9 @@ import livesignals { Collection, Graph, Problem, Signal }
 import random
 import runtime
 import tasks
-import /test/support/formulas { count_steps, plus, sum }
+import /test/support/formulas { count_steps, sum }
 import /test/support/meter { memory_used, metered }
+import ./kinds { Kind, add_signal, formula_kinds }
 
 fn steps_of(work: fn() fails Problem) -> Int {
   before = steps_so_far()
@@ -16,17 +17,8 @@ fn steps_so_far() -> Int {
   runtime.read(:test_steps) else panic("a test counts its steps")
 }
 
-// A signal that's neither above nor below the board.
-type Bystander = source | constant | switch | formula
-
-fn add_bystander(edit graph: Graph, kind: Bystander, input: Signal) -> Signal {
-  match kind {
-    :source => graph.source(1).signal
-    :constant => graph.constant(1)
-    :switch => graph.switch(input).signal
-    :formula => graph.formula([input], sum)
-  }
-}
+// A bystander is a signal that's neither above nor below the board.
+const bystander_kinds: List<Kind> = [:source, :constant, :switch, :formula]
 
 // The seed decides what's above and below the board. The bystanders read the signals above it, and
 // some of those below it read them. Its value never changes, so only it is recalculated.
@@ -43,8 +35,9 @@ fn steps_to_point(seed: u32, collection: Collection, bystander_count: Size) -> I
   board = graph.switch(above[0])
   var below: List<Signal> = [board.signal]
   for _ in 0..=rng.below(4) {
-    (kind, shared) = (Bystander.all[rng.below(4)], above[rng.below(above.size)])
-    bystanders = List.filled_by(bystander_count, _ => add_bystander(edit graph, kind, shared))
+    kind = bystander_kinds[rng.below(bystander_kinds.size)]
+    shared = above[rng.below(above.size)]
+    bystanders = List.filled_by(bystander_count, _ => add_signal(edit graph, kind, [shared]))
     input = below[rng.below(below.size)]
     below.push(match rng.below(4) {
       0 => graph.formula(bystanders + [input], sum)
@@ -83,27 +76,14 @@ test "a tick takes no more work once boards have followed each other and gone ba
   expect steps_of(() => { _ = graph.set(clock, 3) }) < before + before / 4
 }
 
-type Link = formula | with_arguments | fold | switch
-
-// A switch follows the first input, and is locked.
-fn add_link(edit graph: Graph, link: Link, inputs: [Signal]) -> Signal {
-  match link {
-    :formula => graph.formula(inputs, sum)
-    :with_arguments => graph.formula(inputs, plus(_, 1))
-    :fold => graph.fold(inputs, 0, count_steps)
-    :switch => {
-      switch = graph.switch(inputs[0])
-      graph.lock(switch)
-      switch.signal
-    }
-  }
-}
+// The kinds of signal that are frozen once their inputs have finished.
+const link_kinds: List<Kind> = formula_kinds + [:locked_switch]
 
 // The end of a chain of any length, which was frozen all at once or a part at a time.
 fn any_frozen_signal(edit graph: Graph, edit rng: random.Rng) -> Signal {
   var last = graph.source(1).signal
   for _ in 0..=rng.below(100) {
-    next = add_link(edit graph, Link.all[rng.below(4)], [last])
+    next = add_signal(edit graph, link_kinds[rng.below(link_kinds.size)], [last])
     graph.release(last)
     last = next
     if rng.below(20) == 0 { graph.collect() }
@@ -124,12 +104,12 @@ fn cost_of_building(seed: u32, is_on_frozen: Bool) -> Cost {
   for _ in 0..[0, 20, 40][rng.below(3)] { time = graph.formula([time], sum) }
   frozen = any_frozen_signal(edit graph, edit rng)
   constant = graph.constant(graph.value(frozen))
-  links = List.filled_by(1 + rng.below(3), _ => Link.all[rng.below(4)])
+  links = List.filled_by(1 + rng.below(3), _ => link_kinds[rng.below(link_kinds.size)])
 
   before = memory_used()
   for _ in 0..1000 {
     var last = if is_on_frozen { frozen } else { constant }
-    for link in links { last = add_link(edit graph, link, [last, time]) }
+    for link in links { last = add_signal(edit graph, link, [last, time]) }
   }
 
   bytes = memory_used() - before
