@@ -2,7 +2,8 @@ import livesignals { Graph }
 import random
 import /test/support/formulas { difference, plus, sum }
 import ./model { Model }
-import ./trial { Trial, run_of_questions }
+import ./runs { Run }
+import ./trial { Trial }
 
 test "a steady turnover of boats needs bounded memory and bounded work" {
   var graph = Graph()
@@ -156,7 +157,7 @@ test "a call brings on a collection just if it lets go of a signal, or ends or l
   seed: u32,
 ) {
   var trial = Trial { graph: Graph() }, rng = random.new(seed)
-  for step in run_of_questions(seed).first_items(100) {
+  for step in Run.with_questions.steps(seed).first_items(100) {
     if step is not :release(_) | :release_answer(_) | :lock(_) {
       trial.run([step])
       continue
