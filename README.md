@@ -1,13 +1,25 @@
 # livesignals
 
-A collector for reactive values. It keeps whatever can still change something visible, and freezes
-formulas whose inputs can never change again.
+This Stet package keeps displays up to date as the values behind them change, and clears away the
+calculations that nobody is watching any more. It was written for the boards at Istanbul's ferry
+piers, where each boat that leaves would otherwise leave a countdown running for nobody.
 
-A *signal* is a 64-bit integer that updates whenever its sources do. You build a graph of them, show
-some on displays, and let go of what you've finished with. You never unsubscribe anything.
+A *signal* is a 64-bit integer that can change. It may be a *source*, which you set, or a *formula*,
+which is worked out from other signals. You build a graph of them, show some on *displays*, and
+release those that you've finished with. Each update gives you a *frame*, with the new value, for
+each display that it changed.
+
+You never unsubscribe anything. From time to time, a *collection* removes whatever can't change a
+display or a signal that you still hold. It also *freezes* each formula whose inputs can never
+change again, which makes it a constant. Your displays show the same values either way.
+
+## Getting started
+
+Run `stet add PATH/TO/THIS/FOLDER piers/livesignals` in your project. Then save this program as
+countdown.stet, and run it with `stet run countdown.stet`. The comments show what it prints.
 
 ```stet
-import livesignals { Graph }
+import piers/livesignals { Graph }
 
 fn difference(inputs: [Int]) -> Int { inputs[0] - inputs[1] }
 
@@ -30,9 +42,8 @@ fn main() {
 }
 ```
 
-To use the package, run `stet add PATH/TO/THIS/FOLDER piers/livesignals` in your project, and write
-the import as `piers/livesignals`. demo/main.stet runs a day at Eminönü pier, with collection and
-without. Build and run it with `stet build demo/main.stet -o tmp/demo && tmp/demo`.
+demo/main.stet is a longer example, which runs a day at Eminönü pier with collection and without. In
+this folder, you can build and run it with `stet build demo/main.stet -o tmp/demo && tmp/demo`.
 
 ## Calls
 
@@ -43,12 +54,12 @@ without. Build and run it with `stet build demo/main.stet -o tmp/demo && tmp/dem
 | `source(initial)` | Adds a signal that you set. Its `.signal` goes wherever a signal is wanted. |
 | `constant(value)` | Adds a signal that never changes. |
 | `formula(inputs, calculate)` | Adds a signal that's a function of others. |
-| `fold(inputs, initial, step)` | Adds a formula with state. It steps once in each update that changes an input. |
+| `fold(inputs, initial, step)` | Adds a formula with state. It steps once in each later update that changes an input. |
 | `switch(signal)` | Adds a signal that follows another. Like a source, it has a `.signal`. |
 | `set(source, value)` | Updates the graph, and returns a frame for each display that changed. |
-| `set_together(changes)` | The same, for several `(source, value)` pairs in one update. |
+| `set_together(changes)` | Sets several `(source, value)` pairs in one update. |
 | `point(switch, signal)` | Has the switch follow this signal. That's an update, and returns frames. |
-| `set_and_point(changes, pointings)` | One update, for `(source, value)` pairs and `(switch, signal)` pairs. |
+| `set_and_point(changes, pointings)` | Sets `(source, value)` pairs and points `(switch, signal)` pairs in one update. |
 | `end(source)` | Promises that the source won't be set again. |
 | `lock(switch)` | Promises that the switch won't be pointed again. It goes on following its signal. |
 | `followed(switch)` | Returns a new hold on the signal that the switch follows. |
@@ -62,16 +73,18 @@ without. Build and run it with `stet build demo/main.stet -o tmp/demo && tmp/dem
 - You hold each signal that you make, or get from `followed`, until you `release` it. Dropping the
   handle isn't enough.
 - A formula takes a named function. To store arguments with it, write `delayed(_, due)`.
-- A formula that nothing needs is still recalculated until it's collected. So its function has to
-  cope with its inputs' later values, such as a countdown that reaches zero, without panicking.
+- An update's frames come in the order that their displays were opened, at most one for each. A
+  display's first value isn't a frame, so read that with `shown`.
 - Setting a source to the value that it has does nothing. To count events, set it to a number that
   changes each time.
-- A call on a released signal, an ended source, a locked switch or a closed display fails with
-  `:released`, `:ended`, `:locked` or `:closed`, and changes nothing. An ended source or a locked
-  switch can still be read, used as an input or released.
-- **If you have several graphs, give each its own id.** A call with another graph's handle then
-  fails with `:foreign`, and changes nothing. Graphs with the same id can't tell their handles
-  apart, and a copy of a graph has the same id.
+- If an update lists a source or a switch twice, its last entry is used, but every entry's handles
+  are checked.
+- Using a released signal or a closed display fails with `:released` or `:closed`, even to release
+  or close it again. Setting an ended source fails with `:ended`, and pointing a locked switch fails
+  with `:locked`. A handle from a graph with another id fails with `:foreign`. A call that fails
+  changes nothing.
+- An ended source or a locked switch can still be read, used as an input or released. Ending or
+  locking it again is harmless.
 
 ## Switches
 
@@ -79,7 +92,7 @@ A formula's inputs are fixed for life, but a switch can be pointed at any signal
 "next boat" board is built once, and keeps its displays and its folds' state from boat to boat.
 
 ```stet
-import livesignals { Graph }
+import piers/livesignals { Graph }
 
 fn difference(inputs: [Int]) -> Int { inputs[0] - inputs[1] }
 
@@ -105,9 +118,8 @@ fn main() {
 }
 ```
 
-- If a switch's value stays the same, there's no frame and no fold steps. Pointing it where it
-  already points does nothing.
-- If an update lists a switch twice, its last entry is used, but every entry's handles are checked.
+- If a switch's value stays the same, there's no frame and no fold steps. If its last entry in an
+  update is the signal that it already follows, it isn't pointed at all.
 - An update that would make a signal depend on itself, even through a fold, fails with `:loop`, and
   changes nothing. Only the wiring that the whole update would leave counts, so two switches can
   trade places in one. Any other problem is reported first.
@@ -119,7 +131,7 @@ fn main() {
 signal. So an announcement can take over a board, and put it back afterward.
 
 ```stet
-import livesignals { Graph, Signal, Switch }
+import piers/livesignals { Graph, Signal, Switch }
 
 fn difference(inputs: [Int]) -> Int { inputs[0] - inputs[1] }
 
@@ -168,80 +180,63 @@ elsewhere or changes the signal that it follows. Two more numbers measure the wa
 A finished formula that only a display needs counts as removed, and not as frozen, since the display
 keeps just its value.
 
-## How it works
+## Limits
 
-The graph lives in a simulated heap (core/heap.stet) of pages, each with 64 cells. Formulas that
-have the same function, number of inputs and depth share pages (core/pools.stet), and a loop that
-builds signals leaves each one in the same position as its input. So one 64-bit word can pass a
-change on to a page of formulas, and one loop can recalculate them (core/batch.stet). Formulas that
-fit no pattern are listed one by one. An update visits the shallowest pages first, and recalculates
-only formulas with a changed input, once each.
+**These can give a wrong answer or stop your program.**
 
-A switch's depth can change, so switches and what depends on them come after all other cells, in
-*tiers* (core/tiers.stet). Each starts one tier above its highest input. If pointing a switch would
-change its tier, a search of what depends on it looks for a loop before anything is changed
-(core/loop_search.stet), and those cells' tiers are then worked out again. If a formula has too many
-inputs to read, those that depend on the switch raise its tier, and it isn't lowered.
+- **Graphs with the same id can't tell their handles apart.** Given the other's handle, a graph may
+  read, set or release one of its own signals instead, or fail, or panic. If you have several
+  graphs, give each its own id. A copy of a graph keeps the id, so use a handle that was made after
+  the copy only with the graph that made it.
+- **A formula that nothing needs is still recalculated until it's collected.** So its function may
+  panic in one run, and be collected before it can in another. Write it to cope with its inputs'
+  later values, such as a countdown that reaches zero.
+- **A graph has room for 2^32 signals at once, and can open 2^48 displays in its life,** which is a
+  million a second for nearly nine years. The program panics beyond either, so divide anything
+  larger among several graphs. A second display of a signal takes a signal's room.
 
-A collection (core/collector.stet) traces forward from the sources that can still fire and the
-unlocked switches, and then backward from the displays and the held signals. It sweeps each page in
-place:
+**These are about when a graph collects.**
 
-| | A live source or an unlocked switch reaches it | None does |
-|-|-|-|
-| **A display or a held signal needs it** | kept | frozen, and cut off from its inputs |
-| **Nothing needs it** | removed, as waste | removed |
+- **The call that collects waits for the whole collection.** If a pause matters, use
+  `Graph(:manual)` and collect between frames.
+- **Automatic collection doesn't know how much a function stores or how slow it is.** Call `collect`
+  after you release a formula that stores a lot or takes a long time.
+- **A larger heap is collected less often, so more is wasted in between.** With one boat leaving on
+  each tick, a million idle formulas elsewhere raise a tick to about 1,400 recalculations, or 3 µs.
+  Call `collect` more often yourself, or keep the idle formulas in a graph of their own.
+- **A past rush makes collections rarer for good,** because the graph keeps the room that it grew.
+  Call `collect` yourself afterward, as often as you need, or move to a new graph.
+- **Releasing a signal's last hold counts as a reason to collect, even while a switch follows it.**
+  That collection may find nothing. To avoid it, keep the hold until the switch has moved on.
 
-The call that collects waits for the whole collection. If a pause matters, use `Graph(:manual)` and
-collect between frames. The heap can hold 2^32 cells, and a graph can open 2^48 displays in its life
-(a million a second for nearly nine years). The program panics beyond either. A page that has
-emptied is used again, but its memory isn't given back until the graph is dropped. Cells never
-move, so formulas that are 32 or more deep can each keep a page of about 6 KB, if they form a chain
-and outlast all that were made between them.
+**These are about time and memory.**
 
-## Speed
+- **Memory isn't given back until the graph is dropped,** though a page of signals that has emptied
+  is used again. To get a rush's memory back, move to a new graph.
+- **Formulas are fastest with one to three inputs, fewer than 32 formulas from their sources, and a
+  function with no stored arguments.** So build the numerous ones that way, in a loop. An input
+  that's already frozen when a formula is made adds nothing to its depth.
+- **A deep chain can keep a page of about 6 KB for each link.** That happens to formulas that are 32
+  or more deep, if they outlast all that were made between them. Make a long chain's links one after
+  another, or keep it shallower.
+- **Joining a long chain of switches one call at a time can take quadratic time,** since each call
+  may visit all that depends on its switch. Join the chain in one `set_and_point`.
+- **The few formulas below a wide one can stay slower once boards have been chained and unchained.**
+  They can take about 200 ns a recalculation, instead of 4 ns. This is the one exception to the rule
+  that updates don't slow down as switches are pointed. A formula is wide if it has more than 64
+  inputs, so you can avoid this by adding up a long list in stages.
 
-bench/ferries.stet runs 5,000 ticks of a network with 20,000 boats listed at once. That's 240
-million recalculations, 22 million frames and 367 collections, which take 1.0 s and 5 MB on one
-core.
+**This is about the report.**
 
-bench/main.stet gave these times, for graphs of a million formulas. Each is the best of several runs
-on a shared machine, where others took up to twice as long.
-
-| | Time |
-|-|-:|
-| Adding a formula | 35 ns |
-| Recalculating a formula, all on one clock | 1 ns |
-| Recalculating a formula, in one long chain | 25 ns |
-| Updating one display, the same one each time | 25 ns |
-| Updating one display, a random one each time | 0.35 µs |
-| Collecting, for each formula kept on one clock, or removed from a chain | 1 or 20 ns |
-| Adding, recalculating or keeping a formula, in a graph that's wired at random | 800, 270 or 110 ns |
-| A boat's whole life, with a million coming and going | 0.12 µs |
-| The same with no collection, over just 10,000 boats | 3 µs |
-| Making, updating and dropping a graph of two formulas | 0.4 µs |
-
-The fast cases are formulas with one to three inputs that are fewer than 32 formulas from their
-sources. An input that's already frozen when a formula is made adds nothing to that depth. A
-function with no stored arguments is fastest, since a page then shares one copy of it.
-
-test/long_day.stet points the boards of 2,000 piers at a million boats in turn. That takes 0.5 µs
-for each boat's whole life, and 1.2 MB, from morning to night. Pointing a switch needs no search
-unless its old or new signal is a switch or was built on one. The search visits each formula that
-depends on the switch, and reads about 64 inputs for each at most, so a sum of 100,000 boards adds
-little to pointing one. The few formulas below such a wide one stay as deep as pointing has ever
-made them. If that leaves a page of them at different depths, they take about 200 ns each.
-
-test/announcements.stet asks a switch, points it away and back, and releases the answer, a million
-times. Each announcement takes 0.3 µs, and leaves no memory behind.
-
-A larger heap is collected less often, so more is wasted in between. With one boat leaving on each
-tick, a million idle formulas elsewhere raise a tick to about 1,400 recalculations, or 3 µs.
+- **It may show no savings unless you make the clock first.** A removed formula's savings are
+  counted on its oldest surviving input. If that's a departure that never changes, or is removed
+  later, they're lost.
 
 ## What's proved and what's tested
 
-**Proved,** for every graph that a program can build, within the limits that follow this list. The
-claims are in core/graph.stet, apart from the first, which is in core/two_runs.stet.
+**These rules are proved** for every graph that a program can build, with the gaps that follow this
+list. The first one's claim is in core/two_runs.stet. The rest are in core/graph.stet, and in the
+words of core/promises.stet.
 
 - **Collection changes no value that you can read.** Each open display and held signal has the same
   value with collections as without. That's proved from any graph onward, while you set, point, end,
@@ -283,10 +278,8 @@ claims are in core/graph.stet, apart from the first, which is in core/two_runs.s
 **The proofs stop here:**
 
 - They're about calls that return. They don't rule out a panic or an endless loop, whether in the
-  package or in a formula's function. So an abandoned formula may panic in one run, and be collected
-  before it can in another.
-- They don't keep apart graphs with the same id, such as two plain `Graph()`s. Given the other's
-  handle, a graph may read, set or release one of its own signals instead, or fail, or panic.
+  package or in a formula's function.
+- They don't keep apart graphs with the same id, such as two plain `Graph()`s.
 - That an update's frames come in order, and that none is repeated, is only tested.
 - Apart from `:loop`, which `Problem` a call fails with is only tested.
 - They would let a formula's function be swapped for one that's `==`, such as one that stores 0.0
@@ -294,8 +287,8 @@ claims are in core/graph.stet, apart from the first, which is in core/two_runs.s
 - They don't say that the report's counts or `heap_words` are right, how much time or memory is
   used, or whether and when a graph collects by itself.
 
-**Tested,** by examples and by generated runs of all the calls, against a plain model that never
-removes anything:
+**These rules are tested,** by examples and by generated runs of all the calls, against a plain
+model that never removes anything:
 
 - Every display gets the same frames with no collection, with automatic ones, and with one after
   every step.
@@ -325,5 +318,62 @@ test/costs.stet:
   asked.
 - Releasing a hold brings on a collection just if it's the signal's last, or ends or locks it.
 
-**Checked at run time:** every read and write stays inside the heap, and addresses, ranks,
-generations and the numbers of holds and displays never wrap around.
+**Two things are checked as the program runs.** Every read and write stays inside the heap, and
+addresses, ranks, generations and the numbers of holds and displays never wrap around.
+
+## How it works
+
+core/graph.stet has the calls, and is the place to start reading. The graph lives in a simulated
+heap (core/heap.stet) of pages, each with 64 cells. Formulas that have the same function, number of
+inputs and depth share pages (core/pools.stet), and a loop that builds signals leaves each one in
+the same position as its input. So one 64-bit word can pass a change on to a page of formulas, and
+one loop can recalculate them (core/batch.stet). Formulas that fit no pattern are listed one by one.
+An update visits the shallowest pages first, and recalculates only formulas with a changed input,
+once each.
+
+A switch's depth can change, so switches and what depends on them come after all other cells, in
+*tiers* (core/tiers.stet). Each starts one tier above its highest input. If pointing a switch would
+change its tier, a search of what depends on it looks for a loop before anything is changed
+(core/loop_search.stet). The switch is then given its new input (core/pointing.stet), and those
+cells' tiers are worked out again (core/tier_order.stet). If a formula has too many inputs to read,
+those that depend on the switch raise its tier, and it isn't lowered.
+
+A collection (core/collector.stet) traces forward from the sources that can still fire and the
+unlocked switches, and then backward from the displays and the held signals. It sweeps each page in
+place:
+
+| | A live source or an unlocked switch reaches it | None does |
+|-|-|-|
+| **A display or a held signal needs it** | kept | frozen, and cut off from its inputs |
+| **Nothing needs it** | removed, as waste | removed |
+
+## Speed
+
+bench/ferries.stet runs 5,000 ticks of a network with 20,000 boats listed at once. That's 240
+million recalculations, 22 million frames and 367 collections, which take 1.0 s and 5 MB on one
+core.
+
+bench/main.stet gave these times, for graphs of a million formulas. Each is the best of several runs
+on a shared machine, where others took up to twice as long.
+
+| | Time |
+|-|-:|
+| Adding a formula | 35 ns |
+| Recalculating a formula, all on one clock | 1 ns |
+| Recalculating a formula, in one long chain | 25 ns |
+| Updating one display, the same one each time | 25 ns |
+| Updating one display, a random one each time | 0.35 µs |
+| Collecting, for each formula kept on one clock, or removed from a chain | 1 or 20 ns |
+| Adding, recalculating or keeping a formula, in a graph that's wired at random | 800, 270 or 110 ns |
+| A boat's whole life, with a million coming and going | 0.12 µs |
+| The same with no collection, over just 10,000 boats | 3 µs |
+| Making, updating and dropping a graph of two formulas | 0.4 µs |
+
+test/long_day.stet points the boards of 2,000 piers at a million boats in turn. That takes 0.5 µs
+for each boat's whole life, and 1.2 MB, from morning to night. Pointing a switch needs no search
+unless its old or new signal is a switch or was built on one. The search visits each formula that
+depends on the switch, and reads about 64 inputs for each at most, so a sum of 100,000 boards adds
+little to pointing one.
+
+test/announcements.stet asks a switch, points it away and back, and releases the answer, a million
+times. Each announcement takes 0.3 µs, and leaves no memory behind.
