@@ -1,7 +1,7 @@
 // A board makes a million announcements. The last 100,000 have to take about as much time as the
 // second 100,000, and leave about as much memory in use.
 import livesignals { Graph, Problem, Signal, Source, Switch }
-import ./support/formulas { difference }
+import /tests/formulas { difference }
 import ./support/shifts { Work, compare_shifts }
 import ./support/verify { verify }
 

@@ -1,8 +1,8 @@
 // Runs large graphs, each of which has to take about the time or the memory of a plainer one.
 import livesignals { Graph, Signal, Source, Switch }
 import tasks
-import ./support/formulas { difference, sum, sum_plus_one }
-import ./support/meter { memory_used, metered }
+import /tests/formulas { difference, sum, sum_plus_one }
+import /tests/meter { memory_used, metered }
 import ./support/verify { verify }
 
 const million = 1_000_000

@@ -1,7 +1,7 @@
 // Runs graphs of a million formulas, which would overflow the stack if any trace were recursive,
 // and would hardly finish if an update or a collection took quadratic time.
 import livesignals { Frame, Graph, Signal }
-import ./support/formulas { sum_plus_one }
+import /tests/formulas { sum_plus_one }
 import ./support/verify { verify }
 
 const size = 1_000_000

@@ -1,7 +1,7 @@
 // A million boats come to 2,000 piers in turn. The last 100,000 have to take about as much time as
 // the second 100,000, and leave about as much memory in use.
 import livesignals { Graph, Problem, Signal, Source, Switch }
-import ./support/formulas { count_steps, difference }
+import /tests/formulas { count_steps, difference }
 import ./support/shifts { Work, compare_shifts }
 import ./support/verify { verify }
 

@@ -1,5 +1,5 @@
 import livesignals { Frame, Graph }
-import /test/support/formulas { count_steps, divided, sum }
+import ./formulas { count_steps, divided, sum }
 
 test "a branch stays while it's displayed, and goes when it isn't" {
   var graph = Graph()

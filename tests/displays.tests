@@ -1,5 +1,5 @@
 import livesignals { Display, Frame, Graph }
-import /test/support/formulas { difference, divided, sum }
+import ./formulas { difference, divided, sum }
 
 test "each display that changes gets one frame, in the order that they were opened" {
   var graph = Graph()

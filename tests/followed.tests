@@ -1,5 +1,5 @@
 import livesignals { Graph, Signal, Switch }
-import /test/support/formulas { count_steps, difference, plus }
+import ./formulas { count_steps, difference, plus }
 import ./frames { values }
 
 test "a board goes back to its boat after an announcement" {

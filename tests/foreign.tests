@@ -1,5 +1,5 @@
 import livesignals { Frame, Graph }
-import /test/support/formulas { count_steps, sum }
+import ./formulas { count_steps, sum }
 
 // The graphs are built alike, so only the id tells one's handles from the other's.
 test "a handle from a graph with another id is refused, and changes nothing" {

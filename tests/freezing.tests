@@ -1,5 +1,5 @@
 import livesignals { Frame, Graph }
-import /test/support/formulas { count_steps, sum }
+import ./formulas { count_steps, sum }
 
 test "a formula is frozen only when its last input has ended" {
   var graph = Graph()

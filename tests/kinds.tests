@@ -1,6 +1,6 @@
 // Adds a signal of a kind that a test has drawn.
 import livesignals { Graph, Signal }
-import /test/support/formulas { count_steps, plus, sum }
+import ./formulas { count_steps, plus, sum }
 
 pub type Kind = source | constant | formula | formula_with_arguments | fold | switch | locked_switch
 

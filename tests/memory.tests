@@ -2,8 +2,8 @@
 import livesignals { Display, Graph, Problem, Signal, Switch }
 import random { Rng }
 import tasks
-import /test/support/formulas { count_steps, sum }
-import /test/support/meter { memory_used, metered }
+import ./formulas { count_steps, sum }
+import ./meter { memory_used, metered }
 import ./kinds { Kind, add_signal, formula_kinds }
 
 // Has a rush at each pier in turn, and returns the bytes that were added after the first two.

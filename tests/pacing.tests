@@ -1,6 +1,6 @@
 import livesignals { Graph }
 import random
-import /test/support/formulas { difference, plus, sum }
+import ./formulas { difference, plus, sum }
 import ./model { Model }
 import ./runs { Run }
 import ./trial { Trial }

@@ -1,5 +1,5 @@
 import livesignals { Graph }
-import /test/support/formulas { difference, sum }
+import ./formulas { difference, sum }
 
 // A boat leaves each minute, and its countdown is left subscribed to the clock.
 fn run_boats(edit graph: Graph, is_collecting: Bool) {

@@ -1,5 +1,5 @@
 import livesignals { Frame, Graph }
-import /test/support/formulas { count_steps, difference, plus, sum, times }
+import ./formulas { count_steps, difference, plus, sum, times }
 import ./frames { values }
 
 test "a switch can be read, shown, used as an input and released, like any other signal" {

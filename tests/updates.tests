@@ -1,5 +1,5 @@
 import livesignals { Frame, Graph }
-import /test/support/formulas { count_steps, difference, divided, sum }
+import ./formulas { count_steps, difference, divided, sum }
 
 test "a formula follows its inputs" {
   var graph = Graph()

@@ -3,8 +3,8 @@ import livesignals { Collection, Graph, Problem, Signal }
 import random
 import runtime
 import tasks
-import /test/support/formulas { count_steps, sum }
-import /test/support/meter { memory_used, metered }
+import ./formulas { count_steps, sum }
+import ./meter { memory_used, metered }
 import ./kinds { Kind, add_signal, formula_kinds }
 
 fn steps_of(work: fn() fails Problem) -> Int {

@@ -2,7 +2,7 @@
 // about as much memory in use.
 import livesignals { Problem }
 import tasks
-import ./meter { memory_used, metered }
+import /tests/meter { memory_used, metered }
 import ./verify { verify }
 
 const shift_count = 10
