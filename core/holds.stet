@@ -37,19 +37,9 @@ internal fn SignalHeap.add_extra_hold(edit self, cell: Cell) -> Handle {
 // handle had already been released.
 internal fn SignalHeap.release(edit self, handle: Handle) -> Bool {
   proved require @is_sound()
-  claim result == (old self).has_handle(handle)
-  claim if result {
-    @has_expired(handle)
-      and if handle.is_original() {
-        @has_ended_or_locked(old self, handle.cell)
-      } else {
-        @differs_only_in_holds(old self)
-      }
-  } else {
-    identical(self, old self)
-  }
-
-  claim every other: Handle { other == handle or @keeps_handle(old self, other) }
+  claim @has_released(old self, handle, result)
+  claim if result and handle.is_original() { @has_ended_or_locked(old self, handle.cell) }
+  claim if result and not handle.is_original() { @differs_only_in_holds(old self) }
 
   if handle.is_original() { @release_original(handle) } else { @release_extra(handle) }
 }
